@@ -1,0 +1,24 @@
+// The map is a grid of square cells, numbered in rows from the north-west corner. A place on it is
+// a Vec2 that's measured in cells, with x running east and y running south.
+import shading { Vec2, vec2 }
+
+pub const columns = 192
+pub const rows = 120
+pub const cell_count = columns * rows
+pub const cell_meters = 50
+
+pub const size: Vec2 = vec2(columns, rows)
+
+pub type Cell = Int where 0 <= it < cell_count
+
+// The cell that holds a place, or the nearest one if the place is off the map.
+pub fn cell_at(place: Vec2) -> Cell {
+  place.y.to_int_clamped(0, rows - 1) * columns + place.x.to_int_clamped(0, columns - 1)
+}
+
+pub fn center_of(cell: Int) -> Vec2 { vec2(F32(cell % columns) + 0.5, F32(cell / columns) + 0.5) }
+
+test "a cell holds its own center" (cell: Cell) { expect cell_at(center_of(cell)) == cell }
+
+expect cell_at(vec2(-3, 1.9)) == columns
+expect cell_at(vec2(999, 999)) == cell_count - 1

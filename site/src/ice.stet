@@ -1,0 +1,104 @@
+// The ice, and the rules that it keeps. Heights and amounts are whole millimeters over one cell, so
+// nothing is lost to rounding. Other modules decide how much snow falls and how readily ice flows,
+// but they can only change it through these methods.
+import ./grid { Cell, cell_count }
+
+// `bed` is the altitude of the rock in each cell, and `surface` is that of the ice on top of it.
+pub type Ice {
+  pub readonly bed: List<Int>,
+  pub readonly surface: List<Int>,
+  pub readonly fallen: Int = 0,
+  pub readonly melted: Int = 0,
+} where bed.size == cell_count and surface.size == cell_count
+  // The ice always equals what fell minus what melted.
+  claim @surface.sum() - @bed.sum() == @fallen - @melted
+  // No cell ever gives up more ice than it has.
+  claim every cell in 0..cell_count { @surface[cell] >= @bed[cell] }
+
+pub fn Ice.new(bed: [Int]) -> Ice {
+  require bed.size == cell_count
+  claim result.surface == bed and result.bed == bed and result.fallen == 0
+
+  Ice { bed, surface: bed }
+}
+
+pub fn Ice.depth(self, cell: Cell) -> Int { @surface[cell] - @bed[cell] }
+
+// Measures the ice that's on the map, without looking at the accounts.
+pub fn Ice.volume(self) -> Int {
+  claim result == @fallen - @melted
+
+  @surface.sum() - @bed.sum()
+}
+
+// ## Snow and melt
+
+pub fn Ice.add_snow(edit self, cell: Cell, amount: Size) {
+  claim @surface[cell] == old @surface[cell] + amount
+  claim @fallen == old @fallen + amount and @melted == old @melted and @bed == old @bed
+  claim every other in 0..cell_count { other == cell or @surface[other] == (old @surface)[other] }
+
+  @surface[cell] += amount
+  @fallen += amount
+}
+
+// Melts `amount`, or all that the cell has if that's less.
+pub fn Ice.melt(edit self, cell: Cell, amount: Size) {
+  claim @surface[cell] == max(old @surface[cell] - amount, @bed[cell])
+  claim @fallen == old @fallen and @bed == old @bed
+  claim every other in 0..cell_count { other == cell or @surface[other] == (old @surface)[other] }
+
+  lost = min(amount, @depth(cell))
+  @surface[cell] -= lost
+  @melted += lost
+}
+
+// ## Flow
+
+// An Ease is the share of the drop between two surfaces that crosses at one time, out of
+// `whole_drop`. Half of the drop would leave them level.
+pub const whole_drop = 4096
+pub type Ease = Int where 0 <= it <= whole_drop / 2
+
+// The side that two cells share. `passed` counts the ice that has crossed it.
+pub data Gate { from: Cell, to: Cell, ease: Ease, passed: Int = 0 }
+
+// How much of the landscape stands above an altitude.
+spec fn mass_above(surface: [Int], altitude: Int) -> Int {
+  surface.sum(height => max(height - altitude, 0))
+}
+
+// Lets ice through each gate in turn.
+pub fn Ice.flow(edit self, edit gates: [Gate]) {
+  claim @fallen == old @fallen and @melted == old @melted and @bed == old @bed
+
+  // Whatever the gates are, no ice is lifted: there's no altitude that ends up with more above it.
+  claim every altitude: Int {
+    mass_above(@surface, altitude) <= mass_above(old @surface, altitude)
+  }
+
+  for edit gate in gates { gate.passed += @pass(gate.from, gate.to, gate.ease) }
+}
+
+// This is the only place where ice moves. It returns the amount that did.
+fn Ice.pass(edit self, from: Cell, to: Cell, ease: Ease) -> Int {
+  // Ice moves only toward a lower surface, and never piles up above the one that it left.
+  claim result >= 0
+  claim if result > 0 {
+    old @surface[from] > old @surface[to] and @surface[from] >= @surface[to]
+  }
+
+  claim @surface[from] == old @surface[from] - result and @surface[to] == old @surface[to] + result
+  claim every other in 0..cell_count {
+    other == from or other == to or @surface[other] == (old @surface)[other]
+  }
+
+  claim @fallen == old @fallen and @melted == old @melted and @bed == old @bed
+
+  drop = @surface[from] - @surface[to]
+  if drop <= 0 { return 0 }
+  amount = min(drop * ease / whole_drop, @depth(from))
+  @surface[from] -= amount
+  @surface[to] += amount
+  amount
+}
