@@ -1,0 +1,87 @@
+// The shape of the mountains. Each valley is a U-shaped trough along a curve, and the ridges and
+// peaks are what's left where the troughs' walls meet. Altitudes are in meters.
+import shading { Vec2, abs, exp, noise, saturate, smoothstep, vec2 }
+import ./grid
+
+// A point on a valley's center line. `width` runs from there to the foot of either wall.
+data Bend { x: F32, y: F32, floor: F32, width: F32 }
+Bend is vector
+
+fn bend(x: F32, y: F32, floor: F32, width: F32) -> Bend { Bend { x, y, floor, width } }
+
+// The main valley winds from west to east, through a narrows and out onto a plain.
+const trunk: List<Bend> = rounded([
+  bend(16, 54, 3080, 9),
+  bend(38, 66, 2800, 5),
+  bend(62, 60, 2520, 7),
+  bend(84, 44, 2340, 8),
+  bend(104, 56, 2170, 8),
+  bend(116, 70, 2040, 8),
+  bend(134, 62, 1880, 8),
+  bend(150, 57, 1790, 21),
+  bend(172, 57, 1730, 33),
+  bend(215, 60, 1640, 40),
+])
+
+const valleys: List<List<Bend>> = [
+  trunk,
+  rounded([
+    bend(30, 21, 3120, 9), bend(47, 30, 2880, 4), bend(50, 50, 2650, 3), bend(68, 55, 2480, 4),
+  ]),
+  rounded([
+    bend(28, 98, 3120, 9), bend(52, 94, 2850, 4), bend(62, 74, 2620, 3), bend(74, 52, 2430, 4),
+  ]),
+  rounded([bend(70, 14, 2900, 8), bend(76, 31, 2590, 3), bend(94, 48, 2270, 3)]),
+  rounded([
+    bend(82, 104, 2920, 9), bend(87, 83, 2560, 4), bend(103, 76, 2280, 3), bend(122, 68, 1990, 3),
+  ]),
+]
+
+// Cuts a path's corners twice, which leaves a smooth curve with the same ends.
+fn rounded(path: [Bend]) -> List<Bend> { cut_corners(cut_corners(path)) }
+
+fn cut_corners(path: [Bend]) -> List<Bend> {
+  var cut: List<Bend> = [path[0]]
+  for k in 1..path.size {
+    span = path[k] - path[k - 1]
+    if k > 1 { cut.push(path[k - 1] + span * 0.25) }
+    if k < path.size - 1 { cut.push(path[k - 1] + span * 0.75) }
+  }
+
+  cut.push(path[path.size - 1])
+  cut
+}
+
+// The altitude of the rock at the center of each cell.
+pub fn altitudes() -> List<F32> {
+  List.filled_by(grid.cell_count, cell => altitude_at(grid.center_of(cell)))
+}
+
+fn altitude_at(place: Vec2) -> F32 {
+  // Spurs and gullies push each wall in and out.
+  spurs = (0.3 - abs(noise(place * 0.075) - 0.5) * 2) * 0.42 + (noise(place * 0.19) - 0.5) * 0.25
+  var lowest = F32.max_value()
+  for valley in valleys {
+    for k in 1..valley.size {
+      near = nearest_between(valley[k - 1], valley[k], place)
+      distance = (place - vec2(near.x, near.y)).length()
+      lowest = min(lowest, near.floor + rise(distance, near.width, spurs))
+    }
+  }
+
+  lowest
+}
+
+fn nearest_between(start: Bend, end: Bend, place: Vec2) -> Bend {
+  span = vec2(end.x - start.x, end.y - start.y)
+  along = saturate((place - vec2(start.x, start.y)).dot(span) / span.length_squared())
+  start + (end - start) * along
+}
+
+// How far the ground is above a valley's floor, at a distance from its center line.
+fn rise(distance: F32, width: F32, spurs: F32) -> F32 {
+  dish = 30 * min(distance / width, 1.3).powi(2)
+  beyond = max(distance - width, 0)
+  climb = beyond * beyond / (beyond + 1.5) * (1 + spurs * smoothstep(0, 7, beyond))
+  dish + 520 * (1 - exp(-climb / 14)) + climb * 17
+}
