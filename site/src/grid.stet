@@ -18,7 +18,19 @@ pub fn cell_at(place: Vec2) -> Cell {
 
 pub fn center_of(cell: Int) -> Vec2 { vec2(F32(cell % columns) + 0.5, F32(cell / columns) + 0.5) }
 
+// The cells of the square that reaches `radius` each way from a place.
+pub fn cells_around(place: Vec2, radius: F32) -> List<Cell> {
+  (first, last) = (cell_at(place - radius), cell_at(place + radius))
+  var cells = List<Cell>()
+  for row in first / columns..=last / columns {
+    for column in first % columns..=last % columns { cells.push(row * columns + column) }
+  }
+
+  cells
+}
+
 test "a cell holds its own center" (cell: Cell) { expect cell_at(center_of(cell)) == cell }
 
 expect cell_at(vec2(-3, 1.9)) == columns
+expect cells_around(vec2(0.5, 0.5), 1) == [0, 1, columns, columns + 1]
 expect cell_at(vec2(999, 999)) == cell_count - 1

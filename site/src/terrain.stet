@@ -52,20 +52,24 @@ fn cut_corners(path: [Bend]) -> List<Bend> {
   cut
 }
 
-// The altitude of the rock at the center of each cell.
-pub fn altitudes() -> List<F32> {
-  List.filled_by(grid.cell_count, cell => altitude_at(grid.center_of(cell)))
+// `above_floor` is how far the rock is above the middle of its valley.
+pub data Land { altitude: F32, above_floor: F32 }
+
+// The land at the center of each cell.
+pub fn survey() -> List<Land> {
+  List.filled_by(grid.cell_count, cell => land_at(grid.center_of(cell)))
 }
 
-fn altitude_at(place: Vec2) -> F32 {
+fn land_at(place: Vec2) -> Land {
   // Spurs and gullies push each wall in and out.
   spurs = (0.3 - abs(noise(place * 0.075) - 0.5) * 2) * 0.42 + (noise(place * 0.19) - 0.5) * 0.25
-  var lowest = F32.max_value()
+  var lowest = Land { altitude: F32.max_value(), above_floor: 0 }
   for valley in valleys {
     for k in 1..valley.size {
       near = nearest_between(valley[k - 1], valley[k], place)
-      distance = (place - vec2(near.x, near.y)).length()
-      lowest = min(lowest, near.floor + rise(distance, near.width, spurs))
+      above_floor = rise((place - vec2(near.x, near.y)).length(), near.width, spurs)
+      altitude = near.floor + above_floor
+      if altitude < lowest.altitude { lowest = Land { altitude, above_floor } }
     }
   }
 

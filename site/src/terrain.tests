@@ -1,3 +1,5 @@
+fn altitude_at(place: Vec2) -> F32 { land_at(place).altitude }
+
 test "every valley falls from its head to its mouth" {
   for valley in valleys {
     floors = valley.map(point => altitude_at(vec2(point.x, point.y)))

@@ -1,0 +1,83 @@
+// How fast ice flows: the deeper it is and the steeper its surface, the faster. This is a simple
+// form of what glaciologists call the shallow ice approximation.
+import shading { Vec2, vec2 }
+import ./grid { Cell, cell_count, columns, rows }
+import ./ice { Gate, Ice, whole_drop }
+
+// A month's flow is split into rounds, since only half of a drop can cross at a time. There's an
+// even number, so that the gates end in the order that they began in.
+const rounds = 6
+
+// Ice this many millimeters deep flows as fast as the rounds allow.
+const free_depth = 115_000.0
+
+// Thin ice slides on its bed as though it were this much deeper.
+const sliding_depth = 25_000.0
+
+// The ice's velocity in each cell over the last month, in cells a month. It's worked out from the
+// ice that really crossed each gate, so whatever rides on it goes where the ice went.
+pub type Currents { east: List<F64>, south: List<F64> }
+
+pub fn Currents.new() -> Currents {
+  Currents { east: List.filled(cell_count, 0.0), south: List.filled(cell_count, 0.0) }
+}
+
+// Moves the ice on by a month, and records how it moved.
+pub fn Currents.run(edit self, edit ice: Ice) {
+  var gates = List<Gate>()
+  for row in 0..rows {
+    for cell in row * columns..(row + 1) * columns - 1 {
+      open_gate(edit gates, ice, cell, cell + 1)
+    }
+  }
+
+  for cell in 0..cell_count - columns { open_gate(edit gates, ice, cell, cell + columns) }
+  depths = gates.map(gate => ice.depth(gate.from))
+
+  // The rounds go back and forth, or the ice would lean toward the end that they start from.
+  for _ in 0..rounds {
+    ice.flow(edit gates)
+    gates.reverse()
+  }
+
+  @east.fill(0.0)
+  @south.fill(0.0)
+  for k, gate in gates { @record(gate, depths[k]) }
+}
+
+// Opens a gate from the higher of two neighbors, if that one has any ice.
+fn open_gate(edit gates: List<Gate>, ice: Ice, a: Cell, b: Cell) {
+  from = if ice.surface[a] > ice.surface[b] { a } else { b }
+  depth = F64(ice.depth(from))
+  if depth == 0.0 or ice.surface[a] == ice.surface[b] { return }
+
+  // Each gate steepens the drop at the next, so a row of them passes ease / (1 - ease) of a drop.
+  share = min(depth * (depth + sliding_depth) / (free_depth * (free_depth + sliding_depth)), 1.0)
+  ease = (share / (1.0 + share) * whole_drop).to_int_clamped(1, whole_drop / 2)
+  gates.push(Gate { from, to: a + b - from, ease })
+}
+
+// A cell's velocity is the mean of those at its two sides.
+fn Currents.record(edit self, gate: Gate, depth: Int) {
+  speed = min(F64(gate.passed) / F64(depth), 0.9)
+  half = if gate.to > gate.from { speed / 2.0 } else { -speed / 2.0 }
+  edit axis = if (gate.to - gate.from).abs() == 1 { @east } else { @south }
+  axis[gate.from] += half
+  axis[gate.to] += half
+}
+
+pub fn Currents.in_cell(self, cell: Cell) -> Vec2 { vec2(F32(@east[cell]), F32(@south[cell])) }
+
+// The velocity at a place, blended from the four nearest cells.
+pub fn Currents.at(self, place: Vec2) -> Vec2 {
+  (x, y) = (F64(place.x) - 0.5, F64(place.y) - 0.5)
+  (column, row) = (x.to_int_clamped(0, columns - 2), y.to_int_clamped(0, rows - 2))
+  (corner, across, down) = (row * columns + column, x - F64(column), y - F64(row))
+  vec2(F32(blend(@east, corner, across, down)), F32(blend(@south, corner, across, down)))
+}
+
+fn blend(values: [F64], corner: Int, across: F64, down: F64) -> F64 {
+  above = values[corner] * (1.0 - across) + values[corner + 1] * across
+  below = values[corner + columns] * (1.0 - across) + values[corner + columns + 1] * across
+  above * (1.0 - down) + below * down
+}
