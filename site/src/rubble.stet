@@ -1,0 +1,103 @@
+// The boulders, and the rules that they keep. Other modules say how far each one is pushed, but
+// they can't remove one, pick one up or set one down.
+import ./ice { Ice }
+import ./spot { Shift, Spot, Waypoint }
+
+// Every boulder is kept for good, so the cliffs only have this many to give.
+pub const supply = 120_000
+
+// A route has a waypoint about every this many centimeters.
+const waypoint_spacing = 12_000
+
+pub table Rock | label: Str         | color: u32 {
+  jasper       | "Red jasper"       | 0xd2452c
+  sandstone    | "Gold sandstone"   | 0xe8a62e
+  serpentine   | "Green serpentine" | 0x1f9c7c
+  slate        | "Blue slate"       | 0x3f62c9
+  porphyry     | "Purple porphyry"  | 0xa04aa8
+  gneiss       | "Gray gneiss"      | 0x6e6660
+}
+
+pub type Stage = rolling | carried | resting
+
+// `motion` is its latest move. `fell_in` and `moved_in` are the months of its first and its latest.
+pub type Boulder {
+  pub readonly rock: Rock,
+  pub readonly at: Spot,
+  pub readonly stage: Stage = :rolling,
+  pub readonly motion: Shift = Shift {},
+  pub readonly fell_in: Int,
+  pub readonly moved_in: Int,
+  pub readonly route: List<Waypoint>,
+} where route.size > 0
+
+// A boulder's position in the list is its number, which never changes.
+pub type Rubble { pub readonly boulders: List<Boulder> }
+
+pub fn Rubble.new() -> Rubble { Rubble { boulders: [] } }
+
+// Lets a boulder fall, unless the supply has run out.
+pub fn Rubble.tip(edit self, rock: Rock, at: Spot, month: Int) {
+  spec count = old @boulders.size
+  claim @boulders.size == (if count < supply { count + 1 } else { count })
+  claim every k in 0..count { @boulders[k] == (old @boulders)[k] }
+  claim if count < supply {
+    @boulders[count].rock == rock
+      and @boulders[count].at == at
+      and @boulders[count].route == [at.waypoint()]
+  }
+
+  if @boulders.size >= supply { return }
+  @boulders.push(Boulder { rock, at, fell_in: month, moved_in: month, route: [at.waypoint()] })
+}
+
+// Moves each boulder that isn't resting by what `push` gives for it.
+pub fn Rubble.pass_month(edit self, ice: Ice, month: Int, push: pure fn(Int, Boulder) -> Shift) {
+  // No boulder disappears, turns into another or forgets where it has been.
+  claim @boulders.size == old @boulders.size
+  claim every k, before in old @boulders { is_same_boulder(before, @boulders[k]) }
+
+  // A carried boulder is set down only where the ice beneath it is gone.
+  claim every k, before in old @boulders {
+    if before.stage == :carried and @boulders[k].stage != :carried {
+      ice.surface[@boulders[k].at.cell()] == ice.bed[@boulders[k].at.cell()]
+    }
+  }
+
+  // None is left lying while ice flows past it, and none is carried by ice that isn't there.
+  claim every boulder in @boulders {
+    (boulder.stage == :carried) == (ice.depth(boulder.at.cell()) > 0)
+  }
+
+  // A ridge stays where it was left, until the ice comes back for it.
+  claim every k, before in old @boulders {
+    if before.stage == :resting { @boulders[k].at == before.at }
+  }
+
+  for number, edit boulder in @boulders {
+    if boulder.stage != :resting { boulder.move(push(number, boulder), month) }
+    boulder.stage = next_stage(ice.depth(boulder.at.cell()) > 0, boulder.motion != Shift {})
+  }
+}
+
+table next_stage(is_on_ice: Bool, is_moving: Bool) -> Stage {
+  true  | _     => :carried
+  false | true  => :rolling
+  false | false => :resting
+}
+
+spec fn is_same_boulder(before: Boulder, after: Boulder) -> Bool {
+  after.rock == before.rock
+    and after.fell_in == before.fell_in
+    and (after.route == before.route or after.route == before.route + [after.at.waypoint()])
+}
+
+fn Boulder.move(edit self, shift: Shift, month: Int) {
+  @at = @at.moved(shift)
+  @motion = shift
+  @moved_in = month
+  last = Spot.of_waypoint(@route[@route.size - 1])
+  if (@at.x - last.x).abs() + (@at.y - last.y).abs() >= waypoint_spacing {
+    @route.push(@at.waypoint())
+  }
+}

@@ -1,0 +1,48 @@
+import ./grid
+
+// Level ground with a thin strip of ice over the first three cells.
+fn strip() -> Ice {
+  var ice = Ice(List.filled(grid.cell_count, 0))
+  for cell in 0..3 { ice.add_snow(cell, 1) }
+  ice
+}
+
+// Ice carries a boulder 10 meters east each month, and it doesn't roll.
+fn Rubble.convey(edit self, ice: Ice, months: Int) {
+  for month in 0..months {
+    @pass_month(ice, month, (_, boulder) => Shift {
+      x: if boulder.stage == :carried { 1000 } else { 0 },
+    })
+  }
+}
+
+test "a boulder rides to the edge of the ice, rests there, and rides on when the ice returns" {
+  var ice = strip(), rubble = Rubble()
+  rubble.tip(:slate, Spot { x: 500, y: 0 }, 0)
+  rubble.convey(ice, 10)
+  expect rubble.boulders[0].stage == :carried
+
+  rubble.convey(ice, 30)
+  expect rubble.boulders[0].stage == :resting and rubble.boulders[0].at.x == 15_500
+
+  ice.add_snow(3, 1)
+  rubble.convey(ice, 30)
+  expect rubble.boulders[0].stage == :resting and rubble.boulders[0].at.x == 20_500
+  expect rubble.boulders[0].route.map(waypoint => Spot.of_waypoint(waypoint).x) == [500, 12_500]
+}
+
+test "a boulder is set down where it is when the ice melts from under it" {
+  var ice = strip(), rubble = Rubble()
+  rubble.tip(:slate, Spot { x: 500, y: 0 }, 0)
+  rubble.convey(ice, 1)
+  ice.melt(0, 1)
+  rubble.pass_month(ice, 1, (_, _) => Shift {})
+  expect rubble.boulders[0].stage == :resting and rubble.boulders[0].at.x == 500
+}
+
+test "when the supply runs out, new boulders are refused and the old ones stay" {
+  var rubble = Rubble()
+  for _ in 0..supply { rubble.tip(:gneiss, Spot { x: 0, y: 0 }, 0) }
+  rubble.tip(:jasper, Spot { x: 0, y: 0 }, 1)
+  expect rubble.boulders.count(boulder => boulder.rock == :gneiss) == supply == rubble.boulders.size
+}

@@ -1,0 +1,68 @@
+// Boulders' positions, in whole centimeters from the map's north-west corner. A Spot can't be off
+// the map, so no boulder can be lost over the edge.
+import shading { Vec2, vec2 }
+import ./grid { Cell, columns, rows }
+
+pub const cell_side = grid.cell_meters * 100
+
+type Easting = Int where 0 <= it < columns * cell_side
+type Southing = Int where 0 <= it < rows * cell_side
+
+pub data Spot { x: Easting, y: Southing }
+
+// One month's move. It's under a cell each way, so a boulder can't jump a stretch of bare ground.
+type Stride = Int where -cell_side < it < cell_side
+pub data Shift { x: Stride = 0, y: Stride = 0 }
+
+pub fn Spot.cell(self) -> Cell { @y / cell_side * columns + @x / cell_side }
+
+pub fn Spot.moved(self, shift: Shift) -> Spot {
+  Spot {
+    x: (@x + shift.x).clamp(0, columns * cell_side - 1),
+    y: (@y + shift.y).clamp(0, rows * cell_side - 1),
+  }
+}
+
+// ## To and from places, which are measured in cells
+
+pub fn Spot.nearest(place: Vec2) -> Spot {
+  Spot {
+    x: (place.x * cell_side).to_int_clamped(0, columns * cell_side - 1),
+    y: (place.y * cell_side).to_int_clamped(0, rows * cell_side - 1),
+  }
+}
+
+pub fn Spot.place(self) -> Vec2 { vec2(F32(@x), F32(@y)) / cell_side }
+
+pub fn Shift.nearest(cells: Vec2) -> Shift { Shift { x: stride(cells.x), y: stride(cells.y) } }
+
+pub fn Shift.cells(self) -> Vec2 { vec2(F32(@x), F32(@y)) / cell_side }
+
+fn stride(cells: F32) -> Stride {
+  (cells * cell_side).to_int_clamped(1 - cell_side, cell_side - 1)
+}
+
+// ## Waypoints
+
+// A Spot to the meter, in one small number. Routes have millions of these between them.
+pub type Waypoint = Int where 0 <= it < map_meters * rows * grid.cell_meters
+
+const map_meters = columns * grid.cell_meters
+
+pub fn Spot.waypoint(self) -> Waypoint { @y / 100 * map_meters + @x / 100 }
+
+pub fn Spot.of_waypoint(waypoint: Waypoint) -> Spot {
+  Spot { x: waypoint % map_meters * 100, y: waypoint / map_meters * 100 }
+}
+
+pub proof fn waypoints_are_within_a_meter(spot: Spot) {
+  claim 0 <= spot.x - Spot.of_waypoint(spot.waypoint()).x < 100
+  claim 0 <= spot.y - Spot.of_waypoint(spot.waypoint()).y < 100
+}
+
+test "spots and places agree about cells" (cell: Cell) {
+  spot = Spot.nearest(grid.center_of(cell))
+  expect spot.cell() == cell and spot.place() == grid.center_of(cell)
+}
+
+expect Spot { x: 10, y: 10 }.moved(Shift { x: -99, y: 5 }) == Spot { x: 0, y: 15 }
