@@ -4,8 +4,7 @@ import shading { Vec2, vec2 }
 import ./grid { Cell, cell_count, columns, rows }
 import ./ice { Gate, Ice, whole_drop }
 
-// A month's flow is split into rounds, since only half of a drop can cross at a time. There's an
-// even number, so that the gates end in the order that they began in.
+// A month's flow is split into rounds, since only half of a drop can cross at a time.
 const rounds = 6
 
 // Ice this many millimeters deep flows as fast as the rounds allow.
@@ -33,12 +32,7 @@ pub fn Currents.run(edit self, edit ice: Ice) {
 
   for cell in 0..cell_count - columns { open_gate(edit gates, ice, cell, cell + columns) }
   depths = gates.map(gate => ice.depth(gate.from))
-
-  // The rounds go back and forth, or the ice would lean toward the end that they start from.
-  for _ in 0..rounds {
-    ice.flow(edit gates)
-    gates.reverse()
-  }
+  for _ in 0..rounds { ice.flow(edit gates) }
 
   @east.fill(0.0)
   @south.fill(0.0)
