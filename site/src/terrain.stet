@@ -52,8 +52,9 @@ fn cut_corners(path: [Bend]) -> List<Bend> {
   cut
 }
 
-// `above_floor` is how far the rock is above the middle of its valley.
-pub data Land { altitude: F32, above_floor: F32 }
+// `above_floor` is how far the rock is above the middle of its valley, and `from_middle` is how
+// many cells away the nearest valley's middle is.
+pub data Land { altitude: F32, above_floor: F32 = 0, from_middle: F32 = 0 }
 
 // The land at the center of each cell.
 pub fn survey() -> List<Land> {
@@ -61,19 +62,39 @@ pub fn survey() -> List<Land> {
 }
 
 fn land_at(place: Vec2) -> Land {
-  // Spurs and gullies push each wall in and out.
-  spurs = (0.3 - abs(noise(place * 0.075) - 0.5) * 2) * 0.42 + (noise(place * 0.19) - 0.5) * 0.25
-  var lowest = Land { altitude: F32.max_value(), above_floor: 0 }
+  // Spurs push each wall in and out.
+  spurs = (0.3 - abs(noise(place * 0.075) - 0.5) * 2) * 0.4 + (noise(place * 0.17) - 0.5) * 0.3
+
+  // The mountains fall away again toward the edges of the map.
+  from_edge = place.min(grid.size - place)
+  ceiling = 330 + min(from_edge.x, from_edge.y) * 26 * (1 + spurs)
+
+  var lowest = Land { altitude: F32.max_value() }, nearest = F32.max_value()
   for valley in valleys {
-    for k in 1..valley.size {
-      near = nearest_between(valley[k - 1], valley[k], place)
-      above_floor = rise((place - vec2(near.x, near.y)).length(), near.width, spurs)
-      altitude = near.floor + above_floor
-      if altitude < lowest.altitude { lowest = Land { altitude, above_floor } }
-    }
+    (section, from_middle) = section_near(valley, place)
+    above_floor = min(rise(from_middle, section.width, spurs), ceiling)
+    altitude = section.floor + above_floor
+    if altitude < lowest.altitude { lowest = Land { altitude, above_floor } }
+    nearest = min(nearest, from_middle)
   }
 
-  lowest
+  Land { ..lowest, from_middle: nearest }
+}
+
+// A valley's floor and width beside a place, and the distance to its center line. Nearer stretches
+// count for much more, but all are blended, or there'd be a step on the inside of each bend.
+fn section_near(valley: [Bend], place: Vec2) -> (Bend, F32) {
+  var sum = bend(0, 0, 0, 0), weights: F32 = 0, nearest = F32.max_value()
+  for k in 1..valley.size {
+    near = nearest_between(valley[k - 1], valley[k], place)
+    squared = (place - vec2(near.x, near.y)).length_squared()
+    weight = (30 / (squared + 30)).powi(4)
+    sum += near * weight
+    weights += weight
+    nearest = min(nearest, squared)
+  }
+
+  (sum / weights, nearest.sqrt())
 }
 
 fn nearest_between(start: Bend, end: Bend, place: Vec2) -> Bend {
@@ -87,5 +108,5 @@ fn rise(distance: F32, width: F32, spurs: F32) -> F32 {
   dish = 30 * min(distance / width, 1.3).powi(2)
   beyond = max(distance - width, 0)
   climb = beyond * beyond / (beyond + 1.5) * (1 + spurs * smoothstep(0, 7, beyond))
-  dish + 520 * (1 - exp(-climb / 14)) + climb * 17
+  dish + 130 * (1 - exp(-climb / 6)) + climb * 33
 }

@@ -1,0 +1,31 @@
+import shading { Vec2, vec2 }
+import test_tabs { BrowserTab, TestColor, css, open_blank_tab, wait }
+
+with test_tabs
+
+// The window shows the whole map, at this many pixels to a cell.
+const cell_pixels = 5.0
+
+fn open_exhibit() -> BrowserTab {
+  tab = open_blank_tab()
+  tab.add_gpu()
+  tab.resize(960, 600)
+  tab.set_frame_rate(10)
+  tab.visit("/")
+  tab
+}
+
+fn color_of(tab: BrowserTab, place: Vec2) -> TestColor {
+  tab.color_at(css("canvas"), F64(place.x) * cell_pixels, F64(place.y) * cell_pixels)
+}
+
+fn is_green(color: TestColor) -> Bool { color.g > color.r + 10 and color.g > color.b + 20 }
+fn is_water(color: TestColor) -> Bool { color.b > color.r + 60 and color.g > color.r + 50 }
+
+test "the first screen shows the landscape" {
+  set_time_limit(3m)
+  tab = open_exhibit()
+  wait(200ms)
+  expect is_green(color_of(tab, vec2(186, 88)))
+  expect is_water(color_of(tab, vec2(190, 58)))
+}
