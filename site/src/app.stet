@@ -3,7 +3,7 @@ import browser
 import gpu
 import graphics
 import ./draw/scene { Scene, Shot }
-import ./valley { Valley }
+import ./exhibit
 import ./viewport { Viewport }
 import ./weather
 
@@ -27,15 +27,20 @@ task play {
   run while @has_gpu == true and @screen is some(canvas)
 
   graphics.resize_to_display(canvas)
-  scene = Scene(Valley(), canvas)
+  var scene = Scene(exhibit.valley, canvas), last_frame = await Window.next_frame()
   loop {
     now = await Window.next_frame()
+
+    // A hidden tab gets no frames, so the gap is limited.
+    exhibit.advance(min(now - last_frame, 100.0) / 1000.0)
+    last_frame = now
     graphics.resize_to_display(canvas)
     viewport = Viewport { width: F64(canvas.client_width), height: F64(canvas.client_height) }
+    scene.follow(exhibit.valley, exhibit.now())
     scene.draw(canvas, Shot {
       lens: viewport.lens(),
       seconds: F32(now / 1000.0),
-      snow_line: F32(weather.snow_line(0.0)),
+      snow_line: F32(weather.snow_line(exhibit.warmth)),
     })
   }
 }

@@ -20,12 +20,14 @@ fn color_of(tab: BrowserTab, place: Vec2) -> TestColor {
 }
 
 fn is_green(color: TestColor) -> Bool { color.g > color.r + 10 and color.g > color.b + 20 }
+fn is_ice(color: TestColor) -> Bool { color.g > 185 and color.b > 215 }
 fn is_water(color: TestColor) -> Bool { color.b > color.r + 60 and color.g > color.r + 50 }
 
-test "the first screen shows the landscape" {
+test "the first screen shows a glacier in its landscape" {
   set_time_limit(3m)
   tab = open_exhibit()
   wait(200ms)
   expect is_green(color_of(tab, vec2(186, 88)))
   expect is_water(color_of(tab, vec2(190, 58)))
+  expect is_ice(color_of(tab, vec2(24, 54)))
 }

@@ -26,6 +26,13 @@ pub fn Valley.new() -> Valley {
   }
 }
 
+// A valley whose glacier has had time to grow.
+pub fn Valley.with_history() -> Valley {
+  var valley = Valley()
+  for _ in 0..1500 { valley.pass_month(0.0) }
+  valley
+}
+
 pub fn Valley.paint_snow(edit self, place: Vec2, strength: F64) {
   @weather.paint(place, storm_radius, strength)
 }

@@ -89,15 +89,18 @@ fn spline_slope(offset: F32) -> F32 {
 // Cuts gullies that run down the slope. Each round's are smaller, and run down the sides of the
 // last round's, so they branch as water would have made them.
 fn eroded_altitude(cells: gpu.Buffer<Land>, place: Vec2, above_floor: F32) -> F32 {
-  var (altitude, slope) = smooth_surface(cells, place)
+  // The slope runs straight on past the last cells, or the map would have a flat rim.
+  inside = place.max(vec2(2, 2)).min(grid.size - 2)
+  var (altitude, slope) = smooth_surface(cells, inside)
+  altitude += slope.dot(place - inside)
 
   // The ice has ground the valley floors smooth.
   var depth = mix(1.5, 62, smoothstep(40, 380, above_floor)), spacing: F32 = 11
   for _ in 0..5 {
     // The waves flatten out on a crest, where the slope suddenly turns around.
-    steepness = smoothstep(0, 30, slope.length())
+    steepness = smoothstep(0, 22, slope.length())
     wave = gullies(place / spacing, slope.normalize_or_zero().perpendicular() * steepness)
-    altitude += wave.z * depth
+    altitude += wave.z * depth * mix(0.15, 1, steepness)
     slope += wave.xy() * (depth / spacing)
     spacing *= 0.5
     depth *= 0.41

@@ -1,36 +1,70 @@
 // Draws the valley. All that's kept here is on the GPU, and can be made again from the Valley.
 import browser
 import graphics as g
-import shading { Rgb, Vec2, black }
+import shading { Rgb, Vec2, black, rgb, smoothstep }
 import ../valley { Valley }
 import ../viewport { Lens }
+import ./fields { Body, Fields }
+import ./glacier { Markings }
 import ./ground
 import ./light
-import ./relief { Relief }
+import ./relief { Bedrock, Relief }
 
 // What a frame depends on, apart from the valley itself.
 pub data Shot { lens: Lens, seconds: F32, snow_line: F32 }
 
-pub type Scene { relief: Relief }
+// `month` is the one that the fields show, and `time` is how far the markings have drifted.
+pub type Scene { relief: Relief, fields: Fields, markings: Markings, month: Int, time: F64 }
 
 pub fn Scene.new(valley: Valley, canvas: HTMLCanvasElement) -> Scene {
   // The relief is finer than the screen, so that it stays sharp for some way into a zoom.
-  detail = (Int(max(canvas.width, canvas.height)) / 90).clamp(4, 16)
-  Scene { relief: Relief(valley.lands, detail) }
+  relief = Relief(valley.lands, (Int(max(canvas.width, canvas.height)) / 110).clamp(4, 16))
+  fields = Fields()
+  fields.update(valley)
+  markings = Markings(fields, relief)
+  Scene { relief, fields, markings, month: valley.month, time: F64(valley.month) }
+}
+
+// Catches up with the valley. `time` is in months, and includes the part of one that's under way.
+pub fn Scene.follow(edit self, valley: Valley, time: F64) {
+  if valley.month != @month { @fields.update(valley) }
+  if time > @time { @markings.drift(@fields, @relief, F32(time - @time)) }
+  (@month, @time) = (valley.month, time)
 }
 
 pub fn Scene.draw(self, canvas: HTMLCanvasElement, shot: Shot) {
   g.Frame.new(canvas).render_to_screen(black, (edit pass) => {
     pass.camera = shot.lens.camera
-    pass.fill(pixel => @land_color(shot.lens.place_of(pixel.position_2d()), shot))
+    pass.fill(pixel => @color_at(shot.lens.place_of(pixel.position_2d()), shot))
   })
 }
 
-fn Scene.land_color(self, place: Vec2, shot: Shot) -> Rgb {
-  rock = @relief.at(place)
+fn Scene.color_at(self, place: Vec2, shot: Shot) -> Rgb {
+  (rock, body) = (@relief.at(place), @fields.body_at(place))
+
+  // Thin ice fills the gullies first, which frays its edge on a mountainside.
+  presence = body.presence * (1 + rock.hollow.clamp(-0.5, 1) * 1.6)
+  blur = shot.lens.cells_per_pixel * 0.6
+  ice = smoothstep(0.5 - blur, 0.5 + blur, presence)
+  var color = black
+  if ice < 1 { color += @land_color(place, rock, shot) * (1 - ice) }
+  if ice > 0 { color += @ice_color(place, rock, body, shot) * ice }
+  color
+}
+
+fn Scene.land_color(self, place: Vec2, rock: Bedrock, shot: Shot) -> Rgb {
   wetness = ground.wetness(rock)
   color = ground.soil(place, rock)
     .mix(ground.water(place, rock, shot.seconds), wetness)
     .mix(ground.snow, ground.dusting(rock, shot.snow_line))
-  color * light.on_slope(rock.slope * (1 - wetness), rock.sun(0))
+  ice_shadow = smoothstep(2, 14, @fields.body_at(place + light.sunward * 0.9).depth)
+  color * light.on_slope(rock.slope * (1 - wetness), rock.sun(0) * (1 - ice_shadow * 0.8))
+}
+
+fn Scene.ice_color(self, place: Vec2, rock: Bedrock, body: Body, shot: Shot) -> Rgb {
+  color = @markings.color_at(place, body, rock.altitude + body.depth - shot.snow_line)
+
+  // Thin ice takes the shape of the rock. Light scatters inside ice, so its shadows are pale.
+  slope = rock.slope.mix(body.slope, smoothstep(-6, 14, body.depth))
+  color * (light.on_slope(slope, rock.sun(body.depth)) * 0.8 + rgb(0.2, 0.22, 0.22))
 }
