@@ -1,17 +1,25 @@
 // The whole world, which moves on a month at a time.
-import shading { Vec2 }
+import shading { Vec2, mix, random, vec2 }
+import ./cliffs { Cliffs, Crag }
+import ./climate
 import ./flow { Currents }
+import ./grid
 import ./ice { Ice }
+import ./rubble { Boulder, Rubble }
+import ./spot { Shift }
 import ./terrain { Land }
 import ./weather { Weather }
 
 pub const storm_radius: F32 = 9
+const resting_slope: F32 = 0.45
 
 pub type Valley {
   pub readonly lands: List<Land>,
   pub readonly ice: Ice,
   pub readonly currents: Currents,
   pub readonly weather: Weather,
+  pub readonly rubble: Rubble,
+  cliffs: Cliffs,
   pub readonly month: Int = 0,
 }
 
@@ -22,6 +30,8 @@ pub fn Valley.new() -> Valley {
     ice: Ice(lands.map(land => (land.altitude * 1000).to_int_clamped())),
     currents: Currents(),
     weather: Weather(lands),
+    rubble: Rubble(),
+    cliffs: Cliffs(lands),
     lands,
   }
 }
@@ -29,7 +39,7 @@ pub fn Valley.new() -> Valley {
 // A valley whose glacier has had time to grow.
 pub fn Valley.with_history() -> Valley {
   var valley = Valley()
-  for _ in 0..1500 { valley.pass_month(0.0) }
+  for month in 0..climate.opening_month { valley.pass_month(climate.warmth_in(month)) }
   valley
 }
 
@@ -37,8 +47,42 @@ pub fn Valley.paint_snow(edit self, place: Vec2, strength: F64) {
   @weather.paint(place, storm_radius, strength)
 }
 
+pub fn Valley.tip_boulder(edit self, crag: Crag) { crag.shed(edit @rubble, @month) }
+
+pub fn Valley.start_rockfall(edit self, crag: Crag) { @cliffs.start_rockfall(crag, @month) }
+
 pub fn Valley.pass_month(edit self, warmth: F64) {
   @month += 1
   @currents.run(edit @ice)
   @weather.pass_month(edit @ice, warmth)
+  @cliffs.crumble(edit @rubble, @month)
+  @rubble.pass_month(
+    @ice,
+    @month,
+    (number, boulder) => Shift.nearest(
+      if boulder.stage == :carried {
+        @currents.at(boulder.at.place())
+      } else {
+        roll(number, boulder, @ice)
+      }
+    ),
+  )
+}
+
+// How far a loose boulder rolls in a month. It gathers speed on any slope that's too steep for it
+// to lie on. Some are rounder than others and coast farther, which gives a ridge its width.
+fn roll(number: Int, boulder: Boulder, ice: Ice) -> Vec2 {
+  downhill = fall_at(boulder.at.place(), ice)
+  pull = downhill.normalize_or_zero() * (max(downhill.length() - resting_slope, 0) * 0.25)
+  motion = boulder.motion.cells() * mix(0.3, 0.9, random(number).sqrt()) + pull
+  if motion.length() < 0.005 { Vec2.zero() } else { motion }
+}
+
+// The way downhill, with the slope as its length.
+fn fall_at(place: Vec2, ice: Ice) -> Vec2 {
+  east =
+    ice.surface[grid.cell_at(place - vec2(1, 0))] - ice.surface[grid.cell_at(place + vec2(1, 0))]
+  south =
+    ice.surface[grid.cell_at(place - vec2(0, 1))] - ice.surface[grid.cell_at(place + vec2(0, 1))]
+  vec2(F32(east), F32(south)) / (2000 * grid.cell_meters)
 }

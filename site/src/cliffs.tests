@@ -1,0 +1,24 @@
+const quarry = Crag { place: vec2(150, 20), rock: :slate }
+
+fn count_near(fallen: Rubble, crag: Crag) -> Int {
+  fallen.boulders.count(
+    boulder => boulder.rock == crag.rock and (boulder.at.place() - crag.place).length() < 1
+  )
+}
+
+test "each crag keeps shedding its own rock, and a visitor's rockfall ends after fifteen years" {
+  var cliffs = Cliffs([]), fallen = Rubble()
+  cliffs.start_rockfall(quarry, 0)
+  for month in 1..=300 { cliffs.crumble(edit fallen, month) }
+  expect count_near(fallen, quarry) == 180
+  expect crags.all(crag => count_near(fallen, crag) == 60)
+}
+
+test "the last of the supply is saved for visitors" {
+  var cliffs = Cliffs([]), fallen = Rubble()
+  for _ in 0..rubble.supply - reserve { crags[0].shed(edit fallen, 0) }
+  cliffs.start_rockfall(quarry, 0)
+  for month in 1..=10 { cliffs.crumble(edit fallen, month) }
+  expect count_near(fallen, quarry) == 10
+  expect fallen.boulders.size == rubble.supply - reserve + 10
+}
