@@ -1,11 +1,10 @@
 // The page: it finds a GPU, and draws the valley on each frame.
 import browser
 import gpu
-import graphics
-import ./draw/scene { Scene, Shot }
-import ./exhibit
-import ./viewport { Viewport }
-import ./weather
+import site
+import ./exhibit { Exhibit }
+
+const config = site.Config { wasm: ["site/src/engine"] }
 
 var screen: HTMLCanvasElement? = none
 var has_gpu: Bool? = none
@@ -23,25 +22,24 @@ task find_gpu {
   }
 }
 
+// The exhibit is too large to keep in a var, so this task owns it. It outlasts a lost GPU.
 task play {
-  run while @has_gpu == true and @screen is some(canvas)
+  run while @screen is some(canvas)
 
-  graphics.resize_to_display(canvas)
-  var scene = Scene(exhibit.valley, canvas), last_frame = await Window.next_frame()
+  var running = Exhibit()
   loop {
-    now = await Window.next_frame()
+    var last_frame = await Window.next_frame()
+    if @has_gpu != true { continue }
 
-    // A hidden tab gets no frames, so the gap is limited.
-    exhibit.advance(min(now - last_frame, 100.0) / 1000.0)
-    last_frame = now
-    graphics.resize_to_display(canvas)
-    viewport = Viewport { width: F64(canvas.client_width), height: F64(canvas.client_height) }
-    scene.follow(exhibit.valley, exhibit.now())
-    scene.draw(canvas, Shot {
-      lens: viewport.lens(),
-      seconds: F32(now / 1000.0),
-      snow_line: F32(weather.snow_line(exhibit.warmth)),
-    })
+    var scene = running.new_scene(canvas)
+    while @has_gpu == true {
+      running.draw(edit scene, canvas)
+      now = await Window.next_frame()
+
+      // A hidden tab gets no frames, so the gap is limited.
+      running.advance(min(now - last_frame, 100.0) / 1000.0)
+      last_frame = now
+    }
   }
 }
 

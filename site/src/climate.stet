@@ -4,15 +4,15 @@
 data Spell { years: Int, warmth: F64 }
 
 const cycle: [Spell; _] = [
-  Spell { years: 95, warmth: -1.0 },
-  Spell { years: 40, warmth: 0.0 },
+  Spell { years: 70, warmth: -1.0 },
+  Spell { years: 32, warmth: 0.0 },
   Spell { years: 50, warmth: 1.0 },
   Spell { years: 50, warmth: 2.0 },
   Spell { years: 50, warmth: 3.2 },
 ]
 
 // The page opens this many months in, as the glacier is drawing back from its second ridge.
-pub const opening_month = 141 * 12
+pub const opening_month = 106 * 12
 
 pub fn warmth_in(month: Int) -> F64 {
   var year = month / 12 % cycle.sum(spell => spell.years)
@@ -24,5 +24,5 @@ pub fn warmth_in(month: Int) -> F64 {
   panic("the spells fill the cycle")
 }
 
-expect warmth_in(95 * 12 - 1) == -1.0 and warmth_in(95 * 12) == 0.0
-expect warmth_in(285 * 12 - 1) == 3.2 and warmth_in(285 * 12) == -1.0
+expect warmth_in(70 * 12 - 1) == -1.0 and warmth_in(70 * 12) == 0.0
+expect warmth_in(252 * 12 - 1) == 3.2 and warmth_in(252 * 12) == -1.0

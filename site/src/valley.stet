@@ -36,9 +36,17 @@ pub fn Valley.new() -> Valley {
   }
 }
 
-// A valley whose glacier has had time to grow.
+// A valley whose glacier has had time to gather stripes and leave its first ridges.
 pub fn Valley.with_history() -> Valley {
   var valley = Valley()
+
+  // One great snowfall fills the valleys, which saves running the first half century.
+  for cell in 0..grid.cell_count {
+    land = valley.lands[cell]
+    meters = min(min(land.altitude - 1700, 3200 - land.altitude) * 0.4, 160) - land.above_floor
+    valley.ice.add_snow(cell, (meters * 1000).to_int_clamped(0, 200_000))
+  }
+
   for month in 0..climate.opening_month { valley.pass_month(climate.warmth_in(month)) }
   valley
 }

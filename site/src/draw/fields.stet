@@ -2,16 +2,14 @@
 import gpu
 import graphics as g { Texture }
 import shading { Vec2, rgba, vec2 }
-import ../grid { cell_count, columns, rows }
-import ../valley { Valley }
+import ../grid { columns, rows }
+import ../engine { Cells }
 import ./light { read_map, read_smoothly }
 
 pub type Fields { body: Texture, motion: Texture }
 
 // The ice at one place, in meters. `presence` passes 0.5 at its edge.
 pub data Body { slope: Vec2, depth: F32, presence: F32 }
-
-data CellState { depth: F32, surface: F32, velocity: Vec2 }
 
 pub fn Fields.new() -> Fields {
   Fields {
@@ -20,31 +18,24 @@ pub fn Fields.new() -> Fields {
   }
 }
 
-pub fn Fields.update(self, valley: Valley) {
-  cells = gpu.Buffer.of(List.filled_by(cell_count, cell => CellState {
-    depth: F32(valley.ice.depth(cell)) / 1000,
-    surface: F32(valley.ice.surface[cell]) / 1000,
-    velocity: valley.currents.in_cell(cell),
-  }))
-
+pub fn Fields.update(self, cells: Cells) {
+  (depths, surfaces) = (gpu.Buffer.of(cells.depth), gpu.Buffer.of(cells.surface))
   @body.fill((x, y) => {
-    depth = state_of(cells, x, y).depth
-    east = state_of(cells, x + 1, y).surface - state_of(cells, x - 1, y).surface
-    south = state_of(cells, x, y + 1).surface - state_of(cells, x, y - 1).surface
+    depth = value_at(depths, x, y)
+    east = value_at(surfaces, x + 1, y) - value_at(surfaces, x - 1, y)
+    south = value_at(surfaces, x, y + 1) - value_at(surfaces, x, y - 1)
     slope = vec2(east, south) / (2 * grid.cell_meters)
 
-    // This grows gradually with depth, so that the edge glides across a cell as it fills.
-    rgba(slope.x, slope.y, depth, depth.sqrt() * 0.15 + depth * 0.06)
+    // Presence grows gradually with depth, so that the edge glides across a cell as it fills.
+    rgba(slope.x, slope.y, depth, depth.sqrt() * 0.3 + depth * 0.04)
   })
 
-  @motion.fill((x, y) => {
-    state = state_of(cells, x, y)
-    rgba(state.velocity.x, state.velocity.y, 0, 0)
-  })
+  (eastward, southward) = (gpu.Buffer.of(cells.east), gpu.Buffer.of(cells.south))
+  @motion.fill((x, y) => rgba(value_at(eastward, x, y), value_at(southward, x, y), 0, 0))
 }
 
-fn state_of(cells: gpu.Buffer<CellState>, x: Int, y: Int) -> CellState {
-  cells.items()[y.clamp(0, rows - 1) * columns + x.clamp(0, columns - 1)]
+fn value_at(values: gpu.Buffer<F32>, x: Int, y: Int) -> F32 {
+  values.items()[y.clamp(0, rows - 1) * columns + x.clamp(0, columns - 1)]
 }
 
 pub fn Fields.body_at(self, place: Vec2) -> Body {

@@ -1,8 +1,8 @@
-// Draws the valley. All that's kept here is on the GPU, and can be made again from the Valley.
+// Draws the valley. All that's kept here is on the GPU, and can be made again from the valley.
 import browser
 import graphics as g
 import shading { Rgb, Vec2, black, rgb, smoothstep }
-import ../valley { Valley }
+import ../engine { Engine }
 import ../viewport { Lens }
 import ./fields { Body, Fields }
 import ./glacier { Markings }
@@ -16,20 +16,23 @@ pub data Shot { lens: Lens, seconds: F32, snow_line: F32 }
 // `month` is the one that the fields show, and `time` is how far the markings have drifted.
 pub type Scene { relief: Relief, fields: Fields, markings: Markings, month: Int, time: F64 }
 
-pub fn Scene.new(valley: Valley, canvas: HTMLCanvasElement) -> Scene {
+pub fn Scene.new(valley: Engine, canvas: HTMLCanvasElement) -> Scene {
   // The relief is finer than the screen, so that it stays sharp for some way into a zoom.
-  relief = Relief(valley.lands, (Int(max(canvas.width, canvas.height)) / 110).clamp(4, 16))
+  relief = Relief(engine.lands(valley), (Int(max(canvas.width, canvas.height)) / 110).clamp(4, 16))
   fields = Fields()
-  fields.update(valley)
+  fields.update(engine.cells(valley))
   markings = Markings(fields, relief)
-  Scene { relief, fields, markings, month: valley.month, time: F64(valley.month) }
+  month = engine.month(valley)
+  Scene { relief, fields, markings, month, time: F64(month) }
 }
 
-// Catches up with the valley. `time` is in months, and includes the part of one that's under way.
-pub fn Scene.follow(edit self, valley: Valley, time: F64) {
-  if valley.month != @month { @fields.update(valley) }
+// Catches up with the valley. `unspent` is the part of the next month that's under way.
+pub fn Scene.follow(edit self, valley: Engine, unspent: F64) {
+  month = engine.month(valley)
+  time = F64(month) + unspent
+  if month != @month { @fields.update(engine.cells(valley)) }
   if time > @time { @markings.drift(@fields, @relief, F32(time - @time)) }
-  (@month, @time) = (valley.month, time)
+  (@month, @time) = (month, time)
 }
 
 pub fn Scene.draw(self, canvas: HTMLCanvasElement, shot: Shot) {

@@ -1,0 +1,31 @@
+// The page's only way to reach the valley. This module and all that it imports are built as Wasm,
+// which is over twice as fast here. Whatever it returns is copied, so the large results are plain
+// lists of numbers.
+import ./grid { cell_count }
+import ./terrain { Land }
+import ./valley { Valley }
+
+pub unique type Engine { valley: Valley }
+
+export fn start() -> Engine { Engine { valley: Valley.with_history() } }
+
+export fn pass_month(edit engine: Engine, warmth: F64) { engine.valley.pass_month(warmth) }
+
+export fn month(engine: Engine) -> Int { engine.valley.month }
+
+// ## For drawing
+
+export fn lands(engine: Engine) -> List<Land> { engine.valley.lands }
+
+// Each list has a number for each cell. Heights are in meters, and velocities in cells a month.
+pub data Cells { depth: List<F32>, surface: List<F32>, east: List<F32>, south: List<F32> }
+
+export fn cells(engine: Engine) -> Cells {
+  world = engine.valley
+  Cells {
+    depth: List.filled_by(cell_count, cell => F32(world.ice.depth(cell)) / 1000),
+    surface: world.ice.surface.map(height => F32(height) / 1000),
+    east: List.filled_by(cell_count, cell => world.currents.in_cell(cell).x),
+    south: List.filled_by(cell_count, cell => world.currents.in_cell(cell).y),
+  }
+}
