@@ -19,6 +19,17 @@ fn color_of(tab: BrowserTab, place: Vec2) -> TestColor {
   tab.color_at(css("canvas"), F64(place.x) * cell_pixels, F64(place.y) * cell_pixels)
 }
 
+// The colors on a line, every half of a cell.
+fn colors_along(tab: BrowserTab, from: Vec2, to: Vec2) -> List<TestColor> {
+  count = ((to - from).length() * 2).to_int_clamped(1, 999)
+  List.filled_by(count, k => color_of(tab, from.mix(to, F32(k) / F32(count))))
+}
+
+fn is_red(color: TestColor) -> Bool {
+  color.r > color.g + 50 and color.g < color.b + 40 and color.r > color.b + 50
+}
+
+fn is_blue(color: TestColor) -> Bool { color.b > color.g + 60 and color.g > color.r }
 fn is_green(color: TestColor) -> Bool { color.g > color.r + 10 and color.g > color.b + 20 }
 fn is_ice(color: TestColor) -> Bool { color.g > 185 and color.b > 215 }
 fn is_water(color: TestColor) -> Bool { color.b > color.r + 60 and color.g > color.r + 50 }
@@ -29,5 +40,9 @@ test "the first screen shows a glacier in its landscape" {
   wait(200ms)
   expect is_green(color_of(tab, vec2(186, 88)))
   expect is_water(color_of(tab, vec2(190, 58)))
-  expect is_ice(color_of(tab, vec2(24, 54)))
+  expect is_ice(color_of(tab, vec2(20, 48)))
+
+  // The red stripe from one spur runs north of the blue one from the next.
+  across = colors_along(tab, vec2(84, 42), vec2(84, 54))
+  expect (across.find_where(is_red) else 99) < (across.find_where(is_blue) else 0)
 }

@@ -29,3 +29,18 @@ export fn cells(engine: Engine) -> Cells {
     south: List.filled_by(cell_count, cell => world.currents.in_cell(cell).y),
   }
 }
+
+// Each boulder has four numbers in the first list, which are the x and y of its place and of its
+// latest move, and its position in `Rock.all` in the second.
+pub data Boulders { places_and_motions: List<F32>, rocks: List<u32> }
+
+export fn boulders(engine: Engine) -> Boulders {
+  all = engine.valley.rubble.boulders
+  var places_and_motions = List<F32>()
+  for boulder in all {
+    (place, motion) = (boulder.at.place(), boulder.motion.cells())
+    places_and_motions.extend([place.x, place.y, motion.x, motion.y])
+  }
+
+  Boulders { places_and_motions, rocks: all.map(boulder => u32(Int(boulder.rock))) }
+}

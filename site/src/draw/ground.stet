@@ -5,7 +5,7 @@ import ./relief { Bedrock }
 
 const dark_rock = srgb(0x5c5660)
 const pale_rock = srgb(0xa08b78)
-const gravel = srgb(0xa9a08f)
+pub const gravel = srgb(0xa9a08f)
 const high_meadow = srgb(0x99994f)
 const low_meadow = srgb(0x5f8f45)
 const shallows = srgb(0x8fdcd6)

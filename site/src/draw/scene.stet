@@ -9,12 +9,20 @@ import ./glacier { Markings }
 import ./ground
 import ./light
 import ./relief { Bedrock, Relief }
+import ./stones { Stones }
 
 // What a frame depends on, apart from the valley itself.
 pub data Shot { lens: Lens, seconds: F32, snow_line: F32 }
 
 // `month` is the one that the fields show, and `time` is how far the markings have drifted.
-pub type Scene { relief: Relief, fields: Fields, markings: Markings, month: Int, time: F64 }
+pub type Scene {
+  relief: Relief,
+  fields: Fields,
+  markings: Markings,
+  stones: Stones,
+  month: Int,
+  time: F64,
+}
 
 pub fn Scene.new(valley: Engine, canvas: HTMLCanvasElement) -> Scene {
   // The relief is finer than the screen, so that it stays sharp for some way into a zoom.
@@ -23,14 +31,26 @@ pub fn Scene.new(valley: Engine, canvas: HTMLCanvasElement) -> Scene {
   fields.update(engine.cells(valley))
   markings = Markings(fields, relief)
   month = engine.month(valley)
-  Scene { relief, fields, markings, month, time: F64(month) }
+  Scene {
+    relief,
+    fields,
+    markings,
+    stones: Stones(engine.boulders(valley)),
+    month,
+    time: F64(month),
+  }
 }
 
 // Catches up with the valley. `unspent` is the part of the next month that's under way.
 pub fn Scene.follow(edit self, valley: Engine, unspent: F64) {
   month = engine.month(valley)
   time = F64(month) + unspent
-  if month != @month { @fields.update(engine.cells(valley)) }
+  if month != @month {
+    @fields.update(engine.cells(valley))
+    @stones.update(engine.boulders(valley))
+  }
+
+  @stones.spread_grit(F32(unspent))
   if time > @time { @markings.drift(@fields, @relief, F32(time - @time)) }
   (@month, @time) = (month, time)
 }
@@ -39,6 +59,7 @@ pub fn Scene.draw(self, canvas: HTMLCanvasElement, shot: Shot) {
   g.Frame.new(canvas).render_to_screen(black, (edit pass) => {
     pass.camera = shot.lens.camera
     pass.fill(pixel => @color_at(shot.lens.place_of(pixel.position_2d()), shot))
+    @stones.draw(edit pass, shot.lens, F32(@time - F64(@month)))
   })
 }
 
@@ -57,15 +78,22 @@ fn Scene.color_at(self, place: Vec2, shot: Shot) -> Rgb {
 
 fn Scene.land_color(self, place: Vec2, rock: Bedrock, shot: Shot) -> Rgb {
   wetness = ground.wetness(rock)
+  debris = @stones.debris_at(place)
   color = ground.soil(place, rock)
+    .mix(debris.color.mix(ground.gravel, 0.35), smoothstep(0.1, 2, debris.amount))
     .mix(ground.water(place, rock, shot.seconds), wetness)
     .mix(ground.snow, ground.dusting(rock, shot.snow_line))
   ice_shadow = smoothstep(2, 14, @fields.body_at(place + light.sunward * 0.9).depth)
-  color * light.on_slope(rock.slope * (1 - wetness), rock.sun(0) * (1 - ice_shadow * 0.8))
+  color * light.on_slope(
+    (rock.slope + @stones.ridge_slope(place)) * (1 - wetness),
+    rock.sun(0) * (1 - ice_shadow * 0.8),
+  )
 }
 
 fn Scene.ice_color(self, place: Vec2, rock: Bedrock, body: Body, shot: Shot) -> Rgb {
+  debris = @stones.debris_at(place)
   color = @markings.color_at(place, body, rock.altitude + body.depth - shot.snow_line)
+    .mix(debris.color, smoothstep(0.05, 1.5, debris.amount) * 0.85)
 
   // Thin ice takes the shape of the rock. Light scatters inside ice, so its shadows are pale.
   slope = rock.slope.mix(body.slope, smoothstep(-6, 14, body.depth))
