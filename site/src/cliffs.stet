@@ -17,15 +17,16 @@ const most_rockfalls = 12
 
 pub data Crag { place: Vec2, rock: Rock }
 
-// The first four are on the spurs where two streams of ice meet, and the rest are on headwalls.
+// The first three are on the spurs where two streams of ice meet, and the rest are on headwalls.
 pub const crags: [Crag; _] = [
   Crag { place: vec2(47, 52.5), rock: :jasper },
   Crag { place: vec2(55, 70), rock: :slate },
   Crag { place: vec2(73, 37), rock: :serpentine },
-  Crag { place: vec2(96, 72), rock: :porphyry },
-  Crag { place: vec2(9, 52), rock: :sandstone },
-  Crag { place: vec2(17, 99), rock: :jasper },
-  Crag { place: vec2(22, 17), rock: :porphyry },
+  Crag { place: vec2(77, 116.5), rock: :porphyry },
+  Crag { place: vec2(4, 49), rock: :sandstone },
+  Crag { place: vec2(15.5, 100), rock: :serpentine },
+  Crag { place: vec2(19, 12), rock: :porphyry },
+  Crag { place: vec2(66, 3), rock: :sandstone },
 ]
 
 data Rockfall { crag: Crag, ends_in: Int }
@@ -55,11 +56,11 @@ pub fn Cliffs.crumble(edit self, edit fallen: Rubble, month: Int) {
   if fallen.boulders.size >= rubble.supply - reserve { return }
 
   for k, crag in crags {
-    if (month + k) % 5 == 0 { crag.shed(edit fallen, month) }
+    if (month + k) % 4 == 0 { crag.shed(edit fallen, month) }
   }
 
   wall = @walls.get((random(month) * F32(@walls.size)).to_int_clamped()) else return
-  if month % 2 == 0 { Crag { place: wall, rock: :gneiss }.shed(edit fallen, month) }
+  if month % 4 == 0 { Crag { place: wall, rock: :gneiss }.shed(edit fallen, month) }
 }
 
 // Lets one boulder fall, from somewhere close by.

@@ -11,7 +11,7 @@ test "each crag keeps shedding its own rock, and a visitor's rockfall ends after
   cliffs.start_rockfall(quarry, 0)
   for month in 1..=300 { cliffs.crumble(edit fallen, month) }
   expect count_near(fallen, quarry) == 180
-  expect crags.all(crag => count_near(fallen, crag) == 60)
+  expect crags.all(crag => count_near(fallen, crag) == 75)
 }
 
 test "the last of the supply is saved for visitors" {

@@ -4,7 +4,7 @@ import ./ice { Ice }
 import ./spot { Shift, Spot, Waypoint }
 
 // Every boulder is kept for good, so the cliffs only have this many to give.
-pub const supply = 120_000
+pub const supply = 200_000
 
 // A route has a waypoint about every this many centimeters.
 const waypoint_spacing = 12_000

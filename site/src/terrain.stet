@@ -37,6 +37,23 @@ const valleys: List<List<Bend>> = [
   ]),
 ]
 
+// Ravines are V-shaped, and hold no ice until a visitor makes it snow there. They lead whatever
+// falls on the outer mountains down to the glacier.
+const ravines: List<List<Bend>> = [
+  rounded([bend(0, 2, 3560, 0), bend(12, 12, 3330, 0), bend(26, 19, 3120, 0)]),
+  rounded([bend(-2, 26, 3480, 0), bend(9, 35, 3300, 0), bend(14, 49, 3090, 0)]),
+  rounded([bend(-2, 80, 3450, 0), bend(16, 78, 3160, 0), bend(34, 66, 2860, 0)]),
+  rounded([bend(0, 118, 3560, 0), bend(12, 106, 3330, 0), bend(24, 100, 3120, 0)]),
+  rounded([bend(50, -3, 3250, 0), bend(51, 14, 3080, 0), bend(47, 30, 2890, 0)]),
+  rounded([bend(54, 123, 3230, 0), bend(57, 106, 3030, 0), bend(53, 91, 2830, 0)]),
+  rounded([bend(108, -3, 2900, 0), bend(99, 16, 2650, 0), bend(97, 44, 2290, 0)]),
+  rounded([bend(128, -3, 2620, 0), bend(125, 22, 2330, 0), bend(138, 48, 1860, 0)]),
+  rounded([bend(152, -3, 2250, 0), bend(152, 16, 2020, 0), bend(160, 36, 1780, 0)]),
+  rounded([bend(106, 123, 2760, 0), bend(108, 100, 2450, 0), bend(120, 74, 2030, 0)]),
+  rounded([bend(130, 123, 2400, 0), bend(132, 100, 2140, 0), bend(144, 74, 1840, 0)]),
+  rounded([bend(160, 123, 2130, 0), bend(157, 102, 1950, 0), bend(166, 84, 1760, 0)]),
+]
+
 // Cuts a path's corners twice, which leaves a smooth curve with the same ends.
 fn rounded(path: [Bend]) -> List<Bend> { cut_corners(cut_corners(path)) }
 
@@ -65,17 +82,19 @@ fn land_at(place: Vec2) -> Land {
   // Spurs push each wall in and out.
   spurs = (0.3 - abs(noise(place * 0.075) - 0.5) * 2) * 0.4 + (noise(place * 0.17) - 0.5) * 0.3
 
-  // The mountains fall away again toward the edges of the map.
-  from_edge = place.min(grid.size - place)
-  ceiling = 330 + min(from_edge.x, from_edge.y) * 26 * (1 + spurs)
-
   var lowest = Land { altitude: F32.max_value() }, nearest = F32.max_value()
   for valley in valleys {
     (section, from_middle) = section_near(valley, place)
-    above_floor = min(rise(from_middle, section.width, spurs), ceiling)
+    above_floor = rise(from_middle, section.width, spurs)
     altitude = section.floor + above_floor
     if altitude < lowest.altitude { lowest = Land { altitude, above_floor } }
     nearest = min(nearest, from_middle)
+  }
+
+  winding = vec2(noise(place * 0.1 + 40), noise(place * 0.1 + 70)) * 9 - 4.5
+  for ravine in ravines {
+    (section, distance) = section_near(ravine, place + winding)
+    lowest.altitude = min(lowest.altitude, section.floor + distance * 44 * (1 + spurs))
   }
 
   Land { ..lowest, from_middle: nearest }
@@ -108,5 +127,5 @@ fn rise(distance: F32, width: F32, spurs: F32) -> F32 {
   dish = 30 * min(distance / width, 1.3).powi(2)
   beyond = max(distance - width, 0)
   climb = beyond * beyond / (beyond + 1.5) * (1 + spurs * smoothstep(0, 7, beyond))
-  dish + 130 * (1 - exp(-climb / 6)) + climb * 33
+  dish + 130 * (1 - exp(-climb / 6)) + 1000 * (1 - exp(-climb / 30))
 }

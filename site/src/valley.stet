@@ -1,17 +1,16 @@
 // The whole world, which moves on a month at a time.
-import shading { Vec2, mix, random, vec2 }
+import shading { Vec2 }
 import ./cliffs { Cliffs, Crag }
 import ./climate
 import ./flow { Currents }
 import ./grid
 import ./ice { Ice }
-import ./rubble { Boulder, Rubble }
-import ./spot { Shift }
+import ./rubble { Rubble }
 import ./terrain { Land }
+import ./transport
 import ./weather { Weather }
 
 pub const storm_radius: F32 = 9
-const resting_slope: F32 = 0.45
 
 pub type Valley {
   pub readonly lands: List<Land>,
@@ -64,33 +63,10 @@ pub fn Valley.pass_month(edit self, warmth: F64) {
   @currents.run(edit @ice)
   @weather.pass_month(edit @ice, warmth)
   @cliffs.crumble(edit @rubble, @month)
+  snow_line = F32(weather.snow_line(warmth))
   @rubble.pass_month(
     @ice,
     @month,
-    (number, boulder) => Shift.nearest(
-      if boulder.stage == :carried {
-        @currents.at(boulder.at.place())
-      } else {
-        roll(number, boulder, @ice)
-      }
-    ),
+    (number, boulder) => transport.push(number, boulder, @ice, @currents, snow_line),
   )
-}
-
-// How far a loose boulder rolls in a month. It gathers speed on any slope that's too steep for it
-// to lie on. Some are rounder than others and coast farther, which gives a ridge its width.
-fn roll(number: Int, boulder: Boulder, ice: Ice) -> Vec2 {
-  downhill = fall_at(boulder.at.place(), ice)
-  pull = downhill.normalize_or_zero() * (max(downhill.length() - resting_slope, 0) * 0.25)
-  motion = boulder.motion.cells() * mix(0.3, 0.9, random(number).sqrt()) + pull
-  if motion.length() < 0.005 { Vec2.zero() } else { motion }
-}
-
-// The way downhill, with the slope as its length.
-fn fall_at(place: Vec2, ice: Ice) -> Vec2 {
-  east =
-    ice.surface[grid.cell_at(place - vec2(1, 0))] - ice.surface[grid.cell_at(place + vec2(1, 0))]
-  south =
-    ice.surface[grid.cell_at(place - vec2(0, 1))] - ice.surface[grid.cell_at(place + vec2(0, 1))]
-  vec2(F32(east), F32(south)) / (2000 * grid.cell_meters)
 }

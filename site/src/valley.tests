@@ -1,3 +1,4 @@
+import shading { vec2 }
 import ./grid
 
 fn Valley.pass_years(edit self, years: Int, warmth: F64) {
@@ -29,4 +30,31 @@ test "a boulder that's tipped from a cliff rolls onto the ice, rides it, and is 
   valley.pass_years(10, 2.0)
   boulder = valley.rubble.boulders[number]
   expect boulder.stage == :resting and boulder.at.place().x > 125
+}
+
+// The farthest column that the ice reaches in a row.
+fn Valley.tip_in(self, row: Int) -> F32 {
+  depths = List.filled_by(grid.columns, column => @ice.depth(row * grid.columns + column))
+  F32(depths.find_last_where(depth => depth > 0) else 0)
+}
+
+// How many boulders rest in a patch that's three cells long and ten wide.
+fn Valley.resting_near(self, x: F32, row: Int) -> Int {
+  @rubble.boulders.count(boulder => {
+    offset = (boulder.at.place() - vec2(x, F32(row))).abs()
+    boulder.stage == :resting and offset.x < 1.5 and offset.y < 5
+  })
+}
+
+test "a tip that pauses leaves a curved ridge, and one that's drawing back only a scatter" {
+  set_time_limit(2m)
+  var valley = Valley.with_history()
+  valley.pass_years(70, 0.0)
+  (middle, flank) = (valley.tip_in(62), valley.tip_in(50))
+  expect middle > flank + 2
+
+  valley.pass_years(20, 3.0)
+  expect valley.tip_in(62) < middle - 15
+  expect valley.resting_near(middle + 1, 62) > 5 * valley.resting_near(middle - 7, 62) > 0
+  expect valley.resting_near(flank + 1, 50) > 3 * valley.resting_near(flank - 7, 50)
 }

@@ -31,7 +31,7 @@ pub fn Weather.new(lands: [Land]) -> Weather {
 }
 
 // The altitude in meters at which a sheltered hollow's snow and melt are equal.
-pub fn snow_line(warmth: F64) -> F64 { 2330.0 + warmth * 110.0 }
+pub fn snow_line(warmth: F64) -> F64 { 2400.0 + warmth * 85.0 }
 
 // Strengthens the storm within `radius` of a place.
 pub fn Weather.paint(edit self, place: Vec2, radius: F32, strength: F64) {

@@ -80,7 +80,7 @@ fn Scene.land_color(self, place: Vec2, rock: Bedrock, shot: Shot) -> Rgb {
   wetness = ground.wetness(rock)
   debris = @stones.debris_at(place)
   color = ground.soil(place, rock)
-    .mix(debris.color.mix(ground.gravel, 0.35), smoothstep(0.1, 2, debris.amount))
+    .mix(debris.color.mix(ground.gravel, 0.35), smoothstep(0.6, 4, debris.amount))
     .mix(ground.water(place, rock, shot.seconds), wetness)
     .mix(ground.snow, ground.dusting(rock, shot.snow_line))
   ice_shadow = smoothstep(2, 14, @fields.body_at(place + light.sunward * 0.9).depth)
@@ -97,5 +97,5 @@ fn Scene.ice_color(self, place: Vec2, rock: Bedrock, body: Body, shot: Shot) -> 
 
   // Thin ice takes the shape of the rock. Light scatters inside ice, so its shadows are pale.
   slope = rock.slope.mix(body.slope, smoothstep(-6, 14, body.depth))
-  color * (light.on_slope(slope, rock.sun(body.depth)) * 0.8 + rgb(0.2, 0.22, 0.22))
+  color * (light.on_slope(slope, rock.sun(body.depth)) * 0.8 + rgb(0.27, 0.29, 0.28))
 }

@@ -48,7 +48,7 @@ fn stones_for(boulders: Boulders) -> gpu.Buffer<Stone> {
       place: vec2(numbers.items()[k * 4], numbers.items()[k * 4 + 1]),
       motion: vec2(numbers.items()[k * 4 + 2], numbers.items()[k * 4 + 3]),
       color: colors[rocks.items()[k]] * mix(0.7, 1.25, roll.x),
-      radius: mix(0.24, 0.56, roll.y.powi(4)),
+      radius: mix(0.2, 0.5, roll.y.powi(6)),
       turn: roll.z * tau,
     }
   })
@@ -90,10 +90,10 @@ pub fn Stones.debris_at(self, place: Vec2) -> Debris {
 
 // The slope of the ridge that the debris makes, which grows ever more slowly as rock is added.
 pub fn Stones.ridge_slope(self, place: Vec2) -> Vec2 {
-  here = @debris_at(place).amount + 1.5
-  east = @debris_at(place + vec2(0.25, 0)).amount + 1.5
-  south = @debris_at(place + vec2(0, 0.25)).amount + 1.5
-  vec2((east / here).ln(), (south / here).ln()) * 2.6
+  here = @debris_at(place).amount + 6
+  east = @debris_at(place + vec2(0.25, 0)).amount + 6
+  south = @debris_at(place + vec2(0, 0.25)).amount + 6
+  vec2((east / here).ln(), (south / here).ln()) * 6
 }
 
 // ## The boulders themselves
