@@ -19,9 +19,9 @@ fn color_of(tab: BrowserTab, place: Vec2) -> TestColor {
   tab.color_at(css("canvas"), F64(place.x) * cell_pixels, F64(place.y) * cell_pixels)
 }
 
-// The colors on a line, every half of a cell.
+// The colors on a line, at every pixel.
 fn colors_along(tab: BrowserTab, from: Vec2, to: Vec2) -> List<TestColor> {
-  count = ((to - from).length() * 2).to_int_clamped(1, 999)
+  count = ((to - from).length() * cell_pixels).to_int_clamped(1, 999)
   List.filled_by(count, k => color_of(tab, from.mix(to, F32(k) / F32(count))))
 }
 
@@ -30,6 +30,11 @@ fn is_red(color: TestColor) -> Bool {
 }
 
 fn is_blue(color: TestColor) -> Bool { color.b > color.g + 60 and color.g > color.r }
+
+fn is_crevasse(color: TestColor) -> Bool {
+  color.r < 160 and color.b > 195 and color.g > color.r + 25
+}
+
 fn is_green(color: TestColor) -> Bool { color.g > color.r + 10 and color.g > color.b + 20 }
 fn is_ice(color: TestColor) -> Bool { color.g > 185 and color.b > 215 }
 fn is_water(color: TestColor) -> Bool { color.b > color.r + 60 and color.g > color.r + 50 }
@@ -45,4 +50,14 @@ test "the first screen shows a glacier in its landscape" {
   // The red stripe from one spur runs north of the blue one from the next.
   across = colors_along(tab, vec2(84, 42), vec2(84, 54))
   expect (across.find_where(is_red) else 99) < (across.find_where(is_blue) else 0)
+}
+
+test "crevasses ride along the clean ice" {
+  set_time_limit(3m)
+  tab = open_exhibit()
+  wait(200ms)
+  before = colors_along(tab, vec2(116, 72), vec2(130, 70)).map(is_crevasse)
+  wait(300ms)
+  after = colors_along(tab, vec2(116, 72), vec2(130, 70)).map(is_crevasse)
+  expect before.has(true) and after.has(true) and before != after
 }

@@ -4,6 +4,7 @@ import graphics as g
 import shading { Rgb, Vec2, black, rgb, smoothstep }
 import ../engine { Engine }
 import ../viewport { Lens }
+import ./crevasses { Crevasses }
 import ./fields { Body, Fields }
 import ./glacier { Markings }
 import ./ground
@@ -19,6 +20,7 @@ pub type Scene {
   relief: Relief,
   fields: Fields,
   markings: Markings,
+  crevasses: Crevasses,
   stones: Stones,
   month: Int,
   time: F64,
@@ -30,11 +32,13 @@ pub fn Scene.new(valley: Engine, canvas: HTMLCanvasElement) -> Scene {
   fields = Fields()
   fields.update(engine.cells(valley))
   markings = Markings(fields, relief)
+  crevasses = Crevasses(fields)
   month = engine.month(valley)
   Scene {
     relief,
     fields,
     markings,
+    crevasses,
     stones: Stones(engine.boulders(valley)),
     month,
     time: F64(month),
@@ -51,7 +55,11 @@ pub fn Scene.follow(edit self, valley: Engine, unspent: F64) {
   }
 
   @stones.spread_grit(F32(unspent))
-  if time > @time { @markings.drift(@fields, @relief, F32(time - @time)) }
+  if time > @time {
+    @markings.drift(@fields, @relief, F32(time - @time))
+    @crevasses.drift(@fields, F32(time - @time))
+  }
+
   (@month, @time) = (month, time)
 }
 
@@ -59,6 +67,7 @@ pub fn Scene.draw(self, canvas: HTMLCanvasElement, shot: Shot) {
   g.Frame.new(canvas).render_to_screen(black, (edit pass) => {
     pass.camera = shot.lens.camera
     pass.fill(pixel => @color_at(shot.lens.place_of(pixel.position_2d()), shot))
+    @crevasses.draw(edit pass, @fields, shot.lens)
     @stones.draw(edit pass, shot.lens, F32(@time - F64(@month)))
   })
 }
