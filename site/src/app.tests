@@ -35,6 +35,8 @@ fn is_crevasse(color: TestColor) -> Bool {
   color.r < 160 and color.b > 195 and color.g > color.r + 25
 }
 
+fn is_tree(color: TestColor) -> Bool { color.r < 60 and color.g > color.r + 20 }
+fn is_gravel(color: TestColor) -> Bool { 120 < color.g < 180 and (color.r - color.b).abs() < 30 }
 fn is_green(color: TestColor) -> Bool { color.g > color.r + 10 and color.g > color.b + 20 }
 fn is_ice(color: TestColor) -> Bool { color.g > 185 and color.b > 215 }
 fn is_water(color: TestColor) -> Bool { color.b > color.r + 60 and color.g > color.r + 50 }
@@ -43,7 +45,9 @@ test "the first screen shows a glacier in its landscape" {
   set_time_limit(3m)
   tab = open_exhibit()
   wait(200ms)
-  expect is_green(color_of(tab, vec2(186, 88)))
+  expect colors_along(tab, vec2(184, 30), vec2(184, 34)).any(is_green)
+  expect colors_along(tab, vec2(176, 94), vec2(186, 96)).count(is_tree) > 5
+  expect colors_along(tab, vec2(165, 62), vec2(165, 66)).count(is_gravel) > 5
   expect is_water(color_of(tab, vec2(190, 58)))
   expect is_ice(color_of(tab, vec2(20, 48)))
 

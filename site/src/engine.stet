@@ -18,7 +18,13 @@ export fn month(engine: Engine) -> Int { engine.valley.month }
 export fn lands(engine: Engine) -> List<Land> { engine.valley.lands }
 
 // Each list has a number for each cell. Heights are in meters, and velocities in cells a month.
-pub data Cells { depth: List<F32>, surface: List<F32>, east: List<F32>, south: List<F32> }
+pub data Cells {
+  depth: List<F32>,
+  surface: List<F32>,
+  east: List<F32>,
+  south: List<F32>,
+  years_bare: List<F32>,
+}
 
 export fn cells(engine: Engine) -> Cells {
   world = engine.valley
@@ -27,6 +33,7 @@ export fn cells(engine: Engine) -> Cells {
     surface: world.ice.surface.map(height => F32(height) / 1000),
     east: List.filled_by(cell_count, cell => world.currents.in_cell(cell).x),
     south: List.filled_by(cell_count, cell => world.currents.in_cell(cell).y),
+    years_bare: List.filled_by(cell_count, cell => world.years_bare(cell)),
   }
 }
 

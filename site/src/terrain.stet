@@ -127,5 +127,5 @@ fn rise(distance: F32, width: F32, spurs: F32) -> F32 {
   dish = 30 * min(distance / width, 1.3).powi(2)
   beyond = max(distance - width, 0)
   climb = beyond * beyond / (beyond + 1.5) * (1 + spurs * smoothstep(0, 7, beyond))
-  dish + 130 * (1 - exp(-climb / 6)) + 1000 * (1 - exp(-climb / 30))
+  dish + 130 * (1 - exp(-climb / 6)) + 1400 * (1 - exp(-climb / 42))
 }

@@ -12,6 +12,10 @@ import ./weather { Weather }
 
 pub const storm_radius: F32 = 9
 
+// Ground that has been bare this long shows no sign of the ice.
+const ancient_years = 200
+
+// `last_iced` is the latest month in which each cell had ice on it.
 pub type Valley {
   pub readonly lands: List<Land>,
   pub readonly ice: Ice,
@@ -19,6 +23,7 @@ pub type Valley {
   pub readonly weather: Weather,
   pub readonly rubble: Rubble,
   cliffs: Cliffs,
+  last_iced: List<Int>,
   pub readonly month: Int = 0,
 }
 
@@ -31,6 +36,7 @@ pub fn Valley.new() -> Valley {
     weather: Weather(lands),
     rubble: Rubble(),
     cliffs: Cliffs(lands),
+    last_iced: List.filled(grid.cell_count, -12 * ancient_years),
     lands,
   }
 }
@@ -62,6 +68,10 @@ pub fn Valley.pass_month(edit self, warmth: F64) {
   @month += 1
   @currents.run(edit @ice)
   @weather.pass_month(edit @ice, warmth)
+  for cell in 0..grid.cell_count {
+    if @ice.depth(cell) > 0 { @last_iced[cell] = @month }
+  }
+
   @cliffs.crumble(edit @rubble, @month)
   snow_line = F32(weather.snow_line(warmth))
   @rubble.pass_month(
@@ -69,4 +79,9 @@ pub fn Valley.pass_month(edit self, warmth: F64) {
     @month,
     (number, boulder) => transport.push(number, boulder, @ice, @currents, snow_line),
   )
+}
+
+// How long a cell has been free of ice, which is how long plants have had to grow there.
+pub fn Valley.years_bare(self, cell: grid.Cell) -> F32 {
+  min(F32(@month - @last_iced[cell]) / 12, ancient_years)
 }

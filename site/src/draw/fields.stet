@@ -31,7 +31,15 @@ pub fn Fields.update(self, cells: Cells) {
   })
 
   (eastward, southward) = (gpu.Buffer.of(cells.east), gpu.Buffer.of(cells.south))
-  @motion.fill((x, y) => rgba(value_at(eastward, x, y), value_at(southward, x, y), 0, 0))
+  years = gpu.Buffer.of(cells.years_bare)
+  @motion.fill(
+    (x, y) => rgba(
+      value_at(eastward, x, y),
+      value_at(southward, x, y),
+      value_at(years, x, y).sqrt(),
+      0,
+    )
+  )
 }
 
 fn value_at(values: gpu.Buffer<F32>, x: Int, y: Int) -> F32 {
@@ -45,3 +53,6 @@ pub fn Fields.body_at(self, place: Vec2) -> Body {
 
 // In cells a month.
 pub fn Fields.velocity_at(self, place: Vec2) -> Vec2 { read_map(@motion, place).rg() }
+
+// The square root is what's blended, so that old ground doesn't spill over the bare cells by it.
+pub fn Fields.years_bare_at(self, place: Vec2) -> F32 { read_smoothly(@motion, place).b.powi(2) }

@@ -2,14 +2,14 @@
 // be seen even where there's no rock.
 import graphics { Grid }
 import math { tau }
-import shading { Rgb, Vec2, mix, noise, saturate, smoothstep, srgb, vec2 }
+import shading { Rgb, Vec2, noise, saturate, smoothstep, srgb, vec2 }
 import ../grid
 import ./fields { Body, Fields }
 import ./ground
 import ./relief { Relief }
 
 const pale_ice = srgb(0xdff3fa)
-const blue_ice = srgb(0x8ccbe8)
+const blue_ice = srgb(0x74c6e8)
 const edge_ice = srgb(0x4fa9d6)
 
 // There are this many Grains across each cell.
@@ -69,5 +69,5 @@ pub fn Markings.color_at(self, place: Vec2, body: Body, above_snow_line: F32) ->
 
   ice = pale_ice.mix(blue_ice, saturate(streaks * 0.7 + band * 0.24 + 0.05))
   snow = smoothstep(-60, 120, above_snow_line - streaks * 80 - band * 14)
-  ice.mix(edge_ice, smoothstep(2.2, 0.4, body.presence) * 0.6).mix(ground.snow, mix(0, 0.72, snow))
+  ice.mix(edge_ice, smoothstep(2.2, 0.4, body.presence) * 0.6).mix(ground.snow, snow * 0.7)
 }

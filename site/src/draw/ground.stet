@@ -3,22 +3,22 @@ import shading { Rgb, Vec2, noise, saturate, smoothstep, srgb, vec2 }
 import ./light { mottle }
 import ./relief { Bedrock }
 
-const dark_rock = srgb(0x5c5660)
-const pale_rock = srgb(0xa08b78)
-pub const gravel = srgb(0xa9a08f)
-const high_meadow = srgb(0x99994f)
-const low_meadow = srgb(0x5f8f45)
-const shallows = srgb(0x8fdcd6)
+const dark_rock = srgb(0x645f6c)
+const pale_rock = srgb(0xa8917e)
+pub const gravel = srgb(0x9d968c)
+const high_meadow = srgb(0xaba35c)
+const low_meadow = srgb(0x679a52)
+const shallows = srgb(0x7fe0dc)
 const deep_water = srgb(0x1d8fa6)
 pub const snow = srgb(0xf6f9fc)
 
 const lake_altitude: F32 = 1706
 
 // The ground's own color, before it's lit.
-pub fn soil(place: Vec2, rock: Bedrock) -> Rgb {
+pub fn soil(place: Vec2, rock: Bedrock, years_bare: F32) -> Rgb {
   grain = mottle(place * 1.9)
   strata = noise(vec2(rock.altitude * 0.022 + rock.patch * 4, place.x * 0.03))
-  cliff = dark_rock.mix(pale_rock, strata * 0.7 + grain * 0.3)
+  cliff = dark_rock.mix(pale_rock, strata * 0.4 + grain * 0.25 + rock.patch * 0.35)
   bare = gravel.mix(cliff, smoothstep(0.15, 0.7, rock.slope.length() + rock.above_floor / 900))
 
   // Grass climbs highest on gentle slopes and in gullies.
@@ -26,7 +26,11 @@ pub fn soil(place: Vec2, rock: Bedrock) -> Rgb {
     rock.altitude + rock.slope.length() * 420 - rock.hollow * 260 + (grain - rock.patch) * 260
   grass = low_meadow.mix(high_meadow, saturate((harshness - 1750) / 1100 + rock.patch * 1.2 - 0.5))
   cover = smoothstep(2950, 2600, harshness) * smoothstep(0.7, 1.7, rock.from_stream + grain * 0.6)
-  bare.mix(grass, cover) * (0.85 + grain * 0.3) * (1 - saturate(rock.hollow) * 0.35)
+
+  // The ice leaves bare gravel and scoured rock, which take decades to turn green.
+  recovery = smoothstep(6, 95, years_bare * (0.4 + rock.patch * 0.7 + grain * 0.5))
+  bare.mix(gravel, 0.55).mix(bare.mix(grass, cover), recovery) * (0.85 + grain * 0.3)
+    * (1 - saturate(rock.hollow) * 0.35)
 }
 
 // How much of the ground is under a dusting of snow, which lies on ledges and in gullies.
@@ -35,7 +39,7 @@ pub fn dusting(rock: Bedrock, snow_line: F32) -> F32 {
   smoothstep(
     0,
     0.16,
-    cold * 1.2 - 0.8 - rock.slope.length() * 0.8 + min(rock.hollow, 0.6) * 0.5 + rock.patch * 0.3,
+    cold * 1.3 - 0.72 - rock.slope.length() * 0.8 + min(rock.hollow, 0.6) * 0.5 + rock.patch * 0.3,
   )
 }
 
@@ -52,5 +56,5 @@ fn lake_height(rock: Bedrock) -> F32 { rock.altitude + (rock.patch - 0.5) * 9 - 
 pub fn water(place: Vec2, rock: Bedrock, seconds: F32) -> Rgb {
   ripples = noise(place * 3.1 - vec2(seconds * 2.5, 0))
     * noise(place.rotate(vec2(2, 1.2)) + vec2(0, seconds))
-  shallows.mix(deep_water, 0.25 + 0.75 * smoothstep(1, -13, lake_height(rock))) + ripples * 0.05
+  shallows.mix(deep_water, 0.5 + 0.5 * smoothstep(1, -13, lake_height(rock))) + ripples * 0.05
 }

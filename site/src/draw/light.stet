@@ -9,12 +9,13 @@ pub const sun_slope: F32 = 0.72
 
 const to_sun: Vec3 = Vec3.of(sunward, sun_slope).normalize_or_zero()
 const sunlight: Rgb = rgb(1.3, 1.08, 0.82)
-const skylight: Rgb = rgb(0.24, 0.34, 0.52)
+const skylight: Rgb = rgb(0.26, 0.37, 0.62)
 
 // The light on a surface that rises by `slope`, where `sun` is 0.0 in a shadow and 1.0 out of it.
 pub fn on_slope(slope: Vec2, sun: F32) -> Rgb {
   normal = Vec3.of(-slope, 1).normalize_or_zero()
-  sunlight * (saturate(normal.dot(to_sun)) * sun) + skylight * (0.45 + 0.55 * normal.z)
+  sunlight * (saturate(normal.dot(to_sun)) * sun)
+    + skylight * (0.6 + 0.4 * normal.z + 0.15 * normal.xy().dot(sunward))
 }
 
 // Noise at three scales, from 0.0 to 1.0. Each is turned, which hides the noise's own grid.

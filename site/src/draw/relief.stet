@@ -2,7 +2,7 @@
 import gpu
 import graphics as g { Texture }
 import math { tau }
-import shading { Rgba, Vec2, Vec3, abs, floor, mix, noise, rgba, sign, smoothstep, vec2 }
+import shading { Rgba, Vec2, Vec3, abs, floor, mix, noise, rgba, smoothstep, vec2 }
 import ../grid
 import ../terrain { Land }
 import ./light { mottle, read_map, read_smoothly, spline, sunward }
@@ -33,13 +33,13 @@ pub fn Relief.new(lands: [Land], detail: Int) -> Relief {
   coarse = g.create_writable_texture(grid.columns, grid.rows)
   coarse.fill((x, y) => {
     land = cells.items()[y * grid.columns + x]
-    rgba(land.above_floor, land.from_middle, 0, 0)
+    rgba(land.above_floor, land.from_middle, land.altitude - base_altitude, 0)
   })
 
   heights = g.create_writable_texture(width, height, format: :r32_float)
   heights.fill((x, y) => {
     place = center_of(x, y) * step
-    rgba(eroded_altitude(cells, place, read_smoothly(coarse, place).r), 0, 0, 0)
+    rgba(eroded_altitude(cells, coarse, place), 0, 0, 0)
   })
 
   shape = g.create_writable_texture(width, height)
@@ -67,40 +67,43 @@ pub fn Bedrock.sun(self, height: F32) -> F32 { smoothstep(22, -8, @shadow - heig
 
 fn center_of(x: Int, y: Int) -> Vec2 { vec2(F32(x), F32(y)) + 0.5 }
 
-// The altitude and its rise across one cell, on a smooth surface through the grid's cells.
-fn smooth_surface(cells: gpu.Buffer<Land>, place: Vec2) -> (F32, Vec2) {
+// The altitude of a smooth surface through the grid's cells.
+fn smooth_altitude(cells: gpu.Buffer<Land>, place: Vec2) -> F32 {
   first = (place - 1.5).map(floor) + 0.5
-  var altitude: F32 = 0, slope = Vec2.zero()
+  var sum: F32 = 0
   for k in 0..16 {
     center = first + vec2(F32(k % 4), F32(k / 4))
-    height = cells.items()[grid.cell_at(center)].altitude - base_altitude
-    (x, y) = (place.x - center.x, place.y - center.y)
-    altitude += spline(x) * spline(y) * height
-    slope += vec2(spline_slope(x) * spline(y), spline(x) * spline_slope(y)) * height
+    weight = spline(center.x - place.x) * spline(center.y - place.y)
+    sum += (cells.items()[grid.cell_at(center)].altitude - base_altitude) * weight
   }
 
-  (altitude, slope)
+  sum
 }
 
-fn spline_slope(offset: F32) -> F32 {
-  (2 * max(1 - abs(offset), 0).powi(2) - max(2 - abs(offset), 0).powi(2) / 2) * sign(offset)
+// The rise across one cell, measured over several so that it turns gently on a crest.
+fn broad_slope(coarse: Texture, place: Vec2) -> Vec2 {
+  (east, south) = (vec2(2, 0), vec2(0, 2))
+  vec2(
+    read_smoothly(coarse, place + east).b - read_smoothly(coarse, place - east).b,
+    read_smoothly(coarse, place + south).b - read_smoothly(coarse, place - south).b,
+  ) / 4
 }
 
 // Cuts gullies that run down the slope. Each round's are smaller, and run down the sides of the
 // last round's, so they branch as water would have made them.
-fn eroded_altitude(cells: gpu.Buffer<Land>, place: Vec2, above_floor: F32) -> F32 {
+fn eroded_altitude(cells: gpu.Buffer<Land>, coarse: Texture, place: Vec2) -> F32 {
   // The slope runs straight on past the last cells, or the map would have a flat rim.
   inside = place.max(vec2(2, 2)).min(grid.size - 2)
-  var (altitude, slope) = smooth_surface(cells, inside)
+  var altitude = smooth_altitude(cells, inside), slope = broad_slope(coarse, inside)
   altitude += slope.dot(place - inside)
 
   // The ice has ground the valley floors smooth.
-  var depth = mix(1.5, 62, smoothstep(40, 380, above_floor)), spacing: F32 = 11
+  var depth = mix(1.5, 62, smoothstep(40, 380, read_smoothly(coarse, place).r)), spacing: F32 = 9
   for _ in 0..5 {
     // The waves flatten out on a crest, where the slope suddenly turns around.
-    steepness = smoothstep(0, 22, slope.length())
-    wave = gullies(place / spacing, slope.normalize_or_zero().perpendicular() * steepness)
-    altitude += wave.z * depth * mix(0.15, 1, steepness)
+    steepness = smoothstep(-4, 26, slope.length())
+    wave = gullies(place / spacing, slope.perpendicular() / (slope.length() + 9))
+    altitude += wave.z * depth * mix(0.4, 1, steepness)
     slope += wave.xy() * (depth / spacing)
     spacing *= 0.5
     depth *= 0.41

@@ -6,6 +6,7 @@ import ../engine { Engine }
 import ../viewport { Lens }
 import ./crevasses { Crevasses }
 import ./fields { Body, Fields }
+import ./forest
 import ./glacier { Markings }
 import ./ground
 import ./light
@@ -86,10 +87,16 @@ fn Scene.color_at(self, place: Vec2, shot: Shot) -> Rgb {
 }
 
 fn Scene.land_color(self, place: Vec2, rock: Bedrock, shot: Shot) -> Rgb {
-  wetness = ground.wetness(rock)
-  debris = @stones.debris_at(place)
-  color = ground.soil(place, rock)
-    .mix(debris.color.mix(ground.gravel, 0.35), smoothstep(0.6, 4, debris.amount))
+  (wetness, debris) = (ground.wetness(rock), @stones.debris_at(place))
+  years_bare = @fields.years_bare_at(place)
+  soil = ground.soil(place, rock, years_bare)
+  color = forest.over(
+    soil,
+    place,
+    forest.density(rock, years_bare),
+    shot.lens.cells_per_pixel * 0.6,
+  )
+    .mix(debris.color.mix(ground.gravel, 0.2), smoothstep(0.6, 3.5, debris.amount))
     .mix(ground.water(place, rock, shot.seconds), wetness)
     .mix(ground.snow, ground.dusting(rock, shot.snow_line))
   ice_shadow = smoothstep(2, 14, @fields.body_at(place + light.sunward * 0.9).depth)
@@ -105,6 +112,7 @@ fn Scene.ice_color(self, place: Vec2, rock: Bedrock, body: Body, shot: Shot) -> 
     .mix(debris.color, smoothstep(0.05, 1.5, debris.amount) * 0.85)
 
   // Thin ice takes the shape of the rock. Light scatters inside ice, so its shadows are pale.
-  slope = rock.slope.mix(body.slope, smoothstep(-6, 14, body.depth))
-  color * (light.on_slope(slope, rock.sun(body.depth)) * 0.8 + rgb(0.27, 0.29, 0.28))
+  slope = rock.slope.mix(body.slope * 1.3, smoothstep(-6, 14, body.depth))
+    + @stones.ridge_slope(place) * 0.5
+  color * (light.on_slope(slope, rock.sun(body.depth)) * 0.8 + rgb(0.28, 0.31, 0.29))
 }
