@@ -3,11 +3,18 @@ import browser
 import gpu
 import site
 import ./exhibit { Exhibit }
+import ./panels/dock { Dock }
+import ./panels/readout { Readout }
+import ./report { Report }
 
 const config = site.Config { wasm: ["site/src/engine"] }
 
+// The figures change this many milliseconds apart, so that they can be read.
+const report_interval = 250.0
+
 var screen: HTMLCanvasElement? = none
 var has_gpu: Bool? = none
+var figures: Report? = none
 
 // A browser may take its GPU away, as after a long sleep, and then have none for a while.
 task find_gpu {
@@ -31,9 +38,13 @@ task play {
     var last_frame = await Window.next_frame()
     if @has_gpu != true { continue }
 
-    var scene = running.new_scene(canvas)
+    var scene = running.new_scene(canvas), next_report = last_frame
     while @has_gpu == true {
       running.draw(edit scene, canvas)
+      if last_frame >= next_report {
+        (@figures, next_report) = (running.figures(), last_frame + report_interval)
+      }
+
       now = await Window.next_frame()
 
       // A hidden tab gets no frames, so the gap is limited.
@@ -44,12 +55,19 @@ task play {
 }
 
 view Page() {
-  <main>
+  <main class="dark">
     <canvas
       role="img"
       aria-label="A map of a glacier's valley."
       on.mount={@screen = element}
     ></canvas>
-    if @has_gpu == false { <p>"This page needs WebGPU."</p> }
+    if @has_gpu == false {
+      <p class="notice">"This page needs WebGPU."</p>
+    } else if @figures is some(latest) {
+      <Readout report={latest}/>
+      <Dock/>
+    } else {
+      <p class="notice">"A hundred years of snow are falling…"</p>
+    }
   </main>
 }

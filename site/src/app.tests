@@ -15,6 +15,19 @@ fn open_exhibit() -> BrowserTab {
   tab
 }
 
+// Lets time pass without the cost of drawing it, and then draws.
+fn skip(tab: BrowserTab, time: Duration) {
+  tab.set_gpu_drawing(false)
+  wait(time)
+  tab.set_gpu_drawing(true)
+  wait(200ms)
+}
+
+// The whole numbers in a line of text.
+fn numbers_in(text: Str) -> List<Int> {
+  text.replace(",", "").split(' ').list().filter_map(word => word.to_int())
+}
+
 fn color_of(tab: BrowserTab, place: Vec2) -> TestColor {
   tab.color_at(css("canvas"), F64(place.x) * cell_pixels, F64(place.y) * cell_pixels)
 }
@@ -64,4 +77,32 @@ test "crevasses ride along the clean ice" {
   wait(300ms)
   after = colors_along(tab, vec2(116, 72), vec2(130, 70)).map(is_crevasse)
   expect before.has(true) and after.has(true) and before != after
+}
+
+test "the readout shows a shrinking glacier flowing forward, until the climate is made colder" {
+  set_time_limit(3m)
+  tab = open_exhibit()
+  wait(200ms)
+  expect tab.is_visible("Year 102") and tab.is_visible("+1.4 °C")
+  expect tab.is_visible("The glacier is shrinking, but its ice still flows forward.")
+  expect tab.texts(css(".speeds dt")) == ["The ice moves forward", "The tip melts back"]
+  [ice, boulders] =
+    tab.texts(css(".account")).map(line => numbers_in(line)) else panic("two accounts")
+  expect ice[0] - ice[1] == ice[2] > 500
+  expect boulders[0] + boulders[1] == boulders[2] > 2500
+  expect not colors_along(tab, vec2(167, 64), vec2(167, 68)).any(is_ice)
+
+  tab.type("Climate", "-2")
+  tab.click("Fast")
+  skip(tab, 4s)
+  expect tab.is_visible("−2.0 °C") and not tab.is_checked("Auto")
+  expect tab.is_visible("The glacier is growing, and sweeps up any rock in its way.")
+  expect tab.texts(css(".speeds dt")) == ["The ice moves forward", "The tip moves forward"]
+  expect colors_along(tab, vec2(167, 64), vec2(167, 68)).any(is_ice)
+}
+
+test "without a GPU, the page says what it needs" {
+  set_time_limit(3m)
+  tab = test_tabs.open_tab("/")
+  expect tab.is_visible("This page needs WebGPU.")
 }

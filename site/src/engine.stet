@@ -2,6 +2,7 @@
 // which is over twice as fast here. Whatever it returns is copied, so the large results are plain
 // lists of numbers.
 import ./grid { cell_count }
+import ./report { Report }
 import ./terrain { Land }
 import ./valley { Valley }
 
@@ -12,6 +13,8 @@ export fn start() -> Engine { Engine { valley: Valley.with_history() } }
 export fn pass_month(edit engine: Engine, warmth: F64) { engine.valley.pass_month(warmth) }
 
 export fn month(engine: Engine) -> Int { engine.valley.month }
+
+export fn figures(engine: Engine) -> Report { Report.of(engine.valley) }
 
 // ## For drawing
 

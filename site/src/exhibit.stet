@@ -2,27 +2,37 @@
 import browser
 import graphics
 import ./climate
+import ./controls
 import ./draw/scene { Scene, Shot }
 import ./engine { Engine }
+import ./report { Report }
 import ./viewport { Viewport }
 import ./weather
 
-const months_a_second = 24.0
-
 // `unspent` is the part of a month that has passed on the screen, but not yet in the valley.
-pub unique type Exhibit { valley: Engine, unspent: F64 = 0.0, seconds: F64 = 0.0 }
+// `snow_line` is where the snow is drawn, which eases toward the climate's.
+pub unique type Exhibit {
+  valley: Engine,
+  unspent: F64 = 0.0,
+  seconds: F64 = 0.0,
+  snow_line: F64 = weather.snow_line(0.0),
+}
 
 pub fn Exhibit.new() -> Exhibit { Exhibit { valley: engine.start() } }
 
 pub fn Exhibit.advance(edit self, seconds: F64) {
   @seconds += seconds
-  @unspent += seconds * months_a_second
+  @unspent += seconds * controls.pace.months_a_second
+  controls.suggest_warmth(climate.warmth_in(engine.month(@valley)))
   while @unspent >= 1.0 {
-    warmth = climate.warmth_in(engine.month(@valley))
-    engine.pass_month(edit @valley, warmth)
+    engine.pass_month(edit @valley, controls.warmth)
     @unspent -= 1.0
   }
+
+  @snow_line += (weather.snow_line(controls.warmth) - @snow_line) * seconds * 2.0
 }
+
+pub fn Exhibit.figures(self) -> Report { engine.figures(@valley) }
 
 pub fn Exhibit.new_scene(self, canvas: HTMLCanvasElement) -> Scene {
   graphics.resize_to_display(canvas)
@@ -35,6 +45,6 @@ pub fn Exhibit.draw(self, edit picture: Scene, canvas: HTMLCanvasElement) {
   picture.draw(canvas, Shot {
     lens: Viewport { width: F64(canvas.client_width), height: F64(canvas.client_height) }.lens(),
     seconds: F32(@seconds),
-    snow_line: F32(weather.snow_line(climate.warmth_in(engine.month(@valley)))),
+    snow_line: F32(@snow_line),
   })
 }

@@ -74,7 +74,7 @@ fn cut_corners(path: [Bend]) -> List<Bend> {
 pub data Land { altitude: F32, above_floor: F32 = 0, from_middle: F32 = 0 }
 
 // The land at the center of each cell.
-pub fn survey() -> List<Land> {
+pub fn lands() -> List<Land> {
   List.filled_by(grid.cell_count, cell => land_at(grid.center_of(cell)))
 }
 
@@ -128,4 +128,18 @@ fn rise(distance: F32, width: F32, spurs: F32) -> F32 {
   beyond = max(distance - width, 0)
   climb = beyond * beyond / (beyond + 1.5) * (1 + spurs * smoothstep(0, 7, beyond))
   dish + 130 * (1 - exp(-climb / 6)) + 1400 * (1 - exp(-climb / 42))
+}
+
+// Places along the middle of the main valley, a cell apart, from its head to beyond the map's edge.
+pub fn center_line() -> List<Vec2> {
+  var last = vec2(trunk[0].x, trunk[0].y), places: List<Vec2> = [last]
+  for point in trunk {
+    goal = vec2(point.x, point.y)
+    while (goal - last).length() >= 1 {
+      last += (goal - last).normalize_or_zero()
+      places.push(last)
+    }
+  }
+
+  places
 }

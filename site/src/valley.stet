@@ -6,6 +6,7 @@ import ./flow { Currents }
 import ./grid
 import ./ice { Ice }
 import ./rubble { Rubble }
+import ./survey { Speeds, Survey }
 import ./terrain { Land }
 import ./transport
 import ./weather { Weather }
@@ -23,13 +24,14 @@ pub type Valley {
   pub readonly weather: Weather,
   pub readonly rubble: Rubble,
   cliffs: Cliffs,
+  survey: Survey,
   last_iced: List<Int>,
   pub readonly month: Int = 0,
 }
 
 // A valley in which no snow has fallen yet.
 pub fn Valley.new() -> Valley {
-  lands = terrain.survey()
+  lands = terrain.lands()
   Valley {
     ice: Ice(lands.map(land => (land.altitude * 1000).to_int_clamped())),
     currents: Currents(),
@@ -37,6 +39,7 @@ pub fn Valley.new() -> Valley {
     rubble: Rubble(),
     cliffs: Cliffs(lands),
     last_iced: List.filled(grid.cell_count, -12 * ancient_years),
+    survey: Survey(terrain.center_line()),
     lands,
   }
 }
@@ -68,6 +71,7 @@ pub fn Valley.pass_month(edit self, warmth: F64) {
   @month += 1
   @currents.run(edit @ice)
   @weather.pass_month(edit @ice, warmth)
+  @survey.record(@ice)
   for cell in 0..grid.cell_count {
     if @ice.depth(cell) > 0 { @last_iced[cell] = @month }
   }
@@ -85,3 +89,5 @@ pub fn Valley.pass_month(edit self, warmth: F64) {
 pub fn Valley.years_bare(self, cell: grid.Cell) -> F32 {
   min(F32(@month - @last_iced[cell]) / 12, ancient_years)
 }
+
+pub fn Valley.speeds(self) -> Speeds { @survey.speeds(@ice, @currents) }

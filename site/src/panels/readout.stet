@@ -1,0 +1,58 @@
+// The panel that says what the glacier is doing, and keeps its accounts.
+import icons { Icon }
+import ../report { Report }
+import ../survey { Trend }
+
+table headline(trend: Trend) -> Str {
+  :growing   => "The glacier is growing, and sweeps up any rock in its way."
+  :paused    => "The tip has paused, so the rock that arrives piles into a ridge."
+  :shrinking => "The glacier is shrinking, but its ice still flows forward."
+}
+
+pub view Readout(report: Report) {
+  <section class="panel readout">
+    <header>
+      <h1>"The Glacier's Conveyor"</h1>
+      <span class="year muted">"Year {report.year.with_commas()}"</span>
+    </header>
+    <p class="headline">{headline(report.speeds.trend())}</p>
+    <dl class="speeds">
+      <Speed label="The ice" meters={report.speeds.ice}/>
+      <Speed label="The tip" meters={report.speeds.tip}/>
+    </dl>
+    <p class="account muted">
+      <b>{report.fallen.with_commas()}</b>" fell − "<b>{report.melted.with_commas()}</b>" melted = "
+      <b>{report.ice.with_commas()}</b>" million m³ of ice"
+    </p>
+    <p class="account muted">
+      <b>{report.riding.with_commas()}</b>
+      " riding + "
+      <b>{report.grounded.with_commas()}</b>
+      " on the ground = "
+      <b>{report.boulders.with_commas()}</b>" boulders"
+    </p>
+  </section>
+}
+
+view Speed(label: Str, meters: Int) {
+  <div class.back={meters < 0}>
+    <dt>
+      "{label} "
+      if meters > 0 { "moves forward" } else if meters < 0 { "melts back" } else { "is still" }
+    </dt>
+    <dd>
+      <Icon
+        name={
+          if meters > 0 {
+            icons.chevrons_right
+          } else if meters < 0 {
+            icons.chevrons_left
+          } else {
+            icons.pause
+          }
+        }
+      />
+      "{meters.abs()} "<small>"m a year"</small>
+    </dd>
+  </div>
+}

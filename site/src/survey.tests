@@ -1,0 +1,17 @@
+import shading { vec2 }
+
+test "a tip that moves a cell each year moves at 50 meters a year" {
+  (cells_a_year, trend) = each((1, Trend.growing), (0, Trend.paused), (-1, Trend.shrinking))
+  var survey = Survey(List.filled_by(100, k => vec2(F32(k), 0)))
+  for month in 0..60 {
+    var ice = Ice(List.filled(grid.cell_count, 0))
+    for cell in 0..50 + month / 12 * cells_a_year { ice.add_snow(cell, 80_000) }
+
+    // A patch of snow farther down the valley isn't part of the glacier.
+    ice.add_snow(90, month * 500)
+    survey.record(ice)
+    if month < 24 { continue }
+    expect survey.speeds(ice, Currents()) == Speeds { ice: 0, tip: cells_a_year * 50 }
+    expect survey.speeds(ice, Currents()).trend() == trend
+  }
+}
