@@ -46,3 +46,8 @@ canvas { position: fixed; inset: 0; width: 100%; height: 100%; touch-action: non
   background: linear-gradient(to right, #4aa8f0, #e8f2f8 33%, #ffb25c 66%, #e8532e) center / 100% 6px no-repeat;
   accent-color: white;
 }
+
+.hint { padding-bottom: 8px; border-bottom: 1px solid #ffffff1c; font-size: 13px; }
+.rocks { flex: 1; display: flex; justify-content: space-between; }
+.rocks button { width: 24px; height: 24px; min-height: 0; border: 1px solid #fff6; border-radius: 45% 55% 40% 60% / 55% 40% 60% 45%; }
+.rocks [aria-pressed="true"] { box-shadow: 0 0 0 2px #0f1826, 0 0 0 4px white; }

@@ -6,6 +6,7 @@ import ./exhibit { Exhibit }
 import ./panels/dock { Dock }
 import ./panels/readout { Readout }
 import ./report { Report }
+import ./controls
 
 const config = site.Config { wasm: ["site/src/engine"] }
 
@@ -58,8 +59,12 @@ view Page() {
   <main class="dark">
     <canvas
       role="img"
-      aria-label="A map of a glacier's valley."
+      aria-label="A glacier seen from above. Five streams of ice merge, and carry stripes of colored rock to curved ridges at its tip."
       on.mount={@screen = element}
+      on.pointerdown={controls.touch(:press, event)}
+      on.pointermove={controls.touch(:drag, event)}
+      on.pointerup={controls.touch(:lift, event)}
+      on.pointercancel={controls.touch(:lift, event)}
     ></canvas>
     if @has_gpu == false {
       <p class="notice">"This page needs WebGPU."</p>

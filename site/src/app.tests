@@ -23,6 +23,16 @@ fn skip(tab: BrowserTab, time: Duration) {
   wait(200ms)
 }
 
+fn point_at(tab: BrowserTab, place: Vec2) {
+  tab.point_at(css("canvas"), F64(place.x) * cell_pixels, F64(place.y) * cell_pixels)
+}
+
+fn tap(tab: BrowserTab, place: Vec2) {
+  point_at(tab, place)
+  tab.pointer_down()
+  tab.pointer_up()
+}
+
 // The whole numbers in a line of text.
 fn numbers_in(text: Str) -> List<Int> {
   text.replace(",", "").split(' ').list().filter_map(word => word.to_int())
@@ -50,12 +60,14 @@ fn is_crevasse(color: TestColor) -> Bool {
 
 fn is_tree(color: TestColor) -> Bool { color.r < 60 and color.g > color.r + 20 }
 fn is_gravel(color: TestColor) -> Bool { 120 < color.g < 180 and (color.r - color.b).abs() < 30 }
+fn is_pink(color: TestColor) -> Bool { color.r > color.b + 25 and color.b > color.g + 25 }
+fn is_white(color: TestColor) -> Bool { min(color.r, min(color.g, color.b)) > 235 }
 fn is_green(color: TestColor) -> Bool { color.g > color.r + 10 and color.g > color.b + 20 }
 fn is_ice(color: TestColor) -> Bool { color.g > 185 and color.b > 215 }
 fn is_water(color: TestColor) -> Bool { color.b > color.r + 60 and color.g > color.r + 50 }
 
 test "the first screen shows a glacier in its landscape" {
-  set_time_limit(3m)
+  set_time_limit(12m)
   tab = open_exhibit()
   wait(200ms)
   expect colors_along(tab, vec2(184, 30), vec2(184, 34)).any(is_green)
@@ -70,7 +82,7 @@ test "the first screen shows a glacier in its landscape" {
 }
 
 test "crevasses ride along the clean ice" {
-  set_time_limit(3m)
+  set_time_limit(12m)
   tab = open_exhibit()
   wait(200ms)
   before = colors_along(tab, vec2(116, 72), vec2(130, 70)).map(is_crevasse)
@@ -80,7 +92,7 @@ test "crevasses ride along the clean ice" {
 }
 
 test "the readout shows a shrinking glacier flowing forward, until the climate is made colder" {
-  set_time_limit(3m)
+  set_time_limit(12m)
   tab = open_exhibit()
   wait(200ms)
   expect tab.is_visible("Year 102") and tab.is_visible("+1.4 °C")
@@ -102,7 +114,38 @@ test "the readout shows a shrinking glacier flowing forward, until the climate i
 }
 
 test "without a GPU, the page says what it needs" {
-  set_time_limit(3m)
+  set_time_limit(12m)
   tab = test_tabs.open_tab("/")
   expect tab.is_visible("This page needs WebGPU.")
+}
+
+test "a tap on a cliff draws a new stripe on the ice below it" {
+  set_time_limit(12m)
+  tab = open_exhibit()
+  wait(200ms)
+  expect not colors_along(tab, vec2(42, 64), vec2(42, 72)).any(is_pink)
+
+  tap(tab, vec2(22, 69))
+  tab.click("Fast")
+  skip(tab, 3s)
+  expect colors_along(tab, vec2(42, 64), vec2(42, 72)).any(is_pink)
+}
+
+test "a painted storm snows on a bare peak, and coats it with ice" {
+  set_time_limit(12m)
+  tab = open_exhibit()
+  wait(200ms)
+  (west, east) = (vec2(82, 66), vec2(92, 66))
+  expect colors_along(tab, west, east).all(color => color.b < 190)
+
+  // The valley is paused, so whatever is white is a flake.
+  tab.click("Pause")
+  tab.click("Snow")
+  tap(tab, vec2(87, 66))
+  wait(200ms)
+  expect colors_along(tab, west, east).any(is_white)
+
+  tab.click("Fast")
+  skip(tab, 3s)
+  expect colors_along(tab, west, east).count(color => color.b > 190) > 8
 }

@@ -1,4 +1,7 @@
 // What the visitor has set. The exhibit reads these on each frame.
+import ./hand { Phase, Tool, Touch }
+import ./rubble { Rock }
+import ./viewport { Viewport }
 
 pub table Pace | label: Str | months_a_second: F64 {
   paused       | "Pause"    | 0.0
@@ -24,3 +27,27 @@ pub fn let_climate_wander(is_wandering: Bool) { @is_climate_wandering = is_wande
 pub fn suggest_warmth(degrees: F64) {
   if @is_climate_wandering { @warmth = degrees }
 }
+
+// ## Touching the map
+
+pub var tool = Tool.rubble
+pub var rock = Rock.quartz
+pub var window = Viewport {}
+var touches: List<Touch> = []
+
+pub fn set_tool(chosen: Tool) { @tool = chosen }
+
+pub fn set_rock(chosen: Rock) { (@rock, @tool) = (chosen, :rubble) }
+
+pub fn resize(width: F64, height: F64) {
+  @window = Viewport { ..@window, width: max(width, 1.0), height: max(height, 1.0) }
+}
+
+pub fn touch(phase: Phase, event: PointerEvent) {
+  // A drag can leave the window, and then it runs along the edge.
+  place = @window.place_at(event.x.clamp(0.0, @window.width), event.y.clamp(0.0, @window.height))
+  @touches.push(Touch { phase, place, tool: @tool, rock: @rock })
+}
+
+// The touches since this was last called.
+pub fn take_touches() -> List<Touch> { replace(edit @touches, []) }

@@ -2,15 +2,27 @@
 // which is over twice as fast here. Whatever it returns is copied, so the large results are plain
 // lists of numbers.
 import ./grid { cell_count }
+import ./hand { Hand, Touch }
 import ./report { Report }
 import ./terrain { Land }
 import ./valley { Valley }
 
-pub unique type Engine { valley: Valley }
+// `changes` counts the months and the touches, so that the page can tell when its picture is stale.
+pub unique type Engine { valley: Valley, hand: Hand = Hand(), changes: Int = 0 }
 
 export fn start() -> Engine { Engine { valley: Valley.with_history() } }
 
-export fn pass_month(edit engine: Engine, warmth: F64) { engine.valley.pass_month(warmth) }
+export fn pass_month(edit engine: Engine, warmth: F64) {
+  engine.valley.pass_month(warmth)
+  engine.changes += 1
+}
+
+export fn apply(edit engine: Engine, touch: Touch) {
+  engine.hand.touch(edit engine.valley, touch)
+  engine.changes += 1
+}
+
+export fn changes(engine: Engine) -> Int { engine.changes }
 
 export fn month(engine: Engine) -> Int { engine.valley.month }
 
@@ -27,6 +39,7 @@ pub data Cells {
   east: List<F32>,
   south: List<F32>,
   years_bare: List<F32>,
+  storm: List<F32>,
 }
 
 export fn cells(engine: Engine) -> Cells {
@@ -37,6 +50,7 @@ export fn cells(engine: Engine) -> Cells {
     east: List.filled_by(cell_count, cell => world.currents.in_cell(cell).x),
     south: List.filled_by(cell_count, cell => world.currents.in_cell(cell).y),
     years_bare: List.filled_by(cell_count, cell => world.years_bare(cell)),
+    storm: world.weather.storms.map(storm => F32(storm)),
   }
 }
 

@@ -6,7 +6,6 @@ import ./controls
 import ./draw/scene { Scene, Shot }
 import ./engine { Engine }
 import ./report { Report }
-import ./viewport { Viewport }
 import ./weather
 
 // `unspent` is the part of a month that has passed on the screen, but not yet in the valley.
@@ -21,6 +20,8 @@ pub unique type Exhibit {
 pub fn Exhibit.new() -> Exhibit { Exhibit { valley: engine.start() } }
 
 pub fn Exhibit.advance(edit self, seconds: F64) {
+  for touch in controls.take_touches() { engine.apply(edit @valley, touch) }
+
   @seconds += seconds
   @unspent += seconds * controls.pace.months_a_second
   controls.suggest_warmth(climate.warmth_in(engine.month(@valley)))
@@ -41,9 +42,10 @@ pub fn Exhibit.new_scene(self, canvas: HTMLCanvasElement) -> Scene {
 
 pub fn Exhibit.draw(self, edit picture: Scene, canvas: HTMLCanvasElement) {
   graphics.resize_to_display(canvas)
+  controls.resize(F64(canvas.client_width), F64(canvas.client_height))
   picture.follow(@valley, @unspent)
   picture.draw(canvas, Shot {
-    lens: Viewport { width: F64(canvas.client_width), height: F64(canvas.client_height) }.lens(),
+    lens: controls.window.lens(),
     seconds: F32(@seconds),
     snow_line: F32(@snow_line),
   })

@@ -10,11 +10,13 @@ pub const supply = 200_000
 const waypoint_spacing = 12_000
 
 pub table Rock | label: Str         | color: u32 {
+  quartz       | "Rose quartz"      | 0xff5c9e
+  basalt       | "Black basalt"     | 0x2a2830
   jasper       | "Red jasper"       | 0xd2452c
   sandstone    | "Gold sandstone"   | 0xe8a62e
   serpentine   | "Green serpentine" | 0x1f9c7c
   slate        | "Blue slate"       | 0x3f62c9
-  porphyry     | "Purple porphyry"  | 0xa04aa8
+  porphyry     | "Purple porphyry"  | 0x8a54a8
   gneiss       | "Gray gneiss"      | 0x6e6660
 }
 

@@ -59,9 +59,7 @@ pub fn Valley.with_history() -> Valley {
   valley
 }
 
-pub fn Valley.paint_snow(edit self, place: Vec2, strength: F64) {
-  @weather.paint(place, storm_radius, strength)
-}
+pub fn Valley.paint_snow(edit self, place: Vec2) { @weather.paint(place, storm_radius) }
 
 pub fn Valley.tip_boulder(edit self, crag: Crag) { crag.shed(edit @rubble, @month) }
 

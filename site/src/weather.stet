@@ -33,11 +33,11 @@ pub fn Weather.new(lands: [Land]) -> Weather {
 // The altitude in meters at which a sheltered hollow's snow and melt are equal.
 pub fn snow_line(warmth: F64) -> F64 { 2400.0 + warmth * 85.0 }
 
-// Strengthens the storm within `radius` of a place.
-pub fn Weather.paint(edit self, place: Vec2, radius: F32, strength: F64) {
+// Starts a storm within `radius` of a place.
+pub fn Weather.paint(edit self, place: Vec2, radius: F32) {
   for cell in grid.cells_around(place, radius) {
     nearness = smoothstep(radius, radius * 0.3, (grid.center_of(cell) - place).length())
-    @storms[cell] = max(@storms[cell], min(@storms[cell] + strength, nearness))
+    @storms[cell] = max(@storms[cell], nearness)
   }
 }
 

@@ -22,7 +22,7 @@ expect monthly_gain(2000, 1.0) < monthly_gain(2000, 0.0)
 
 test "a painted storm snows on a bare peak, only where it's painted, and then blows over" {
   var (weather, ice) = plain(3500, 500)
-  weather.paint(grid.center_of(1000), 5, 1.0)
+  weather.paint(grid.center_of(1000), 5)
   weather.pass_month(edit ice, 0.0)
   expect ice.depth(1000) > 101_000
   expect ice.depth(1006) < 100_000

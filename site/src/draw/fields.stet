@@ -6,7 +6,7 @@ import ../grid { columns, rows }
 import ../engine { Cells }
 import ./light { read_map, read_smoothly }
 
-pub type Fields { body: Texture, motion: Texture }
+pub type Fields { body: Texture, conditions: Texture }
 
 // The ice at one place, in meters. `presence` passes 0.5 at its edge.
 pub data Body { slope: Vec2, depth: F32, presence: F32 }
@@ -14,7 +14,7 @@ pub data Body { slope: Vec2, depth: F32, presence: F32 }
 pub fn Fields.new() -> Fields {
   Fields {
     body: g.create_writable_texture(columns, rows),
-    motion: g.create_writable_texture(columns, rows),
+    conditions: g.create_writable_texture(columns, rows),
   }
 }
 
@@ -31,13 +31,13 @@ pub fn Fields.update(self, cells: Cells) {
   })
 
   (eastward, southward) = (gpu.Buffer.of(cells.east), gpu.Buffer.of(cells.south))
-  years = gpu.Buffer.of(cells.years_bare)
-  @motion.fill(
+  (years, storms) = (gpu.Buffer.of(cells.years_bare), gpu.Buffer.of(cells.storm))
+  @conditions.fill(
     (x, y) => rgba(
       value_at(eastward, x, y),
       value_at(southward, x, y),
       value_at(years, x, y).sqrt(),
-      0,
+      value_at(storms, x, y),
     )
   )
 }
@@ -52,7 +52,12 @@ pub fn Fields.body_at(self, place: Vec2) -> Body {
 }
 
 // In cells a month.
-pub fn Fields.velocity_at(self, place: Vec2) -> Vec2 { read_map(@motion, place).rg() }
+pub fn Fields.velocity_at(self, place: Vec2) -> Vec2 { read_map(@conditions, place).rg() }
 
 // The square root is what's blended, so that old ground doesn't spill over the bare cells by it.
-pub fn Fields.years_bare_at(self, place: Vec2) -> F32 { read_smoothly(@motion, place).b.powi(2) }
+pub fn Fields.years_bare_at(self, place: Vec2) -> F32 {
+  read_smoothly(@conditions, place).b.powi(2)
+}
+
+// How hard a painted storm is snowing, from 0.0 to 1.0.
+pub fn Fields.storm_at(self, place: Vec2) -> F32 { read_map(@conditions, place).a }

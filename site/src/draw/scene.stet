@@ -11,19 +11,21 @@ import ./glacier { Markings }
 import ./ground
 import ./light
 import ./relief { Bedrock, Relief }
+import ./snowfall { Flakes }
 import ./stones { Stones }
 
 // What a frame depends on, apart from the valley itself.
 pub data Shot { lens: Lens, seconds: F32, snow_line: F32 }
 
-// `month` is the one that the fields show, and `time` is how far the markings have drifted.
+// `changes` is the valley's count when it was last read, and `time` is in months.
 pub type Scene {
   relief: Relief,
   fields: Fields,
   markings: Markings,
   crevasses: Crevasses,
   stones: Stones,
-  month: Int,
+  flakes: Flakes,
+  changes: Int,
   time: F64,
 }
 
@@ -34,34 +36,34 @@ pub fn Scene.new(valley: Engine, canvas: HTMLCanvasElement) -> Scene {
   fields.update(engine.cells(valley))
   markings = Markings(fields, relief)
   crevasses = Crevasses(fields)
-  month = engine.month(valley)
   Scene {
     relief,
     fields,
     markings,
     crevasses,
+    flakes: Flakes(),
     stones: Stones(engine.boulders(valley)),
-    month,
-    time: F64(month),
+    changes: engine.changes(valley),
+    time: F64(engine.month(valley)),
   }
 }
 
 // Catches up with the valley. `unspent` is the part of the next month that's under way.
 pub fn Scene.follow(edit self, valley: Engine, unspent: F64) {
-  month = engine.month(valley)
-  time = F64(month) + unspent
-  if month != @month {
+  changes = engine.changes(valley)
+  if changes != @changes {
     @fields.update(engine.cells(valley))
     @stones.update(engine.boulders(valley))
   }
 
-  @stones.spread_grit(F32(unspent))
+  time = F64(engine.month(valley)) + unspent
   if time > @time {
     @markings.drift(@fields, @relief, F32(time - @time))
     @crevasses.drift(@fields, F32(time - @time))
   }
 
-  (@month, @time) = (month, time)
+  @stones.spread_grit(F32(unspent))
+  (@changes, @time) = (changes, time)
 }
 
 pub fn Scene.draw(self, canvas: HTMLCanvasElement, shot: Shot) {
@@ -69,7 +71,8 @@ pub fn Scene.draw(self, canvas: HTMLCanvasElement, shot: Shot) {
     pass.camera = shot.lens.camera
     pass.fill(pixel => @color_at(shot.lens.place_of(pixel.position_2d()), shot))
     @crevasses.draw(edit pass, @fields, shot.lens)
-    @stones.draw(edit pass, shot.lens, F32(@time - F64(@month)))
+    @stones.draw(edit pass, shot.lens, F32(@time - @time.floor()))
+    @flakes.draw(edit pass, @fields, shot.lens, shot.seconds)
   })
 }
 
@@ -83,7 +86,7 @@ fn Scene.color_at(self, place: Vec2, shot: Shot) -> Rgb {
   var color = black
   if ice < 1 { color += @land_color(place, rock, shot) * (1 - ice) }
   if ice > 0 { color += @ice_color(place, rock, body, shot) * ice }
-  color
+  snowfall.under_cloud(color, place, @fields.storm_at(place), shot.seconds)
 }
 
 fn Scene.land_color(self, place: Vec2, rock: Bedrock, shot: Shot) -> Rgb {

@@ -1,15 +1,56 @@
 // The panel of controls.
 import icons { Icon }
 import ../controls { Pace }
+import ../hand { Tool }
+import ../rubble { Rock }
 import ../weather
+
+table hint(tool: Tool) -> Str {
+  :rubble => "Tap a cliff to start a rockfall, or drag a line across the ice."
+  :snow   => "Paint a storm on the peaks, and watch its ice travel to the tip."
+}
 
 pub view Dock() {
   <section class="panel dock" aria-label="Controls">
+    <div class="row">
+      <Tools/>
+      <Rocks/>
+    </div>
+    <p class="hint">{hint(controls.tool)}</p>
     <div class="row">
       <Climate/>
       <Paces/>
     </div>
   </section>
+}
+
+view Tools() {
+  <div class="segmented" role="group" aria-label="Tool">
+    for tool in Tool.all {
+      <button aria-pressed={controls.tool == tool} on.click={controls.set_tool(tool)}>
+        match tool {
+          :rubble => { <Icon name={icons.pickaxe}/>"Rubble" }
+          :snow => { <Icon name={icons.snowflake}/>"Snow" }
+        }
+      </button>
+    }
+  </div>
+}
+
+// Gray gneiss is left out, since it would be lost among what falls by itself.
+view Rocks() {
+  <div class="rocks" role="group" aria-label="Rock">
+    for rock in Rock.all {
+      if rock == :gneiss { continue }
+      <button
+        class="plain"
+        aria-label={rock.label}
+        aria-pressed={controls.tool == :rubble and controls.rock == rock}
+        style.background-color="rgb({rock.color >> 16} {(rock.color >> 8) & 255} {rock.color & 255})"
+        on.click={controls.set_rock(rock)}
+      ></button>
+    }
+  </div>
 }
 
 view Climate() {

@@ -1,0 +1,35 @@
+import shading { vec2 }
+import ./grid
+
+fn quartz(phase: Phase, x: F32, y: F32, tool: Tool = :rubble) -> Touch {
+  Touch { phase, place: vec2(x, y), tool, rock: :quartz }
+}
+
+test "a quick drag of snow leaves no gaps, and nothing is painted once the finger lifts" {
+  var world = Valley(), hand = Hand()
+  hand.touch(edit world, quartz(:press, 10, 10, :snow))
+  hand.touch(edit world, quartz(:drag, 90, 10, :snow))
+  hand.touch(edit world, quartz(:lift, 90, 10, :snow))
+  hand.touch(edit world, quartz(:drag, 90, 60, :snow))
+  for x in 10..90 {
+    expect world.weather.storms[grid.cell_at(vec2(F32(x), 10))] == 1.0
+  }
+
+  expect world.weather.storms[grid.cell_at(vec2(90, 40))] == 0.0
+  expect world.rubble.boulders.is_empty()
+}
+
+test "a line of rubble across the glacier bends forward in the middle, even as it shrinks" {
+  set_time_limit(2m)
+  var world = Valley.with_history(), hand = Hand()
+  hand.touch(edit world, quartz(:press, 38, 54))
+  first = world.rubble.boulders.size
+  hand.touch(edit world, quartz(:drag, 38, 74))
+  last = world.rubble.boulders.size
+  for _ in 0..24 { world.pass_month(2.0) }
+
+  line = world.rubble.boulders[first..last].map(boulder => boulder.at.place().x)
+  middle = line[line.size / 2]
+  expect world.speeds().tip < 0 and middle > 41
+  expect middle > line[3] + 1 and middle > line[line.size - 4] + 1
+}
