@@ -51,3 +51,6 @@ canvas { position: fixed; inset: 0; width: 100%; height: 100%; touch-action: non
 .rocks { flex: 1; display: flex; justify-content: space-between; }
 .rocks button { width: 24px; height: 24px; min-height: 0; border: 1px solid #fff6; border-radius: 45% 55% 40% 60% / 55% 40% 60% 45%; }
 .rocks [aria-pressed="true"] { box-shadow: 0 0 0 2px #0f1826, 0 0 0 4px white; }
+
+.story { left: 12px; bottom: 12px; width: 280px; padding-top: 6px; border-color: #ffee3399; }
+.story h2 { margin: 0; font-size: 15px; color: #ffee66; }

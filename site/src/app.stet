@@ -3,8 +3,10 @@ import browser
 import gpu
 import site
 import ./exhibit { Exhibit }
+import ./journey { Journey }
 import ./panels/dock { Dock }
 import ./panels/readout { Readout }
+import ./panels/story { Story }
 import ./report { Report }
 import ./controls
 
@@ -16,6 +18,7 @@ const report_interval = 250.0
 var screen: HTMLCanvasElement? = none
 var has_gpu: Bool? = none
 var figures: Report? = none
+var chosen: Journey? = none
 
 // A browser may take its GPU away, as after a long sleep, and then have none for a while.
 task find_gpu {
@@ -42,6 +45,7 @@ task play {
     var scene = running.new_scene(canvas), next_report = last_frame
     while @has_gpu == true {
       running.draw(edit scene, canvas)
+      @chosen = running.journey()
       if last_frame >= next_report {
         (@figures, next_report) = (running.figures(), last_frame + report_interval)
       }
@@ -71,6 +75,9 @@ view Page() {
     } else if @figures is some(latest) {
       <Readout report={latest}/>
       <Dock/>
+      if @chosen is some(trip) {
+        <Story journey={trip} on.close={controls.ask(:hide_route)}/>
+      }
     } else {
       <p class="notice">"A hundred years of snow are falling…"</p>
     }

@@ -62,6 +62,7 @@ fn is_tree(color: TestColor) -> Bool { color.r < 60 and color.g > color.r + 20 }
 fn is_gravel(color: TestColor) -> Bool { 120 < color.g < 180 and (color.r - color.b).abs() < 30 }
 fn is_pink(color: TestColor) -> Bool { color.r > color.b + 25 and color.b > color.g + 25 }
 fn is_white(color: TestColor) -> Bool { min(color.r, min(color.g, color.b)) > 235 }
+fn is_route(color: TestColor) -> Bool { color.r > 245 and color.g > 225 and color.b < 200 }
 fn is_green(color: TestColor) -> Bool { color.g > color.r + 10 and color.g > color.b + 20 }
 fn is_ice(color: TestColor) -> Bool { color.g > 185 and color.b > 215 }
 fn is_water(color: TestColor) -> Bool { color.b > color.r + 60 and color.g > color.r + 50 }
@@ -148,4 +149,30 @@ test "a painted storm snows on a bare peak, and coats it with ice" {
   tab.click("Fast")
   skip(tab, 3s)
   expect colors_along(tab, west, east).count(color => color.b > 190) > 8
+}
+
+test "touching a boulder in a ridge shows its route from the cliff, even after the GPU is lost" {
+  set_time_limit(12m)
+  tab = open_exhibit()
+  wait(200ms)
+  (north, south) = (vec2(84, 42), vec2(84, 58))
+  expect colors_along(tab, vec2(168, 64), vec2(171, 64)).count(is_blue) > 4
+  expect not colors_along(tab, north, south).any(is_route)
+  stripe = colors_along(tab, north, south).find_where(is_blue) else panic("a blue stripe")
+
+  tap(tab, vec2(169, 66))
+  skip(tab, 1s)
+  expect tab.has_text(css(".story h2"), "Blue slate")
+  expect tab.texts(css(".story p"))
+    == ["It came 6.2 km in 43 years, and has lain here for 24 years."]
+  route = colors_along(tab, north, south).find_where(is_route) else panic("a route")
+  expect (route - stripe).abs() < 6
+
+  tab.lose_gpu(missing_for: 1s)
+  wait(2500ms)
+  expect colors_along(tab, north, south).any(is_route)
+
+  tab.click("Hide the route")
+  wait(200ms)
+  expect tab.count(css(".story")) == 0 and not colors_along(tab, north, south).any(is_route)
 }

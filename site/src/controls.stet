@@ -33,7 +33,6 @@ pub fn suggest_warmth(degrees: F64) {
 pub var tool = Tool.rubble
 pub var rock = Rock.quartz
 pub var window = Viewport {}
-var touches: List<Touch> = []
 
 pub fn set_tool(chosen: Tool) { @tool = chosen }
 
@@ -46,8 +45,16 @@ pub fn resize(width: F64, height: F64) {
 pub fn touch(phase: Phase, event: PointerEvent) {
   // A drag can leave the window, and then it runs along the edge.
   place = @window.place_at(event.x.clamp(0.0, @window.width), event.y.clamp(0.0, @window.height))
-  @touches.push(Touch { phase, place, tool: @tool, rock: @rock })
+  reach = max(@window.lens().cells_per_pixel * (if event.touch { 10 } else { 5 }), 0.6)
+  ask(:touch(Touch { phase, place, reach, tool: @tool, rock: @rock }))
 }
 
-// The touches since this was last called.
-pub fn take_touches() -> List<Touch> { replace(edit @touches, []) }
+// ## Requests, which wait here for the next frame
+
+pub type Request = touch(Touch) | hide_route
+
+var requests: List<Request> = []
+
+pub fn ask(request: Request) { @requests.push(request) }
+
+pub fn take_requests() -> List<Request> { replace(edit @requests, []) }

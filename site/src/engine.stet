@@ -3,6 +3,7 @@
 // lists of numbers.
 import ./grid { cell_count }
 import ./hand { Hand, Touch }
+import ./journey { Journey }
 import ./report { Report }
 import ./terrain { Land }
 import ./valley { Valley }
@@ -27,6 +28,10 @@ export fn changes(engine: Engine) -> Int { engine.changes }
 export fn month(engine: Engine) -> Int { engine.valley.month }
 
 export fn figures(engine: Engine) -> Report { Report.of(engine.valley) }
+
+export fn chosen_journey(engine: Engine) -> Journey? { engine.hand.chosen_journey(engine.valley) }
+
+export fn forget_boulder(edit engine: Engine) { engine.hand.forget_boulder() }
 
 // ## For drawing
 

@@ -5,6 +5,7 @@ import ./climate
 import ./controls
 import ./draw/scene { Scene, Shot }
 import ./engine { Engine }
+import ./journey { Journey }
 import ./report { Report }
 import ./weather
 
@@ -14,13 +15,14 @@ pub unique type Exhibit {
   valley: Engine,
   unspent: F64 = 0.0,
   seconds: F64 = 0.0,
+  chosen_at: F64 = 0.0,
   snow_line: F64 = weather.snow_line(0.0),
 }
 
 pub fn Exhibit.new() -> Exhibit { Exhibit { valley: engine.start() } }
 
 pub fn Exhibit.advance(edit self, seconds: F64) {
-  for touch in controls.take_touches() { engine.apply(edit @valley, touch) }
+  for request in controls.take_requests() { @grant(request) }
 
   @seconds += seconds
   @unspent += seconds * controls.pace.months_a_second
@@ -33,6 +35,18 @@ pub fn Exhibit.advance(edit self, seconds: F64) {
   @snow_line += (weather.snow_line(controls.warmth) - @snow_line) * seconds * 2.0
 }
 
+fn Exhibit.grant(edit self, request: controls.Request) {
+  before = @journey()?.number
+  match request {
+    :touch(touch) => engine.apply(edit @valley, touch)
+    :hide_route => engine.forget_boulder(edit @valley)
+  }
+
+  if @journey()?.number != before { @chosen_at = @seconds }
+}
+
+pub fn Exhibit.journey(self) -> Journey? { engine.chosen_journey(@valley) }
+
 pub fn Exhibit.figures(self) -> Report { engine.figures(@valley) }
 
 pub fn Exhibit.new_scene(self, canvas: HTMLCanvasElement) -> Scene {
@@ -44,9 +58,10 @@ pub fn Exhibit.draw(self, edit picture: Scene, canvas: HTMLCanvasElement) {
   graphics.resize_to_display(canvas)
   controls.resize(F64(canvas.client_width), F64(canvas.client_height))
   picture.follow(@valley, @unspent)
-  picture.draw(canvas, Shot {
+  picture.draw(canvas, @journey(), Shot {
     lens: controls.window.lens(),
     seconds: F32(@seconds),
+    route_seconds: F32(@seconds - @chosen_at),
     snow_line: F32(@snow_line),
   })
 }

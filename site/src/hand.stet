@@ -1,6 +1,7 @@
 // What a visitor's finger does to the valley.
 import shading { Vec2 }
 import ./cliffs { Crag }
+import ./journey { Journey }
 import ./rubble { Rock }
 import ./valley { Valley }
 
@@ -13,10 +14,12 @@ const first_boulders = 10
 pub type Tool = rubble | snow
 pub type Phase = press | drag | lift
 
-pub data Touch { phase: Phase, place: Vec2, tool: Tool, rock: Rock }
+// `reach` is the radius of the fingertip, in cells.
+pub data Touch { phase: Phase, place: Vec2, reach: F32, tool: Tool, rock: Rock }
 
-// `at` is where the finger last acted, while it's down.
-pub type Hand { at: Vec2? = none }
+// `at` is where the finger last acted, while it's down. `chosen` is the number of the boulder that
+// it last touched, and `is_on_boulder` is true until it slides off that one.
+pub type Hand { at: Vec2? = none, chosen: Int? = none, is_on_boulder: Bool = false }
 
 pub fn Hand.new() -> Hand { Hand {} }
 
@@ -28,8 +31,15 @@ pub fn Hand.touch(edit self, edit world: Valley, touch: Touch) {
   }
 }
 
+// A press on a boulder chooses it, whichever tool is in hand.
 fn Hand.press(edit self, edit world: Valley, touch: Touch) {
-  @at = touch.place
+  touched = journey.boulder_near(world.rubble, touch.place, touch.reach)
+  (@at, @is_on_boulder) = (touch.place, touched is not none)
+  if @is_on_boulder {
+    @chosen = touched
+    return
+  }
+
   match touch.tool {
     :snow => world.paint_snow(touch.place)
     :rubble => {
@@ -42,6 +52,9 @@ fn Hand.press(edit self, edit world: Valley, touch: Touch) {
 
 fn Hand.drag(edit self, edit world: Valley, touch: Touch) {
   var place = @at else return
+  if @is_on_boulder and (touch.place - place).length() < touch.reach * 2 { return }
+
+  @is_on_boulder = false
   while (touch.place - place).length() >= stroke_spacing {
     place += (touch.place - place).normalize_or_zero() * stroke_spacing
     match touch.tool {
@@ -52,3 +65,10 @@ fn Hand.drag(edit self, edit world: Valley, touch: Touch) {
 
   @at = place
 }
+
+pub fn Hand.chosen_journey(self, world: Valley) -> Journey? {
+  number = try @chosen
+  Journey.of(number, world.rubble.boulders[number], world.month)
+}
+
+pub fn Hand.forget_boulder(edit self) { @chosen = none }

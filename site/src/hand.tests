@@ -2,7 +2,7 @@ import shading { vec2 }
 import ./grid
 
 fn quartz(phase: Phase, x: F32, y: F32, tool: Tool = :rubble) -> Touch {
-  Touch { phase, place: vec2(x, y), tool, rock: :quartz }
+  Touch { phase, place: vec2(x, y), reach: 0.5, tool, rock: :quartz }
 }
 
 test "a quick drag of snow leaves no gaps, and nothing is painted once the finger lifts" {
@@ -32,4 +32,16 @@ test "a line of rubble across the glacier bends forward in the middle, even as i
   middle = line[line.size / 2]
   expect world.speeds().tip < 0 and middle > 41
   expect middle > line[3] + 1 and middle > line[line.size - 4] + 1
+}
+
+test "a shaky touch on a boulder chooses it and does nothing else, with any tool" {
+  tool = each(Tool.all)
+  var world = Valley(), hand = Hand()
+  world.tip_boulder(Crag { place: vec2(170, 60), rock: :slate })
+  at = world.rubble.boulders[0].at.place()
+  hand.touch(edit world, quartz(:press, at.x, at.y, tool))
+  hand.touch(edit world, quartz(:drag, at.x + 0.8, at.y, tool))
+  hand.touch(edit world, quartz(:lift, at.x + 0.8, at.y, tool))
+  expect hand.chosen_journey(world)?.rock == :slate
+  expect world.rubble.boulders.size == 1 and world.weather.storms.all(storm => storm == 0.0)
 }

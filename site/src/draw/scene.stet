@@ -3,6 +3,7 @@ import browser
 import graphics as g
 import shading { Rgb, Vec2, black, rgb, smoothstep }
 import ../engine { Engine }
+import ../journey { Journey }
 import ../viewport { Lens }
 import ./crevasses { Crevasses }
 import ./fields { Body, Fields }
@@ -11,11 +12,13 @@ import ./glacier { Markings }
 import ./ground
 import ./light
 import ./relief { Bedrock, Relief }
+import ./route
 import ./snowfall { Flakes }
 import ./stones { Stones }
 
-// What a frame depends on, apart from the valley itself.
-pub data Shot { lens: Lens, seconds: F32, snow_line: F32 }
+// What a frame depends on, apart from the valley itself. `route_seconds` is the time since a
+// boulder was touched.
+pub data Shot { lens: Lens, seconds: F32, route_seconds: F32, snow_line: F32 }
 
 // `changes` is the valley's count when it was last read, and `time` is in months.
 pub type Scene {
@@ -66,13 +69,17 @@ pub fn Scene.follow(edit self, valley: Engine, unspent: F64) {
   (@changes, @time) = (changes, time)
 }
 
-pub fn Scene.draw(self, canvas: HTMLCanvasElement, shot: Shot) {
+pub fn Scene.draw(self, canvas: HTMLCanvasElement, chosen: Journey?, shot: Shot) {
+  unspent = F32(@time - @time.floor())
   g.Frame.new(canvas).render_to_screen(black, (edit pass) => {
     pass.camera = shot.lens.camera
     pass.fill(pixel => @color_at(shot.lens.place_of(pixel.position_2d()), shot))
     @crevasses.draw(edit pass, @fields, shot.lens)
-    @stones.draw(edit pass, shot.lens, F32(@time - @time.floor()))
+    @stones.draw(edit pass, shot.lens, unspent)
     @flakes.draw(edit pass, @fields, shot.lens, shot.seconds)
+    if chosen is some(journey) {
+      route.draw(edit pass, journey, shot.lens, unspent, shot.route_seconds)
+    }
   })
 }
 

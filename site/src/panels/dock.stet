@@ -6,8 +6,8 @@ import ../rubble { Rock }
 import ../weather
 
 table hint(tool: Tool) -> Str {
-  :rubble => "Tap a cliff to start a rockfall, or drag a line across the ice."
-  :snow   => "Paint a storm on the peaks, and watch its ice travel to the tip."
+  :rubble => "Tap a cliff, or drag across the ice."
+  :snow   => "Paint a storm on the peaks."
 }
 
 pub view Dock() {
@@ -16,7 +16,7 @@ pub view Dock() {
       <Tools/>
       <Rocks/>
     </div>
-    <p class="hint">{hint(controls.tool)}</p>
+    <p class="hint">"{hint(controls.tool)} Touch any boulder to see its route."</p>
     <div class="row">
       <Climate/>
       <Paces/>

@@ -1,0 +1,45 @@
+// One boulder's story, for the visitor who touches it.
+import shading { Vec2 }
+import ./grid
+import ./rubble { Boulder, Rock, Rubble, Stage }
+import ./spot { Spot }
+
+// `route` runs from where the boulder fell to where it is now. `years_moving` runs from its fall to
+// its latest move, and `years_resting` from then on.
+pub data Journey {
+  number: Int,
+  rock: Rock,
+  stage: Stage,
+  route: List<Vec2>,
+  motion: Vec2,
+  kilometers: F64,
+  years_moving: Int,
+  years_resting: Int,
+}
+
+pub fn Journey.of(number: Int, boulder: Boulder, month: Int) -> Journey {
+  var route = boulder.route.map(waypoint => Spot.of_waypoint(waypoint).place()), cells = 0.0
+  route.push(boulder.at.place())
+  for k in 1..route.size { cells += (route[k] - route[k - 1]).length() }
+  Journey {
+    number,
+    rock: boulder.rock,
+    stage: boulder.stage,
+    route,
+    motion: boulder.motion.cells(),
+    kilometers: cells * grid.cell_meters / 1000.0,
+    years_moving: (boulder.moved_in - boulder.fell_in) / 12,
+    years_resting: (month - boulder.moved_in) / 12,
+  }
+}
+
+// The number of the boulder that's nearest to a place, if any is within `reach` cells of it.
+pub fn boulder_near(fallen: Rubble, place: Vec2, reach: F32) -> Int? {
+  var nearest: Int? = none, least = reach
+  for number, boulder in fallen.boulders {
+    distance = (boulder.at.place() - place).length()
+    if distance <= least { (nearest, least) = (number, distance) }
+  }
+
+  nearest
+}

@@ -1,0 +1,31 @@
+import shading { vec2 }
+import ./cliffs { Crag }
+import ./valley { Valley }
+
+test "a journey matches what someone saw by watching the boulder every month" {
+  set_time_limit(2m)
+  var world = Valley.with_history()
+  number = world.rubble.boulders.size
+  world.tip_boulder(Crag { place: vec2(55, 70), rock: :basalt })
+
+  var seen: List<Vec2> = [world.rubble.boulders[number].at.place()], cells: F32 = 0
+  while world.rubble.boulders[number].stage != :resting {
+    world.pass_month(1.0)
+    place = world.rubble.boulders[number].at.place()
+    cells += (place - seen[seen.size - 1]).length()
+    seen.push(place)
+  }
+
+  journey = Journey.of(number, world.rubble.boulders[number], world.month + 36)
+  expect cells > 80 and (journey.kilometers - F64(cells) / 20.0).abs() < 0.05
+  expect (journey.years_moving, journey.years_resting) == ((seen.size - 1) / 12, 3)
+  expect journey.route.all(point => seen.any(place => (place - point).length() < 0.03))
+  expect seen.all(place => journey.route.any(point => (place - point).length() < 1.6))
+}
+
+test "a touch finds the nearest boulder, if one is within reach" {
+  var fallen = Rubble()
+  for x in [10, 14, 12] { fallen.tip(:slate, Spot.nearest(vec2(F32(x), 5)), 0) }
+  expect boulder_near(fallen, vec2(13.2, 5), 4) == 1
+  expect boulder_near(fallen, vec2(19, 5), 4) is none
+}
