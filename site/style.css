@@ -4,7 +4,8 @@
 :root { --font-size: 14px; --radius: 9px; --forward: #8fdcff; --back: #ffb27a; }
 
 html, body { height: 100%; overflow: hidden; background: #141c28; }
-canvas { position: fixed; inset: 0; width: 100%; height: 100%; touch-action: none; }
+canvas { position: fixed; inset: 0; width: 100%; height: 100%; touch-action: none; cursor: crosshair; }
+canvas.panning { cursor: grab; }
 
 .notice { position: fixed; inset: 45% 1rem auto; text-align: center; font-size: 1.2rem; }
 
@@ -54,3 +55,25 @@ canvas { position: fixed; inset: 0; width: 100%; height: 100%; touch-action: non
 
 .story { left: 12px; bottom: 12px; width: 280px; padding-top: 6px; border-color: #ffee3399; }
 .story h2 { margin: 0; font-size: 15px; color: #ffee66; }
+
+.zoomer { position: fixed; top: 12px; left: 12px; }
+.zoomer > * { position: static; }
+
+/* A small window gets smaller panels, so that they still leave the tongue in sight. */
+@media (max-width: 1150px), (max-height: 700px) { .panel { zoom: 0.85; } }
+@media (max-height: 500px) { .panel { zoom: 0.65; } }
+
+/* In a tall window the glacier flows down the screen, and the panels stack up. */
+@media (orientation: portrait) {
+  main { position: fixed; inset: 0; padding: 8px; display: flex; flex-direction: column; align-items: end; gap: 6px; }
+  .panel, .zoomer { position: relative; inset: auto; max-width: 100%; }
+  canvas { height: calc(100% - 128px); }
+  .zoomer { order: 1; }
+  .dock { order: 2; margin-top: auto; }
+  .speeds svg { rotate: 90deg; }
+}
+
+@media (max-width: 520px) {
+  .panel { width: 100%; padding: 8px 12px; zoom: 0.8; }
+  .hint { padding: 0; border: 0; font-size: 12px; }
+}

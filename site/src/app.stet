@@ -2,12 +2,15 @@
 import browser
 import gpu
 import site
+import extra/gestures
+import extra/zoomable/buttons
 import ./exhibit { Exhibit }
 import ./journey { Journey }
 import ./panels/dock { Dock }
 import ./panels/readout { Readout }
 import ./panels/story { Story }
 import ./report { Report }
+import ./viewport
 import ./controls
 
 const config = site.Config { wasm: ["site/src/engine"] }
@@ -63,18 +66,21 @@ view Page() {
   <main class="dark">
     <canvas
       role="img"
+      class.panning={controls.tool == :pan}
       aria-label="A glacier seen from above. Five streams of ice merge, and carry stripes of colored rock to curved ridges at its tip."
       on.mount={@screen = element}
-      on.pointerdown={controls.touch(:press, event)}
-      on.pointermove={controls.touch(:drag, event)}
-      on.pointerup={controls.touch(:lift, event)}
-      on.pointercancel={controls.touch(:lift, event)}
+      on.pointerdown={controls.press(event)}
+      on.pointermove={controls.drag(event)}
+      on.pointerup={controls.lift(event)}
+      on.pointercancel={controls.cancel(event)}
+      on.wheel.prevent={controls.move_view(gestures.wheel(event, always_zooms: true))}
     ></canvas>
     if @has_gpu == false {
       <p class="notice">"This page needs WebGPU."</p>
     } else if @figures is some(latest) {
       <Readout report={latest}/>
       <Dock/>
+      <Zoomer/>
       if @chosen is some(trip) {
         <Story journey={trip} on.close={controls.ask(:hide_route)}/>
       }
@@ -82,4 +88,16 @@ view Page() {
       <p class="notice">"A hundred years of snow are falling…"</p>
     }
   </main>
+}
+
+view Zoomer() {
+  scale = controls.window.zoom.scale
+
+  <div class="zoomer">
+    <buttons.Buttons
+      can_zoom_in={scale < viewport.most_zoom}
+      can_zoom_out={scale > 1.0}
+      on.zoom={controls.zoom_by(value)}
+    />
+  </div>
 }

@@ -6,10 +6,10 @@ with test_tabs
 // The window shows the whole map, at this many pixels to a cell.
 const cell_pixels = 5.0
 
-fn open_exhibit() -> BrowserTab {
+fn open_exhibit(width: Int = 960, height: Int = 600) -> BrowserTab {
   tab = open_blank_tab()
   tab.add_gpu()
-  tab.resize(960, 600)
+  tab.resize(width, height)
   tab.set_frame_rate(10)
   tab.visit("/")
   tab
@@ -65,7 +65,7 @@ fn is_white(color: TestColor) -> Bool { min(color.r, min(color.g, color.b)) > 23
 fn is_route(color: TestColor) -> Bool { color.r > 245 and color.g > 225 and color.b < 200 }
 fn is_green(color: TestColor) -> Bool { color.g > color.r + 10 and color.g > color.b + 20 }
 fn is_ice(color: TestColor) -> Bool { color.g > 185 and color.b > 215 }
-fn is_water(color: TestColor) -> Bool { color.b > color.r + 60 and color.g > color.r + 50 }
+fn is_water(color: TestColor) -> Bool { color.b > color.g > color.r + 50 }
 
 test "the first screen shows a glacier in its landscape" {
   set_time_limit(12m)
@@ -175,4 +175,39 @@ test "touching a boulder in a ridge shows its route from the cliff, even after t
   tab.click("Hide the route")
   wait(200ms)
   expect tab.count(css(".story")) == 0 and not colors_along(tab, north, south).any(is_route)
+}
+
+test "zooming and panning move the map under the pointer, and tip no rubble" {
+  set_time_limit(12m)
+  tab = open_exhibit()
+  wait(200ms)
+  tab.click("Pause")
+  wait(300ms)
+  accounts = tab.texts(css(".account"))
+  tab.click("Zoom in")
+  wait(100ms)
+  expect not is_water(color_of(tab, vec2(190, 70)))
+
+  tab.click("Look")
+  point_at(tab, vec2(150, 60))
+  tab.pointer_down()
+  point_at(tab, vec2(10, 60))
+  tab.pointer_up()
+  wait(300ms)
+
+  // The lake is now twice as wide as it was.
+  expect colors_along(tab, vec2(179, 70), vec2(191, 70)).all(is_water)
+  expect tab.texts(css(".account")) == accounts
+}
+
+test "on a phone the glacier flows down the screen, and the panels fit" {
+  set_time_limit(12m)
+  tab = open_exhibit(width: 390, height: 800)
+  wait(200ms)
+  expect is_ice(tab.color_at(css("canvas"), 237.0, 70.0))
+  expect is_water(tab.color_at(css("canvas"), 202.0, 665.0))
+  across = List.filled_by(60, k => tab.color_at(css("canvas"), 258.0 - F64(k), 294.0))
+  expect (across.find_where(is_red) else 99) < (across.find_where(is_blue) else 0)
+  expect not tab.overflows_horizontally(css(".panel"))
+  expect tab.bounding_boxes(css(".panel")).all(box => box.x >= 0.0 and box.x + box.width <= 390.0)
 }

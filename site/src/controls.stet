@@ -1,4 +1,5 @@
 // What the visitor has set. The exhibit reads these on each frame.
+import extra/gestures { Motion }
 import ./hand { Phase, Tool, Touch }
 import ./rubble { Rock }
 import ./viewport { Viewport }
@@ -33,6 +34,7 @@ pub fn suggest_warmth(degrees: F64) {
 pub var tool = Tool.rubble
 pub var rock = Rock.quartz
 pub var window = Viewport {}
+var pointers = gestures.Pointers()
 
 pub fn set_tool(chosen: Tool) { @tool = chosen }
 
@@ -42,7 +44,38 @@ pub fn resize(width: F64, height: F64) {
   @window = Viewport { ..@window, width: max(width, 1.0), height: max(height, 1.0) }
 }
 
-pub fn touch(phase: Phase, event: PointerEvent) {
+pub fn move_view(motion: Motion) { @window.follow(motion) }
+
+pub fn zoom_by(scale: F64) {
+  move_view(Motion { x: @window.width / 2.0, y: @window.height / 2.0, scale })
+}
+
+// One finger uses the tool, and a second puts it down so that the two can move the map.
+pub fn press(event: PointerEvent) {
+  if event.button != 0 { return }
+  @pointers.press(event)
+  touch(if is_panning() { :lift } else { :press }, event)
+}
+
+pub fn drag(event: PointerEvent) {
+  motion = @pointers.move(event) else return
+  if is_panning() { move_view(motion) } else { touch(:drag, event) }
+}
+
+// With the pan tool only a tap chooses a boulder, since a drag may start anywhere.
+pub fn lift(event: PointerEvent) {
+  if @pointers.lift(event) and @tool == :pan { touch(:press, event) }
+  touch(:lift, event)
+}
+
+pub fn cancel(event: PointerEvent) {
+  @pointers.cancel(event)
+  touch(:lift, event)
+}
+
+fn is_panning() -> Bool { @tool == :pan or @pointers.count() > 1 }
+
+fn touch(phase: Phase, event: PointerEvent) {
   // A drag can leave the window, and then it runs along the edge.
   place = @window.place_at(event.x.clamp(0.0, @window.width), event.y.clamp(0.0, @window.height))
   reach = max(@window.lens().cells_per_pixel * (if event.touch { 10 } else { 5 }), 0.6)

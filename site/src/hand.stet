@@ -11,7 +11,7 @@ const stroke_spacing: F32 = 0.3
 // A rockfall begins with this many boulders at once.
 const first_boulders = 10
 
-pub type Tool = rubble | snow
+pub type Tool = rubble | snow | pan
 pub type Phase = press | drag | lift
 
 // `reach` is the radius of the fingertip, in cells.
@@ -41,6 +41,7 @@ fn Hand.press(edit self, edit world: Valley, touch: Touch) {
   }
 
   match touch.tool {
+    :pan => {}
     :snow => world.paint_snow(touch.place)
     :rubble => {
       crag = Crag { place: touch.place, rock: touch.rock }
@@ -58,6 +59,7 @@ fn Hand.drag(edit self, edit world: Valley, touch: Touch) {
   while (touch.place - place).length() >= stroke_spacing {
     place += (touch.place - place).normalize_or_zero() * stroke_spacing
     match touch.tool {
+      :pan => {}
       :snow => world.paint_snow(place)
       :rubble => world.tip_boulder(Crag { place, rock: touch.rock })
     }

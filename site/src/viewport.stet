@@ -1,8 +1,11 @@
 // Which part of the map the window shows. The map always covers the window, and in a tall window
 // it's turned, so that the glacier flows down the screen.
 import shading { Camera2d, Quad, Vec2, vec2 }
-import extra/zoomable/zoom as zooming { Zoom }
+import extra/gestures { Motion }
+import extra/zoomable/zoom as zooming { Extent, Zoom }
 import ./grid
+
+pub const most_zoom = 4.0
 
 // The sizes are in CSS pixels.
 pub data Viewport { width: F64 = 1280.0, height: F64 = 800.0, zoom: Zoom = Zoom() }
@@ -21,6 +24,13 @@ fn Viewport.map_size(self) -> Vec2 {
 // The pixels across one cell, before any zoom.
 fn Viewport.fit(self) -> F64 {
   max(@width / F64(@map_size().x), @height / F64(@map_size().y))
+}
+
+// Pans and zooms with a gesture.
+pub fn Viewport.follow(edit self, motion: Motion) {
+  across = Extent(@width, F64(@map_size().x) * @fit())
+  down = Extent(@height, F64(@map_size().y) * @fit())
+  @zoom.follow(motion, across, down, most_zoom)
 }
 
 pub fn Viewport.lens(self) -> Lens {

@@ -9,3 +9,12 @@ test "a tall window has the west at its top and the north on its right" {
   expect viewport.place_at(480.0, 0.0) == vec2(0, 0)
   expect viewport.place_at(0.0, 768.0) == vec2(192, 120)
 }
+
+test "a zoom keeps the same place under the pointer, whichever way the map is turned" {
+  var viewport =
+    each(Viewport { width: 1536.0, height: 800.0 }, Viewport { width: 390.0, height: 800.0 })
+  (place, before) = (viewport.place_at(300.0, 200.0), viewport.lens().cells_per_pixel)
+  viewport.follow(Motion { x: 300.0, y: 200.0, scale: 2.0 })
+  expect (viewport.place_at(300.0, 200.0) - place).length() < 0.001
+  expect viewport.lens().cells_per_pixel == before / 2
+}

@@ -8,6 +8,7 @@ import ../weather
 table hint(tool: Tool) -> Str {
   :rubble => "Tap a cliff, or drag across the ice."
   :snow   => "Paint a storm on the peaks."
+  :pan    => "Drag the map, and pinch or scroll to zoom."
 }
 
 pub view Dock() {
@@ -29,6 +30,7 @@ view Tools() {
     for tool in Tool.all {
       <button aria-pressed={controls.tool == tool} on.click={controls.set_tool(tool)}>
         match tool {
+          :pan => { <Icon name={icons.hand}/>"Look" }
           :rubble => { <Icon name={icons.pickaxe}/>"Rubble" }
           :snow => { <Icon name={icons.snowflake}/>"Snow" }
         }
