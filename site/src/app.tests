@@ -73,7 +73,7 @@ test "the first screen shows a glacier in its landscape" {
   wait(200ms)
   expect colors_along(tab, vec2(184, 30), vec2(184, 34)).any(is_green)
   expect colors_along(tab, vec2(176, 94), vec2(186, 96)).count(is_tree) > 5
-  expect colors_along(tab, vec2(165, 62), vec2(165, 66)).count(is_gravel) > 5
+  expect colors_along(tab, vec2(175, 64), vec2(175, 68)).count(is_gravel) > 5
   expect is_water(color_of(tab, vec2(190, 58)))
   expect is_ice(color_of(tab, vec2(20, 48)))
 
@@ -96,7 +96,7 @@ test "the readout shows a shrinking glacier flowing forward, until the climate i
   set_time_limit(12m)
   tab = open_exhibit()
   wait(200ms)
-  expect tab.is_visible("Year 102") and tab.is_visible("+1.4 °C")
+  expect tab.is_visible("Year 102") and tab.is_visible("+0.7 °C")
   expect tab.is_visible("The glacier is shrinking, but its ice still flows forward.")
   expect tab.texts(css(".speeds dt")) == ["The ice moves forward", "The tip melts back"]
   [ice, boulders] =

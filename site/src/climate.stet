@@ -3,17 +3,21 @@
 
 data Spell { years: Int, warmth: F64 }
 
-// Each step begins with a few hot years. Without them the tip would creep back and never pause.
+// Each step warms too far and then eases off. Otherwise the tip would creep back and never pause.
 const cycle: [Spell; _] = [
   Spell { years: 62, warmth: -1.5 },
   Spell { years: 6, warmth: 1.4 },
   Spell { years: 30, warmth: -0.7 },
-  Spell { years: 9, warmth: 1.4 },
-  Spell { years: 32, warmth: 0.2 },
+  Spell { years: 9, warmth: 0.7 },
+  Spell { years: 8, warmth: 1.1 },
+  Spell { years: 8, warmth: 1.5 },
+  Spell { years: 30, warmth: 0.8 },
+  Spell { years: 10, warmth: 2.0 },
   Spell { years: 10, warmth: 2.6 },
-  Spell { years: 32, warmth: 1.3 },
+  Spell { years: 26, warmth: 2.0 },
+  Spell { years: 10, warmth: 3.2 },
   Spell { years: 14, warmth: 4.0 },
-  Spell { years: 35, warmth: 3.0 },
+  Spell { years: 27, warmth: 3.6 },
 ]
 
 // The page opens this many months in, as the glacier is drawing back from its second ridge.
@@ -30,4 +34,4 @@ pub fn warmth_in(month: Int) -> F64 {
 }
 
 expect warmth_in(62 * 12 - 1) == -1.5 and warmth_in(62 * 12) == 1.4
-expect warmth_in(230 * 12 - 1) == 3.0 and warmth_in(230 * 12) == -1.5
+expect warmth_in(250 * 12 - 1) == 3.6 and warmth_in(250 * 12) == -1.5

@@ -30,7 +30,7 @@ fn Crack.new(seed: u32, age: F32, fields: Fields) -> Crack {
   patch = mix(0.25, 1, smoothstep(0.4, 0.75, noise(place * 0.12)))
   strain = smoothstep(0.02, 0.3, velocity.length()) * patch
   half = velocity.normalize_or_zero().perpendicular() * (mix(0.7, 1.5, roll.z) * (0.6 + strain))
-  gape = 0.2 * strain * smoothstep(8, 30, fields.body_at(place).depth)
+  gape = 0.17 * strain * smoothstep(8, 30, fields.body_at(place).depth)
   Crack { left: place - half, right: place + half, gape, age, seed }
 }
 
@@ -58,7 +58,7 @@ pub fn Crevasses.draw(self, edit pass: RenderPass, fields: Fields, lens: Lens) {
 
 // One wall is in blue shadow, and the other catches the light.
 fn Crack.color_at(self, uv: Vec2, blur: F32) -> Rgba {
-  across = uv.y - 0.5 + (noise(vec2(uv.x * 5, F32(@seed % 997))) - 0.5) * 0.25
+  across = uv.y - 0.5 + (noise(vec2(uv.x * 7, F32(@seed % 997))) - 0.5) * 0.13
   half_width = @gape * 4 * uv.x * (1 - uv.x) * smoothstep(0, 0.2, @age) * smoothstep(1, 0.4, @age)
   cover = smoothstep(blur, -blur, abs(across) - half_width) * min(half_width / blur, 1)
   depths.mix(white, smoothstep(0, 0.25, across)).with_alpha(cover * 0.85)

@@ -106,7 +106,7 @@ fn Scene.land_color(self, place: Vec2, rock: Bedrock, shot: Shot) -> Rgb {
     forest.density(rock, years_bare),
     shot.lens.cells_per_pixel * 0.6,
   )
-    .mix(debris.color.mix(ground.gravel, 0.2), smoothstep(0.6, 3.5, debris.amount))
+    .mix(debris.color.mix(ground.gravel, 0.15), smoothstep(2, 7, debris.amount))
     .mix(ground.water(place, rock, shot.seconds), wetness)
     .mix(ground.snow, ground.dusting(rock, shot.snow_line))
   ice_shadow = smoothstep(2, 14, @fields.body_at(place + light.sunward * 0.9).depth)
@@ -122,7 +122,7 @@ fn Scene.ice_color(self, place: Vec2, rock: Bedrock, body: Body, shot: Shot) -> 
     .mix(debris.color, smoothstep(0.05, 1.5, debris.amount) * 0.85)
 
   // Thin ice takes the shape of the rock. Light scatters inside ice, so its shadows are pale.
-  slope = rock.slope.mix(body.slope * 1.3, smoothstep(-6, 14, body.depth))
-    + @stones.ridge_slope(place) * 0.5
+  slope =
+    rock.slope.mix(body.slope * 1.3, smoothstep(-6, 14, body.depth)) + @stones.ridge_slope(place)
   color * (light.on_slope(slope, rock.sun(body.depth)) * 0.8 + rgb(0.28, 0.31, 0.29))
 }

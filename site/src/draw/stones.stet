@@ -88,12 +88,14 @@ pub fn Stones.debris_at(self, place: Vec2) -> Debris {
   Debris { color: sum.rgb() / max(sum.a, 0.001), amount: sum.a }
 }
 
-// The slope of the ridge that the debris makes, which grows ever more slowly as rock is added.
 pub fn Stones.ridge_slope(self, place: Vec2) -> Vec2 {
-  here = @debris_at(place).amount + 6
-  east = @debris_at(place + vec2(0.25, 0)).amount + 6
-  south = @debris_at(place + vec2(0, 0.25)).amount + 6
-  vec2((east / here).ln(), (south / here).ln()) * 6
+  here = @ridge_height(place)
+  vec2(@ridge_height(place + vec2(0.25, 0)) - here, @ridge_height(place + vec2(0, 0.25)) - here) * 4
+}
+
+// In cells. A scatter lies flat, and a heap grows ever more slowly as rock is added.
+fn Stones.ridge_height(self, place: Vec2) -> F32 {
+  (1 + (@debris_at(place).amount / 7).powi(2)).ln() * 0.8
 }
 
 // ## The boulders themselves
@@ -102,12 +104,20 @@ pub fn Stones.draw(self, edit pass: RenderPass, lens: Lens, unspent: F32) {
   pass.draw_quads(
     @stones,
     :premultiplied,
-    stone => lens.turn(Quad.square(stone.place_after(unspent), stone.radius * reach)),
+    stone => lens.turn(
+      Quad.square(stone.place_after(unspent), @exposure(stone) * stone.radius * reach)
+    ),
     (pixel, stone) => stone.color_at(
       (pixel.uv * 2 - 1) * reach,
       lens.cells_per_pixel / stone.radius * 0.6,
     ),
   )
+}
+
+// A boulder that lies by itself is half sunk in the gravel, which lets the ridges stand out.
+fn Stones.exposure(self, stone: Stone) -> F32 {
+  heaped = smoothstep(4, 9, @debris_at(stone.place).amount)
+  mix(0.6, 1.05, max(heaped, smoothstep(0, 0.03, stone.motion.length())))
 }
 
 // A stone is a block with five sloping sides and a flat top. `offset` and `blur` are in radii.
