@@ -75,5 +75,7 @@ canvas.panning { cursor: grab; }
 
 @media (max-width: 520px) {
   .panel { width: 100%; padding: 8px 12px; zoom: 0.8; }
+  .dock .row { --gap: 6px; }
+  .dock .segmented button { padding-inline: 7px; }
   .hint { padding: 0; border: 0; font-size: 12px; }
 }

@@ -4,6 +4,7 @@ import gpu
 import site
 import extra/gestures
 import extra/zoomable/buttons
+import widgets/dialog
 import ./exhibit { Exhibit }
 import ./journey { Journey }
 import ./panels/dock { Dock }
@@ -79,7 +80,7 @@ view Page() {
       <p class="notice">"This page needs WebGPU."</p>
     } else if @figures is some(latest) {
       <Readout report={latest}/>
-      <Dock/>
+      <Dock boulders={latest.boulders}/>
       <Zoomer/>
       if @chosen is some(trip) {
         <Story journey={trip} on.close={controls.ask(:hide_route)}/>
@@ -87,6 +88,7 @@ view Page() {
     } else {
       <p class="notice">"A hundred years of snow are falling…"</p>
     }
+    <dialog.ConfirmDialog/>
   </main>
 }
 

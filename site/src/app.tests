@@ -120,7 +120,7 @@ test "without a GPU, the page says what it needs" {
   expect tab.is_visible("This page needs WebGPU.")
 }
 
-test "a tap on a cliff draws a new stripe on the ice below it" {
+test "a tap on a cliff draws a new stripe on the ice below it, which a new valley doesn't have" {
   set_time_limit(12m)
   tab = open_exhibit()
   wait(200ms)
@@ -130,6 +130,13 @@ test "a tap on a cliff draws a new stripe on the ice below it" {
   tab.click("Fast")
   skip(tab, 3s)
   expect colors_along(tab, vec2(42, 64), vec2(42, 72)).any(is_pink)
+
+  tab.click("Pause")
+  tab.click("New valley")
+  tab.click("Start")
+  wait(300ms)
+  expect tab.is_visible("Year 102")
+  expect not colors_along(tab, vec2(42, 64), vec2(42, 72)).any(is_pink)
 }
 
 test "a painted storm snows on a bare peak, and coats it with ice" {

@@ -84,7 +84,7 @@ fn touch(phase: Phase, event: PointerEvent) {
 
 // ## Requests, which wait here for the next frame
 
-pub type Request = touch(Touch) | hide_route
+pub type Request = touch(Touch) | hide_route | new_valley
 
 var requests: List<Request> = []
 

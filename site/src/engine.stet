@@ -13,6 +13,10 @@ pub unique type Engine { valley: Valley, hand: Hand = Hand(), changes: Int = 0 }
 
 export fn start() -> Engine { Engine { valley: Valley.with_history() } }
 
+export fn start_again(edit engine: Engine) {
+  engine = Engine { valley: Valley.with_history(), changes: engine.changes + 1 }
+}
+
 export fn pass_month(edit engine: Engine, warmth: F64) {
   engine.valley.pass_month(warmth)
   engine.changes += 1

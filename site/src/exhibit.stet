@@ -9,6 +9,9 @@ import ./journey { Journey }
 import ./report { Report }
 import ./weather
 
+// The shaders' clock starts again each hour, before an F32 gets too coarse to animate by.
+const clock_period = 3600.0
+
 // `unspent` is the part of a month that has passed on the screen, but not yet in the valley.
 // `snow_line` is where the snow is drawn, which eases toward the climate's.
 pub unique type Exhibit {
@@ -40,6 +43,7 @@ fn Exhibit.grant(edit self, request: controls.Request) {
   match request {
     :touch(touch) => engine.apply(edit @valley, touch)
     :hide_route => engine.forget_boulder(edit @valley)
+    :new_valley => engine.start_again(edit @valley)
   }
 
   if @journey()?.number != before { @chosen_at = @seconds }
@@ -60,8 +64,8 @@ pub fn Exhibit.draw(self, edit picture: Scene, canvas: HTMLCanvasElement) {
   picture.follow(@valley, @unspent)
   picture.draw(canvas, @journey(), Shot {
     lens: controls.window.lens(),
-    seconds: F32(@seconds),
-    route_seconds: F32(@seconds - @chosen_at),
+    seconds: F32(@seconds.floor_mod(clock_period)),
+    route_seconds: F32((@seconds - @chosen_at).floor_mod(clock_period)),
     snow_line: F32(@snow_line),
   })
 }

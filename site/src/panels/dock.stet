@@ -1,5 +1,7 @@
 // The panel of controls.
 import icons { Icon }
+import widgets/dialog
+import ../cliffs
 import ../controls { Pace }
 import ../hand { Tool }
 import ../rubble { Rock }
@@ -11,16 +13,45 @@ table hint(tool: Tool) -> Str {
   :pan    => "Drag the map, and pinch or scroll to zoom."
 }
 
-pub view Dock() {
+action offer_new_valley() {
+  skip if running
+
+  detail = "This valley's ridges and boulders will be left behind."
+  if await dialog.confirm("Start a new valley?", detail: detail, accept: "Start") {
+    controls.let_climate_wander(true)
+    controls.ask(:new_valley)
+  }
+}
+
+// What to say when the supply of boulders is running out.
+fn shortage(boulders: Int) -> Text? {
+  left = rubble.supply - boulders
+  if left == 0 {
+    return "The cliffs have no rock left. Start a new valley for more."
+  }
+
+  if left > cliffs.reserve { return none }
+  "The cliffs have stopped crumbling. Tip the last of their rock, or start a new valley."
+}
+
+expect shortage(179_999) is none
+expect (shortage(180_000) else "").starts_with("The cliffs have stopped")
+expect (shortage(200_000) else "").starts_with("The cliffs have no rock")
+
+pub view Dock(boulders: Int) {
   <section class="panel dock" aria-label="Controls">
     <div class="row">
       <Tools/>
       <Rocks/>
     </div>
+    if shortage(boulders) is some(warning) { <p class="warning" role="status">{warning}</p> }
     <p class="hint">"{hint(controls.tool)} Touch any boulder to see its route."</p>
     <div class="row">
       <Climate/>
       <Paces/>
+      <button class="ghost icon" aria-label="New valley" on.click={offer_new_valley()}>
+        <Icon name={icons.rotate_ccw}/>
+      </button>
     </div>
   </section>
 }
