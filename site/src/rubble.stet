@@ -68,7 +68,7 @@ pub fn Rubble.pass_month(edit self, ice: Ice, month: Int, push: pure fn(Int, Bou
 
   // None is left lying while ice flows past it, and none is carried by ice that isn't there.
   claim every boulder in @boulders {
-    (boulder.stage == :carried) == (ice.depth(boulder.at.cell()) > 0)
+    (boulder.stage == :carried) == (ice.surface[boulder.at.cell()] > ice.bed[boulder.at.cell()])
   }
 
   // A ridge stays where it was left, until the ice comes back for it.

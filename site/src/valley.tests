@@ -1,3 +1,4 @@
+import random
 import shading { vec2 }
 import ./grid
 
@@ -57,4 +58,38 @@ test "a tip that pauses leaves a curved ridge, and one that's drawing back only 
   expect valley.tip_in(62) < middle - 15
   expect valley.resting_near(middle + 1, 62) > 5 * valley.resting_near(middle - 7, 62) > 0
   expect valley.resting_near(flank + 1, 50) > 3 * valley.resting_near(flank - 7, 50)
+}
+
+test "through the whole cycle of climate, the ice flows forward even while the tip melts back" {
+  set_time_limit(4m)
+  var valley = Valley.with_history(), trends = List<survey.Trend>()
+  for _ in 0..250 {
+    valley.pass_years(1, climate.warmth_in(valley.month))
+    expect valley.speeds().ice > 30
+    trends.push(valley.speeds().trend())
+  }
+
+  for trend in survey.Trend.all { expect trends.count(seen => seen == trend) > 25 }
+}
+
+// This looks at the valley as a whole, so it covers the code that calls the proved methods.
+test "the rules hold every month, through blizzards, heat waves and rubble at the map's edges" {
+  set_time_limit(4m)
+  var valley = Valley.with_history(), rng = random.new(7)
+  for month in 0..900 {
+    place = vec2(F32(rng.between(-2, 194)), F32(rng.between(-2, 122)))
+    valley.paint_snow(place)
+    valley.start_rockfall(Crag { place, rock: :quartz })
+    before = valley.rubble.boulders.map(boulder => (boulder.rock, boulder.stage))
+    valley.pass_month(if month / 300 == 1 { weather.warmest } else { weather.coldest })
+
+    depths = List.filled_by(grid.cell_count, cell => valley.ice.depth(cell))
+    expect depths.sum() == valley.ice.fallen - valley.ice.melted
+    for number, (rock, stage) in before {
+      boulder = valley.rubble.boulders[number]
+      was_set_down = stage == :carried and boulder.stage != :carried
+      expect boulder.rock == rock
+      expect not was_set_down or depths[grid.cell_at(boulder.at.place())] == 0
+    }
+  }
 }
