@@ -1,10 +1,11 @@
-// The page: it finds a GPU, and draws the valley on each frame.
+// The page: it finds a GPU, runs the exhibit on each frame, and lays the panels over the map.
 import browser
 import gpu
 import site
 import extra/gestures
 import extra/zoomable/buttons
 import widgets/dialog
+import ./controls
 import ./exhibit { Exhibit }
 import ./journey { Journey }
 import ./panels/dock { Dock }
@@ -12,7 +13,6 @@ import ./panels/readout { Readout }
 import ./panels/story { Story }
 import ./report { Report }
 import ./viewport
-import ./controls
 
 const config = site.Config { wasm: ["site/src/engine"] }
 
@@ -41,6 +41,8 @@ task find_gpu {
 task play {
   run while @screen is some(canvas)
 
+  // The valley's history takes a second or two to run, so let the page say so first.
+  await sleep(20ms)
   var running = Exhibit()
   loop {
     var last_frame = await Window.next_frame()

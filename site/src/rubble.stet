@@ -6,7 +6,7 @@ import ./spot { Shift, Spot, Waypoint }
 // Every boulder is kept for good, so the cliffs only have this many to give.
 pub const supply = 200_000
 
-// A route has a waypoint about every this many centimeters.
+// A route's waypoints are about this many centimeters apart.
 const waypoint_spacing = 12_000
 
 pub table Rock | label: Str         | color: u32 {

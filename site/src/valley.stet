@@ -11,7 +11,7 @@ import ./terrain { Land }
 import ./transport
 import ./weather { Weather }
 
-pub const storm_radius: F32 = 9
+const storm_radius: F32 = 9
 
 // Ground that has been bare this long shows no sign of the ice.
 const ancient_years = 200
