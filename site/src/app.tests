@@ -82,14 +82,27 @@ test "the first screen shows a glacier in its landscape" {
   expect (across.find_where(is_red) else 99) < (across.find_where(is_blue) else 0)
 }
 
-test "crevasses ride along the clean ice" {
+// How many of the marks in `before` are `shift` places farther along in `after`.
+fn overlap(before: [Bool], after: [Bool], shift: Int) -> Int {
+  var count = 0
+  for k, is_marked in before {
+    if is_marked and after.get(k + shift) == true { count += 1 }
+  }
+
+  count
+}
+
+test "crevasses ride down the valley with the ice" {
   set_time_limit(12m)
   tab = open_exhibit()
   wait(200ms)
   before = colors_along(tab, vec2(116, 72), vec2(130, 70)).map(is_crevasse)
   wait(300ms)
   after = colors_along(tab, vec2(116, 72), vec2(130, 70)).map(is_crevasse)
-  expect before.has(true) and after.has(true) and before != after
+
+  // The ice here moves a little over two pixels a month, and six months have passed.
+  shifts = List.filled_by(41, k => k - 20)
+  expect 9 <= (shifts.max_by(shift => overlap(before, after, shift)) else 0) <= 18
 }
 
 test "the readout shows a shrinking glacier flowing forward, until the climate is made colder" {
@@ -101,6 +114,8 @@ test "the readout shows a shrinking glacier flowing forward, until the climate i
   expect tab.texts(css(".speeds dt")) == ["The ice moves forward", "The tip melts back"]
   [ice, boulders] =
     tab.texts(css(".account")).map(line => numbers_in(line)) else panic("two accounts")
+  expect tab.texts(css(".speeds dd")) == ["132 m a year", "51 m a year"]
+  expect 1000 < boulders[0] < boulders[1]
   expect ice[0] - ice[1] == ice[2] > 500
   expect boulders[0] + boulders[1] == boulders[2] > 2500
   expect not colors_along(tab, vec2(167, 64), vec2(167, 68)).any(is_ice)
@@ -217,4 +232,21 @@ test "on a phone the glacier flows down the screen, and the panels fit" {
   expect (across.find_where(is_red) else 99) < (across.find_where(is_blue) else 0)
   expect not tab.overflows_horizontally(css(".panel"))
   expect tab.bounding_boxes(css(".panel")).all(box => box.x >= 0.0 and box.x + box.width <= 390.0)
+}
+
+test "two fingers pinch the map, and lay no line of rubble" {
+  set_time_limit(12m)
+  tab = open_exhibit(width: 390, height: 800)
+  tab.set_gpu_drawing(false)
+  wait(200ms)
+  tab.click("Pause")
+  tab.finger_down(css("canvas"), 60.0, 450.0)
+  tab.finger_down(css("canvas"), 120.0, 450.0, finger: 2)
+  wait(400ms)
+  accounts = tab.texts(css(".account"))
+  expect tab.is_disabled("Zoom out")
+
+  tab.finger_move(css("canvas"), 240.0, 450.0, finger: 2)
+  wait(400ms)
+  expect tab.is_enabled("Zoom out") and tab.texts(css(".account")) == accounts
 }
