@@ -54,10 +54,6 @@ fn is_red(color: TestColor) -> Bool {
 
 fn is_blue(color: TestColor) -> Bool { color.b > color.g + 60 and color.g > color.r }
 
-fn is_crevasse(color: TestColor) -> Bool {
-  color.r < 160 and color.b > 195 and color.g > color.r + 25
-}
-
 fn is_tree(color: TestColor) -> Bool { color.r < 60 and color.g > color.r + 20 }
 fn is_gravel(color: TestColor) -> Bool { 120 < color.g < 180 and (color.r - color.b).abs() < 30 }
 fn is_pink(color: TestColor) -> Bool { color.r > color.b + 25 and color.b > color.g + 25 }
@@ -82,6 +78,14 @@ test "the first screen shows a glacier in its landscape" {
   expect (across.find_where(is_red) else 99) < (across.find_where(is_blue) else 0)
 }
 
+// Which pixels are in a narrow dark line, on two lanes of clean ice that follow the flow.
+fn crevasses_in_narrows(tab: BrowserTab) -> List<Bool> {
+  [vec2(116, 72), vec2(116, 73)].flat_map(start => {
+    reds = colors_along(tab, start, start + vec2(14, -2)).map(color => color.r)
+    List.filled_by(reds.size - 4, k => reds[k + 2] + 12 < min(reds[k], reds[k + 4]))
+  })
+}
+
 // How many of the marks in `before` are `shift` places farther along in `after`.
 fn overlap(before: [Bool], after: [Bool], shift: Int) -> Int {
   var count = 0
@@ -96,13 +100,17 @@ test "crevasses ride down the valley with the ice" {
   set_time_limit(12m)
   tab = open_exhibit()
   wait(200ms)
-  before = colors_along(tab, vec2(116, 72), vec2(130, 70)).map(is_crevasse)
-  wait(300ms)
-  after = colors_along(tab, vec2(116, 72), vec2(130, 70)).map(is_crevasse)
+  before = crevasses_in_narrows(tab)
+  wait(100ms)
+  after = crevasses_in_narrows(tab)
 
-  // The ice here moves a little over two pixels a month, and six months have passed.
+  // The ice here moves about two pixels a month, and two months have passed.
   shifts = List.filled_by(41, k => k - 20)
-  expect 9 <= (shifts.max_by(shift => overlap(before, after, shift)) else 0) <= 18
+  best = shifts.max_by(shift => overlap(before, after, shift)) else 0
+  expect 3 <= best <= 5
+
+  // The speed varies along a lane, so not every crevasse moves by the very same number of pixels.
+  expect overlap(before, after, best) * 3 > before.count(is_marked => is_marked)
 }
 
 test "the readout shows a shrinking glacier flowing forward, until the climate is made colder" {
@@ -232,6 +240,11 @@ test "on a phone the glacier flows down the screen, and the panels fit" {
   expect (across.find_where(is_red) else 99) < (across.find_where(is_blue) else 0)
   expect not tab.overflows_horizontally(css(".panel"))
   expect tab.bounding_boxes(css(".panel")).all(box => box.x >= 0.0 and box.x + box.width <= 390.0)
+
+  tab.finger_down(css("canvas"), 174.0, 591.0)
+  tab.finger_up()
+  skip(tab, 1s)
+  expect List.filled_by(30, k => tab.color_at(css("canvas"), 205.0 + F64(k), 294.0)).any(is_route)
 }
 
 test "two fingers pinch the map, and lay no line of rubble" {
