@@ -41,3 +41,45 @@ test "a heap on level ground spreads out into a round one" {
   expect depths[0] > 10_000
   expect depths.all(depth => (depth - depths[0]).abs() < depths[0] / 20)
 }
+
+// All the ice west of a column.
+fn ice_before(ice: Ice, column: Int) -> Int {
+  List.filled_by(rows * column, k => ice.depth(k / column * columns + k % column)).sum()
+}
+
+test "the velocity carries just as much ice past a line as has gone from behind it" {
+  meters = each(30, 80, 200)
+  var ice = slab(meters, 5000, 0), currents = Currents()
+  before = ice_before(ice, 96)
+  currents.run(edit ice)
+
+  crossed = F32(before - ice_before(ice, 96))
+  speeds = List.filled_by(rows, row => currents.at(vec2(96, F32(row) + 0.5)).x)
+  expect crossed > 0 and (speeds.sum() * F32(meters * 1000) - crossed).abs() < crossed * 0.001
+}
+
+test "ice at the map's edge reaches its neighbors, and doesn't wrap around to the far side" {
+  (start, reached) = each(
+    (columns - 1, [columns - 2, columns - 1, 2 * columns - 1]),
+    (
+      cell_count - columns,
+      [cell_count - 2 * columns, cell_count - columns, cell_count - columns + 1],
+    ),
+  )
+
+  var ice = slab(0, 0, 0), currents = Currents()
+  ice.add_snow(start, 200_000)
+  currents.run(edit ice)
+  expect List.filled_by(cell_count, cell => cell).filter(cell => ice.depth(cell) > 0) == reached
+}
+
+test "the velocity at a place is blended from the centers of the cells around it" {
+  currents = Currents {
+    east: List.filled_by(cell_count, cell => F64(grid.center_of(cell).x)),
+    south: List.filled_by(cell_count, cell => F64(grid.center_of(cell).y)),
+  }
+
+  place = each(vec2(0.5, 0.5), vec2(7.25, 30.875), vec2(191.5, 119.5))
+  expect currents.at(place) == place
+  expect currents.in_cell(grid.cell_at(place)) == grid.center_of(grid.cell_at(place))
+}

@@ -11,6 +11,11 @@ pub const size: Vec2 = vec2(columns, rows)
 
 pub type Cell = Int where 0 <= it < cell_count
 
+// Whether two cells share a side. The end of one row doesn't touch the start of the next.
+pub spec fn are_neighbors(a: Cell, b: Cell) -> Bool {
+  (a % columns - b % columns).abs() + (a / columns - b / columns).abs() == 1
+}
+
 // The cell that holds a place, or the nearest one if the place is off the map.
 pub fn cell_at(place: Vec2) -> Cell {
   place.y.to_int_clamped(0, rows - 1) * columns + place.x.to_int_clamped(0, columns - 1)

@@ -61,7 +61,31 @@ pub const whole_drop = 4096
 pub type Ease = Int where 0 <= it <= whole_drop / 2
 
 // The side that two cells share. `passed` counts the ice that has crossed it.
-pub data Gate { from: Cell, to: Cell, ease: Ease, passed: Int = 0 }
+pub type Gate {
+  pub readonly from: Cell,
+  pub readonly to: Cell,
+  ease: Ease,
+  pub readonly passed: Int = 0,
+}
+  // Ice passes only between neighboring cells.
+  claim grid.are_neighbors(@from, @to)
+
+pub fn Gate.new(from: Cell, to: Cell, ease: Ease) -> Gate {
+  proved require grid.are_neighbors(from, to)
+
+  Gate { from, to, ease }
+}
+
+// The ice that the gates say has entered a cell, less what they say has left it.
+pub spec fn net_inflow(gates: [Gate], cell: Int) -> Int {
+  gates.sum(gate => if gate.to == cell {
+    gate.passed
+  } else if gate.from == cell {
+    -gate.passed
+  } else {
+    0
+  })
+}
 
 // How much of the landscape stands above an altitude.
 spec fn mass_above(surface: [Int], altitude: Int) -> Int {
@@ -77,28 +101,41 @@ pub fn Ice.flow(edit self, edit gates: [Gate]) {
     mass_above(@surface, altitude) <= mass_above(old @surface, altitude)
   }
 
-  for edit gate in gates { gate.passed += @pass(gate.from, gate.to, gate.ease) }
-}
-
-// This is the only place where ice moves. It returns the amount that did.
-fn Ice.pass(edit self, from: Cell, to: Cell, ease: Ease) -> Int {
-  // Ice moves only toward a lower surface, and never piles up above the one that it left.
-  claim result >= 0
-  claim if result > 0 {
-    old @surface[from] > old @surface[to] and @surface[from] >= @surface[to]
+  // Each gate stays where it is, and no ice goes back through it.
+  claim every k, before in old gates {
+    gates[k] == Gate { ..before, passed: gates[k].passed } and gates[k].passed >= before.passed
   }
 
-  claim @surface[from] == old @surface[from] - result and @surface[to] == old @surface[to] + result
+  // Each cell gains or loses just what its gates count.
+  claim every cell in 0..cell_count {
+    @surface[cell] - (old @surface)[cell] == net_inflow(gates, cell) - net_inflow(old gates, cell)
+  }
+
+  for edit gate in gates { @pass(edit gate) }
+}
+
+// This is the only place where ice moves.
+fn Ice.pass(edit self, edit gate: Gate) {
+  // Ice moves only toward a lower surface, and never piles up above the one that it left.
+  claim gate.passed >= old gate.passed
+  claim if gate.passed > old gate.passed {
+    old @surface[gate.from] > old @surface[gate.to] and @surface[gate.from] >= @surface[gate.to]
+  }
+
+  // What the gate counts is what really left one cell and reached the other.
+  claim gate == Gate { ..old gate, passed: gate.passed }
+  claim old @surface[gate.from] - @surface[gate.from] == gate.passed - old gate.passed
+  claim @surface[gate.to] - old @surface[gate.to] == gate.passed - old gate.passed
   claim every other in 0..cell_count {
-    other == from or other == to or @surface[other] == (old @surface)[other]
+    other == gate.from or other == gate.to or @surface[other] == (old @surface)[other]
   }
 
   claim @fallen == old @fallen and @melted == old @melted and @bed == old @bed
 
-  drop = @surface[from] - @surface[to]
-  if drop <= 0 { return 0 }
-  amount = min(drop * ease / whole_drop, @depth(from))
-  @surface[from] -= amount
-  @surface[to] += amount
-  amount
+  drop = @surface[gate.from] - @surface[gate.to]
+  if drop <= 0 { return }
+  amount = min(drop * gate.ease / whole_drop, @depth(gate.from))
+  @surface[gate.from] -= amount
+  @surface[gate.to] += amount
+  gate.passed += amount
 }

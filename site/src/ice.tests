@@ -13,7 +13,7 @@ test "melting stops at the rock, and only counts the ice that was there" {
 }
 
 test "ice climbs a rising bed if its own surface falls that way" {
-  var ice = rock([0, 600]), gates = [Gate { from: 0, to: 1, ease: whole_drop / 4 }]
+  var ice = rock([0, 600]), gates = [Gate(0, 1, whole_drop / 4)]
   ice.add_snow(0, 1000)
   ice.flow(edit gates)
   expect (ice.depth(0), ice.depth(1), gates[0].passed) == (900, 100, 100)
@@ -21,14 +21,14 @@ test "ice climbs a rising bed if its own surface falls that way" {
 
 test "deep ice doesn't move toward a surface that's level with it or higher" {
   var ice = rock([0, each(1000, 1001, 9000)])
-  var gates = [Gate { from: 0, to: 1, ease: whole_drop / 2 }]
+  var gates = [Gate(0, 1, whole_drop / 2)]
   ice.add_snow(0, 1000)
   ice.flow(edit gates)
   expect (ice.depth(0), ice.depth(1), gates[0].passed) == (1000, 0, 0)
 }
 
 test "a cliff sheds no more ice than it holds" {
-  var ice = rock([9000]), gates = [Gate { from: 0, to: 1, ease: whole_drop / 2 }]
+  var ice = rock([9000]), gates = [Gate(0, 1, whole_drop / 2)]
   ice.add_snow(0, 30)
   ice.flow(edit gates)
   expect (ice.depth(0), ice.depth(1)) == (0, 30)
