@@ -32,6 +32,13 @@ pub type Boulder {
   pub readonly moved_in: Int,
   pub readonly route: List<Waypoint>,
 } where route.size > 0
+  // Its route keeps up with it: that ends within 120 meters of it, and has no gap of 225.
+  claim @at.distance_to(Spot.of_waypoint(@route[@route.size - 1])) < 12_000
+  claim every k in 1..@route.size {
+    Spot.of_waypoint(@route[k - 1]).distance_to(Spot.of_waypoint(@route[k])) < 22_500
+  }
+  // One that's resting is still.
+  claim if @stage == :resting { @motion == Shift {} }
 
 // A boulder's position in the list is its number, which never changes.
 pub type Rubble { pub readonly boulders: List<Boulder> }
@@ -76,6 +83,14 @@ pub fn Rubble.pass_month(edit self, ice: Ice, month: Int, push: pure fn(Int, Bou
     if before.stage == :resting { @boulders[k].at == before.at }
   }
 
+  // Any other boulder goes just where it's pushed.
+  claim every k, before in old @boulders {
+    if before.stage != :resting { @boulders[k].at == before.at.moved(push(k, before)) }
+  }
+
+  // Its motion is the move that it really made, and its time at rest runs from when it stopped.
+  claim every k, before in old @boulders { records_its_move(before, @boulders[k], month) }
+
   for number, edit boulder in @boulders {
     if boulder.stage != :resting { boulder.move(push(number, boulder), month) }
     boulder.stage = next_stage(ice.depth(boulder.at.cell()) > 0, boulder.motion != Shift {})
@@ -94,9 +109,18 @@ spec fn is_same_boulder(before: Boulder, after: Boulder) -> Bool {
     and (after.route == before.route or after.route == before.route + [after.at.waypoint()])
 }
 
+spec fn records_its_move(before: Boulder, after: Boulder, month: Int) -> Bool {
+  after.motion.x == after.at.x - before.at.x
+    and after.motion.y == after.at.y - before.at.y
+    and after.moved_in == (if before.stage == :resting { before.moved_in } else { month })
+}
+
 fn Boulder.move(edit self, shift: Shift, month: Int) {
-  @at = @at.moved(shift)
-  @motion = shift
+  proved require @stage != :resting
+
+  reached = @at.moved(shift)
+  @motion = Shift { x: reached.x - @at.x, y: reached.y - @at.y }
+  @at = reached
   @moved_in = month
   last = Spot.of_waypoint(@route[@route.size - 1])
   if (@at.x - last.x).abs() + (@at.y - last.y).abs() >= waypoint_spacing {

@@ -46,3 +46,16 @@ test "when the supply runs out, new boulders are refused and the old ones stay" 
   rubble.tip(:jasper, Spot { x: 0, y: 0 }, 1)
   expect rubble.boulders.count(boulder => boulder.rock == :gneiss) == supply == rubble.boulders.size
 }
+
+test "a boulder that's pushed against the map's edge stops there, and comes to rest" {
+  var rubble = Rubble()
+  rubble.tip(:slate, Spot { x: 90_000, y: 300 }, 0)
+  rubble.pass_month(strip(), 1, (_, _) => Shift { y: -1000 })
+  expect rubble.boulders[0].motion == Shift { y: -300 }
+
+  for month in 2..10 {
+    rubble.pass_month(strip(), month, (_, _) => Shift { y: -1000 })
+  }
+
+  expect rubble.boulders[0].stage == :resting and rubble.boulders[0].moved_in == 2
+}

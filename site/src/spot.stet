@@ -14,13 +14,32 @@ pub data Spot { x: Easting, y: Southing }
 type Stride = Int where -cell_side < it < cell_side
 pub data Shift { x: Stride = 0, y: Stride = 0 }
 
-pub fn Spot.cell(self) -> Cell { @y / cell_side * columns + @x / cell_side }
+pub fn Spot.cell(self) -> Cell {
+  // The ice "beneath" a boulder is that of the square that it's really in.
+  claim 0 <= @x - result % columns * cell_side < cell_side
+  claim 0 <= @y - result / columns * cell_side < cell_side
+
+  @y / cell_side * columns + @x / cell_side
+}
 
 pub fn Spot.moved(self, shift: Shift) -> Spot {
+  // It goes the whole way, unless the map's edge stops it.
+  claim is_as_near_as_fits(result.x, @x + shift.x, columns * cell_side)
+  claim is_as_near_as_fits(result.y, @y + shift.y, rows * cell_side)
+
   Spot {
     x: (@x + shift.x).clamp(0, columns * cell_side - 1),
     y: (@y + shift.y).clamp(0, rows * cell_side - 1),
   }
+}
+
+spec fn is_as_near_as_fits(reached: Int, goal: Int, extent: Int) -> Bool {
+  reached == if goal < 0 { 0 } else if goal >= extent { extent - 1 } else { goal }
+}
+
+// The centimeters east or west to another spot, plus those north or south.
+pub spec fn Spot.distance_to(self, other: Spot) -> Int {
+  (@x - other.x).abs() + (@y - other.y).abs()
 }
 
 // ## To and from places, which are measured in cells
