@@ -51,6 +51,13 @@ pub fn Cliffs.start_rockfall(edit self, crag: Crag, month: Int) {
 
 // Lets a month's boulders fall.
 pub fn Cliffs.crumble(edit self, edit fallen: Rubble, month: Int) {
+  claim (old fallen.boulders).is_prefix_of(fallen.boulders)
+
+  // Once 180,000 have fallen, only a visitor's rockfall adds more.
+  claim if (old @rockfalls).is_empty() and old fallen.boulders.size >= 180_000 {
+    fallen == old fallen
+  }
+
   @rockfalls.retain(rockfall => month <= rockfall.ends_in)
   for rockfall in @rockfalls { rockfall.crag.shed(edit fallen, month) }
   if fallen.boulders.size >= rubble.supply - reserve { return }

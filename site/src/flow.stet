@@ -28,6 +28,8 @@ pub fn Currents.new() -> Currents {
 
 // Moves the ice on by a month, and records how it moved.
 pub fn Currents.run(edit self, edit ice: Ice) {
+  claim ice.continues(old ice) and ice.fallen == old ice.fallen and ice.melted == old ice.melted
+
   // Each of the month's gates led from ice to a lower neighbor, and together they account for the
   // whole change in every cell.
   claim every gate in @gates { leads_down(gate, old ice) }

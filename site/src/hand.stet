@@ -24,6 +24,13 @@ pub type Hand { at: Vec2? = none, chosen: Int? = none, is_on_boulder: Bool = fal
 pub fn Hand.new() -> Hand { Hand {} }
 
 pub fn Hand.touch(edit self, edit world: Valley, touch: Touch) {
+  claim world.is_undisturbed_since(old world)
+
+  // Only the rubble tool adds boulders, and they're of the rock that was picked.
+  claim every k in old world.rubble.boulders.size..world.rubble.boulders.size {
+    touch.tool == :rubble and world.rubble.boulders[k].rock == touch.rock
+  }
+
   match touch.phase {
     :press => @press(edit world, touch)
     :drag => @drag(edit world, touch)

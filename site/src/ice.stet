@@ -14,6 +14,25 @@ pub type Ice {
   claim @surface.sum() - @bed.sum() == @fallen - @melted
   // No cell ever gives up more ice than it has.
   claim every cell in 0..cell_count { @surface[cell] >= @bed[cell] }
+  claim every pub method { @continues(old self) }
+  // Apart from flow, a cell only gains what has fallen, and only loses what has melted.
+  claim every pub method except [flow] {
+    every cell in 0..cell_count {
+      old @melted - @melted <= @surface[cell] - (old @surface)[cell] <= @fallen - old @fallen
+    }
+  }
+
+// What holds between the ice at any two times: the rock hasn't moved, the accounts haven't started
+// again, and no altitude has gained more ice above it than the snow that has fallen since.
+pub spec fn Ice.continues(self, earlier: Ice) -> Bool {
+  @bed == earlier.bed
+    and @fallen >= earlier.fallen
+    and @melted >= earlier.melted
+    and every altitude: Int {
+      mass_above(@surface, altitude) - mass_above(earlier.surface, altitude)
+        <= @fallen - earlier.fallen
+    }
+}
 
 pub fn Ice.new(bed: [Int]) -> Ice {
   require bed.size == cell_count

@@ -42,6 +42,16 @@ pub type Boulder {
 
 // A boulder's position in the list is its number, which never changes.
 pub type Rubble { pub readonly boulders: List<Boulder> }
+  claim @boulders.size <= supply
+
+// Every earlier boulder is still here with its number, its rock and all of the route that it had.
+pub spec fn Rubble.continues(self, earlier: Rubble) -> Bool {
+  @boulders.size >= earlier.boulders.size and every k, before in earlier.boulders {
+    @boulders[k].rock == before.rock
+      and @boulders[k].fell_in == before.fell_in
+      and before.route.is_prefix_of(@boulders[k].route)
+  }
+}
 
 pub fn Rubble.new() -> Rubble { Rubble { boulders: [] } }
 
@@ -109,7 +119,7 @@ spec fn is_same_boulder(before: Boulder, after: Boulder) -> Bool {
     and (after.route == before.route or after.route == before.route + [after.at.waypoint()])
 }
 
-spec fn records_its_move(before: Boulder, after: Boulder, month: Int) -> Bool {
+pub spec fn records_its_move(before: Boulder, after: Boulder, month: Int) -> Bool {
   after.motion.x == after.at.x - before.at.x
     and after.motion.y == after.at.y - before.at.y
     and after.moved_in == (if before.stage == :resting { before.moved_in } else { month })

@@ -28,6 +28,7 @@ pub type Valley {
   last_iced: List<Int>,
   pub readonly month: Int = 0,
 }
+  claim every method { @continues(old self) }
 
 // A valley in which no snow has fallen yet.
 pub fn Valley.new() -> Valley {
@@ -66,6 +67,21 @@ pub fn Valley.tip_boulder(edit self, crag: Crag) { crag.shed(edit @rubble, @mont
 pub fn Valley.start_rockfall(edit self, crag: Crag) { @cliffs.start_rockfall(crag, @month) }
 
 pub fn Valley.pass_month(edit self, warmth: F64) {
+  claim @is_month_after(old self)
+
+  // Each boulder that wasn't resting goes where this month's ice and currents push it.
+  claim every k, before in old @rubble.boulders {
+    if before.stage != :resting {
+      @rubble.boulders[k].at == before.at.moved(
+        transport.push(k, before, @ice, @currents, F32(weather.snow_line(warmth)))
+      )
+    }
+  }
+
+  // The ice flows once, and only by the currents that the boulders and the readout are given.
+  claim Currents.run.calls.size == 1 and identical(@currents, (old self).next_currents())
+  claim never uses Ice.flow except [Currents.run]
+
   @month += 1
   @currents.run(edit @ice)
   @weather.pass_month(edit @ice, warmth)
@@ -89,3 +105,38 @@ pub fn Valley.years_bare(self, cell: grid.Cell) -> F32 {
 }
 
 pub fn Valley.speeds(self) -> Speeds { @survey.speeds(@ice, @currents) }
+
+// ## What the claims mean
+
+// No boulder has disappeared, and the ice's accounts have run on unbroken.
+pub spec fn Valley.continues(self, earlier: Valley) -> Bool {
+  @ice.continues(earlier.ice) and @rubble.continues(earlier.rubble)
+}
+
+// After a month, a boulder is carried if and only if there's now ice beneath it, so none has been
+// set down anywhere else. None has jumped, and one that was resting hasn't moved.
+pub spec fn Valley.is_month_after(self, earlier: Valley) -> Bool {
+  @month == earlier.month + 1
+    and @continues(earlier)
+    and (every boulder in @rubble.boulders {
+      (boulder.stage == :carried) == (@ice.surface[boulder.at.cell()] > @ice.bed[boulder.at.cell()])
+    })
+    and every k, before in earlier.rubble.boulders {
+      rubble.records_its_move(before, @rubble.boulders[k], @month)
+        and (before.stage != :resting or @rubble.boulders[k].at == before.at)
+    }
+}
+
+// The currents that a month's flow would leave. It works on copies, since a claim can't edit.
+fn Valley.next_currents(self) -> Currents {
+  var ice = copy @ice, currents = @currents
+  currents.run(edit ice)
+  currents
+}
+
+// A touch may add boulders, but leaves the ice and the earlier boulders just as they were.
+pub spec fn Valley.is_undisturbed_since(self, earlier: Valley) -> Bool {
+  @month == earlier.month
+    and @ice == earlier.ice
+    and earlier.rubble.boulders.is_prefix_of(@rubble.boulders)
+}

@@ -43,6 +43,8 @@ pub fn Weather.paint(edit self, place: Vec2, radius: F32) {
 
 // Gives every cell a month's snow, and then a month's melt.
 pub fn Weather.pass_month(edit self, edit ice: Ice, warmth: F64) {
+  claim ice.continues(old ice)
+
   frost_line = snow_line(warmth) + 700.0
   for cell in 0..cell_count {
     storm = @storms[cell]
