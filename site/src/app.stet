@@ -6,6 +6,7 @@ import extra/gestures
 import extra/zoomable/buttons
 import widgets/dialog
 import ./controls
+import ./engine
 import ./exhibit { Exhibit }
 import ./journey { Journey }
 import ./panels/dock { Dock }
@@ -15,6 +16,9 @@ import ./report { Report }
 import ./viewport
 
 const config = site.Config { wasm: ["site/src/engine"] }
+
+// Only the action that asks the visitor first can throw a valley away.
+claim never uses controls.ask_for_new_valley except [dock.offer_new_valley]
 
 // The figures change this many milliseconds apart, so that they can be read.
 const report_interval = 250.0
@@ -40,6 +44,11 @@ task find_gpu {
 // The exhibit is too large to keep in a var, so this task owns it. It outlasts a lost GPU.
 task play {
   run while @screen is some(canvas)
+
+  // It makes one exhibit, whose valley is only replaced when that's requested.
+  claim Exhibit.new.calls.size <= 1
+  claim never uses engine.start except [Exhibit.new]
+  claim never uses engine.start_again except [Exhibit.advance]
 
   // The valley's history takes a second or two to run, so let the page say so first.
   await sleep(20ms)

@@ -156,6 +156,12 @@ test "a tap on a cliff draws a new stripe on the ice below it, which a new valle
 
   tab.click("Pause")
   tab.click("New valley")
+  tab.click("Cancel")
+  skip(tab, 300ms)
+  expect not tab.is_visible("Year 102")
+  expect colors_along(tab, vec2(42, 64), vec2(42, 72)).any(is_pink)
+
+  tab.click("New valley")
   tab.click("Start")
   wait(300ms)
   expect tab.is_visible("Year 102")

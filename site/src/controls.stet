@@ -88,6 +88,13 @@ pub type Request = touch(Touch) | hide_route | new_valley
 
 var requests: List<Request> = []
 
-pub fn ask(request: Request) { @requests.push(request) }
+pub fn ask(request: Request) {
+  proved require request is not :new_valley
+
+  @requests.push(request)
+}
+
+// This can't be undone, so it has a function of its own, and the page claims when it's called.
+pub fn ask_for_new_valley() { @requests.push(:new_valley) }
 
 pub fn take_requests() -> List<Request> { replace(edit @requests, []) }

@@ -11,18 +11,27 @@ import ./valley { Valley }
 // `changes` counts the months and the touches, so that the page can tell when its picture is stale.
 pub unique type Engine { valley: Valley, hand: Hand = Hand(), changes: Int = 0 }
 
+pub spec fn Engine.continues(self, earlier: Engine) -> Bool { @valley.continues(earlier.valley) }
+
 export fn start() -> Engine { Engine { valley: Valley.with_history() } }
 
 export fn start_again(edit engine: Engine) {
+  claim engine.changes > old engine.changes
+
   engine = Engine { valley: Valley.with_history(), changes: engine.changes + 1 }
 }
 
 export fn pass_month(edit engine: Engine, warmth: F64) {
+  claim engine.valley.is_month_after(old engine.valley) and engine.changes > old engine.changes
+
   engine.valley.pass_month(warmth)
   engine.changes += 1
 }
 
 export fn apply(edit engine: Engine, touch: Touch) {
+  claim engine.valley.is_undisturbed_since(old engine.valley)
+    and engine.changes > old engine.changes
+
   engine.hand.touch(edit engine.valley, touch)
   engine.changes += 1
 }
@@ -35,7 +44,11 @@ export fn figures(engine: Engine) -> Report { Report.of(engine.valley) }
 
 export fn chosen_journey(engine: Engine) -> Journey? { engine.hand.chosen_journey(engine.valley) }
 
-export fn forget_boulder(edit engine: Engine) { engine.hand.forget_boulder() }
+export fn forget_boulder(edit engine: Engine) {
+  claim identical(engine.valley, old engine.valley)
+
+  engine.hand.forget_boulder()
+}
 
 // ## For drawing
 
@@ -68,6 +81,10 @@ export fn cells(engine: Engine) -> Cells {
 pub data Boulders { places_and_motions: List<F32>, rocks: List<u32> }
 
 export fn boulders(engine: Engine) -> Boulders {
+  // Every boulder is handed over to be drawn, as its own kind of rock.
+  claim result.places_and_motions.size == 4 * engine.valley.rubble.boulders.size
+  claim result.rocks == engine.valley.rubble.boulders.map(boulder => u32(Int(boulder.rock)))
+
   all = engine.valley.rubble.boulders
   var places_and_motions = List<F32>()
   for boulder in all {

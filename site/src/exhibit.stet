@@ -25,6 +25,10 @@ pub unique type Exhibit {
 pub fn Exhibit.new() -> Exhibit { Exhibit { valley: engine.start() } }
 
 pub fn Exhibit.advance(edit self, seconds: F64) {
+  // A frame keeps every boulder and the ice's accounts, unless a new valley has been asked for.
+  claim @valley.continues(old @valley)
+    or any controls.take_requests() returned requests { requests.has(:new_valley) }
+
   for request in controls.take_requests() { @grant(request) }
 
   @seconds += seconds
@@ -39,6 +43,8 @@ pub fn Exhibit.advance(edit self, seconds: F64) {
 }
 
 fn Exhibit.grant(edit self, request: controls.Request) {
+  claim request is :new_valley or @valley.continues(old @valley)
+
   before = @journey()?.number
   match request {
     :touch(touch) => engine.apply(edit @valley, touch)
