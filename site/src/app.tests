@@ -269,3 +269,67 @@ test "two fingers pinch the map, and lay no line of rubble" {
   wait(400ms)
   expect tab.is_enabled("Zoom out") and tab.texts(css(".account")) == accounts
 }
+
+fn boulder_count(tab: BrowserTab) -> Int {
+  [riding, grounded, total] = numbers_in(tab.texts(css(".account"))[1]) else panic("three figures")
+  expect riding + grounded == total
+  total
+}
+
+// Drags a pointer that's down at `x` to and fro, just far enough to tip `count` boulders, and waits
+// for the figures.
+fn scribble(tab: BrowserTab, edit x: F32, count: Int) {
+  var left = count
+  while left > 0 {
+    room = ((max(x, 192 - x) - 2) / 0.3).to_int_clamped()
+    step: F32 = if x < 96 { 0.3 } else { -0.3 }
+    x += F32(min(left, room)) * step
+    left -= min(left, room)
+
+    // Going half a step farther keeps rounding from changing the count.
+    point_at(tab, vec2(x + step / 2, 60))
+  }
+
+  wait(400ms)
+}
+
+test "the page warns at 180,000 boulders and at 200,000, and keeps them all until a new valley" {
+  set_time_limit(12m)
+  tab = open_exhibit()
+  tab.set_gpu_drawing(false)
+  wait(200ms)
+  tab.click("Pause")
+  var x: F32 = 188
+  point_at(tab, vec2(x, 60))
+  tab.pointer_down()
+  wait(400ms)
+
+  scribble(tab, edit x, 179_999 - boulder_count(tab))
+  expect boulder_count(tab) == 179_999 and tab.count(css(".warning")) == 0
+  scribble(tab, edit x, 1)
+  expect boulder_count(tab) == 180_000
+  stopped = "The cliffs have stopped crumbling. Tip the last of their rock, or start a new valley."
+  expect tab.texts(css(".warning")) == [stopped]
+
+  scribble(tab, edit x, 19_999)
+  expect boulder_count(tab) == 199_999 and tab.texts(css(".warning")) == [stopped]
+  scribble(tab, edit x, 50)
+  tab.pointer_up()
+  expect boulder_count(tab) == 200_000
+  expect tab.texts(css(".warning"))
+    == ["The cliffs have no rock left. Start a new valley for more."]
+
+  // A full valley still runs, and its boulders can still be touched.
+  tab.click("Play")
+  wait(1s)
+  tap(tab, vec2(188, 60))
+  wait(100ms)
+  expect tab.is_visible("Year 103") and boulder_count(tab) == 200_000
+  expect tab.has_text(css(".story h2"), "Rose quartz")
+
+  tab.click("New valley")
+  tab.click("Start")
+  wait(400ms)
+  expect boulder_count(tab) < 3000
+  expect tab.count(css(".warning")) == 0 and tab.count(css(".story")) == 0
+}
