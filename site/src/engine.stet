@@ -42,7 +42,17 @@ export fn month(engine: Engine) -> Int { engine.valley.month }
 
 export fn figures(engine: Engine) -> Report { Report.of(engine.valley) }
 
-export fn chosen_journey(engine: Engine) -> Journey? { engine.hand.chosen_journey(engine.valley) }
+export fn chosen_journey(engine: Engine) -> Journey? {
+  // The route that's shown is the chosen boulder's own.
+  claim (result is none) == (engine.hand.chosen is none)
+  claim if result is some(shown) {
+    engine.hand.chosen == shown.number
+      and engine.valley.rubble.boulders.get(shown.number) is some(boulder)
+      and shown.tells_of(shown.number, boulder)
+  }
+
+  engine.hand.chosen_journey(engine.valley)
+}
 
 export fn forget_boulder(edit engine: Engine) {
   claim identical(engine.valley, old engine.valley)

@@ -19,7 +19,7 @@ pub data Touch { phase: Phase, place: Vec2, reach: F32, tool: Tool, rock: Rock }
 
 // `at` is where the finger last acted, while it's down. `chosen` is the number of the boulder that
 // it last touched, and `is_on_boulder` is true until it slides off that one.
-pub type Hand { at: Vec2? = none, chosen: Int? = none, is_on_boulder: Bool = false }
+pub type Hand { at: Vec2? = none, pub readonly chosen: Int? = none, is_on_boulder: Bool = false }
 
 pub fn Hand.new() -> Hand { Hand {} }
 

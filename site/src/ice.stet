@@ -12,6 +12,7 @@ pub type Ice {
 } where bed.size == cell_count and surface.size == cell_count
   // The ice always equals what fell minus what melted.
   claim @surface.sum() - @bed.sum() == @fallen - @melted
+  claim @fallen >= 0 and @melted >= 0
   // No cell ever gives up more ice than it has.
   claim every cell in 0..cell_count { @surface[cell] >= @bed[cell] }
   claim every pub method { @continues(old self) }

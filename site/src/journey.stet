@@ -18,6 +18,8 @@ pub data Journey {
 }
 
 pub fn Journey.of(number: Int, boulder: Boulder, month: Int) -> Journey {
+  claim result.tells_of(number, boulder)
+
   var route = boulder.route.map(waypoint => Spot.of_waypoint(waypoint).place()), cells = 0.0
   route.push(boulder.at.place())
   for k in 1..route.size { cells += (route[k] - route[k - 1]).length() }
@@ -31,6 +33,16 @@ pub fn Journey.of(number: Int, boulder: Boulder, month: Int) -> Journey {
     years_moving: (boulder.moved_in - boulder.fell_in) / 12,
     years_resting: (month - boulder.moved_in) / 12,
   }
+}
+
+// The journey has every waypoint of this boulder's route, in order, and ends where it is now.
+pub spec fn Journey.tells_of(self, number: Int, boulder: Boulder) -> Bool {
+  (@number, @rock, @stage) == (number, boulder.rock, boulder.stage)
+    and @route.size == boulder.route.size + 1
+    and identical(@route[boulder.route.size], boulder.at.place())
+    and every k, waypoint in boulder.route {
+      identical(@route[k], Spot.of_waypoint(waypoint).place())
+    }
 }
 
 // The number of the boulder that's nearest to a place, if any is within `reach` cells of it.

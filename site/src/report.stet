@@ -19,6 +19,14 @@ pub data Report {
 
 // The ice is the difference of the two rounded figures, so that the sum on the page adds up.
 pub fn Report.of(valley: Valley) -> Report {
+  spec liters = (valley.ice.surface.sum() - valley.ice.bed.sum()) * 50 * 50
+
+  // Both sums add up, and the ice is within a million cubic meters of what's really on the map.
+  claim result.fallen - result.melted == result.ice
+  claim (result.ice * 1_000_000_000 - liters).abs() < 1_000_000_000
+  claim result.riding + result.grounded == result.boulders == valley.rubble.boulders.size
+  claim result.riding == valley.rubble.boulders.count(boulder => boulder.stage == :carried)
+
   (fallen, melted) =
     (valley.ice.fallen / millimeters_per_unit, valley.ice.melted / millimeters_per_unit)
   boulders = valley.rubble.boulders

@@ -63,6 +63,7 @@ pub fn Rubble.tip(edit self, rock: Rock, at: Spot, month: Int) {
   claim if count < supply {
     @boulders[count].rock == rock
       and @boulders[count].at == at
+      and @boulders[count].fell_in == month
       and @boulders[count].route == [at.waypoint()]
   }
 

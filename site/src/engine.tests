@@ -1,0 +1,47 @@
+import shading { vec2 }
+import ./cliffs { Crag }
+import ./rubble { Rock }
+
+test "what's handed over to be drawn is the valley's own ice and boulders" {
+  var engine = Engine { valley: Valley() }
+  engine.valley.paint_snow(vec2(20, 56))
+  engine.valley.tip_boulder(Crag { place: vec2(22, 53), rock: :basalt })
+  for _ in 0..36 { pass_month(edit engine, 0.0) }
+
+  before = engine.valley.rubble.boulders.map(boulder => boulder.at.place())
+  pass_month(edit engine, 0.0)
+  drawn = boulders(engine)
+  for number, from in before {
+    to = engine.valley.rubble.boulders[number].at.place()
+    four = drawn.places_and_motions[number * 4..]
+    expect vec2(four[0], four[1]) == to and (vec2(four[2], four[3]) - (to - from)).length() < 0.0001
+  }
+
+  expect Rock.all[drawn.rocks[0]] == :basalt and drawn.places_and_motions[2] > 0.01
+
+  (map, ice) = (cells(engine), engine.valley.ice)
+  (icy, bare) = (grid.cell_at(vec2(20, 56)), grid.cell_at(vec2(180, 60)))
+  expect ice.depth(icy) > 10_000 and (map.depth[icy] * 1000 - F32(ice.depth(icy))).abs() < 1
+  expect (map.surface[icy] - map.depth[icy] - lands(engine)[icy].altitude).abs() < 0.01
+  expect vec2(map.east[icy], map.south[icy]) == engine.valley.currents.at(vec2(20.5, 56.5))
+  expect (map.years_bare[icy], map.years_bare[bare]) == (0, 200)
+  expect map.storm[icy] > 0.8 and map.storm[bare] == 0 and map.depth[bare] == 0
+}
+
+test "a touch chooses the boulder under it, until its route is hidden" {
+  var engine = Engine { valley: Valley() }
+  for k, rock in Rock.all {
+    engine.valley.tip_boulder(Crag { place: vec2(150 + F32(k) * 4, 60), rock })
+  }
+
+  expect chosen_journey(engine) is none
+
+  for k, rock in Rock.all {
+    place = vec2(150 + F32(k) * 4, 60)
+    apply(edit engine, Touch { phase: :press, place, reach: 1, tool: :rubble, rock: :quartz })
+    expect chosen_journey(engine)?.number == k and chosen_journey(engine)?.rock == rock
+  }
+
+  forget_boulder(edit engine)
+  expect chosen_journey(engine) is none and figures(engine).boulders == Rock.all.size
+}

@@ -1,0 +1,21 @@
+import shading { Vec2 }
+import ../rubble { Stage }
+
+fn story(stage: Stage, years_moving: Int, years_resting: Int) -> Text {
+  told(Journey {
+    number: 0,
+    rock: :slate,
+    stage,
+    route: [],
+    motion: Vec2.zero(),
+    kilometers: 2.34,
+    years_moving,
+    years_resting,
+  })
+}
+
+test story {
+  :rolling, 0, 0   => "It has come 2.3 km in under a year, and is rolling over bare ground."
+  :carried, 1, 0   => "It has come 2.3 km in 1 year, and is still riding the ice."
+  :resting, 12, 30 => "It came 2.3 km in 12 years, and has lain here for 30 years."
+}
