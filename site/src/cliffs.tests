@@ -22,3 +22,12 @@ test "the last of the supply is saved for visitors" {
   expect count_near(fallen, quarry) == 10
   expect fallen.boulders.size == rubble.supply - reserve + 10
 }
+
+test "a thirteenth rockfall stops the oldest, and no other" {
+  var cliffs = Cliffs([]), fallen = Rubble()
+  quarries = List.filled_by(13, k => Crag { place: vec2(100 + F32(k) * 5, 20), rock: :quartz })
+  for crag in quarries { cliffs.start_rockfall(crag, 0) }
+  cliffs.crumble(edit fallen, 1)
+  expect count_near(fallen, quarries[0]) == 0
+  expect quarries[1..].all(crag => count_near(fallen, crag) == 1)
+}

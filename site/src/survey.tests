@@ -15,3 +15,17 @@ test "a tip that moves a cell each year moves at 50 meters a year" {
     expect survey.speeds(ice, Currents()).trend() == trend
   }
 }
+
+test "the ice's speed is what really passed the stake, and is negative if that went up the valley" {
+  fall = each(5000, -5000)
+  var ice = Ice(List.filled_by(grid.cell_count, cell => -(cell % grid.columns) * fall))
+  for cell in 0..grid.cell_count { ice.add_snow(cell, 80_000) }
+  var currents = Currents()
+  currents.run(edit ice)
+
+  // The stake that's read is ten from the end. Whatever is missing behind it has gone past it.
+  millimeters_gone = List.filled_by(90, cell => 80_000 - ice.depth(cell)).sum()
+  meters_a_year = (F64(millimeters_gone) / 80_000.0 * 50.0 * 12.0).round().to_int_clamped()
+  survey = Survey(List.filled_by(100, k => vec2(F32(k), 0.5)))
+  expect survey.speeds(ice, currents).ice == meters_a_year and meters_a_year * fall > 0
+}

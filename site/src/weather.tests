@@ -30,3 +30,13 @@ test "a painted storm snows on a bare peak, only where it's painted, and then bl
   for _ in 0..240 { weather.pass_month(edit ice, 0.0) }
   expect weather.storms.all(storm => storm == 0.0)
 }
+
+test "a storm that's painted every month stops deepening the ice at 320 meters" {
+  var (weather, ice) = plain(3500, 500)
+  for _ in 0..300 {
+    weather.paint(grid.center_of(1000), 5)
+    weather.pass_month(edit ice, coldest)
+  }
+
+  expect 319_000 < ice.depth(1000) < 322_000
+}

@@ -1,0 +1,60 @@
+import ./rubble { Rubble }
+import ./spot { Spot }
+
+// Ground that falls by these millimeters a cell to the east and the south, under even ice.
+fn slope(east: Int, south: Int, ice_meters: Int = 0) -> Ice {
+  var ice = Ice(
+    List.filled_by(
+      grid.cell_count,
+      cell => -(cell % grid.columns) * east - (cell / grid.columns) * south,
+    )
+  )
+  for cell in 0..grid.cell_count { ice.add_snow(cell, ice_meters * 1000) }
+  ice
+}
+
+// Fifty boulders, two months after they fell in the middle of the map.
+fn boulders_on(take ice: Ice, snow_line: F32 = 0) -> List<Boulder> {
+  var currents = Currents(), fallen = Rubble()
+  currents.run(edit ice)
+  for _ in 0..50 { fallen.tip(:slate, Spot.nearest(grid.size / 2), 0) }
+  for month in 1..=2 {
+    fallen.pass_month(
+      ice,
+      month,
+      (number, boulder) => push(number, boulder, ice, currents, snow_line),
+    )
+  }
+
+  fallen.boulders
+}
+
+test "a carried boulder keeps pace with the ice, and only slips aside where thin ice is thawing" {
+  (east, south) = each((5000, 0), (0, -5000), (-3000, 4000))
+  (meters, snow_line, slips) = each((30, 3000, true), (30, -3000, false), (120, 3000, false))
+  var ice = slope(east, south, ice_meters: meters), currents = Currents()
+  motions = boulders_on(ice, snow_line: F32(snow_line)).map(boulder => boulder.motion.cells())
+  currents.run(edit ice)
+  velocity = currents.at(grid.size / 2)
+
+  forward = vec2(F32(east), F32(south)) / 5000
+  expect velocity.dot(forward) > 0.05
+  expect motions.all(motion => (motion - velocity).dot(forward).abs() < 0.001)
+
+  aside = motions.map(motion => (motion - velocity).dot(forward.perpendicular()))
+  expect aside.any(cells => cells > 0.001) == slips and aside.any(cells => cells < -0.001) == slips
+  expect aside.all(cells => cells.abs() < velocity.length() * 0.4)
+}
+
+test "a loose boulder rolls straight down a steep slope, and lies still on a gentle one" {
+  (east, south) = each((5, 0), (0, -5), (-3, 4))
+  downhill = vec2(F32(east), F32(south)) / 5
+  for boulder in boulders_on(slope(east * 8000, south * 8000)) {
+    expect boulder.stage == :rolling
+    expect (boulder.motion.cells().normalize_or_zero() - downhill).length() < 0.01
+  }
+
+  for boulder in boulders_on(slope(east * 4000, south * 4000)) {
+    expect boulder.stage == :resting and boulder.at.place() == grid.size / 2
+  }
+}
