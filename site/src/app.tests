@@ -270,6 +270,48 @@ test "two fingers pinch the map, and lay no line of rubble" {
   expect tab.is_enabled("Zoom out") and tab.texts(css(".account")) == accounts
 }
 
+fn year(tab: BrowserTab) -> Int { numbers_in(tab.texts(css(".year"))[0])[0] }
+
+test "each speed passes its own number of years, and Auto takes the climate back" {
+  set_time_limit(12m)
+  tab = open_exhibit()
+  tab.set_gpu_drawing(false)
+  wait(200ms)
+  tab.type("Climate", "3")
+  tab.click("Pause")
+  wait(400ms)
+  for (pace, time, years) in [("Slow", 2s, 1), ("Play", 1200ms, 2), ("Fast", 1s, 5)] {
+    before = year(tab)
+    tab.click(pace)
+    wait(time)
+    tab.click("Pause")
+    wait(400ms)
+    expect year(tab) == before + years
+  }
+
+  expect tab.is_visible("+3.0 °C")
+  tab.click("Auto")
+  wait(1s)
+  expect year(tab) == 110 and tab.is_visible("+1.1 °C")
+}
+
+test "a tap tips ten boulders of the rock that was picked" {
+  set_time_limit(12m)
+  tab = open_exhibit()
+  tab.set_gpu_drawing(false)
+  wait(200ms)
+  tab.click("Pause")
+  tab.click("Snow")
+  tab.click("Black basalt")
+  wait(400ms)
+  before = boulder_count(tab)
+
+  // The second tap lands on what the first one tipped.
+  for _ in 0..2 { tap(tab, vec2(188, 60)) }
+  wait(400ms)
+  expect boulder_count(tab) == before + 10 and tab.has_text(css(".story h2"), "Black basalt")
+}
+
 fn boulder_count(tab: BrowserTab) -> Int {
   [riding, grounded, total] = numbers_in(tab.texts(css(".account"))[1]) else panic("three figures")
   expect riding + grounded == total
@@ -318,6 +360,11 @@ test "the page warns at 180,000 boulders and at 200,000, and keeps them all unti
   expect boulder_count(tab) == 200_000
   expect tab.texts(css(".warning"))
     == ["The cliffs have no rock left. Start a new valley for more."]
+
+  tab.resize(390, 800)
+  expect not tab.overflows_horizontally(css(".panel"))
+  expect not tab.bounding_box(css(".dock")).overlaps(tab.bounding_box(css(".readout")))
+  tab.resize(960, 600)
 
   // A full valley still runs, and its boulders can still be touched.
   tab.click("Play")
