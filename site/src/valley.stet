@@ -29,6 +29,15 @@ pub type Valley {
   pub readonly month: Int = 0,
 }
   claim every method { @continues(old self) }
+  // No method, even one that's added later, sets a boulder down where there's still ice.
+  claim every method {
+    every k, before in old @rubble.boulders {
+      cell = @rubble.boulders[k].at.cell()
+      if before.stage == :carried and @rubble.boulders[k].stage != :carried {
+        @ice.surface[cell] == @ice.bed[cell]
+      }
+    }
+  }
 
 // A valley in which no snow has fallen yet.
 pub fn Valley.new() -> Valley {
