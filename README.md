@@ -16,23 +16,37 @@ It needs a browser that has WebGPU.
 
 ## Its rules
 
-These are proved, of ice and boulders that are kept in whole numbers (ice.stet and rubble.stet). Other modules can only change those through the proved methods.
+### Proved
 
-- **The ice always equals what fell minus what melted,** and no cell has less than none.
-- **Ice moves only toward a lower ice surface,** and a move never piles it above the surface that it left. After any amount of flow, there's no altitude with more ice above it than before.
-- **No boulder disappears.** Neither a month nor a new boulder removes one, changes its kind of rock, takes it off the map or erases any of its route.
+These hold for the month and the touch that the page really calls, at any age of the valley and with any number of boulders. `stet prove --list-claims` prints the claims.
+
+- **The ice always equals what fell minus what melted,** and no cell has less than none. Those two totals never go down, and the rock never moves.
+- **Ice moves only toward a lower ice surface,** and only between cells that share a side. A move never piles it above the surface that it left, and a month's flow leaves no altitude with more ice above it than before.
+- **The currents come from the ice that really moved.** The amounts that they're worked out from account for all that flow adds to or takes from each cell.
+- **No boulder disappears.** No month, touch or frame removes one, changes its kind of rock, takes it off the map or erases any of its route, unless **New valley** has asked for that. All of them are handed over to be drawn.
 - **A carried boulder is set down only where the ice beneath it is gone.** "Beneath it" means its own 50-meter cell. After each month, a boulder is carried if and only if that cell has ice, and one that has come to rest stays put until the ice returns.
+- **Any other boulder goes just where that month pushes it,** unless the map's edge stops it. That's under 50 meters each way.
+- **A route keeps up with its boulder.** It starts where the boulder fell, and has only places where it has been, to the meter. It has no gap of 225 meters, and ends within 120 of the boulder. The page is given the chosen boulder's whole route, with its present place added.
+- **A touch moves no ice and no boulder.** Only the rubble tool adds boulders, of the rock in hand.
+- **The readout's two sums add up.** It counts every boulder, and its ice is within a million cubic meters of what's on the map.
 
-These are only tested:
+### Where the proofs stop
 
-- That the valley hands the proved methods the right ice and the same boulders each month. One test checks the ice's total and both rules for boulders, through 75 years of blizzards and heat waves.
-- That ice flows at all, faster where it's steeper or deeper, and forward while the tip melts back.
-- That boulders travel with the ice, that a pause leaves a curved ridge, and that a route matches where its boulder went.
-- What the tools do, the figures on the page, and the picture. app.tests looks in it for ice, stripes, a ridge, crevasses, snowflakes, a route, gravel, trees and water. Its speed on a real GPU hasn't been measured.
+A glacier that never moved, and tools that did nothing, would keep all of those rules. And no claim says what a view or a shader draws. So these are only tested:
+
+- That snow falls and melts where it should. That ice flows at all, faster where it's steeper or deeper, and forward while the tip melts back.
+- The push itself (transport.stet): that a carried boulder keeps pace with the currents, and a loose one rolls downhill. Also that a pause leaves a curved ridge.
+- Blending the currents between cells, the readout's two speeds, and a journey's kilometers and years.
+- What the controls and tools do, and which boulder a touch chooses. That controls.stet passes on just the requests that were made, and that **New valley** waits for a yes.
+- That the page shows its figures, and its warnings at exactly 180,000 and 200,000 boulders. That test draws no picture.
+- The picture, in a young valley, and the places that it's drawn from. app.tests looks in it for ice, stripes, a ridge, crevasses, snowflakes, a route, gravel, trees and water. Its speed on a real GPU hasn't been measured.
+- That the ice still flows and carries rock after 7,000 years, and that routes stay short. slow/long_day.stet checks that, and says how to run it, since `stet test` doesn't.
+
+Some indexes and overflows are checked at run time, and `stet check -v` lists them. If one failed, the exhibit would stop. Nothing proves that it can't, or that every loop ends.
 
 ## What it leaves out
 
-- Every boulder is kept with its route, so a valley has a supply of 200,000. The cliffs stop crumbling by themselves at 180,000, after about an hour at the usual speed, and save the rest for visitors. The page then says so, and **New valley** starts afresh. Nothing does that unasked, and nothing is saved over a reload.
+- Every boulder is kept with its route, so a valley has a supply of 200,000. The cliffs stop crumbling by themselves at 180,000, after about an hour at the usual speed, and save the rest for visitors. The page then says so, the stripes run out, and **New valley** starts afresh. Nothing does that unasked, and nothing is saved over a reload.
 - The physics is an exhibit's. Boulders ride on top of the ice and are drawn far too large, ridges don't hold the ice back, and depth beyond 115 meters doesn't make ice flow any more freely. The streams, the lake and the crevasses are scenery.
 - The ice's edge is drawn smoothly, and the thinnest ice isn't drawn, so the picture's edge can differ a little from the cells'.
 

@@ -94,7 +94,7 @@ pub fn ask(request: Request) {
   @requests.push(request)
 }
 
-// This can't be undone, so it has a function of its own, and the page claims when it's called.
+// This can't be undone, so it has a function of its own, and app.stet limits who may call it.
 pub fn ask_for_new_valley() { @requests.push(:new_valley) }
 
 pub fn take_requests() -> List<Request> { replace(edit @requests, []) }
