@@ -380,3 +380,17 @@ test "the page warns at 180,000 boulders and at 200,000, and keeps them all unti
   expect boulder_count(tab) < 3000
   expect tab.count(css(".warning")) == 0 and tab.count(css(".story")) == 0
 }
+
+// A hidden tab gets no frames, so the exhibit never sees the time when it had no GPU.
+test "the valley survives a GPU that goes and comes back while the screen is asleep" {
+  set_time_limit(12m)
+  tab = open_exhibit()
+  tab.set_gpu_drawing(false)
+  wait(200ms)
+  tab.hide()
+  tab.lose_gpu(missing_for: 1s)
+  wait(5s)
+  tab.show()
+  skip(tab, 1s)
+  expect year(tab) > 102 and is_ice(color_of(tab, vec2(20, 48)))
+}
