@@ -394,3 +394,24 @@ test "the valley survives a GPU that goes and comes back while the screen is asl
   skip(tab, 1s)
   expect year(tab) > 102 and is_ice(color_of(tab, vec2(20, 48)))
 }
+
+test "the valley runs on and is drawn, however a sleep overlaps the loss of the GPU" {
+  set_time_limit(12m)
+  sleeps_first = each(true, false)
+  tab = open_exhibit()
+  tab.set_gpu_drawing(false)
+  wait(200ms)
+  for wakes_first in [true, false] {
+    before = year(tab)
+    tab.set_gpu_drawing(false)
+    if sleeps_first { tab.hide() }
+    tab.lose_gpu(missing_for: 1s)
+    wait(500ms)
+    if not sleeps_first { tab.hide() }
+    if wakes_first { tab.show() }
+    wait(2s)
+    if not wakes_first { tab.show() }
+    skip(tab, 1s)
+    expect year(tab) > before and is_ice(color_of(tab, vec2(20, 48)))
+  }
+}
