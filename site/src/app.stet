@@ -23,18 +23,26 @@ claim never uses controls.ask_for_new_valley except [dock.offer_new_valley]
 // The figures change this many milliseconds apart, so that they can be read.
 const report_interval = 250.0
 
+// A scene only works on the GPU that made it, and that can be replaced between two frames. So each
+// one that's found has a number.
+type Graphics = sought | missing | found(number: Int)
+
 var screen: HTMLCanvasElement? = none
-var has_gpu: Bool? = none
+var graphics = Graphics.sought
 var figures: Report? = none
 var chosen: Journey? = none
 
 // A browser may take its GPU away, as after a long sleep, and then have none for a while.
 task find_gpu {
+  var count = 0
   loop {
-    @has_gpu = await gpu.start()
-    if @has_gpu == true {
+    if await gpu.start() {
+      count += 1
+      @graphics = :found(count)
       await gpu.lost()
-      @has_gpu = none
+      @graphics = :sought
+    } else {
+      @graphics = :missing
     }
 
     await sleep(2s)
@@ -55,10 +63,10 @@ task play {
   var running = Exhibit()
   loop {
     var last_frame = await Window.next_frame()
-    if @has_gpu != true { continue }
+    :found(number) = @graphics else continue
 
     var scene = running.new_scene(canvas), next_report = last_frame
-    while @has_gpu == true {
+    while @graphics == :found(number) {
       running.draw(edit scene, canvas)
       @chosen = running.journey()
       if last_frame >= next_report {
@@ -87,7 +95,7 @@ view Page() {
       on.pointercancel={controls.cancel(event)}
       on.wheel.prevent={controls.move_view(gestures.wheel(event, always_zooms: true))}
     ></canvas>
-    if @has_gpu == false {
+    if @graphics == :missing {
       <p class="notice">"This page needs WebGPU."</p>
     } else if @figures is some(latest) {
       <Readout report={latest}/>
