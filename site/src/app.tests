@@ -253,19 +253,24 @@ test "on a phone the glacier flows down the screen, and the panels fit" {
   expect List.filled_by(30, k => tab.color_at(css("canvas"), 205.0 + F64(k), 294.0)).any(is_route)
 }
 
-test "two fingers pinch the map, and lay no line of rubble" {
+test "two fingers pinch the map, and tip no rubble" {
   set_time_limit(12m)
   tab = open_exhibit(width: 390, height: 800)
   tab.set_gpu_drawing(false)
   wait(200ms)
   tab.click("Pause")
-  tab.finger_down(css("canvas"), 60.0, 450.0)
-  tab.finger_down(css("canvas"), 120.0, 450.0, finger: 2)
   wait(400ms)
   accounts = tab.texts(css(".account"))
+  tab.finger_down(css("canvas"), 60.0, 450.0)
+  wait(100ms)
+  tab.finger_down(css("canvas"), 120.0, 450.0, finger: 2)
+  wait(400ms)
   expect tab.is_disabled("Zoom out")
 
   tab.finger_move(css("canvas"), 240.0, 450.0, finger: 2)
+  tab.finger_up(finger: 2)
+  tab.finger_move(css("canvas"), 90.0, 450.0)
+  tab.finger_up()
   wait(400ms)
   expect tab.is_enabled("Zoom out") and tab.texts(css(".account")) == accounts
 }
