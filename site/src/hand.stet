@@ -31,6 +31,9 @@ pub fn Hand.touch(edit self, edit world: Valley, touch: Touch) {
     touch.tool == :rubble and world.rubble.boulders[k].rock == touch.rock
   }
 
+  // A finger that has only just landed may be half of a pinch, so it changes nothing yet.
+  claim if touch.phase == :press { identical(world, old world) and @chosen == old @chosen }
+
   match touch.phase {
     :press => @press(edit world, touch)
     :drag => @drag(edit world, touch)
