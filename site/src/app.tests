@@ -275,6 +275,26 @@ test "two fingers pinch the map, and tip no rubble" {
   expect tab.is_enabled("Zoom out") and tab.texts(css(".account")) == accounts
 }
 
+test "an interrupted touch tips nothing, and a long one still counts as a tap" {
+  set_time_limit(12m)
+  tab = open_exhibit()
+  tab.set_gpu_drawing(false)
+  wait(200ms)
+  tab.click("Pause")
+  wait(400ms)
+  before = boulder_count(tab)
+  tab.finger_down(css("canvas"), 60.0, 450.0)
+  tab.cancel_touch()
+  wait(400ms)
+  expect boulder_count(tab) == before
+
+  tab.finger_down(css("canvas"), 60.0, 450.0)
+  wait(2s)
+  tab.finger_up()
+  wait(400ms)
+  expect boulder_count(tab) == before + 10
+}
+
 fn year(tab: BrowserTab) -> Int { numbers_in(tab.texts(css(".year"))[0])[0] }
 
 test "each speed passes its own number of years, and Auto takes the climate back" {
@@ -349,7 +369,7 @@ test "the page warns at 180,000 boulders and at 200,000, and keeps them all unti
   var x: F32 = 188
   point_at(tab, vec2(x, 60))
   tab.pointer_down()
-  wait(400ms)
+  scribble(tab, edit x, 100)
 
   scribble(tab, edit x, 179_999 - boulder_count(tab))
   expect boulder_count(tab) == 179_999 and tab.count(css(".warning")) == 0

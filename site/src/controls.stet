@@ -54,26 +54,23 @@ pub fn zoom_by(scale: F64) {
 pub fn press(event: PointerEvent) {
   if event.button != 0 { return }
   @pointers.press(event)
-  touch(if is_panning() { :lift } else { :press }, event)
+  touch(if @pointers.count() > 1 { :cancel } else { :press }, event)
 }
 
 pub fn drag(event: PointerEvent) {
   motion = @pointers.move(event) else return
-  if is_panning() { move_view(motion) } else { touch(:drag, event) }
+  if @tool == :pan or @pointers.count() > 1 { move_view(motion) } else { touch(:drag, event) }
 }
 
-// With the pan tool only a tap chooses a boulder, since a drag may start anywhere.
+// Only a tap has anything left to do. A drag has already used the tool, or else moved the map.
 pub fn lift(event: PointerEvent) {
-  if @pointers.lift(event) and @tool == :pan { touch(:press, event) }
-  touch(:lift, event)
+  touch(if @pointers.lift(event) { :lift } else { :cancel }, event)
 }
 
 pub fn cancel(event: PointerEvent) {
   @pointers.cancel(event)
-  touch(:lift, event)
+  touch(:cancel, event)
 }
-
-fn is_panning() -> Bool { @tool == :pan or @pointers.count() > 1 }
 
 fn touch(phase: Phase, event: PointerEvent) {
   // A drag can leave the window, and then it runs along the edge.

@@ -1,4 +1,4 @@
-import shading { vec2 }
+import shading { Vec2, vec2 }
 import ./cliffs { Crag }
 import ./rubble { Rock }
 
@@ -28,6 +28,12 @@ test "what's handed over to be drawn is the valley's own ice and boulders" {
   expect map.storm[icy] > 0.8 and map.storm[bare] == 0 and map.depth[bare] == 0
 }
 
+fn tap(edit engine: Engine, place: Vec2, reach: F32) {
+  for phase in [hand.Phase.press, :lift] {
+    apply(edit engine, Touch { phase, place, reach, tool: :rubble, rock: :quartz })
+  }
+}
+
 test "a touch chooses the boulder under it, until its route is hidden" {
   var engine = Engine { valley: Valley() }
   for k, rock in Rock.all {
@@ -38,7 +44,7 @@ test "a touch chooses the boulder under it, until its route is hidden" {
 
   for k, rock in Rock.all {
     place = vec2(150 + F32(k) * 4, 60)
-    apply(edit engine, Touch { phase: :press, place, reach: 1, tool: :rubble, rock: :quartz })
+    tap(edit engine, place, 1)
     expect chosen_journey(engine)?.number == k and chosen_journey(engine)?.rock == rock
   }
 

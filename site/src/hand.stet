@@ -12,14 +12,19 @@ const stroke_spacing: F32 = 0.3
 const first_boulders = 10
 
 pub type Tool = rubble | snow | pan
-pub type Phase = press | drag | lift
+
+// A touch is canceled when it turns out to be moving the map, or the browser interrupts it.
+pub type Phase = press | drag | lift | cancel
 
 // `reach` is the radius of the fingertip, in cells.
 pub data Touch { phase: Phase, place: Vec2, reach: F32, tool: Tool, rock: Rock }
 
-// `at` is where the finger last acted, while it's down. `chosen` is the number of the boulder that
-// it last touched, and `is_on_boulder` is true until it slides off that one.
-pub type Hand { at: Vec2? = none, pub readonly chosen: Int? = none, is_on_boulder: Bool = false }
+// A finger notes its boulder as it lands, since that will have moved on by the time it lifts. Once
+// it's drawing, its place is where it last acted.
+type Finger = up | landed(place: Vec2, boulder: Int?) | on_boulder(Vec2) | drawing(Vec2)
+
+// `chosen` is the number of the boulder that was last touched.
+pub type Hand { finger: Finger = :up, pub readonly chosen: Int? = none }
 
 pub fn Hand.new() -> Hand { Hand {} }
 
@@ -31,30 +36,42 @@ pub fn Hand.touch(edit self, edit world: Valley, touch: Touch) {
     touch.tool == :rubble and world.rubble.boulders[k].rock == touch.rock
   }
 
-  // A finger that has only just landed may be half of a pinch, so it changes nothing yet.
-  claim if touch.phase == :press { identical(world, old world) and @chosen == old @chosen }
+  // A finger that has only just landed may be half of a pinch, so it changes nothing yet. Nor does
+  // it if it's canceled.
+  claim if touch.phase is :press | :cancel {
+    identical(world, old world) and @chosen == old @chosen
+  }
 
   match touch.phase {
-    :press => @press(edit world, touch)
-    :drag => @drag(edit world, touch)
-    :lift => @at = none
+    :press => {
+      @finger = :landed(touch.place, journey.boulder_near(world.rubble, touch.place, touch.reach))
+    }
+    :drag => {
+      @begin(edit world, touch)
+      @drag(edit world, touch)
+    }
+    :lift => {
+      @begin(edit world, touch)
+      @finger = :up
+    }
+    :cancel => @finger = :up
   }
 }
 
-// A press on a boulder chooses it, whichever tool is in hand.
-fn Hand.press(edit self, edit world: Valley, touch: Touch) {
-  touched = journey.boulder_near(world.rubble, touch.place, touch.reach)
-  (@at, @is_on_boulder) = (touch.place, touched is not none)
-  if @is_on_boulder {
-    @chosen = touched
+// Acts where the finger landed. A boulder there is chosen, whichever tool is in hand.
+fn Hand.begin(edit self, edit world: Valley, touch: Touch) {
+  :landed(place, boulder) = @finger else return
+  if boulder is not none {
+    (@finger, @chosen) = (:on_boulder(place), boulder)
     return
   }
 
+  @finger = :drawing(place)
   match touch.tool {
     :pan => {}
-    :snow => world.paint_snow(touch.place)
+    :snow => world.paint_snow(place)
     :rubble => {
-      crag = Crag { place: touch.place, rock: touch.rock }
+      crag = Crag { place, rock: touch.rock }
       for _ in 0..first_boulders { world.tip_boulder(crag) }
       world.start_rockfall(crag)
     }
@@ -62,10 +79,12 @@ fn Hand.press(edit self, edit world: Valley, touch: Touch) {
 }
 
 fn Hand.drag(edit self, edit world: Valley, touch: Touch) {
-  var place = @at else return
-  if @is_on_boulder and (touch.place - place).length() < touch.reach * 2 { return }
+  var place = match @finger {
+    :on_boulder(start) if (touch.place - start).length() >= touch.reach * 2 => start
+    :drawing(last) => last
+    else => return
+  }
 
-  @is_on_boulder = false
   while (touch.place - place).length() >= stroke_spacing {
     place += (touch.place - place).normalize_or_zero() * stroke_spacing
     match touch.tool {
@@ -75,7 +94,7 @@ fn Hand.drag(edit self, edit world: Valley, touch: Touch) {
     }
   }
 
-  @at = place
+  @finger = :drawing(place)
 }
 
 pub fn Hand.chosen_journey(self, world: Valley) -> Journey? {

@@ -23,7 +23,7 @@ test "a line of rubble across the glacier bends forward in the middle, even as i
   set_time_limit(2m)
   var world = Valley.with_history(), hand = Hand()
   hand.touch(edit world, quartz(:press, 38, 54))
-  first = world.rubble.boulders.size
+  first = world.rubble.boulders.size + first_boulders
   hand.touch(edit world, quartz(:drag, 38, 74))
   last = world.rubble.boulders.size
   for _ in 0..24 { world.pass_month(2.0) }
@@ -44,4 +44,28 @@ test "a shaky touch on a boulder chooses it and does nothing else, with any tool
   hand.touch(edit world, quartz(:lift, at.x + 0.8, at.y, tool))
   expect hand.chosen_journey(world)?.rock == :slate
   expect world.rubble.boulders.size == 1 and world.weather.storms.all(storm => storm == 0.0)
+}
+
+test "a canceled touch does nothing, even if its finger then moves on and lifts" {
+  (tool, is_on_boulder) = (each(Tool.all), each(true, false))
+  var world = Valley(), hand = Hand()
+  world.tip_boulder(Crag { place: vec2(170, 60), rock: :slate })
+  at = if is_on_boulder { world.rubble.boulders[0].at.place() } else { vec2(20, 20) }
+  before = copy world
+  hand.touch(edit world, quartz(:press, at.x, at.y, tool))
+  for phase in [Phase.cancel, :drag, :lift] { hand.touch(edit world, quartz(phase, 90, 60, tool)) }
+  expect world.rubble == before.rubble and world.weather == before.weather and hand.chosen is none
+}
+
+test "a slow tap chooses the boulder that it landed on, though that has rolled away" {
+  tool = each(Tool.all)
+  var world = Valley(), hand = Hand()
+  world.tip_boulder(Crag { place: vec2(34, 75), rock: :slate })
+  at = world.rubble.boulders[0].at.place()
+  hand.touch(edit world, quartz(:press, at.x, at.y, tool))
+  for _ in 0..24 { world.pass_month(4.0) }
+  expect (world.rubble.boulders[0].at.place() - at).length() > 1
+
+  hand.touch(edit world, quartz(:lift, at.x, at.y, tool))
+  expect hand.chosen == 0
 }
