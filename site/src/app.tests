@@ -440,3 +440,21 @@ test "the valley runs on and is drawn, however a sleep overlaps the loss of the 
     expect year(tab) > before and is_ice(color_of(tab, vec2(20, 48)))
   }
 }
+
+// Drags out some 800 boulders, if the map takes the touch.
+fn swipe(tab: BrowserTab) {
+  point_at(tab, vec2(20, 70))
+  tab.pointer_down()
+  for x in [140, 20] { point_at(tab, vec2(F32(x), 70)) }
+  tab.pointer_up()
+}
+
+test "a swipe on the opening notice tips nothing" {
+  set_time_limit(12m)
+  tab = open_exhibit()
+  tab.set_gpu_drawing(false)
+  expect tab.is_visible("A hundred years of snow are falling…")
+  swipe(tab)
+  wait(600ms)
+  expect boulder_count(tab) < 3000
+}
