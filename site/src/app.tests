@@ -449,12 +449,28 @@ fn swipe(tab: BrowserTab) {
   tab.pointer_up()
 }
 
-test "a swipe on the opening notice tips nothing" {
+test "a swipe only tips rubble while there's a picture to aim at" {
   set_time_limit(12m)
   tab = open_exhibit()
   tab.set_gpu_drawing(false)
   expect tab.is_visible("A hundred years of snow are falling…")
   swipe(tab)
   wait(600ms)
-  expect boulder_count(tab) < 3000
+  at_first = boulder_count(tab)
+
+  // The page first waits for a lost GPU, and then says that it has none.
+  tab.click("Pause")
+  tab.lose_gpu(missing_for: 3s)
+  for time in [500ms, 2s] {
+    wait(time)
+    swipe(tab)
+  }
+
+  expect tab.is_visible("This page needs WebGPU.")
+  wait(2s)
+  expect [at_first, boulder_count(tab)].all(count => count < 3000)
+
+  swipe(tab)
+  wait(400ms)
+  expect boulder_count(tab) > 3500
 }
