@@ -32,6 +32,9 @@ var graphics = Graphics.sought
 var figures: Report? = none
 var chosen: Journey? = none
 
+// Rubble can't be taken back, so a touch only starts while there's a picture to aim at.
+live has_picture = @graphics is :found(_) and @figures is not none
+
 // A browser may take its GPU away, as after a long sleep, and then have none for a while.
 task find_gpu {
   var count = 0
@@ -89,7 +92,7 @@ view Page() {
       class.panning={controls.tool == :pan}
       aria-label="A glacier seen from above. Five streams of ice merge, and carry stripes of colored rock to curved ridges at its tip."
       on.mount={@screen = element}
-      on.pointerdown={controls.press(event)}
+      on.pointerdown={if @has_picture { controls.press(event) }}
       on.pointermove={controls.drag(event)}
       on.pointerup={controls.lift(event)}
       on.pointercancel={controls.cancel(event)}
