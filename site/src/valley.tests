@@ -33,6 +33,14 @@ test "a boulder that's tipped from a cliff rolls onto the ice, rides it, and is 
   expect boulder.stage == :resting and boulder.at.place().x > 125
 }
 
+test "a boulder that's tipped onto the ice is riding it at once" {
+  var valley = Valley()
+  valley.pass_years(1, 0.0)
+  valley.tip_boulder(Crag { place: vec2(20, 56), rock: :quartz })
+  boulder = valley.rubble.boulders.last() else panic("one was just tipped")
+  expect valley.ice.depth(boulder.at.cell()) > 0 and boulder.stage == :carried
+}
+
 // The farthest column that the ice reaches in a row.
 fn Valley.tip_in(self, row: Int) -> F32 {
   depths = List.filled_by(grid.columns, column => @ice.depth(row * grid.columns + column))
