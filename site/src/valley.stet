@@ -29,6 +29,10 @@ pub type Valley {
   pub readonly month: Int = 0,
 }
   claim every method { @continues(old self) }
+  // At all times, a boulder is carried if and only if there's ice beneath it.
+  claim every boulder in @rubble.boulders {
+    (boulder.stage == :carried) == (@ice.surface[boulder.at.cell()] > @ice.bed[boulder.at.cell()])
+  }
   // No method, even one that's added later, sets a boulder down where there's still ice.
   claim every method {
     every k, before in old @rubble.boulders {
