@@ -3,6 +3,7 @@
 import math { tau }
 import shading { Vec2, direction, random, vec2 }
 import ./grid
+import ./ice { Ice }
 import ./rubble { Rock, Rubble }
 import ./spot { Spot }
 import ./terrain { Land }
@@ -50,7 +51,7 @@ pub fn Cliffs.start_rockfall(edit self, crag: Crag, month: Int) {
 }
 
 // Lets a month's boulders fall.
-pub fn Cliffs.crumble(edit self, edit fallen: Rubble, month: Int) {
+pub fn Cliffs.crumble(edit self, edit fallen: Rubble, ice: Ice, month: Int) {
   claim (old fallen.boulders).is_prefix_of(fallen.boulders)
 
   // Once 180,000 have fallen, only a visitor's rockfall adds more.
@@ -59,20 +60,22 @@ pub fn Cliffs.crumble(edit self, edit fallen: Rubble, month: Int) {
   }
 
   @rockfalls.retain(rockfall => month <= rockfall.ends_in)
-  for rockfall in @rockfalls { rockfall.crag.shed(edit fallen, month) }
+  for rockfall in @rockfalls { rockfall.crag.shed(edit fallen, ice, month) }
   if fallen.boulders.size >= rubble.supply - reserve { return }
 
   for k, crag in crags {
-    if (month + k) % 4 == 0 { crag.shed(edit fallen, month) }
+    if (month + k) % 4 == 0 { crag.shed(edit fallen, ice, month) }
   }
 
   wall = @walls.get((random(month) * F32(@walls.size)).to_int_clamped()) else return
-  if month % 4 == 0 { Crag { place: wall, rock: :gneiss }.shed(edit fallen, month) }
+  if month % 4 == 0 {
+    Crag { place: wall, rock: :gneiss }.shed(edit fallen, ice, month)
+  }
 }
 
 // Lets one boulder fall, from somewhere close by.
-pub fn Crag.shed(self, edit fallen: Rubble, month: Int) {
+pub fn Crag.shed(self, edit fallen: Rubble, ice: Ice, month: Int) {
   seed = fallen.boulders.size * 2
   offset = direction(random(seed) * tau) * (random(seed + 1) * 0.8)
-  fallen.tip(@rock, Spot.nearest(@place + offset), month)
+  fallen.tip(@rock, Spot.nearest(@place + offset), ice, month)
 }

@@ -30,11 +30,7 @@ pub fn Hand.new() -> Hand { Hand {} }
 
 pub fn Hand.touch(edit self, edit world: Valley, touch: Touch) {
   claim world.is_undisturbed_since(old world)
-
-  // Only the rubble tool adds boulders, and they're of the rock that was picked.
-  claim every k in old world.rubble.boulders.size..world.rubble.boulders.size {
-    touch.tool == :rubble and world.rubble.boulders[k].rock == touch.rock
-  }
+  claim touch.explains(old world, world)
 
   // A finger that has only just landed may be half of a pinch, so it changes nothing yet. Nor does
   // it if it's canceled.
@@ -60,6 +56,8 @@ pub fn Hand.touch(edit self, edit world: Valley, touch: Touch) {
 
 // Acts where the finger landed. A boulder there is chosen, whichever tool is in hand.
 fn Hand.begin(edit self, edit world: Valley, touch: Touch) {
+  claim world.is_undisturbed_since(old world) and touch.explains(old world, world)
+
   :landed(place, boulder) = @finger else return
   if boulder is not none {
     (@finger, @chosen) = (:on_boulder(place), boulder)
@@ -72,13 +70,20 @@ fn Hand.begin(edit self, edit world: Valley, touch: Touch) {
     :snow => world.paint_snow(place)
     :rubble => {
       crag = Crag { place, rock: touch.rock }
-      for _ in 0..first_boulders { world.tip_boulder(crag) }
+      for _ in 0..first_boulders {
+        invariant world.is_undisturbed_since(old world) and touch.explains(old world, world)
+
+        world.tip_boulder(crag)
+      }
+
       world.start_rockfall(crag)
     }
   }
 }
 
 fn Hand.drag(edit self, edit world: Valley, touch: Touch) {
+  claim world.is_undisturbed_since(old world) and touch.explains(old world, world)
+
   var place = match @finger {
     :on_boulder(start) if (touch.place - start).length() >= touch.reach * 2 => start
     :drawing(last) => last
@@ -103,3 +108,10 @@ pub fn Hand.chosen_journey(self, world: Valley) -> Journey? {
 }
 
 pub fn Hand.forget_boulder(edit self) { @chosen = none }
+
+// Only the rubble tool adds boulders, and they're of the rock that was picked.
+spec fn Touch.explains(self, before: Valley, after: Valley) -> Bool {
+  every k, boulder in after.rubble.boulders {
+    k < before.rubble.boulders.size or (@tool == :rubble and boulder.rock == @rock)
+  }
+}

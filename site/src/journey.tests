@@ -1,5 +1,6 @@
 import shading { vec2 }
 import ./cliffs { Crag }
+import ./ice { Ice }
 import ./valley { Valley }
 
 test "a journey matches what someone saw by watching the boulder every month" {
@@ -25,7 +26,8 @@ test "a journey matches what someone saw by watching the boulder every month" {
 
 test "a touch finds the nearest boulder, if one is within reach" {
   var fallen = Rubble()
-  for x in [10, 14, 12] { fallen.tip(:slate, Spot.nearest(vec2(F32(x), 5)), 0) }
+  bare = Ice(List.filled(grid.cell_count, 0))
+  for x in [10, 14, 12] { fallen.tip(:slate, Spot.nearest(vec2(F32(x), 5)), bare, 0) }
   expect boulder_near(fallen, vec2(13.2, 5), 4) == 1
   expect boulder_near(fallen, vec2(19, 5), 4) is none
 }

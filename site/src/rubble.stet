@@ -26,7 +26,7 @@ pub type Stage = rolling | carried | resting
 pub type Boulder {
   pub readonly rock: Rock,
   pub readonly at: Spot,
-  pub readonly stage: Stage = :rolling,
+  pub readonly stage: Stage,
   pub readonly motion: Shift = Shift {},
   pub readonly fell_in: Int,
   pub readonly moved_in: Int,
@@ -56,7 +56,7 @@ pub spec fn Rubble.continues(self, earlier: Rubble) -> Bool {
 pub fn Rubble.new() -> Rubble { Rubble { boulders: [] } }
 
 // Lets a boulder fall, unless the supply has run out.
-pub fn Rubble.tip(edit self, rock: Rock, at: Spot, month: Int) {
+pub fn Rubble.tip(edit self, rock: Rock, at: Spot, ice: Ice, month: Int) {
   spec count = old @boulders.size
   claim @boulders.size == (if count < supply { count + 1 } else { count })
   claim every k in 0..count { @boulders[k] == (old @boulders)[k] }
@@ -68,7 +68,15 @@ pub fn Rubble.tip(edit self, rock: Rock, at: Spot, month: Int) {
   }
 
   if @boulders.size >= supply { return }
-  @boulders.push(Boulder { rock, at, fell_in: month, moved_in: month, route: [at.waypoint()] })
+  stage = next_stage(ice.depth(at.cell()) > 0, true)
+  @boulders.push(Boulder {
+    rock,
+    at,
+    stage,
+    fell_in: month,
+    moved_in: month,
+    route: [at.waypoint()],
+  })
 }
 
 // Moves each boulder that isn't resting by what `push` gives for it.

@@ -17,7 +17,7 @@ fn slope(east: Int, south: Int, ice_meters: Int = 0) -> Ice {
 fn boulders_on(take ice: Ice, snow_line: F32 = 0) -> List<Boulder> {
   var currents = Currents(), fallen = Rubble()
   currents.run(edit ice)
-  for _ in 0..50 { fallen.tip(:slate, Spot.nearest(grid.size / 2), 0) }
+  for _ in 0..50 { fallen.tip(:slate, Spot.nearest(grid.size / 2), ice, 0) }
   for month in 1..=2 {
     fallen.pass_month(
       ice,

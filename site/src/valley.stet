@@ -75,7 +75,7 @@ pub fn Valley.with_history() -> Valley {
 
 pub fn Valley.paint_snow(edit self, place: Vec2) { @weather.paint(place, storm_radius) }
 
-pub fn Valley.tip_boulder(edit self, crag: Crag) { crag.shed(edit @rubble, @month) }
+pub fn Valley.tip_boulder(edit self, crag: Crag) { crag.shed(edit @rubble, @ice, @month) }
 
 pub fn Valley.start_rockfall(edit self, crag: Crag) { @cliffs.start_rockfall(crag, @month) }
 
@@ -103,7 +103,7 @@ pub fn Valley.pass_month(edit self, warmth: F64) {
     if @ice.depth(cell) > 0 { @last_iced[cell] = @month }
   }
 
-  @cliffs.crumble(edit @rubble, @month)
+  @cliffs.crumble(edit @rubble, @ice, @month)
   snow_line = F32(weather.snow_line(warmth))
   @rubble.pass_month(
     @ice,
