@@ -101,3 +101,17 @@ test "the rules hold every month, through blizzards, heat waves and rubble at th
     }
   }
 }
+
+// Someone keeps it cold, and paints snow from the tongue to the lake every five years.
+test "a glacier that reaches the map's edge flows forward, and its tip goes no farther" {
+  set_time_limit(2m)
+  var valley = Valley.with_history()
+  for _ in 0..3 {
+    for x in 130..190 { valley.paint_snow(vec2(F32(x), 58)) }
+    valley.pass_years(5, weather.coldest)
+  }
+
+  valley.pass_years(1, weather.coldest)
+  expect valley.tip_in(58) == 191
+  expect valley.speeds().ice > 0 and valley.speeds().tip < 50
+}
