@@ -96,6 +96,8 @@ pub fn Currents.in_cell(self, cell: Cell) -> Vec2 { vec2(F32(@east[cell]), F32(@
 
 // The velocity at a place, blended from the four nearest cells.
 pub fn Currents.at(self, place: Vec2) -> Vec2 {
+  require grid.is_on_map(place)
+
   (x, y) = (F64(place.x) - 0.5, F64(place.y) - 0.5)
   (column, row) = (x.to_int_clamped(0, columns - 2), y.to_int_clamped(0, rows - 2))
   (corner, across, down) = (row * columns + column, x - F64(column), y - F64(row))

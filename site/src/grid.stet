@@ -16,6 +16,8 @@ pub spec fn are_neighbors(a: Cell, b: Cell) -> Bool {
   (a % columns - b % columns).abs() + (a / columns - b / columns).abs() == 1
 }
 
+pub fn is_on_map(place: Vec2) -> Bool { 0 <= place.x < columns and 0 <= place.y < rows }
+
 // The cell that holds a place, or the nearest one if the place is off the map.
 pub fn cell_at(place: Vec2) -> Cell {
   place.y.to_int_clamped(0, rows - 1) * columns + place.x.to_int_clamped(0, columns - 1)

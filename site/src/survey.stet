@@ -24,7 +24,11 @@ pub fn Speeds.trend(self) -> Trend {
 // in each of the last few months.
 pub type Survey { stakes: List<Vec2>, lengths: List<F32> = [] }
 
-pub fn Survey.new(stakes: [Vec2]) -> Survey { Survey { stakes } }
+pub fn Survey.new(stakes: [Vec2]) -> Survey {
+  require stakes.all(grid.is_on_map)
+
+  Survey { stakes }
+}
 
 // How many stakes are on the ice before the first that isn't.
 fn Survey.stakes_on(self, ice: Ice) -> Int {
