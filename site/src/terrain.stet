@@ -130,7 +130,7 @@ fn rise(distance: F32, width: F32, spurs: F32) -> F32 {
   dish + 130 * (1 - exp(-climb / 6)) + 1400 * (1 - exp(-climb / 42))
 }
 
-// Places along the middle of the main valley, a cell apart, from its head to beyond the map's edge.
+// Places along the middle of the main valley, a cell apart, from its head to the map's edge.
 pub fn center_line() -> List<Vec2> {
   var last = vec2(trunk[0].x, trunk[0].y), places: List<Vec2> = [last]
   for point in trunk {
@@ -141,5 +141,5 @@ pub fn center_line() -> List<Vec2> {
     }
   }
 
-  places
+  places.filter(grid.is_on_map)
 }
