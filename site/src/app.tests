@@ -474,3 +474,24 @@ test "a swipe only tips rubble while there's a picture to aim at" {
   wait(400ms)
   expect boulder_count(tab) > 3500
 }
+
+test "a glacier that the map's edge has stopped isn't said to be building a ridge" {
+  set_time_limit(12m)
+  tab = open_exhibit()
+  tab.set_gpu_drawing(false)
+  wait(200ms)
+  tab.type("Climate", "-2")
+  tab.click("Fast")
+  tab.click("Snow")
+  for _ in 0..5 {
+    point_at(tab, vec2(190, 58))
+    tab.pointer_down()
+    point_at(tab, vec2(130, 58))
+    tab.pointer_up()
+    wait(1s)
+  }
+
+  expect tab.texts(css(".speeds dt")) == ["The ice moves forward", "The tip is still"]
+  expect tab.texts(css(".headline"))
+    == ["The glacier has reached the map's edge, and can go no farther."]
+}
