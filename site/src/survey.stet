@@ -11,8 +11,9 @@ const memory_months = 24
 // The ice's speed is measured this many stakes behind the tip.
 const stakes_back = 10
 
-// Both are in meters a year, and are positive down the valley.
-pub data Speeds { ice: Int, tip: Int }
+// Both are in meters a year, and are positive down the valley. `is_at_edge` is true if the glacier
+// reaches the edge of the map.
+pub data Speeds { ice: Int, tip: Int, is_at_edge: Bool = false }
 
 pub type Trend = growing | paused | shrinking
 
@@ -51,5 +52,6 @@ pub fn Survey.speeds(self, ice: Ice, currents: Currents) -> Speeds {
   Speeds {
     ice: (forward * 12).round().to_int_clamped(),
     tip: (growth * 12).round().to_int_clamped(),
+    is_at_edge: @stakes_on(ice) == @stakes.size,
   }
 }

@@ -1,9 +1,19 @@
 // The panel that says what the glacier is doing, and keeps its accounts.
 import icons { Icon }
 import ../report { Report }
-import ../survey { Trend }
+import ../survey { Speeds, Trend }
 
-table headline(trend: Trend) -> Str {
+fn headline(speeds: Speeds) -> Str {
+  // It never says anything that the figures below it, or the map, would contradict.
+  claim if result.contains("flows forward") { speeds.ice > 0 }
+  claim if result.contains("shrinking") { speeds.tip < 0 }
+  claim if result.contains("growing") { speeds.tip > 0 }
+  claim if result.contains("ridge") { speeds.ice > 0 and not speeds.is_at_edge }
+
+  wording(speeds.trend())
+}
+
+table wording(trend: Trend) -> Str {
   :growing   => "The glacier is growing, and sweeps up any rock in its way."
   :paused    => "The tip has paused, so the rock that arrives piles into a ridge."
   :shrinking => "The glacier is shrinking, but its ice still flows forward."
@@ -15,7 +25,7 @@ pub view Readout(report: Report) {
       <h1>"The Glacier's Conveyor"</h1>
       <span class="year muted">"Year {report.year.with_commas()}"</span>
     </header>
-    <p class="headline">{headline(report.speeds.trend())}</p>
+    <p class="headline">{headline(report.speeds)}</p>
     <dl class="speeds">
       <Speed label="The ice" meters={report.speeds.ice}/>
       <Speed label="The tip" meters={report.speeds.tip}/>
