@@ -1,7 +1,7 @@
 // The panel that says what the glacier is doing, and keeps its accounts.
 import icons { Icon }
 import ../report { Report }
-import ../survey { Speeds, Trend }
+import ../survey { Speeds }
 
 fn headline(speeds: Speeds) -> Str {
   // It never says anything that the figures below it, or the map, would contradict.
@@ -10,14 +10,17 @@ fn headline(speeds: Speeds) -> Str {
   claim if result.contains("growing") { speeds.tip > 0 }
   claim if result.contains("ridge") { speeds.ice > 0 and not speeds.is_at_edge }
 
-  wording(speeds.trend())
+  match speeds.trend() {
+    :shrinking if speeds.ice > 0 => "The glacier is shrinking, but its ice still flows forward."
+    :shrinking => "The glacier is shrinking."
+    _ if speeds.is_at_edge => "The glacier has reached the map's edge, and can go no farther."
+    :growing => "The glacier is growing, and sweeps up any rock in its way."
+    :paused if speeds.ice > 0 => "The tip has paused, so the rock that arrives piles into a ridge."
+    :paused => "The tip has paused."
+  }
 }
 
-table wording(trend: Trend) -> Str {
-  :growing   => "The glacier is growing, and sweeps up any rock in its way."
-  :paused    => "The tip has paused, so the rock that arrives piles into a ridge."
-  :shrinking => "The glacier is shrinking, but its ice still flows forward."
-}
+expect headline(Speeds { ice: 100, tip: 8 }).ends_with("piles into a ridge.")
 
 pub view Readout(report: Report) {
   <section class="panel readout">
