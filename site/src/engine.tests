@@ -51,3 +51,16 @@ test "a touch chooses the boulder under it, until its route is hidden" {
   forget_boulder(edit engine)
   expect chosen_journey(engine) is none and figures(engine).boulders == Rock.all.size
 }
+
+// As a month begins, a boulder is drawn at the start of its latest move. A zoomed-in touch reaches
+// 0.6 cells.
+test "a touch on a fast boulder chooses it, and tips no rubble" {
+  var engine = Engine { valley: Valley() }
+  engine.valley.tip_boulder(Crag { place: vec2(54, 80), rock: :basalt })
+  for _ in 0..2 { pass_month(edit engine, 4.0) }
+
+  (boulder, count) = (engine.valley.rubble.boulders[0], figures(engine).boulders)
+  expect boulder.motion.cells().length() > 0.65
+  tap(edit engine, boulder.at.place() - boulder.motion.cells(), 0.6)
+  expect chosen_journey(engine)?.number == 0 and figures(engine).boulders == count
+}
