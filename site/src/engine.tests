@@ -64,3 +64,22 @@ test "a touch on a fast boulder chooses it, and tips no rubble" {
   tap(edit engine, boulder.at.place() - boulder.motion.cells(), 0.6)
   expect chosen_journey(engine)?.number == 0 and figures(engine).boulders == count
 }
+
+test "a touch on any boulder chooses one that's drawn just there, at any time in the month" {
+  set_time_limit(2m)
+  var engine = start()
+  four = boulders(engine).places_and_motions
+  for unspent in [F32(0), 0.4, 0.95] {
+    drawn = List.filled_by(four.size / 4, k => {
+      (place, motion) = (vec2(four[k * 4], four[k * 4 + 1]), vec2(four[k * 4 + 2], four[k * 4 + 3]))
+      (place - motion).mix(place, unspent)
+    })
+
+    for place in drawn {
+      forget_boulder(edit engine)
+      tap(edit engine, place, 0.6)
+      expect chosen_journey(engine) is some(shown)
+        and (drawn[shown.number] - place).length() < 0.001
+    }
+  }
+}
