@@ -28,11 +28,11 @@ export fn pass_month(edit engine: Engine, warmth: F64) {
   engine.changes += 1
 }
 
-export fn apply(edit engine: Engine, touch: Touch) {
+export fn apply(edit engine: Engine, touch: Touch, unspent: F32) {
   claim engine.valley.is_undisturbed_since(old engine.valley)
     and engine.changes > old engine.changes
 
-  engine.hand.touch(edit engine.valley, touch)
+  engine.hand.touch(edit engine.valley, touch, unspent)
   engine.changes += 1
 }
 

@@ -28,9 +28,9 @@ test "what's handed over to be drawn is the valley's own ice and boulders" {
   expect map.storm[icy] > 0.8 and map.storm[bare] == 0 and map.depth[bare] == 0
 }
 
-fn tap(edit engine: Engine, place: Vec2, reach: F32) {
+fn tap(edit engine: Engine, place: Vec2, reach: F32, unspent: F32 = 0) {
   for phase in [hand.Phase.press, :lift] {
-    apply(edit engine, Touch { phase, place, reach, tool: :rubble, rock: :quartz })
+    apply(edit engine, Touch { phase, place, reach, tool: :rubble, rock: :quartz }, unspent)
   }
 }
 
@@ -77,7 +77,7 @@ test "a touch on any boulder chooses one that's drawn just there, at any time in
 
     for place in drawn {
       forget_boulder(edit engine)
-      tap(edit engine, place, 0.6)
+      tap(edit engine, place, 0.6, unspent: unspent)
       expect chosen_journey(engine) is some(shown)
         and (drawn[shown.number] - place).length() < 0.001
     }

@@ -47,7 +47,7 @@ fn Exhibit.grant(edit self, request: controls.Request) {
 
   before = @journey()?.number
   match request {
-    :touch(touch) => engine.apply(edit @valley, touch)
+    :touch(touch) => engine.apply(edit @valley, touch, F32(@unspent))
     :hide_route => engine.forget_boulder(edit @valley)
     :new_valley => engine.start_again(edit @valley)
   }

@@ -28,7 +28,8 @@ pub type Hand { finger: Finger = :up, pub readonly chosen: Int? = none }
 
 pub fn Hand.new() -> Hand { Hand {} }
 
-pub fn Hand.touch(edit self, edit world: Valley, touch: Touch) {
+// `unspent` says how far along their moves the boulders are drawn.
+pub fn Hand.touch(edit self, edit world: Valley, touch: Touch, unspent: F32) {
   claim world.is_undisturbed_since(old world)
   claim touch.explains(old world, world)
 
@@ -40,7 +41,8 @@ pub fn Hand.touch(edit self, edit world: Valley, touch: Touch) {
 
   match touch.phase {
     :press => {
-      @finger = :landed(touch.place, journey.boulder_near(world.rubble, touch.place, touch.reach))
+      boulder = journey.boulder_near(world.rubble, touch.place, touch.reach, unspent)
+      @finger = :landed(touch.place, boulder)
     }
     :drag => {
       @begin(edit world, touch)

@@ -2,7 +2,7 @@
 import shading { Vec2 }
 import ./grid
 import ./rubble { Boulder, Rock, Rubble, Stage }
-import ./spot { Spot }
+import ./spot { Spot, drawn_place }
 
 // `route` runs from where the boulder fell to where it is now. `years_moving` runs from its fall to
 // its latest move, and `years_resting` from then on.
@@ -45,11 +45,11 @@ pub spec fn Journey.tells_of(self, number: Int, boulder: Boulder) -> Bool {
     }
 }
 
-// The number of the boulder that's nearest to a place, if any is within `reach` cells of it.
-pub fn boulder_near(fallen: Rubble, place: Vec2, reach: F32) -> Int? {
+// The number of the boulder that's drawn nearest to a place, if any is within `reach` cells of it.
+pub fn boulder_near(fallen: Rubble, place: Vec2, reach: F32, unspent: F32) -> Int? {
   var nearest: Int? = none, least = reach
   for number, boulder in fallen.boulders {
-    distance = (boulder.at.place() - place).length()
+    distance = (drawn_place(boulder.at.place(), boulder.motion.cells(), unspent) - place).length()
     if distance <= least { (nearest, least) = (number, distance) }
   }
 

@@ -28,6 +28,6 @@ test "a touch finds the nearest boulder, if one is within reach" {
   var fallen = Rubble()
   bare = Ice(List.filled(grid.cell_count, 0))
   for x in [10, 14, 12] { fallen.tip(:slate, Spot.nearest(vec2(F32(x), 5)), bare, 0) }
-  expect boulder_near(fallen, vec2(13.2, 5), 4) == 1
-  expect boulder_near(fallen, vec2(19, 5), 4) is none
+  expect boulder_near(fallen, vec2(13.2, 5), 4, 0) == 1
+  expect boulder_near(fallen, vec2(19, 5), 4, 0) is none
 }

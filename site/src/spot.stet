@@ -61,6 +61,10 @@ fn stride(cells: F32) -> Stride {
   (cells * cell_side).to_int_clamped(1 - cell_side, cell_side - 1)
 }
 
+// Boulders move once a month, and are drawn partway along that move so that they seem to glide.
+// `unspent` is the part of the next month that has passed on the screen.
+pub fn drawn_place(place: Vec2, motion: Vec2, unspent: F32) -> Vec2 { place - motion * (1 - unspent) }
+
 // ## Waypoints
 
 // A Spot to the meter, in one small number. Routes have millions of these between them.

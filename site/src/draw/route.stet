@@ -4,6 +4,7 @@ import gpu
 import graphics { RenderPass }
 import shading { Quad, Rgb, Rgba, Vec2, fract, saturate, smoothstep, srgb, white }
 import ../journey { Journey }
+import ../spot { drawn_place }
 import ../viewport { Lens }
 
 const ink = srgb(0x101a2c)
@@ -24,7 +25,7 @@ data Marker { place: Vec2, radius: F32 }
 
 // `seconds` is the time since the boulder was touched.
 pub fn draw(edit pass: RenderPass, journey: Journey, lens: Lens, unspent: F32, seconds: F32) {
-  end = journey.route[journey.route.size - 1] - journey.motion * (1 - unspent)
+  end = drawn_place(journey.route[journey.route.size - 1], journey.motion, unspent)
   shown = legs_back_from(end, journey.route, seconds * unrolled_cells_a_second)
   legs = gpu.Buffer.of(shown)
   draw_line(edit pass, legs, lens, casing_radius, _ => ink)

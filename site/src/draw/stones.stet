@@ -9,6 +9,7 @@ import shading {
 import ../engine { Boulders }
 import ../grid
 import ../rubble { Rock }
+import ../spot { drawn_place }
 import ../viewport { Lens }
 import ./light { dice, read_map }
 
@@ -54,8 +55,7 @@ fn stones_for(boulders: Boulders) -> gpu.Buffer<Stone> {
   })
 }
 
-// Boulders move once a month, and are drawn partway along that move so that they seem to glide.
-fn Stone.place_after(self, unspent: F32) -> Vec2 { @place - @motion * (1 - unspent) }
+fn Stone.place_after(self, unspent: F32) -> Vec2 { drawn_place(@place, @motion, unspent) }
 
 // ## Debris
 
