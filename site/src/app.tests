@@ -495,3 +495,33 @@ test "a glacier that the map's edge has stopped isn't said to be building a ridg
   expect tab.texts(css(".headline"))
     == ["The glacier has reached the map's edge, and can go no farther."]
 }
+
+// How far east the dark rim of the chosen boulder's marker reaches, near where it was touched.
+fn marker_east(tab: BrowserTab) -> Int {
+  List.filled_by(80, k => 230 + k).last_where(x => [92.0, 100.0, 108.0].any(y => {
+    color = tab.color_at(css("canvas"), F64(x), y)
+    color.r < 40 and color.g < 50 and color.b < 70
+  })) else panic("a marker")
+}
+
+// At this speed and frame rate, every fifth frame falls just short of the end of a month.
+test "a carried boulder glides forward in every frame" {
+  set_time_limit(12m)
+  tab = open_exhibit()
+  tab.set_gpu_drawing(false)
+  wait(200ms)
+  tab.click("Pause")
+  for _ in 0..2 { tab.click("Zoom in") }
+  for _ in 0..2 { tap(tab, vec2(48, 20)) }
+  tab.set_frame_rate(100)
+  wait(400ms)
+  tab.set_gpu_drawing(true)
+  tab.click("Fast")
+  var easts = List<Int>()
+  for _ in 0..6 {
+    wait(10ms)
+    easts.push(marker_east(tab))
+  }
+
+  expect easts == easts.sorted() and easts[5] > easts[0] + 10
+}
