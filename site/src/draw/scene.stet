@@ -20,7 +20,8 @@ import ./stones { Stones }
 // boulder was touched.
 pub data Shot { lens: Lens, seconds: F32, route_seconds: F32, snow_line: F32 }
 
-// `changes` is the valley's count when it was last read, and `time` is in months.
+// `changes` is the valley's count when it was last read, and `time` is in months. `unspent` is
+// kept apart from that, since their sum can round up to the next month.
 pub type Scene {
   relief: Relief,
   fields: Fields,
@@ -30,6 +31,7 @@ pub type Scene {
   flakes: Flakes,
   changes: Int,
   time: F64,
+  unspent: F32 = 0,
 }
 
 pub fn Scene.new(valley: Engine, canvas: HTMLCanvasElement) -> Scene {
@@ -65,20 +67,19 @@ pub fn Scene.follow(edit self, valley: Engine, unspent: F64) {
     @crevasses.drift(@fields, F32(time - @time))
   }
 
-  @stones.spread_grit(F32(unspent))
-  (@changes, @time) = (changes, time)
+  (@changes, @time, @unspent) = (changes, time, F32(unspent))
+  @stones.spread_grit(@unspent)
 }
 
 pub fn Scene.draw(self, canvas: HTMLCanvasElement, chosen: Journey?, shot: Shot) {
-  unspent = F32(@time - @time.floor())
   g.Frame.new(canvas).render_to_screen(black, (edit pass) => {
     pass.camera = shot.lens.camera
     pass.fill(pixel => @color_at(shot.lens.place_of(pixel.position_2d()), shot))
     @crevasses.draw(edit pass, @fields, shot.lens)
-    @stones.draw(edit pass, shot.lens, unspent)
+    @stones.draw(edit pass, shot.lens, @unspent)
     @flakes.draw(edit pass, @fields, shot.lens, shot.seconds)
     if chosen is some(journey) {
-      route.draw(edit pass, journey, shot.lens, unspent, shot.route_seconds)
+      route.draw(edit pass, journey, shot.lens, @unspent, shot.route_seconds)
     }
   })
 }
