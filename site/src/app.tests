@@ -525,3 +525,12 @@ test "a carried boulder glides forward in every frame" {
 
   expect easts == easts.sorted() and easts[5] > easts[0] + 10
 }
+
+test "someone with only a keyboard can reach the map" {
+  set_time_limit(12m)
+  tab = open_exhibit()
+  tab.set_gpu_drawing(false)
+  wait(200ms)
+  tab.press("tab")
+  expect tab.is_focused(css("canvas"))
+}
