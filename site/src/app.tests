@@ -526,11 +526,53 @@ test "a carried boulder glides forward in every frame" {
   expect easts == easts.sorted() and easts[5] > easts[0] + 10
 }
 
-test "someone with only a keyboard can reach the map" {
+fn press_times(tab: BrowserTab, key: Str, count: Int) {
+  for _ in 0..count { tab.press(key) }
+}
+
+// The crosshair starts in the middle, at (96, 60), and each arrow moves it two cells.
+test "someone with only a keyboard can choose a boulder, tip rubble, paint snow and move the map" {
   set_time_limit(12m)
   tab = open_exhibit()
   tab.set_gpu_drawing(false)
   wait(200ms)
   tab.press("tab")
   expect tab.is_focused(css("canvas"))
+  tab.press_in("Pause", "enter")
+  wait(400ms)
+  before = boulder_count(tab)
+
+  tab.focus(css("canvas"))
+  press_times(tab, "right", 37)
+  tab.press("shift+left")
+  press_times(tab, "down", 3)
+  tab.press("enter")
+  wait(400ms)
+  expect tab.has_text(css(".story h2"), "Blue slate") and boulder_count(tab) == before
+
+  // A line that's eight cells long has 26 boulders, besides the rockfall's first ten.
+  press_times(tab, "right", 9)
+  tab.key_down("space")
+  press_times(tab, "up", 4)
+  tab.key_repeat("space")
+  tab.key_up("space")
+  press_times(tab, "up", 3)
+  wait(400ms)
+  expect boulder_count(tab) == before + 36
+
+  tab.press_in("Snow", "enter")
+  tab.focus(css("canvas"))
+  press_times(tab, "left", 50)
+  press_times(tab, "down", 7)
+  tab.press("enter")
+  skip(tab, 100ms)
+  expect colors_along(tab, vec2(82, 66), vec2(92, 66)).any(is_white)
+
+  // Once it's zoomed in, the map follows the crosshair to the lake.
+  tab.set_gpu_drawing(false)
+  tab.press_in("Zoom in", "enter")
+  tab.focus(css("canvas"))
+  press_times(tab, "right", 110)
+  skip(tab, 100ms)
+  expect colors_along(tab, vec2(179, 70), vec2(191, 70)).all(is_water)
 }
