@@ -7,6 +7,11 @@ html, body { height: 100%; overflow: hidden; background: #141c28; }
 canvas { position: fixed; inset: 0; width: 100%; height: 100%; touch-action: none; cursor: crosshair; }
 canvas.panning { cursor: grab; }
 
+.keyboard { display: none; position: fixed; inset: 0; z-index: 1; pointer-events: none; }
+canvas:focus-visible + .keyboard { display: block; }
+.crosshair { position: absolute; width: 20px; height: 20px; translate: -50% -50%; border: 2px solid white; border-radius: 50%; box-shadow: 0 0 0 2px #101a2c, inset 0 0 0 2px #101a2c; }
+.keyboard p { position: absolute; top: 52px; left: 12px; max-width: 200px; margin: 0; padding: 6px 10px; border-radius: 9px; background: #0f1826e0; font-size: 13px; }
+
 .notice { position: fixed; inset: 45% 1rem auto; text-align: center; font-size: 1.2rem; }
 
 .panel {

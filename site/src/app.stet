@@ -88,7 +88,9 @@ task play {
 view Page() {
   <main class="dark">
     <canvas
-      role="img"
+      role="application"
+      tabindex="0"
+      aria-describedby="keys"
       class.panning={controls.tool == :pan}
       aria-label="A glacier seen from above. Five streams of ice merge, and carry stripes of colored rock to curved ridges at its tip."
       on.mount={@screen = element}
@@ -97,7 +99,11 @@ view Page() {
       on.pointerup={controls.lift(event)}
       on.pointercancel={controls.cancel(event)}
       on.wheel.prevent={controls.move_view(gestures.wheel(event, always_zooms: true))}
+      on.keydown={if @has_picture { controls.press_key(event) }}
+      on.keyup={controls.lift_key(event)}
+      on.blur={controls.cancel_key()}
     ></canvas>
+    <Crosshair/>
     if @graphics == :missing {
       <p class="notice">"This page needs WebGPU."</p>
     } else if @figures is some(latest) {
@@ -112,6 +118,18 @@ view Page() {
     }
     <dialog.ConfirmDialog/>
   </main>
+}
+
+// The styles only show this while the keyboard is on the map.
+view Crosshair() {
+  <div class="keyboard">
+    <div
+      class="crosshair"
+      style.left="{controls.crosshair.0}px"
+      style.top="{controls.crosshair.1}px"
+    ></div>
+    <p id="keys">"The arrows aim. Press Space to touch, or hold it to draw."</p>
+  </div>
 }
 
 view Zoomer() {

@@ -548,7 +548,14 @@ test "someone with only a keyboard can choose a boulder, tip rubble, paint snow 
   press_times(tab, "down", 3)
   tab.press("enter")
   wait(400ms)
-  expect tab.has_text(css(".story h2"), "Blue slate") and boulder_count(tab) == before
+  story = tab.texts(css(".story"))
+  expect story.size == 1 and boulder_count(tab) == before
+
+  // A click on that place chooses the same boulder.
+  tab.click("Hide the route")
+  tap(tab, vec2(169.6, 66))
+  wait(100ms)
+  expect tab.texts(css(".story")) == story
 
   // A line that's eight cells long has 26 boulders, besides the rockfall's first ten.
   press_times(tab, "right", 9)
@@ -568,11 +575,12 @@ test "someone with only a keyboard can choose a boulder, tip rubble, paint snow 
   skip(tab, 100ms)
   expect colors_along(tab, vec2(82, 66), vec2(92, 66)).any(is_white)
 
-  // Once it's zoomed in, the map follows the crosshair to the lake.
+  // Once it's zoomed in, the map follows the crosshair to the lake, and the rubble that's in it.
   tab.set_gpu_drawing(false)
   tab.press_in("Zoom in", "enter")
   tab.focus(css("canvas"))
   press_times(tab, "right", 110)
   skip(tab, 100ms)
-  expect colors_along(tab, vec2(179, 70), vec2(191, 70)).all(is_water)
+  expect colors_along(tab, vec2(182, 72), vec2(185, 72)).any(is_pink)
+  expect colors_along(tab, vec2(186, 70), vec2(191, 70)).all(is_water)
 }

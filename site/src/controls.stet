@@ -73,11 +73,54 @@ pub fn cancel(event: PointerEvent) {
 }
 
 fn touch(phase: Phase, event: PointerEvent) {
+  touch_at(phase, event.x, event.y, if event.touch { 10 } else { 5 })
+}
+
+fn touch_at(phase: Phase, x: F64, y: F64, reach_pixels: F32) {
   // A drag can leave the window, and then it runs along the edge.
-  place = @window.place_at(event.x.clamp(0.0, @window.width), event.y.clamp(0.0, @window.height))
-  reach = max(@window.lens().cells_per_pixel * (if event.touch { 10 } else { 5 }), 0.6)
+  place = @window.place_at(x.clamp(0.0, @window.width), y.clamp(0.0, @window.height))
+  reach = max(@window.lens().cells_per_pixel * reach_pixels, 0.6)
   ask(:touch(Touch { phase, place, reach, tool: @tool, rock: @rock }))
 }
+
+// ## The keyboard, whose crosshair stands in for a finger
+
+// This is in shares of the window's width and height, so that it's still in sight after a resize.
+var aim = (0.5, 0.5)
+
+pub live crosshair = (@aim.0 * @window.width, @aim.1 * @window.height)
+
+pub fn press_key(event: KeyEvent) {
+  if event.ctrl or event.alt or event.meta { return }
+  step = if event.shift { 2.0 } else { 10.0 }
+  match event.key {
+    "ArrowLeft" => move_crosshair(-step, 0.0)
+    "ArrowRight" => move_crosshair(step, 0.0)
+    "ArrowUp" => move_crosshair(0.0, -step)
+    "ArrowDown" => move_crosshair(0.0, step)
+    "Enter" | " " => if not event.repeat { touch_crosshair(:press) }
+    else => return
+  }
+
+  event.prevent_default()
+}
+
+pub fn lift_key(event: KeyEvent) {
+  if event.key is "Enter" | " " { touch_crosshair(:lift) }
+}
+
+// A key that's let go after the map has lost the focus is never reported.
+pub fn cancel_key() { touch_crosshair(:cancel) }
+
+// Where the window's edge stops the crosshair, the map moves instead.
+fn move_crosshair(right: F64, down: F64) {
+  (x, y) = (@crosshair.0 + right, @crosshair.1 + down)
+  @aim = ((x / @window.width).clamp(0.0, 1.0), (y / @window.height).clamp(0.0, 1.0))
+  move_view(Motion { x: @crosshair.0, y: @crosshair.1, dx: @crosshair.0 - x, dy: @crosshair.1 - y })
+  touch_crosshair(:drag)
+}
+
+fn touch_crosshair(phase: Phase) { touch_at(phase, @crosshair.0, @crosshair.1, 8) }
 
 // ## Requests, which wait here for the next frame
 
