@@ -584,3 +584,26 @@ test "someone with only a keyboard can choose a boulder, tip rubble, paint snow 
   expect colors_along(tab, vec2(182, 72), vec2(185, 72)).any(is_pink)
   expect colors_along(tab, vec2(186, 70), vec2(191, 70)).all(is_water)
 }
+
+test "no panel covers another or is cut off, in a window of any usual shape" {
+  set_time_limit(12m)
+  tab = open_exhibit()
+  tab.set_gpu_drawing(false)
+  wait(200ms)
+  tab.click("Pause")
+  tap(tab, vec2(169, 66))
+  wait(100ms)
+
+  var crowded = List<(Int, Int)>()
+  for width in [320, 360, 568, 640, 690, 730, 1024, 1200, 1920] {
+    for height in [320, 480, 520, 600, 720, 1080] {
+      if max(width, height) < 568 { continue }
+      tab.resize(width, height)
+      boxes = tab.bounding_boxes(css(".panel, .zoomer"))
+      is_clear = boxes.all(box => boxes.count(other => box.overlaps(other)) == 1)
+      if not is_clear or tab.overflows_horizontally(css(".panel")) { crowded.push((width, height)) }
+    }
+  }
+
+  expect tab.count(css(".panel")) == 3 and crowded == []
+}
