@@ -66,7 +66,7 @@ canvas:focus-visible + .keyboard { display: block; }
 
 /* A small window gets smaller panels, so that they still leave the tongue in sight. */
 @media (max-width: 1150px), (max-height: 700px) { .panel { zoom: 0.85; } }
-@media (max-height: 500px) { .panel { zoom: 0.65; } }
+@media (max-height: 500px), (orientation: landscape) and (max-width: 720px) { .panel { zoom: 0.65; } }
 
 /* In a tall window the glacier flows down the screen, and the panels stack up. */
 @media (orientation: portrait) {
@@ -84,3 +84,5 @@ canvas:focus-visible + .keyboard { display: block; }
   .dock .segmented button { padding-inline: 7px; }
   .hint { padding: 0; border: 0; font-size: 12px; }
 }
+
+@media (max-width: 359px) { .panel { zoom: 0.7; } }
