@@ -63,7 +63,9 @@ fn stride(cells: F32) -> Stride {
 
 // Boulders move once a month, and are drawn partway along that move so that they seem to glide.
 // `unspent` is the part of the next month that has passed on the screen.
-pub fn drawn_place(place: Vec2, motion: Vec2, unspent: F32) -> Vec2 { place - motion * (1 - unspent) }
+pub fn drawn_place(place: Vec2, motion: Vec2, unspent: F32) -> Vec2 {
+  place - motion * (1 - unspent)
+}
 
 // ## Waypoints
 
@@ -88,4 +90,5 @@ test "spots and places agree about cells" (cell: Cell) {
   expect spot.cell() == cell and spot.place() == grid.center_of(cell)
 }
 
+expect grid.is_on_map(Spot.nearest(grid.size).place())
 expect Spot { x: 10, y: 10 }.moved(Shift { x: -99, y: 5 }) == Spot { x: 0, y: 15 }
