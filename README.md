@@ -7,12 +7,22 @@ A glacier seen from above, for a mountain visitor center. Five streams of ice me
 - **Climate:** slide it colder or warmer. On Auto it warms in steps, and then cools and starts again.
 - **Touch any boulder,** with any tool, to see the route it took and how long that was.
 - Scroll or pinch to zoom, drag with **Look** to pan, and pause, slow or hurry the years.
+- **By keyboard,** Tab to the map and aim with the arrows, or finely with Shift. Space or Enter touches, and draws while it's held. Aim past the window's edge to pan.
 
 It needs a browser that has WebGPU.
 
     stet run      # serves it at http://127.0.0.1:8080
     stet prove
-    stet test     # takes several minutes, since the page's tests draw in software
+    stet test     # takes a quarter of an hour, since the page's tests draw in software
+
+## Questions for the owner
+
+The spec doesn't settle these. The first needs an answer before the exhibit is left to run all day.
+
+1. **What should happen when the rock runs out?** No boulder may disappear, so a valley has a limit. Left alone, it loses its stripes after about an hour, and has none until someone presses **New valley**. A few minutes of scribbling uses up the rock too. It could instead start a new valley when nobody has touched it for a while, or bury its oldest ridges. Either would make boulders disappear unasked.
+2. **May the ice leave a boulder on its bank?** "Where the ice beneath it is gone" is taken to mean any cell that has no ice, even if it never had any. In one cycle of climate, about a boulder in six is at some time nudged off the ice's side, onto rock that's over 5 meters higher. Nearly all roll straight back, and the rest lie along the side. The stricter reading would keep them aboard until the ice melts.
+3. **Should a valley outlast a reload?** Nothing is saved, so a reload or a power cut loses what visitors have made. Saving it would also keep a valley that had run out of rock.
+4. **Should ice be able to leave the map?** The edge is a wall, so a glacier that cold and painted snow have grown to the lake piles up there. Letting it out would need a third figure beside what fell and what melted, and somewhere for its boulders to go.
 
 ## Its rules
 
@@ -24,11 +34,12 @@ These hold for the month and the touch that the page really calls, at any age of
 - **Ice moves only toward a lower ice surface,** and only between cells that share a side. A move never piles it above the surface that it left, and a month's flow leaves no altitude with more ice above it than before.
 - **The currents come from the ice that really moved.** The amounts that they're worked out from account for all that flow adds to or takes from each cell.
 - **No boulder disappears.** No month, touch or frame removes one, changes its kind of rock, takes it off the map or erases any of its route, unless **New valley** has asked for that. All of them are handed over to be drawn.
-- **A carried boulder is set down only where the ice beneath it is gone.** "Beneath it" means its own 50-meter cell. After each month, a boulder is carried if and only if that cell has ice, and one that has come to rest stays put until the ice returns.
+- **A carried boulder is set down only where the ice beneath it is gone.** "Beneath it" means its own 50-meter cell. From the moment that it falls, a boulder is carried if and only if that cell has ice, and one that has come to rest stays put until the ice returns.
 - **Any other boulder goes just where that month pushes it,** unless the map's edge stops it. That's under 50 meters each way.
 - **A route keeps up with its boulder.** It starts where the boulder fell, and has only places where it has been, to the meter. It has no gap of 225 meters, and ends within 120 of the boulder. The page is given the chosen boulder's whole route, with its present place added.
-- **A touch moves no ice and no boulder.** Only the rubble tool adds boulders, of the rock in hand.
+- **A touch moves no ice and no boulder.** Only the rubble tool adds boulders, of the rock in hand. A finger changes nothing as it lands, or as it's canceled.
 - **The readout's two sums add up.** It counts every boulder, and its ice is within a million cubic meters of what's on the map.
+- **The headline agrees with the speeds that it's given.** It only says "flows forward" or "ridge" if the ice is moving forward, and "growing" or "shrinking" if the tip is. It never says "ridge" of a glacier that's reported to be at the map's edge.
 
 ### Where the proofs stop
 
@@ -36,17 +47,19 @@ A glacier that never moved, and tools that did nothing, would keep all of those 
 
 - That snow falls and melts where it should. That ice flows at all, faster where it's steeper or deeper, and forward while the tip melts back.
 - The push itself (transport.stet): that a carried boulder keeps pace with the currents, and a loose one rolls downhill. Also that a pause leaves a curved ridge.
-- Blending the currents between cells, the readout's two speeds, and a journey's kilometers and years.
-- What the controls and tools do, and which boulder a touch chooses. That controls.stet passes on just the requests that were made, and that **New valley** waits for a yes.
+- Blending the currents between cells, measuring the two speeds and whether the glacier is at the edge, and a journey's kilometers and years.
+- What the controls, keys and tools do, and that a touch chooses the boulder that's drawn under it. That a pinch cancels its first finger, and that a touch does nothing while there's no picture. That controls.stet passes on just the requests that were made, and that **New valley** waits for a yes.
+- That the valley outlasts a lost GPU, even while the screen is asleep.
 - That the page shows its figures, and its warnings at exactly 180,000 and 200,000 boulders. That test draws no picture.
 - The picture, in a young valley, and the places that it's drawn from. app.tests looks in it for ice, stripes, a ridge, crevasses, snowflakes, a route, gravel, trees and water. Its speed on a real GPU hasn't been measured.
 - That the ice still flows and carries rock after 7,000 years, and that routes stay short. slow/long_day.stet checks that, and says how to run it, since `stet test` doesn't.
 
-Some indexes and overflows are checked at run time, and `stet check -v` lists them. If one failed, the exhibit would stop. Nothing proves that it can't, or that every loop ends.
+Some indexes and overflows are checked at run time, as is that the currents are only read on the map, and `stet check -v` lists them. If one failed, the exhibit would stop. Nothing proves that it can't, or that every loop ends.
 
 ## What it leaves out
 
 - Every boulder is kept with its route, so a valley has a supply of 200,000. The cliffs stop crumbling by themselves at 180,000, after about an hour at the usual speed, and save the rest for visitors. The page then says so, the stripes run out, and **New valley** starts afresh. Nothing does that unasked, and nothing is saved over a reload.
+- A visitor's rockfall lasts fifteen years, and a thirteenth stops the oldest. A storm blows over in twenty.
 - The physics is an exhibit's. Boulders ride on top of the ice and are drawn far too large, ridges don't hold the ice back, and depth beyond 115 meters doesn't make ice flow any more freely. The streams, the lake and the crevasses are scenery.
 - The ice's edge is drawn smoothly, and the thinnest ice isn't drawn, so the picture's edge can differ a little from the cells'.
 
@@ -54,4 +67,4 @@ Some indexes and overflows are checked at run time, and `stet check -v` lists th
 
 It's in site/src. Start with valley.stet, which moves the world on by a month. engine.stet wraps that as Wasm, exhibit.stet runs it by the page's clock, draw/ has the shaders, and panels/ has the controls and the text.
 
-The page uses Stet's look, icons and dialog, extra/gestures, and extra/zoomable's rules and buttons. It leaves out the `Zoomable` frame, which takes every drag for panning, where a drag here has to paint.
+The page uses Stet's look, icons and dialog, extra/gestures, and extra/zoomable's rules and buttons. It leaves out the `Zoomable` frame, which takes every drag for panning, where a drag here has to paint. It also leaves out widgets/shortcuts, whose commands are single presses, where a key here is held to draw.
