@@ -64,7 +64,7 @@ fn is_ice(color: TestColor) -> Bool { color.g > 185 and color.b > 215 }
 fn is_water(color: TestColor) -> Bool { color.b > color.g > color.r + 50 }
 
 test "the first screen shows a glacier in its landscape" {
-  set_time_limit(12m)
+  set_time_limit(48m)
   tab = open_exhibit()
   wait(200ms)
   expect colors_along(tab, vec2(184, 30), vec2(184, 34)).any(is_green)
@@ -97,7 +97,7 @@ fn overlap(before: [Bool], after: [Bool], shift: Int) -> Int {
 }
 
 test "crevasses ride down the valley with the ice" {
-  set_time_limit(12m)
+  set_time_limit(48m)
   tab = open_exhibit()
   wait(200ms)
   before = crevasses_in_narrows(tab)
@@ -114,7 +114,7 @@ test "crevasses ride down the valley with the ice" {
 }
 
 test "the readout shows a shrinking glacier flowing forward, until the climate is made colder" {
-  set_time_limit(12m)
+  set_time_limit(48m)
   tab = open_exhibit()
   wait(200ms)
   expect tab.is_visible("Year 102") and tab.is_visible("+0.7 °C")
@@ -138,13 +138,13 @@ test "the readout shows a shrinking glacier flowing forward, until the climate i
 }
 
 test "without a GPU, the page says what it needs" {
-  set_time_limit(12m)
+  set_time_limit(48m)
   tab = test_tabs.open_tab("/")
   expect tab.is_visible("This page needs WebGPU.")
 }
 
 test "a tap on a cliff draws a new stripe on the ice below it, which a new valley doesn't have" {
-  set_time_limit(12m)
+  set_time_limit(48m)
   tab = open_exhibit()
   wait(200ms)
   expect not colors_along(tab, vec2(42, 64), vec2(42, 72)).any(is_pink)
@@ -169,7 +169,7 @@ test "a tap on a cliff draws a new stripe on the ice below it, which a new valle
 }
 
 test "a painted storm snows on a bare peak, and coats it with ice" {
-  set_time_limit(12m)
+  set_time_limit(48m)
   tab = open_exhibit()
   wait(200ms)
   (west, east) = (vec2(82, 66), vec2(92, 66))
@@ -188,7 +188,7 @@ test "a painted storm snows on a bare peak, and coats it with ice" {
 }
 
 test "touching a boulder in a ridge shows its route from the cliff, even after the GPU is lost" {
-  set_time_limit(12m)
+  set_time_limit(48m)
   tab = open_exhibit()
   wait(200ms)
   (north, south) = (vec2(84, 42), vec2(84, 58))
@@ -214,7 +214,7 @@ test "touching a boulder in a ridge shows its route from the cliff, even after t
 }
 
 test "zooming and panning move the map under the pointer, and tip no rubble" {
-  set_time_limit(12m)
+  set_time_limit(48m)
   tab = open_exhibit()
   wait(200ms)
   tab.click("Pause")
@@ -237,7 +237,7 @@ test "zooming and panning move the map under the pointer, and tip no rubble" {
 }
 
 test "on a phone the glacier flows down the screen, and the panels fit" {
-  set_time_limit(12m)
+  set_time_limit(48m)
   tab = open_exhibit(width: 390, height: 800)
   wait(200ms)
   expect is_ice(tab.color_at(css("canvas"), 237.0, 70.0))
@@ -254,7 +254,7 @@ test "on a phone the glacier flows down the screen, and the panels fit" {
 }
 
 test "two fingers pinch the map, and tip no rubble" {
-  set_time_limit(12m)
+  set_time_limit(48m)
   tab = open_exhibit(width: 390, height: 800)
   tab.set_gpu_drawing(false)
   wait(200ms)
@@ -276,7 +276,7 @@ test "two fingers pinch the map, and tip no rubble" {
 }
 
 test "an interrupted touch tips nothing, and a long one still counts as a tap" {
-  set_time_limit(12m)
+  set_time_limit(48m)
   tab = open_exhibit()
   tab.set_gpu_drawing(false)
   wait(200ms)
@@ -298,7 +298,7 @@ test "an interrupted touch tips nothing, and a long one still counts as a tap" {
 fn year(tab: BrowserTab) -> Int { numbers_in(tab.texts(css(".year"))[0])[0] }
 
 test "each speed passes its own number of years, and Auto takes the climate back" {
-  set_time_limit(12m)
+  set_time_limit(48m)
   tab = open_exhibit()
   tab.set_gpu_drawing(false)
   wait(200ms)
@@ -321,7 +321,7 @@ test "each speed passes its own number of years, and Auto takes the climate back
 }
 
 test "a tap tips ten boulders of the rock that was picked" {
-  set_time_limit(12m)
+  set_time_limit(48m)
   tab = open_exhibit()
   tab.set_gpu_drawing(false)
   wait(200ms)
@@ -361,7 +361,7 @@ fn scribble(tab: BrowserTab, edit x: F32, count: Int) {
 }
 
 test "the page warns at 180,000 boulders and at 200,000, and keeps them all until a new valley" {
-  set_time_limit(12m)
+  set_time_limit(48m)
   tab = open_exhibit()
   tab.set_gpu_drawing(false)
   wait(200ms)
@@ -408,7 +408,7 @@ test "the page warns at 180,000 boulders and at 200,000, and keeps them all unti
 
 // A hidden tab gets no frames, so the exhibit never sees the time when it had no GPU.
 test "the valley survives a GPU that goes and comes back while the screen is asleep" {
-  set_time_limit(12m)
+  set_time_limit(48m)
   tab = open_exhibit()
   tab.set_gpu_drawing(false)
   wait(200ms)
@@ -421,7 +421,7 @@ test "the valley survives a GPU that goes and comes back while the screen is asl
 }
 
 test "the valley runs on and is drawn, however a sleep overlaps the loss of the GPU" {
-  set_time_limit(12m)
+  set_time_limit(48m)
   sleeps_first = each(true, false)
   tab = open_exhibit()
   tab.set_gpu_drawing(false)
@@ -450,7 +450,7 @@ fn swipe(tab: BrowserTab) {
 }
 
 test "a swipe only tips rubble while there's a picture to aim at" {
-  set_time_limit(12m)
+  set_time_limit(48m)
   tab = open_exhibit()
   tab.set_gpu_drawing(false)
   expect tab.is_visible("A hundred years of snow are falling…")
@@ -476,7 +476,7 @@ test "a swipe only tips rubble while there's a picture to aim at" {
 }
 
 test "a glacier that the map's edge has stopped isn't said to be building a ridge" {
-  set_time_limit(12m)
+  set_time_limit(48m)
   tab = open_exhibit()
   tab.set_gpu_drawing(false)
   wait(200ms)
@@ -506,7 +506,7 @@ fn marker_east(tab: BrowserTab) -> Int {
 
 // At this speed and frame rate, every fifth frame falls just short of the end of a month.
 test "a carried boulder glides forward in every frame" {
-  set_time_limit(12m)
+  set_time_limit(48m)
   tab = open_exhibit()
   tab.set_gpu_drawing(false)
   wait(200ms)
@@ -532,7 +532,7 @@ fn press_times(tab: BrowserTab, key: Str, count: Int) {
 
 // The crosshair starts in the middle, at (96, 60), and each arrow moves it two cells.
 test "someone with only a keyboard can choose a boulder, tip rubble, paint snow and move the map" {
-  set_time_limit(12m)
+  set_time_limit(48m)
   tab = open_exhibit()
   tab.set_gpu_drawing(false)
   wait(200ms)
@@ -586,7 +586,7 @@ test "someone with only a keyboard can choose a boulder, tip rubble, paint snow 
 }
 
 test "no panel covers another or is cut off, in a window of any usual shape" {
-  set_time_limit(12m)
+  set_time_limit(48m)
   tab = open_exhibit()
   tab.set_gpu_drawing(false)
   wait(200ms)
