@@ -58,3 +58,35 @@ test "a loose boulder rolls straight down a steep slope, and lies still on a gen
     expect boulder.stage == :resting and boulder.at.place() == grid.size / 2
   }
 }
+
+// Ice that's 60 meters deep runs to the south-east, and the ground is bare from row 61 on. That
+// ground is `meters` above the ice beside it. The boulder starts a meter from it.
+fn boulder_beside_bank(meters: Int) -> Boulder {
+  var ice = Ice(List.filled_by(grid.cell_count, cell => {
+    (column, row) = (cell % grid.columns, cell / grid.columns)
+    -(column + min(row, 60)) * 5000 + if row > 60 { (60 + meters) * 1000 } else { 0 }
+  }))
+
+  for cell in 0..61 * grid.columns { ice.add_snow(cell, 60_000) }
+
+  // The currents come from a copy, so that the ice's edge stays where it is.
+  var flowed = copy ice, currents = Currents(), fallen = Rubble()
+  currents.run(edit flowed)
+  fallen.tip(:slate, Spot.nearest(vec2(96.5, 60.98)), ice, 0)
+  for month in 1..=60 {
+    if fallen.boulders[0].stage != :carried { break }
+    fallen.pass_month(ice, month, (number, boulder) => push(number, boulder, ice, currents, -3000))
+  }
+
+  fallen.boulders[0]
+}
+
+test "ice that runs slantwise against a bank carries its boulder on along it" {
+  boulder = boulder_beside_bank(10)
+  expect boulder.stage == :carried and boulder.at.place().x > 99
+}
+
+test "a boulder goes over the ice's edge onto bare ground that's no higher" {
+  boulder = boulder_beside_bank(each(-10, 0))
+  expect boulder.stage != :carried and boulder.at.cell() / grid.columns == 61
+}

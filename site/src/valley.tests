@@ -80,6 +80,22 @@ test "through the whole cycle of climate, the ice flows forward even while the t
   for trend in survey.Trend.all { expect trends.count(seen => seen == trend) > 25 }
 }
 
+test "on Auto until year 352, no carried boulder is moved onto bare ground that's above its ice" {
+  set_time_limit(4m)
+  var valley = Valley.with_history(), lifted = 0, tipped_off = 0
+  while valley.month < 352 * 12 {
+    before = valley.rubble.boulders.map(boulder => (boulder.stage, boulder.at.cell()))
+    valley.pass_month(climate.warmth_in(valley.month))
+    for number, (stage, left) in before {
+      reached = valley.rubble.boulders[number].at.cell()
+      if stage != :carried or reached == left or valley.ice.depth(reached) > 0 { continue }
+      if valley.ice.bed[reached] > valley.ice.surface[left] { lifted += 1 } else { tipped_off += 1 }
+    }
+  }
+
+  expect lifted == 0 and tipped_off > 5000
+}
+
 // This looks at the valley as a whole, so it covers the code that calls the proved methods.
 test "the rules hold every month, through blizzards, heat waves and rubble at the map's edges" {
   set_time_limit(4m)
