@@ -42,6 +42,15 @@ pub type Valley {
       }
     }
   }
+  // Nor does any move a carried boulder onto bare ground that's above the surface that it leaves.
+  claim every method {
+    every k, before in old @rubble.boulders {
+      (left, reached) = (before.at.cell(), @rubble.boulders[k].at.cell())
+      if before.stage == :carried and @ice.surface[reached] == @ice.bed[reached] {
+        @ice.bed[reached] <= @ice.surface[left]
+      }
+    }
+  }
 
 // A valley in which no snow has fallen yet.
 pub fn Valley.new() -> Valley {
