@@ -20,7 +20,7 @@ It needs a browser that has WebGPU.
 The spec doesn't settle these. The first needs an answer before the exhibit is left to run all day.
 
 1. **What should happen when the rock runs out?** No boulder may disappear, so a valley has a limit. Left alone, it loses its stripes after about an hour, and has none until someone presses **New valley**. A few minutes of scribbling uses up the rock too. It could instead start a new valley when nobody has touched it for a while, or bury its oldest ridges. Either would make boulders disappear unasked.
-2. **May the ice leave a boulder on its bank?** "Where the ice beneath it is gone" is taken to mean any cell that has no ice, even if it never had any. In one cycle of climate, about a boulder in six is at some time nudged off the ice's side, onto rock that's over 5 meters higher. Nearly all roll straight back, and the rest lie along the side. The stricter reading would keep them aboard until the ice melts.
+2. **May the ice leave a boulder on its bank?** No. A carried boulder is never moved onto bare ground that's higher than the surface that it's leaving. It stays aboard and goes on along the bank, until the ice melts from under it. It may still go over the tip or the side onto bare ground that's no higher.
 3. **Should a valley outlast a reload?** Nothing is saved, so a reload or a power cut loses what visitors have made. Saving it would also keep a valley that had run out of rock.
 4. **Should ice be able to leave the map?** The edge is a wall, so a glacier that cold and painted snow have grown to the lake piles up there. Letting it out would need a third figure beside what fell and what melted, and somewhere for its boulders to go.
 
@@ -35,6 +35,7 @@ These hold for the month and the touch that the page really calls, at any age of
 - **The currents come from the ice that really moved.** The amounts that they're worked out from account for all that flow adds to or takes from each cell.
 - **No boulder disappears.** No month, touch or frame removes one, changes its kind of rock, takes it off the map or erases any of its route, unless **New valley** has asked for that. All of them are handed over to be drawn.
 - **A carried boulder is set down only where the ice beneath it is gone.** "Beneath it" means its own 50-meter cell. From the moment that it falls, a boulder is carried if and only if that cell has ice, and one that has come to rest stays put until the ice returns.
+- **The ice never lifts a boulder onto bare ground that stands above it.** Both heights are taken as the boulder moves, which is after that month's flow, snow and melt.
 - **Any other boulder goes just where that month pushes it,** unless the map's edge stops it. That's under 50 meters each way.
 - **A route keeps up with its boulder.** It starts where the boulder fell, and has only places where it has been, to the meter. It has no gap of 225 meters, and ends within 120 of the boulder. The page is given the chosen boulder's whole route, with its present place added.
 - **A touch moves no ice and no boulder.** Only the rubble tool adds boulders, of the rock in hand. A finger changes nothing as it lands, or as it's canceled.
@@ -46,7 +47,7 @@ These hold for the month and the touch that the page really calls, at any age of
 A glacier that never moved, and tools that did nothing, would keep all of those rules. And no claim says what a view or a shader draws. So these are only tested:
 
 - That snow falls and melts where it should. That ice flows at all, faster where it's steeper or deeper, and forward while the tip melts back.
-- The push itself (transport.stet): that a carried boulder keeps pace with the currents, and a loose one rolls downhill. Also that a pause leaves a curved ridge.
+- The push itself (transport.stet): that a carried boulder keeps pace with the currents, goes on along a bank and drops over a lower edge, and that a loose one rolls downhill. Also that a pause leaves a curved ridge.
 - Blending the currents between cells, measuring the two speeds and whether the glacier is at the edge, and a journey's kilometers and years.
 - What the controls, keys and tools do, and that a touch chooses the boulder that's drawn under it. That a pinch cancels its first finger, and that a touch does nothing while there's no picture. That controls.stet passes on just the requests that were made, and that **New valley** waits for a yes.
 - That the valley outlasts a lost GPU, even while the screen is asleep.

@@ -5,15 +5,37 @@ import ./flow { Currents }
 import ./grid
 import ./ice { Ice }
 import ./rubble { Boulder }
-import ./spot { Shift }
+import ./spot { Shift, Spot }
 
 // A boulder can lie on a slope that's as steep as this.
 const resting_slope: F32 = 0.45
 
 pub fn push(number: Int, boulder: Boulder, ice: Ice, currents: Currents, snow_line: F32) -> Shift {
+  claim if boulder.stage == :carried { not meets_bank(boulder.at, result, ice) }
+
   if boulder.stage != :carried { return Shift.nearest(roll(number, boulder, ice)) }
   velocity = currents.at(boulder.at.place())
-  Shift.nearest(velocity + velocity.perpendicular() * sideslip(number, boulder, ice, snow_line))
+  slip = velocity.perpendicular() * sideslip(number, boulder, ice, snow_line)
+  drift = Shift.nearest(velocity + slip)
+  if not meets_bank(boulder.at, drift, ice) { return drift }
+
+  // Against a bank it doesn't slip, since that could cancel what's left of the ice's pull.
+  along_bank(boulder.at, Shift.nearest(velocity), ice)
+}
+
+// A bank is bare ground that stands above the surface that a boulder would be leaving.
+pub fn meets_bank(from: Spot, shift: Shift, ice: Ice) -> Bool {
+  reached = from.moved(shift).cell()
+  ice.depth(reached) == 0 and ice.bed[reached] > ice.surface[from.cell()]
+}
+
+// What's left of a move once a bank has stopped the part that runs into it.
+fn along_bank(from: Spot, shift: Shift, ice: Ice) -> Shift {
+  claim not meets_bank(from, result, ice)
+
+  (east, south) = (Shift { x: shift.x }, Shift { y: shift.y })
+  (longer, shorter) = if shift.x.abs() >= shift.y.abs() { (east, south) } else { (south, east) }
+  [shift, longer, shorter].first_where(part => not meets_bank(from, part, ice)) else Shift {}
 }
 
 // A stripe shades the ice beneath it, and is left standing as the ice around it melts thin. Its

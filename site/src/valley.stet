@@ -119,6 +119,16 @@ pub fn Valley.pass_month(edit self, warmth: F64) {
     @month,
     (number, boulder) => transport.push(number, boulder, @ice, @currents, snow_line),
   )
+
+  prove every k, before in old @rubble.boulders {
+    if before.stage == :carried {
+      not transport.meets_bank(
+        before.at,
+        transport.push(k, before, @ice, @currents, snow_line),
+        @ice,
+      )
+    }
+  }
 }
 
 // How long a cell has been free of ice, which is how long plants have had to grow there.
