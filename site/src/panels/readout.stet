@@ -10,6 +10,14 @@ fn headline(speeds: Speeds) -> Str {
   claim if result.contains("growing") { speeds.tip > 0 }
   claim if result.contains("ridge") { speeds.ice > 0 and not speeds.is_at_edge }
 
+  // There are too many ways to say that ice moves or builds a ridge to look for them all. So this
+  // lists what may be said of ice that isn't moving forward, and a new wording has to be added
+  // here.
+  claim if speeds.ice <= 0 {
+    result is "The glacier is shrinking." | "The glacier is growing."
+      | "The glacier has reached the map's edge, and can go no farther." | "The tip has paused."
+  }
+
   match speeds.trend() {
     :shrinking if speeds.ice > 0 => "The glacier is shrinking, but its ice still flows forward."
     :shrinking => "The glacier is shrinking."
