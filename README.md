@@ -40,7 +40,7 @@ These hold for the month and the touch that the page really calls, at any age of
 - **A route keeps up with its boulder.** It starts where the boulder fell, and has only places where it has been, to the meter. It has no gap of 225 meters, and ends within 120 of the boulder. The page is given the chosen boulder's whole route, with its present place added.
 - **A touch moves no ice and no boulder.** Only the rubble tool adds boulders, of the rock in hand. A finger changes nothing as it lands, or as it's canceled.
 - **The readout's two sums add up.** It counts every boulder, and its ice is within a million cubic meters of what's on the map.
-- **The headline agrees with the speeds that it's given.** It only says "flows forward" or "ridge" if the ice is moving forward, and "growing" or "shrinking" if the tip is. It never says "ridge" of a glacier that's reported to be at the map's edge.
+- **The headline agrees with the speeds that it's given.** Unless the ice is moving forward, it's one of four fixed sentences, none of which has the ice moving or building a ridge. It only says "growing" or "shrinking" if the tip is. It never says "ridge" of a glacier that's reported to be at the map's edge.
 
 ### Where the proofs stop
 
@@ -51,6 +51,7 @@ A glacier that never moved, and tools that did nothing, would keep all of those 
 - Blending the currents between cells, measuring the two speeds and whether the glacier is at the edge, and a journey's kilometers and years.
 - What the controls, keys and tools do, and that a touch chooses the boulder that's drawn under it. That a pinch cancels its first finger, and that a touch does nothing while there's no picture. That controls.stet passes on just the requests that were made, and that **New valley** waits for a yes.
 - That the valley outlasts a lost GPU, even while the screen is asleep.
+- The exact words of every headline.
 - That the page shows its figures, and its warnings at exactly 180,000 and 200,000 boulders. That test draws no picture.
 - The picture, in a young valley, and the places that it's drawn from. app.tests looks in it for ice, stripes, a ridge, crevasses, snowflakes, a route, gravel, trees and water. Its speed on a real GPU hasn't been measured.
 - That the ice still flows and carries rock after 7,000 years, and that routes stay short. slow/long_day.stet checks that, and says how to run it, since `stet test` doesn't.

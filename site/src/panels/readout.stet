@@ -22,7 +22,8 @@ fn headline(speeds: Speeds) -> Str {
     :shrinking if speeds.ice > 0 => "The glacier is shrinking, but its ice still flows forward."
     :shrinking => "The glacier is shrinking."
     _ if speeds.is_at_edge => "The glacier has reached the map's edge, and can go no farther."
-    :growing => "The glacier is growing, and sweeps up any rock in its way."
+    :growing if speeds.ice > 0 => "The glacier is growing, and sweeps up any rock in its way."
+    :growing => "The glacier is growing."
     :paused if speeds.ice > 0 => "The tip has paused, so the rock that arrives piles into a ridge."
     :paused => "The tip has paused."
   }
