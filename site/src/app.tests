@@ -607,3 +607,79 @@ test "no panel covers another or is cut off, in a window of any usual shape" {
 
   expect tab.count(css(".panel")) == 3 and crowded == []
 }
+
+// ## Left alone
+
+// Lets time pass at one frame a second, which is far quicker to test.
+fn leave(tab: BrowserTab, time: Duration) {
+  tab.set_frame_rate(1)
+  wait(time - 1s)
+  tab.set_frame_rate(10)
+  wait(1s)
+}
+
+// The pace, and the tool with any rock.
+fn pressed(tab: BrowserTab) -> List<Text> {
+  labels: List<Text> = ["Pause", "Play", "Rubble", "Snow", "Rose quartz", "Blue slate"]
+  labels.filter(label => tab.attribute(label, "aria-pressed") == "true")
+}
+
+fn notice(tab: BrowserTab) -> Text? { tab.texts(css(".countdown")).first() }
+
+fn open_paused() -> BrowserTab {
+  tab = open_exhibit()
+  tab.set_gpu_drawing(false)
+  wait(200ms)
+  tab.click("Pause")
+  wait(400ms)
+  tab
+}
+
+test "after two minutes without use the controls go back to how they opened, in the same valley" {
+  set_time_limit(48m)
+  tab = open_exhibit()
+  tab.set_gpu_drawing(false)
+  wait(200ms)
+  tap(tab, vec2(188, 60))
+  tap(tab, vec2(169, 66))
+  tab.click("Zoom in")
+  tab.type("Climate", "3")
+  tab.click("Blue slate")
+  tab.click("Snow")
+  tab.click("Fast")
+  wait(1s)
+  tab.click("Pause")
+  leave(tab, 119s)
+  (paused_in, count) = (year(tab), boulder_count(tab))
+  expect paused_in == 107 and pressed(tab) == ["Pause", "Snow"]
+  expect tab.is_visible("+3.0 °C") and not tab.is_checked("Auto")
+  expect tab.is_enabled("Zoom out") and tab.count(css(".story")) == 1
+
+  wait(2s)
+  expect pressed(tab) == ["Play", "Rubble", "Rose quartz"]
+  expect tab.is_visible("+1.1 °C") and tab.is_checked("Auto")
+  expect tab.is_disabled("Zoom out") and tab.count(css(".story")) == 0
+  expect paused_in < year(tab) <= paused_in + 2 and boulder_count(tab) > count
+  expect notice(tab) is none
+
+  // The whole map is in sight again, with the pink rubble in its lake.
+  skip(tab, 100ms)
+  expect colors_along(tab, vec2(187, 60), vec2(189, 60)).any(is_pink)
+}
+
+test "a question that's left open is canceled, and the same valley plays on" {
+  set_time_limit(48m)
+  tab = open_paused()
+  swipe(tab)
+  tab.click("New valley")
+  leave(tab, 119s)
+  expect tab.is_visible("Start a new valley?")
+
+  wait(2s)
+  expect not tab.is_visible("Start a new valley?")
+  expect pressed(tab)[0] == "Play" and year(tab) > 102 and boulder_count(tab) > 3500
+
+  // It can still be asked again.
+  tab.click("New valley")
+  expect tab.is_visible("Start a new valley?")
+}
