@@ -9,6 +9,10 @@ A glacier seen from above, for a mountain visitor center. Five streams of ice me
 - Scroll or pinch to zoom, drag with **Look** to pan, and pause, slow or hurry the years.
 - **By keyboard,** Tab to the map and aim with the arrows, or finely with Shift. Space or Enter touches, and draws while it's held. Aim past the window's edge to pan.
 
+It looks after itself. The page is **unattended** after two minutes without use. Use is any press, drag, scroll or key, on the map or a panel, and goes on while a finger, a key or the mouse's main button is held. Time only counts while the picture is showing, at every speed, and a frame that stalls counts for a second at most.
+
+- When it becomes unattended, it goes back to Play, Auto, the opening view, and Rubble with rose quartz. The keyboard's crosshair goes back to the middle, any route is hidden, and an open "Start a new valley?" is canceled. The valley is kept.
+
 It needs a browser that has WebGPU.
 
     stet run      # serves it at http://127.0.0.1:8080

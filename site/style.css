@@ -7,6 +7,9 @@ html, body { height: 100%; overflow: hidden; background: #141c28; }
 canvas { position: fixed; inset: 0; width: 100%; height: 100%; touch-action: none; cursor: crosshair; }
 canvas.panning { cursor: grab; }
 
+/* Otherwise the browser takes a finger that slides on a panel, and no longer says that it's down. */
+.panel, .zoomer { touch-action: pinch-zoom; }
+
 .keyboard { display: none; position: fixed; inset: 0; z-index: 1; pointer-events: none; }
 canvas:focus-visible + .keyboard { display: block; }
 .crosshair { position: absolute; width: 20px; height: 20px; translate: -50% -50%; border: 2px solid white; border-radius: 50%; box-shadow: 0 0 0 2px #101a2c, inset 0 0 0 2px #101a2c; }

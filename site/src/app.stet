@@ -5,6 +5,7 @@ import site
 import extra/gestures
 import extra/zoomable/buttons
 import widgets/dialog
+import ./caretaker
 import ./controls
 import ./engine
 import ./exhibit { Exhibit }
@@ -77,6 +78,7 @@ task play {
       }
 
       now = await Window.next_frame()
+      if @graphics == :found(number) { caretaker.look_after(now) } else { caretaker.lose_picture() }
 
       // A hidden tab gets no frames, so the gap is limited.
       running.advance(min(now - last_frame, 100.0) / 1000.0)
@@ -86,7 +88,7 @@ task play {
 }
 
 view Page() {
-  <main class="dark">
+  <main class="dark" on.mount={caretaker.listen()}>
     <canvas
       role="application"
       tabindex="0"

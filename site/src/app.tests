@@ -683,3 +683,49 @@ test "a question that's left open is canceled, and the same valley plays on" {
   tab.click("New valley")
   expect tab.is_visible("Start a new valley?")
 }
+
+// Each use comes 61 seconds after the last, so the page would be playing if it had missed one.
+test "any press, scroll or key is use, on the map, a panel or a question, but hovering isn't" {
+  set_time_limit(48m)
+  tab = open_paused()
+  for step in 0..6 {
+    leave(tab, 61s)
+    expect pressed(tab)[0] == "Pause"
+    match step {
+      0 => tab.scroll_by(css(".readout"), 0.0, 50.0)
+      1 => {
+        tab.hover("Zoom out")
+        tab.pointer_down()
+        tab.pointer_up()
+      }
+      2 => tab.type("Climate", "3")
+      3 => tab.click("New valley")
+      4 => tab.press("a")
+      else => tab.hover("Cancel")
+    }
+  }
+
+  leave(tab, 60s)
+  expect pressed(tab)[0] == "Play"
+}
+
+test "use goes on while a finger slides and stays on a panel, or a key is held" {
+  set_time_limit(48m)
+  tab = open_paused()
+  tab.finger_down(css(".readout"), 100.0, 20.0)
+  tab.finger_move(css(".readout"), 100.0, 90.0)
+  leave(tab, 122s)
+  expect pressed(tab)[0] == "Pause"
+
+  // The key goes down as "A" and comes up as "a".
+  tab.key_down("shift")
+  tab.key_down("a")
+  tab.key_up("shift")
+  tab.finger_up()
+  leave(tab, 122s)
+  tab.key_up("a")
+  leave(tab, 119s)
+  expect pressed(tab)[0] == "Pause"
+  wait(2s)
+  expect pressed(tab)[0] == "Play"
+}

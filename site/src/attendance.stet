@@ -24,6 +24,8 @@ pub type Attendance { held: Set<Contact> = Set(), quiet: Int = 0, last_frame: In
 
 pub fn Attendance.new() -> Attendance { Attendance {} }
 
+pub fn Attendance.is_unattended(self) -> Bool { @quiet >= patience }
+
 pub fn Attendance.note_use(edit self) {
   claim @quiet == 0 and @last_frame is none
 
@@ -56,8 +58,8 @@ pub fn Attendance.pass_frame(edit self, now: Int) -> Chore? {
   claim (result == some(:tidy)) == (old @quiet < 120_000 <= @quiet)
 
   if @held.size > 0 { return none }
-  was_attended = @quiet < patience
+  was_attended = not @is_unattended()
   @quiet += (now - (@last_frame else now)).clamp(0, longest_frame)
   @last_frame = now
-  if was_attended and @quiet >= patience { :tidy } else { none }
+  if was_attended and @is_unattended() { :tidy } else { none }
 }

@@ -4,6 +4,10 @@ import ./hand { Phase, Tool, Touch }
 import ./rubble { Rock }
 import ./viewport { Viewport }
 
+const opening_pace = Pace.usual
+const opening_rock = Rock.quartz
+const opening_aim = (0.5, 0.5)
+
 pub table Pace | label: Str | months_a_second: F64 {
   paused       | "Pause"    | 0.0
   slow         | "Slow"     | 6.0
@@ -11,7 +15,7 @@ pub table Pace | label: Str | months_a_second: F64 {
   fast         | "Fast"     | 60.0
 }
 
-pub var pace = Pace.usual
+pub var pace = opening_pace
 
 pub fn set_pace(chosen: Pace) { @pace = chosen }
 
@@ -32,7 +36,7 @@ pub fn suggest_warmth(degrees: F64) {
 // ## Touching the map
 
 pub var tool = Tool.rubble
-pub var rock = Rock.quartz
+pub var rock = opening_rock
 pub var window = Viewport {}
 var pointers = gestures.Pointers()
 
@@ -86,7 +90,7 @@ fn touch_at(phase: Phase, x: F64, y: F64, reach_pixels: F32) {
 // ## The keyboard, whose crosshair stands in for a finger
 
 // This is in shares of the window's width and height, so that it's still in sight after a resize.
-var aim = (0.5, 0.5)
+var aim = opening_aim
 
 pub live crosshair = (@aim.0 * @window.width, @aim.1 * @window.height)
 
@@ -121,6 +125,16 @@ fn move_crosshair(right: F64, down: F64) {
 }
 
 fn touch_crosshair(phase: Phase) { touch_at(phase, @crosshair.0, @crosshair.1, 8) }
+
+// ## For the next visitor
+
+// Puts everything back to how the page opens, apart from the valley.
+pub fn reset() {
+  (@pace, @is_climate_wandering, @aim) = (opening_pace, true, opening_aim)
+  set_rock(opening_rock)
+  @window = Viewport { width: @window.width, height: @window.height }
+  ask(:hide_route)
+}
 
 // ## Requests, which wait here for the next frame
 

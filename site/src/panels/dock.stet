@@ -1,6 +1,7 @@
 // The panel of controls.
 import icons { Icon }
 import widgets/dialog
+import ../caretaker
 import ../cliffs
 import ../controls { Pace }
 import ../hand { Tool }
@@ -21,6 +22,13 @@ action offer_new_valley() {
     controls.let_climate_wander(true)
     controls.ask_for_new_valley()
   }
+}
+
+// The question goes with the action that asked it.
+task withdraw_offer {
+  run while caretaker.is_unattended
+
+  offer_new_valley.stop()
 }
 
 // What to say when the supply of boulders is running out.

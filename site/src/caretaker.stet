@@ -1,0 +1,51 @@
+// Listens for visitors, and looks after the exhibit when there are none.
+import browser
+import ./attendance { Attendance }
+import ./controls
+
+var visitors = Attendance()
+
+pub live is_unattended = @visitors.is_unattended()
+
+// These listen on the way down from the window, since a key never bubbles out of a dialog.
+pub fn listen() {
+  window.on_pointerdown(event => follow_pointer(event), capture: true)
+  window.on_pointermove(event => follow_pointer(event), capture: true)
+  window.on_pointerup(event => @visitors.release(:pointer(event.pointer_id)), capture: true)
+  window.on_pointercancel(event => @visitors.release(:pointer(event.pointer_id)), capture: true)
+  window.on_keydown(event => press_key(event), capture: true)
+  window.on_keyup(event => lift_key(event), capture: true)
+  window.on_wheel(_ => @visitors.note_use(), capture: true, passive: true)
+
+  // A screen reader works the controls with no pointer or key.
+  window.on_click(_ => @visitors.note_use(), capture: true)
+  window.on_input(_ => @visitors.note_use(), capture: true)
+
+  // What's let go in another window is never reported.
+  window.on_blur(_ => @visitors.release_all())
+  document.on_visibilitychange(_ => lose_picture())
+}
+
+// Only a finger or the main button counts as held, since a context menu hides another's release.
+fn follow_pointer(event: browser.PointerEvent) {
+  if event.buttons != 0 { @visitors.note_use() }
+  pointer = attendance.Contact.pointer(event.pointer_id)
+  if (event.buttons & 1) == 1 { @visitors.hold(pointer) } else { @visitors.release(pointer) }
+}
+
+// A Mac says that Caps Lock is down for as long as it's on.
+fn press_key(event: KeyboardEvent) {
+  if event.key == "CapsLock" { @visitors.note_use() } else { @visitors.hold(:key(event.code)) }
+}
+
+// A Mac doesn't report a key that's let go while Command is down.
+fn lift_key(event: KeyboardEvent) {
+  if event.key == "Meta" { @visitors.release_all() } else { @visitors.release(:key(event.code)) }
+}
+
+pub fn lose_picture() { @visitors.lose_picture() }
+
+// Call this for each frame that shows the picture, with the frame's time.
+pub fn look_after(now: F64) {
+  if @visitors.pass_frame(now.to_int_clamped()) is some(:tidy) { controls.reset() }
+}
