@@ -1,5 +1,5 @@
 import shading { Vec2, vec2 }
-import test_tabs { BrowserTab, TestColor, css, open_blank_tab, wait }
+import test_tabs { BrowserTab, TestColor, becomes_true, css, open_blank_tab, wait }
 
 with test_tabs
 
@@ -728,4 +728,103 @@ test "use goes on while a finger slides and stays on a panel, or a key is held" 
   expect pressed(tab)[0] == "Pause"
   wait(2s)
   expect pressed(tab)[0] == "Play"
+}
+
+fn counting(seconds: Int) -> Text {
+  "A new valley starts in {seconds} seconds. Touch to keep this one."
+}
+
+// A paused valley that has this many boulders, whose visitor has just let go.
+fn open_scribbled(count: Int) -> BrowserTab {
+  tab = open_paused()
+  var x: F32 = 188
+  point_at(tab, vec2(x, 60))
+  tab.pointer_down()
+  scribble(tab, edit x, 100)
+  scribble(tab, edit x, count - boulder_count(tab))
+  tab.pointer_up()
+  expect boulder_count(tab) == count
+  tab
+}
+
+test "a full valley that's left alone counts down, and then a new one starts" {
+  set_time_limit(48m)
+  tab = open_scribbled(180_000)
+  leave(tab, 119s)
+  expect notice(tab) is none
+  wait(1500ms)
+  expect notice(tab) == counting(15)
+  wait(1s)
+  expect notice(tab) == counting(14)
+  leave(tab, 13s)
+  expect notice(tab) == "A new valley starts in 1 second. Touch to keep this one."
+  expect boulder_count(tab) >= 180_000 and tab.count(css(".warning")) == 1
+
+  wait(1500ms)
+  expect 102 <= year(tab) <= 103 and boulder_count(tab) < 3000 and pressed(tab)[0] == "Play"
+  expect notice(tab) is none and tab.count(css(".warning")) == 0
+}
+
+test "any use of a full valley removes the notice, and starts the two minutes again" {
+  set_time_limit(48m)
+  tab = open_scribbled(180_000)
+  leave(tab, 130s)
+  expect notice(tab) is not none
+  tab.click("Snow")
+  expect notice(tab) is none and pressed(tab) == ["Play", "Snow"]
+
+  tab.click("Pause")
+  leave(tab, 119s)
+  expect notice(tab) is none
+  wait(1500ms)
+  expect notice(tab) == counting(15)
+  tab.press("a")
+  expect notice(tab) is none
+  leave(tab, 16s)
+  expect boulder_count(tab) >= 180_000
+}
+
+// It's 100 short, since the 10,000 of a valley that has 170,000 would take too long to draw.
+test "an unattended valley that the cliffs make full counts down at once" {
+  set_time_limit(48m)
+  tab = open_scribbled(179_900)
+  leave(tab, 121s)
+  expect pressed(tab)[0] == "Play" and notice(tab) is none and boulder_count(tab) < 180_000
+  expect becomes_true(2s, () => boulder_count(tab) >= 180_000)
+  wait(100ms)
+  expect notice(tab) == counting(15)
+}
+
+test "a full valley's time stands still while a finger is held or there's no picture" {
+  set_time_limit(48m)
+  tab = open_scribbled(180_000)
+  tab.finger_down(css("canvas"), 60.0, 450.0)
+  leave(tab, 3m)
+  expect notice(tab) is none and pressed(tab)[0] == "Pause"
+  tab.cancel_touch()
+
+  leave(tab, 60s)
+  go_dark(tab)
+  leave(tab, 57s)
+  expect notice(tab) is none and pressed(tab)[0] == "Pause"
+
+  expect becomes_true(4s, () => notice(tab) is not none)
+  wait(500ms)
+  go_dark(tab)
+  expect notice(tab) is some(text) and numbers_in(text)[0] >= 13
+  leave(tab, 12s)
+  expect notice(tab) is not none and boulder_count(tab) >= 180_000
+  wait(3s)
+  expect notice(tab) is none and boulder_count(tab) < 3000
+}
+
+// Hides the page for ten minutes, and then takes its GPU for ten more.
+fn go_dark(tab: BrowserTab) {
+  tab.hide()
+  wait(10m)
+  tab.show()
+  wait(200ms)
+  tab.lose_gpu(missing_for: 10m)
+  leave(tab, 10m)
+  expect becomes_true(3s, () => tab.count(css(".dock")) == 1)
 }
