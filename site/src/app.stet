@@ -18,8 +18,8 @@ import ./viewport
 
 const config = site.Config { wasm: ["site/src/engine"] }
 
-// Only the action that asks the visitor first can throw a valley away.
-claim never uses controls.ask_for_new_valley except [dock.offer_new_valley]
+// Only the action that asks the visitor first, and the caretaker's countdown, can throw a valley away.
+claim never uses controls.ask_for_new_valley except [dock.offer_new_valley, caretaker.look_after]
 
 // The figures change this many milliseconds apart, so that they can be read.
 const report_interval = 250.0
@@ -62,6 +62,11 @@ task play {
   claim never uses engine.start except [Exhibit.new]
   claim never uses engine.start_again except [Exhibit.advance]
 
+  // The caretaker goes by the boulders that the valley has just then.
+  claim before caretaker.look_after(_, boulders) {
+    last engine.boulder_count returned count and count == boulders
+  }
+
   // The valley's history takes a second or two to run, so let the page say so first.
   await sleep(20ms)
   var running = Exhibit()
@@ -78,7 +83,11 @@ task play {
       }
 
       now = await Window.next_frame()
-      if @graphics == :found(number) { caretaker.look_after(now) } else { caretaker.lose_picture() }
+      if @graphics == :found(number) {
+        caretaker.look_after(now, running.boulder_count())
+      } else {
+        caretaker.lose_picture()
+      }
 
       // A hidden tab gets no frames, so the gap is limited.
       running.advance(min(now - last_frame, 100.0) / 1000.0)

@@ -1,8 +1,13 @@
 // Whether anyone is using the exhibit, and what it should do for itself when nobody is. Times are
 // in milliseconds, and only count from one frame of the picture to the next.
+import ./cliffs
+import ./rubble
 
 // The page is unattended after this long without use.
 const patience = 120_000
+
+// A full valley's notice shows for this long before it's replaced.
+const countdown = 15_000
 
 // A longer wait between two frames is a stall or a sleep, and only counts for this much.
 const longest_frame = 1000
@@ -10,26 +15,43 @@ const longest_frame = 1000
 // Something that can be held down.
 pub type Contact = pointer(id: Int) | key(code: Text)
 
-// To tidy is to put the controls back to how the page opens.
-pub type Chore = tidy
+// To tidy is to put the controls back to how the page opens, and to renew is to start a new valley.
+pub type Chore = tidy | renew
 
 // `quiet` is the time since the last use. `last_frame` is none if there has been a use since that
-// frame, or the picture has gone.
-pub type Attendance { held: Set<Contact> = Set(), quiet: Int = 0, last_frame: Int? = none }
+// frame, or the picture has gone. `warned` is how long the notice has been up, if it is.
+pub type Attendance {
+  held: Set<Contact> = Set(),
+  quiet: Int = 0,
+  last_frame: Int? = none,
+  warned: Int? = none,
+}
   claim @quiet >= 0
   // Use goes on while anything is held.
   claim @held.size == 0 or (@quiet == 0 and @last_frame is none)
+  // There has been no use for two minutes before the notice, or at any time since.
+  claim if @warned is some(time) { 0 <= time < 15_000 and @quiet >= 120_000 + time }
   // Only frames make time pass.
-  claim every method except [pass_frame] { @quiet <= old @quiet }
+  claim every method except [pass_frame] {
+    @quiet <= old @quiet and (@warned is none or @warned == old @warned)
+  }
 
 pub fn Attendance.new() -> Attendance { Attendance {} }
 
 pub fn Attendance.is_unattended(self) -> Bool { @quiet >= patience }
 
-pub fn Attendance.note_use(edit self) {
-  claim @quiet == 0 and @last_frame is none
+// The number that the notice shows.
+pub fn Attendance.seconds_left(self) -> Int? {
+  claim (result is none) == (@warned is none)
+  claim if result is some(seconds) and @warned is some(time) { seconds == 15 - time / 1000 }
 
-  (@quiet, @last_frame) = (0, none)
+  (countdown - try @warned).ceil_div(1000)
+}
+
+pub fn Attendance.note_use(edit self) {
+  claim @quiet == 0 and @last_frame is none and @warned is none
+
+  (@quiet, @last_frame, @warned) = (0, none, none)
 }
 
 pub fn Attendance.hold(edit self, take contact: Contact) {
@@ -49,17 +71,40 @@ pub fn Attendance.lose_picture(edit self) {
   @last_frame = none
 }
 
-// Counts a frame that's shown at the time `now`.
-pub fn Attendance.pass_frame(edit self, now: Int) -> Chore? {
-  // No more time is counted than the picture has really been showing.
-  claim 0 <= @quiet - old @quiet <= max(now - (old @last_frame else now), 0)
+// Counts a frame that's shown at the time `now`, of a valley that has this many boulders.
+pub fn Attendance.pass_frame(edit self, now: Int, boulders: Int) -> Chore? {
+  spec counted = (now - (old @last_frame else now)).clamp(0, 1000)
+  spec is_full = boulders >= 180_000
+
+  // It counts the time since the last frame, up to a second, and none from before a use or a blank.
+  claim @quiet == old @quiet + counted
+  claim @held.size > 0 or @last_frame == now
 
   // It tidies once, just as the two minutes end.
   claim (result == some(:tidy)) == (old @quiet < 120_000 <= @quiet)
 
+  // The notice shows while a full valley is unattended, and its time runs from when it appeared.
+  claim (@warned is not none) == (@quiet >= 120_000 and is_full and result != some(:renew))
+  claim if @warned is some(time) {
+    time == if old @warned is some(before) { before + counted } else { 0 }
+  }
+
+  // A valley is replaced just when it's full, and its notice has been up for 15 seconds.
+  claim (result == some(:renew))
+    == (is_full and old @warned is some(before) and before + counted >= 15_000)
+
+  // So nobody loses a valley that they're holding, or have used in the last 135 seconds of picture.
+  claim if result == some(:renew) { @held.size == 0 and @quiet >= 135_000 }
+
   if @held.size > 0 { return none }
   was_attended = not @is_unattended()
-  @quiet += (now - (@last_frame else now)).clamp(0, longest_frame)
+  passed = (now - (@last_frame else now)).clamp(0, longest_frame)
+  @quiet += passed
   @last_frame = now
-  if was_attended and @is_unattended() { :tidy } else { none }
+  warned = if @warned is some(before) { before + passed } else { 0 }
+  is_due = @is_unattended() and boulders >= rubble.supply - cliffs.reserve
+  @warned = if is_due and warned < countdown { warned } else { none }
+
+  if was_attended and @is_unattended() { return :tidy }
+  if is_due and warned >= countdown { :renew } else { none }
 }

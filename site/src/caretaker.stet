@@ -45,7 +45,13 @@ fn lift_key(event: KeyboardEvent) {
 
 pub fn lose_picture() { @visitors.lose_picture() }
 
-// Call this for each frame that shows the picture, with the frame's time.
-pub fn look_after(now: F64) {
-  if @visitors.pass_frame(now.to_int_clamped()) is some(:tidy) { controls.reset() }
+// Call this for each frame that shows the picture, with its time and the valley's boulders.
+pub fn look_after(now: F64, boulders: Int) {
+  // It asks for a new valley just when the countdown has run out for these boulders.
+  claim Attendance.pass_frame.calls.size == 1
+  claim before Attendance.pass_frame(_, _, count) { count == boulders }
+  claim before controls.ask_for_new_valley() { last Attendance.pass_frame returned some(:renew) }
+  claim after Attendance.pass_frame(_) returned some(:renew) { controls.ask_for_new_valley called }
+
+  if @visitors.pass_frame(now.to_int_clamped(), boulders) is some(:tidy) { controls.reset() }
 }

@@ -149,6 +149,9 @@ pub fn ask(request: Request) {
 }
 
 // This can't be undone, so it has a function of its own, and app.stet limits who may call it.
-pub fn ask_for_new_valley() { @requests.push(:new_valley) }
+pub fn ask_for_new_valley() {
+  @is_climate_wandering = true
+  @requests.push(:new_valley)
+}
 
 pub fn take_requests() -> List<Request> { replace(edit @requests, []) }

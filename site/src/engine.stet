@@ -40,6 +40,8 @@ export fn changes(engine: Engine) -> Int { engine.changes }
 
 export fn month(engine: Engine) -> Int { engine.valley.month }
 
+export fn boulder_count(engine: Engine) -> Int { engine.valley.rubble.boulders.size }
+
 export fn figures(engine: Engine) -> Report { Report.of(engine.valley) }
 
 export fn chosen_journey(engine: Engine) -> Journey? {

@@ -57,6 +57,8 @@ fn Exhibit.grant(edit self, request: controls.Request) {
 
 pub fn Exhibit.journey(self) -> Journey? { engine.chosen_journey(@valley) }
 
+pub fn Exhibit.boulder_count(self) -> Int { engine.boulder_count(@valley) }
+
 pub fn Exhibit.figures(self) -> Report { engine.figures(@valley) }
 
 pub fn Exhibit.new_scene(self, canvas: HTMLCanvasElement) -> Scene {

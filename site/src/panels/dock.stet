@@ -19,7 +19,6 @@ action offer_new_valley() {
 
   detail = "This valley's ridges and boulders will be left behind."
   if await dialog.confirm("Start a new valley?", detail: detail, accept: "Start") {
-    controls.let_climate_wander(true)
     controls.ask_for_new_valley()
   }
 }
