@@ -12,21 +12,21 @@ A glacier seen from above, for a mountain visitor center. Five streams of ice me
 It looks after itself. The page is **unattended** after two minutes without use. Use is any press, drag, scroll or key, on the map or a panel, and goes on while a finger, a key or the mouse's main button is held. Time only counts while the picture is showing, at every speed, and a frame that stalls counts for a second at most.
 
 - When it becomes unattended, it goes back to Play, Auto, the opening view, and Rubble with rose quartz. The keyboard's crosshair goes back to the middle, any route is hidden, and an open "Start a new valley?" is canceled. The valley is kept.
+- While it's unattended and the valley has 180,000 boulders or more, a notice counts down 15 seconds, and then a new valley starts. If the picture goes, the countdown waits, and goes on from where it was.
+- Any use removes the notice, keeps the valley and starts the two minutes again. It also does what it usually does.
 
 It needs a browser that has WebGPU.
 
     stet run      # serves it at http://127.0.0.1:8080
     stet prove
-    stet test     # takes a quarter of an hour, since the page's tests draw in software
+    stet test     # takes about twenty minutes, since the page's tests draw in software
 
-## Questions for the owner
+## The owner's answers
 
-The spec doesn't settle these. The first needs an answer before the exhibit is left to run all day.
-
-1. **What should happen when the rock runs out?** No boulder may disappear, so a valley has a limit. Left alone, it loses its stripes after about an hour, and has none until someone presses **New valley**. A few minutes of scribbling uses up the rock too. It could instead start a new valley when nobody has touched it for a while, or bury its oldest ridges. Either would make boulders disappear unasked.
-2. **May the ice leave a boulder on its bank?** No. A carried boulder is never moved onto bare ground that's higher than the surface that it's leaving. It stays aboard and goes on along the bank, until the ice melts from under it. It may still go over the tip or the side onto bare ground that's no higher.
-3. **Should a valley outlast a reload?** Nothing is saved, so a reload or a power cut loses what visitors have made. Saving it would also keep a valley that had run out of rock.
-4. **Should ice be able to leave the map?** The edge is a wall, so a glacier that cold and painted snow have grown to the lake piles up there. Letting it out would need a third figure beside what fell and what melted, and somewhere for its boulders to go.
+1. **When the rock runs out, a new valley starts,** but only while the page is unattended, and after the countdown. "No boulder disappears" holds for the life of a valley, so old ridges are never buried.
+2. **The ice may not lift a boulder onto its bank.** A carried boulder is never moved onto bare ground that's higher than the surface that it's leaving. It stays aboard and goes on along the bank, until the ice melts from under it. It may still go over the tip or the side onto bare ground that's no higher.
+3. **A valley doesn't outlast a reload.**
+4. **Ice can't leave the map.**
 
 ## Its rules
 
@@ -37,7 +37,8 @@ These hold for the month and the touch that the page really calls, at any age of
 - **The ice always equals what fell minus what melted,** and no cell has less than none. Those two totals never go down, and the rock never moves.
 - **Ice moves only toward a lower ice surface,** and only between cells that share a side. A move never piles it above the surface that it left, and a month's flow leaves no altitude with more ice above it than before.
 - **The currents come from the ice that really moved.** The amounts that they're worked out from account for all that flow adds to or takes from each cell.
-- **No boulder disappears.** No month, touch or frame removes one, changes its kind of rock, takes it off the map or erases any of its route, unless **New valley** has asked for that. All of them are handed over to be drawn.
+- **No boulder disappears.** No month, touch or frame removes one, changes its kind of rock, takes it off the map or erases any of its route, unless a new valley has been asked for. All of them are handed over to be drawn.
+- **Only the New valley button and the countdown can ask for a new valley.** The countdown does so just when the valley has 180,000 boulders or more, and has had two minutes and then a notice's whole 15 seconds with no use and nothing held. That goes by the uses and frames that it's told of, and time only counts from frame to frame.
 - **A carried boulder is set down only where the ice beneath it is gone.** "Beneath it" means its own 50-meter cell. From the moment that it falls, a boulder is carried if and only if that cell has ice, and one that has come to rest stays put until the ice returns.
 - **The ice never lifts a boulder onto bare ground that stands above it.** Both heights are taken as the boulder moves, which is after that month's flow, snow and melt.
 - **Any other boulder goes just where that month pushes it,** unless the map's edge stops it. That's under 50 meters each way.
@@ -54,6 +55,7 @@ A glacier that never moved, and tools that did nothing, would keep all of those 
 - The push itself (transport.stet): that a carried boulder keeps pace with the currents, goes on along a bank and drops over a lower edge, and that a loose one rolls downhill. Also that a pause leaves a curved ridge.
 - Blending the currents between cells, measuring the two speeds and whether the glacier is at the edge, and a journey's kilometers and years.
 - What the controls, keys and tools do, and that a touch chooses the boulder that's drawn under it. That a pinch cancels its first finger, and that a touch does nothing while there's no picture. That controls.stet passes on just the requests that were made, and that **New valley** waits for a yes.
+- That the page tells the countdown of each kind of use, and of a hidden page or a lost GPU. That the controls go back after two minutes, and that the notice shows its seconds and covers no panel. A Mac's quirks with Caps Lock and Command, and a key that's let go in another window, are allowed for but not tested in a browser.
 - That the valley outlasts a lost GPU, even while the screen is asleep.
 - The exact words of every headline.
 - That the page shows its figures, and its warnings at exactly 180,000 and 200,000 boulders. That test draws no picture.
@@ -64,13 +66,15 @@ Some indexes and overflows are checked at run time, as is that the currents are 
 
 ## What it leaves out
 
-- Every boulder is kept with its route, so a valley has a supply of 200,000. The cliffs stop crumbling by themselves at 180,000, after about an hour at the usual speed, and save the rest for visitors. The page then says so, the stripes run out, and **New valley** starts afresh. Nothing does that unasked, and nothing is saved over a reload.
+- Every boulder is kept with its route, so a valley has a supply of 200,000. The cliffs stop crumbling by themselves at 180,000, after about an hour at the usual speed, and save the rest for visitors. The page then says so, and the stripes run out for as long as visitors keep that valley.
+- Nothing is saved, so a reload or a power cut starts a new valley.
+- The map's edge is a wall for ice, so a glacier that cold and painted snow have grown to the lake piles up there.
 - A visitor's rockfall lasts fifteen years, and a thirteenth stops the oldest. A storm blows over in twenty.
 - The physics is an exhibit's. Boulders ride on top of the ice and are drawn far too large, ridges don't hold the ice back, and depth beyond 115 meters doesn't make ice flow any more freely. The streams, the lake and the crevasses are scenery.
 - The ice's edge is drawn smoothly, and the thinnest ice isn't drawn, so the picture's edge can differ a little from the cells'.
 
 ## The code
 
-It's in site/src. Start with valley.stet, which moves the world on by a month. engine.stet wraps that as Wasm, exhibit.stet runs it by the page's clock, draw/ has the shaders, and panels/ has the controls and the text.
+It's in site/src. Start with valley.stet, which moves the world on by a month. engine.stet wraps that as Wasm, exhibit.stet runs it by the page's clock, draw/ has the shaders, and panels/ has the controls and the text. attendance.stet has the rules for a page that's left alone, and caretaker.stet listens for visitors and acts on them.
 
-The page uses Stet's look, icons and dialog, extra/gestures, and extra/zoomable's rules and buttons. It leaves out the `Zoomable` frame, which takes every drag for panning, where a drag here has to paint. It also leaves out widgets/shortcuts, whose commands are single presses, where a key here is held to draw.
+The page uses Stet's look, icons and dialog, extra/gestures, and extra/zoomable's rules and buttons. It leaves out the `Zoomable` frame, which takes every drag for panning, where a drag here has to paint. It also leaves out widgets/shortcuts, whose commands are single presses, where a key here is held to draw, and widgets/toasts, whose notices go by the clock and have fixed words, where the countdown goes by the picture and changes each second.

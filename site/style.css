@@ -1,7 +1,7 @@
 @import "stet/look";
 @palette { color: #5cc4ee; gray: cool }
 
-:root { --font-size: 14px; --radius: 9px; --forward: #8fdcff; --back: #ffb27a; }
+:root { --font-size: 14px; --radius: 9px; --forward: #8fdcff; --back: #ffb27a; --panel-zoom: 1; }
 
 html, body { height: 100%; overflow: hidden; background: #141c28; }
 canvas { position: fixed; inset: 0; width: 100%; height: 100%; touch-action: none; cursor: crosshair; }
@@ -26,6 +26,7 @@ canvas:focus-visible + .keyboard { display: block; }
   box-shadow: 0 6px 24px #0006;
   font-variant-numeric: tabular-nums;
   user-select: none;
+  zoom: var(--panel-zoom);
 }
 .panel p, .panel dl, .panel dd { margin: 0; }
 .panel header { display: flex; align-items: center; justify-content: space-between; gap: 8px; }
@@ -64,12 +65,37 @@ canvas:focus-visible + .keyboard { display: block; }
 .story { left: 12px; bottom: 12px; width: 280px; padding-top: 6px; border-color: #ffee3399; }
 .story h2 { margin: 0; font-size: 15px; color: #ffee66; }
 
+/* This has the room that's left of the dock, and lets a touch through to the map. */
+.countdown {
+  position: fixed;
+  top: 50%;
+  left: 12px;
+  z-index: 2;
+  translate: 0 -50%;
+  width: calc(100% - 520px * var(--panel-zoom) - 40px);
+  min-width: 7em;
+  max-width: 18em;
+  margin: 0;
+  padding: 0.5em 0.6em;
+  border: 3px solid var(--back);
+  border-radius: 14px;
+  background: #0f1826f2;
+  color: white;
+  font-size: max(24px, min(3.8vw, 7vh));
+  font-weight: 600;
+  font-variant-numeric: tabular-nums;
+  line-height: 1.2;
+  text-align: center;
+  pointer-events: none;
+}
+.countdown b { color: var(--back); white-space: nowrap; }
+
 .zoomer { position: fixed; top: 12px; left: 12px; }
 .zoomer > * { position: static; }
 
 /* A small window gets smaller panels, so that they still leave the tongue in sight. */
-@media (max-width: 1150px), (max-height: 700px) { .panel { zoom: 0.85; } }
-@media (max-height: 500px), (orientation: landscape) and (max-width: 720px) { .panel { zoom: 0.65; } }
+@media (max-width: 1150px), (max-height: 700px) { :root { --panel-zoom: 0.85; } }
+@media (max-height: 500px), (orientation: landscape) and (max-width: 720px) { :root { --panel-zoom: 0.65; } }
 
 /* In a tall window the glacier flows down the screen, and the panels stack up. */
 @media (orientation: portrait) {
@@ -77,6 +103,7 @@ canvas:focus-visible + .keyboard { display: block; }
   .panel, .zoomer { position: relative; inset: auto; max-width: 100%; }
   canvas { height: calc(100% - 128px); }
   .zoomer { order: 1; }
+  .countdown { position: relative; inset: auto; translate: none; order: 2; width: auto; margin: auto auto 0; font-size: max(24px, min(6vw, 4.5vh)); }
   .dock { order: 2; margin-top: auto; }
   .speeds svg { rotate: 90deg; }
 }

@@ -18,7 +18,8 @@ import ./viewport
 
 const config = site.Config { wasm: ["site/src/engine"] }
 
-// Only the action that asks the visitor first, and the caretaker's countdown, can throw a valley away.
+// Only the action that asks the visitor first, and the caretaker's countdown, can throw a valley
+// away.
 claim never uses controls.ask_for_new_valley except [dock.offer_new_valley, caretaker.look_after]
 
 // The figures change this many milliseconds apart, so that they can be read.
@@ -121,6 +122,7 @@ view Page() {
       <Readout report={latest}/>
       <Dock boulders={latest.boulders}/>
       <Zoomer/>
+      if caretaker.seconds_left is some(seconds) { <Countdown seconds={seconds}/> }
       if @chosen is some(trip) {
         <Story journey={trip} on.close={controls.ask(:hide_route)}/>
       }
@@ -141,6 +143,14 @@ view Crosshair() {
     ></div>
     <p id="keys">"The arrows aim. Press Space to touch, or hold it to draw."</p>
   </div>
+}
+
+// A screen reader reads this once, and not at each tick of its timer.
+view Countdown(seconds: Int) {
+  <p class="countdown" role="alert">
+    "A new valley starts in "<b role="timer">{seconds.with_noun("second", "seconds")}</b>
+    ". Touch to keep this one."
+  </p>
 }
 
 view Zoomer() {

@@ -585,6 +585,25 @@ test "someone with only a keyboard can choose a boulder, tip rubble, paint snow 
   expect colors_along(tab, vec2(186, 70), vec2(191, 70)).all(is_water)
 }
 
+// The windows in which one thing covers another, or is cut off.
+fn crowded_sizes(tab: BrowserTab) -> List<(Int, Int)> {
+  var crowded = List<(Int, Int)>()
+  for width in [320, 360, 568, 640, 690, 730, 1024, 1200, 1920] {
+    for height in [320, 480, 520, 600, 720, 1080] {
+      if max(width, height) < 568 { continue }
+      tab.resize(width, height)
+      boxes = tab.bounding_boxes(css(".panel, .zoomer, .countdown"))
+      is_clear = boxes.all(box => boxes.count(other => box.overlaps(other)) == 1)
+        and boxes.all(box => box.y >= 0.0 and box.y + box.height <= F64(height))
+      if not is_clear or tab.overflows_horizontally(css(".panel, .countdown")) {
+        crowded.push((width, height))
+      }
+    }
+  }
+
+  crowded
+}
+
 test "no panel covers another or is cut off, in a window of any usual shape" {
   set_time_limit(48m)
   tab = open_exhibit()
@@ -594,18 +613,7 @@ test "no panel covers another or is cut off, in a window of any usual shape" {
   tap(tab, vec2(169, 66))
   wait(100ms)
 
-  var crowded = List<(Int, Int)>()
-  for width in [320, 360, 568, 640, 690, 730, 1024, 1200, 1920] {
-    for height in [320, 480, 520, 600, 720, 1080] {
-      if max(width, height) < 568 { continue }
-      tab.resize(width, height)
-      boxes = tab.bounding_boxes(css(".panel, .zoomer"))
-      is_clear = boxes.all(box => boxes.count(other => box.overlaps(other)) == 1)
-      if not is_clear or tab.overflows_horizontally(css(".panel")) { crowded.push((width, height)) }
-    }
-  }
-
-  expect tab.count(css(".panel")) == 3 and crowded == []
+  expect tab.count(css(".panel")) == 3 and crowded_sizes(tab) == []
 }
 
 // ## Left alone
@@ -778,14 +786,16 @@ test "any use of a full valley removes the notice, and starts the two minutes ag
   expect notice(tab) is none
   wait(1500ms)
   expect notice(tab) == counting(15)
-  tab.press("a")
+
+  // A touch on the notice itself reaches the map, and chooses the boulder that's there.
+  tap(tab, vec2(50, 60))
   expect notice(tab) is none
   leave(tab, 16s)
-  expect boulder_count(tab) >= 180_000
+  expect boulder_count(tab) >= 180_000 and tab.count(css(".story")) == 1
 }
 
 // It's 100 short, since the 10,000 of a valley that has 170,000 would take too long to draw.
-test "an unattended valley that the cliffs make full counts down at once" {
+test "an unattended valley that the cliffs make full counts down at once, clear of the panels" {
   set_time_limit(48m)
   tab = open_scribbled(179_900)
   leave(tab, 121s)
@@ -793,6 +803,8 @@ test "an unattended valley that the cliffs make full counts down at once" {
   expect becomes_true(2s, () => boulder_count(tab) >= 180_000)
   wait(100ms)
   expect notice(tab) == counting(15)
+  expect tab.bounding_box(css(".countdown b")).height > 36.0
+  expect tab.count(css(".warning")) == 1 and crowded_sizes(tab) == []
 }
 
 test "a full valley's time stands still while a finger is held or there's no picture" {

@@ -6,6 +6,7 @@ import ./controls
 var visitors = Attendance()
 
 pub live is_unattended = @visitors.is_unattended()
+pub live seconds_left = @visitors.seconds_left()
 
 // These listen on the way down from the window, since a key never bubbles out of a dialog.
 pub fn listen() {
@@ -53,5 +54,9 @@ pub fn look_after(now: F64, boulders: Int) {
   claim before controls.ask_for_new_valley() { last Attendance.pass_frame returned some(:renew) }
   claim after Attendance.pass_frame(_) returned some(:renew) { controls.ask_for_new_valley called }
 
-  if @visitors.pass_frame(now.to_int_clamped(), boulders) is some(:tidy) { controls.reset() }
+  match @visitors.pass_frame(now.to_int_clamped(), boulders) {
+    some(:tidy) => controls.reset()
+    some(:renew) => controls.ask_for_new_valley()
+    none => {}
+  }
 }
