@@ -103,7 +103,7 @@ canvas:focus-visible + .keyboard { display: block; }
   .panel, .zoomer { position: relative; inset: auto; max-width: 100%; }
   canvas { height: calc(100% - 128px); }
   .zoomer { order: 1; }
-  .countdown { position: relative; inset: auto; translate: none; order: 2; width: auto; margin: auto auto 0; font-size: max(24px, min(6vw, 4.5vh)); }
+  .countdown { position: relative; inset: auto; translate: none; order: 1; width: auto; margin: auto auto 0; font-size: max(24px, min(6vw, 4.5vh)); }
   .dock { order: 2; margin-top: auto; }
   .speeds svg { rotate: 90deg; }
 }

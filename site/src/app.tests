@@ -805,6 +805,12 @@ test "an unattended valley that the cliffs make full counts down at once, clear 
   expect notice(tab) == counting(15)
   expect tab.bounding_box(css(".countdown b")).height > 36.0
   expect tab.count(css(".warning")) == 1 and crowded_sizes(tab) == []
+
+  // The dock stays put as the notice goes, or it would move out from under the press.
+  tab.resize(390, 800)
+  dock = tab.bounding_box(css(".dock"))
+  tab.press("a")
+  expect notice(tab) is none and tab.bounding_box(css(".dock")) == dock
 }
 
 test "a full valley's time stands still while a finger is held or there's no picture" {
