@@ -29,6 +29,10 @@ pub type Attendance {
   claim @quiet >= 0
   // Use goes on while anything is held.
   claim @held.size == 0 or (@quiet == 0 and @last_frame is none)
+  // What's held stays held until it's let go.
+  claim every method except [release, release_all] {
+    every contact in old @held { @held.has(contact) }
+  }
   // There has been no use for two minutes before the notice, or at any time since.
   claim if @warned is some(time) { 0 <= time < 15_000 and @quiet >= 120_000 + time }
   // Only frames make time pass.
@@ -61,7 +65,13 @@ pub fn Attendance.hold(edit self, take contact: Contact) {
   _ = @held.add(contact)
 }
 
-pub fn Attendance.release(edit self, contact: Contact) { _ = @held.swap_remove(contact) }
+pub fn Attendance.release(edit self, contact: Contact) {
+  claim every other: Contact {
+    @held.has(other) == (other != contact and (old @held).has(other))
+  }
+
+  _ = @held.swap_remove(contact)
+}
 
 pub fn Attendance.release_all(edit self) { @held = Set() }
 
