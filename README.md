@@ -5,13 +5,15 @@ A glacier seen from above, for a mountain visitor center. Five streams of ice me
 - **Rubble:** tap a cliff to start a rockfall in the color you've picked, or drag a line across the ice and watch it bend.
 - **Snow:** paint a storm on the peaks. A dry ravine can grow a tributary of its own.
 - **Climate:** slide it colder or warmer. On Auto it warms in steps, and then cools and starts again.
-- **Touch any boulder,** with any tool, to see the route it took and how long that was.
-- Scroll or pinch to zoom, drag with **Look** to pan, and pause, slow or hurry the years.
+- **Touch any boulder,** with any tool, to see the route it took, how long that was, and how far the tip has melted back or advanced since the month that it fell.
+- **Touch a sign,** with any tool or by keyboard, for a card that explains it.
+- Scroll or pinch to zoom, drag with **Look** to pan, and pause, slow or hurry the years. A bar beside the zoom buttons shows a round distance.
 - **By keyboard,** Tab to the map and aim with the arrows, or finely with Shift. Space or Enter touches, and draws while it's held. Aim past the window's edge to pan.
 
 It looks after itself. The page is **unattended** after two minutes without use. Use is any press, drag, scroll or key, on the map or a panel, and goes on while a finger, a key or the mouse's main button is held. Time only counts while the picture is showing, at every speed, and a frame that stalls counts for a second at most.
 
-- When it becomes unattended, it goes back to Play, Auto, the opening view, and Rubble with rose quartz. The keyboard's crosshair goes back to the middle, any route is hidden, and an open "Start a new valley?" is canceled. The valley is kept.
+- When it becomes unattended, it goes back to Play, Auto, Signs, the opening view, and Rubble with rose quartz. The keyboard's crosshair goes back to the middle, any route or card is closed, and an open "Start a new valley?" is canceled. The valley is kept.
+- After each 15 seconds unattended, a **tour** opens the next sign's card. After the last, it shows a riding boulder that has come at least 1 km, if there is one, and goes round again. The tour isn't use. Any use stops it and leaves what's open, and a countdown stops it and closes that.
 - While it's unattended and the valley has 180,000 boulders or more, a notice counts down 15 seconds, and then a new valley starts. If the picture goes, the countdown waits, and goes on from where it was.
 - Any use removes the notice, keeps the valley and starts the two minutes again. It also does what it usually does.
 
@@ -20,6 +22,24 @@ It needs a browser that has WebGPU.
     stet run      # serves it at http://127.0.0.1:8080
     stet prove
     stet test     # takes a quarter of an hour, since the page's tests draw in software
+
+## Signs and cards
+
+The **middle** is the line down the main valley that the readout measures along, and the **tip** is where its unbroken ice ends, in 50-meter steps. A sign points at each of these places, unless that's missing or out of view:
+
+- **Tip,** unless the ice reaches the map's edge.
+- **Snow line,** where the ice along the middle first drops below it.
+- **Stripe,** on a colored stripe that's riding the ice.
+- **Ridge, year 153,** for each dated ridge. One is dated in the month that the tip melts back from a place, if for the 15 years before, the tip was never beyond that place nor over 150 meters short of it, and ten boulders are on the ground within 300 meters. The map's edge never counts. The sign points at the last step that had ice. Once ice covers that step again the sign is gone, and only a new pause earns another.
+
+Signs stay upright, never cover each other, a panel or the countdown, and leave the tip and ridges in sight. Where there's no room, the oldest ridge gives way first, and Tip last. The **Signs** switch hides them all, and ridges are still dated while it's off.
+
+One card or boulder's story is open at a time. A card closes when its place is gone, the signs are switched off, the page becomes unattended or a new valley starts. Touching a sign does nothing to the valley, and a stroke that begins on the map goes on under one.
+
+Two rules must always hold:
+
+- A ridge's sign is true. The tip paused there and left in that year, and no ice has covered the place since.
+- Signs, cards and the tour never change the ice or a boulder, or delay the countdown.
 
 ## The owner's answers
 
