@@ -199,8 +199,10 @@ test "touching a boulder in a ridge shows its route from the cliff, even after t
   tap(tab, vec2(169, 66))
   skip(tab, 1s)
   expect tab.has_text(css(".story h2"), "Blue slate")
-  expect tab.texts(css(".story p"))
-    == ["It came 6.2 km in 43 years, and has lain here for 24 years."]
+  expect tab.texts(css(".story p")) == [
+    "It came 6.2 km in 43 years, and has lain here for 24 years.",
+    "Since it fell, the tip has melted back 850 m.",
+  ]
   route = colors_along(tab, north, south).find_where(is_route) else panic("a route")
   expect (route - stripe).abs() < 6
 

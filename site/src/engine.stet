@@ -45,12 +45,16 @@ export fn boulder_count(engine: Engine) -> Int { engine.valley.rubble.boulders.s
 export fn figures(engine: Engine) -> Report { Report.of(engine.valley) }
 
 export fn chosen_journey(engine: Engine) -> Journey? {
-  // The route that's shown is the chosen boulder's own.
+  spec tips = engine.valley.chronicle.tips
+
+  // The route that's shown is the chosen boulder's own, and so is the month that it's compared
+  // with.
   claim (result is none) == (engine.hand.chosen is none)
   claim if result is some(shown) {
     engine.hand.chosen == shown.number
       and engine.valley.rubble.boulders.get(shown.number) is some(boulder)
       and shown.tells_of(shown.number, boulder)
+      and shown.tip_advance == (tips[engine.valley.month] - tips[boulder.fell_in]) * 50
   }
 
   engine.hand.chosen_journey(engine.valley)

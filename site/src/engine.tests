@@ -1,5 +1,6 @@
 import shading { Vec2, vec2 }
 import ./cliffs { Crag }
+import ./climate
 import ./rubble { Rock }
 
 test "what's handed over to be drawn is the valley's own ice and boulders" {
@@ -81,5 +82,21 @@ test "a touch on any boulder chooses one that's drawn just there, at any time in
       expect chosen_journey(engine) is some(shown)
         and (drawn[shown.number] - place).length() < 0.001
     }
+  }
+}
+
+fn pass_until(edit engine: Engine, year: Int) {
+  while month(engine) < year * 12 { pass_month(edit engine, climate.warmth_in(month(engine))) }
+}
+
+test "a boulder's story compares the tip now with the month when it fell" {
+  set_time_limit(4m)
+  var engine = start()
+  for (year, fell, meters) in [(140, 90, -850), (150, 140, 0), (306, 230, 3550)] {
+    pass_until(edit engine, year)
+    boulder = engine.valley.rubble.boulders.first_where(boulder => boulder.fell_in / 12 == fell)
+      else panic("some fall every year")
+    tap(edit engine, boulder.at.place(), 0.001, unspent: 1)
+    expect chosen_journey(engine)?.tip_advance == meters
   }
 }

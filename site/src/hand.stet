@@ -106,7 +106,8 @@ fn Hand.drag(edit self, edit world: Valley, touch: Touch) {
 
 pub fn Hand.chosen_journey(self, world: Valley) -> Journey? {
   number = try @chosen
-  Journey.of(number, world.rubble.boulders[number], world.month)
+  boulder = world.rubble.boulders[number]
+  Journey.of(number, boulder, world.month, world.chronicle.advance_since(boulder.fell_in))
 }
 
 pub fn Hand.forget_boulder(edit self) { @chosen = none }

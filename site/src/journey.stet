@@ -5,7 +5,8 @@ import ./rubble { Boulder, Rock, Rubble, Stage }
 import ./spot { Spot, drawn_place }
 
 // `route` runs from where the boulder fell to where it is now. `years_moving` runs from its fall to
-// its latest move, and `years_resting` from then on.
+// its latest move, and `years_resting` from then on. `tip_advance` is the meters that the tip has
+// advanced since it fell, which are negative if that has melted back.
 pub data Journey {
   number: Int,
   rock: Rock,
@@ -15,9 +16,10 @@ pub data Journey {
   kilometers: F64,
   years_moving: Int,
   years_resting: Int,
+  tip_advance: Int,
 }
 
-pub fn Journey.of(number: Int, boulder: Boulder, month: Int) -> Journey {
+pub fn Journey.of(number: Int, boulder: Boulder, month: Int, tip_advance: Int) -> Journey {
   claim result.tells_of(number, boulder)
 
   var route = boulder.route.map(waypoint => Spot.of_waypoint(waypoint).place()), cells = 0.0
@@ -32,6 +34,7 @@ pub fn Journey.of(number: Int, boulder: Boulder, month: Int) -> Journey {
     kilometers: cells * grid.cell_meters / 1000.0,
     years_moving: (boulder.moved_in - boulder.fell_in) / 12,
     years_resting: (month - boulder.moved_in) / 12,
+    tip_advance,
   }
 }
 

@@ -17,7 +17,7 @@ test "a journey matches what someone saw by watching the boulder every month" {
     seen.push(place)
   }
 
-  journey = Journey.of(number, world.rubble.boulders[number], world.month + 36)
+  journey = Journey.of(number, world.rubble.boulders[number], world.month + 36, 0)
   expect cells > 80 and (journey.kilometers - F64(cells) / 20.0).abs() < 0.05
   expect (journey.years_moving, journey.years_resting) == ((seen.size - 1) / 12, 3)
   expect journey.route.all(point => seen.any(place => (place - point).length() < 0.03))

@@ -32,7 +32,11 @@ pub fn Survey.new(stakes: [Vec2]) -> Survey {
 }
 
 // How many stakes are on the ice before the first that isn't.
-fn Survey.stakes_on(self, ice: Ice) -> Int {
+pub fn Survey.stakes_on(self, ice: Ice) -> Int {
+  claim 0 <= result <= @stakes.size
+  claim every k in 0..result { ice.depth(grid.cell_at(@stakes[k])) > 0 }
+  claim result == @stakes.size or ice.depth(grid.cell_at(@stakes[result])) == 0
+
   @stakes.find_where(stake => ice.depth(grid.cell_at(stake)) == 0) else @stakes.size
 }
 

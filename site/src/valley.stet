@@ -1,5 +1,6 @@
 // The whole world, which moves on a month at a time.
 import shading { Vec2 }
+import ./chronicle { Chronicle }
 import ./cliffs { Cliffs, Crag }
 import ./climate
 import ./flow { Currents }
@@ -23,12 +24,22 @@ pub type Valley {
   pub readonly currents: Currents,
   pub readonly weather: Weather,
   pub readonly rubble: Rubble,
+  pub readonly chronicle: Chronicle = Chronicle(),
   cliffs: Cliffs,
   survey: Survey,
   last_iced: List<Int>,
   pub readonly month: Int = 0,
 }
   claim every method { @continues(old self) }
+  // The chronicle has each month's tip, as it was measured then.
+  claim @chronicle.tips.size == @month + 1
+  claim every method {
+    if @month == old @month {
+      @chronicle == old @chronicle
+    } else {
+      @chronicle.tips == old @chronicle.tips + [@survey.stakes_on(@ice)]
+    }
+  }
   // At all times, a boulder is carried if and only if there's ice beneath it.
   claim every boulder in @rubble.boulders {
     (boulder.stage == :carried) == (@ice.surface[boulder.at.cell()] > @ice.bed[boulder.at.cell()])
@@ -119,6 +130,7 @@ pub fn Valley.pass_month(edit self, warmth: F64) {
     @month,
     (number, boulder) => transport.push(number, boulder, @ice, @currents, snow_line),
   )
+  @chronicle.record(@survey.stakes_on(@ice))
 
   prove every k, before in old @rubble.boulders {
     if before.stage == :carried {

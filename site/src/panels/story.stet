@@ -11,6 +11,7 @@ pub view Story(journey: Journey, on.close) {
       </button>
     </header>
     <p>{told(journey)}</p>
+    <p>{compared(journey.tip_advance)}</p>
   </section>
 }
 
@@ -21,6 +22,12 @@ fn told(journey: Journey) -> Text {
     :rolling => "It has come {trip}, and is rolling over bare ground."
     :resting => "It came {trip}, and has lain here for {span(journey.years_resting)}."
   }
+}
+
+fn compared(tip_advance: Int) -> Text {
+  if tip_advance == 0 { return "The tip is where it was when this fell." }
+  change = if tip_advance < 0 { "melted back" } else { "advanced" }
+  "Since it fell, the tip has {change} {tip_advance.abs().with_commas()} m."
 }
 
 fn span(years: Int) -> Text {

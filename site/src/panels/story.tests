@@ -11,6 +11,7 @@ fn story(stage: Stage, years_moving: Int, years_resting: Int) -> Text {
     kilometers: 2.34,
     years_moving,
     years_resting,
+    tip_advance: 0,
   })
 }
 
@@ -18,4 +19,10 @@ test story {
   :rolling, 0, 0   => "It has come 2.3 km in under a year, and is rolling over bare ground."
   :carried, 1, 0   => "It has come 2.3 km in 1 year, and is still riding the ice."
   :resting, 12, 30 => "It came 2.3 km in 12 years, and has lain here for 30 years."
+}
+
+test compared {
+  -850 => "Since it fell, the tip has melted back 850 m."
+  3550 => "Since it fell, the tip has advanced 3,550 m."
+  0    => "The tip is where it was when this fell."
 }
