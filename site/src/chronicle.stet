@@ -1,8 +1,29 @@
-// Where the tip has been, in each month of a valley's life.
+// Where the tip has been in each month of a valley's life, and the ridges that it has left. Tips
+// are in steps along the middle, from the valley's head.
+import shading { Vec2 }
 import ./grid { cell_meters }
+import ./ice { Ice }
+import ./rubble { Boulder, Rubble }
+import ./spot { Spot }
+import ./survey { Survey }
 
-// `tips` has the tip for each month so far, in steps along the middle from the valley's head.
-pub type Chronicle { pub readonly tips: List<Int> } where tips.size > 0
+// A pause lasts this many months, in which the tip is never more than `pause_slack` steps short.
+const pause_months = 180
+const pause_slack = 3
+
+// A ridge has at least this many boulders on the ground, within `ridge_reach` centimeters.
+const ridge_boulders = 10
+const ridge_reach = 30_000
+
+// The tip melted back from `tip` in the month `left_in`.
+pub data Ridge { tip: Int, left_in: Int }
+
+// `tips` has the tip for each month so far. `ridges` has those that still stand, oldest first.
+pub type Chronicle { pub readonly tips: List<Int>, pub readonly ridges: List<Ridge> = [] }
+  where tips.size > 0
+  claim every tip in @tips { tip >= 0 }
+  // The tip really paused at each ridge, and really left it in that month.
+  claim every ridge in @ridges { ends_pause(@tips, ridge) }
 
 // In month 0 there's no ice yet.
 pub fn Chronicle.new() -> Chronicle { Chronicle { tips: [0] } }
@@ -12,8 +33,61 @@ pub fn Chronicle.tip(self) -> Int { @tips[@tips.size - 1] }
 // The meters that the tip has advanced since a month, which are negative if it has melted back.
 pub fn Chronicle.advance_since(self, month: Int) -> Int { (@tip() - @tips[month]) * cell_meters }
 
-pub fn Chronicle.record(edit self, tip: Int) {
-  claim @tips == old @tips + [tip]
+// The last step of the middle that had ice.
+pub fn Ridge.place(self, survey: Survey) -> Vec2 { survey.stakes[@tip - 1] }
 
+pub fn Ridge.is_bare(self, survey: Survey, ice: Ice) -> Bool {
+  ice.depth(grid.cell_at(@place(survey))) == 0
+}
+
+// Call this once a month's ice and boulders have moved.
+pub fn Chronicle.record(edit self, survey: Survey, ice: Ice, fallen: Rubble) {
+  spec latest = Ridge { tip: old @tip(), left_in: old @tips.size }
+  claim @tips == old @tips + [survey.stakes_on(ice)]
+
+  // A ridge is dated just when a pause ends short of the map's edge, with ten boulders close by.
+  claim @ridges.has(latest)
+    == (ends_pause(@tips, latest)
+      and latest.tip < survey.stakes.size
+      and latest.is_bare(survey, ice)
+      and fallen.boulders.count(boulder => lies_near(boulder, Spot.nearest(latest.place(survey))))
+        >= 10)
+
+  // An earlier one stays just until ice covers it, and never comes back.
+  claim every ridge in old @ridges { @ridges.has(ridge) == ridge.is_bare(survey, ice) }
+  claim every ridge in @ridges { ridge == latest or (old @ridges).has(ridge) }
+
+  left = Ridge { tip: @tip(), left_in: @tips.size }
+  tip = survey.stakes_on(ice)
+  if tip < left.tip < survey.stakes.size and has_paused(@tips, left.tip) {
+    spot = Spot.nearest(left.place(survey))
+    if fallen.boulders.count(boulder => lies_near(boulder, spot)) >= ridge_boulders {
+      @ridges.push(left)
+    }
+  }
+
+  // This takes the new one too, if the glacier only broke higher up and left ice lying there.
+  @ridges.retain(ridge => ridge.is_bare(survey, ice))
   @tips.push(tip)
+}
+
+fn has_paused(tips: [Int], place: Int) -> Bool {
+  tips.size >= pause_months
+    and tips[tips.size - pause_months..].all(tip => place - pause_slack <= tip <= place)
+}
+
+fn lies_near(boulder: Boulder, spot: Spot) -> Bool {
+  (east, south) = (boulder.at.x - spot.x, boulder.at.y - spot.y)
+  boulder.stage != :carried and east * east + south * south <= ridge_reach * ridge_reach
+}
+
+// The tip melted back from the ridge in its month. For the whole 15 years before, it was never
+// beyond that place, nor over 150 meters short of it.
+spec fn ends_pause(tips: [Int], ridge: Ridge) -> Bool {
+  15 * 12 <= ridge.left_in < tips.size
+    and tips[ridge.left_in] < ridge.tip
+    and tips[ridge.left_in - 1] == ridge.tip
+    and every month in ridge.left_in - 15 * 12..ridge.left_in {
+      0 <= (ridge.tip - tips[month]) * 50 <= 150
+    }
 }

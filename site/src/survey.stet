@@ -23,7 +23,7 @@ pub fn Speeds.trend(self) -> Trend {
 
 // `stakes` are a cell apart, from the head of the valley down. `lengths` has the glacier's length
 // in each of the last few months.
-pub type Survey { stakes: List<Vec2>, lengths: List<F32> = [] }
+pub type Survey { pub readonly stakes: List<Vec2>, lengths: List<F32> = [] }
 
 pub fn Survey.new(stakes: [Vec2]) -> Survey {
   require stakes.all(grid.is_on_map)

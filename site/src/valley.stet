@@ -26,7 +26,7 @@ pub type Valley {
   pub readonly rubble: Rubble,
   pub readonly chronicle: Chronicle = Chronicle(),
   cliffs: Cliffs,
-  survey: Survey,
+  pub readonly survey: Survey,
   last_iced: List<Int>,
   pub readonly month: Int = 0,
 }
@@ -38,6 +38,16 @@ pub type Valley {
       @chronicle == old @chronicle
     } else {
       @chronicle.tips == old @chronicle.tips + [@survey.stakes_on(@ice)]
+    }
+  }
+  // No ice has covered a ridge since it was dated: each is bare now, and none is ever dated late or
+  // brought back.
+  claim every ridge in @chronicle.ridges {
+    ridge.tip < @survey.stakes.size and ridge.is_bare(@survey, @ice)
+  }
+  claim every method {
+    identical(@survey.stakes, old @survey.stakes) and every ridge in @chronicle.ridges {
+      (old @chronicle.ridges).has(ridge) or ridge.left_in == @month
     }
   }
   // At all times, a boulder is carried if and only if there's ice beneath it.
@@ -130,7 +140,6 @@ pub fn Valley.pass_month(edit self, warmth: F64) {
     @month,
     (number, boulder) => transport.push(number, boulder, @ice, @currents, snow_line),
   )
-  @chronicle.record(@survey.stakes_on(@ice))
 
   prove every k, before in old @rubble.boulders {
     if before.stage == :carried {
@@ -141,6 +150,8 @@ pub fn Valley.pass_month(edit self, warmth: F64) {
       )
     }
   }
+
+  @chronicle.record(@survey, @ice, @rubble)
 }
 
 // How long a cell has been free of ice, which is how long plants have had to grow there.
