@@ -13,7 +13,7 @@ canvas.panning { cursor: grab; }
 .keyboard { display: none; position: fixed; inset: 0; z-index: 1; pointer-events: none; }
 canvas:focus-visible + .keyboard { display: block; }
 .crosshair { position: absolute; width: 20px; height: 20px; translate: -50% -50%; border: 2px solid white; border-radius: 50%; box-shadow: 0 0 0 2px #101a2c, inset 0 0 0 2px #101a2c; }
-.keyboard p { position: absolute; top: 52px; left: 12px; max-width: 200px; margin: 0; padding: 6px 10px; border-radius: 9px; background: #0f1826e0; font-size: 13px; }
+.keyboard p { position: absolute; top: 62px; left: 12px; max-width: 200px; margin: 0; padding: 6px 10px; border-radius: 9px; background: #0f1826e0; font-size: 13px; }
 
 .notice { position: fixed; inset: 45% 1rem auto; text-align: center; font-size: 1.2rem; }
 
@@ -90,8 +90,11 @@ canvas:focus-visible + .keyboard { display: block; }
 }
 .countdown b { color: var(--back); white-space: nowrap; }
 
-.zoomer { position: fixed; top: 12px; left: 12px; }
+/* This is never shrunk as the panels are, since the bar has to keep its true length. */
+.zoomer { position: fixed; top: 12px; left: 12px; display: flex; align-items: center; gap: 10px; padding: 4px 10px 4px 4px; border: 1px solid #ffffff24; border-radius: 12px; background: #0f1826e0; user-select: none; }
 .zoomer > * { position: static; }
+.scale { width: 100px; font-size: 12px; line-height: 1.3; white-space: nowrap; }
+.scale .bar { box-sizing: border-box; height: 7px; border: 2px solid white; border-top: 0; }
 
 /* A small window gets smaller panels, so that they still leave the tongue in sight. */
 @media (max-width: 1150px), (max-height: 700px) { :root { --panel-zoom: 0.85; } }

@@ -12,6 +12,7 @@ import ./exhibit { Exhibit }
 import ./journey { Journey }
 import ./panels/dock { Dock }
 import ./panels/readout { Readout }
+import ./panels/scale { Scale }
 import ./panels/story { Story }
 import ./report { Report }
 import ./viewport
@@ -162,5 +163,6 @@ view Zoomer() {
       can_zoom_out={scale > 1.0}
       on.zoom={controls.zoom_by(value)}
     />
+    <Scale meters_per_pixel={controls.window.meters_per_pixel()}/>
   </div>
 }

@@ -618,6 +618,28 @@ test "no panel covers another or is cut off, in a window of any usual shape" {
   expect tab.count(css(".panel")) == 3 and crowded_sizes(tab) == []
 }
 
+// What the scale bar says, and its length in pixels.
+fn scale_bar(tab: BrowserTab) -> (Text, Int) {
+  (tab.texts(css(".scale"))[0], tab.bounding_box(css(".scale .bar")).width.round().to_int_clamped())
+}
+
+test "the scale bar is true at each zoom and window size" {
+  set_time_limit(48m)
+  tab = open_paused()
+  expect scale_bar(tab) == ("1 km", 100)
+  for _ in 0..2 { tab.click("Zoom in") }
+  expect tab.is_disabled("Zoom in") and scale_bar(tab) == ("200 m", 80)
+
+  // The map's 9,600 meters run down the 672 pixels that are above the dock.
+  tab.click("Show all")
+  tab.resize(390, 800)
+  wait(100ms)
+  expect scale_bar(tab) == ("1 km", 70)
+  tab.resize(1280, 720)
+  wait(100ms)
+  expect scale_bar(tab) == ("500 m", 67)
+}
+
 // ## Left alone
 
 // Lets time pass at one frame a second, which is far quicker to test.

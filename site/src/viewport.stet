@@ -53,6 +53,8 @@ pub fn Viewport.place_at(self, x: F64, y: F64) -> Vec2 {
   lens.place_of(lens.camera.top_left + vec2(F32(x), F32(y)) * lens.cells_per_pixel)
 }
 
+pub fn Viewport.meters_per_pixel(self) -> F64 { grid.cell_meters / (@fit() * @zoom.scale) }
+
 // The place on the map for a position in the camera's units.
 pub fn Lens.place_of(self, position: Vec2) -> Vec2 { position.rotate(vec2(@east.x, -@east.y)) }
 

@@ -18,3 +18,11 @@ test "a zoom keeps the same place under the pointer, whichever way the map is tu
   expect (viewport.place_at(300.0, 200.0) - place).length() < 0.001
   expect viewport.lens().cells_per_pixel == before / 2
 }
+
+test "the meters to a pixel are those between the places under two pixels" {
+  (width, height) = each((960.0, 600.0), (1280.0, 720.0), (390.0, 672.0), (3840.0, 2160.0))
+  var viewport = Viewport { width, height }
+  viewport.follow(Motion { x: 100.0, y: 100.0, scale: each(1.0, 1.7, 99.0) })
+  cells = (viewport.place_at(300.0, 50.0) - viewport.place_at(200.0, 50.0)).length()
+  expect (F64(cells) * 50.0 - viewport.meters_per_pixel() * 100.0).abs() < 0.01
+}
