@@ -4,27 +4,41 @@
 import ./grid { cell_count }
 import ./hand { Hand, Touch }
 import ./journey { Journey }
+import ./landmark { Landmark }
 import ./report { Report }
+import ./stripe { Stripe }
 import ./terrain { Land }
 import ./valley { Valley }
 
 // `changes` counts the months and the touches, so that the page can tell when its picture is stale.
-pub unique type Engine { valley: Valley, hand: Hand = Hand(), changes: Int = 0 }
+// `marked` is where the Stripe sign points.
+pub unique type Engine {
+  valley: Valley,
+  hand: Hand = Hand(),
+  marked: Stripe? = none,
+  changes: Int = 0,
+}
 
 pub spec fn Engine.continues(self, earlier: Engine) -> Bool { @valley.continues(earlier.valley) }
 
-export fn start() -> Engine { Engine { valley: Valley.with_history() } }
+export fn start() -> Engine { opening(0) }
+
+fn opening(changes: Int) -> Engine {
+  world = Valley.with_history()
+  Engine { marked: stripe.find(world, none), valley: world, changes }
+}
 
 export fn start_again(edit engine: Engine) {
   claim engine.changes > old engine.changes
 
-  engine = Engine { valley: Valley.with_history(), changes: engine.changes + 1 }
+  engine = opening(engine.changes + 1)
 }
 
 export fn pass_month(edit engine: Engine, warmth: F64) {
   claim engine.valley.is_month_after(old engine.valley) and engine.changes > old engine.changes
 
   engine.valley.pass_month(warmth)
+  engine.marked = stripe.find(engine.valley, engine.marked)
   engine.changes += 1
 }
 
@@ -43,6 +57,10 @@ export fn month(engine: Engine) -> Int { engine.valley.month }
 export fn boulder_count(engine: Engine) -> Int { engine.valley.rubble.boulders.size }
 
 export fn figures(engine: Engine) -> Report { Report.of(engine.valley) }
+
+export fn landmarks(engine: Engine, snow_line: F64) -> List<Landmark> {
+  landmark.all_in(engine.valley, engine.marked, snow_line)
+}
 
 export fn chosen_journey(engine: Engine) -> Journey? {
   spec tips = engine.valley.chronicle.tips

@@ -1,0 +1,54 @@
+// The places that signs point at.
+import shading { Vec2 }
+import ./grid
+import ./stripe { Stripe }
+import ./valley { Valley }
+
+// No two ridges that stand together have the same year.
+pub type Topic = tip | snow_line | stripe | ridge(year: Int)
+
+pub data Landmark { topic: Topic, place: Vec2 }
+
+// Those that the valley has, in the order of `Topic`, with the oldest ridge first. `snow_line` is
+// an altitude in meters.
+pub fn all_in(world: Valley, marked: Stripe?, snow_line: F64) -> List<Landmark> {
+  // There's one for each dated ridge, and any that's called a ridge has a dated one's year and
+  // place.
+  claim every ridge in world.chronicle.ridges {
+    any mark in result { mark.topic == :ridge(ridge.left_in / 12) }
+  }
+
+  claim every mark in result {
+    if mark.topic is :ridge(year) {
+      any ridge in world.chronicle.ridges {
+        ridge.left_in / 12 == year and identical(mark.place, world.survey.stakes[ridge.tip - 1])
+      }
+    }
+  }
+
+  iced = world.survey.stakes[..world.chronicle.tip()]
+  var marks = List<Landmark>()
+  if 0 < iced.size < world.survey.stakes.size {
+    marks.push(Landmark { topic: :tip, place: iced[iced.size - 1] })
+  }
+
+  if crossing(world, iced, snow_line) is some(place) {
+    marks.push(Landmark { topic: :snow_line, place })
+  }
+
+  if marked is some(spot) { marks.push(Landmark { topic: :stripe, place: spot.place }) }
+  for ridge in world.chronicle.ridges {
+    marks.push(Landmark { topic: :ridge(ridge.left_in / 12), place: ridge.place(world.survey) })
+  }
+
+  marks
+}
+
+// Where the ice's surface first drops below an altitude, between one stake and the next.
+fn crossing(world: Valley, stakes: [Vec2], altitude: F64) -> Vec2? {
+  heights = stakes.map(stake => F64(world.ice.surface[grid.cell_at(stake)]) / 1000.0 - altitude)
+  below = try heights.find_where(height => height < 0.0)
+  if below == 0 { return none }
+  share = heights[below - 1] / (heights[below - 1] - heights[below])
+  stakes[below - 1].mix(stakes[below], F32(share))
+}
