@@ -31,6 +31,29 @@ canvas:focus-visible + .keyboard { display: block; }
 .panel p, .panel dl, .panel dd { margin: 0; }
 .panel header { display: flex; align-items: center; justify-content: space-between; gap: 8px; }
 
+/* signpost.stet says where each part of a sign goes, and how large it is. */
+.signs { position: fixed; inset: 0; pointer-events: none; user-select: none; }
+.sign { --tint: var(--forward); }
+.sign.stripe { --tint: #ffb3c8; }
+.sign.ridge { --tint: #ffd9a0; }
+.sign > * { position: absolute; box-sizing: border-box; }
+.sign .pole { background: #0f1826; box-shadow: 0 0 0 1px #ffffff8c; }
+.sign .dot { border: 2px solid #0f1826; border-radius: 50%; background: white; box-shadow: 0 0 0 1px #ffffff8c; }
+.sign .board {
+  display: flex;
+  align-items: center;
+  justify-content: center;
+  border: 1px solid var(--tint);
+  border-radius: 7px;
+  background: #0f1826ee;
+  box-shadow: 0 2px 6px #0007;
+  color: var(--tint);
+  font: 600 13px/1 Georgia, "Times New Roman", serif;
+  font-variant-numeric: lining-nums;
+  letter-spacing: 0.02em;
+  white-space: nowrap;
+}
+
 /* The panels lie over the mountains on either side of the tongue, where the ice never goes. */
 .readout { top: 12px; right: 12px; width: 460px; }
 .readout h1 { margin: 0; font: 600 20px/1.3 Georgia, "Times New Roman", serif; }
@@ -57,7 +80,9 @@ canvas:focus-visible + .keyboard { display: block; }
   accent-color: white;
 }
 
-.hint { padding-bottom: 8px; border-bottom: 1px solid #ffffff1c; font-size: 13px; }
+.hint { padding-bottom: 6px; border-bottom: 1px solid #ffffff1c; font-size: 13px; }
+/* There's room for two lines, so that the dock is as tall with every tool. */
+.hint p { flex: 1; display: flex; align-items: center; min-height: 2.4em; line-height: 1.2; }
 .rocks { flex: 1; display: flex; justify-content: space-between; }
 .rocks button { width: 24px; height: 24px; min-height: 0; border: 1px solid #fff6; border-radius: 45% 55% 40% 60% / 55% 40% 60% 45%; }
 .rocks [aria-pressed="true"] { box-shadow: 0 0 0 2px #0f1826, 0 0 0 4px white; }
@@ -110,6 +135,9 @@ canvas:focus-visible + .keyboard { display: block; }
   .dock { order: 2; margin-top: auto; }
   .speeds svg { rotate: 90deg; }
 }
+
+/* Where there's the height for it, the bar goes under the buttons and leaves the glacier in sight. */
+@media (orientation: portrait) and (min-height: 700px) { .zoomer { flex-direction: column; gap: 2px; padding: 4px 4px 8px; } }
 
 @media (max-width: 520px) {
   .panel { width: 100%; padding: 8px 12px; zoom: 0.8; }

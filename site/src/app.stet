@@ -9,10 +9,12 @@ import ./caretaker
 import ./controls
 import ./engine
 import ./exhibit { Exhibit }
+import ./guide
 import ./journey { Journey }
 import ./panels/dock { Dock }
 import ./panels/readout { Readout }
 import ./panels/scale { Scale }
+import ./panels/signs { Signs }
 import ./panels/story { Story }
 import ./report { Report }
 import ./viewport
@@ -84,6 +86,9 @@ task play {
         (@figures, next_report) = (running.figures(), last_frame + report_interval)
       }
 
+      await next_draw()
+      guide.post_signs(running.marks)
+
       now = await Window.next_frame()
       if @graphics == :found(number) {
         caretaker.look_after(now, running.boulder_count())
@@ -117,6 +122,7 @@ view Page() {
       on.blur={controls.cancel_key()}
     ></canvas>
     <Crosshair/>
+    if @has_picture { <Signs/> }
     if @graphics == :missing {
       <p class="notice">"This page needs WebGPU."</p>
     } else if @figures is some(latest) {

@@ -588,16 +588,19 @@ test "someone with only a keyboard can choose a boulder, tip rubble, paint snow 
 }
 
 // The windows in which one thing covers another, or is cut off.
-fn crowded_sizes(tab: BrowserTab) -> List<(Int, Int)> {
+// Signs only move with a frame, so time passes if they're included.
+fn crowded_sizes(tab: BrowserTab, with_signs: Bool = false) -> List<(Int, Int)> {
+  things = ".panel, .zoomer, .countdown{if with_signs { ", .board" } else { "" }}"
   var crowded = List<(Int, Int)>()
   for width in [320, 360, 568, 640, 690, 730, 1024, 1200, 1920] {
     for height in [320, 480, 520, 600, 720, 1080] {
       if max(width, height) < 568 { continue }
       tab.resize(width, height)
-      boxes = tab.bounding_boxes(css(".panel, .zoomer, .countdown"))
+      if with_signs { wait(100ms) }
+      boxes = tab.bounding_boxes(css(things))
       is_clear = boxes.all(box => boxes.count(other => box.overlaps(other)) == 1)
         and boxes.all(box => box.y >= 0.0 and box.y + box.height <= F64(height))
-      if not is_clear or tab.overflows_horizontally(css(".panel, .countdown")) {
+      if not is_clear or tab.overflows_horizontally(css(things)) {
         crowded.push((width, height))
       }
     }
@@ -606,7 +609,7 @@ fn crowded_sizes(tab: BrowserTab) -> List<(Int, Int)> {
   crowded
 }
 
-test "no panel covers another or is cut off, in a window of any usual shape" {
+test "no panel or sign covers another or is cut off, in a window of any usual shape" {
   set_time_limit(48m)
   tab = open_exhibit()
   tab.set_gpu_drawing(false)
@@ -615,7 +618,7 @@ test "no panel covers another or is cut off, in a window of any usual shape" {
   tap(tab, vec2(169, 66))
   wait(100ms)
 
-  expect tab.count(css(".panel")) == 3 and crowded_sizes(tab) == []
+  expect tab.count(css(".panel")) == 3 and crowded_sizes(tab, with_signs: true) == []
 }
 
 // What the scale bar says, and its length in pixels.
@@ -658,8 +661,8 @@ fn pressed(tab: BrowserTab) -> List<Text> {
 
 fn notice(tab: BrowserTab) -> Text? { tab.texts(css(".countdown")).first() }
 
-fn open_paused() -> BrowserTab {
-  tab = open_exhibit()
+fn open_paused(width: Int = 960, height: Int = 600) -> BrowserTab {
+  tab = open_exhibit(width: width, height: height)
   tab.set_gpu_drawing(false)
   wait(200ms)
   tab.click("Pause")
@@ -678,6 +681,7 @@ test "after two minutes without use the controls go back to how they opened, in 
   tab.type("Climate", "3")
   tab.click("Blue slate")
   tab.click("Snow")
+  tab.click("Signs")
   tab.click("Fast")
   wait(1s)
   tab.click("Pause")
@@ -686,11 +690,13 @@ test "after two minutes without use the controls go back to how they opened, in 
   expect paused_in == 107 and pressed(tab) == ["Pause", "Snow"]
   expect tab.is_visible("+3.0 °C") and not tab.is_checked("Auto")
   expect tab.is_enabled("Zoom out") and tab.count(css(".story")) == 1
+  expect signs(tab) == []
 
   wait(2s)
   expect pressed(tab) == ["Play", "Rubble", "Rose quartz"]
   expect tab.is_visible("+1.1 °C") and tab.is_checked("Auto")
   expect tab.is_disabled("Zoom out") and tab.count(css(".story")) == 0
+  expect tab.is_checked("Signs") and signs(tab) == with_ridges([55, 98])
   expect paused_in < year(tab) <= paused_in + 2 and boulder_count(tab) > count
   expect notice(tab) is none
 
@@ -869,4 +875,94 @@ fn go_dark(tab: BrowserTab) {
   tab.lose_gpu(missing_for: 10m)
   leave(tab, 10m)
   expect becomes_true(3s, () => tab.count(css(".dock")) == 1)
+}
+
+// ## Signs
+
+fn signs(tab: BrowserTab) -> List<Text> { tab.texts(css(".board")) }
+
+fn with_ridges(years: [Int]) -> List<Text> {
+  others: List<Text> = ["Tip", "Snow line", "Stripe"]
+  others + years.map(dated => "Ridge, year {dated}")
+}
+
+// Runs a paused valley on to a year, and pauses it again.
+fn go_to(tab: BrowserTab, goal: Int) {
+  time = 200ms * (goal - year(tab))
+  tab.click("Fast")
+  wait(time)
+  tab.click("Pause")
+  wait(400ms)
+  expect year(tab) == goal
+}
+
+// The signs, in a look with the switch on.
+fn peek(tab: BrowserTab) -> List<Text> {
+  expect signs(tab) == []
+  tab.click("Signs")
+  wait(100ms)
+  seen = signs(tab)
+  tab.click("Signs")
+  wait(100ms)
+  seen
+}
+
+test "ridges' signs come and go with the ice, even while they're switched off" {
+  set_time_limit(48m)
+  tab = open_paused(width: 1280, height: 720)
+  expect signs(tab) == ["Tip", "Snow line", "Stripe", "Ridge, year 55", "Ridge, year 98"]
+  go_to(tab, 150)
+  expect tab.has_text(css(".headline"), "The tip has paused") and signs(tab) == with_ridges([55, 98])
+  go_to(tab, 210)
+  expect signs(tab) == with_ridges([55, 98, 153, 200])
+  go_to(tab, 260)
+  expect signs(tab) == with_ridges([55, 98, 153])
+  go_to(tab, 270)
+  expect signs(tab) == with_ridges([55, 98])
+
+  tab.click("Signs")
+  go_to(tab, 290)
+  expect peek(tab) == with_ridges([55])
+  go_to(tab, 360)
+  expect peek(tab) == with_ridges([55, 312, 348])
+  tab.click("New valley")
+  tab.click("Start")
+  wait(400ms)
+  expect peek(tab) == with_ridges([55, 98])
+}
+
+// Whether the signs' dots are on these pixels, give or take one.
+fn point_to(tab: BrowserTab, pixels: [(Int, Int)]) -> Bool {
+  dots = tab.bounding_boxes(css(".sign .dot"))
+  dots.size == signs(tab).size and pixels.all(((x, y)) => dots.any(dot => {
+    (dot.x + 5.0 - F64(x)).abs() <= 1.0 and (dot.y + 5.0 - F64(y)).abs() <= 1.0
+  }))
+}
+
+// The tip is at (165.6, 57.0), and the ridges are at (169.6, 57.2) and (180.6, 57.7).
+test "the signs point at their places as the view is zoomed, panned and turned" {
+  set_time_limit(48m)
+  tab = open_paused()
+  wait(2s)
+  expect point_to(tab, [(828, 285), (848, 286), (903, 288)])
+  boards = tab.bounding_boxes(css(".board"))
+  wait(1s)
+  expect tab.bounding_boxes(css(".board")) == boards
+
+  tab.click("Zoom in")
+  wait(100ms)
+  expect signs(tab) == ["Snow line", "Stripe"]
+  tab.click("Look")
+  point_at(tab, vec2(150, 60))
+  tab.pointer_down()
+  point_at(tab, vec2(10, 60))
+  tab.pointer_up()
+  wait(100ms)
+  expect point_to(tab, [(696, 270), (736, 272), (846, 277)]) and not signs(tab).has("Snow line")
+
+  tab.click("Show all")
+  tab.resize(390, 800)
+  wait(100ms)
+  expect signs(tab) == with_ridges([55, 98]) and point_to(tab, [(205, 580), (205, 594), (203, 632)])
+  expect tab.bounding_boxes(css(".board")).all(board => board.width > board.height)
 }

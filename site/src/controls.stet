@@ -87,6 +87,12 @@ fn touch_at(phase: Phase, x: F64, y: F64, reach_pixels: F32) {
   ask(:touch(Touch { phase, place, reach, tool: @tool, rock: @rock }))
 }
 
+// ## Signs
+
+pub var are_signs_on = true
+
+pub fn switch_signs(are_on: Bool) { @are_signs_on = are_on }
+
 // ## The keyboard, whose crosshair stands in for a finger
 
 // This is in shares of the window's width and height, so that it's still in sight after a resize.
@@ -132,6 +138,7 @@ fn touch_crosshair(phase: Phase) { touch_at(phase, @crosshair.0, @crosshair.1, 8
 pub fn reset() {
   (@pace, @is_climate_wandering, @aim) = (opening_pace, true, opening_aim)
   set_rock(opening_rock)
+  switch_signs(true)
   @window = Viewport { width: @window.width, height: @window.height }
   ask(:hide_route)
 }

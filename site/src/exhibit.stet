@@ -6,6 +6,7 @@ import ./controls
 import ./draw/scene { Scene, Shot }
 import ./engine { Engine }
 import ./journey { Journey }
+import ./landmark { Landmark }
 import ./report { Report }
 import ./weather
 
@@ -13,16 +14,21 @@ import ./weather
 const clock_period = 3600.0
 
 // `unspent` is the part of a month that has passed on the screen, but not yet in the valley.
-// `snow_line` is where the snow is drawn, which eases toward the climate's.
+// `snow_line` is where the snow is drawn, which eases toward the climate's. `marks` are where the
+// signs point.
 pub unique type Exhibit {
   valley: Engine,
   unspent: F64 = 0.0,
   seconds: F64 = 0.0,
   chosen_at: F64 = 0.0,
   snow_line: F64 = weather.snow_line(0.0),
+  pub readonly marks: List<Landmark>,
 }
 
-pub fn Exhibit.new() -> Exhibit { Exhibit { valley: engine.start() } }
+pub fn Exhibit.new() -> Exhibit {
+  valley = engine.start()
+  Exhibit { marks: engine.landmarks(valley, weather.snow_line(0.0)), valley }
+}
 
 pub fn Exhibit.advance(edit self, seconds: F64) {
   // A frame keeps every boulder and the ice's accounts, unless a new valley has been asked for.
@@ -40,6 +46,7 @@ pub fn Exhibit.advance(edit self, seconds: F64) {
   }
 
   @snow_line += (weather.snow_line(controls.warmth) - @snow_line) * seconds * 2.0
+  @marks = engine.landmarks(@valley, @snow_line).map(mark => mark.gliding(@marks, seconds))
 }
 
 fn Exhibit.grant(edit self, request: controls.Request) {

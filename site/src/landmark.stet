@@ -44,6 +44,15 @@ pub fn all_in(world: Valley, marked: Stripe?, snow_line: F64) -> List<Landmark> 
   marks
 }
 
+// The tip moves a whole step at a time, so its sign glides there from where it was `seconds` ago.
+// None is ever more than a step behind.
+pub fn Landmark.gliding(self, earlier: [Landmark], seconds: F64) -> Landmark {
+  before = earlier.first_where(mark => mark.topic == @topic) else return self
+  lag = before.place - @place
+  left = (lag.length() * F32(1.0 - seconds * 6.0)).clamp(0, 1)
+  Landmark { ..self, place: @place + lag.normalize_or_zero() * left }
+}
+
 // Where the ice's surface first drops below an altitude, between one stake and the next.
 fn crossing(world: Valley, stakes: [Vec2], altitude: F64) -> Vec2? {
   heights = stakes.map(stake => F64(world.ice.surface[grid.cell_at(stake)]) / 1000.0 - altitude)

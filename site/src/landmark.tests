@@ -39,3 +39,16 @@ test "there's no tip while the ice reaches the map's edge" {
 
   expect topics(world) == [:snow_line, :stripe]
 }
+
+test "a sign glides to its place without passing it, and is never more than a step behind" {
+  (goal, seconds) = (Landmark { topic: :tip, place: vec2(100, 50) }, each(0.016, 0.1))
+  var shown = goal.gliding([Landmark { topic: :tip, place: vec2(140, 50) }], seconds)
+  expect shown.place == vec2(101, 50)
+  for _ in 0..60 {
+    next = goal.gliding([shown], seconds)
+    expect 100 <= next.place.x <= shown.place.x
+    shown = next
+  }
+
+  expect shown.place.x < 100.01 and goal.gliding([], seconds) == goal
+}

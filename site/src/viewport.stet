@@ -53,6 +53,12 @@ pub fn Viewport.place_at(self, x: F64, y: F64) -> Vec2 {
   lens.place_of(lens.camera.top_left + vec2(F32(x), F32(y)) * lens.cells_per_pixel)
 }
 
+// Where in the window a place on the map is drawn.
+pub fn Viewport.pixel_of(self, place: Vec2) -> Vec2 {
+  lens = @lens()
+  (place.rotate(lens.east) - lens.camera.top_left) / lens.cells_per_pixel
+}
+
 pub fn Viewport.meters_per_pixel(self) -> F64 { grid.cell_meters / (@fit() * @zoom.scale) }
 
 // The place on the map for a position in the camera's units.

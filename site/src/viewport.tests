@@ -17,6 +17,7 @@ test "a zoom keeps the same place under the pointer, whichever way the map is tu
   viewport.follow(Motion { x: 300.0, y: 200.0, scale: 2.0 })
   expect (viewport.place_at(300.0, 200.0) - place).length() < 0.001
   expect viewport.lens().cells_per_pixel == before / 2
+  expect (viewport.pixel_of(place) - vec2(300, 200)).length() < 0.01
 }
 
 test "the meters to a pixel are those between the places under two pixels" {

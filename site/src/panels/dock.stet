@@ -52,7 +52,18 @@ pub view Dock(boulders: Int) {
       <Rocks/>
     </div>
     if shortage(boulders) is some(warning) { <p class="warning" role="status">{warning}</p> }
-    <p class="hint">"{hint(controls.tool)} Touch any boulder to see its route."</p>
+    <div class="row hint">
+      <p>"{hint(controls.tool)} Touch any boulder to see its route."</p>
+      <label>
+        <input
+          type="checkbox"
+          role="switch"
+          checked={controls.are_signs_on}
+          on.change={controls.switch_signs(checked)}
+        />
+        "Signs"
+      </label>
+    </div>
     <div class="row">
       <Climate/>
       <Paces/>
