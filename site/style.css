@@ -39,10 +39,15 @@ canvas:focus-visible + .keyboard { display: block; }
 .sign > * { position: absolute; box-sizing: border-box; }
 .sign .pole { background: #0f1826; box-shadow: 0 0 0 1px #ffffff8c; }
 .sign .dot { border: 2px solid #0f1826; border-radius: 50%; background: white; box-shadow: 0 0 0 1px #ffffff8c; }
-.sign .board {
+.sign .dot, .sign .board { pointer-events: auto; touch-action: none; cursor: pointer; }
+.sign button {
   display: flex;
   align-items: center;
   justify-content: center;
+  width: 100%;
+  height: 100%;
+  min-height: 0;
+  padding: 0;
   border: 1px solid var(--tint);
   border-radius: 7px;
   background: #0f1826ee;
@@ -53,6 +58,7 @@ canvas:focus-visible + .keyboard { display: block; }
   letter-spacing: 0.02em;
   white-space: nowrap;
 }
+.sign [aria-expanded="true"] { background: var(--tint); color: #0f1826; }
 
 /* The panels lie over the mountains on either side of the tongue, where the ice never goes. */
 .readout { top: 12px; right: 12px; width: 460px; }
@@ -87,8 +93,12 @@ canvas:focus-visible + .keyboard { display: block; }
 .rocks button { width: 24px; height: 24px; min-height: 0; border: 1px solid #fff6; border-radius: 45% 55% 40% 60% / 55% 40% 60% 45%; }
 .rocks [aria-pressed="true"] { box-shadow: 0 0 0 2px #0f1826, 0 0 0 4px white; }
 
-.story { left: 12px; bottom: 12px; width: 280px; padding-top: 6px; border-color: #ffee3399; }
+.story, .sign-card { left: 12px; bottom: 12px; width: 280px; padding-top: 6px; }
+.story { border-color: #ffee3399; }
 .story h2 { margin: 0; font-size: 15px; color: #ffee66; }
+.sign-card { border-color: #8fdcff99; }
+.sign-card h2 { margin: 0; font: 600 17px/1.3 Georgia, "Times New Roman", serif; color: var(--forward); }
+.sign-card dfn { font-style: normal; font-weight: 600; color: var(--forward); }
 
 /* This has the room that's left of the dock, and lets a touch through to the map. */
 .countdown {

@@ -11,6 +11,8 @@ import ./engine
 import ./exhibit { Exhibit }
 import ./guide
 import ./journey { Journey }
+import ./landmark { Topic }
+import ./panels/card { Card }
 import ./panels/dock { Dock }
 import ./panels/readout { Readout }
 import ./panels/scale { Scale }
@@ -36,6 +38,7 @@ var screen: HTMLCanvasElement? = none
 var graphics = Graphics.sought
 var figures: Report? = none
 var chosen: Journey? = none
+var explained: Topic? = none
 
 // Rubble can't be taken back, so a touch only starts while there's a picture to aim at.
 live has_picture = @graphics is :found(_) and @figures is not none
@@ -82,10 +85,13 @@ task play {
     while @graphics == :found(number) {
       running.draw(edit scene, canvas)
       @chosen = running.journey()
-      if last_frame >= next_report {
+
+      // A new card brings the year up to date, since its ridge may be newer than the figures.
+      if last_frame >= next_report or running.card != @explained {
         (@figures, next_report) = (running.figures(), last_frame + report_interval)
       }
 
+      @explained = running.card
       await next_draw()
       guide.post_signs(running.marks)
 
@@ -104,7 +110,7 @@ task play {
 }
 
 view Page() {
-  <main class="dark" on.mount={caretaker.listen()}>
+  <main class="dark" on.mount={caretaker.listen()} on.keydown.escape={controls.ask(:close_card)}>
     <canvas
       role="application"
       tabindex="0"
@@ -122,7 +128,7 @@ view Page() {
       on.blur={controls.cancel_key()}
     ></canvas>
     <Crosshair/>
-    if @has_picture { <Signs/> }
+    if @has_picture { <Signs open={@explained}/> }
     if @graphics == :missing {
       <p class="notice">"This page needs WebGPU."</p>
     } else if @figures is some(latest) {
@@ -132,6 +138,9 @@ view Page() {
       if caretaker.seconds_left is some(seconds) { <Countdown seconds={seconds}/> }
       if @chosen is some(trip) {
         <Story journey={trip} on.close={controls.ask(:hide_route)}/>
+      }
+      if @explained is some(topic) {
+        <Card topic={topic} year={latest.year} on.close={controls.ask(:close_card)}/>
       }
     } else {
       <p class="notice">"A hundred years of snow are falling…"</p>

@@ -600,9 +600,7 @@ fn crowded_sizes(tab: BrowserTab, with_signs: Bool = false) -> List<(Int, Int)> 
       boxes = tab.bounding_boxes(css(things))
       is_clear = boxes.all(box => boxes.count(other => box.overlaps(other)) == 1)
         and boxes.all(box => box.y >= 0.0 and box.y + box.height <= F64(height))
-      if not is_clear or tab.overflows_horizontally(css(things)) {
-        crowded.push((width, height))
-      }
+      if not is_clear or tab.overflows_horizontally(css(things)) { crowded.push((width, height)) }
     }
   }
 
@@ -619,6 +617,11 @@ test "no panel or sign covers another or is cut off, in a window of any usual sh
   wait(100ms)
 
   expect tab.count(css(".panel")) == 3 and crowded_sizes(tab, with_signs: true) == []
+
+  tab.resize(960, 600)
+  wait(100ms)
+  _ = read_card(tab, "Ridge, year 98")
+  expect crowded_sizes(tab, with_signs: true) == []
 }
 
 // What the scale bar says, and its length in pixels.
@@ -886,6 +889,16 @@ fn with_ridges(years: [Int]) -> List<Text> {
   others + years.map(dated => "Ridge, year {dated}")
 }
 
+// The title of each card or story that's open.
+fn open_cards(tab: BrowserTab) -> List<Text> { tab.texts(css(".panel h2")) }
+
+fn read_card(tab: BrowserTab, sign: Str) -> Text {
+  tab.click(sign)
+  wait(100ms)
+  expect open_cards(tab) == [sign]
+  tab.texts(css(".sign-card p"))[0]
+}
+
 // Runs a paused valley on to a year, and pauses it again.
 fn go_to(tab: BrowserTab, goal: Int) {
   time = 200ms * (goal - year(tab))
@@ -912,13 +925,17 @@ test "ridges' signs come and go with the ice, even while they're switched off" {
   tab = open_paused(width: 1280, height: 720)
   expect signs(tab) == ["Tip", "Snow line", "Stripe", "Ridge, year 55", "Ridge, year 98"]
   go_to(tab, 150)
-  expect tab.has_text(css(".headline"), "The tip has paused") and signs(tab) == with_ridges([55, 98])
+  expect tab.has_text(css(".headline"), "The tip has paused")
+    and signs(tab) == with_ridges([55, 98])
   go_to(tab, 210)
   expect signs(tab) == with_ridges([55, 98, 153, 200])
+  expect read_card(tab, "Ridge, year 153").contains("The ice left it 57 years ago.")
+  tab.click("Close the card")
   go_to(tab, 260)
-  expect signs(tab) == with_ridges([55, 98, 153])
+  expect signs(tab) == with_ridges([55, 98, 153]) and open_cards(tab) == []
+  expect read_card(tab, "Ridge, year 153").contains("The ice left it 107 years ago.")
   go_to(tab, 270)
-  expect signs(tab) == with_ridges([55, 98])
+  expect signs(tab) == with_ridges([55, 98]) and open_cards(tab) == []
 
   tab.click("Signs")
   go_to(tab, 290)
@@ -965,4 +982,114 @@ test "the signs point at their places as the view is zoomed, panned and turned" 
   wait(100ms)
   expect signs(tab) == with_ridges([55, 98]) and point_to(tab, [(205, 580), (205, 594), (203, 632)])
   expect tab.bounding_boxes(css(".board")).all(board => board.width > board.height)
+}
+
+// ## Cards
+
+fn middle_of(tab: BrowserTab, target: Str) -> Vec2 {
+  box = tab.bounding_box(target)
+  vec2(F32(box.x + box.width / 2.0), F32(box.y + box.height / 2.0)) / cell_pixels
+}
+
+test "a touch on a sign opens its card in place of a story, and does nothing to the valley" {
+  set_time_limit(48m)
+  tab = open_paused()
+  (north, south, before) = (vec2(84, 42), vec2(84, 58), boulder_count(tab))
+  tap(tab, vec2(169, 66))
+  wait(1s)
+  skip(tab, 100ms)
+  expect tab.count(css(".story")) == 1 and colors_along(tab, north, south).any(is_route)
+  expect read_card(tab, "Stripe").ends_with("Glaciologists call it a medial moraine.")
+  expect not colors_along(tab, north, south).any(is_route)
+
+  tab.set_gpu_drawing(false)
+  tab.click("Snow")
+  expect read_card(tab, "Tip").ends_with("Glaciologists call this end the terminus.")
+  tab.click("Look")
+  expect read_card(tab, "Snow line").ends_with("Glaciologists call this the equilibrium line.")
+  tab.click("Rubble")
+  tab.tap(css(".sign.ridge:last-child .dot"))
+  wait(400ms)
+  expect open_cards(tab) == ["Ridge, year 98"] and boulder_count(tab) == before
+  expect tab.has_text(
+    css(".sign-card"),
+    "left it 4 years ago. Glaciologists call this an end moraine.",
+  )
+
+  tap(tab, vec2(169, 66))
+  wait(100ms)
+  expect tab.count(css(".story")) == 1 and open_cards(tab).size == 1
+
+  // The wheel still reaches the map.
+  tab.scroll_by("Stripe", 0.0, -100.0)
+  expect tab.is_enabled("Zoom out")
+}
+
+test "a sign opens by Tab and Enter, or under the crosshair" {
+  set_time_limit(48m)
+  tab = open_paused()
+  before = boulder_count(tab)
+  tab.focus(css("canvas"))
+  press_times(tab, "tab", 3)
+  tab.press("enter")
+  wait(100ms)
+  expect open_cards(tab) == ["Stripe"] and tab.is_focused("Stripe")
+  tab.press("escape")
+  wait(100ms)
+  expect open_cards(tab) == []
+
+  // The crosshair starts at (96, 60), and each arrow moves it two cells.
+  away = (middle_of(tab, "Tip") - vec2(96, 60)) / 2
+  tab.focus(css("canvas"))
+  press_times(tab, "right", away.x.round().to_int_clamped())
+  press_times(tab, if away.y < 0 { "up" } else { "down" }, away.y.abs().round().to_int_clamped())
+  tab.press("space")
+  wait(400ms)
+  expect open_cards(tab) == ["Tip"] and boulder_count(tab) == before
+}
+
+// A line of 30 cells has 100 boulders, besides the rockfall's first ten.
+test "a stroke that begins on the map goes on under a sign, and opens no card" {
+  set_time_limit(48m)
+  tab = open_paused()
+  wait(2s)
+  (before, sign) = (boulder_count(tab), middle_of(tab, "Stripe"))
+  point_at(tab, sign + vec2(0, 30.15))
+  tab.pointer_down()
+  for south in [F32(10), 1, 0] { point_at(tab, sign + vec2(0, south)) }
+  tab.pointer_up()
+  wait(400ms)
+  expect boulder_count(tab) == before + 110 and open_cards(tab) == []
+
+  start = (sign + vec2(0, -30.15)) * cell_pixels
+  tab.finger_down(css("canvas"), F64(start.x), F64(start.y))
+  tab.finger_move(css("canvas"), F64(start.x), F64(start.y) + 60.15 * cell_pixels)
+  tab.finger_up()
+  wait(400ms)
+  expect boulder_count(tab) == before + 110 + 210 and open_cards(tab) == []
+}
+
+test "a card closes with the switch, with a new valley, and when the page is left alone" {
+  set_time_limit(48m)
+  tab = open_paused()
+  _ = read_card(tab, "Tip")
+  for _ in 0..2 { tab.click("Signs") }
+  wait(100ms)
+  expect open_cards(tab) == []
+
+  // It stays while its place is only out of view.
+  _ = read_card(tab, "Ridge, year 55")
+  tab.click("Zoom in")
+  wait(100ms)
+  expect open_cards(tab) == ["Ridge, year 55"] and not signs(tab).has("Ridge, year 55")
+  tab.click("New valley")
+  tab.click("Start")
+  wait(400ms)
+  expect open_cards(tab) == []
+
+  _ = read_card(tab, "Stripe")
+  leave(tab, 119s)
+  expect open_cards(tab) == ["Stripe"]
+  wait(2s)
+  expect open_cards(tab) == []
 }

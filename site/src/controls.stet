@@ -1,6 +1,8 @@
 // What the visitor has set. The exhibit reads these on each frame.
 import extra/gestures { Motion }
+import ./guide
 import ./hand { Phase, Tool, Touch }
+import ./landmark { Topic }
 import ./rubble { Rock }
 import ./viewport { Viewport }
 
@@ -91,7 +93,10 @@ fn touch_at(phase: Phase, x: F64, y: F64, reach_pixels: F32) {
 
 pub var are_signs_on = true
 
-pub fn switch_signs(are_on: Bool) { @are_signs_on = are_on }
+pub fn switch_signs(are_on: Bool) {
+  @are_signs_on = are_on
+  if not are_on { ask(:close_card) }
+}
 
 // ## The keyboard, whose crosshair stands in for a finger
 
@@ -108,7 +113,7 @@ pub fn press_key(event: KeyEvent) {
     "ArrowRight" => move_crosshair(step, 0.0)
     "ArrowUp" => move_crosshair(0.0, -step)
     "ArrowDown" => move_crosshair(0.0, step)
-    "Enter" | " " => if not event.repeat { touch_crosshair(:press) }
+    "Enter" | " " => if not event.repeat { press_crosshair() }
     else => return
   }
 
@@ -121,6 +126,13 @@ pub fn lift_key(event: KeyEvent) {
 
 // A key that's let go after the map has lost the focus is never reported.
 pub fn cancel_key() { touch_crosshair(:cancel) }
+
+fn press_crosshair() {
+  match guide.sign_at(@crosshair.0, @crosshair.1) {
+    some(topic) => ask(:open_card(topic))
+    none => touch_crosshair(:press)
+  }
+}
 
 // Where the window's edge stops the crosshair, the map moves instead.
 fn move_crosshair(right: F64, down: F64) {
@@ -141,11 +153,12 @@ pub fn reset() {
   switch_signs(true)
   @window = Viewport { width: @window.width, height: @window.height }
   ask(:hide_route)
+  ask(:close_card)
 }
 
 // ## Requests, which wait here for the next frame
 
-pub type Request = touch(Touch) | hide_route | new_valley
+pub type Request = touch(Touch) | hide_route | open_card(Topic) | close_card | new_valley
 
 var requests: List<Request> = []
 

@@ -21,6 +21,10 @@ pub unique type Engine {
 
 pub spec fn Engine.continues(self, earlier: Engine) -> Bool { @valley.continues(earlier.valley) }
 
+pub spec fn Engine.has_same_valley(self, earlier: Engine) -> Bool {
+  identical(@valley, earlier.valley)
+}
+
 export fn start() -> Engine { opening(0) }
 
 fn opening(changes: Int) -> Engine {
@@ -61,6 +65,8 @@ export fn figures(engine: Engine) -> Report { Report.of(engine.valley) }
 export fn landmarks(engine: Engine, snow_line: F64) -> List<Landmark> {
   landmark.all_in(engine.valley, engine.marked, snow_line)
 }
+
+export fn has_chosen(engine: Engine) -> Bool { engine.hand.chosen is not none }
 
 export fn chosen_journey(engine: Engine) -> Journey? {
   spec tips = engine.valley.chronicle.tips

@@ -6,7 +6,7 @@ import ./controls
 import ./draw/scene { Scene, Shot }
 import ./engine { Engine }
 import ./journey { Journey }
-import ./landmark { Landmark }
+import ./landmark { Landmark, Topic }
 import ./report { Report }
 import ./weather
 
@@ -15,7 +15,7 @@ const clock_period = 3600.0
 
 // `unspent` is the part of a month that has passed on the screen, but not yet in the valley.
 // `snow_line` is where the snow is drawn, which eases toward the climate's. `marks` are where the
-// signs point.
+// signs point, and `card` is the one that's being explained.
 pub unique type Exhibit {
   valley: Engine,
   unspent: F64 = 0.0,
@@ -23,7 +23,10 @@ pub unique type Exhibit {
   chosen_at: F64 = 0.0,
   snow_line: F64 = weather.snow_line(0.0),
   pub readonly marks: List<Landmark>,
+  pub readonly card: Topic? = none,
 }
+  // One card or boulder's story is open at a time.
+  claim @card is none or not engine.has_chosen(@valley)
 
 pub fn Exhibit.new() -> Exhibit {
   valley = engine.start()
@@ -34,6 +37,11 @@ pub fn Exhibit.advance(edit self, seconds: F64) {
   // A frame keeps every boulder and the ice's accounts, unless a new valley has been asked for.
   claim @valley.continues(old @valley)
     or any controls.take_requests() returned requests { requests.has(:new_valley) }
+
+  // A card never outlasts its place.
+  claim if @card is some(topic) {
+    any mark in @marks { mark.topic == topic }
+  }
 
   for request in controls.take_requests() { @grant(request) }
 
@@ -47,18 +55,32 @@ pub fn Exhibit.advance(edit self, seconds: F64) {
 
   @snow_line += (weather.snow_line(controls.warmth) - @snow_line) * seconds * 2.0
   @marks = engine.landmarks(@valley, @snow_line).map(mark => mark.gliding(@marks, seconds))
+  if not @marks.any(mark => @card == mark.topic) { @card = none }
 }
 
 fn Exhibit.grant(edit self, request: controls.Request) {
   claim request is :new_valley or @valley.continues(old @valley)
+  claim if request is :new_valley { @card is none }
+
+  // Only a touch on the map or a new valley changes anything in the valley.
+  claim request is :touch(_) | :new_valley or @valley.has_same_valley(old @valley)
 
   before = @journey()?.number
   match request {
     :touch(touch) => engine.apply(edit @valley, touch, F32(@unspent))
     :hide_route => engine.forget_boulder(edit @valley)
-    :new_valley => engine.start_again(edit @valley)
+    :open_card(topic) => {
+      engine.forget_boulder(edit @valley)
+      @card = topic
+    }
+    :close_card => @card = none
+    :new_valley => {
+      engine.start_again(edit @valley)
+      @card = none
+    }
   }
 
+  if engine.has_chosen(@valley) { @card = none }
   if @journey()?.number != before { @chosen_at = @seconds }
 }
 

@@ -6,7 +6,9 @@ import ./landmark { Landmark, Topic }
 import ./signpost { Area, Sign, Wish }
 
 // All that lies over the map.
-const panels: [Str; _] = [".readout", ".dock", ".zoomer", ".story", ".countdown", "#keys"]
+const panels: [Str; _] = [
+  ".readout", ".dock", ".zoomer", ".story", ".sign-card", ".countdown", "#keys",
+]
 
 // These are in the order of their landmarks.
 pub var signs: List<Sign> = []
@@ -18,6 +20,11 @@ pub fn label(topic: Topic) -> Text {
     :stripe => "Stripe"
     :ridge(year) => "Ridge, year {year.with_commas()}"
   }
+}
+
+pub fn sign_at(x: F64, y: F64) -> Topic? {
+  point = Area.around(whole(x), whole(y), 0, 0)
+  @signs.first_where(sign => sign.board.holds(point) or sign.dot.holds(point))?.topic
 }
 
 // Call this once the panels have been drawn, since it measures them.
