@@ -1093,3 +1093,59 @@ test "a card closes with the switch, with a new valley, and when the page is lef
   wait(2s)
   expect open_cards(tab) == []
 }
+
+// ## The tour
+
+test "the tour opens each sign's card and then a riding boulder's story, until there's any use" {
+  set_time_limit(48m)
+  tab = open_paused()
+  tab.click("Signs")
+  leave(tab, 121s)
+  expect signs(tab) == with_ridges([55, 98]) and open_cards(tab) == []
+  leave(tab, 13s)
+  expect open_cards(tab) == []
+  wait(2s)
+
+  // These are at 2:16, 2:31 and so on. The ridge of year 200 is gone again before its turn comes.
+  for title in with_ridges([55, 98, 153]) {
+    expect open_cards(tab) == [title]
+    wait(15s)
+  }
+
+  story = tab.texts(css(".story p"))[0]
+  kilometers = story.split(' ').list().filter_map(word => word.to_float())[0]
+  expect story.ends_with("is still riding the ice.") and kilometers >= 1.0
+  expect open_cards(tab).size == 1
+  leave(tab, 15s)
+  expect open_cards(tab) == ["Tip"]
+  leave(tab, 15s)
+
+  tab.press("a")
+  leave(tab, 119s)
+  expect open_cards(tab) == ["Snow line"]
+  leave(tab, 15s)
+  expect open_cards(tab) == []
+  wait(2s)
+  expect open_cards(tab) == ["Tip"]
+}
+
+test "a countdown stops the tour and closes its card, and the tour starts over in the new valley" {
+  set_time_limit(48m)
+  tab = open_scribbled(179_740)
+  leave(tab, 121s)
+  leave(tab, 15s)
+  expect open_cards(tab) == ["Tip"] and notice(tab) is none
+
+  expect becomes_true(3s, () => notice(tab) is not none)
+  expect notice(tab) == counting(15) and open_cards(tab) == []
+  expect crowded_sizes(tab, with_signs: true) == []
+  tab.resize(960, 600)
+
+  // Trying the sizes took 5 seconds. This passes 2:30, when the tour would have gone on.
+  leave(tab, 9s)
+  expect notice(tab) is not none and open_cards(tab) == []
+  wait(2s)
+  expect boulder_count(tab) < 3000 and open_cards(tab) == []
+  leave(tab, 13s)
+  expect open_cards(tab) == ["Tip"]
+}

@@ -9,14 +9,18 @@ const patience = 120_000
 // A full valley's notice shows for this long before it's replaced.
 const countdown = 15_000
 
+// The tour goes on to its next stop this often.
+const tour_interval = 15_000
+
 // A longer wait between two frames is a stall or a sleep, and only counts for this much.
 const longest_frame = 1000
 
 // Something that can be held down.
 pub type Contact = pointer(id: Int) | key(code: Text)
 
-// To tidy is to put the controls back to how the page opens, and to renew is to start a new valley.
-pub type Chore = tidy | renew
+// To tidy is to put the controls back to how the page opens, and to tour is to open the next card
+// or story. To warn is to make way for the notice, and to renew is to start a new valley.
+pub type Chore = tidy | tour | warn | renew
 
 // `quiet` is the time since the last use. `last_frame` is none if there has been a use since that
 // frame, or the picture has gone. `warned` is how long the notice has been up, if it is.
@@ -103,11 +107,18 @@ pub fn Attendance.pass_frame(edit self, now: Int, boulders: Int) -> Chore? {
   claim (result == some(:renew))
     == (is_full and old @warned is some(before) and before + counted >= 15_000)
 
+  // The tour goes on after each 15 seconds unattended, unless there's a countdown. Whatever it has
+  // opened is closed as the notice appears.
+  claim (result == some(:tour))
+    == (not is_full and @quiet >= 135_000 and @quiet / 15_000 > old @quiet / 15_000)
+  claim (result is some(:warn | :tidy)) or old @warned is not none or @warned is none
+  claim if result == some(:warn) { @warned == 0 }
+
   // So nobody loses a valley that they're holding, or have used in the last 135 seconds of picture.
   claim if result == some(:renew) { @held.size == 0 and @quiet >= 135_000 }
 
   if @held.size > 0 { return none }
-  was_attended = not @is_unattended()
+  (was_attended, was_warning, stops) = (not @is_unattended(), @warned is not none, @tour_stops())
   passed = (now - (@last_frame else now)).clamp(0, longest_frame)
   @quiet += passed
   @last_frame = now
@@ -116,5 +127,11 @@ pub fn Attendance.pass_frame(edit self, now: Int, boulders: Int) -> Chore? {
   @warned = if is_due and warned < countdown { warned } else { none }
 
   if was_attended and @is_unattended() { return :tidy }
-  if is_due and warned >= countdown { :renew } else { none }
+  if not is_due {
+    return if @tour_stops() > stops { :tour } else { none }
+  }
+
+  if warned >= countdown { :renew } else if was_warning { none } else { :warn }
 }
+
+fn Attendance.tour_stops(self) -> Int { max(@quiet - patience, 0) / tour_interval }

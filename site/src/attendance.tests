@@ -12,12 +12,13 @@ type Step =
 
 // A second's frames come at its start and at its end.
 fn Attendance.watch_second(edit self, edit now: Int, boulders: Int) -> Chore? {
-  expect @pass_frame(now, boulders) is none
+  is_newly_full = @is_unattended() and @seconds_left() is none and boulders >= 180_000
+  expect @pass_frame(now, boulders) == if is_newly_full { some(Chore.warn) } else { none }
   now += 1000
   @pass_frame(now, boulders)
 }
 
-test "it tidies after 120 seconds alone, and renews after 15 more with a full valley" (
+test "it tidies after 120 seconds alone, and then tours each 15, or renews a full valley" (
   steps: List<Step>,
 ) {
   var attendance = Attendance(), now = 0, boulders = 179_999, is_down = [false; 3]
@@ -51,6 +52,8 @@ test "it tidies after 120 seconds alone, and renews after 15 more with a full va
         chore = attendance.watch_second(edit now, boulders)
         expect (chore == some(:tidy)) == (seconds_alone == 120)
         expect (chore == some(:renew)) == (seconds_warned == 15)
+        is_touring = seconds_alone > 120 and boulders < 180_000
+        expect (chore == some(:tour)) == (is_touring and seconds_alone % 15 == 0)
         if seconds_warned == 15 { (boulders, seconds_warned) = (2754, 0) }
 
         is_warning = seconds_alone >= 120 and boulders == 180_000
@@ -68,7 +71,9 @@ test "a valley of 170,000 that's left alone counts down as soon as it has 180,00
   while boulders < 180_000 {
     expect attendance.is_unattended() and attendance.seconds_left() is none
     boulders += 45
-    expect attendance.watch_second(edit now, boulders) is none
+    is_stop = boulders < 180_000 and now % 15_000 == 14_000
+    expect attendance.watch_second(edit now, boulders)
+      == if is_stop { some(Chore.tour) } else { none }
   }
 
   for _ in 0..13 { expect attendance.watch_second(edit now, boulders) is none }

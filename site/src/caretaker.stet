@@ -2,6 +2,7 @@
 import browser
 import ./attendance { Attendance }
 import ./controls
+import ./guide
 
 var visitors = Attendance()
 
@@ -54,8 +55,13 @@ pub fn look_after(now: F64, boulders: Int) {
   claim before controls.ask_for_new_valley() { last Attendance.pass_frame returned some(:renew) }
   claim after Attendance.pass_frame(_) returned some(:renew) { controls.ask_for_new_valley called }
 
+  // Nothing that it does counts as use.
+  claim Attendance.note_use never called and Attendance.lose_picture never called
+
   match @visitors.pass_frame(now.to_int_clamped(), boulders) {
     some(:tidy) => controls.reset()
+    some(:tour) => controls.ask(:tour(guide.signs.map(sign => sign.topic)))
+    some(:warn) => controls.ask(:close_all)
     some(:renew) => controls.ask_for_new_valley()
     none => {}
   }

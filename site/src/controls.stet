@@ -152,13 +152,20 @@ pub fn reset() {
   set_rock(opening_rock)
   switch_signs(true)
   @window = Viewport { width: @window.width, height: @window.height }
-  ask(:hide_route)
-  ask(:close_card)
+  ask(:close_all)
 }
 
 // ## Requests, which wait here for the next frame
 
-pub type Request = touch(Touch) | hide_route | open_card(Topic) | close_card | new_valley
+// `tour` has the signs that are showing, and `close_all` also sends the tour back to its start.
+pub type Request =
+  | touch(Touch)
+  | hide_route
+  | open_card(Topic)
+  | close_card
+  | tour(List<Topic>)
+  | close_all
+  | new_valley
 
 var requests: List<Request> = []
 

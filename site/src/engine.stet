@@ -84,6 +84,15 @@ export fn chosen_journey(engine: Engine) -> Journey? {
   engine.hand.chosen_journey(engine.valley)
 }
 
+// Chooses a riding boulder that has come a kilometer, or returns false if there's none.
+export fn choose_traveler(edit engine: Engine) -> Bool {
+  claim identical(engine.valley, old engine.valley)
+
+  number = journey.traveler(engine.valley.rubble) else return false
+  engine.hand.choose_boulder(number)
+  true
+}
+
 export fn forget_boulder(edit engine: Engine) {
   claim identical(engine.valley, old engine.valley)
 

@@ -15,7 +15,8 @@ const clock_period = 3600.0
 
 // `unspent` is the part of a month that has passed on the screen, but not yet in the valley.
 // `snow_line` is where the snow is drawn, which eases toward the climate's. `marks` are where the
-// signs point, and `card` is the one that's being explained.
+// signs point, and `card` is the one that's being explained. `toured` is the sign
+// that the tour has reached.
 pub unique type Exhibit {
   valley: Engine,
   unspent: F64 = 0.0,
@@ -24,6 +25,7 @@ pub unique type Exhibit {
   snow_line: F64 = weather.snow_line(0.0),
   pub readonly marks: List<Landmark>,
   pub readonly card: Topic? = none,
+  toured: Topic? = none,
 }
   // One card or boulder's story is open at a time.
   claim @card is none or not engine.has_chosen(@valley)
@@ -60,7 +62,7 @@ pub fn Exhibit.advance(edit self, seconds: F64) {
 
 fn Exhibit.grant(edit self, request: controls.Request) {
   claim request is :new_valley or @valley.continues(old @valley)
-  claim if request is :new_valley { @card is none }
+  claim if request is :new_valley | :close_all { @card is none and not engine.has_chosen(@valley) }
 
   // Only a touch on the map or a new valley changes anything in the valley.
   claim request is :touch(_) | :new_valley or @valley.has_same_valley(old @valley)
@@ -69,11 +71,13 @@ fn Exhibit.grant(edit self, request: controls.Request) {
   match request {
     :touch(touch) => engine.apply(edit @valley, touch, F32(@unspent))
     :hide_route => engine.forget_boulder(edit @valley)
-    :open_card(topic) => {
-      engine.forget_boulder(edit @valley)
-      @card = topic
-    }
+    :open_card(topic) => @show_card(topic)
     :close_card => @card = none
+    :tour(signs) => @go_on_tour(signs)
+    :close_all => {
+      @show_card(none)
+      @toured = none
+    }
     :new_valley => {
       engine.start_again(edit @valley)
       @card = none
@@ -82,6 +86,23 @@ fn Exhibit.grant(edit self, request: controls.Request) {
 
   if engine.has_chosen(@valley) { @card = none }
   if @journey()?.number != before { @chosen_at = @seconds }
+}
+
+// This closes whatever was open.
+fn Exhibit.show_card(edit self, topic: Topic?) {
+  engine.forget_boulder(edit @valley)
+  @card = topic
+}
+
+// Opens the next sign's card. After the last comes a boulder, if there's one to show.
+fn Exhibit.go_on_tour(edit self, signs: [Topic]) {
+  next = signs.first_where(topic => @toured.map(last => topic.follows(last)) else true)
+  if next is none and engine.choose_traveler(edit @valley) {
+    (@card, @toured) = (none, none)
+  } else {
+    @toured = if next is none { signs.first() } else { next }
+    @show_card(@toured)
+  }
 }
 
 pub fn Exhibit.journey(self) -> Journey? { engine.chosen_journey(@valley) }

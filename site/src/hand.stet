@@ -23,7 +23,7 @@ pub data Touch { phase: Phase, place: Vec2, reach: F32, tool: Tool, rock: Rock }
 // it's drawing, its place is where it last acted.
 type Finger = up | landed(place: Vec2, boulder: Int?) | on_boulder(Vec2) | drawing(Vec2)
 
-// `chosen` is the number of the boulder that was last touched.
+// `chosen` is the number of the boulder that was last touched, or that the tour is showing.
 pub type Hand { finger: Finger = :up, pub readonly chosen: Int? = none }
 
 pub fn Hand.new() -> Hand { Hand {} }
@@ -109,6 +109,8 @@ pub fn Hand.chosen_journey(self, world: Valley) -> Journey? {
   boulder = world.rubble.boulders[number]
   Journey.of(number, boulder, world.month, world.chronicle.advance_since(boulder.fell_in))
 }
+
+pub fn Hand.choose_boulder(edit self, number: Int) { @chosen = number }
 
 pub fn Hand.forget_boulder(edit self) { @chosen = none }
 

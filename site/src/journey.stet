@@ -1,5 +1,5 @@
 // One boulder's story, for the visitor who touches it.
-import shading { Vec2 }
+import shading { Vec2, vec2 }
 import ./grid
 import ./rubble { Boulder, Rock, Rubble, Stage }
 import ./spot { Spot, drawn_place }
@@ -22,20 +22,30 @@ pub data Journey {
 pub fn Journey.of(number: Int, boulder: Boulder, month: Int, tip_advance: Int) -> Journey {
   claim result.tells_of(number, boulder)
 
-  var route = boulder.route.map(waypoint => Spot.of_waypoint(waypoint).place()), cells = 0.0
-  route.push(boulder.at.place())
-  for k in 1..route.size { cells += (route[k] - route[k - 1]).length() }
+  route = route_of(boulder)
   Journey {
     number,
     rock: boulder.rock,
     stage: boulder.stage,
+    kilometers: kilometers_along(route),
     route,
     motion: boulder.motion.cells(),
-    kilometers: cells * grid.cell_meters / 1000.0,
     years_moving: (boulder.moved_in - boulder.fell_in) / 12,
     years_resting: (month - boulder.moved_in) / 12,
     tip_advance,
   }
+}
+
+fn route_of(boulder: Boulder) -> List<Vec2> {
+  var route = boulder.route.map(waypoint => Spot.of_waypoint(waypoint).place())
+  route.push(boulder.at.place())
+  route
+}
+
+fn kilometers_along(route: [Vec2]) -> F64 {
+  var cells = 0.0
+  for k in 1..route.size { cells += (route[k] - route[k - 1]).length() }
+  cells * grid.cell_meters / 1000.0
 }
 
 // The journey has every waypoint of this boulder's route, in order, and ends where it is now.
@@ -54,6 +64,22 @@ pub fn boulder_near(fallen: Rubble, place: Vec2, reach: F32, unspent: F32) -> In
   for number, boulder in fallen.boulders {
     distance = (drawn_place(boulder.at.place(), boulder.motion.cells(), unspent) - place).length()
     if distance <= least { (nearest, least) = (number, distance) }
+  }
+
+  nearest
+}
+
+// The number of a riding boulder that has come at least a kilometer. It's the nearest to where the
+// streams have just merged, since no panel hides that, and it has years still to ride from there.
+pub fn traveler(fallen: Rubble) -> Int? {
+  var nearest: Int? = none, least = F32.max_value()
+  for number, boulder in fallen.boulders {
+    distance = (boulder.at.place() - vec2(72, 53)).length()
+    if boulder.stage == :carried
+        and distance < least
+        and kilometers_along(route_of(boulder)) >= 1.0 {
+      (nearest, least) = (number, distance)
+    }
   }
 
   nearest

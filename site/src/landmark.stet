@@ -7,6 +7,18 @@ import ./valley { Valley }
 // No two ridges that stand together have the same year.
 pub type Topic = tip | snow_line | stripe | ridge(year: Int)
 
+// Whether it's later in the list of landmarks.
+pub fn Topic.follows(self, other: Topic) -> Bool { @position() > other.position() }
+
+fn Topic.position(self) -> (Int, Int) {
+  match self {
+    :tip => (0, 0)
+    :snow_line => (1, 0)
+    :stripe => (2, 0)
+    :ridge(year) => (3, year)
+  }
+}
+
 pub data Landmark { topic: Topic, place: Vec2 }
 
 // Those that the valley has, in the order of `Topic`, with the oldest ridge first. `snow_line` is
