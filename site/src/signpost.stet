@@ -136,16 +136,56 @@ pub fn arrange(wishes: [Wish], window: Area, panels: [Area], earlier: [Sign]) ->
   }
 
   seen = in_view(wishes, window, panels)
+  queue = seen.sorted_by(wish => rank(wish.topic))
   var signs = List<Sign>()
-  for wish in seen.sorted_by(wish => rank(wish.topic)) {
-    choices = poses.map(pose => wish.posed(pose)).filter(sign => {
-      sign.has_room(window, panels, seen) and signs.all(other => sign.is_clear_of(other))
-    })
+  for at, wish in queue {
+    invariant every sign in signs {
+      sign.has_room(window, panels, seen)
+        and any done in queue[..at] { sign.topic == done.topic and sign.dot == done.dot() }
+    }
 
-    if choices.min_by(sign => sign.cost(seen, earlier)) is some(best) { signs.push(best) }
+    invariant every j in 0..signs.size {
+      every i in 0..j { signs[j].is_clear_of(signs[i]) }
+    }
+
+    invariant every done in queue[..at] {
+      (any sign in signs { sign.topic == done.topic })
+        or is_crowded_out(done, signs, window, panels, seen)
+    }
+
+    prove every sign in signs { rank(sign.topic) <= rank(wish.topic) }
+    if wish.best_sign(window, panels, seen, signs, earlier) is some(best) { signs.push(best) }
   }
 
   signs
+}
+
+fn Wish.best_sign(
+  self,
+  window: Area,
+  panels: [Area],
+  seen: [Wish],
+  standing: [Sign],
+  earlier: [Sign],
+) -> Sign? {
+  claim if result is some(sign) {
+    sign.topic == @topic
+      and sign.dot == @dot()
+      and sign.has_room(window, panels, seen)
+      and every other in standing { sign.is_clear_of(other) }
+  } else {
+    every pose in poses {
+      not @posed(pose).has_room(window, panels, seen)
+        or any other in standing { not @posed(pose).is_clear_of(other) }
+    }
+  }
+
+  poses
+    .map(pose => @posed(pose))
+    .filter(
+      sign => sign.has_room(window, panels, seen) and standing.all(other => sign.is_clear_of(other))
+    )
+    .min_by(sign => sign.cost(seen, earlier))
 }
 
 fn in_view(wishes: [Wish], window: Area, panels: [Area]) -> List<Wish> {
