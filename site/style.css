@@ -33,7 +33,7 @@ canvas:focus-visible + .keyboard { display: block; }
 
 /* signpost.stet says where each part of a sign goes, and how large it is. */
 .signs { position: fixed; inset: 0; pointer-events: none; user-select: none; }
-.sign { --tint: var(--forward); }
+.sign { position: absolute; inset: 0; --tint: var(--forward); }
 .sign.stripe { --tint: #ffb3c8; }
 .sign.ridge { --tint: #ffd9a0; }
 .sign > * { position: absolute; box-sizing: border-box; }

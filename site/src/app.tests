@@ -1149,3 +1149,41 @@ test "a countdown stops the tour and closes its card, and the tour starts over i
   leave(tab, 13s)
   expect open_cards(tab) == ["Tip"]
 }
+
+test "a pinch or a pan may begin on a sign, and a long press opens its card" {
+  set_time_limit(48m)
+  tab = open_paused()
+  wait(2s)
+  before = boulder_count(tab)
+  tab.finger_down("Tip", 20.0, 12.0)
+  wait(2s)
+  tab.finger_up()
+  wait(100ms)
+  expect open_cards(tab) == ["Tip"]
+
+  tab.finger_down(css("canvas"), 560.0, 400.0)
+  tab.finger_down("Stripe", 20.0, 12.0, finger: 2)
+  for finger in [1, 2] { tab.finger_up(finger: finger) }
+  tab.finger_down("Stripe", 20.0, 12.0)
+  tab.finger_down(css("canvas"), 560.0, 400.0, finger: 2)
+  tab.finger_move(css("canvas"), 620.0, 440.0, finger: 2)
+  tab.finger_up(finger: 2)
+  tab.finger_up()
+  wait(400ms)
+  expect tab.is_enabled("Zoom out") and boulder_count(tab) == before and open_cards(tab) == ["Tip"]
+
+  // After a pan from a sign, the next touch is still a single finger.
+  tab.click("Look")
+  tab.hover("Snow line")
+  tab.pointer_down()
+  point_at(tab, vec2(0, 60))
+  wait(100ms)
+  tab.pointer_up()
+  expect signs(tab).has("Ridge, year 55") and open_cards(tab) == ["Tip"]
+  tab.click("Signs")
+  tab.click("Rubble")
+  tab.finger_down(css("canvas"), 400.0, 40.0)
+  tab.finger_up()
+  wait(400ms)
+  expect boulder_count(tab) == before + 10
+}

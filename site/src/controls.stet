@@ -41,6 +41,7 @@ pub var tool = Tool.rubble
 pub var rock = opening_rock
 pub var window = Viewport {}
 var pointers = gestures.Pointers()
+var pressed_sign: Topic? = none
 
 pub fn set_tool(chosen: Tool) { @tool = chosen }
 
@@ -56,11 +57,13 @@ pub fn zoom_by(scale: F64) {
   move_view(Motion { x: @window.width / 2.0, y: @window.height / 2.0, scale })
 }
 
-// One finger uses the tool, and a second puts it down so that the two can move the map.
-pub fn press(event: PointerEvent) {
+// One finger uses the tool, and a second puts it down so that the two can move the map. One
+// that lands on a sign uses no tool, but it can still pan or be half of a pinch.
+pub fn press(event: PointerEvent, sign: Topic? = none) {
   if event.button != 0 { return }
   @pointers.press(event)
-  touch(if @pointers.count() > 1 { :cancel } else { :press }, event)
+  @pressed_sign = sign
+  touch(if @pointers.count() > 1 or sign is not none { :cancel } else { :press }, event)
 }
 
 pub fn drag(event: PointerEvent) {
@@ -70,7 +73,9 @@ pub fn drag(event: PointerEvent) {
 
 // Only a tap has anything left to do. A drag has already used the tool, or else moved the map.
 pub fn lift(event: PointerEvent) {
-  touch(if @pointers.lift(event) { :lift } else { :cancel }, event)
+  is_tap = @pointers.lift(event)
+  if is_tap and @pressed_sign is some(topic) { ask(:open_card(topic)) }
+  touch(if is_tap { :lift } else { :cancel }, event)
 }
 
 pub fn cancel(event: PointerEvent) {

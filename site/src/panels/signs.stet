@@ -1,4 +1,5 @@
 // The signs that stand on the map.
+import browser
 import extra/gestures
 import ../controls
 import ../guide
@@ -19,21 +20,23 @@ pub view Signs(open: Topic?) {
   </div>
 }
 
-// The empty handlers keep hold of a pointer, so that a click counts though the sign has moved on.
+// The canvas follows the pointer from here, since the sign may have moved or gone before it lifts.
+fn press(event: PointerEvent, topic: Topic) {
+  document.element("canvas").set_pointer_capture(event.id)
+  controls.press(event, sign: topic)
+}
+
 view Signpost(sign: Sign, is_open: Bool) {
   <div
     class="sign"
-    role="presentation"
     class.ridge={sign.topic is :ridge(_)}
     class.stripe={sign.topic == :stripe}
-    on.pointerdown={}
-    on.pointermove={}
-    on.click={controls.ask(:open_card(sign.topic))}
+    on.pointerdown={press(event, sign.topic)}
   >
     <Part class="pole" area={sign.pole}/>
     <Part class="dot" area={sign.dot}/>
     <Part class="board" area={sign.board}>
-      <button class="plain" aria-expanded={is_open}>{guide.label(sign.topic)}</button>
+      <button class="plain" aria-expanded={is_open} on.click={controls.ask(:open_card(sign.topic))}>{guide.label(sign.topic)}</button>
     </Part>
   </div>
 }
