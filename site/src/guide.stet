@@ -4,6 +4,7 @@ import shading { Vec2, vec2 }
 import ./controls
 import ./landmark { Landmark, Topic }
 import ./signpost { Area, Sign, Wish }
+import ./viewport { Viewport }
 
 // All that lies over the map.
 const panels: [Str; _] = [
@@ -29,7 +30,12 @@ pub fn sign_at(x: F64, y: F64) -> Topic? {
 
 // Call this once the panels have been drawn, since it measures them.
 pub fn post_signs(marks: [Landmark]) {
-  wishes = if controls.are_signs_on { marks.map(mark => wish_for(mark)) } else { List<Wish>() }
+  wishes = if controls.are_signs_on {
+    marks.map(mark => wish_for(mark, controls.window))
+  } else {
+    List<Wish>()
+  }
+
   window = Area {
     left: 0,
     top: 0,
@@ -42,13 +48,13 @@ pub fn post_signs(marks: [Landmark]) {
   @signs = marks.filter_map(mark => posted.first_where(sign => sign.topic == mark.topic))
 }
 
-fn wish_for(mark: Landmark) -> Wish {
-  (x, y) = pixel_of(mark.place)
+fn wish_for(mark: Landmark, window: Viewport) -> Wish {
+  (x, y) = pixel_of(mark.place, window)
 
   // The tip and the ridges are arcs, whose ends curve back up the valley.
   crest = List.filled_by(if mark.topic is :tip | :ridge(_) { 15 } else { 0 }, k => {
     south = F32(k - 7) * 2.5
-    pixel = pixel_of(mark.place + vec2(-south * south / 30, south))
+    pixel = pixel_of(mark.place + vec2(-south * south / 30, south), window)
     Area.around(pixel.0, pixel.1, 4, 4)
   })
 
@@ -56,8 +62,8 @@ fn wish_for(mark: Landmark) -> Wish {
   Wish { topic: mark.topic, x, y, width: label(mark.topic).size * 7 + 22, crest }
 }
 
-fn pixel_of(place: Vec2) -> (Int, Int) {
-  pixel = controls.window.pixel_of(place)
+fn pixel_of(place: Vec2, window: Viewport) -> (Int, Int) {
+  pixel = window.pixel_of(place)
   (whole(pixel.x), whole(pixel.y))
 }
 
