@@ -9,6 +9,9 @@ const board_height = 26
 // This much is left between any two things.
 const gap = 3
 
+// A sign that moves is harder to read and to touch, so it has to save this many pixels of pole.
+const cost_of_moving = 150
+
 pub data Area { left: Int, top: Int, right: Int, bottom: Int }
 
 pub fn Area.around(x: Int, y: Int, across: Int, down: Int) -> Area {
@@ -81,11 +84,10 @@ fn Sign.has_room(self, window: Area, panels: [Area], seen: [Wish]) -> Bool {
     and seen.all(wish => @board.is_clear_of(wish.dot()))
 }
 
-// How bad a choice this is, as so many pixels of pole. A sign that moves is harder to read and to
-// touch, so it takes a good reason to move one, and a better one to make another move.
+// How bad a choice this is, as so many pixels of pole. It's worst to make another sign move.
 fn Sign.cost(self, seen: [Wish], earlier: [Sign]) -> Int {
   is_still = earlier.any(sign => sign.topic == @topic and sign.pose == @pose)
-  (if is_still { 0 } else { 150 })
+  (if is_still { 0 } else { cost_of_moving })
     + @pose.length
     + @pose.slide.abs() * 4
     + seen.sum(wish => wish.crest.count(area => not @board.is_clear_of(area))) * 45
@@ -180,12 +182,22 @@ fn Wish.best_sign(
     }
   }
 
+  // In most frames it stays as it is, and no other pose needs trying.
+  if earlier.first_where(sign => sign.topic == @topic) is some(before) {
+    still = @posed(before.pose)
+    if still.fits(window, panels, seen, standing) and still.cost(seen, earlier) < cost_of_moving {
+      return still
+    }
+  }
+
   poses
     .map(pose => @posed(pose))
-    .filter(
-      sign => sign.has_room(window, panels, seen) and standing.all(other => sign.is_clear_of(other))
-    )
+    .filter(sign => sign.fits(window, panels, seen, standing))
     .min_by(sign => sign.cost(seen, earlier))
+}
+
+fn Sign.fits(self, window: Area, panels: [Area], seen: [Wish], standing: [Sign]) -> Bool {
+  @has_room(window, panels, seen) and standing.all(other => @is_clear_of(other))
 }
 
 fn in_view(wishes: [Wish], window: Area, panels: [Area]) -> List<Wish> {
