@@ -1077,6 +1077,16 @@ test "a card closes with the switch, with a new valley, and when the page is lef
   wait(100ms)
   expect open_cards(tab) == []
 
+  // Nor can a finger that was already on a sign open one afterward.
+  tab.finger_down("Tip", 20.0, 12.0)
+  tab.press_in("Signs", "space")
+  wait(100ms)
+  tab.finger_up()
+  wait(100ms)
+  expect open_cards(tab) == [] and signs(tab) == []
+  tab.click("Signs")
+  wait(100ms)
+
   // It stays while its place is only out of view.
   _ = read_card(tab, "Ridge, year 55")
   tab.click("Zoom in")

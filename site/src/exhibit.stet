@@ -15,7 +15,7 @@ const clock_period = 3600.0
 
 // `unspent` is the part of a month that has passed on the screen, but not yet in the valley.
 // `snow_line` is where the snow is drawn, which eases toward the climate's. `marks` are where the
-// signs point, and `card` is the one that's being explained. `toured` is the sign
+// signs point while they're on. `card` is the sign that's being explained, and `toured` is the one
 // that the tour has reached.
 pub unique type Exhibit {
   valley: Engine,
@@ -57,6 +57,7 @@ pub fn Exhibit.advance(edit self, seconds: F64) {
 
   @snow_line += (weather.snow_line(controls.warmth) - @snow_line) * seconds * 2.0
   @marks = engine.landmarks(@valley, @snow_line).map(mark => mark.gliding(@marks, seconds))
+  if not controls.are_signs_on { @marks.clear() }
   if not @marks.any(mark => @card == mark.topic) { @card = none }
 }
 

@@ -30,12 +30,7 @@ pub fn sign_at(x: F64, y: F64) -> Topic? {
 
 // Call this once the panels have been drawn, since it measures them.
 pub fn post_signs(marks: [Landmark]) {
-  wishes = if controls.are_signs_on {
-    marks.map(mark => wish_for(mark, controls.window))
-  } else {
-    List<Wish>()
-  }
-
+  wishes = marks.map(mark => wish_for(mark, controls.window))
   window = Area {
     left: 0,
     top: 0,

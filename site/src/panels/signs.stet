@@ -36,7 +36,9 @@ view Signpost(sign: Sign, is_open: Bool) {
     <Part class="pole" area={sign.pole}/>
     <Part class="dot" area={sign.dot}/>
     <Part class="board" area={sign.board}>
-      <button class="plain" aria-expanded={is_open} on.click={controls.ask(:open_card(sign.topic))}>{guide.label(sign.topic)}</button>
+      <button class="plain" aria-expanded={is_open} on.click={controls.ask(:open_card(sign.topic))}>
+        {guide.label(sign.topic)}
+      </button>
     </Part>
   </div>
 }
