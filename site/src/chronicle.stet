@@ -77,6 +77,10 @@ fn has_paused(tips: [Int], place: Int) -> Bool {
 }
 
 fn lies_near(boulder: Boulder, spot: Spot) -> Bool {
+  spec squared = (boulder.at.x - spot.x) * (boulder.at.x - spot.x)
+    + (boulder.at.y - spot.y) * (boulder.at.y - spot.y)
+  claim result == (boulder.stage is :rolling | :resting and squared <= 300 * 100 * 300 * 100)
+
   (east, south) = (boulder.at.x - spot.x, boulder.at.y - spot.y)
   boulder.stage != :carried and east * east + south * south <= ridge_reach * ridge_reach
 }
