@@ -23,6 +23,10 @@ It needs a browser that has WebGPU.
     stet prove
     stet test     # takes a quarter of an hour, since the page's tests draw in software
 
+## A question for the owner
+
+**If a tip wavers as its pause ends, is that a new pause?** Say that it melts back a step, covers that step again a month later, and then leaves for good. The first sign is gone. The 15 years before it last left still meet the rule, so the ridge is dated again, with the later year. The other reading would ask for 15 fresh years, and leave a real ridge with no sign. This wasn't seen on Auto, but is common once the climate is set by hand.
+
 ## Signs and cards
 
 The **middle** is the line down the main valley that the readout measures along, and the **tip** is where its unbroken ice ends, in 50-meter steps. A sign points at each of these places, unless that's missing or out of view:
@@ -30,11 +34,13 @@ The **middle** is the line down the main valley that the readout measures along,
 - **Tip,** unless the ice reaches the map's edge.
 - **Snow line,** where the ice along the middle first drops below it.
 - **Stripe,** on a colored stripe that's riding the ice.
-- **Ridge, year 153,** for each dated ridge. One is dated in the month that the tip melts back from a place, if for the 15 years before, the tip was never beyond that place nor over 150 meters short of it, and ten boulders are on the ground within 300 meters. The map's edge never counts. The sign points at the last step that had ice. Once ice covers that step again the sign is gone, and only a new pause earns another.
+- **Ridge, year 153,** for each dated ridge. One is dated in the month that the tip melts back from a place, if for the 15 years before, the tip was never beyond that place nor over 150 meters short of it, and ten boulders are on the ground within 300 meters. The map's edge never counts. The sign points at the last step that had ice. Once ice covers that step again the sign is gone, and only a new pause earns another. Any ice counts, even a painted patch, so there's no sign if the glacier only breaks higher up and leaves ice lying there.
 
-Signs stay upright, never cover each other, a panel or the countdown, and leave the tip and ridges in sight. Where there's no room, the oldest ridge gives way first, and Tip last. The **Signs** switch hides them all, and ridges are still dated while it's off.
+Signs stay upright, never cover each other, a panel or the countdown, and keep off the tip and ridges as far as they can. A place that's under a panel is out of view. Where there's no room, the oldest ridge gives way first, and Tip last. The **Signs** switch hides them all, and ridges are still dated while it's off.
 
-One card or boulder's story is open at a time. A card closes when its place is gone, the signs are switched off, the page becomes unattended or a new valley starts. Touching a sign does nothing to the valley, and a stroke that begins on the map goes on under one.
+One card or boulder's story is open at a time. A card closes when its place is gone, the signs are switched off, the page becomes unattended or a new valley starts, and Escape closes it too. It stays while its place is only out of view. The tour goes by the signs that are showing, in the order above, with the oldest ridge first.
+
+Touching a sign's board or dot does nothing to the valley, by finger or by crosshair, though a pinch or a pan may begin there. A stroke that begins on the map goes on under one.
 
 Two rules must always hold:
 
@@ -66,6 +72,11 @@ These hold for the month and the touch that the page really calls, at any age of
 - **A touch moves no ice and no boulder.** Only the rubble tool adds boulders, of the rock in hand. A finger changes nothing as it lands, or as it's canceled.
 - **The readout's two sums add up.** It counts every boulder, and its ice is within a million cubic meters of what's on the map.
 - **The headline agrees with the speeds that it's given.** Unless the ice is moving forward, it's one of four fixed sentences, none of which has the ice moving or building a ridge. It only says "growing" or "shrinking" if the tip is. It never says "ridge" of a glacier that's reported to be at the map's edge.
+- **A ridge is dated just when the rule says,** and stays just until ice covers its step. The tip really paused there and left in that month, and the step has been bare at the end of every month since. Each dated ridge is offered a sign with its year, and no other place is.
+- **A story's tip figure** is the tip now, less the tip in the month that the chosen boulder fell.
+- **Opening or closing a card, and a stop of the tour, leave the valley exactly as it was.** A card and a story are never open together, a card never outlasts its place, and a new valley has neither open.
+- **The tour's turn comes just at each 15 seconds unattended,** and never while there's a countdown. The countdown's timing, above, doesn't depend on it.
+- **No sign's board or pole covers another's, or a panel, and no board covers a place that's in view or leaves the window.** A place that's in view only goes without a sign if none of its 96 poses has room, or each that has is taken by a sign that ranks as high. That goes by the pixels and the panels' boxes that it's given.
 
 ### Where the proofs stop
 
@@ -77,7 +88,10 @@ A glacier that never moved, and tools that did nothing, would keep all of those 
 - What the controls, keys and tools do, and that a touch chooses the boulder that's drawn under it. That a pinch cancels its first finger, and that a touch does nothing while there's no picture. That controls.stet passes on just the requests that were made, and that **New valley** waits for a yes.
 - That the page tells the countdown of each kind of use, and of a hidden page or a lost GPU. That the controls go back after two minutes, and that the notice shows its seconds and covers no panel. A Mac's quirks with Caps Lock and Command, and a key that's let go in another window, are allowed for but not tested in a browser.
 - That the valley outlasts a lost GPU, even while the screen is asleep.
-- The exact words of every headline.
+- The exact words of every headline, and of a story's comparison. Each card's term, and a ridge's years. The cards never say what the ice or the tip is doing now, which is how they agree with the readout.
+- Finding the places of Tip, Snow line and Stripe, turning places into pixels, measuring the panels, and the signs' ranks. That signs are drawn where they were put, keep off a ridge's crest and don't jitter.
+- That a touch on a sign asks for its card and nothing else, and that the switch, the two minutes and a countdown close one. The tour's order, and its choice of boulder.
+- The scale bar.
 - That the page shows its figures, and its warnings at exactly 180,000 and 200,000 boulders. That test draws no picture.
 - The picture, in a young valley, and the places that it's drawn from. app.tests looks in it for ice, stripes, a ridge, crevasses, snowflakes, a route, gravel, trees and water. Its speed on a real GPU hasn't been measured.
 - That the ice still flows and carries rock after 7,000 years, and that routes stay short. slow/long_day.stet checks that, and says how to run it, since `stet test` doesn't.
@@ -91,10 +105,10 @@ Some indexes and overflows are checked at run time, as is that the currents are 
 - The map's edge is a wall for ice, so a glacier that cold and painted snow have grown to the lake piles up there.
 - A visitor's rockfall lasts fifteen years, and a thirteenth stops the oldest. A storm blows over in twenty.
 - The physics is an exhibit's. Boulders ride on top of the ice and are drawn far too large, ridges don't hold the ice back, and depth beyond 115 meters doesn't make ice flow any more freely. The streams, the lake and the crevasses are scenery.
-- The ice's edge is drawn smoothly, and the thinnest ice isn't drawn, so the picture's edge can differ a little from the cells'.
+- The ice's edge is drawn smoothly, and the thinnest ice isn't drawn, so the picture's edge can differ a little from the cells', and from where Tip points. A sign glides after a place that moves, up to 50 meters behind.
 
 ## The code
 
-It's in site/src. Start with valley.stet, which moves the world on by a month. engine.stet wraps that as Wasm, exhibit.stet runs it by the page's clock, draw/ has the shaders, and panels/ has the controls and the text. attendance.stet has the rules for a page that's left alone, and caretaker.stet listens for visitors and acts on them.
+It's in site/src. Start with valley.stet, which moves the world on by a month. engine.stet wraps that as Wasm, exhibit.stet runs it by the page's clock, draw/ has the shaders, and panels/ has the controls and the text. attendance.stet has the rules for a page that's left alone, and caretaker.stet listens for visitors and acts on them. chronicle.stet dates the ridges, landmark.stet finds the signs' places, signpost.stet stands the signs clear of each other, and guide.stet does that for each frame.
 
-The page uses Stet's look, icons and dialog, extra/gestures, and extra/zoomable's rules and buttons. It leaves out the `Zoomable` frame, which takes every drag for panning, where a drag here has to paint. It also leaves out widgets/shortcuts, whose commands are single presses, where a key here is held to draw, and widgets/toasts, whose notices go by the clock and have fixed words, where the countdown goes by the picture and changes each second.
+The page uses Stet's look, icons and dialog, extra/gestures, and extra/zoomable's rules and buttons. It leaves out the `Zoomable` frame, which takes every drag for panning, where a drag here has to paint. It also leaves out widgets/shortcuts, whose commands are single presses, where a key here is held to draw, and widgets/toasts, whose notices go by the clock and have fixed words, where the countdown goes by the picture and changes each second. Signs don't use widgets/floating, which keeps one box in the window but not clear of others, and cards don't use widgets/tooltips, which open on a hover and close at a press.
