@@ -58,6 +58,7 @@ canvas:focus-visible + .keyboard { display: block; }
   letter-spacing: 0.02em;
   white-space: nowrap;
 }
+.sign button:focus-visible { outline: 2px solid white; outline-offset: 1px; box-shadow: 0 0 0 5px #0f1826; }
 .sign [aria-expanded="true"] { background: var(--tint); color: #0f1826; }
 
 /* The panels lie over the mountains on either side of the tongue, where the ice never goes. */
