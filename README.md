@@ -21,7 +21,7 @@ It needs a browser that has WebGPU.
 
     stet run      # serves it at http://127.0.0.1:8080
     stet prove
-    stet test     # takes a quarter of an hour, since the page's tests draw in software
+    stet test     # takes up to half an hour, since the page's tests draw in software
 
 ## A question for the owner
 
