@@ -3,7 +3,7 @@
 A glacier seen from above, for a mountain visitor center. Five streams of ice merge and squeeze around the valley's corners, drawing fallen rock into long stripes and leaving a curved ridge wherever the tip pauses. A readout puts the ice's speed beside the tip's, to show that a shrinking glacier still flows forward.
 
 - **Rubble:** tap a cliff to start a rockfall in the color you've picked, or drag a line across the ice and watch it bend.
-- **Snow:** paint a storm on the peaks. A dry ravine can grow a tributary of its own.
+- **Snow:** paint snow on the peaks. A drift settles under your finger, and a storm goes on snowing around it. A dry ravine can grow a tributary of its own.
 - **Climate:** slide it colder or warmer. On Auto it warms in steps, and then cools and starts again.
 - **Touch any boulder,** with any tool, to see the route it took, how long that was, and how far the tip has melted back or advanced since the month that it fell.
 - **Touch a sign,** with any tool or by keyboard, for a card that explains it.
@@ -23,9 +23,19 @@ It needs a browser that has WebGPU.
     stet prove
     stet test     # takes up to half an hour, since the page's tests draw in software
 
-## A question for the owner
+## Drifts
 
-**If a tip wavers as its pause ends, is that a new pause?** Say that it melts back a step, covers that step again a month later, and then leaves for good. The first sign is gone. The 15 years before it last left still meet the rule, so the ridge is dated again, with the later year. The other reading would ask for 15 fresh years, and leave a real ridge with no sign. This wasn't seen on Auto, but is common once the climate is set by hand.
+Wherever Snow paints a storm, by finger or by keyboard, a **drift** settles at once, at every speed and while paused. A touch that starts no storm lays no drift.
+
+- Each 50-meter cell whose center is within 120 meters of the tap or stroke, and that has less than 5 meters of ice, is topped up to 5. A stroke's rim may be 15 meters out, either way.
+- A cell with 5 meters or more is left alone, so going over a drift again adds nothing.
+- The drift shows in the next picture, and its shape is plain to see through the cloud.
+- From then on it's ordinary ice, which counts as fallen snow, and flows and melts with the rest. So even while paused, the boulders there are riding it, a ridge whose step it covers loses its sign, and the tip moves on if the drift joins it.
+
+Two rules must always hold:
+
+- A drift settles only where Snow was painted, and never takes ice away or tops a cell up past 5 meters.
+- A valley in which nobody paints snow runs exactly as it did before there were drifts.
 
 ## Signs and cards
 
@@ -35,6 +45,8 @@ The **middle** is the line down the main valley that the readout measures along,
 - **Snow line,** where the ice along the middle first drops below it.
 - **Stripe,** on a colored stripe that's riding the ice.
 - **Ridge, year 153,** for each dated ridge. One is dated in the month that the tip melts back from a place, if for the 15 years before, the tip was never beyond that place nor over 150 meters short of it, and ten boulders are on the ground within 300 meters. The map's edge never counts. The sign points at the last step that had ice. Once ice covers that step again the sign is gone, and only a new pause earns another. Any ice counts, even a painted patch, so there's no sign if the glacier only breaks higher up and leaves ice lying there.
+
+While Signs is on, the snow line itself is drawn across the ice, thin and dashed, so that nobody takes it for a stripe or a route.
 
 Signs stay upright, never cover each other, a panel or the countdown, and keep off the tip and ridges as far as they can. A place that's under a panel is out of view. Where there's no room, the oldest ridge gives way first, and Tip last. The **Signs** switch hides them all, and ridges are still dated while it's off.
 
@@ -53,6 +65,7 @@ Two rules must always hold:
 2. **The ice may not lift a boulder onto its bank.** A carried boulder is never moved onto bare ground that's higher than the surface that it's leaving. It stays aboard and goes on along the bank, until the ice melts from under it. It may still go over the tip or the side onto bare ground that's no higher.
 3. **A valley doesn't outlast a reload.**
 4. **Ice can't leave the map.**
+5. **A tip that wavers as its pause ends still earns a sign.** Say that it melts back a step, covers that step again a month later, and then leaves for good. The first sign is gone. The 15 years before it last left still meet the rule, so the ridge is dated again, with the later year.
 
 ## Its rules
 
