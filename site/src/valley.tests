@@ -131,3 +131,25 @@ test "a glacier that reaches the map's edge flows forward, and its tip goes no f
   expect valley.tip_in(58) == 191
   expect valley.speeds().ice > 0 and valley.speeds().tip < 50
 }
+
+// A hash of every cell's ice and every boulder.
+fn Valley.fingerprint(self) -> Int {
+  numbers = @ice.surface
+    + @rubble.boulders.flat_map(boulder => [boulder.at.x, boulder.at.y, Int(boulder.stage)])
+    + @chronicle.tips
+    + @last_iced
+  var hash = 0
+  for number in numbers { hash = (hash * 31 + number).floor_mod(1_000_000_007) }
+  hash
+}
+
+// These figures were taken from the program as it was before there were drifts.
+test "a valley in which nobody paints snow runs exactly as it always has" {
+  set_time_limit(4m)
+  var valley = Valley.with_history()
+  expect valley.fingerprint() == 664_076_862
+
+  valley.start_rockfall(Crag { place: vec2(34, 75), rock: :quartz })
+  while valley.month < 210 * 12 { valley.pass_month(climate.warmth_in(valley.month)) }
+  expect valley.fingerprint() == 631_811_867
+}
