@@ -71,6 +71,14 @@ pub fn Chronicle.record(edit self, survey: Survey, ice: Ice, fallen: Rubble) {
   @tips.push(tip)
 }
 
+// Call this once a drift has settled, between two months.
+pub fn Chronicle.record_drift(edit self, survey: Survey, ice: Ice) {
+  claim @tips == old @tips
+  claim @ridges == (old @ridges).filter(ridge => ridge.is_bare(survey, ice))
+
+  @ridges.retain(ridge => ridge.is_bare(survey, ice))
+}
+
 fn has_paused(tips: [Int], place: Int) -> Bool {
   tips.size >= pause_months
     and tips[tips.size - pause_months..].all(tip => place - pause_slack <= tip <= place)

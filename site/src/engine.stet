@@ -47,8 +47,8 @@ export fn pass_month(edit engine: Engine, warmth: F64) {
 }
 
 export fn apply(edit engine: Engine, touch: Touch, unspent: F32) {
-  claim engine.valley.is_undisturbed_since(old engine.valley)
-    and engine.changes > old engine.changes
+  claim touch.explains(old engine.valley, engine.valley) and engine.continues(old engine)
+  claim engine.changes > old engine.changes
 
   engine.hand.touch(edit engine.valley, touch, unspent)
   engine.changes += 1

@@ -30,13 +30,20 @@ pub fn Hand.new() -> Hand { Hand {} }
 
 // `unspent` says how far along their moves the boulders are drawn.
 pub fn Hand.touch(edit self, edit world: Valley, touch: Touch, unspent: F32) {
-  claim world.is_undisturbed_since(old world)
   claim touch.explains(old world, world)
 
   // A finger that has only just landed may be half of a pinch, so it changes nothing yet. Nor does
   // it if it's canceled.
   claim if touch.phase is :press | :cancel {
     identical(world, old world) and @chosen == old @chosen
+  }
+
+  // A tap of snow lays a drift just where it landed, unless it chooses a boulder.
+  claim if touch.phase == :lift and touch.tool == :snow {
+    match old @finger {
+      :landed(place, none) => world.has_drift_along([place], old world)
+      else => identical(world, old world)
+    }
   }
 
   match touch.phase {
@@ -58,7 +65,7 @@ pub fn Hand.touch(edit self, edit world: Valley, touch: Touch, unspent: F32) {
 
 // Acts where the finger landed. A boulder there is chosen, whichever tool is in hand.
 fn Hand.begin(edit self, edit world: Valley, touch: Touch) {
-  claim world.is_undisturbed_since(old world) and touch.explains(old world, world)
+  claim touch.explains(old world, world)
 
   :landed(place, boulder) = @finger else return
   if boulder is not none {
@@ -73,7 +80,7 @@ fn Hand.begin(edit self, edit world: Valley, touch: Touch) {
     :rubble => {
       crag = Crag { place, rock: touch.rock }
       for _ in 0..first_boulders {
-        invariant world.is_undisturbed_since(old world) and touch.explains(old world, world)
+        invariant touch.explains(old world, world)
 
         world.tip_boulder(crag)
       }
@@ -84,7 +91,7 @@ fn Hand.begin(edit self, edit world: Valley, touch: Touch) {
 }
 
 fn Hand.drag(edit self, edit world: Valley, touch: Touch) {
-  claim world.is_undisturbed_since(old world) and touch.explains(old world, world)
+  claim touch.explains(old world, world)
 
   var place = match @finger {
     :on_boulder(start) if (touch.place - start).length() >= touch.reach * 2 => start
@@ -92,16 +99,22 @@ fn Hand.drag(edit self, edit world: Valley, touch: Touch) {
     else => return
   }
 
+  var stroke = List<Vec2>()
   while (touch.place - place).length() >= stroke_spacing {
     place += (touch.place - place).normalize_or_zero() * stroke_spacing
-    match touch.tool {
-      :pan => {}
-      :snow => world.paint_snow(place)
-      :rubble => world.tip_boulder(Crag { place, rock: touch.rock })
-    }
+    stroke.push(place)
   }
 
   @finger = :drawing(place)
+  match touch.tool {
+    :pan => {}
+    :snow => world.paint_stroke(stroke)
+    :rubble => for step in stroke {
+      invariant touch.explains(old world, world)
+
+      world.tip_boulder(Crag { place: step, rock: touch.rock })
+    }
+  }
 }
 
 pub fn Hand.chosen_journey(self, world: Valley) -> Journey? {
@@ -114,9 +127,11 @@ pub fn Hand.choose_boulder(edit self, number: Int) { @chosen = number }
 
 pub fn Hand.forget_boulder(edit self) { @chosen = none }
 
-// Only the rubble tool adds boulders, and they're of the rock that was picked.
-spec fn Touch.explains(self, before: Valley, after: Valley) -> Bool {
-  every k, boulder in after.rubble.boulders {
+// Only the snow tool changes the ice. Only the rubble tool adds boulders, and they're of the rock
+// that was picked.
+pub spec fn Touch.explains(self, before: Valley, after: Valley) -> Bool {
+  if @tool == :snow { return after.is_only_drifted_since(before) }
+  after.is_undisturbed_since(before) and every k, boulder in after.rubble.boulders {
     k < before.rubble.boulders.size or (@tool == :rubble and boulder.rock == @rock)
   }
 }

@@ -53,6 +53,13 @@ pub spec fn Rubble.continues(self, earlier: Rubble) -> Bool {
   }
 }
 
+// No boulder has come, gone or changed, except that some may have been taken aboard the ice.
+pub spec fn Rubble.is_unmoved_since(self, earlier: Rubble) -> Bool {
+  @boulders.size == earlier.boulders.size and every k, before in earlier.boulders {
+    @boulders[k] == before or @boulders[k] == Boulder { ..before, stage: :carried }
+  }
+}
+
 pub fn Rubble.new() -> Rubble { Rubble { boulders: [] } }
 
 // Lets a boulder fall, unless the supply has run out.
@@ -77,6 +84,19 @@ pub fn Rubble.tip(edit self, rock: Rock, at: Spot, ice: Ice, month: Int) {
     moved_in: month,
     route: [at.waypoint()],
   })
+}
+
+// Snow has settled between two months, so any boulder that now has ice beneath it is riding that.
+pub fn Rubble.take_aboard(edit self, ice: Ice) {
+  claim @boulders.size == old @boulders.size
+  claim every k, before in old @boulders {
+    is_on_ice = ice.surface[before.at.cell()] > ice.bed[before.at.cell()]
+    @boulders[k] == Boulder { ..before, stage: if is_on_ice { :carried } else { before.stage } }
+  }
+
+  for edit boulder in @boulders {
+    if ice.depth(boulder.at.cell()) > 0 { boulder.stage = :carried }
+  }
 }
 
 // Moves each boulder that isn't resting by what `push` gives for it.

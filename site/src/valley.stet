@@ -3,10 +3,12 @@ import shading { Vec2 }
 import ./chronicle { Chronicle }
 import ./cliffs { Cliffs, Crag }
 import ./climate
+import ./drift
 import ./flow { Currents }
 import ./grid
 import ./ice { Ice }
 import ./rubble { Rubble }
+import ./spot { Spot }
 import ./survey { Speeds, Survey }
 import ./terrain { Land }
 import ./transport
@@ -35,7 +37,11 @@ pub type Valley {
   claim @chronicle.tips.size == @month + 1
   claim every method {
     if @month == old @month {
-      @chronicle == old @chronicle
+      @chronicle.tips == old @chronicle.tips
+        and every ridge in old @chronicle.ridges {
+          @chronicle.ridges.has(ridge) == ridge.is_bare(@survey, @ice)
+        }
+        and every ridge in @chronicle.ridges { (old @chronicle.ridges).has(ridge) }
     } else {
       @chronicle.tips == old @chronicle.tips + [@survey.stakes_on(@ice)]
     }
@@ -103,7 +109,21 @@ pub fn Valley.with_history() -> Valley {
   valley
 }
 
-pub fn Valley.paint_snow(edit self, place: Vec2) { @weather.paint(place, storm_radius) }
+pub fn Valley.paint_snow(edit self, place: Vec2) { @paint_stroke([place]) }
+
+// Starts a storm and lays a drift at each place. It takes them together, since it has to look at
+// every boulder afterward.
+pub fn Valley.paint_stroke(edit self, places: [Vec2]) {
+  claim @is_only_drifted_since(old self)
+  claim @has_drift_along(places, old self)
+
+  for place in places { @weather.paint(place, storm_radius) }
+  cells = places.flat_map(place => drift.cells_under(Spot.nearest(place)))
+  drift.settle(edit @ice, cells)
+  for cell in cells { @last_iced[cell] = @month }
+  @rubble.take_aboard(@ice)
+  @chronicle.record_drift(@survey, @ice)
+}
 
 pub fn Valley.tip_boulder(edit self, crag: Crag) { crag.shed(edit @rubble, @ice, @month) }
 
@@ -189,7 +209,27 @@ fn Valley.next_currents(self) -> Currents {
   currents
 }
 
-// A touch may add boulders, but leaves the ice and the earlier boulders just as they were.
+// Each cell within 120 meters of any of the places has been topped up to 5 meters, and no other has
+// changed.
+pub spec fn Valley.has_drift_along(self, places: [Vec2], earlier: Valley) -> Bool {
+  every cell in 0..grid.cell_count {
+    is_reached = any place in places { drift.reaches(Spot.nearest(place), cell) }
+    before = earlier.ice.depth(cell)
+    @ice.depth(cell) == if is_reached { max(before, 5 * 1000) } else { before }
+  }
+}
+
+// Snow takes no ice away, tops no cell up past 5 meters, and moves no boulder.
+pub spec fn Valley.is_only_drifted_since(self, earlier: Valley) -> Bool {
+  @month == earlier.month
+    and @ice.melted == earlier.ice.melted
+    and @rubble.is_unmoved_since(earlier.rubble)
+    and every cell in 0..grid.cell_count {
+      earlier.ice.depth(cell) <= @ice.depth(cell) <= max(earlier.ice.depth(cell), 5 * 1000)
+    }
+}
+
+// Any other touch may add boulders, but leaves the ice and the earlier boulders just as they were.
 pub spec fn Valley.is_undisturbed_since(self, earlier: Valley) -> Bool {
   @month == earlier.month
     and @ice == earlier.ice

@@ -10,7 +10,7 @@ import ../weather
 
 table hint(tool: Tool) -> Str {
   :rubble => "Tap a cliff, or drag across the ice."
-  :snow   => "Paint a storm on the peaks."
+  :snow   => "Paint snow on the peaks."
   :pan    => "Drag the map, and pinch or scroll to zoom."
 }
 
