@@ -1,7 +1,7 @@
 // Where the tip has been in each month of a valley's life, and the ridges that it has left. Tips
 // are in steps along the middle, from the valley's head.
 import shading { Vec2 }
-import ./grid { cell_meters }
+import ./grid
 import ./ice { Ice }
 import ./rubble { Boulder, Rubble }
 import ./spot { Spot }
@@ -18,9 +18,16 @@ const ridge_reach = 30_000
 // The tip melted back from `tip` in the month `left_in`.
 pub data Ridge { tip: Int, left_in: Int }
 
-// `tips` has the tip for each month so far. `ridges` has those that still stand, oldest first.
-pub type Chronicle { pub readonly tips: List<Int>, pub readonly ridges: List<Ridge> = [] }
-  where tips.size > 0
+// A drift carried the tip on to `tip` partway through a month, when `boulders` had fallen so far.
+data Leap { tip: Int, month: Int, boulders: Int }
+
+// `tips` has the tip for each month so far, as that month's flow and weather left it. `ridges` has
+// those that still stand, oldest first.
+pub type Chronicle {
+  pub readonly tips: List<Int>,
+  pub readonly ridges: List<Ridge> = [],
+  leaps: List<Leap> = [],
+} where tips.size > 0
   claim every tip in @tips { tip >= 0 }
   // The tip really paused at each ridge, and really left it in that month.
   claim every ridge in @ridges { ends_pause(@tips, ridge) }
@@ -30,8 +37,16 @@ pub fn Chronicle.new() -> Chronicle { Chronicle { tips: [0] } }
 
 pub fn Chronicle.tip(self) -> Int { @tips[@tips.size - 1] }
 
-// The meters that the tip has advanced since a month, which are negative if it has melted back.
-pub fn Chronicle.advance_since(self, month: Int) -> Int { (@tip() - @tips[month]) * cell_meters }
+// Where the tip was when the boulder with this number fell, in this month.
+pub fn Chronicle.tip_at_fall(self, number: Int, month: Int) -> Int {
+  claim @has_leap_in(month) or result == @tips[month]
+
+  @leaps.last_where(leap => leap.month == month and leap.boulders <= number)?.tip else @tips[month]
+}
+
+pub spec fn Chronicle.has_leap_in(self, month: Int) -> Bool {
+  any leap in @leaps { leap.month == month }
+}
 
 // The last step of the middle that had ice.
 pub fn Ridge.place(self, survey: Survey) -> Vec2 { survey.stakes[@tip - 1] }
@@ -72,11 +87,21 @@ pub fn Chronicle.record(edit self, survey: Survey, ice: Ice, fallen: Rubble) {
 }
 
 // Call this once a drift has settled, between two months.
-pub fn Chronicle.record_drift(edit self, survey: Survey, ice: Ice) {
+pub fn Chronicle.record_drift(edit self, survey: Survey, ice: Ice, fallen: Rubble) {
   claim @tips == old @tips
   claim @ridges == (old @ridges).filter(ridge => ridge.is_bare(survey, ice))
 
+  // The next boulder to fall is compared with the tip as it is now, and no earlier one is.
+  claim @tip_at_fall(fallen.boulders.size, @tips.size - 1) == survey.stakes_on(ice)
+  claim every number in 0..fallen.boulders.size {
+    every month in 0..@tips.size {
+      @tip_at_fall(number, month) == (old self).tip_at_fall(number, month)
+    }
+  }
+
   @ridges.retain(ridge => ridge.is_bare(survey, ice))
+  leap = Leap { tip: survey.stakes_on(ice), month: @tips.size - 1, boulders: fallen.boulders.size }
+  if leap.tip != @tip_at_fall(leap.boulders, leap.month) { @leaps.push(leap) }
 }
 
 fn has_paused(tips: [Int], place: Int) -> Bool {

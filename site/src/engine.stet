@@ -69,7 +69,7 @@ export fn landmarks(engine: Engine, snow_line: F64) -> List<Landmark> {
 export fn has_chosen(engine: Engine) -> Bool { engine.hand.chosen is not none }
 
 export fn chosen_journey(engine: Engine) -> Journey? {
-  spec tips = engine.valley.chronicle.tips
+  spec chronicle = engine.valley.chronicle
 
   // The route that's shown is the chosen boulder's own, and so is the month that it's compared
   // with.
@@ -78,7 +78,8 @@ export fn chosen_journey(engine: Engine) -> Journey? {
     engine.hand.chosen == shown.number
       and engine.valley.rubble.boulders.get(shown.number) is some(boulder)
       and shown.tells_of(shown.number, boulder)
-      and shown.tip_advance == (tips[engine.valley.month] - tips[boulder.fell_in]) * 50
+      and shown.tip_advance
+        == (engine.valley.tip() - chronicle.tip_at_fall(shown.number, boulder.fell_in)) * 50
   }
 
   engine.hand.chosen_journey(engine.valley)

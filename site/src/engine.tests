@@ -100,3 +100,33 @@ test "a boulder's story compares the tip now with the month when it fell" {
     expect chosen_journey(engine)?.tip_advance == meters
   }
 }
+
+fn tip_advance_of(edit engine: Engine, number: Int) -> Int? {
+  engine.hand.choose_boulder(number)
+  chosen_journey(engine)?.tip_advance
+}
+
+test "a drift that joins the tip moves it at once, for its sign and for each boulder's story" {
+  set_time_limit(2m)
+  var engine = start()
+  (middle, first) = (copy engine.valley.survey.stakes, boulder_count(engine))
+  crag = Crag { place: vec2(187, 38), rock: :quartz }
+
+  // The ice ends with step 164, and a drift on a step covers two more each way.
+  for step in [165, 169] {
+    engine.valley.tip_boulder(crag)
+    engine.valley.paint_snow(middle[step])
+    expect landmarks(engine, 2400.0)[0] == Landmark { topic: :tip, place: middle[step + 2] }
+  }
+
+  engine.valley.tip_boulder(crag)
+  expect [0, 1, 2].map(k => tip_advance_of(edit engine, first + k)) == [350, 200, 0]
+
+  // The drifts last out the next month.
+  pass_month(edit engine, 0.0)
+  expect [0, 1, 2].map(k => tip_advance_of(edit engine, first + k)) == [350, 200, 0]
+
+  engine.valley.paint_stroke(middle[170..])
+  expect figures(engine).speeds.is_at_edge
+  expect landmarks(engine, 2400.0).map(mark => mark.topic) == [:snow_line, :stripe]
+}

@@ -1,6 +1,7 @@
 // What a visitor's finger does to the valley.
 import shading { Vec2 }
 import ./cliffs { Crag }
+import ./grid
 import ./journey { Journey }
 import ./rubble { Rock }
 import ./valley { Valley }
@@ -120,7 +121,8 @@ fn Hand.drag(edit self, edit world: Valley, touch: Touch) {
 pub fn Hand.chosen_journey(self, world: Valley) -> Journey? {
   number = try @chosen
   boulder = world.rubble.boulders[number]
-  Journey.of(number, boulder, world.month, world.chronicle.advance_since(boulder.fell_in))
+  steps = world.tip() - world.chronicle.tip_at_fall(number, boulder.fell_in)
+  Journey.of(number, boulder, world.month, steps * grid.cell_meters)
 }
 
 pub fn Hand.choose_boulder(edit self, number: Int) { @chosen = number }

@@ -1,5 +1,4 @@
 import shading { vec2 }
-import ./grid
 
 fn quartz(phase: Phase, x: F32, y: F32, tool: Tool = :rubble) -> Touch {
   Touch { phase, place: vec2(x, y), reach: 0.5, tool, rock: :quartz }

@@ -38,7 +38,7 @@ pub fn all_in(world: Valley, marked: Stripe?, snow_line: F64) -> List<Landmark> 
     }
   }
 
-  iced = world.survey.stakes[..world.chronicle.tip()]
+  iced = world.survey.stakes[..world.tip()]
   var marks = List<Landmark>()
   if 0 < iced.size < world.survey.stakes.size {
     marks.push(Landmark { topic: :tip, place: iced[iced.size - 1] })

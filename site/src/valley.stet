@@ -122,7 +122,7 @@ pub fn Valley.paint_stroke(edit self, places: [Vec2]) {
   drift.settle(edit @ice, cells)
   for cell in cells { @last_iced[cell] = @month }
   @rubble.take_aboard(@ice)
-  @chronicle.record_drift(@survey, @ice)
+  @chronicle.record_drift(@survey, @ice, @rubble)
 }
 
 pub fn Valley.tip_boulder(edit self, crag: Crag) { crag.shed(edit @rubble, @ice, @month) }
@@ -178,6 +178,9 @@ pub fn Valley.pass_month(edit self, warmth: F64) {
 pub fn Valley.years_bare(self, cell: grid.Cell) -> F32 {
   min(F32(@month - @last_iced[cell]) / 12, ancient_years)
 }
+
+// The steps of unbroken ice along the middle. A drift can add to them between two months.
+pub fn Valley.tip(self) -> Int { @survey.stakes_on(@ice) }
 
 pub fn Valley.speeds(self) -> Speeds { @survey.speeds(@ice, @currents) }
 
