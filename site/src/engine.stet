@@ -112,6 +112,7 @@ pub data Cells {
   south: List<F32>,
   years_bare: List<F32>,
   storm: List<F32>,
+  freshness: List<F32>,
 }
 
 export fn cells(engine: Engine) -> Cells {
@@ -123,6 +124,7 @@ export fn cells(engine: Engine) -> Cells {
     south: List.filled_by(cell_count, cell => world.currents.in_cell(cell).y),
     years_bare: List.filled_by(cell_count, cell => world.years_bare(cell)),
     storm: world.weather.storms.map(storm => F32(storm)),
+    freshness: List.filled_by(cell_count, cell => world.freshness(cell)),
   }
 }
 

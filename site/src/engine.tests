@@ -26,6 +26,7 @@ test "what's handed over to be drawn is the valley's own ice and boulders" {
   expect (map.surface[icy] - map.depth[icy] - lands(engine)[icy].altitude).abs() < 0.01
   expect vec2(map.east[icy], map.south[icy]) == engine.valley.currents.at(vec2(20.5, 56.5))
   expect (map.years_bare[icy], map.years_bare[bare]) == (0, 200)
+  expect 0.4 < map.freshness[icy] < 0.6 and map.freshness[bare] == 0
   expect map.storm[icy] > 0.8 and map.storm[bare] == 0 and map.depth[bare] == 0
 }
 

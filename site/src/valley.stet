@@ -19,7 +19,11 @@ const storm_radius: F32 = 9
 // Ground that has been bare this long shows no sign of the ice.
 const ancient_years = 200
 
-// `last_iced` is the latest month in which each cell had ice on it.
+// A drift looks like the rest of the ice after this many months.
+const fresh_months = 72
+
+// `last_iced` is the latest month in which each cell had ice on it, and `last_drifted` is the
+// latest in which a drift reached it.
 pub type Valley {
   pub readonly lands: List<Land>,
   pub readonly ice: Ice,
@@ -30,6 +34,7 @@ pub type Valley {
   cliffs: Cliffs,
   pub readonly survey: Survey,
   last_iced: List<Int>,
+  last_drifted: List<Int>,
   pub readonly month: Int = 0,
 }
   claim every method { @continues(old self) }
@@ -89,6 +94,7 @@ pub fn Valley.new() -> Valley {
     rubble: Rubble(),
     cliffs: Cliffs(lands),
     last_iced: List.filled(grid.cell_count, -12 * ancient_years),
+    last_drifted: List.filled(grid.cell_count, -fresh_months),
     survey: Survey(terrain.center_line()),
     lands,
   }
@@ -120,7 +126,7 @@ pub fn Valley.paint_stroke(edit self, places: [Vec2]) {
   for place in places { @weather.paint(place, storm_radius) }
   cells = places.flat_map(place => drift.cells_under(Spot.nearest(place)))
   drift.settle(edit @ice, cells)
-  for cell in cells { @last_iced[cell] = @month }
+  for cell in cells { (@last_iced[cell], @last_drifted[cell]) = (@month, @month) }
   @rubble.take_aboard(@ice)
   @chronicle.record_drift(@survey, @ice, @rubble)
 }
@@ -177,6 +183,11 @@ pub fn Valley.pass_month(edit self, warmth: F64) {
 // How long a cell has been free of ice, which is how long plants have had to grow there.
 pub fn Valley.years_bare(self, cell: grid.Cell) -> F32 {
   min(F32(@month - @last_iced[cell]) / 12, ancient_years)
+}
+
+// This is 1.0 where a drift has just settled, and fades to 0.0. It's only for the picture.
+pub fn Valley.freshness(self, cell: grid.Cell) -> F32 {
+  max(1 - F32(@month - @last_drifted[cell]) / fresh_months, 0)
 }
 
 // The steps of unbroken ice along the middle. A drift can add to them between two months.

@@ -1,20 +1,24 @@
 // The state of each cell, as textures that the shaders can read at any place.
 import gpu
 import graphics as g { Texture }
-import shading { Vec2, rgba, vec2 }
+import shading { Vec2, rgba, smoothstep, vec2 }
 import ../grid { columns, rows }
 import ../engine { Cells }
 import ./light { read_map, read_smoothly }
 
-pub type Fields { body: Texture, conditions: Texture }
+pub type Fields { body: Texture, conditions: Texture, drifts: Texture }
 
 // The ice at one place, in meters. `presence` passes 0.5 at its edge.
 pub data Body { slope: Vec2, depth: F32, presence: F32 }
+
+// A fresh drift at one place. `presence` passes 0.5 at its edge, and `freshness` fades from 1.0.
+pub data Drift { presence: F32, freshness: F32 }
 
 pub fn Fields.new() -> Fields {
   Fields {
     body: g.create_writable_texture(columns, rows),
     conditions: g.create_writable_texture(columns, rows),
+    drifts: g.create_writable_texture(columns, rows),
   }
 }
 
@@ -40,6 +44,14 @@ pub fn Fields.update(self, cells: Cells) {
       value_at(storms, x, y),
     )
   )
+
+  // A drift goes as it melts, and there's none to see on deep ice.
+  freshness = gpu.Buffer.of(cells.freshness)
+  @drifts.fill((x, y) => {
+    (fresh, depth) = (value_at(freshness, x, y), value_at(depths, x, y))
+    presence = if fresh > 0 { smoothstep(0, 1, depth) } else { 0 }
+    rgba(presence, presence * smoothstep(0, 0.6, fresh) * smoothstep(45, 20, depth), 0, 0)
+  })
 }
 
 fn value_at(values: gpu.Buffer<F32>, x: Int, y: Int) -> F32 {
@@ -49,6 +61,11 @@ fn value_at(values: gpu.Buffer<F32>, x: Int, y: Int) -> F32 {
 pub fn Fields.body_at(self, place: Vec2) -> Body {
   body = read_smoothly(@body, place)
   Body { slope: body.rg(), depth: body.b, presence: body.a }
+}
+
+pub fn Fields.drift_at(self, place: Vec2) -> Drift {
+  drift = read_smoothly(@drifts, place)
+  Drift { presence: drift.r, freshness: drift.g / max(drift.r, 0.001) }
 }
 
 // In cells a month.

@@ -94,7 +94,12 @@ fn Scene.color_at(self, place: Vec2, shot: Shot) -> Rgb {
   var color = black
   if ice < 1 { color += @land_color(place, rock, shot) * (1 - ice) }
   if ice > 0 { color += @ice_color(place, rock, body, shot) * ice }
-  snowfall.under_cloud(color, place, @fields.storm_at(place), shot.seconds)
+
+  // A drift is only fresh while the storm that came with it lasts.
+  storm = @fields.storm_at(place)
+  if storm <= 0 { return color }
+  clouded = snowfall.under_cloud(color, place, storm, shot.seconds)
+  snowfall.with_drift(clouded, @fields.drift_at(place), rock, blur)
 }
 
 fn Scene.land_color(self, place: Vec2, rock: Bedrock, shot: Shot) -> Rgb {

@@ -5,19 +5,28 @@ import graphics { RenderPass }
 import shading { Quad, Rgb, Vec2, Vec3, direction, fract, mix, rgb, smoothstep, vec2, white }
 import ../grid
 import ../viewport { Lens }
-import ./fields { Fields }
+import ./fields { Drift, Fields }
+import ./ground
 import ./light { dice, mottle }
+import ./relief { Bedrock }
 
 const storm_blue = rgb(0.2, 0.3, 0.56)
 
 // Cloud is darker than the snowfields and paler than the rock, so it shows over both.
 pub fn under_cloud(color: Rgb, place: Vec2, storm: F32, seconds: F32) -> Rgb {
-  if storm <= 0 { return color }
   billow = mottle(place * 0.22 - vec2(0.5, 0.15) * seconds)
   color.mix(
     storm_blue.mix(white, billow * billow * 1.3),
     smoothstep(0, 0.9, storm) * mix(0.3, 0.85, billow),
   )
+}
+
+// A fresh drift shines through the cloud, even on a crest where such thin ice wouldn't be drawn.
+// The shade around it keeps its shape plain against a white billow or a snowfield.
+pub fn with_drift(color: Rgb, drift: Drift, rock: Bedrock, blur: F32) -> Rgb {
+  shaded = color.mix(storm_blue * 0.5, smoothstep(0, 0.2, drift.presence) * 0.9)
+  snow = ground.snow.times(light.on_slope(rock.slope, rock.sun(5)) * 0.12 + 0.93)
+  color.mix(shaded.mix(snow, smoothstep(0.45 - blur, 0.45 + blur, drift.presence)), drift.freshness)
 }
 
 // There are flakes all over the map, but only those in a storm have any size.
