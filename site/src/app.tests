@@ -1064,6 +1064,39 @@ test "the signs point at their places as the view is zoomed, panned and turned" 
   expect tab.bounding_boxes(css(".board")).all(board => board.width > board.height)
 }
 
+// The green in 25 rows of 21 pixels, from just south of a pixel. Signs stand to the north.
+fn greens_below(tab: BrowserTab, x: F64, y: F64) -> List<List<Int>> {
+  glance(tab)
+  List.filled_by(25, row => List.filled_by(21, column => {
+    Int(tab.color_at(css("canvas"), x - 14.0 + F64(column), y + 7.0 + F64(row)).g)
+  }))
+}
+
+test "a thin dashed line runs from the Snow line sign's dot, until Signs is switched off" {
+  set_time_limit(48m)
+  tab = open_paused()
+  for goal in [102, 210] {
+    if goal > year(tab) { go_to(tab, goal) }
+    wait(3s)
+    dot = tab.bounding_boxes(css(".sign .dot"))[1]
+    shown = greens_below(tab, dot.x + 5.0, dot.y + 5.0)
+    tab.click("Signs")
+    hidden = greens_below(tab, dot.x + 5.0, dot.y + 5.0)
+    tab.click("Signs")
+
+    // In each row, how far east of the dot the pixels are that the line darkens.
+    inked = List.filled_by(
+      25,
+      row => List
+        .filled_by(21, column => column - 14)
+        .filter(east => shown[row][east + 14] < hidden[row][east + 14] * 2 / 3),
+    )
+    dashes = List.filled_by(24, row => inked[row].is_empty() and not inked[row + 1].is_empty())
+    expect dashes.count(is_start => is_start) >= 2 and inked.all(row => row.size <= 3)
+    expect inked[..6].any(row => row.any(east => east.abs() <= 4))
+  }
+}
+
 // ## Cards
 
 fn middle_of(tab: BrowserTab, target: Str) -> Vec2 {

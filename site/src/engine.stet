@@ -1,6 +1,8 @@
 // The page's only way to reach the valley. This module and all that it imports are built as Wasm,
 // which is over twice as fast here. Whatever it returns is copied, so the large results are plain
 // lists of numbers.
+import shading { Vec2 }
+import ./contour { Segment }
 import ./grid { cell_count }
 import ./hand { Hand, Touch }
 import ./journey { Journey }
@@ -103,6 +105,13 @@ export fn forget_boulder(edit engine: Engine) {
 // ## For drawing
 
 export fn lands(engine: Engine) -> List<Land> { engine.valley.lands }
+
+// The snow line, whose `altitude` is in meters. Its sign's dot goes by whole cells and glides, so
+// it can be a few meters higher or lower, and the line is drawn at that height to pass through it.
+export fn snow_line(engine: Engine, altitude: F64, dot: Vec2?) -> List<Segment> {
+  ice = engine.valley.ice
+  contour.across(ice, dot.map(place => contour.altitude_at(ice, place)) else (altitude * 1000.0))
+}
 
 // Each list has a number for each cell. Heights are in meters, and velocities in cells a month.
 pub data Cells {

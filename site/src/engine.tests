@@ -2,6 +2,7 @@ import shading { Vec2, vec2 }
 import ./cliffs { Crag }
 import ./climate
 import ./rubble { Rock }
+import ./weather
 
 test "what's handed over to be drawn is the valley's own ice and boulders" {
   var engine = Engine { valley: Valley() }
@@ -130,4 +131,37 @@ test "a drift that joins the tip moves it at once, for its sign and for each bou
   engine.valley.paint_stroke(middle[170..])
   expect figures(engine).speeds.is_at_edge
   expect landmarks(engine, 2400.0).map(mark => mark.topic) == [:snow_line, :stripe]
+}
+
+test "the snow line passes through its sign's dot, all through a cycle of climate" {
+  set_time_limit(4m)
+  var engine = start()
+  for year in 102..352 by 4 {
+    pass_until(edit engine, year)
+    altitude = weather.snow_line(climate.warmth_in(month(engine)))
+    dot = landmarks(engine, altitude).first_where(mark => mark.topic == :snow_line)?.place
+      else panic("the ice always crosses it on Auto")
+    line = snow_line(engine, altitude, dot)
+
+    // That's under two pixels at the closest zoom.
+    expect line.any(
+      segment => List
+        .filled_by(101, k => segment.from.mix(segment.to, F32(k) / 100))
+        .any(place => (place - dot).length() < 0.05)
+    )
+    expect line.all(
+      segment => (contour.altitude_at(engine.valley.ice, segment.from) / 1000.0 - altitude).abs()
+        < 10.0
+    )
+  }
+}
+
+test "the snow line is drawn on painted ice, though the middle has none for a sign" {
+  var engine = Engine { valley: Valley() }
+  peak = vec2(87.5, 66.5)
+  altitude = F64(lands(engine)[grid.cell_at(peak)].altitude)
+  expect snow_line(engine, altitude, none) == []
+  engine.valley.paint_snow(peak)
+  line = snow_line(engine, altitude, none)
+  expect line.size > 3 and line.all(segment => (segment.from - peak).length() < 4)
 }

@@ -2,6 +2,7 @@
 import browser
 import graphics
 import ./climate
+import ./contour { Segment }
 import ./controls
 import ./draw/scene { Scene, Shot }
 import ./engine { Engine }
@@ -112,6 +113,11 @@ pub fn Exhibit.boulder_count(self) -> Int { engine.boulder_count(@valley) }
 
 pub fn Exhibit.figures(self) -> Report { engine.figures(@valley) }
 
+fn Exhibit.dashed_line(self) -> List<Segment> {
+  if not controls.are_signs_on { return [] }
+  engine.snow_line(@valley, @snow_line, @marks.first_where(mark => mark.topic == :snow_line)?.place)
+}
+
 pub fn Exhibit.new_scene(self, canvas: HTMLCanvasElement) -> Scene {
   graphics.resize_to_display(canvas)
   Scene(@valley, canvas)
@@ -121,7 +127,7 @@ pub fn Exhibit.draw(self, edit picture: Scene, canvas: HTMLCanvasElement) {
   graphics.resize_to_display(canvas)
   controls.resize(F64(canvas.client_width), F64(canvas.client_height))
   picture.follow(@valley, @unspent)
-  picture.draw(canvas, @journey(), Shot {
+  picture.draw(canvas, @journey(), @dashed_line(), Shot {
     lens: controls.window.lens(),
     seconds: F32(@seconds.floor_mod(clock_period)),
     route_seconds: F32((@seconds - @chosen_at).floor_mod(clock_period)),

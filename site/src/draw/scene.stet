@@ -2,6 +2,7 @@
 import browser
 import graphics as g
 import shading { Rgb, Vec2, black, rgb, smoothstep }
+import ../contour { Segment }
 import ../engine { Engine }
 import ../journey { Journey }
 import ../viewport { Lens }
@@ -13,6 +14,7 @@ import ./ground
 import ./light
 import ./relief { Bedrock, Relief }
 import ./route
+import ./snow_line
 import ./snowfall { Flakes }
 import ./stones { Stones }
 
@@ -71,12 +73,19 @@ pub fn Scene.follow(edit self, valley: Engine, unspent: F64) {
   @stones.spread_grit(@unspent)
 }
 
-pub fn Scene.draw(self, canvas: HTMLCanvasElement, chosen: Journey?, shot: Shot) {
+pub fn Scene.draw(
+  self,
+  canvas: HTMLCanvasElement,
+  chosen: Journey?,
+  dashed: [Segment],
+  shot: Shot,
+) {
   g.Frame.new(canvas).render_to_screen(black, (edit pass) => {
     pass.camera = shot.lens.camera
     pass.fill(pixel => @color_at(shot.lens.place_of(pixel.position_2d()), shot))
     @crevasses.draw(edit pass, @fields, shot.lens)
     @stones.draw(edit pass, shot.lens, @unspent)
+    snow_line.draw(edit pass, dashed, @fields, shot.lens)
     @flakes.draw(edit pass, @fields, shot.lens, shot.seconds)
     if chosen is some(journey) {
       route.draw(edit pass, journey, shot.lens, @unspent, shot.route_seconds)
