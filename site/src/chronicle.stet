@@ -58,7 +58,7 @@ pub fn Ridge.is_bare(self, survey: Survey, ice: Ice) -> Bool {
 // Call this once a month's ice and boulders have moved.
 pub fn Chronicle.record(edit self, survey: Survey, ice: Ice, fallen: Rubble) {
   spec latest = Ridge { tip: old @tip(), left_in: old @tips.size }
-  claim @tips == old @tips + [survey.stakes_on(ice)]
+  claim @tips == old @tips + [survey.stakes_on(ice)] and @leaps == old @leaps
 
   // A ridge is dated just when a pause ends short of the map's edge, with ten boulders close by.
   claim @ridges.has(latest)

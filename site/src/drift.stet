@@ -11,20 +11,23 @@ const radius = 12_000
 pub fn cells_under(spot: Spot) -> List<Cell> {
   claim every cell in 0..cell_count { result.has(cell) == reaches(spot, cell) }
 
-  (column, row) = (spot.x / cell_side, spot.y / cell_side)
-  span = radius / cell_side + 1
+  (row, span) = (spot.y / cell_side, radius / cell_side + 1)
+  (first, end) = (max(row - span, 0) * columns, min(row + span + 1, rows) * columns)
   var cells = List<Cell>()
-  for y in max(row - span, 0)..min(row + span + 1, rows) {
-    for x in max(column - span, 0)..min(column + span + 1, columns) {
-      (east, south) =
-        (x * cell_side + cell_side / 2 - spot.x, y * cell_side + cell_side / 2 - spot.y)
-      if east * east + south * south <= radius * radius { cells.push(y * columns + x) }
+  for cell in first..end {
+    invariant every other in 0..cell_count {
+      cells.has(other) == (first <= other < cell and reaches(spot, other))
     }
+
+    east = cell % columns * cell_side + cell_side / 2 - spot.x
+    south = cell / columns * cell_side + cell_side / 2 - spot.y
+    if east * east + south * south <= radius * radius { cells.push(cell) }
   }
 
   cells
 }
 
+// Tops up each of these cells that has less than a drift's depth.
 pub fn settle(edit ice: Ice, cells: [Cell]) {
   claim ice.continues(old ice) and ice.melted == old ice.melted
   claim every cell in 0..cell_count {
@@ -39,7 +42,11 @@ pub fn settle(edit ice: Ice, cells: [Cell]) {
 
 // The cell's center is within 120 meters of the spot.
 pub spec fn reaches(spot: Spot, cell: Int) -> Bool {
+  // So only the nearest rows need to be searched.
+  claim if result { (cell / columns - spot.y / cell_side).abs() <= 3 }
+
   (east, south) =
     ((cell % columns * 50 + 25) * 100 - spot.x, (cell / columns * 50 + 25) * 100 - spot.y)
+  prove south.abs() <= 12_000 or south * south > 12_000 * 12_000
   east * east + south * south <= 120 * 100 * 120 * 100
 }
