@@ -5,7 +5,7 @@ A glacier seen from above, for a mountain visitor center. Five streams of ice me
 - **Rubble:** tap a cliff to start a rockfall in the color you've picked, or drag a line across the ice and watch it bend.
 - **Snow:** paint snow on the peaks. A drift settles under your finger, and a storm goes on snowing around it. A dry ravine can grow a tributary of its own.
 - **Climate:** slide it colder or warmer. On Auto it warms in steps, and then cools and starts again.
-- **Touch any boulder,** with any tool, to see the route it took, how long that was, and how far the tip has melted back or advanced since the month that it fell.
+- **Touch any boulder,** with any tool, to see the route it took, how long that was, and how far the tip has melted back or advanced since it fell.
 - **Touch a sign,** with any tool or by keyboard, for a card that explains it.
 - Scroll or pinch to zoom, drag with **Look** to pan, and pause, slow or hurry the years. A bar beside the zoom buttons shows a round distance.
 - **By keyboard,** Tab to the map and aim with the arrows, or finely with Shift. Space or Enter touches, and draws while it's held. Aim past the window's edge to pan.
@@ -29,7 +29,7 @@ Wherever Snow paints a storm, by finger or by keyboard, a **drift** settles at o
 
 - Each 50-meter cell whose center is within 120 meters of the tap or stroke, and that has less than 5 meters of ice, is topped up to 5. A stroke's rim may be 15 meters out, either way.
 - A cell with 5 meters or more is left alone, so going over a drift again adds nothing.
-- The drift shows in the next picture, and its shape is plain to see through the cloud.
+- The drift shows in the next picture, as white snow with a shaded rim, so its shape is plain to see through the cloud. That look covers any thin ice that the stroke crosses, though not deep ice. It goes as the drift melts, or else fades over six years.
 - From then on it's ordinary ice, which counts as fallen snow, and flows and melts with the rest. So even while paused, the boulders there are riding it, a ridge whose step it covers loses its sign, and the tip moves on if the drift joins it.
 
 Two rules must always hold:
@@ -44,9 +44,9 @@ The **middle** is the line down the main valley that the readout measures along,
 - **Tip,** unless the ice reaches the map's edge.
 - **Snow line,** where the ice along the middle first drops below it.
 - **Stripe,** on a colored stripe that's riding the ice.
-- **Ridge, year 153,** for each dated ridge. One is dated in the month that the tip melts back from a place, if for the 15 years before, the tip was never beyond that place nor over 150 meters short of it, and ten boulders are on the ground within 300 meters. The map's edge never counts. The sign points at the last step that had ice. Once ice covers that step again the sign is gone, and only a new pause earns another. Any ice counts, even a painted patch, so there's no sign if the glacier only breaks higher up and leaves ice lying there.
+- **Ridge, year 153,** for each dated ridge. One is dated in the month that the tip melts back from a place, if for the 15 years before, the tip was never beyond that place nor over 150 meters short of it, and ten boulders are on the ground within 300 meters. That goes by the tip as each month leaves it. The map's edge never counts. The sign points at the last step that had ice. Once ice covers that step again the sign is gone, and only a new pause earns another. Any ice counts, even a painted patch, so there's no sign if the glacier only breaks higher up and leaves ice lying there.
 
-While Signs is on, the snow line itself is drawn across the ice, thin and dashed, so that nobody takes it for a stripe or a route.
+While Signs is on, the snow line itself is drawn across the ice, thin and dashed, so that nobody takes it for a stripe or a route. It crosses each stream where the ice's surface is as high as at the sign's dot, which is within a few meters of the snow line. With no sign, it goes by the snow line itself.
 
 Signs stay upright, never cover each other, a panel or the countdown, and keep off the tip and ridges as far as they can. A place that's under a panel is out of view. Where there's no room, the oldest ridge gives way first, and Tip last. The **Signs** switch hides them all, and ridges are still dated while it's off.
 
@@ -82,11 +82,12 @@ These hold for the month and the touch that the page really calls, at any age of
 - **The ice never lifts a boulder onto bare ground that stands above it.** Both heights are taken as the boulder moves, which is after that month's flow, snow and melt.
 - **Any other boulder goes just where that month pushes it,** unless the map's edge stops it. That's under 50 meters each way.
 - **A route keeps up with its boulder.** It starts where the boulder fell, and has only places where it has been, to the meter. It has no gap of 225 meters, and ends within 120 of the boulder. The page is given the chosen boulder's whole route, with its present place added.
-- **A touch moves no ice and no boulder.** Only the rubble tool adds boulders, of the rock in hand. A finger changes nothing as it lands, or as it's canceled.
+- **A touch moves no boulder, and only Snow changes the ice.** Only the rubble tool adds boulders, of the rock in hand. A finger changes nothing as it lands, or as it's canceled.
+- **A drift never takes ice away, or tops a cell up past 5 meters.** It tops up just the cells within 120 meters of the places that are painted. For a tap, that's where it landed, and nowhere if it chose a boulder. Choosing the places along a stroke is only tested.
 - **The readout's two sums add up.** It counts every boulder, and its ice is within a million cubic meters of what's on the map.
 - **The headline agrees with the speeds that it's given.** Unless the ice is moving forward, it's one of four fixed sentences, none of which has the ice moving or building a ridge. It only says "growing" or "shrinking" if the tip is. It never says "ridge" of a glacier that's reported to be at the map's edge.
-- **A ridge is dated just when the rule says,** and stays just until ice covers its step. The tip really paused there and left in that month, and the step has been bare at the end of every month since. Each dated ridge is offered a sign with its year, and no other place is.
-- **A story's tip figure** is the tip now, less the tip in the month that the chosen boulder fell.
+- **A ridge is dated just when the rule says,** and stays just until ice covers its step. The tip really paused there and left in that month, and the step has been bare after every month and every touch since. Each dated ridge is offered a sign with its year, and no other place is.
+- **A story's tip figure** is the tip now, less the tip in the month that the chosen boulder fell. If a drift moved the tip in that very month, telling which came first is only tested.
 - **Opening or closing a card, and a stop of the tour, leave the valley exactly as it was.** A card and a story are never open together, a card never outlasts its place, and a new valley has neither open.
 - **The tour's turn comes just at each 15 seconds unattended,** and never while there's a countdown. The countdown's timing, above, doesn't depend on it.
 - **No sign's board or pole covers another's, or a panel, and no board covers a place that's in view or leaves the window.** A place that's in view only goes without a sign if none of its 96 poses has room, or each that has is taken by a sign that ranks as high. That goes by the pixels and the panels' boxes that it's given.
@@ -96,6 +97,8 @@ These hold for the month and the touch that the page really calls, at any age of
 A glacier that never moved, and tools that did nothing, would keep all of those rules. And no claim says what a view or a shader draws. So these are only tested:
 
 - That snow falls and melts where it should. That ice flows at all, faster where it's steeper or deeper, and forward while the tip melts back.
+- That a stroke's drift follows the finger to within 15 meters, and always has a storm over it. That the Tip sign moves when a drift joins the tip.
+- That a valley in which nobody paints snow runs as it did before there were drifts. A test compares its ice and boulders with the old program's, in years 102 and 210.
 - The push itself (transport.stet): that a carried boulder keeps pace with the currents, goes on along a bank and drops over a lower edge, and that a loose one rolls downhill. Also that a pause leaves a curved ridge.
 - Blending the currents between cells, measuring the two speeds and whether the glacier is at the edge, and a journey's kilometers and years.
 - What the controls, keys and tools do, and that a touch chooses the boulder that's drawn under it. That a pinch cancels its first finger, and that a touch does nothing while there's no picture. That controls.stet passes on just the requests that were made, and that **New valley** waits for a yes.
@@ -104,9 +107,9 @@ A glacier that never moved, and tools that did nothing, would keep all of those 
 - The exact words of every headline, and of a story's comparison. Each card's term, and a ridge's years. The cards never say what the ice or the tip is doing now, which is how they agree with the readout.
 - Finding the places of Tip, Snow line and Stripe, turning places into pixels, measuring the panels, and the signs' ranks. That signs are drawn where they were put, keep off a ridge's crest and don't jitter.
 - That a touch on a sign asks for its card and nothing else, and that the switch, the two minutes and a countdown close one. The tour's order, and its choice of boulder.
-- The scale bar.
+- The scale bar, and that the dashed snow line passes through its sign's dot and goes with the switch.
 - That the page shows its figures, and its warnings at exactly 180,000 and 200,000 boulders. That test draws no picture.
-- The picture, in a young valley, and the places that it's drawn from. app.tests looks in it for ice, stripes, a ridge, crevasses, snowflakes, a route, gravel, trees and water. Its speed on a real GPU hasn't been measured.
+- The picture, in a young valley, and the places that it's drawn from. app.tests looks in it for ice, stripes, a ridge, crevasses, snowflakes, drifts, a route, gravel, trees and water. Its speed on a real GPU hasn't been measured.
 - That the ice still flows and carries rock after 7,000 years, and that routes stay short. slow/long_day.stet checks that, and says how to run it, since `stet test` doesn't.
 
 Some indexes and overflows are checked at run time, as is that the currents are only read on the map, and `stet check -v` lists them. If one failed, the exhibit would stop. Nothing proves that it can't, or that every loop ends.
@@ -122,6 +125,6 @@ Some indexes and overflows are checked at run time, as is that the currents are 
 
 ## The code
 
-It's in site/src. Start with valley.stet, which moves the world on by a month. engine.stet wraps that as Wasm, exhibit.stet runs it by the page's clock, draw/ has the shaders, and panels/ has the controls and the text. attendance.stet has the rules for a page that's left alone, and caretaker.stet listens for visitors and acts on them. chronicle.stet dates the ridges, landmark.stet finds the signs' places, signpost.stet stands the signs clear of each other, and guide.stet does that for each frame.
+It's in site/src. Start with valley.stet, which moves the world on by a month, and lays the drifts of drift.stet between months. engine.stet wraps that as Wasm, exhibit.stet runs it by the page's clock, draw/ has the shaders, and panels/ has the controls and the text. attendance.stet has the rules for a page that's left alone, and caretaker.stet listens for visitors and acts on them. chronicle.stet dates the ridges, landmark.stet finds the signs' places, contour.stet traces the snow line, signpost.stet stands the signs clear of each other, and guide.stet does that for each frame.
 
 The page uses Stet's look, icons and dialog, extra/gestures, and extra/zoomable's rules and buttons. It leaves out the `Zoomable` frame, which takes every drag for panning, where a drag here has to paint. It also leaves out widgets/shortcuts, whose commands are single presses, where a key here is held to draw, and widgets/toasts, whose notices go by the clock and have fixed words, where the countdown goes by the picture and changes each second. Signs don't use widgets/floating, which keeps one box in the window but not clear of others, and cards don't use widgets/tooltips, which open on a hover and close at a press.
