@@ -1,6 +1,5 @@
 // The line along which the ice's surface is at one altitude. Between the cells' centers, the
 // surface is blended from the nearest four.
-import arrays
 import shading { Vec2 }
 import ./grid { columns, rows }
 import ./ice { Ice }
@@ -14,9 +13,13 @@ const corner_steps = [0, 1, columns + 1, columns]
 pub fn altitude_at(ice: Ice, place: Vec2) -> F64 {
   (x, y) = (F64(place.x) - 0.5, F64(place.y) - 0.5)
   (column, row) = (x.to_int_clamped(0, columns - 2), y.to_int_clamped(0, rows - 2))
-  (across, down) = (x - F64(column), y - F64(row))
-  [a, b, c, d] = arrays.map(corner_steps, step => F64(ice.surface[row * columns + column + step]))
-  (a * (1.0 - across) + b * across) * (1.0 - down) + (d * (1.0 - across) + c * across) * down
+  (east, down) = (x - F64(column), y - F64(row))
+  corner = row * columns + column
+  blend_east(ice, corner, east) * (1.0 - down) + blend_east(ice, corner + columns, east) * down
+}
+
+fn blend_east(ice: Ice, cell: Int, share: F64) -> F64 {
+  F64(ice.surface[cell]) * (1.0 - share) + F64(ice.surface[cell + 1]) * share
 }
 
 // The line's pieces, in no order, in each square that has any ice. `altitude` is in millimeters.
