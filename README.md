@@ -71,40 +71,40 @@ Two rules must always hold:
 
 ### Proved
 
-These hold for the month and the touch that the page really calls, at any age of the valley and with any number of boulders. `stet prove --list-claims` prints the claims.
+These hold for the code that the page really runs, at any age of the valley and with any number of boulders. `stet prove --list-claims` prints the claims.
 
-- **The ice always equals what fell minus what melted,** and no cell has less than none. Those two totals never go down, and the rock never moves.
+- **The ice always equals what fell minus what melted,** and no cell has less than none. Those two totals never go down, and the bedrock never moves.
 - **Ice moves only toward a lower ice surface,** and only between cells that share a side. A move never piles it above the surface that it left, and a month's flow leaves no altitude with more ice above it than before.
-- **The currents come from the ice that really moved.** The amounts that they're worked out from account for all that flow adds to or takes from each cell.
+- **The currents come from the ice that really moved.** They're worked out from the whole of that month's flow, and from nothing else.
 - **No boulder disappears.** No month, touch or frame removes one, changes its kind of rock, takes it off the map or erases any of its route, unless a new valley has been asked for. All of them are handed over to be drawn.
 - **Only the New valley button and the countdown can ask for a new valley.** The countdown does so just when the valley has 180,000 boulders or more, and has had two minutes and then a notice's whole 15 seconds with no use and nothing held. That goes by the uses and frames that it's told of, and time only counts from frame to frame.
 - **A carried boulder is set down only where the ice beneath it is gone.** "Beneath it" means its own 50-meter cell. From the moment that it falls, a boulder is carried if and only if that cell has ice, and one that has come to rest stays put until the ice returns.
-- **The ice never lifts a boulder onto bare ground that stands above it.** Both heights are taken as the boulder moves, which is after that month's flow, snow and melt.
-- **Any other boulder goes just where that month pushes it,** unless the map's edge stops it. That's under 50 meters each way.
+- **The ice never lifts a boulder onto bare ground that stands above it.** Both heights are taken after that month's flow, snow and melt. A bank with any ice on it, however thin, isn't bare, and a boulder can be carried up onto that.
+- **A boulder that isn't at rest goes just where the month pushes it,** unless the map's edge stops it. It moves under 50 meters east or west, and under 50 north or south.
 - **A route keeps up with its boulder.** It starts where the boulder fell, and has only places where it has been, to the meter. It has no gap of 225 meters, and ends within 120 of the boulder. The page is given the chosen boulder's whole route, with its present place added.
 - **A touch moves no boulder, and only Snow changes the ice.** Only the rubble tool adds boulders, of the rock in hand. A finger changes nothing as it lands, or as it's canceled.
-- **A drift never takes ice away, or tops a cell up past 5 meters.** It tops up just the cells within 120 meters of the places that are painted. For a tap, that's where it landed, and nowhere if it chose a boulder. Choosing the places along a stroke is only tested.
+- **A drift never takes ice away, or tops a cell up past 5 meters.** It tops up just the cells within 120 meters of the places that it's given. That those are the places that the visitor painted is only tested.
 - **The readout's two sums add up.** It counts every boulder, and its ice is within a million cubic meters of what's on the map.
-- **The headline agrees with the speeds that it's given.** Unless the ice is moving forward, it's one of four fixed sentences, none of which has the ice moving or building a ridge. It only says "growing" or "shrinking" if the tip is. It never says "ridge" of a glacier that's reported to be at the map's edge.
+- **The headline only says "flows forward", "growing" or "shrinking" if the readout's speeds do.** It only speaks of a ridge if they have the ice moving forward, and the glacier short of the map's edge. That the speeds themselves are right isn't proved.
 - **A ridge is dated just when the rule says,** and stays just until ice covers its step. The tip really paused there and left in that month, and the step has been bare after every month and every touch since. Each dated ridge is offered a sign with its year, and no other place is.
-- **A story's tip figure** is the tip now, less the tip in the month that the chosen boulder fell. If a drift moved the tip in that very month, telling which came first is only tested.
+- **A story says how far the tip has moved since the month that its boulder fell.** If a drift moved the tip in that very month, telling which came first is only tested.
 - **Opening or closing a card, and a stop of the tour, leave the valley exactly as it was.** A card and a story are never open together, a card never outlasts its place, and a new valley has neither open.
 - **The tour's turn comes just at each 15 seconds unattended,** and never while there's a countdown. The countdown's timing, above, doesn't depend on it.
-- **No sign's board or pole covers another's, or a panel, and no board covers a place that's in view or leaves the window.** A place that's in view only goes without a sign if none of its 96 poses has room, or each that has is taken by a sign that ranks as high. That goes by the pixels and the panels' boxes that it's given.
+- **No sign's board or pole covers another's, or a panel, and no board covers a place that's in view or leaves the window.** A place that's in view only goes without a sign if each of 96 ways to stand one there has no room, or is taken by a sign that matters as much. Judging what's in view and what has room is only tested, so nothing proves that any sign shows.
 
 ### Where the proofs stop
 
-A glacier that never moved, and tools that did nothing, would keep all of those rules. And no claim says what a view or a shader draws. So these are only tested:
+A glacier that never moved, and tools that did nothing, would keep all of those rules. And no claim says what a view or a shader draws. So these are only tested, and REVIEWS.md lists the bugs that have been found in them:
 
 - That snow falls and melts where it should. That ice flows at all, faster where it's steeper or deeper, and forward while the tip melts back.
-- That a stroke's drift follows the finger to within 15 meters, and always has a storm over it. That the Tip sign moves when a drift joins the tip.
+- That a drift lies under the tap, or follows the stroke to within 15 meters, and always has a storm over it. That the Tip sign moves when a drift joins the tip.
 - That a valley in which nobody paints snow runs as it did before there were drifts. A test compares its ice and boulders with the old program's, in years 102 and 210.
 - The push itself (transport.stet): that a carried boulder keeps pace with the currents, goes on along a bank and drops over a lower edge, and that a loose one rolls downhill. Also that a pause leaves a curved ridge.
 - Blending the currents between cells, measuring the two speeds and whether the glacier is at the edge, and a journey's kilometers and years.
-- What the controls, keys and tools do, and that a touch chooses the boulder that's drawn under it. That a pinch cancels its first finger, and that a touch does nothing while there's no picture. That controls.stet passes on just the requests that were made, and that **New valley** waits for a yes.
+- What the controls, keys and tools do, and that a touch chooses the boulder that's drawn under it. That a pinch cancels its first finger, and that a touch does nothing while there's no picture, which is only tested for one that begins then. That controls.stet passes on just the requests that were made, and that **New valley** waits for a yes.
 - That the page tells the countdown of each kind of use, and of a hidden page or a lost GPU. That the controls go back after two minutes, and that the notice shows its seconds and covers no panel. A Mac's quirks with Caps Lock and Command, and a key that's let go in another window, are allowed for but not tested in a browser.
 - That the valley outlasts a lost GPU, even while the screen is asleep.
-- The exact words of every headline, and of a story's comparison. Each card's term, and a ridge's years. The cards never say what the ice or the tip is doing now, which is how they agree with the readout.
+- When the headline says that the tip has paused, or that the glacier has reached the map's edge. The exact words of every headline, and of a story's comparison. Each card's term, and a ridge's years. The cards never say what the ice or the tip is doing now, which is how they agree with the readout.
 - Finding the places of Tip, Snow line and Stripe, turning places into pixels, measuring the panels, and the signs' ranks. That signs are drawn where they were put, keep off a ridge's crest and don't jitter.
 - That a touch on a sign asks for its card and nothing else, and that the switch, the two minutes and a countdown close one. The tour's order, and its choice of boulder.
 - The scale bar, and that the dashed snow line passes through its sign's dot and goes with the switch.
