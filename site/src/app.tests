@@ -1310,3 +1310,28 @@ test "a pinch or a pan may begin on a sign, and a long press opens its card" {
   wait(400ms)
   expect boulder_count(tab) == before + 10
 }
+
+// ## The page's own size
+
+// Spreads two fingers from 80 pixels apart to 300, about a pixel of the window, and says whether
+// the page grew, either while they were down or afterward.
+fn pinch_zooms_page(tab: BrowserTab, x: F64, y: F64) -> Bool {
+  page = css("html")
+  usual = tab.bounding_box(page)
+  for (finger, way) in [(1, -1.0), (2, 1.0)] {
+    tab.finger_down(page, x + way * 40.0, y, finger: finger)
+  }
+
+  for (finger, way) in [(1, -1.0), (2, 1.0)] {
+    tab.finger_move(page, x + way * 150.0, y, finger: finger)
+  }
+
+  held = tab.bounding_box(page)
+  for finger in [1, 2] { tab.finger_up(finger: finger) }
+  held != usual or tab.bounding_box(page) != usual
+}
+
+test "a pinch on the readout leaves the page at its usual size" {
+  set_time_limit(48m)
+  expect not pinch_zooms_page(open_paused(), 754.0, 80.0)
+}
