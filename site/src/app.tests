@@ -1313,25 +1313,65 @@ test "a pinch or a pan may begin on a sign, and a long press opens its card" {
 
 // ## The page's own size
 
-// Spreads two fingers from 80 pixels apart to 300, about a pixel of the window, and says whether
-// the page grew, either while they were down or afterward.
+// Spreads two fingers from 80 pixels apart to 300, around a pixel of the window, and says whether
+// the page grew, either while they were down or afterward. They stop at the window's sides.
 fn pinch_zooms_page(tab: BrowserTab, x: F64, y: F64) -> Bool {
-  page = css("html")
-  usual = tab.bounding_box(page)
+  usual = tab.bounding_box(css("html"))
+
+  // An open question's backdrop covers the window.
+  top = css(if tab.count(css("dialog[open]")) > 0 { "dialog" } else { "html" })
+  corner = tab.bounding_box(top)
   for (finger, way) in [(1, -1.0), (2, 1.0)] {
-    tab.finger_down(page, x + way * 40.0, y, finger: finger)
+    start = (x + way * 40.0).clamp(1.0, usual.width - 1.0)
+    tab.finger_down(top, start - corner.x, y - corner.y, finger: finger)
   }
 
   for (finger, way) in [(1, -1.0), (2, 1.0)] {
-    tab.finger_move(page, x + way * 150.0, y, finger: finger)
+    end = (x + way * 150.0).clamp(1.0, usual.width - 1.0)
+    tab.finger_move(top, end - corner.x, y - corner.y, finger: finger)
   }
 
-  held = tab.bounding_box(page)
+  held = tab.bounding_box(css("html"))
   for finger in [1, 2] { tab.finger_up(finger: finger) }
-  held != usual or tab.bounding_box(page) != usual
+  held != usual or tab.bounding_box(css("html")) != usual
 }
 
 test "a pinch on the readout leaves the page at its usual size" {
   set_time_limit(48m)
   expect not pinch_zooms_page(open_paused(), 754.0, 80.0)
+}
+
+// Pinches the middle of each thing that's showing, and a grid of places that takes in the gaps
+// between them. Returns the pixels at which that zoomed the page.
+fn pinches_that_zoom_page(tab: BrowserTab) -> List<(F64, F64)> {
+  page = tab.bounding_box(css("html"))
+  things = tab.bounding_boxes(css(".panel, .zoomer, dialog, input, .board"))
+  middles = things.map(box => (box.x + box.width / 2.0, box.y + box.height / 2.0))
+  across = [0.1, 0.5, 0.9].flat_map(
+    right => [0.01, 0.5, 0.99].map(down => (page.width * right, page.height * down))
+  )
+
+  (middles + across).filter(((x, y)) => pinch_zooms_page(tab, x, y))
+}
+
+test "no pinch zooms the page, wherever it lands and whatever is open" {
+  set_time_limit(48m)
+  (width, height) = each((960, 600), (768, 1024))
+  tab = open_paused()
+  tap(tab, vec2(169, 66))
+  wait(100ms)
+  tab.resize(width, height)
+  wait(100ms)
+  expect tab.count(css(".story")) == 1
+  with_story = pinches_that_zoom_page(tab)
+
+  tab.click("Show all")
+  wait(100ms)
+  _ = read_card(tab, "Stripe")
+  with_card = pinches_that_zoom_page(tab)
+
+  tab.click("New valley")
+  with_question = pinches_that_zoom_page(tab)
+  expect tab.is_visible("Start a new valley?")
+  expect with_story + with_card + with_question == []
 }
