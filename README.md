@@ -7,7 +7,7 @@ A glacier seen from above, for a mountain visitor center. Five streams of ice me
 - **Climate:** slide it colder or warmer. On Auto it warms in steps, and then cools and starts again.
 - **Touch any boulder,** with any tool, to see the route it took, how long that was, and how far the tip has melted back or advanced since it fell.
 - **Touch a sign,** with any tool or by keyboard, for a card that explains it.
-- Scroll or pinch to zoom, drag with **Look** to pan, and pause, slow or hurry the years. A bar beside the zoom buttons shows a round distance.
+- Scroll or pinch to zoom, drag with **Look** to pan, and pause, slow or hurry the years. A bar beside the zoom buttons shows a round distance. No touch on the screen zooms the page itself, wherever it lands, though the browser's keys still do.
 - **By keyboard,** Tab to the map and aim with the arrows, or finely with Shift. Space or Enter touches, and draws while it's held. Aim past the window's edge to pan.
 
 It looks after itself. The page is **unattended** after two minutes without use. Use is any press, drag, scroll or key, on the map or a panel, and goes on while a finger, a key or the mouse's main button is held. Time only counts while the picture is showing, at every speed, and a frame that stalls counts for a second at most.
@@ -103,6 +103,7 @@ A glacier that never moved, and tools that did nothing, would keep all of those 
 - Blending the currents between cells, measuring the two speeds and whether the glacier is at the edge, and a journey's kilometers and years.
 - What the controls, keys and tools do, and that a touch chooses the boulder that's drawn under it. That a pinch cancels its first finger, and that a touch does nothing while there's no picture, which is only tested for one that begins then. That controls.stet passes on just the requests that were made, and that **New valley** waits for a yes.
 - That the page tells the countdown of each kind of use, and of a hidden page or a lost GPU. That the controls go back after two minutes, and that the notice shows its seconds and covers no panel. A Mac's quirks with Caps Lock and Command, and a key that's let go in another window, are allowed for but not tested in a browser.
+- That no pinch zooms the page, which is tried in Chromium with emulated fingers.
 - That the valley outlasts a lost GPU, even while the screen is asleep.
 - When the headline says that the tip has paused, or that the glacier has reached the map's edge. The exact words of every headline, and of a story's comparison. Each card's term, and a ridge's years. The cards never say what the ice or the tip is doing now, which is how they agree with the readout.
 - Finding the places of Tip, Snow line and Stripe, turning places into pixels, measuring the panels, and the signs' ranks. That signs are drawn where they were put, keep off a ridge's crest and don't jitter.

@@ -4,11 +4,12 @@
 :root { --font-size: 14px; --radius: 9px; --forward: #8fdcff; --back: #ffb27a; --panel-zoom: 1; }
 
 html, body { height: 100%; overflow: hidden; background: #141c28; }
-canvas { position: fixed; inset: 0; width: 100%; height: 100%; touch-action: none; cursor: crosshair; }
+canvas { position: fixed; inset: 0; width: 100%; height: 100%; cursor: crosshair; }
 canvas.panning { cursor: grab; }
 
-/* Otherwise the browser takes a finger that slides on a panel, and no longer says that it's down. */
-.panel, .zoomer { touch-action: pinch-zoom; }
+/* The browser never takes a finger for itself. It would zoom the panels off the screen for good, and
+   no longer say that the finger is down. */
+*, ::backdrop { touch-action: none; }
 
 .keyboard { display: none; position: fixed; inset: 0; z-index: 1; pointer-events: none; }
 canvas:focus-visible + .keyboard { display: block; }
@@ -39,7 +40,7 @@ canvas:focus-visible + .keyboard { display: block; }
 .sign > * { position: absolute; box-sizing: border-box; }
 .sign .pole { background: #0f1826; box-shadow: 0 0 0 1px #ffffff8c; }
 .sign .dot { border: 2px solid #0f1826; border-radius: 50%; background: white; box-shadow: 0 0 0 1px #ffffff8c; }
-.sign .dot, .sign .board { pointer-events: auto; touch-action: none; cursor: pointer; }
+.sign .dot, .sign .board { pointer-events: auto; cursor: pointer; }
 .sign button {
   display: flex;
   align-items: center;

@@ -1375,3 +1375,17 @@ test "no pinch zooms the page, wherever it lands and whatever is open" {
   expect tab.is_visible("Start a new valley?")
   expect with_story + with_card + with_question == []
 }
+
+test "a finger still slides the climate, and presses buttons on the dock and the question" {
+  set_time_limit(48m)
+  tab = open_paused()
+  slider = tab.bounding_box("Climate")
+  tab.finger_down("Climate", slider.width * 0.45, slider.height / 2.0)
+  tab.finger_move("Climate", slider.width, slider.height / 2.0)
+  tab.finger_up()
+  expect tab.is_visible("+4.0 °C")
+
+  for button in ["Snow", "New valley", "Start"] { tab.tap(button) }
+  wait(400ms)
+  expect pressed(tab) == ["Pause", "Snow"] and tab.is_checked("Auto")
+}
