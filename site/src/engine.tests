@@ -1,6 +1,7 @@
 import shading { Vec2, vec2 }
 import ./cliffs { Crag }
 import ./climate
+import ./hand { Phase, Tool }
 import ./rubble { Rock }
 import ./weather
 
@@ -32,7 +33,7 @@ test "what's handed over to be drawn is the valley's own ice and boulders" {
 }
 
 fn tap(edit engine: Engine, place: Vec2, reach: F32, unspent: F32 = 0) {
-  for phase in [hand.Phase.press, :lift] {
+  for phase in [Phase.press, :lift] {
     apply(edit engine, Touch { phase, place, reach, tool: :rubble, rock: :quartz }, unspent)
   }
 }
@@ -164,4 +165,44 @@ test "the snow line is drawn on painted ice, though the middle has none for a si
   engine.valley.paint_snow(peak)
   line = snow_line(engine, altitude, none)
   expect line.size > 3 and line.all(segment => (segment.from - peak).length() < 4)
+}
+
+// A place that's given in meters.
+fn at(east: F32, south: F32) -> Vec2 { vec2(east, south) / 50 }
+
+fn drag(edit engine: Engine, tool: Tool, from: Vec2, to: Vec2) {
+  for (phase, place) in [(Phase.press, from), (Phase.drag, to), (Phase.lift, to)] {
+    apply(edit engine, Touch { phase, place, reach: 1, tool, rock: :quartz }, 0)
+  }
+}
+
+// The kilometers, the years of travel and the years at rest that a boulder's story gives. A story
+// counts from 1.
+fn story_of(edit engine: Engine, shown_number: Int) -> (Text, Int, Int) {
+  engine.hand.choose_boulder(shown_number - 1)
+  trip = chosen_journey(engine) else panic("one was just chosen")
+  expect trip.stage == :resting
+  (trip.kilometers.to_fixed(1), trip.years_moving, trip.years_resting)
+}
+
+test "snow that nudges a boulder in its ridge doesn't turn its years at rest into travel" {
+  set_time_limit(2m)
+  var engine = start()
+  expect story_of(edit engine, 221) == ("6.7", 48, 45)
+
+  before = engine.valley.rubble.boulders[220].at.place()
+  drag(edit engine, :snow, at(9300, 3150), at(8950, 3150))
+  pass_until(edit engine, 104)
+  expect 2 < (engine.valley.rubble.boulders[220].at.place() - before).length() * 50 < 10
+  expect story_of(edit engine, 221) == ("6.7", 48, 47)
+}
+
+test "a story leaves out the years that a boulder lay waiting for the ice to come back" {
+  set_time_limit(4m)
+  var engine = start()
+  expect story_of(edit engine, 689) == ("6.2", 44, 18)
+
+  pass_until(edit engine, 352)
+  expect story_of(edit engine, 689) == ("6.4", 47, 51)
+  expect story_of(edit engine, 1) == ("6.3", 42, 309)
 }
