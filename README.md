@@ -37,6 +37,14 @@ Two rules must always hold:
 - A drift settles only where Snow was painted, and never takes ice away or tops a cell up past 5 meters.
 - A valley in which nobody paints snow runs exactly as it did before there were drifts.
 
+## A boulder's story
+
+A **rest** begins when a boulder comes to rest on bare ground, and lasts until it's over 50 meters from that spot, even if snow or ice nudges it meanwhile. The month that takes it that far is the rest's last. The years of travel leave out every rest, and "has lain here for" gives the whole of the present one.
+
+One rule must always hold:
+
+- A story never counts a rest as travel.
+
 ## Signs and cards
 
 The **middle** is the line down the main valley that the readout measures along, and the **tip** is where its unbroken ice ends, in 50-meter steps. A sign points at each of these places, unless that's missing or out of view:
@@ -87,6 +95,7 @@ These hold for the code that the page really runs, at any age of the valley and 
 - **The readout's two sums add up.** It counts every boulder, and its ice is within a million cubic meters of what's on the map.
 - **The headline only says "flows forward", "growing" or "shrinking" if the readout's speeds do.** It only speaks of a ridge if they have the ice moving forward, and the glacier short of the map's edge. That the speeds themselves are right isn't proved.
 - **A ridge is dated just when the rule says,** and stays just until ice covers its step. The tip really paused there and left in that month, and the step has been bare after every month and every touch since. Each dated ridge is offered a sign with its year, and no other place is.
+- **A story never counts a rest as travel.** A rest begins and ends just when the rule says. Each month outside a rest adds a month to a boulder's travel, none inside one does, and the page is given that and the present rest in whole years.
 - **A story says how far the tip has moved since the month that its boulder fell.** If a drift moved the tip in that very month, telling which came first is only tested.
 - **Opening or closing a card, and a stop of the tour, leave the valley exactly as it was.** A card and a story are never open together, a card never outlasts its place, and a new valley has neither open.
 - **The tour's turn comes just at each 15 seconds unattended,** and never while there's a countdown. The countdown's timing, above, doesn't depend on it.
@@ -100,7 +109,7 @@ A glacier that never moved, and tools that did nothing, would keep all of those 
 - That a drift lies under the tap, or follows the stroke to within 15 meters, and always has a storm over it. That the Tip sign moves when a drift joins the tip.
 - That a valley in which nobody paints snow runs as it did before there were drifts. A test compares its ice and boulders with the old program's, in years 102 and 210.
 - The push itself (transport.stet): that a carried boulder keeps pace with the currents, goes on along a bank and drops over a lower edge, and that a loose one rolls downhill. Also that a pause leaves a curved ridge.
-- Blending the currents between cells, measuring the two speeds and whether the glacier is at the edge, and a journey's kilometers and years.
+- Blending the currents between cells, measuring the two speeds and whether the glacier is at the edge, and a journey's kilometers.
 - What the controls, keys and tools do, and that a touch chooses the boulder that's drawn under it. That a pinch cancels its first finger, and that a touch does nothing while there's no picture, which is only tested for one that begins then. That controls.stet passes on just the requests that were made, and that **New valley** waits for a yes.
 - That the page tells the countdown of each kind of use, and of a hidden page or a lost GPU. That the controls go back after two minutes, and that the notice shows its seconds and covers no panel. A Mac's quirks with Caps Lock and Command, and a key that's let go in another window, are allowed for but not tested in a browser.
 - That no pinch zooms the page, which is tried in Chromium with emulated fingers.

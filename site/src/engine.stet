@@ -73,13 +73,15 @@ export fn has_chosen(engine: Engine) -> Bool { engine.hand.chosen is not none }
 export fn chosen_journey(engine: Engine) -> Journey? {
   spec chronicle = engine.valley.chronicle
 
-  // The route that's shown is the chosen boulder's own, and so is the month that it's compared
-  // with.
+  // The route and the years that are shown are the chosen boulder's own, and so is the month that
+  // it's compared with.
   claim (result is none) == (engine.hand.chosen is none)
   claim if result is some(shown) {
     engine.hand.chosen == shown.number
       and engine.valley.rubble.boulders.get(shown.number) is some(boulder)
       and shown.tells_of(shown.number, boulder)
+      and shown.years_moving == boulder.months_traveled(engine.valley.month) / 12
+      and shown.years_resting == boulder.months_at_rest(engine.valley.month) / 12
       and shown.tip_advance
         == (engine.valley.tip() - chronicle.tip_at_fall(shown.number, boulder.fell_in)) * 50
   }

@@ -202,7 +202,8 @@ test "a story leaves out the years that a boulder lay waiting for the ice to com
   var engine = start()
   expect story_of(edit engine, 689) == ("6.2", 44, 18)
 
+  // It has traveled for 46 years and 11 months.
   pass_until(edit engine, 352)
-  expect story_of(edit engine, 689) == ("6.4", 47, 51)
+  expect story_of(edit engine, 689) == ("6.4", 46, 51)
   expect story_of(edit engine, 1) == ("6.3", 42, 309)
 }

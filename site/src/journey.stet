@@ -4,9 +4,9 @@ import ./grid
 import ./rubble { Boulder, Rock, Rubble, Stage }
 import ./spot { Spot, drawn_place }
 
-// `route` runs from where the boulder fell to where it is now. `years_moving` runs from its fall to
-// its latest move, and `years_resting` from then on. `tip_advance` is the meters that the tip has
-// advanced since it fell, which are negative if that has melted back.
+// `route` runs from where the boulder fell to where it is now. `years_moving` leaves out every
+// rest, and `years_resting` is the whole of the present one. `tip_advance` is the meters that the
+// tip has advanced since it fell, which are negative if that has melted back.
 pub data Journey {
   number: Int,
   rock: Rock,
@@ -30,8 +30,8 @@ pub fn Journey.of(number: Int, boulder: Boulder, month: Int, tip_advance: Int) -
     kilometers: kilometers_along(route),
     route,
     motion: boulder.motion.cells(),
-    years_moving: (boulder.moved_in - boulder.fell_in) / 12,
-    years_resting: (month - boulder.moved_in) / 12,
+    years_moving: boulder.months_traveled(month) / 12,
+    years_resting: boulder.months_at_rest(month) / 12,
     tip_advance,
   }
 }

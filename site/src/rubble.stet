@@ -9,6 +9,9 @@ pub const supply = 200_000
 // A route's waypoints are about this many centimeters apart.
 const waypoint_spacing = 12_000
 
+// A rest lasts until the boulder is over this many centimeters from where it began.
+const rest_radius = 5000
+
 pub table Rock | label: Str         | color: u32 {
   quartz       | "Rose quartz"      | 0xff5c9e
   basalt       | "Black basalt"     | 0x2a2830
@@ -22,14 +25,24 @@ pub table Rock | label: Str         | color: u32 {
 
 pub type Stage = rolling | carried | resting
 
-// `motion` is its latest move. `fell_in` and `moved_in` are the months of its first and its latest.
+// Where a boulder came to rest, and in which month. Snow or ice may have nudged it since.
+pub data Rest { spot: Spot, began_in: Int }
+
+fn Rest.is_left_at(self, reached: Spot) -> Bool {
+  (east, south) = (reached.x - @spot.x, reached.y - @spot.y)
+  east * east + south * south > rest_radius * rest_radius
+}
+
+// `motion` is its latest move, and `fell_in` is the month of its first. `rest` is the one that's
+// still going on, and `months_rested` adds up those that are over.
 pub type Boulder {
   pub readonly rock: Rock,
   pub readonly at: Spot,
   pub readonly stage: Stage,
   pub readonly motion: Shift = Shift {},
   pub readonly fell_in: Int,
-  pub readonly moved_in: Int,
+  pub readonly rest: Rest? = none,
+  pub readonly months_rested: Int = 0,
   pub readonly route: List<Waypoint>,
 } where route.size > 0
   // Its route keeps up with it: that ends within 120 meters of it, and has no gap of 225.
@@ -37,8 +50,18 @@ pub type Boulder {
   claim every k in 1..@route.size {
     Spot.of_waypoint(@route[k - 1]).distance_to(Spot.of_waypoint(@route[k])) < 22_500
   }
-  // One that's resting is still.
-  claim if @stage == :resting { @motion == Shift {} }
+  // It's never in a rest that it has left behind.
+  claim if @rest is some(rest) { not rest.is_left_at(@at) }
+  // One that's resting is still, and that time counts as a rest.
+  claim if @stage == :resting { @motion == Shift {} and @rest is not none }
+
+// The months from its fall until `now`, leaving out every rest.
+pub fn Boulder.months_traveled(self, now: Int) -> Int {
+  (@rest?.began_in else now) - @fell_in - @months_rested
+}
+
+// The whole of the rest that's still going on, if there is one.
+pub fn Boulder.months_at_rest(self, now: Int) -> Int { now - (@rest?.began_in else now) }
 
 // A boulder's position in the list is its number, which never changes.
 pub type Rubble { pub readonly boulders: List<Boulder> }
@@ -76,14 +99,7 @@ pub fn Rubble.tip(edit self, rock: Rock, at: Spot, ice: Ice, month: Int) {
 
   if @boulders.size >= supply { return }
   stage = next_stage(ice.depth(at.cell()) > 0, true)
-  @boulders.push(Boulder {
-    rock,
-    at,
-    stage,
-    fell_in: month,
-    moved_in: month,
-    route: [at.waypoint()],
-  })
+  @boulders.push(Boulder { rock, at, stage, fell_in: month, route: [at.waypoint()] })
 }
 
 // Snow has settled between two months, so any boulder that now has ice beneath it is riding that.
@@ -127,12 +143,17 @@ pub fn Rubble.pass_month(edit self, ice: Ice, month: Int, push: pure fn(Int, Bou
     if before.stage != :resting { @boulders[k].at == before.at.moved(push(k, before)) }
   }
 
-  // Its motion is the move that it really made, and its time at rest runs from when it stopped.
+  // Its motion is the move that it really made, and its rests begin and end when they should.
   claim every k, before in old @boulders { records_its_move(before, @boulders[k], month) }
 
   for number, edit boulder in @boulders {
     if boulder.stage != :resting { boulder.move(push(number, boulder), month) }
-    boulder.stage = next_stage(ice.depth(boulder.at.cell()) > 0, boulder.motion != Shift {})
+    stage = next_stage(ice.depth(boulder.at.cell()) > 0, boulder.motion != Shift {})
+    if stage == :resting and boulder.rest is none {
+      boulder.rest = Rest { spot: boulder.at, began_in: month }
+    }
+
+    boulder.stage = stage
   }
 }
 
@@ -151,7 +172,27 @@ spec fn is_same_boulder(before: Boulder, after: Boulder) -> Bool {
 pub spec fn records_its_move(before: Boulder, after: Boulder, month: Int) -> Bool {
   after.motion.x == after.at.x - before.at.x
     and after.motion.y == after.at.y - before.at.y
-    and after.moved_in == (if before.stage == :resting { before.moved_in } else { month })
+    and records_its_rests(before, after, month)
+}
+
+// A rest begins when a boulder comes to rest, and lasts until it's over 50 meters from that spot.
+spec fn records_its_rests(before: Boulder, after: Boulder, month: Int) -> Bool {
+  rest = before.rest else {
+    return after.months_rested == before.months_rested
+      and after.rest
+        == if after.stage == :resting {
+          some(Rest { spot: after.at, began_in: month })
+        } else {
+          none
+        }
+  }
+
+  (east, south) = (after.at.x - rest.spot.x, after.at.y - rest.spot.y)
+  if east * east + south * south > 50 * 100 * 50 * 100 {
+    after.rest is none and after.months_rested == before.months_rested + month - rest.began_in
+  } else {
+    after.rest == rest and after.months_rested == before.months_rested
+  }
 }
 
 fn Boulder.move(edit self, shift: Shift, month: Int) {
@@ -160,7 +201,11 @@ fn Boulder.move(edit self, shift: Shift, month: Int) {
   reached = @at.moved(shift)
   @motion = Shift { x: reached.x - @at.x, y: reached.y - @at.y }
   @at = reached
-  @moved_in = month
+  if @rest is some(rest) and rest.is_left_at(reached) {
+    @months_rested += month - rest.began_in
+    @rest = none
+  }
+
   last = Spot.of_waypoint(@route[@route.size - 1])
   if (@at.x - last.x).abs() + (@at.y - last.y).abs() >= waypoint_spacing {
     @route.push(@at.waypoint())

@@ -57,5 +57,18 @@ test "a boulder that's pushed against the map's edge stops there, and comes to r
     rubble.pass_month(strip(), month, (_, _) => Shift { y: -1000 })
   }
 
-  expect rubble.boulders[0].stage == :resting and rubble.boulders[0].moved_in == 2
+  expect rubble.boulders[0].stage == :resting and rubble.boulders[0].rest?.began_in == 2
+}
+
+test "a rest outlasts a nudge of just 50 meters, and no more" {
+  var ice = strip(), rubble = Rubble()
+  rubble.tip(:slate, Spot { x: 500, y: 6000 }, ice, 0)
+  rubble.pass_month(ice, 1, (_, _) => Shift {})
+  ice.add_snow(grid.columns, 1)
+  rubble.take_aboard(ice)
+  rubble.pass_month(ice, 2, (_, _) => Shift { x: 3000, y: -4000 })
+  expect rubble.boulders[0].months_at_rest(2) == 1 and rubble.boulders[0].months_traveled(2) == 1
+
+  rubble.pass_month(ice, 3, (_, _) => Shift { x: 1 })
+  expect rubble.boulders[0].months_at_rest(9) == 0 and rubble.boulders[0].months_traveled(9) == 7
 }

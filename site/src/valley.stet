@@ -83,6 +83,13 @@ pub type Valley {
       }
     }
   }
+  // Time that a boulder spends in a rest never counts as travel, and any other time does.
+  claim every method {
+    every k, before in old @rubble.boulders {
+      @rubble.boulders[k].months_traveled(@month) - before.months_traveled(old @month)
+        == if before.rest is none { @month - old @month } else { 0 }
+    }
+  }
 
 // A valley in which no snow has fallen yet.
 pub fn Valley.new() -> Valley {
