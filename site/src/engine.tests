@@ -207,3 +207,18 @@ test "a story leaves out the years that a boulder lay waiting for the ice to com
   expect story_of(edit engine, 689) == ("6.4", 46, 51)
   expect story_of(edit engine, 1) == ("6.3", 42, 309)
 }
+
+test "a line of snow from the tip leaves the glacier shrinking, and its ice flowing forward" {
+  set_time_limit(2m)
+  var engine = start()
+  before = figures(engine).speeds
+  expect (before.ice - 132).abs() <= 10 and (before.tip + 51).abs() <= 10
+
+  drag(edit engine, :snow, at(8150, 2850), at(8900, 2875))
+  expect landmarks(engine, 2400.0)[0].place.x > at(8900, 2875).x
+  expect figures(engine).speeds == before
+  for _ in 0..6 {
+    pass_month(edit engine, climate.warmth_in(month(engine)))
+    expect figures(engine).speeds.ice > 100 and figures(engine).speeds.trend() == :shrinking
+  }
+}
