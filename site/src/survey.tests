@@ -29,3 +29,38 @@ test "the ice's speed is what really passed the stake, and is negative if that w
   survey = Survey(List.filled_by(100, k => vec2(F32(k), 0.5)))
   expect survey.speeds(ice, currents).ice == meters_a_year and meters_a_year * fall > 0
 }
+
+// A tongue that's 80 meters deep, and thins by 5 in each cell as it nears its tip.
+fn tongue(tip: Int) -> Ice {
+  var ice = Ice(List.filled_by(grid.cell_count, cell => -(cell % grid.columns) * 5000))
+  for cell in 0..grid.cell_count {
+    ice.add_snow(cell, ((tip - cell % grid.columns) * 5000).clamp(0, 80_000))
+  }
+
+  ice
+}
+
+// In millimeters. A drift is 5 meters deep, and its storm may double that.
+type ThinIce = Int where 0 <= it <= 10_000
+
+// Each month has the depths beyond the tip, which go round again if there are too few.
+test "thin ice ahead of the glacier changes neither speed, in that month or any later one" (
+  months: List<List<ThinIce>>,
+) {
+  set_time_limit(4m)
+  stakes = List.filled_by(100, k => vec2(F32(k) + 0.5, 0.5))
+  var plain = Survey(stakes), drifted = Survey(stakes), currents = Currents(), flowed = tongue(80)
+  currents.run(edit flowed)
+  for month, depths in months {
+    tip = max(80 - month, 40)
+    var ice = tongue(tip)
+    plain.record(ice)
+    expected = plain.speeds(ice, currents)
+    if not depths.is_empty() {
+      for cell in tip..100 { ice.add_snow(cell, depths[cell % depths.size]) }
+    }
+
+    drifted.record(ice)
+    expect drifted.speeds(ice, currents) == expected and expected.ice > 0
+  }
+}

@@ -130,6 +130,9 @@ pub fn Valley.paint_stroke(edit self, places: [Vec2]) {
   claim @is_only_drifted_since(old self)
   claim @has_drift_along(places, old self)
 
+  // The glacier flows as it did, so the readout has to say the same of it.
+  claim @speeds() == (old self).speeds()
+
   for place in places { @weather.paint(place, storm_radius) }
   cells = places.flat_map(place => drift.cells_under(Spot.nearest(place)))
   drift.settle(edit @ice, cells)
