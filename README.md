@@ -37,6 +37,12 @@ Two rules must always hold:
 - A drift settles only where Snow was painted, and never takes ice away or tops a cell up past 5 meters.
 - A valley in which nobody paints snow runs exactly as it did before there were drifts.
 
+## The readout
+
+Both speeds, and so the headline, are those of the glacier's own **front**. That's where the ice along the middle of the main valley is first under 15 meters deep, as each month leaves it. The ice's speed is measured 400 meters behind the front, and the tip's is the front's mean over two years. The glacier has only reached the map's edge once its front has.
+
+So laying a drift changes neither speed, and thin ice ahead of the front never counts. Snow that a storm goes on to pile 15 meters deep does, so a storm on the tongue can slow the retreat or turn it for a while. The Tip sign, the ridges' dates and a story's comparison go by the tip, below.
+
 ## A boulder's story
 
 A **rest** begins when a boulder comes to rest on bare ground, and lasts until it's over 50 meters from that spot, even if snow or ice nudges it meanwhile. The month that takes it that far is the rest's last. The years of travel leave out every rest, and "has lain here for" gives the whole of the present one.
@@ -93,7 +99,8 @@ These hold for the code that the page really runs, at any age of the valley and 
 - **A touch moves no boulder, and only Snow changes the ice.** Only the rubble tool adds boulders, of the rock in hand. A finger changes nothing as it lands, or as it's canceled.
 - **A drift never takes ice away, or tops a cell up past 5 meters.** It tops up just the cells within 120 meters of the places that it's given. That those are the places that the visitor painted is only tested.
 - **The readout's two sums add up.** It counts every boulder, and its ice is within a million cubic meters of what's on the map.
-- **The headline only says "flows forward", "growing" or "shrinking" if the readout's speeds do.** It only speaks of a ridge if they have the ice moving forward, and the glacier short of the map's edge. That the speeds themselves are right isn't proved.
+- **The headline only says "flows forward", "growing" or "shrinking" if the readout's speeds do.** It only speaks of a ridge if they have the ice moving forward, and the front short of the map's edge. That the speeds themselves are right isn't proved.
+- **Laying a drift changes neither speed,** and the front is just where the rule says. That thin ice ahead of it is left out of the speeds in later months is only tested.
 - **A ridge is dated just when the rule says,** and stays just until ice covers its step. The tip really paused there and left in that month, and the step has been bare after every month and every touch since. Each dated ridge is offered a sign with its year, and no other place is.
 - **A story never counts a rest as travel.** A rest begins and ends just when the rule says. Each month outside a rest adds a month to a boulder's travel, none inside one does, and the page is given that and the present rest in whole years.
 - **A story says how far the tip has moved since the month that its boulder fell.** If a drift moved the tip in that very month, telling which came first is only tested.

@@ -122,7 +122,7 @@ test "the readout shows a shrinking glacier flowing forward, until the climate i
   expect tab.texts(css(".speeds dt")) == ["The ice moves forward", "The tip melts back"]
   [ice, boulders] =
     tab.texts(css(".account")).map(line => numbers_in(line)) else panic("two accounts")
-  expect tab.texts(css(".speeds dd")) == ["132 m a year", "51 m a year"]
+  expect tab.texts(css(".speeds dd")) == ["132 m a year", "54 m a year"]
   expect 1000 < boulders[0] < boulders[1]
   expect ice[0] - ice[1] == ice[2] > 500
   expect boulders[0] + boulders[1] == boulders[2] > 2500
@@ -135,6 +135,25 @@ test "the readout shows a shrinking glacier flowing forward, until the climate i
   expect tab.is_visible("The glacier is growing, and sweeps up any rock in its way.")
   expect tab.texts(css(".speeds dt")) == ["The ice moves forward", "The tip moves forward"]
   expect colors_along(tab, vec2(167, 64), vec2(167, 68)).any(is_ice)
+}
+
+// Drags the mouse between two places.
+fn drag(tab: BrowserTab, from: Vec2, to: Vec2) {
+  point_at(tab, from)
+  tab.pointer_down()
+  point_at(tab, to)
+  tab.pointer_up()
+}
+
+test "a line of snow from the tip moves its sign, and leaves the headline and the speeds alone" {
+  set_time_limit(48m)
+  tab = open_paused()
+  (before, dot) = (tab.texts(css(".headline, .speeds")), tab.bounding_boxes(css(".sign .dot"))[0])
+  tab.click("Snow")
+  drag(tab, vec2(163, 57), vec2(178, 57.5))
+  wait(400ms)
+  expect tab.bounding_boxes(css(".sign .dot"))[0].x > dot.x + 65.0
+  expect tab.texts(css(".headline, .speeds")) == before
 }
 
 test "without a GPU, the page says what it needs" {

@@ -129,8 +129,9 @@ test "a drift that joins the tip moves it at once, for its sign and for each bou
   pass_month(edit engine, 0.0)
   expect [0, 1, 2].map(k => tip_advance_of(edit engine, first + k)) == [350, 200, 0]
 
+  // A drift takes the tip to the map's edge, but not the glacier's own front.
   engine.valley.paint_stroke(middle[170..])
-  expect figures(engine).speeds.is_at_edge
+  expect engine.valley.tip() == middle.size and not figures(engine).speeds.is_at_edge
   expect landmarks(engine, 2400.0).map(mark => mark.topic) == [:snow_line, :stripe]
 }
 

@@ -34,10 +34,12 @@ test "there's no tip while the ice reaches the map's edge" {
     }
 
     world.pass_month(weather.coldest)
-    expect topics(world).has(:tip) != world.speeds().is_at_edge
+    is_unbroken = world.survey.stakes.all(stake => world.ice.depth(grid.cell_at(stake)) > 0)
+    expect topics(world).has(:tip) != is_unbroken
+    expect not (topics(world).has(:tip) and world.speeds().is_at_edge)
   }
 
-  expect topics(world) == [:snow_line, :stripe]
+  expect topics(world) == [:snow_line, :stripe] and world.speeds().is_at_edge
 }
 
 test "a sign glides to its place without passing it, and is never more than a step behind" {

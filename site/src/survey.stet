@@ -1,5 +1,5 @@
-// What a glaciologist would measure along the middle of the main valley: where the tip is going,
-// and where the ice just behind it is going.
+// What a glaciologist would measure along the middle of the main valley: where the glacier's front
+// is going, and where the ice just behind it is going.
 import shading { Vec2, saturate }
 import ./flow { Currents }
 import ./grid { cell_meters }
@@ -8,10 +8,17 @@ import ./ice { Ice }
 // The tip's speed is its mean over this many months.
 const memory_months = 24
 
-// The ice's speed is measured this many stakes behind the tip.
-const stakes_back = 10
+// The glacier's own front is where its ice first gets thinner than this many millimeters. That's
+// well over a drift's depth, since a storm goes on snowing there, and well under the valley head's.
+const front_depth = 15_000
 
-// Both are in meters a year, and are positive down the valley. `is_at_edge` is true if the glacier
+// Ice that's thinner than this counts for part of its cell, so that the length changes smoothly.
+const full_depth = 40_000
+
+// The ice's speed is measured this many stakes behind the front.
+const stakes_back = 8
+
+// Both are in meters a year, and are positive down the valley. `is_at_edge` is true if the front
 // reaches the edge of the map.
 pub data Speeds { ice: Int, tip: Int, is_at_edge: Bool = false }
 
@@ -21,9 +28,9 @@ pub fn Speeds.trend(self) -> Trend {
   if @tip > 8 { :growing } else if @tip < -8 { :shrinking } else { :paused }
 }
 
-// `stakes` are a cell apart, from the head of the valley down. `lengths` has the glacier's length
-// in each of the last few months.
-pub type Survey { pub readonly stakes: List<Vec2>, lengths: List<F32> = [] }
+// `stakes` are a cell apart, from the head of the valley down. `front` is how many were behind the
+// front in the latest month, and `lengths` has the glacier's length in each of the last few.
+pub type Survey { pub readonly stakes: List<Vec2>, front: Size = 0, lengths: List<F32> = [] }
 
 pub fn Survey.new(stakes: [Vec2]) -> Survey {
   require stakes.all(grid.is_on_map)
@@ -40,22 +47,30 @@ pub fn Survey.stakes_on(self, ice: Ice) -> Int {
   @stakes.find_where(stake => ice.depth(grid.cell_at(stake)) == 0) else @stakes.size
 }
 
-// Ice that's under 30 meters deep counts for part of its cell, so that the length changes smoothly.
+// Call this once a month's ice has moved.
 pub fn Survey.record(edit self, ice: Ice) {
-  cells =
-    @stakes[..@stakes_on(ice)].sum(stake => saturate(F32(ice.depth(grid.cell_at(stake))) / 30_000))
+  // The front is just where the ice is first under 15 meters deep, whatever lies beyond.
+  claim every k in 0..@front { ice.depth(grid.cell_at(@stakes[k])) >= 15 * 1000 }
+  claim @front == @stakes.size or ice.depth(grid.cell_at(@stakes[@front])) < 15 * 1000
+
+  @front =
+    @stakes.find_where(stake => ice.depth(grid.cell_at(stake)) < front_depth) else @stakes.size
+  cells = @stakes[..@front].sum(stake => {
+    saturate(F32(ice.depth(grid.cell_at(stake)) - front_depth) / (full_depth - front_depth))
+  })
+
   @lengths.push(cells * cell_meters)
   if @lengths.size > memory_months + 1 { _ = @lengths.remove(0) }
 }
 
-pub fn Survey.speeds(self, ice: Ice, currents: Currents) -> Speeds {
-  stake = max(@stakes_on(ice) - stakes_back, 0)
+pub fn Survey.speeds(self, currents: Currents) -> Speeds {
+  stake = max(@front - stakes_back, 0)
   down_valley = (@stakes[stake + 1] - @stakes[stake]).normalize_or_zero()
   forward = currents.at(@stakes[stake]).dot(down_valley) * cell_meters
   growth = ((@lengths.last() else 0) - (@lengths.first() else 0)) / memory_months
   Speeds {
     ice: (forward * 12).round().to_int_clamped(),
     tip: (growth * 12).round().to_int_clamped(),
-    is_at_edge: @stakes_on(ice) == @stakes.size,
+    is_at_edge: @front == @stakes.size,
   }
 }

@@ -11,8 +11,8 @@ test "a tip that moves a cell each year moves at 50 meters a year" {
     ice.add_snow(90, month * 500)
     survey.record(ice)
     if month < 24 { continue }
-    expect survey.speeds(ice, Currents()) == Speeds { ice: 0, tip: cells_a_year * 50 }
-    expect survey.speeds(ice, Currents()).trend() == trend
+    expect survey.speeds(Currents()) == Speeds { ice: 0, tip: cells_a_year * 50 }
+    expect survey.speeds(Currents()).trend() == trend
   }
 }
 
@@ -23,11 +23,12 @@ test "the ice's speed is what really passed the stake, and is negative if that w
   var currents = Currents()
   currents.run(edit ice)
 
-  // The stake that's read is ten from the end. Whatever is missing behind it has gone past it.
-  millimeters_gone = List.filled_by(90, cell => 80_000 - ice.depth(cell)).sum()
+  // The stake that's read is eight from the end. Whatever is missing behind it has gone past it.
+  millimeters_gone = List.filled_by(92, cell => 80_000 - ice.depth(cell)).sum()
   meters_a_year = (F64(millimeters_gone) / 80_000.0 * 50.0 * 12.0).round().to_int_clamped()
-  survey = Survey(List.filled_by(100, k => vec2(F32(k), 0.5)))
-  expect survey.speeds(ice, currents).ice == meters_a_year and meters_a_year * fall > 0
+  var survey = Survey(List.filled_by(100, k => vec2(F32(k), 0.5)))
+  survey.record(ice)
+  expect survey.speeds(currents).ice == meters_a_year and meters_a_year * fall > 0
 }
 
 // A tongue that's 80 meters deep, and thins by 5 in each cell as it nears its tip.
@@ -55,12 +56,12 @@ test "thin ice ahead of the glacier changes neither speed, in that month or any 
     tip = max(80 - month, 40)
     var ice = tongue(tip)
     plain.record(ice)
-    expected = plain.speeds(ice, currents)
+    expected = plain.speeds(currents)
     if not depths.is_empty() {
       for cell in tip..100 { ice.add_snow(cell, depths[cell % depths.size]) }
     }
 
     drifted.record(ice)
-    expect drifted.speeds(ice, currents) == expected and expected.ice > 0
+    expect drifted.speeds(currents) == expected and expected.ice > 0
   }
 }

@@ -135,6 +135,10 @@ pub fn Valley.paint_stroke(edit self, places: [Vec2]) {
 
   for place in places { @weather.paint(place, storm_radius) }
   cells = places.flat_map(place => drift.cells_under(Spot.nearest(place)))
+  prove every cell in 0..grid.cell_count {
+    cells.has(cell) == any place in places { drift.reaches(Spot.nearest(place), cell) }
+  }
+
   drift.settle(edit @ice, cells)
   for cell in cells { (@last_iced[cell], @last_drifted[cell]) = (@month, @month) }
   @rubble.take_aboard(@ice)
@@ -203,7 +207,7 @@ pub fn Valley.freshness(self, cell: grid.Cell) -> F32 {
 // The steps of unbroken ice along the middle. A drift can add to them between two months.
 pub fn Valley.tip(self) -> Int { @survey.stakes_on(@ice) }
 
-pub fn Valley.speeds(self) -> Speeds { @survey.speeds(@ice, @currents) }
+pub fn Valley.speeds(self) -> Speeds { @survey.speeds(@currents) }
 
 // ## What the claims mean
 
