@@ -1408,3 +1408,35 @@ test "a finger still slides the climate, and presses buttons on the dock and the
   wait(400ms)
   expect pressed(tab) == ["Pause", "Snow"] and tab.is_checked("Auto")
 }
+
+// ## Boulders in a heap
+
+// Tips rose quartz along the ridge of year 98, and zooms right in on it. The window's top left
+// corner is then 7,200 meters east and 2,250 south, and a pixel is 2.5.
+fn open_on_pink_ridge() -> BrowserTab {
+  tab = open_paused()
+  tab.click("Signs")
+  wait(100ms)
+  drag(tab, vec2(170.4, 48), vec2(170, 66))
+  wait(100ms)
+  for button in ["Hide the route", "Zoom in", "Zoom in", "Look"] { tab.click(button) }
+  for _ in 0..2 { drag(tab, vec2(190, 60), vec2(2, 60)) }
+  glance(tab)
+  tab
+}
+
+// The title of the story that a click on this pixel opens.
+fn story_at(tab: BrowserTab, x: F64, y: F64) -> Text {
+  tab.point_at(css("canvas"), x, y)
+  tab.pointer_down()
+  tab.pointer_up()
+  wait(100ms)
+  tab.texts(css(".story h2"))[0]
+}
+
+test "a click on a large pink boulder tells of that, and not of the slate that's under it" {
+  set_time_limit(48m)
+  tab = open_on_pink_ridge()
+  expect is_pink(tab.color_at(css("canvas"), 520.0, 410.0))
+  expect story_at(tab, 520.0, 410.0).starts_with("Rose quartz")
+}
