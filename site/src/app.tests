@@ -1440,3 +1440,42 @@ test "a click on a large pink boulder tells of that, and not of the slate that's
   expect is_pink(tab.color_at(css("canvas"), 520.0, 410.0))
   expect story_at(tab, 520.0, 410.0).starts_with("Rose quartz")
 }
+
+// The rock that's drawn at a pixel, if that's inside a boulder of one of the plainest colors. Only
+// a boulder has faces that are all of one color, which tells it from the grit around it.
+fn rock_drawn_at(tab: BrowserTab, x: F64, y: F64) -> Text? {
+  color = tab.color_at(css("canvas"), x, y)
+  rock: Text = if color.r > color.b + 25 and color.b > color.g + 25 {
+    "Rose quartz"
+  } else if color.b > color.g + 60 and color.g > color.r + 15 {
+    "Blue slate"
+  } else if color.g > color.r + 60 and color.g > color.b {
+    "Green serpentine"
+  } else if color.r > color.g > color.b + 70 {
+    "Gold sandstone"
+  } else {
+    return none
+  }
+
+  is_flat = [(1.0, 0.0), (0.0, 1.0), (1.0, 1.0)].all(
+    ((right, down)) => tab.color_at(css("canvas"), x + right, y + down) == color
+  )
+  if is_flat { rock } else { none }
+}
+
+test "a click inside any boulder of a ridge tells of the rock that the picture has there" {
+  set_time_limit(48m)
+  tab = open_on_pink_ridge()
+  var seen = List<(F64, F64, Text)>()
+  for y in 150..450 by 2 {
+    for x in 490..540 by 2 {
+      if rock_drawn_at(tab, F64(x), F64(y)) is some(rock) { seen.push((F64(x), F64(y), rock)) }
+    }
+  }
+
+  pink = seen.count(((_, _, rock)) => rock == "Rose quartz")
+  expect pink > 40 and seen.size - pink > 40
+
+  // Each click is in the middle of the four pixels.
+  expect seen.filter(((x, y, rock)) => not story_at(tab, x + 1.0, y + 1.0).starts_with(rock)) == []
+}
