@@ -45,6 +45,8 @@ So laying a drift changes neither speed, and thin ice ahead of the front never c
 
 ## A boulder's story
 
+A touch chooses the boulder that's drawn on top at that point, or either neighbor near a rim. Where none is drawn, it chooses the nearest in reach.
+
 A **rest** begins when a boulder comes to rest on bare ground, and lasts until it's over 50 meters from that spot, even if snow or ice nudges it meanwhile. The month that takes it that far is the rest's last. The years of travel leave out every rest, and "has lain here for" gives the whole of the present one.
 
 One rule must always hold:
@@ -117,7 +119,7 @@ A glacier that never moved, and tools that did nothing, would keep all of those 
 - That a valley in which nobody paints snow runs as it did before there were drifts. A test compares its ice and boulders with the old program's, in years 102 and 210.
 - The push itself (transport.stet): that a carried boulder keeps pace with the currents, goes on along a bank and drops over a lower edge, and that a loose one rolls downhill. Also that a pause leaves a curved ridge.
 - Blending the currents between cells, measuring the two speeds and whether the glacier is at the edge, and a journey's kilometers.
-- What the controls, keys and tools do, and that a touch chooses the boulder that's drawn under it. That a pinch cancels its first finger, and that a touch does nothing while there's no picture, which is only tested for one that begins then. That controls.stet passes on just the requests that were made, and that **New valley** waits for a yes.
+- What the controls, keys and tools do, and that a touch chooses the boulder that's drawn on top, which is compared with the picture along one ridge. That a pinch cancels its first finger, and that a touch does nothing while there's no picture, which is only tested for one that begins then. That controls.stet passes on just the requests that were made, and that **New valley** waits for a yes.
 - That the page tells the countdown of each kind of use, and of a hidden page or a lost GPU. That the controls go back after two minutes, and that the notice shows its seconds and covers no panel. A Mac's quirks with Caps Lock and Command, and a key that's let go in another window, are allowed for but not tested in a browser.
 - That no pinch zooms the page, which is tried in Chromium with emulated fingers.
 - That the valley outlasts a lost GPU, even while the screen is asleep.
@@ -142,6 +144,6 @@ Some indexes and overflows are checked at run time, as is that the currents are 
 
 ## The code
 
-It's in site/src. Start with valley.stet, which moves the world on by a month, and lays the drifts of drift.stet between months. engine.stet wraps that as Wasm, exhibit.stet runs it by the page's clock, draw/ has the shaders, and panels/ has the controls and the text. attendance.stet has the rules for a page that's left alone, and caretaker.stet listens for visitors and acts on them. chronicle.stet dates the ridges, landmark.stet finds the signs' places, contour.stet traces the snow line, signpost.stet stands the signs clear of each other, and guide.stet does that for each frame.
+It's in site/src. Start with valley.stet, which moves the world on by a month, and lays the drifts of drift.stet between months. engine.stet wraps that as Wasm, exhibit.stet runs it by the page's clock, draw/ has the shaders, and panels/ has the controls and the text. stone.stet gives a boulder its shape, for the shaders and for a touch. attendance.stet has the rules for a page that's left alone, and caretaker.stet listens for visitors and acts on them. chronicle.stet dates the ridges, landmark.stet finds the signs' places, contour.stet traces the snow line, signpost.stet stands the signs clear of each other, and guide.stet does that for each frame.
 
 The page uses Stet's look, icons and dialog, extra/gestures, and extra/zoomable's rules and buttons. It leaves out the `Zoomable` frame, which takes every drag for panning, where a drag here has to paint. It also leaves out widgets/shortcuts, whose commands are single presses, where a key here is held to draw, and widgets/toasts, whose notices go by the clock and have fixed words, where the countdown goes by the picture and changes each second. Signs don't use widgets/floating, which keeps one box in the window but not clear of others, and cards don't use widgets/tooltips, which open on a hover and close at a press.

@@ -3,6 +3,7 @@ import ./cliffs { Crag }
 import ./climate
 import ./hand { Phase, Tool }
 import ./rubble { Rock }
+import ./stone
 import ./weather
 
 test "what's handed over to be drawn is the valley's own ice and boulders" {
@@ -69,7 +70,7 @@ test "a touch on a fast boulder chooses it, and tips no rubble" {
   expect chosen_journey(engine)?.number == 0 and figures(engine).boulders == count
 }
 
-test "a touch on any boulder chooses one that's drawn just there, at any time in the month" {
+test "a touch on any boulder chooses it or one that's drawn over it, at any time in the month" {
   set_time_limit(2m)
   var engine = start()
   four = boulders(engine).places_and_motions
@@ -79,11 +80,13 @@ test "a touch on any boulder chooses one that's drawn just there, at any time in
       (place - motion).mix(place, unspent)
     })
 
-    for place in drawn {
+    for number, place in drawn {
       forget_boulder(edit engine)
       tap(edit engine, place, 0.6, unspent: unspent)
       expect chosen_journey(engine) is some(shown)
-        and (drawn[shown.number] - place).length() < 0.001
+        and shown.number >= number
+        and (drawn[shown.number] - place).length() < 0.8
+        and shown.number == stone.on_top(engine.valley.rubble, place, unspent)
     }
   }
 }
@@ -97,10 +100,9 @@ test "a boulder's story compares the tip now with the month when it fell" {
   var engine = start()
   for (year, fell, meters) in [(140, 90, -850), (150, 140, 0), (306, 230, 3550)] {
     pass_until(edit engine, year)
-    boulder = engine.valley.rubble.boulders.first_where(boulder => boulder.fell_in / 12 == fell)
+    number = engine.valley.rubble.boulders.find_where(boulder => boulder.fell_in / 12 == fell)
       else panic("some fall every year")
-    tap(edit engine, boulder.at.place(), 0.001, unspent: 1)
-    expect chosen_journey(engine)?.tip_advance == meters
+    expect tip_advance_of(edit engine, number) == meters
   }
 }
 

@@ -49,7 +49,7 @@ pub fn Hand.touch(edit self, edit world: Valley, touch: Touch, unspent: F32) {
 
   match touch.phase {
     :press => {
-      boulder = journey.boulder_near(world.rubble, touch.place, touch.reach, unspent)
+      boulder = journey.boulder_under(world.rubble, touch.place, touch.reach, unspent)
       @finger = :landed(touch.place, boulder)
     }
     :drag => {

@@ -3,6 +3,7 @@ import shading { Vec2, vec2 }
 import ./grid
 import ./rubble { Boulder, Rock, Rubble, Stage }
 import ./spot { Spot, drawn_place }
+import ./stone
 
 // `route` runs from where the boulder fell to where it is now. `years_moving` leaves out every
 // rest, and `years_resting` is the whole of the present one. `tip_advance` is the meters that the
@@ -58,8 +59,11 @@ pub spec fn Journey.tells_of(self, number: Int, boulder: Boulder) -> Bool {
     }
 }
 
-// The number of the boulder that's drawn nearest to a place, if any is within `reach` cells of it.
-pub fn boulder_near(fallen: Rubble, place: Vec2, reach: F32, unspent: F32) -> Int? {
+// The number of the boulder that's drawn on top at a place. Where there's none, it's the one that's
+// drawn nearest, if any is within `reach` cells.
+pub fn boulder_under(fallen: Rubble, place: Vec2, reach: F32, unspent: F32) -> Int? {
+  if stone.on_top(fallen, place, unspent) is some(number) { return number }
+
   var nearest: Int? = none, least = reach
   for number, boulder in fallen.boulders {
     distance = (drawn_place(boulder.at.place(), boulder.motion.cells(), unspent) - place).length()

@@ -76,12 +76,12 @@ test "whatever befalls a boulder, its story's years are those that a watcher wou
   }
 }
 
-test "a touch finds the nearest boulder, if one is within reach" {
+test "where no boulder is drawn, a touch finds the nearest, if one is within reach" {
   var fallen = Rubble()
   bare = Ice(List.filled(grid.cell_count, 0))
   for x in [10, 14, 12] { fallen.tip(:slate, Spot.nearest(vec2(F32(x), 5)), bare, 0) }
-  expect boulder_near(fallen, vec2(13.2, 5), 4, 0) == 1
-  expect boulder_near(fallen, vec2(19, 5), 4, 0) is none
+  expect boulder_under(fallen, vec2(13.2, 5), 4, 0) == 1
+  expect boulder_under(fallen, vec2(19, 5), 4, 0) is none
 }
 
 test "the tour's boulder has to be riding, and to have come a kilometer" {

@@ -6,7 +6,7 @@ import shading { Quad, Rgba, Vec2, abs, mix, noise, smoothstep, srgb, vec2, whit
 import ../grid
 import ../viewport { Lens }
 import ./fields { Fields }
-import ./light { dice }
+import ../chance { dice }
 
 const depths = srgb(0x2a7fbd)
 

@@ -1,6 +1,7 @@
 // Spruces and larches. The ice clears them away, and they slowly follow it back.
 import shading { Rgb, Vec2, floor, mix, smoothstep, srgb, vec2 }
-import ./light { dice }
+import ../chance { dice }
+import ./light
 import ./relief { Bedrock }
 
 const spruce = srgb(0x336338)

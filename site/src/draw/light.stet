@@ -25,11 +25,6 @@ pub fn mottle(at: Vec2) -> F32 {
     + noise(at.rotate(vec2(-2.1, 5.2))) * 0.15
 }
 
-// Three random numbers from 0.0 to 1.0, which depend on the seed alone.
-pub fn dice(seed: Int) -> Vec3 {
-  vec3(random(seed *% 3), random(seed *% 3 +% 1), random(seed *% 3 +% 2))
-}
-
 // Reads a texture that covers the map.
 pub fn read_map(texture: Texture, place: Vec2) -> Rgba { texture.sample(place / grid.size) }
 

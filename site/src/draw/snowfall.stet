@@ -7,7 +7,8 @@ import ../grid
 import ../viewport { Lens }
 import ./fields { Drift, Fields }
 import ./ground
-import ./light { dice, mottle }
+import ../chance { dice }
+import ./light { mottle }
 import ./relief { Bedrock }
 
 const storm_blue = rgb(0.2, 0.3, 0.56)

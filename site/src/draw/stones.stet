@@ -2,26 +2,21 @@
 // patches run together into stripes on the ice, and heap up into ridges on the ground.
 import gpu
 import graphics as g { RenderPass, Texture }
-import math { tau }
 import shading {
   Camera2d, Quad, Rgb, Rgba, Vec2, black, direction, mix, smoothstep, srgb, transparent, vec2,
 }
 import ../engine { Boulders }
 import ../grid
 import ../rubble { Rock }
-import ../spot { drawn_place }
+import ../stone { Stone, grit_thickness }
 import ../viewport { Lens }
-import ./light { dice, read_map }
-
-const colors: List<Rgb> = Rock.all.map(rock => srgb(rock.color))
+import ./light { read_map }
 
 // The map of debris has this many pixels across each cell.
 const detail = 6
 
 // A stone's quad reaches this many of its radii, to leave room for its shadow.
 const reach: F32 = 1.9
-
-data Stone { place: Vec2, motion: Vec2, color: Rgb, radius: F32, turn: F32 }
 
 pub type Stones { stones: gpu.Buffer<Stone>, debris: Texture }
 
@@ -40,22 +35,18 @@ pub fn Stones.new(boulders: Boulders) -> Stones {
 
 pub fn Stones.update(edit self, boulders: Boulders) { @stones = stones_for(boulders) }
 
-// A boulder's size, shade and shape come from its number.
 fn stones_for(boulders: Boulders) -> gpu.Buffer<Stone> {
   (numbers, rocks) = (gpu.Buffer.of(boulders.places_and_motions), gpu.Buffer.of(boulders.rocks))
-  gpu.Buffer.filled_by(boulders.rocks.size, k => {
-    roll = dice(k)
-    Stone {
-      place: vec2(numbers.items()[k * 4], numbers.items()[k * 4 + 1]),
-      motion: vec2(numbers.items()[k * 4 + 2], numbers.items()[k * 4 + 3]),
-      color: colors[rocks.items()[k]] * mix(0.7, 1.25, roll.x),
-      radius: mix(0.2, 0.5, roll.y.powi(6)),
-      turn: roll.z * tau,
-    }
-  })
+  gpu.Buffer.filled_by(
+    boulders.rocks.size,
+    k => Stone(
+      k,
+      rocks.items()[k],
+      vec2(numbers.items()[k * 4], numbers.items()[k * 4 + 1]),
+      vec2(numbers.items()[k * 4 + 2], numbers.items()[k * 4 + 3]),
+    ),
+  )
 }
-
-fn Stone.place_after(self, unspent: F32) -> Vec2 { drawn_place(@place, @motion, unspent) }
 
 // ## Debris
 
@@ -67,20 +58,9 @@ pub fn Stones.spread_grit(self, unspent: F32) {
       stones,
       :sum,
       stone => stone.grit_quad(unspent),
-      (pixel, stone) => stone.color.opaque() * smoothstep(0.5, 0, (pixel.uv - 0.5).length()),
+      (pixel, stone) => stone.color.opaque() * grit_thickness(pixel.uv * 2 - 1),
     )
   })
-}
-
-// A moving boulder's grit is drawn out along its path.
-fn Stone.grit_quad(self, unspent: F32) -> Quad {
-  haste = smoothstep(0, 0.16, @motion.length())
-  forward = (@motion + direction(@turn) * 0.0001).normalize_or_zero()
-  Quad {
-    center: @place_after(unspent),
-    across: forward * mix(1.5, 3.2, haste),
-    down: forward.perpendicular() * mix(1.5, 0.85, haste),
-  }
 }
 
 pub fn Stones.debris_at(self, place: Vec2) -> Debris {
@@ -105,31 +85,23 @@ pub fn Stones.draw(self, edit pass: RenderPass, lens: Lens, unspent: F32) {
     @stones,
     :premultiplied,
     stone => lens.turn(
-      Quad.square(stone.place_after(unspent), @exposure(stone) * stone.radius * reach)
+      Quad.square(
+        stone.place_after(unspent),
+        stone.exposed_radius(@debris_at(stone.place).amount) * reach,
+      )
     ),
-    (pixel, stone) => stone.color_at(
+    (pixel, stone) => color_at(
+      stone,
       (pixel.uv * 2 - 1) * reach,
       lens.cells_per_pixel / stone.radius * 0.6,
     ),
   )
 }
 
-// A boulder that lies by itself is half sunk in the gravel, which lets the ridges stand out.
-fn Stones.exposure(self, stone: Stone) -> F32 {
-  heaped = smoothstep(4, 9, @debris_at(stone.place).amount)
-  mix(0.6, 1.05, max(heaped, smoothstep(0, 0.03, stone.motion.length())))
-}
-
-// A stone is a block with five sloping sides and a flat top. `offset` and `blur` are in radii.
-fn Stone.color_at(self, offset: Vec2, blur: F32) -> Rgba {
-  var outward: F32 = 0, facing = Vec2.zero()
-  for side in 0..5 {
-    normal = direction(@turn + F32(side) * 1.257 + (@turn * F32(side + 3)).sin() * 0.35)
-    distance = offset.dot(normal) * (1.2 + (@turn * F32(side + 7)).sin() * 0.22)
-    if distance > outward { (outward, facing) = (distance, normal) }
-  }
-
-  lit = @color * light.on_slope(facing * -smoothstep(0.5 - blur, 0.5 + blur, outward), 1)
+// A stone has sloping sides and a flat top. `offset` and `blur` are in radii.
+fn color_at(stone: Stone, offset: Vec2, blur: F32) -> Rgba {
+  (outward, facing) = stone.side_at(offset)
+  lit = stone.color * light.on_slope(facing * -smoothstep(0.5 - blur, 0.5 + blur, outward), 1)
   shadow = black.with_alpha(smoothstep(1.3, 0.6, (offset + light.sunward * 0.55).length()) * 0.6)
   shadow.mix(lit.opaque(), smoothstep(1 + blur, 1 - blur, outward))
 }
