@@ -1479,3 +1479,61 @@ test "a click inside any boulder of a ridge tells of the rock that the picture h
   // Each click is in the middle of the four pixels.
   expect seen.filter(((x, y, rock)) => not story_at(tab, x + 1.0, y + 1.0).starts_with(rock)) == []
 }
+
+// ## Strokes
+
+// How many boulders fall during these steps, in a paused valley.
+fn tipped_by(tab: BrowserTab, steps: fn()) -> Int {
+  before = boulder_count(tab)
+  steps()
+  wait(400ms)
+  boulder_count(tab) - before
+}
+
+// The millions of cubic meters of snow that have fallen.
+fn snow_fallen(tab: BrowserTab) -> Int { numbers_in(tab.texts(css(".account"))[0])[0] }
+
+fn press_up_under_mouse(tab: BrowserTab, place: Vec2) {
+  point_at(tab, place)
+  tab.pointer_down()
+  tab.press("up")
+  tab.pointer_up()
+}
+
+test "an arrow only aims while the mouse is down, so a click is still just a tap" {
+  set_time_limit(48m)
+  tab = open_paused()
+  expect tipped_by(tab, () => press_up_under_mouse(tab, vec2(20, 110))) == 10
+  expect tab.attribute(css(".crosshair"), "style") == "left: 480px; top: 290px;"
+
+  // One tap's drift is a quarter of a million cubic meters.
+  before = snow_fallen(tab)
+  tab.click("Snow")
+  press_up_under_mouse(tab, vec2(30, 114))
+  glance(tab)
+  wait(400ms)
+  expect snow_fallen(tab) <= before + 1 and is_white(color_of(tab, vec2(30, 114)))
+}
+
+test "turning the window ends a stroke, and the next tap is as usual" {
+  set_time_limit(48m)
+  tab = open_paused()
+  slid = tipped_by(tab, () => {
+    tab.finger_down(css("canvas"), 250.0, 560.0)
+    tab.finger_move(css("canvas"), 270.0, 560.0)
+  })
+
+  turned = tipped_by(tab, () => {
+    tab.resize(600, 960)
+    wait(100ms)
+    tab.finger_move(css("canvas"), 271.0, 560.0)
+    tab.finger_up()
+  })
+
+  tapped = tipped_by(tab, () => {
+    tab.finger_down(css("canvas"), 60.0, 600.0)
+    tab.finger_up()
+  })
+
+  expect (slid, turned, tapped) == (23, 0, 10)
+}
