@@ -1537,3 +1537,99 @@ test "turning the window ends a stroke, and the next tap is as usual" {
 
   expect (slid, turned, tapped) == (23, 0, 10)
 }
+
+type Stylus = mouse | finger | key
+
+// Whatever else can happen while a stroke is under way.
+type Upset = arrow | enter | other_stroke | dock | zoom | look | resize
+
+// Each starts at the pixel (400, 380), on a bare mountain. The crosshair has to be there already.
+fn put_down(tab: BrowserTab, stylus: Stylus) {
+  tab.focus(css("canvas"))
+  match stylus {
+    :mouse => {
+      point_at(tab, vec2(80, 76))
+      tab.pointer_down()
+    }
+    :finger => tab.finger_down(css("canvas"), 400.0, 380.0)
+    :key => tab.key_down("space")
+  }
+}
+
+// Goes 20 pixels east, to `x`.
+fn slide_to(tab: BrowserTab, stylus: Stylus, x: F64) {
+  match stylus {
+    :mouse => tab.point_at(css("canvas"), x, 380.0)
+    :finger => tab.finger_move(css("canvas"), x, 380.0)
+    :key => press_times(tab, "right", 2)
+  }
+}
+
+fn pick_up(tab: BrowserTab, stylus: Stylus) {
+  match stylus {
+    :mouse => tab.pointer_up()
+    :finger => tab.finger_up()
+    :key => tab.key_up("space")
+  }
+}
+
+// A stroke of 20 pixels tips 23 boulders, and 20 more add 13, or 3 at the closest zoom. This upsets
+// one halfway, and returns what it should tip in all.
+fn upset_stroke(tab: BrowserTab, stylus: Stylus, upset: Upset) -> Int {
+  match upset {
+    :arrow => tab.press("up")
+    :enter => tab.press("enter")
+    :other_stroke if stylus == :key => drag(tab, vec2(20, 110), vec2(30, 110))
+    :other_stroke => {
+      tab.key_down("space")
+      tab.press("down")
+      tab.key_up("space")
+    }
+    :dock => tab.press_in("Pause", "enter")
+    :zoom if stylus == :key => for _ in 0..5 { tab.scroll_by(css("canvas"), 0.0, -2000.0) }
+    :zoom => for _ in 0..2 { tab.press_in("Zoom in", "enter") }
+    :look => {
+      tab.press_in("Look", "enter")
+      slide_to(tab, stylus, 300.0)
+      tab.press_in("Rubble", "enter")
+    }
+    :resize => tab.resize(900, 640)
+  }
+
+  match upset {
+    :look | :resize => 23
+    :zoom => 26
+    else => 36
+  }
+}
+
+test "whatever happens during a stroke, rock only falls along the line that was drawn" {
+  set_time_limit(48m)
+  stylus = each(Stylus.all)
+  tab = open_paused()
+  tab.click("Signs")
+  tab.focus(css("canvas"))
+  for key in ["left", "down"] { press_times(tab, key, 8) }
+
+  var wrong = List<(Upset, Int)>()
+  for upset in Upset.all {
+    // The arrows are a key's own way of drawing, and it stops when the map loses the focus.
+    if stylus == :key and upset is :arrow | :dock | :look { continue }
+
+    before = boulder_count(tab)
+    put_down(tab, stylus)
+    slide_to(tab, stylus, 420.0)
+    expected = upset_stroke(tab, stylus, upset)
+    slide_to(tab, stylus, 440.0)
+    pick_up(tab, stylus)
+    wait(400ms)
+    if boulder_count(tab) != before + expected { wrong.push((upset, boulder_count(tab) - before)) }
+
+    if stylus == :key { press_times(tab, "left", 4) }
+    if tab.is_enabled("Show all") { tab.click("Show all") }
+    for button in ["New valley", "Start"] { tab.click(button) }
+    wait(400ms)
+  }
+
+  expect wrong == []
+}
