@@ -23,6 +23,19 @@ It needs a browser that has WebGPU.
     stet prove
     stet test     # takes up to half an hour, since the page's tests draw in software
 
+## Strokes
+
+A stroke follows only the finger, mouse or key that began it, and ends if the window changes size.
+
+- There's one at a time. While it's under way, any other key or pointer uses no tool, though the arrows still aim, and a second finger on the map still makes a pinch of it.
+- If anything else zooms or pans the map under it, it goes on from the place that's now under it, with no line between.
+- A finger that has panned with Look paints nothing until it has lifted, even if the tool is changed.
+
+Two rules must always hold:
+
+- Rock is tipped and snow is painted only where a visitor drew.
+- Given the same painting and climate, the ice and the boulders move exactly as they always have.
+
 ## Drifts
 
 Wherever Snow paints a storm, by finger or by keyboard, a **drift** settles at once, at every speed and while paused. A touch that starts no storm lays no drift.
@@ -120,6 +133,7 @@ A glacier that never moved, and tools that did nothing, would keep all of those 
 - The push itself (transport.stet): that a carried boulder keeps pace with the currents, goes on along a bank and drops over a lower edge, and that a loose one rolls downhill. Also that a pause leaves a curved ridge.
 - Blending the currents between cells, measuring the two speeds and whether the glacier is at the edge, and a journey's kilometers.
 - What the controls, keys and tools do, and that a touch chooses the boulder that's drawn on top, which is compared with the picture along one ridge. That a pinch cancels its first finger, and that a touch does nothing while there's no picture, which is only tested for one that begins then. That controls.stet passes on just the requests that were made, and that **New valley** waits for a yes.
+- That a stroke follows only what began it, and paints no line when the window or the view changes.
 - That the page tells the countdown of each kind of use, and of a hidden page or a lost GPU. That the controls go back after two minutes, and that the notice shows its seconds and covers no panel. A Mac's quirks with Caps Lock and Command, and a key that's let go in another window, are allowed for but not tested in a browser.
 - That no pinch zooms the page, which is tried in Chromium with emulated fingers.
 - That the valley outlasts a lost GPU, even while the screen is asleep.

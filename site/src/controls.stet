@@ -1,5 +1,7 @@
 // What the visitor has set. The exhibit reads these on each frame.
+import browser
 import extra/gestures { Motion }
+import ./attendance { Contact }
 import ./guide
 import ./hand { Phase, Tool, Touch }
 import ./landmark { Topic }
@@ -47,8 +49,12 @@ pub fn set_tool(chosen: Tool) { @tool = chosen }
 
 pub fn set_rock(chosen: Rock) { (@rock, @tool) = (chosen, :rubble) }
 
-pub fn resize(width: F64, height: F64) {
-  @window = Viewport { ..@window, width: max(width, 1.0), height: max(height, 1.0) }
+// A new size puts another place under every finger, so it ends the stroke.
+pub fn measure_window() {
+  canvas = document.element("canvas")
+  (width, height) = (max(F64(canvas.client_width), 1.0), max(F64(canvas.client_height), 1.0))
+  if (width, height) != (@window.width, @window.height) { end_stroke(:cancel) }
+  @window = Viewport { ..@window, width, height }
 }
 
 pub fn move_view(motion: Motion) { @window.follow(motion) }
@@ -61,36 +67,84 @@ pub fn zoom_by(scale: F64) {
 // that lands on a sign uses no tool, but it can still pan or be half of a pinch.
 pub fn press(event: PointerEvent, sign: Topic? = none) {
   if event.button != 0 { return }
+  measure_window()
   @pointers.press(event)
   @pressed_sign = sign
-  touch(if @pointers.count() > 1 or sign is not none { :cancel } else { :press }, event)
+  if holder() is some(:pointer(_)) { end_stroke(:cancel) }
+  if @pointers.count() == 1 and sign is none {
+    begin_stroke(:pointer(event.id), event.x, event.y, if event.touch { 10 } else { 5 })
+  }
 }
 
 pub fn drag(event: PointerEvent) {
   motion = @pointers.move(event) else return
-  if @tool == :pan or @pointers.count() > 1 { move_view(motion) } else { touch(:drag, event) }
+
+  // The window may have changed since the last frame.
+  measure_window()
+  is_stroke = holder() == Contact.pointer(event.id)
+  if @tool == :pan or @pointers.count() > 1 {
+    if is_stroke { end_stroke(:cancel) }
+    move_view(motion)
+  } else if is_stroke {
+    draw_to(event.x, event.y, @window)
+  }
 }
 
 // Only a tap has anything left to do. A drag has already used the tool, or else moved the map.
 pub fn lift(event: PointerEvent) {
   is_tap = @pointers.lift(event)
   if is_tap and @pressed_sign is some(topic) { ask(:open_card(topic)) }
-  touch(if is_tap { :lift } else { :cancel }, event)
+  if holder() == Contact.pointer(event.id) {
+    end_stroke(if is_tap { :lift } else { :cancel })
+  }
 }
 
 pub fn cancel(event: PointerEvent) {
   @pointers.cancel(event)
-  touch(:cancel, event)
+  if holder() == Contact.pointer(event.id) { end_stroke(:cancel) }
 }
 
-fn touch(phase: Phase, event: PointerEvent) {
-  touch_at(phase, event.x, event.y, if event.touch { 10 } else { 5 })
+// ## The stroke that's under way
+
+// `holder` is the finger, mouse or key that began it. It was last at the pixel (`x`, `y`) of
+// `window`, and reaches `reach` pixels.
+data Stroke { holder: Contact, x: F64, y: F64, reach: F32, window: Viewport }
+
+var stroke: Stroke? = none
+
+fn holder() -> Contact? { @stroke?.holder }
+
+// There's one stroke at a time.
+fn begin_stroke(contact: Contact, x: F64, y: F64, reach: F32) {
+  if holder() is some(other) and other != contact { return }
+  @stroke = Stroke { holder: contact, x, y, reach, window: @window }
+  touch(:press)
 }
 
-fn touch_at(phase: Phase, x: F64, y: F64, reach_pixels: F32) {
+// `view` is the window as this move began. If that isn't as the stroke left it, the map has moved
+// under the holder, who didn't draw that part.
+fn draw_to(x: F64, y: F64, view: Viewport) {
+  last = @stroke else return
+  if view != last.window {
+    @stroke = Stroke { ..last, window: view }
+    touch(:skip)
+  }
+
+  @stroke = Stroke { ..last, x, y, window: @window }
+  touch(:drag)
+}
+
+fn end_stroke(phase: Phase) {
+  touch(phase)
+  @stroke = none
+}
+
+fn touch(phase: Phase) {
+  at = @stroke else return
+
   // A drag can leave the window, and then it runs along the edge.
-  place = @window.place_at(x.clamp(0.0, @window.width), y.clamp(0.0, @window.height))
-  reach = max(@window.lens().cells_per_pixel * reach_pixels, 0.6)
+  place = at.window.place_at(at.x.clamp(0.0, at.window.width), at.y.clamp(0.0, at.window.height))
+  reach = max(at.window.lens().cells_per_pixel * at.reach, 0.6)
   ask(:touch(Touch { phase, place, reach, tool: @tool, rock: @rock }))
 }
 
@@ -118,7 +172,7 @@ pub fn press_key(event: KeyEvent) {
     "ArrowRight" => move_crosshair(step, 0.0)
     "ArrowUp" => move_crosshair(0.0, -step)
     "ArrowDown" => move_crosshair(0.0, step)
-    "Enter" | " " => if not event.repeat { press_crosshair() }
+    "Enter" | " " => if not event.repeat { press_crosshair(event.key) }
     else => return
   }
 
@@ -126,33 +180,34 @@ pub fn press_key(event: KeyEvent) {
 }
 
 pub fn lift_key(event: KeyEvent) {
-  if event.key is "Enter" | " " { touch_crosshair(:lift) }
+  if holder() == Contact.key(event.key) { end_stroke(:lift) }
 }
 
 // A key that's let go after the map has lost the focus is never reported.
-pub fn cancel_key() { touch_crosshair(:cancel) }
+pub fn cancel_key() {
+  if holder() is some(:key(_)) { end_stroke(:cancel) }
+}
 
-fn press_crosshair() {
+fn press_crosshair(key: Str) {
   match guide.sign_at(@crosshair.0, @crosshair.1) {
     some(topic) => ask(:open_card(topic))
-    none => touch_crosshair(:press)
+    none => begin_stroke(:key(key), @crosshair.0, @crosshair.1, 8)
   }
 }
 
 // Where the window's edge stops the crosshair, the map moves instead.
 fn move_crosshair(right: F64, down: F64) {
-  (x, y) = (@crosshair.0 + right, @crosshair.1 + down)
+  (x, y, view) = (@crosshair.0 + right, @crosshair.1 + down, @window)
   @aim = ((x / @window.width).clamp(0.0, 1.0), (y / @window.height).clamp(0.0, 1.0))
   move_view(Motion { x: @crosshair.0, y: @crosshair.1, dx: @crosshair.0 - x, dy: @crosshair.1 - y })
-  touch_crosshair(:drag)
+  if holder() is some(:key(_)) { draw_to(@crosshair.0, @crosshair.1, view) }
 }
-
-fn touch_crosshair(phase: Phase) { touch_at(phase, @crosshair.0, @crosshair.1, 8) }
 
 // ## For the next visitor
 
 // Puts everything back to how the page opens, apart from the valley.
 pub fn reset() {
+  end_stroke(:cancel)
   (@pace, @is_climate_wandering, @aim) = (opening_pace, true, opening_aim)
   set_rock(opening_rock)
   switch_signs(true)

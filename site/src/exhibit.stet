@@ -125,7 +125,7 @@ pub fn Exhibit.new_scene(self, canvas: HTMLCanvasElement) -> Scene {
 
 pub fn Exhibit.draw(self, edit picture: Scene, canvas: HTMLCanvasElement) {
   graphics.resize_to_display(canvas)
-  controls.resize(F64(canvas.client_width), F64(canvas.client_height))
+  controls.measure_window()
   picture.follow(@valley, @unspent)
   picture.draw(canvas, @journey(), @dashed_line(), Shot {
     lens: controls.window.lens(),

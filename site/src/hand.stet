@@ -14,8 +14,9 @@ const first_boulders = 10
 
 pub type Tool = rubble | snow | pan
 
-// A touch is canceled when it turns out to be moving the map, or the browser interrupts it.
-pub type Phase = press | drag | lift | cancel
+// A touch is canceled when it turns out to be moving the map, or the browser interrupts it. It
+// skips to a place, with no line between, when the map has moved under it.
+pub type Phase = press | drag | skip | lift | cancel
 
 // `reach` is the radius of the fingertip, in cells.
 pub data Touch { phase: Phase, place: Vec2, reach: F32, tool: Tool, rock: Rock }
@@ -55,6 +56,14 @@ pub fn Hand.touch(edit self, edit world: Valley, touch: Touch, unspent: F32) {
     :drag => {
       @begin(edit world, touch)
       @drag(edit world, touch)
+    }
+    :skip => {
+      @begin(edit world, touch)
+      match @finger {
+        :on_boulder(_) => @finger = :on_boulder(touch.place)
+        :drawing(_) => @finger = :drawing(touch.place)
+        else => {}
+      }
     }
     :lift => {
       @begin(edit world, touch)

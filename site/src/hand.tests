@@ -18,6 +18,17 @@ test "a quick drag of snow leaves no gaps, and nothing is painted once the finge
   expect world.rubble.boulders.is_empty()
 }
 
+test "a finger that skips paints nothing on the way, and then draws on from there" {
+  var world = Valley(), hand = Hand()
+  hand.touch(edit world, quartz(:press, 10, 10, :snow), 0)
+  hand.touch(edit world, quartz(:skip, 80, 10, :snow), 0)
+  hand.touch(edit world, quartz(:drag, 90, 10, :snow), 0)
+  for x in 0..100 {
+    is_drifted = world.ice.depth(grid.cell_at(vec2(F32(x), 10))) > 0
+    expect is_drifted == (x is 8..=11 | 78..=91)
+  }
+}
+
 test "a line of rubble across the glacier bends forward in the middle, even as it shrinks" {
   set_time_limit(2m)
   var world = Valley.with_history(), hand = Hand()
@@ -52,7 +63,7 @@ test "a canceled touch does nothing, even if its finger then moves on and lifts"
   at = if is_on_boulder { world.rubble.boulders[0].at.place() } else { vec2(20, 20) }
   before = copy world
   hand.touch(edit world, quartz(:press, at.x, at.y, tool), 0)
-  for phase in [Phase.cancel, :drag, :lift] {
+  for phase in [Phase.cancel, :skip, :drag, :lift] {
     hand.touch(edit world, quartz(phase, 90, 60, tool), 0)
   }
 
