@@ -60,7 +60,7 @@ So laying a drift changes neither speed, and thin ice ahead of the front never c
 
 A touch chooses the boulder that's drawn on top at that point, or either neighbor near a rim. Where none is drawn, it chooses the nearest in reach.
 
-A **rest** begins when a boulder comes to rest on bare ground, and lasts until it's over 50 meters from that spot, even if snow or ice nudges it meanwhile. The month that takes it that far is the rest's last. The years of travel leave out every rest, and "has lain here for" gives the whole of the present one.
+A **rest** begins when a boulder comes to rest on bare ground, and lasts until it's over 50 meters from that spot, even if snow or ice nudges it meanwhile. The month that takes it that far is the rest's last, and a boulder that's caught in a pocket of ice is still riding. The years of travel leave out every rest, and "has lain here for" gives the whole of the present one.
 
 One rule must always hold:
 
@@ -95,6 +95,11 @@ Two rules must always hold:
 3. **A valley doesn't outlast a reload.**
 4. **Ice can't leave the map.**
 5. **A tip that wavers as its pause ends still earns a sign.** Say that it melts back a step, covers that step again a month later, and then leaves for good. The first sign is gone. The 15 years before it last left still meet the rule, so the ridge is dated again, with the later year.
+6. **The ice may lift a boulder onto a bank that has any ice on it.**
+7. **A finger on a panel is never half of a pinch,** so that one child can paint while another uses the dock.
+8. **A stroke that's under way may go on while there's no picture.**
+9. **Not every cliff feeds the glacier,** and rock may be caught in a pocket for good.
+10. **The exhibit is meant for a wide screen.** In a squarer window, such as an upright tablet's, a visitor may have to pan to the tip.
 
 ## Its rules
 
@@ -125,14 +130,14 @@ These hold for the code that the page really runs, at any age of the valley and 
 
 ### Where the proofs stop
 
-A glacier that never moved, and tools that did nothing, would keep all of those rules. And no claim says what a view or a shader draws. So these are only tested, and REVIEWS.md lists the bugs that have been found in them:
+A glacier that never moved, and tools that did nothing, would keep all of those rules. And no claim says what a view or a shader draws. So these are only tested:
 
 - That snow falls and melts where it should. That ice flows at all, faster where it's steeper or deeper, and forward while the tip melts back.
 - That a drift lies under the tap, or follows the stroke to within 15 meters, and always has a storm over it. That the Tip sign moves when a drift joins the tip.
 - That a valley in which nobody paints snow runs as it did before there were drifts. A test compares its ice and boulders with the old program's, in years 102 and 210.
 - The push itself (transport.stet): that a carried boulder keeps pace with the currents, goes on along a bank and drops over a lower edge, and that a loose one rolls downhill. Also that a pause leaves a curved ridge.
 - Blending the currents between cells, measuring the two speeds and whether the glacier is at the edge, and a journey's kilometers.
-- What the controls, keys and tools do, and that a touch chooses the boulder that's drawn on top, which is compared with the picture along one ridge. That a pinch cancels its first finger, and that a touch does nothing while there's no picture, which is only tested for one that begins then. That controls.stet passes on just the requests that were made, and that **New valley** waits for a yes.
+- What the controls, keys and tools do, and that a touch chooses the boulder that's drawn on top, which is compared with the picture along one ridge. That a pinch cancels its first finger, and that no touch begins while there's no picture. That controls.stet passes on just the requests that were made, and that **New valley** waits for a yes.
 - That a stroke follows only what began it, and paints no line when the window or the view changes.
 - That the page tells the countdown of each kind of use, and of a hidden page or a lost GPU. That the controls go back after two minutes, and that the notice shows its seconds and covers no panel. A Mac's quirks with Caps Lock and Command, and a key that's let go in another window, are allowed for but not tested in a browser.
 - That no pinch zooms the page, which is tried in Chromium with emulated fingers.
