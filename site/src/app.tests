@@ -299,7 +299,7 @@ test "touching a boulder in a ridge shows its route from the cliff, even after t
   skip(tab, 1s)
   expect tab.has_text(css(".story h2"), "Blue slate")
   expect tab.texts(css(".story p")) == [
-    "It came 6.2 km in 43 years, and has lain here for 24 years.",
+    "It came 6.2 km in 38 years, and has lain here for 11 years.",
     "Since it fell, the tip has melted back 850 m.",
   ]
   route = colors_along(tab, north, south).find_where(is_route) else panic("a route")
