@@ -120,9 +120,9 @@ These hold for the code that the page really runs, at any age of the valley and 
 - **A drift never takes ice away, or tops a cell up past 5 meters.** It tops up just the cells within 120 meters of the places that it's given. That those are the places that the visitor painted is only tested.
 - **The readout's two sums add up.** It counts every boulder, and its ice is within a million cubic meters of what's on the map.
 - **The headline only says "flows forward", "growing" or "shrinking" if the readout's speeds do.** It only speaks of a ridge if they have the ice moving forward, and the front short of the map's edge. That the speeds themselves are right isn't proved.
-- **Laying a drift changes neither speed,** and the front is just where the rule says. That thin ice ahead of it is left out of the speeds in later months is only tested.
+- **Laying a drift changes neither speed.** Whenever the front is measured, it's just where the rule says. That it's measured each month, and that the speeds then leave out thin ice ahead of it, is only tested.
 - **A ridge is dated just when the rule says,** and stays just until ice covers its step. The tip really paused there and left in that month, and the step has been bare after every month and every touch since. Each dated ridge is offered a sign with its year, and no other place is.
-- **A story never counts a rest as travel.** A rest begins and ends just when the rule says. Each month outside a rest adds a month to a boulder's travel, none inside one does, and the page is given that and the present rest in whole years.
+- **A story never counts a rest as travel.** A rest begins and ends just when the rule says. A boulder's travel starts from nothing as it falls. Each month outside a rest adds a month to it, none inside one does, and the page is given that and the present rest in whole years.
 - **A story says how far the tip has moved since the month that its boulder fell.** If a drift moved the tip in that very month, telling which came first is only tested.
 - **Opening or closing a card, and a stop of the tour, leave the valley exactly as it was.** A card and a story are never open together, a card never outlasts its place, and a new valley has neither open.
 - **The tour's turn comes just at each 15 seconds unattended,** and never while there's a countdown. The countdown's timing, above, doesn't depend on it.
@@ -130,7 +130,7 @@ These hold for the code that the page really runs, at any age of the valley and 
 
 ### Where the proofs stop
 
-A glacier that never moved, and tools that did nothing, would keep all of those rules. And no claim says what a view or a shader draws. So these are only tested:
+A glacier that never moved, and tools that did nothing, would keep all of those rules. And no claim says what a view or a shader draws. So these are only tested, and REVIEWS.md lists the bugs that have been found in them:
 
 - That snow falls and melts where it should. That ice flows at all, faster where it's steeper or deeper, and forward while the tip melts back.
 - That a drift lies under the tap, or follows the stroke to within 15 meters, and always has a storm over it. That the Tip sign moves when a drift joins the tip.

@@ -61,7 +61,11 @@ pub fn Boulder.months_traveled(self, now: Int) -> Int {
 }
 
 // The whole of the rest that's still going on, if there is one.
-pub fn Boulder.months_at_rest(self, now: Int) -> Int { now - (@rest?.began_in else now) }
+pub fn Boulder.months_at_rest(self, now: Int) -> Int {
+  claim result == if @rest is some(rest) { now - rest.began_in } else { 0 }
+
+  now - (@rest?.began_in else now)
+}
 
 // A boulder's position in the list is its number, which never changes.
 pub type Rubble { pub readonly boulders: List<Boulder> }
@@ -94,6 +98,8 @@ pub fn Rubble.tip(edit self, rock: Rock, at: Spot, ice: Ice, month: Int) {
     @boulders[count].rock == rock
       and @boulders[count].at == at
       and @boulders[count].fell_in == month
+      and @boulders[count].rest is none
+      and @boulders[count].months_traveled(month) == 0
       and @boulders[count].route == [at.waypoint()]
   }
 
