@@ -1,109 +1,138 @@
 # The Glacier's Conveyor
 
-A glacier seen from above, for a mountain visitor center. Five streams of ice merge and squeeze around the valley's corners, drawing fallen rock into long stripes and leaving a curved ridge wherever the tip pauses. A readout puts the ice's speed beside the tip's, to show that a shrinking glacier still flows forward.
+This is an exhibit for a mountain visitor center. It shows people that a shrinking glacier still flows forward. The glacier is seen from above, where five streams of ice merge and squeeze around a valley's corners. They draw fallen rock into long stripes, and leave a curved ridge wherever the glacier's end pauses. Visitors paint snow, change the climate, tip colored rubble from the cliffs, and touch any boulder to see the route that it took.
 
-- **Rubble:** tap a cliff to start a rockfall in the color you've picked, or drag a line across the ice and watch it bend.
-- **Snow:** paint snow on the peaks. A drift settles under your finger, and a storm goes on snowing around it. A dry ravine can grow a tributary of its own.
-- **Climate:** slide it colder or warmer. On Auto it warms in steps, and then cools and starts again.
-- **Touch any boulder,** with any tool, to see the route it took, how long that was, and how far the tip has melted back or advanced since it fell.
-- **Touch a sign,** with any tool or by keyboard, for a card that explains it.
-- Scroll or pinch to zoom, drag with **Look** to pan, and pause, slow or hurry the years. A bar beside the zoom buttons shows a round distance. No touch on the screen zooms the page itself, wherever it lands, though the browser's keys still do.
-- **By keyboard,** Tab to the map and aim with the arrows, or finely with Shift. Space or Enter touches, and draws while it's held. Aim past the window's edge to pan.
+## Running it
 
-It looks after itself. The page is **unattended** after two minutes without use. Use is any press, drag, scroll or key, on the map or a panel, and goes on while a finger, a key or the mouse's main button is held. Time only counts while the picture is showing, at every speed, and a frame that stalls counts for a second at most.
-
-- When it becomes unattended, it goes back to Play, Auto, Signs, the opening view, and Rubble with rose quartz. The keyboard's crosshair goes back to the middle, any route or card is closed, and an open "Start a new valley?" is canceled. The valley is kept.
-- After each 15 seconds unattended, a **tour** opens the next sign's card. After the last, it shows a riding boulder that has come at least 1 km, if there is one, and goes round again. The tour isn't use. Any use stops it and leaves what's open, and a countdown stops it and closes that.
-- While it's unattended and the valley has 180,000 boulders or more, a notice counts down 15 seconds, and then a new valley starts. If the picture goes, the countdown waits, and goes on from where it was.
-- Any use removes the notice, keeps the valley and starts the two minutes again. It also does what it usually does.
-
-It needs a browser that has WebGPU.
+You need Stet, and a browser that has WebGPU.
 
     stet run      # serves it at http://127.0.0.1:8080
-    stet prove
+    stet prove    # proves the claims, in about two minutes
     stet test     # takes up to half an hour, since the page's tests draw in software
 
-## Strokes
+## A first visit
 
-A stroke follows only the finger, mouse or key that began it, and ends if the window changes size.
+Open the page in a wide window. The controls are in the dock, at the bottom.
+
+1. The years are already passing, so press **Pause**. To go back to the beginning, press **New valley**, which is the round arrow, and then **Start**.
+2. Look at the readout, at the top. It's year 102, and the ice moves forward 132 m a year while the glacier's end melts back 54 m a year.
+3. Touch the sign that says **Ridge, year 98**. Its card explains the ridge, and says that the ice left it 4 years ago.
+4. Touch one of the blue boulders in that ridge. A yellow line shows its route from the cliff, and its story says how long that took.
+5. Drag right across the ice, a little way up the valley from the **Snow line** sign, to tip a line of pink rubble. Press **Slow**, and watch the ice carry it away.
+6. Slide the climate all the way to **Colder**, and press **Fast**. Within a few seconds, the readout says that the glacier is growing.
+
+## The rules
+
+### The middle, the tip and the front
+
+The map is a grid of 50-meter **cells**.
+
+- The **middle** is a line down the main valley, from its head to the map's edge. Places along it are counted in **steps** of 50 meters.
+- The **tip** is where the unbroken ice along the middle ends, however thin that ice is. The Tip sign, the ridges' dates and a story's comparison go by the tip.
+- The **front** is where the ice along the middle is first under 15 meters deep, as each month leaves it. The readout's speeds and headline go by the front, though they call it the tip.
+
+### What must always hold
+
+The first four are from SPEC.md.
+
+1. The ice always equals what fell minus what melted.
+2. No boulder disappears. That holds for the life of a valley, so old ridges are never buried.
+3. Ice moves only toward a lower ice surface.
+4. A carried boulder is set down only where the ice beneath it is gone.
+5. The ice never lifts a boulder onto bare ground that's higher than the surface that it's leaving.
+6. Visitors' rock, storms and drifts go only where they drew.
+7. A drift never takes ice away, or tops a cell up past 5 meters.
+8. A story never counts a rest as travel.
+9. A ridge's sign is true. The tip paused there and left in that year, and no ice has covered the place since.
+10. Signs, cards and the tour never change the ice or a boulder, or delay the countdown.
+
+### The controls
+
+- With **Rubble**, a tap starts a rockfall in the color that's picked, and a drag tips a line of boulders.
+- With **Snow**, a drift settles under the finger, and a storm goes on snowing around it. A dry ravine can grow a tributary of its own.
+- With **Look**, a drag pans the map.
+- With any tool, a touch on a boulder opens its story, and a touch on a sign opens its card.
+- The climate slides colder or warmer. On **Auto** it warms in stages, and then cools and starts again. The years can be paused, slowed or hurried.
+- **New valley** asks first. It turns Auto back on, and keeps the speed, the tool, the view and the Signs switch.
+- A scroll or a pinch zooms the map, and a bar beside the zoom buttons shows a round distance. A finger on a panel is never half of a pinch, so that one child can paint while another uses the dock. No touch on the screen zooms the page itself, wherever it lands, though the browser's keys still do.
+- By keyboard, Tab goes to the map and the arrows aim a crosshair, finely with Shift. Space or Enter touches, and draws while it's held. Aiming past the window's edge pans. A key that's pressed with Ctrl, Alt or Command does none of that. The crosshair keeps its share of a window that changes size.
+
+### Strokes
+
+A stroke follows only the finger, mouse or key that began it.
 
 - There's one at a time. While it's under way, any other key or pointer uses no tool, though the arrows still aim, and a second finger on the map still makes a pinch of it.
-- If anything else zooms or pans the map under it, it goes on from the place that's now under it, with no line between.
+- It uses whichever tool and rock are in hand at each moment.
+- If anything else zooms or pans the map under it, it skips to the place that's now under it, with no line between.
+- It ends if the window changes size, and a key's stroke ends if the map loses the focus. One that hadn't moved by then does nothing.
 - A finger that has panned with Look paints nothing until it has lifted, even if the tool is changed.
+- None begins while there's no picture, though one that's under way may go on.
 
-Two rules must always hold:
+### Drifts
 
-- Rock is tipped and snow is painted only where a visitor drew.
-- Given the same painting and climate, the ice and the boulders move exactly as they always have.
+Wherever Snow paints a storm, a **drift** settles at once, at every speed and while paused. A touch that starts no storm lays no drift.
 
-## Drifts
-
-Wherever Snow paints a storm, by finger or by keyboard, a **drift** settles at once, at every speed and while paused. A touch that starts no storm lays no drift.
-
-- Each 50-meter cell whose center is within 120 meters of the tap or stroke, and that has less than 5 meters of ice, is topped up to 5. A stroke's rim may be 15 meters out, either way.
-- A cell with 5 meters or more is left alone, so going over a drift again adds nothing.
+- Each cell whose center is within 120 meters of the tap or stroke is topped up to 5 meters of ice. A stroke's rim may be 15 meters out, either way. A cell with 5 meters or more is left alone, so going over a drift again adds nothing.
 - The drift shows in the next picture, as white snow with a shaded rim, so its shape is plain to see through the cloud. That look covers any thin ice that the stroke crosses, though not deep ice. It goes as the drift melts, or else fades over six years.
-- From then on it's ordinary ice, which counts as fallen snow, and flows and melts with the rest. So even while paused, the boulders there are riding it, a ridge whose step it covers loses its sign, and the tip moves on if the drift joins it.
+- A drift is ordinary ice, which counts as fallen snow, and flows and melts with the rest. So even while paused, the boulders there are riding it, a ridge whose step it covers loses its sign, and the tip moves on if the drift joins it.
 
-Two rules must always hold:
+### The readout
 
-- A drift settles only where Snow was painted, and never takes ice away or tops a cell up past 5 meters.
-- A valley in which nobody paints snow runs exactly as it did before there were drifts.
+The ice's speed is measured 400 meters behind the front, and the speed that's given for the tip is the front's mean over two years. The headline goes by those two. The glacier has only reached the map's edge once its front has.
 
-## The readout
+So laying a drift changes neither speed, and thin ice ahead of the front never counts. Snow that a storm goes on to pile 15 meters deep does, so a storm on the tongue can slow the retreat or turn it for a while.
 
-Both speeds, and so the headline, are those of the glacier's own **front**. That's where the ice along the middle of the main valley is first under 15 meters deep, as each month leaves it. The ice's speed is measured 400 meters behind the front, and the tip's is the front's mean over two years. The glacier has only reached the map's edge once its front has.
+### Boulders and their stories
 
-So laying a drift changes neither speed, and thin ice ahead of the front never counts. Snow that a storm goes on to pile 15 meters deep does, so a storm on the tongue can slow the retreat or turn it for a while. The Tip sign, the ridges' dates and a story's comparison go by the tip, below.
+A carried boulder that meets a bare bank stays aboard and goes on along it, until the ice melts from under it. It may go over the tip or the side onto bare ground that's no higher, and the ice may lift it onto a bank that has any ice on it.
 
-## A boulder's story
-
-A touch chooses the boulder that's drawn on top at that point, or either neighbor near a rim. Where none is drawn, it chooses the nearest in reach.
+A touch chooses the boulder that's drawn on top at that point, or either neighbor near a rim. Where none is drawn, it chooses the nearest in reach. The **story** shows the route that it took, how long that was, and how far the tip has melted back or advanced since it fell. Escape, the Signs switch and a touch on bare ground all leave a story open.
 
 A **rest** begins when a boulder comes to rest on bare ground, and lasts until it's over 50 meters from that spot, even if snow or ice nudges it meanwhile. The month that takes it that far is the rest's last, and a boulder that's caught in a pocket of ice is still riding. The years of travel leave out every rest, and "has lain here for" gives the whole of the present one.
 
-One rule must always hold:
+### Signs and cards
 
-- A story never counts a rest as travel.
+A sign points at each of these places, unless that's missing or out of view:
 
-## Signs and cards
+- **Tip** points at the tip, unless the ice reaches the map's edge.
+- **Snow line** points where the ice along the middle first drops below that line.
+- **Stripe** points at a colored stripe that's riding the ice.
+- A sign such as **Ridge, year 153** points at each dated ridge, on the last step that had ice.
 
-The **middle** is the line down the main valley that the readout measures along, and the **tip** is where its unbroken ice ends, in 50-meter steps. A sign points at each of these places, unless that's missing or out of view:
+A ridge is dated in the month that the tip melts back from a place, if for the 15 years before, the tip was never beyond that place nor over 150 meters short of it, and ten boulders are on the ground within 300 meters. That goes by the tip as each month leaves it, and the map's edge never counts.
 
-- **Tip,** unless the ice reaches the map's edge.
-- **Snow line,** where the ice along the middle first drops below it.
-- **Stripe,** on a colored stripe that's riding the ice.
-- **Ridge, year 153,** for each dated ridge. One is dated in the month that the tip melts back from a place, if for the 15 years before, the tip was never beyond that place nor over 150 meters short of it, and ten boulders are on the ground within 300 meters. That goes by the tip as each month leaves it. The map's edge never counts. The sign points at the last step that had ice. Once ice covers that step again the sign is gone, and only a new pause earns another. Any ice counts, even a painted patch, so there's no sign if the glacier only breaks higher up and leaves ice lying there.
-
-While Signs is on, the snow line itself is drawn across the ice, thin and dashed, so that nobody takes it for a stripe or a route. It crosses each stream where the ice's surface is as high as at the sign's dot, which is within a few meters of the snow line. With no sign, it goes by the snow line itself.
+Once ice covers the ridge's step again, its sign is gone. Any ice counts, even a painted patch, so there's no sign if the glacier only breaks higher up and leaves ice lying there. The place only earns another by meeting the rule again. A tip that wavers as its pause ends does that: if it melts back a step, covers that step a month later and then leaves for good, the ridge is dated with the later year.
 
 Signs stay upright, never cover each other, a panel or the countdown, and keep off the tip and ridges as far as they can. A place that's under a panel is out of view. Where there's no room, the oldest ridge gives way first, and Tip last. The **Signs** switch hides them all, and ridges are still dated while it's off.
 
-One card or boulder's story is open at a time. A card closes when its place is gone, the signs are switched off, the page becomes unattended or a new valley starts, and Escape closes it too. It stays while its place is only out of view. The tour goes by the signs that are showing, in the order above, with the oldest ridge first.
+While Signs is on, the snow line itself is drawn across the ice, thin and dashed, so that nobody takes it for a stripe or a route. It crosses each stream where the ice's surface is as high as at the sign's dot, which is within a few meters of the snow line. With no sign, it goes by the snow line itself.
 
 Touching a sign's board or dot does nothing to the valley, by finger or by crosshair, though a pinch or a pan may begin there. A stroke that begins on the map goes on under one.
 
-Two rules must always hold:
+One card or story is open at a time. A card closes when its place is gone, the signs are switched off, the page becomes unattended or a new valley starts, and Escape closes it too. It stays while its place is only out of view.
 
-- A ridge's sign is true. The tip paused there and left in that year, and no ice has covered the place since.
-- Signs, cards and the tour never change the ice or a boulder, or delay the countdown.
+### Left alone
 
-## The owner's answers
+The page is **unattended** after two minutes without use. Use is any press, drag, scroll or key, on the map or a panel, and goes on while a finger, a key or the mouse's main button is held. Time only counts while the picture is showing, at every speed, and a frame that stalls counts for a second at most.
 
-1. **When the rock runs out, a new valley starts,** but only while the page is unattended, and after the countdown. "No boulder disappears" holds for the life of a valley, so old ridges are never buried.
-2. **The ice may not lift a boulder onto its bank.** A carried boulder is never moved onto bare ground that's higher than the surface that it's leaving. It stays aboard and goes on along the bank, until the ice melts from under it. It may still go over the tip or the side onto bare ground that's no higher.
-3. **A valley doesn't outlast a reload.**
-4. **Ice can't leave the map.**
-5. **A tip that wavers as its pause ends still earns a sign.** Say that it melts back a step, covers that step again a month later, and then leaves for good. The first sign is gone. The 15 years before it last left still meet the rule, so the ridge is dated again, with the later year.
-6. **The ice may lift a boulder onto a bank that has any ice on it.**
-7. **A finger on a panel is never half of a pinch,** so that one child can paint while another uses the dock.
-8. **A stroke that's under way may go on while there's no picture.**
-9. **Not every cliff feeds the glacier,** and rock may be caught in a pocket for good.
-10. **The exhibit is meant for a wide screen.** In a squarer window, such as an upright tablet's, a visitor may have to pan to the tip.
+- When it becomes unattended, it goes back to Play, Auto, Signs, the opening view, and Rubble with rose quartz. The crosshair goes back to the window's center, any story or card is closed, and an open "Start a new valley?" is canceled. The valley is kept.
+- After each 15 seconds unattended, a **tour** opens the next card. It goes by the signs that are showing, in the order above, with the oldest ridge first. After the last, it shows a riding boulder that has come at least 1 km, if there is one, and goes round again. The tour isn't use. Any use stops it and leaves what's open, and a countdown stops it and closes that.
+- When the rock runs out, a new valley starts, but only while the page is unattended. With 180,000 boulders or more, a notice first counts down 15 seconds. If the picture goes, the **countdown** waits, and goes on from where it was.
+- Any use removes the notice, keeps the valley and starts the two minutes again. It also does what it usually does.
 
-## Its rules
+### Limits
 
-### Proved
+- Every boulder is kept with its route, so a valley has a supply of 200,000. The cliffs stop crumbling by themselves at 180,000, after about an hour at the usual speed, and save the rest for visitors. The page then says so, and the stripes run out for as long as visitors keep that valley.
+- Nothing is saved, so a reload or a power cut starts a new valley.
+- Ice can't leave the map, so a glacier that cold and painted snow have grown to the lake piles up there.
+- A visitor's rockfall lasts fifteen years, and a thirteenth stops the oldest. A storm blows over in twenty.
+- Not every cliff feeds the glacier, and rock may be caught in a pocket for good.
+- The exhibit is meant for a wide screen. In a squarer window, such as an upright tablet's, a visitor may have to pan to the tip.
+- A trackpad's pinch over a panel is left to the browser, which may zoom the page.
+- The physics is an exhibit's. Boulders ride on top of the ice and are drawn far too large, ridges don't hold the ice back, and depth beyond 115 meters doesn't make ice flow any more freely. The streams, the lake and the crevasses are scenery.
+- The ice's edge is drawn smoothly, and the thinnest ice isn't drawn, so the picture's edge can differ a little from the cells', and from where Tip points. A sign glides after a place that moves, up to 50 meters behind.
+
+## What's proved
 
 These hold for the code that the page really runs, at any age of the valley and with any number of boulders. `stet prove --list-claims` prints the claims.
 
@@ -128,38 +157,24 @@ These hold for the code that the page really runs, at any age of the valley and 
 - **The tour's turn comes just at each 15 seconds unattended,** and never while there's a countdown. The countdown's timing, above, doesn't depend on it.
 - **No sign's board or pole covers another's, or a panel, and no board covers a place that's in view or leaves the window.** A place that's in view only goes without a sign if each of 96 ways to stand one there has no room, or is taken by a sign that matters as much. Judging what's in view and what has room is only tested, so nothing proves that any sign shows.
 
-### Where the proofs stop
+## What's only tested
 
-A glacier that never moved, and tools that did nothing, would keep all of those rules. And no claim says what a view or a shader draws. So these are only tested, and REVIEWS.md lists the bugs that have been found in them:
+A glacier that never moved, and tools that did nothing, would keep all of those claims. And no claim says what a view or a shader draws. So the rest is left to tests.
 
-- That snow falls and melts where it should. That ice flows at all, faster where it's steeper or deeper, and forward while the tip melts back.
-- That a drift lies under the tap, or follows the stroke to within 15 meters, and always has a storm over it. That the Tip sign moves when a drift joins the tip.
-- That a valley in which nobody paints snow runs as it did before there were drifts. A test compares its ice and boulders with the old program's, in years 102 and 210.
-- The push itself (transport.stet): that a carried boulder keeps pace with the currents, goes on along a bank and drops over a lower edge, and that a loose one rolls downhill. Also that a pause leaves a curved ridge.
-- Blending the currents between cells, measuring the two speeds and whether the glacier is at the edge, and a journey's kilometers.
-- What the controls, keys and tools do, and that a touch chooses the boulder that's drawn on top, which is compared with the picture along one ridge. That a pinch cancels its first finger, and that no touch begins while there's no picture. That controls.stet passes on just the requests that were made, and that **New valley** waits for a yes.
-- That a stroke follows only what began it, and paints no line when the window or the view changes.
-- That the page tells the countdown of each kind of use, and of a hidden page or a lost GPU. That the controls go back after two minutes, and that the notice shows its seconds and covers no panel. A Mac's quirks with Caps Lock and Command, and a key that's let go in another window, are allowed for but not tested in a browser.
-- That no pinch zooms the page, which is tried in Chromium with emulated fingers.
-- That the valley outlasts a lost GPU, even while the screen is asleep.
-- When the headline says that the tip has paused, or that the glacier has reached the map's edge. The exact words of every headline, and of a story's comparison. Each card's term, and a ridge's years. The cards never say what the ice or the tip is doing now, which is how they agree with the readout.
-- Finding the places of Tip, Snow line and Stripe, turning places into pixels, measuring the panels, and the signs' ranks. That signs are drawn where they were put, keep off a ridge's crest and don't jitter.
-- That a touch on a sign asks for its card and nothing else, and that the switch, the two minutes and a countdown close one. The tour's order, and its choice of boulder.
-- The scale bar, and that the dashed snow line passes through its sign's dot and goes with the switch.
-- That the page shows its figures, and its warnings at exactly 180,000 and 200,000 boulders. That test draws no picture.
-- The picture, in a young valley, and the places that it's drawn from. app.tests looks in it for ice, stripes, a ridge, crevasses, snowflakes, drifts, a route, gravel, trees and water. Its speed on a real GPU hasn't been measured.
-- That the ice still flows and carries rock after 7,000 years, and that routes stay short. slow/long_day.stet checks that, and says how to run it, since `stet test` doesn't.
+- **The ice.** Tests check that snow falls and melts where it should, and that ice flows at all, faster where it's steeper or deeper, and forward while the tip melts back. They also check how the currents are blended between cells.
+- **The boulders.** Tests check the push itself: a carried boulder keeps pace with the currents, goes on along a bank and drops over a lower edge, and a loose one rolls downhill. They also check that a pause leaves a curved ridge.
+- **The whole valley.** One test compares a fingerprint of its ice and boulders with fixed figures, in years 102 and 210. slow/long_day.stet checks that the ice still flows and carries rock after 7,000 years, and that routes stay short. It says how to run it, since `stet test` doesn't.
+- **Drifts.** Tests check that a drift lies under the tap, or follows the stroke to within 15 meters, and always has a storm over it. They check that the Tip sign moves when a drift joins the tip.
+- **The controls.** Tests check what each control, key and tool does, that just the requests that were made are passed on, and that New valley waits for a yes. They check the scale bar, and that no pinch zooms the page, which is tried in Chromium with emulated fingers.
+- **Strokes.** Tests check that a stroke follows only what began it, and paints no line when the window or the view changes. They check that a pinch cancels its first finger, and that no touch begins while there's no picture.
+- **The readout.** Tests check the two speeds, whether the glacier is at the edge, when the headline says that or that the tip has paused, and every headline's exact words. They check that the page shows its figures, and its warnings at exactly 180,000 and 200,000 boulders, though that test draws no picture.
+- **Stories.** Tests check a story's kilometers, and the exact words of its comparison. That a touch chooses the boulder that's drawn on top is compared with the picture along one ridge.
+- **Signs.** Tests cover finding the places of Tip, Snow line and Stripe, turning places into pixels, measuring the panels, and the signs' ranks. They check that signs are drawn where they were put, keep off a ridge's crest and don't jitter, and that the dashed snow line passes through its sign's dot and goes with the switch.
+- **Cards.** Tests check that a touch on a sign asks for its card and nothing else, and that the switch, the two minutes and a countdown close one. They check each card's term, and a ridge's years. The cards never say what the ice or the tip is doing now, which is how they agree with the readout.
+- **A page that's left alone.** Tests check that the countdown is told of each kind of use, and of a hidden page or a lost GPU. They check that the controls go back after two minutes, that the notice shows its seconds and covers no panel, and the tour's order and choice of boulder. A Mac's quirks with Caps Lock and Command, and a key that's let go in another window, are allowed for but not tested in a browser.
+- **The picture.** Tests check the places that it's drawn from, and look in a young valley's picture for ice, stripes, a ridge, crevasses, snowflakes, drifts, a route, gravel, trees and water. They check that the valley outlasts a lost GPU, even while the screen is asleep. Its speed on a real GPU hasn't been measured.
 
 Some indexes and overflows are checked at run time, as is that the currents are only read on the map, and `stet check -v` lists them. If one failed, the exhibit would stop. Nothing proves that it can't, or that every loop ends.
-
-## What it leaves out
-
-- Every boulder is kept with its route, so a valley has a supply of 200,000. The cliffs stop crumbling by themselves at 180,000, after about an hour at the usual speed, and save the rest for visitors. The page then says so, and the stripes run out for as long as visitors keep that valley.
-- Nothing is saved, so a reload or a power cut starts a new valley.
-- The map's edge is a wall for ice, so a glacier that cold and painted snow have grown to the lake piles up there.
-- A visitor's rockfall lasts fifteen years, and a thirteenth stops the oldest. A storm blows over in twenty.
-- The physics is an exhibit's. Boulders ride on top of the ice and are drawn far too large, ridges don't hold the ice back, and depth beyond 115 meters doesn't make ice flow any more freely. The streams, the lake and the crevasses are scenery.
-- The ice's edge is drawn smoothly, and the thinnest ice isn't drawn, so the picture's edge can differ a little from the cells', and from where Tip points. A sign glides after a place that moves, up to 50 meters behind.
 
 ## The code
 
