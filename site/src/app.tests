@@ -1,67 +1,19 @@
 import shading { Vec2, vec2 }
-import test_tabs { BrowserTab, TestColor, becomes_true, css, open_blank_tab, wait }
+import test_tabs { BrowserTab, TestColor, becomes_true, css, wait }
+import ./visits/helpers/actions {
+  cell_pixels, drag, glance, leave, move_mouse, open_exhibit, open_paused, open_scribbled,
+  place_under, press_times, read_card, scribble, skip, story_at, swipe, tap,
+}
+import ./visits/helpers/colors {
+  color_of, colors_along, is_blue, is_gravel, is_green, is_ice, is_pink, is_red, is_route, is_tree,
+  is_water, is_white,
+}
+import ./visits/helpers/readings {
+  boulder_count, crowded_sizes, numbers_in, open_cards, pressed, scale_bar, signs, snow_fallen,
+  tipped_by, with_ridges, year,
+}
 
 with test_tabs
-
-// The window shows the whole map, at this many pixels to a cell.
-const cell_pixels = 5.0
-
-fn open_exhibit(width: Int = 960, height: Int = 600) -> BrowserTab {
-  tab = open_blank_tab()
-  tab.add_gpu()
-  tab.resize(width, height)
-  tab.set_frame_rate(10)
-  tab.visit("/")
-  tab
-}
-
-// Lets time pass without the cost of drawing it, and then draws.
-fn skip(tab: BrowserTab, time: Duration) {
-  tab.set_gpu_drawing(false)
-  wait(time)
-  tab.set_gpu_drawing(true)
-  wait(200ms)
-}
-
-fn point_at(tab: BrowserTab, place: Vec2) {
-  tab.point_at(css("canvas"), F64(place.x) * cell_pixels, F64(place.y) * cell_pixels)
-}
-
-fn tap(tab: BrowserTab, place: Vec2) {
-  point_at(tab, place)
-  tab.pointer_down()
-  tab.pointer_up()
-}
-
-// The whole numbers in a line of text.
-fn numbers_in(text: Str) -> List<Int> {
-  text.replace(",", "").split(' ').list().filter_map(word => word.to_int())
-}
-
-fn color_of(tab: BrowserTab, place: Vec2) -> TestColor {
-  tab.color_at(css("canvas"), F64(place.x) * cell_pixels, F64(place.y) * cell_pixels)
-}
-
-// The colors on a line, at every pixel.
-fn colors_along(tab: BrowserTab, from: Vec2, to: Vec2) -> List<TestColor> {
-  count = ((to - from).length() * cell_pixels).to_int_clamped(1, 999)
-  List.filled_by(count, k => color_of(tab, from.mix(to, F32(k) / F32(count))))
-}
-
-fn is_red(color: TestColor) -> Bool {
-  color.r > color.g + 50 and color.g < color.b + 40 and color.r > color.b + 50
-}
-
-fn is_blue(color: TestColor) -> Bool { color.b > color.g + 60 and color.g > color.r }
-
-fn is_tree(color: TestColor) -> Bool { color.r < 60 and color.g > color.r + 20 }
-fn is_gravel(color: TestColor) -> Bool { 120 < color.g < 180 and (color.r - color.b).abs() < 30 }
-fn is_pink(color: TestColor) -> Bool { color.r > color.b + 25 and color.b > color.g + 25 }
-fn is_white(color: TestColor) -> Bool { min(color.r, min(color.g, color.b)) > 235 }
-fn is_route(color: TestColor) -> Bool { color.r > 245 and color.g > 225 and color.b < 200 }
-fn is_green(color: TestColor) -> Bool { color.g > color.r + 10 and color.g > color.b + 20 }
-fn is_ice(color: TestColor) -> Bool { color.g > 185 and color.b > 215 }
-fn is_water(color: TestColor) -> Bool { color.b > color.g > color.r + 50 }
 
 test "the first screen shows a glacier in its landscape" {
   set_time_limit(48m)
@@ -135,14 +87,6 @@ test "the readout shows a shrinking glacier flowing forward, until the climate i
   expect tab.is_visible("The glacier is growing, and sweeps up any rock in its way.")
   expect tab.texts(css(".speeds dt")) == ["The ice moves forward", "The tip moves forward"]
   expect colors_along(tab, vec2(167, 64), vec2(167, 68)).any(is_ice)
-}
-
-// Drags the mouse between two places.
-fn drag(tab: BrowserTab, from: Vec2, to: Vec2) {
-  point_at(tab, from)
-  tab.pointer_down()
-  point_at(tab, to)
-  tab.pointer_up()
 }
 
 test "a line of snow from the tip moves its sign, and leaves the headline and the speeds alone" {
@@ -222,13 +166,6 @@ fn shows_drift(tab: BrowserTab, middle: Vec2, across: Vec2) -> Bool {
     }))
 }
 
-// Draws just the next picture.
-fn glance(tab: BrowserTab) {
-  tab.set_gpu_drawing(true)
-  wait(100ms)
-  tab.set_gpu_drawing(false)
-}
-
 test "a drift shows through its cloud in the next picture, while paused or playing" {
   set_time_limit(48m)
   tab = open_paused()
@@ -239,9 +176,9 @@ test "a drift shows through its cloud in the next picture, while paused or playi
   glance(tab)
   expect shows_drift(tab, peak, east) and shows_drift(tab, peak, south) and year(tab) == 102
 
-  point_at(tab, peak - east * 5)
+  move_mouse(tab, peak - east * 5)
   tab.pointer_down()
-  point_at(tab, peak + east * 5)
+  move_mouse(tab, peak + east * 5)
   glance(tab)
   expect colors_along(tab, peak - east * 7, peak + east * 7).all(is_white)
   expect [-east * 4, east * 4].all(along => shows_drift(tab, peak + along, south))
@@ -326,9 +263,9 @@ test "zooming and panning move the map under the pointer, and tip no rubble" {
   expect not is_water(color_of(tab, vec2(190, 70)))
 
   tab.click("Look")
-  point_at(tab, vec2(150, 60))
+  move_mouse(tab, vec2(150, 60))
   tab.pointer_down()
-  point_at(tab, vec2(10, 60))
+  move_mouse(tab, vec2(10, 60))
   tab.pointer_up()
   wait(300ms)
 
@@ -396,8 +333,6 @@ test "an interrupted touch tips nothing, and a long one still counts as a tap" {
   expect boulder_count(tab) == before + 10
 }
 
-fn year(tab: BrowserTab) -> Int { numbers_in(tab.texts(css(".year"))[0])[0] }
-
 test "each speed passes its own number of years, and Auto takes the climate back" {
   set_time_limit(48m)
   tab = open_exhibit()
@@ -438,29 +373,6 @@ test "a tap tips ten boulders of the rock that was picked" {
   expect boulder_count(tab) == before + 10 and tab.has_text(css(".story h2"), "Black basalt")
 }
 
-fn boulder_count(tab: BrowserTab) -> Int {
-  [riding, grounded, total] = numbers_in(tab.texts(css(".account"))[1]) else panic("three figures")
-  expect riding + grounded == total
-  total
-}
-
-// Drags a pointer that's down at `x` to and fro, just far enough to tip `count` boulders, and waits
-// for the figures.
-fn scribble(tab: BrowserTab, edit x: F32, count: Int) {
-  var left = count
-  while left > 0 {
-    room = ((max(x, 192 - x) - 2) / 0.3).to_int_clamped()
-    step: F32 = if x < 96 { 0.3 } else { -0.3 }
-    x += F32(min(left, room)) * step
-    left -= min(left, room)
-
-    // Going half a step farther keeps rounding from changing the count.
-    point_at(tab, vec2(x + step / 2, 60))
-  }
-
-  wait(400ms)
-}
-
 test "the page warns at 180,000 boulders and at 200,000, and keeps them all until a new valley" {
   set_time_limit(48m)
   tab = open_exhibit()
@@ -468,7 +380,7 @@ test "the page warns at 180,000 boulders and at 200,000, and keeps them all unti
   wait(200ms)
   tab.click("Pause")
   var x: F32 = 188
-  point_at(tab, vec2(x, 60))
+  move_mouse(tab, vec2(x, 60))
   tab.pointer_down()
   scribble(tab, edit x, 100)
 
@@ -542,14 +454,6 @@ test "the valley runs on and is drawn, however a sleep overlaps the loss of the 
   }
 }
 
-// Drags out some 800 boulders, if the map takes the touch.
-fn swipe(tab: BrowserTab) {
-  point_at(tab, vec2(20, 70))
-  tab.pointer_down()
-  for x in [140, 20] { point_at(tab, vec2(F32(x), 70)) }
-  tab.pointer_up()
-}
-
 test "a swipe only tips rubble while there's a picture to aim at" {
   set_time_limit(48m)
   tab = open_exhibit()
@@ -585,9 +489,9 @@ test "a glacier that the map's edge has stopped isn't said to be building a ridg
   tab.click("Fast")
   tab.click("Snow")
   for _ in 0..5 {
-    point_at(tab, vec2(190, 58))
+    move_mouse(tab, vec2(190, 58))
     tab.pointer_down()
-    point_at(tab, vec2(130, 58))
+    move_mouse(tab, vec2(130, 58))
     tab.pointer_up()
     wait(1s)
   }
@@ -625,10 +529,6 @@ test "a carried boulder glides forward in every frame" {
   }
 
   expect easts == easts.sorted() and easts[5] > easts[0] + 10
-}
-
-fn press_times(tab: BrowserTab, key: Str, count: Int) {
-  for _ in 0..count { tab.press(key) }
 }
 
 // The crosshair starts in the middle, at (96, 60), and each arrow moves it two cells.
@@ -686,26 +586,6 @@ test "someone with only a keyboard can choose a boulder, tip rubble, paint snow 
   expect colors_along(tab, vec2(186, 70), vec2(191, 70)).all(is_water)
 }
 
-// The windows in which one thing covers another, or is cut off.
-// Signs only move with a frame, so time passes if they're included.
-fn crowded_sizes(tab: BrowserTab, with_signs: Bool = false) -> List<(Int, Int)> {
-  things = ".panel, .zoomer, .countdown{if with_signs { ", .board" } else { "" }}"
-  var crowded = List<(Int, Int)>()
-  for width in [320, 360, 568, 640, 690, 730, 1024, 1200, 1920] {
-    for height in [320, 480, 520, 600, 720, 1080] {
-      if max(width, height) < 568 { continue }
-      tab.resize(width, height)
-      if with_signs { wait(100ms) }
-      boxes = tab.bounding_boxes(css(things))
-      is_clear = boxes.all(box => boxes.count(other => box.overlaps(other)) == 1)
-        and boxes.all(box => box.y >= 0.0 and box.y + box.height <= F64(height))
-      if not is_clear or tab.overflows_horizontally(css(things)) { crowded.push((width, height)) }
-    }
-  }
-
-  crowded
-}
-
 test "no panel or sign covers another or is cut off, in a window of any usual shape" {
   set_time_limit(48m)
   tab = open_exhibit()
@@ -721,11 +601,6 @@ test "no panel or sign covers another or is cut off, in a window of any usual sh
   wait(100ms)
   _ = read_card(tab, "Ridge, year 98")
   expect crowded_sizes(tab, with_signs: true) == []
-}
-
-// What the scale bar says, and its length in pixels.
-fn scale_bar(tab: BrowserTab) -> (Text, Int) {
-  (tab.texts(css(".scale"))[0], tab.bounding_box(css(".scale .bar")).width.round().to_int_clamped())
 }
 
 test "the scale bar is true at each zoom and window size" {
@@ -747,30 +622,7 @@ test "the scale bar is true at each zoom and window size" {
 
 // ## Left alone
 
-// Lets time pass at one frame a second, which is far quicker to test.
-fn leave(tab: BrowserTab, time: Duration) {
-  tab.set_frame_rate(1)
-  wait(time - 1s)
-  tab.set_frame_rate(10)
-  wait(1s)
-}
-
-// The pace, and the tool with any rock.
-fn pressed(tab: BrowserTab) -> List<Text> {
-  labels: List<Text> = ["Pause", "Play", "Rubble", "Snow", "Rose quartz", "Blue slate"]
-  labels.filter(label => tab.attribute(label, "aria-pressed") == "true")
-}
-
 fn notice(tab: BrowserTab) -> Text? { tab.texts(css(".countdown")).first() }
-
-fn open_paused(width: Int = 960, height: Int = 600) -> BrowserTab {
-  tab = open_exhibit(width: width, height: height)
-  tab.set_gpu_drawing(false)
-  wait(200ms)
-  tab.click("Pause")
-  wait(400ms)
-  tab
-}
 
 test "after two minutes without use the controls go back to how they opened, in the same valley" {
   set_time_limit(48m)
@@ -874,19 +726,6 @@ fn counting(seconds: Int) -> Text {
   "A new valley starts in {seconds} seconds. Touch to keep this one."
 }
 
-// A paused valley that has this many boulders, whose visitor has just let go.
-fn open_scribbled(count: Int) -> BrowserTab {
-  tab = open_paused()
-  var x: F32 = 188
-  point_at(tab, vec2(x, 60))
-  tab.pointer_down()
-  scribble(tab, edit x, 100)
-  scribble(tab, edit x, count - boulder_count(tab))
-  tab.pointer_up()
-  expect boulder_count(tab) == count
-  tab
-}
-
 test "a full valley that's left alone counts down, and then a new one starts" {
   set_time_limit(48m)
   tab = open_scribbled(180_000)
@@ -981,23 +820,6 @@ fn go_dark(tab: BrowserTab) {
 
 // ## Signs
 
-fn signs(tab: BrowserTab) -> List<Text> { tab.texts(css(".board")) }
-
-fn with_ridges(years: [Int]) -> List<Text> {
-  others: List<Text> = ["Tip", "Snow line", "Stripe"]
-  others + years.map(dated => "Ridge, year {dated}")
-}
-
-// The title of each card or story that's open.
-fn open_cards(tab: BrowserTab) -> List<Text> { tab.texts(css(".panel h2")) }
-
-fn read_card(tab: BrowserTab, sign: Str) -> Text {
-  tab.click(sign)
-  wait(100ms)
-  expect open_cards(tab) == [sign]
-  tab.texts(css(".sign-card p"))[0]
-}
-
 // Runs a paused valley on to a year, and pauses it again.
 fn go_to(tab: BrowserTab, goal: Int) {
   time = 200ms * (goal - year(tab))
@@ -1048,7 +870,7 @@ test "ridges' signs come and go with the ice, even while they're switched off" {
 }
 
 // Whether the signs' dots are on these pixels, give or take one.
-fn point_to(tab: BrowserTab, pixels: [(Int, Int)]) -> Bool {
+fn has_dots_on(tab: BrowserTab, pixels: [(Int, Int)]) -> Bool {
   dots = tab.bounding_boxes(css(".sign .dot"))
   dots.size == signs(tab).size and pixels.all(((x, y)) => dots.any(dot => {
     (dot.x + 5.0 - F64(x)).abs() <= 1.0 and (dot.y + 5.0 - F64(y)).abs() <= 1.0
@@ -1060,7 +882,7 @@ test "the signs point at their places as the view is zoomed, panned and turned" 
   set_time_limit(48m)
   tab = open_paused()
   wait(2s)
-  expect point_to(tab, [(828, 285), (848, 286), (903, 288)])
+  expect has_dots_on(tab, [(828, 285), (848, 286), (903, 288)])
   boards = tab.bounding_boxes(css(".board"))
   wait(1s)
   expect tab.bounding_boxes(css(".board")) == boards
@@ -1069,17 +891,18 @@ test "the signs point at their places as the view is zoomed, panned and turned" 
   wait(100ms)
   expect signs(tab) == ["Snow line", "Stripe"]
   tab.click("Look")
-  point_at(tab, vec2(150, 60))
+  move_mouse(tab, vec2(150, 60))
   tab.pointer_down()
-  point_at(tab, vec2(10, 60))
+  move_mouse(tab, vec2(10, 60))
   tab.pointer_up()
   wait(100ms)
-  expect point_to(tab, [(696, 270), (736, 272), (846, 277)]) and not signs(tab).has("Snow line")
+  expect has_dots_on(tab, [(696, 270), (736, 272), (846, 277)]) and not signs(tab).has("Snow line")
 
   tab.click("Show all")
   tab.resize(390, 800)
   wait(100ms)
-  expect signs(tab) == with_ridges([55, 98]) and point_to(tab, [(205, 580), (205, 594), (203, 632)])
+  expect signs(tab) == with_ridges([55, 98])
+    and has_dots_on(tab, [(205, 580), (205, 594), (203, 632)])
   expect tab.bounding_boxes(css(".board")).all(board => board.width > board.height)
 }
 
@@ -1117,11 +940,6 @@ test "a thin dashed line runs from the Snow line sign's dot, until Signs is swit
 }
 
 // ## Cards
-
-fn middle_of(tab: BrowserTab, target: Str) -> Vec2 {
-  box = tab.bounding_box(target)
-  vec2(F32(box.x + box.width / 2.0), F32(box.y + box.height / 2.0)) / cell_pixels
-}
 
 test "a touch on a sign opens its card in place of a story, and does nothing to the valley" {
   set_time_limit(48m)
@@ -1171,7 +989,7 @@ test "a sign opens by Tab and Enter, or under the crosshair" {
   expect open_cards(tab) == []
 
   // The crosshair starts at (96, 60), and each arrow moves it two cells.
-  away = (middle_of(tab, "Tip") - vec2(96, 60)) / 2
+  away = (place_under(tab, "Tip") - vec2(96, 60)) / 2
   tab.focus(css("canvas"))
   press_times(tab, "right", away.x.round().to_int_clamped())
   press_times(tab, if away.y < 0 { "up" } else { "down" }, away.y.abs().round().to_int_clamped())
@@ -1185,10 +1003,10 @@ test "a stroke that begins on the map goes on under a sign, and opens no card" {
   set_time_limit(48m)
   tab = open_paused()
   wait(2s)
-  (before, sign) = (boulder_count(tab), middle_of(tab, "Stripe"))
-  point_at(tab, sign + vec2(0, 30.15))
+  (before, sign) = (boulder_count(tab), place_under(tab, "Stripe"))
+  move_mouse(tab, sign + vec2(0, 30.15))
   tab.pointer_down()
-  for south in [F32(10), 1, 0] { point_at(tab, sign + vec2(0, south)) }
+  for south in [F32(10), 1, 0] { move_mouse(tab, sign + vec2(0, south)) }
   tab.pointer_up()
   wait(400ms)
   expect boulder_count(tab) == before + 110 and open_cards(tab) == []
@@ -1318,7 +1136,7 @@ test "a pinch or a pan may begin on a sign, and a long press opens its card" {
   tab.click("Look")
   tab.hover("Snow line")
   tab.pointer_down()
-  point_at(tab, vec2(0, 60))
+  move_mouse(tab, vec2(0, 60))
   wait(100ms)
   tab.pointer_up()
   expect signs(tab).has("Ridge, year 55") and open_cards(tab) == ["Tip"]
@@ -1425,15 +1243,6 @@ fn open_on_pink_ridge() -> BrowserTab {
   tab
 }
 
-// The title of the story that a click on this pixel opens.
-fn story_at(tab: BrowserTab, x: F64, y: F64) -> Text {
-  tab.point_at(css("canvas"), x, y)
-  tab.pointer_down()
-  tab.pointer_up()
-  wait(100ms)
-  tab.texts(css(".story h2"))[0]
-}
-
 test "a click on a large pink boulder tells of that, and not of the slate that's under it" {
   set_time_limit(48m)
   tab = open_on_pink_ridge()
@@ -1445,7 +1254,7 @@ test "a click on a large pink boulder tells of that, and not of the slate that's
 // a boulder has faces that are all of one color, which tells it from the grit around it.
 fn rock_drawn_at(tab: BrowserTab, x: F64, y: F64) -> Text? {
   color = tab.color_at(css("canvas"), x, y)
-  rock: Text = if color.r > color.b + 25 and color.b > color.g + 25 {
+  rock: Text = if is_pink(color) {
     "Rose quartz"
   } else if color.b > color.g + 60 and color.g > color.r + 15 {
     "Blue slate"
@@ -1482,19 +1291,8 @@ test "a click inside any boulder of a ridge tells of the rock that the picture h
 
 // ## Strokes
 
-// How many boulders fall during these steps, in a paused valley.
-fn tipped_by(tab: BrowserTab, steps: fn()) -> Int {
-  before = boulder_count(tab)
-  steps()
-  wait(400ms)
-  boulder_count(tab) - before
-}
-
-// The millions of cubic meters of snow that have fallen.
-fn snow_fallen(tab: BrowserTab) -> Int { numbers_in(tab.texts(css(".account"))[0])[0] }
-
 fn press_up_under_mouse(tab: BrowserTab, place: Vec2) {
-  point_at(tab, place)
+  move_mouse(tab, place)
   tab.pointer_down()
   tab.press("up")
   tab.pointer_up()
@@ -1548,7 +1346,7 @@ fn put_down(tab: BrowserTab, stylus: Stylus) {
   tab.focus(css("canvas"))
   match stylus {
     :mouse => {
-      point_at(tab, vec2(80, 76))
+      move_mouse(tab, vec2(80, 76))
       tab.pointer_down()
     }
     :finger => tab.finger_down(css("canvas"), 400.0, 380.0)
