@@ -1,16 +1,15 @@
 import shading { Vec2, vec2 }
 import test_tabs { BrowserTab, TestColor, becomes_true, css, wait }
 import ./visits/helpers/actions {
-  cell_pixels, drag, glance, leave, move_mouse, open_exhibit, open_paused, open_scribbled,
-  place_under, press_times, read_card, scribble, skip, story_at, swipe, tap,
+  drag, glance, leave, move_mouse, open_exhibit, open_paused, open_scribbled, place_under,
+  press_times, read_card, scribble, skip, story_at, swipe, tap,
 }
 import ./visits/helpers/colors {
   color_of, colors_along, is_blue, is_gravel, is_green, is_ice, is_pink, is_red, is_route, is_tree,
   is_water, is_white,
 }
 import ./visits/helpers/readings {
-  boulder_count, crowded_sizes, numbers_in, open_cards, pressed, scale_bar, signs, snow_fallen,
-  tipped_by, with_ridges, year,
+  boulder_count, crowded_sizes, numbers_in, open_cards, pressed, signs, with_ridges, year,
 }
 
 with test_tabs
@@ -251,29 +250,6 @@ test "touching a boulder in a ridge shows its route from the cliff, even after t
   expect tab.count(css(".story")) == 0 and not colors_along(tab, north, south).any(is_route)
 }
 
-test "zooming and panning move the map under the pointer, and tip no rubble" {
-  set_time_limit(48m)
-  tab = open_exhibit()
-  wait(200ms)
-  tab.click("Pause")
-  wait(300ms)
-  accounts = tab.texts(css(".account"))
-  tab.click("Zoom in")
-  wait(100ms)
-  expect not is_water(color_of(tab, vec2(190, 70)))
-
-  tab.click("Look")
-  move_mouse(tab, vec2(150, 60))
-  tab.pointer_down()
-  move_mouse(tab, vec2(10, 60))
-  tab.pointer_up()
-  wait(300ms)
-
-  // The lake is now twice as wide as it was.
-  expect colors_along(tab, vec2(179, 70), vec2(191, 70)).all(is_water)
-  expect tab.texts(css(".account")) == accounts
-}
-
 test "on a phone the glacier flows down the screen, and the panels fit" {
   set_time_limit(48m)
   tab = open_exhibit(width: 390, height: 800)
@@ -289,48 +265,6 @@ test "on a phone the glacier flows down the screen, and the panels fit" {
   tab.finger_up()
   skip(tab, 1s)
   expect List.filled_by(30, k => tab.color_at(css("canvas"), 205.0 + F64(k), 294.0)).any(is_route)
-}
-
-test "two fingers pinch the map, and tip no rubble" {
-  set_time_limit(48m)
-  tab = open_exhibit(width: 390, height: 800)
-  tab.set_gpu_drawing(false)
-  wait(200ms)
-  tab.click("Pause")
-  wait(400ms)
-  accounts = tab.texts(css(".account"))
-  tab.finger_down(css("canvas"), 60.0, 450.0)
-  wait(100ms)
-  tab.finger_down(css("canvas"), 120.0, 450.0, finger: 2)
-  wait(400ms)
-  expect tab.is_disabled("Zoom out")
-
-  tab.finger_move(css("canvas"), 240.0, 450.0, finger: 2)
-  tab.finger_up(finger: 2)
-  tab.finger_move(css("canvas"), 90.0, 450.0)
-  tab.finger_up()
-  wait(400ms)
-  expect tab.is_enabled("Zoom out") and tab.texts(css(".account")) == accounts
-}
-
-test "an interrupted touch tips nothing, and a long one still counts as a tap" {
-  set_time_limit(48m)
-  tab = open_exhibit()
-  tab.set_gpu_drawing(false)
-  wait(200ms)
-  tab.click("Pause")
-  wait(400ms)
-  before = boulder_count(tab)
-  tab.finger_down(css("canvas"), 60.0, 450.0)
-  tab.cancel_touch()
-  wait(400ms)
-  expect boulder_count(tab) == before
-
-  tab.finger_down(css("canvas"), 60.0, 450.0)
-  wait(2s)
-  tab.finger_up()
-  wait(400ms)
-  expect boulder_count(tab) == before + 10
 }
 
 test "each speed passes its own number of years, and Auto takes the climate back" {
@@ -531,61 +465,6 @@ test "a carried boulder glides forward in every frame" {
   expect easts == easts.sorted() and easts[5] > easts[0] + 10
 }
 
-// The crosshair starts in the middle, at (96, 60), and each arrow moves it two cells.
-test "someone with only a keyboard can choose a boulder, tip rubble, paint snow and move the map" {
-  set_time_limit(48m)
-  tab = open_exhibit()
-  tab.set_gpu_drawing(false)
-  wait(200ms)
-  tab.press("tab")
-  expect tab.is_focused(css("canvas"))
-  tab.press_in("Pause", "enter")
-  wait(400ms)
-  before = boulder_count(tab)
-
-  tab.focus(css("canvas"))
-  press_times(tab, "right", 37)
-  tab.press("shift+left")
-  press_times(tab, "down", 3)
-  tab.press("enter")
-  wait(400ms)
-  story = tab.texts(css(".story"))
-  expect story.size == 1 and boulder_count(tab) == before
-
-  // A click on that place chooses the same boulder.
-  tab.click("Hide the route")
-  tap(tab, vec2(169.6, 66))
-  wait(100ms)
-  expect tab.texts(css(".story")) == story
-
-  // A line that's eight cells long has 26 boulders, besides the rockfall's first ten.
-  press_times(tab, "right", 9)
-  tab.key_down("space")
-  press_times(tab, "up", 4)
-  tab.key_repeat("space")
-  tab.key_up("space")
-  press_times(tab, "up", 3)
-  wait(400ms)
-  expect boulder_count(tab) == before + 36
-
-  tab.press_in("Snow", "enter")
-  tab.focus(css("canvas"))
-  press_times(tab, "left", 50)
-  press_times(tab, "down", 7)
-  tab.press("enter")
-  skip(tab, 100ms)
-  expect colors_along(tab, vec2(82, 66), vec2(92, 66)).any(is_white)
-
-  // Once it's zoomed in, the map follows the crosshair to the lake, and the rubble that's in it.
-  tab.set_gpu_drawing(false)
-  tab.press_in("Zoom in", "enter")
-  tab.focus(css("canvas"))
-  press_times(tab, "right", 110)
-  skip(tab, 100ms)
-  expect colors_along(tab, vec2(182, 72), vec2(185, 72)).any(is_pink)
-  expect colors_along(tab, vec2(186, 70), vec2(191, 70)).all(is_water)
-}
-
 test "no panel or sign covers another or is cut off, in a window of any usual shape" {
   set_time_limit(48m)
   tab = open_exhibit()
@@ -601,23 +480,6 @@ test "no panel or sign covers another or is cut off, in a window of any usual sh
   wait(100ms)
   _ = read_card(tab, "Ridge, year 98")
   expect crowded_sizes(tab, with_signs: true) == []
-}
-
-test "the scale bar is true at each zoom and window size" {
-  set_time_limit(48m)
-  tab = open_paused()
-  expect scale_bar(tab) == ("1 km", 100)
-  for _ in 0..2 { tab.click("Zoom in") }
-  expect tab.is_disabled("Zoom in") and scale_bar(tab) == ("200 m", 80)
-
-  // The map's 9,600 meters run down the 672 pixels that are above the dock.
-  tab.click("Show all")
-  tab.resize(390, 800)
-  wait(100ms)
-  expect scale_bar(tab) == ("1 km", 70)
-  tab.resize(1280, 720)
-  wait(100ms)
-  expect scale_bar(tab) == ("500 m", 67)
 }
 
 // ## Left alone
@@ -998,27 +860,6 @@ test "a sign opens by Tab and Enter, or under the crosshair" {
   expect open_cards(tab) == ["Tip"] and boulder_count(tab) == before
 }
 
-// A line of 30 cells has 100 boulders, besides the rockfall's first ten.
-test "a stroke that begins on the map goes on under a sign, and opens no card" {
-  set_time_limit(48m)
-  tab = open_paused()
-  wait(2s)
-  (before, sign) = (boulder_count(tab), place_under(tab, "Stripe"))
-  move_mouse(tab, sign + vec2(0, 30.15))
-  tab.pointer_down()
-  for south in [F32(10), 1, 0] { move_mouse(tab, sign + vec2(0, south)) }
-  tab.pointer_up()
-  wait(400ms)
-  expect boulder_count(tab) == before + 110 and open_cards(tab) == []
-
-  start = (sign + vec2(0, -30.15)) * cell_pixels
-  tab.finger_down(css("canvas"), F64(start.x), F64(start.y))
-  tab.finger_move(css("canvas"), F64(start.x), F64(start.y) + 60.15 * cell_pixels)
-  tab.finger_up()
-  wait(400ms)
-  expect boulder_count(tab) == before + 110 + 210 and open_cards(tab) == []
-}
-
 test "a card closes with the switch, with a new valley, and when the page is left alone" {
   set_time_limit(48m)
   tab = open_paused()
@@ -1110,122 +951,7 @@ test "a countdown stops the tour and closes its card, and the tour starts over i
   expect open_cards(tab) == ["Tip"]
 }
 
-test "a pinch or a pan may begin on a sign, and a long press opens its card" {
-  set_time_limit(48m)
-  tab = open_paused()
-  wait(2s)
-  before = boulder_count(tab)
-  tab.finger_down("Tip", 20.0, 12.0)
-  wait(2s)
-  tab.finger_up()
-  wait(100ms)
-  expect open_cards(tab) == ["Tip"]
-
-  tab.finger_down(css("canvas"), 560.0, 400.0)
-  tab.finger_down("Stripe", 20.0, 12.0, finger: 2)
-  for finger in [1, 2] { tab.finger_up(finger: finger) }
-  tab.finger_down("Stripe", 20.0, 12.0)
-  tab.finger_down(css("canvas"), 560.0, 400.0, finger: 2)
-  tab.finger_move(css("canvas"), 620.0, 440.0, finger: 2)
-  tab.finger_up(finger: 2)
-  tab.finger_up()
-  wait(400ms)
-  expect tab.is_enabled("Zoom out") and boulder_count(tab) == before and open_cards(tab) == ["Tip"]
-
-  // After a pan from a sign, the next touch is still a single finger.
-  tab.click("Look")
-  tab.hover("Snow line")
-  tab.pointer_down()
-  move_mouse(tab, vec2(0, 60))
-  wait(100ms)
-  tab.pointer_up()
-  expect signs(tab).has("Ridge, year 55") and open_cards(tab) == ["Tip"]
-  tab.click("Signs")
-  tab.click("Rubble")
-  tab.finger_down(css("canvas"), 400.0, 40.0)
-  tab.finger_up()
-  wait(400ms)
-  expect boulder_count(tab) == before + 10
-}
-
 // ## The page's own size
-
-// Spreads two fingers from 80 pixels apart to 300, around a pixel of the window, and says whether
-// the page grew, either while they were down or afterward. They stop at the window's sides.
-fn pinch_zooms_page(tab: BrowserTab, x: F64, y: F64) -> Bool {
-  usual = tab.bounding_box(css("html"))
-
-  // An open question's backdrop covers the window.
-  top = css(if tab.count(css("dialog[open]")) > 0 { "dialog" } else { "html" })
-  corner = tab.bounding_box(top)
-  for (finger, way) in [(1, -1.0), (2, 1.0)] {
-    start = (x + way * 40.0).clamp(1.0, usual.width - 1.0)
-    tab.finger_down(top, start - corner.x, y - corner.y, finger: finger)
-  }
-
-  for (finger, way) in [(1, -1.0), (2, 1.0)] {
-    end = (x + way * 150.0).clamp(1.0, usual.width - 1.0)
-    tab.finger_move(top, end - corner.x, y - corner.y, finger: finger)
-  }
-
-  held = tab.bounding_box(css("html"))
-  for finger in [1, 2] { tab.finger_up(finger: finger) }
-  held != usual or tab.bounding_box(css("html")) != usual
-}
-
-test "a pinch on the readout leaves the page at its usual size" {
-  set_time_limit(48m)
-  expect not pinch_zooms_page(open_paused(), 754.0, 80.0)
-}
-
-// Pinches the middle of each thing that's showing, and a grid of places that takes in the gaps
-// between them. Returns the pixels at which that zoomed the page.
-fn pinches_that_zoom_page(tab: BrowserTab) -> List<(F64, F64)> {
-  page = tab.bounding_box(css("html"))
-  things = tab.bounding_boxes(css(".panel, .zoomer, dialog, input, .board"))
-  middles = things.map(box => (box.x + box.width / 2.0, box.y + box.height / 2.0))
-  across = [0.1, 0.5, 0.9].flat_map(
-    right => [0.01, 0.5, 0.99].map(down => (page.width * right, page.height * down))
-  )
-
-  (middles + across).filter(((x, y)) => pinch_zooms_page(tab, x, y))
-}
-
-test "no pinch zooms the page, wherever it lands and whatever is open" {
-  set_time_limit(48m)
-  (width, height) = each((960, 600), (768, 1024))
-  tab = open_paused()
-  tap(tab, vec2(169, 66))
-  wait(100ms)
-  tab.resize(width, height)
-  wait(100ms)
-  expect tab.count(css(".story")) == 1
-  with_story = pinches_that_zoom_page(tab)
-
-  tab.click("Show all")
-  wait(100ms)
-  _ = read_card(tab, "Stripe")
-  with_card = pinches_that_zoom_page(tab)
-
-  tab.click("New valley")
-  with_question = pinches_that_zoom_page(tab)
-  expect tab.is_visible("Start a new valley?")
-  expect with_story + with_card + with_question == []
-}
-
-test "a finger still slides the climate, and presses buttons on the dock and the question" {
-  set_time_limit(48m)
-  tab = open_paused()
-  slider = tab.bounding_box("Climate")
-  tab.finger_down("Climate", slider.width * 0.45, slider.height / 2.0)
-  tab.finger_move("Climate", slider.width, slider.height / 2.0)
-  tab.finger_up()
-  expect tab.is_visible("+4.0 °C")
-
-  for button in ["Snow", "New valley", "Start"] { tab.tap(button) }
-  wait(400ms)
-  expect pressed(tab) == ["Pause", "Snow"] and tab.is_checked("Auto")
-}
 
 // ## Boulders in a heap
 
@@ -1290,144 +1016,3 @@ test "a click inside any boulder of a ridge tells of the rock that the picture h
 }
 
 // ## Strokes
-
-fn press_up_under_mouse(tab: BrowserTab, place: Vec2) {
-  move_mouse(tab, place)
-  tab.pointer_down()
-  tab.press("up")
-  tab.pointer_up()
-}
-
-test "an arrow only aims while the mouse is down, so a click is still just a tap" {
-  set_time_limit(48m)
-  tab = open_paused()
-  expect tipped_by(tab, () => press_up_under_mouse(tab, vec2(20, 110))) == 10
-  expect tab.attribute(css(".crosshair"), "style") == "left: 480px; top: 290px;"
-
-  // One tap's drift is a quarter of a million cubic meters.
-  before = snow_fallen(tab)
-  tab.click("Snow")
-  press_up_under_mouse(tab, vec2(30, 114))
-  glance(tab)
-  wait(400ms)
-  expect snow_fallen(tab) <= before + 1 and is_white(color_of(tab, vec2(30, 114)))
-}
-
-test "turning the window ends a stroke, and the next tap is as usual" {
-  set_time_limit(48m)
-  tab = open_paused()
-  slid = tipped_by(tab, () => {
-    tab.finger_down(css("canvas"), 250.0, 560.0)
-    tab.finger_move(css("canvas"), 270.0, 560.0)
-  })
-
-  turned = tipped_by(tab, () => {
-    tab.resize(600, 960)
-    wait(100ms)
-    tab.finger_move(css("canvas"), 271.0, 560.0)
-    tab.finger_up()
-  })
-
-  tapped = tipped_by(tab, () => {
-    tab.finger_down(css("canvas"), 60.0, 600.0)
-    tab.finger_up()
-  })
-
-  expect (slid, turned, tapped) == (23, 0, 10)
-}
-
-type Stylus = mouse | finger | key
-
-// Whatever else can happen while a stroke is under way.
-type Upset = arrow | enter | other_stroke | dock | zoom | look | resize
-
-// Each starts at the pixel (400, 380), on a bare mountain. The crosshair has to be there already.
-fn put_down(tab: BrowserTab, stylus: Stylus) {
-  tab.focus(css("canvas"))
-  match stylus {
-    :mouse => {
-      move_mouse(tab, vec2(80, 76))
-      tab.pointer_down()
-    }
-    :finger => tab.finger_down(css("canvas"), 400.0, 380.0)
-    :key => tab.key_down("space")
-  }
-}
-
-// Goes 20 pixels east, to `x`.
-fn slide_to(tab: BrowserTab, stylus: Stylus, x: F64) {
-  match stylus {
-    :mouse => tab.point_at(css("canvas"), x, 380.0)
-    :finger => tab.finger_move(css("canvas"), x, 380.0)
-    :key => press_times(tab, "right", 2)
-  }
-}
-
-fn pick_up(tab: BrowserTab, stylus: Stylus) {
-  match stylus {
-    :mouse => tab.pointer_up()
-    :finger => tab.finger_up()
-    :key => tab.key_up("space")
-  }
-}
-
-// A stroke of 20 pixels tips 23 boulders, and 20 more add 13, or 3 at the closest zoom. This upsets
-// one halfway, and returns what it should tip in all.
-fn upset_stroke(tab: BrowserTab, stylus: Stylus, upset: Upset) -> Int {
-  match upset {
-    :arrow => tab.press("up")
-    :enter => tab.press("enter")
-    :other_stroke if stylus == :key => drag(tab, vec2(20, 110), vec2(30, 110))
-    :other_stroke => {
-      tab.key_down("space")
-      tab.press("down")
-      tab.key_up("space")
-    }
-    :dock => tab.press_in("Pause", "enter")
-    :zoom if stylus == :key => for _ in 0..5 { tab.scroll_by(css("canvas"), 0.0, -2000.0) }
-    :zoom => for _ in 0..2 { tab.press_in("Zoom in", "enter") }
-    :look => {
-      tab.press_in("Look", "enter")
-      slide_to(tab, stylus, 300.0)
-      tab.press_in("Rubble", "enter")
-    }
-    :resize => tab.resize(900, 640)
-  }
-
-  match upset {
-    :look | :resize => 23
-    :zoom => 26
-    else => 36
-  }
-}
-
-test "whatever happens during a stroke, rock only falls along the line that was drawn" {
-  set_time_limit(48m)
-  stylus = each(Stylus.all)
-  tab = open_paused()
-  tab.click("Signs")
-  tab.focus(css("canvas"))
-  for key in ["left", "down"] { press_times(tab, key, 8) }
-
-  var wrong = List<(Upset, Int)>()
-  for upset in Upset.all {
-    // The arrows are a key's own way of drawing, and it stops when the map loses the focus.
-    if stylus == :key and upset is :arrow | :dock | :look { continue }
-
-    before = boulder_count(tab)
-    put_down(tab, stylus)
-    slide_to(tab, stylus, 420.0)
-    expected = upset_stroke(tab, stylus, upset)
-    slide_to(tab, stylus, 440.0)
-    pick_up(tab, stylus)
-    wait(400ms)
-    if boulder_count(tab) != before + expected { wrong.push((upset, boulder_count(tab) - before)) }
-
-    if stylus == :key { press_times(tab, "left", 4) }
-    if tab.is_enabled("Show all") { tab.click("Show all") }
-    for button in ["New valley", "Start"] { tab.click(button) }
-    wait(400ms)
-  }
-
-  expect wrong == []
-}

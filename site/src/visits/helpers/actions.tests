@@ -14,6 +14,7 @@ pub fn place_under(tab: BrowserTab, target: Str) -> Vec2 {
 
 // ## Opening the page
 
+// The page has only just loaded, and will draw every frame.
 pub fn open_exhibit(width: Int = 960, height: Int = 600) -> BrowserTab {
   tab = open_blank_tab()
   tab.add_gpu()
@@ -23,10 +24,17 @@ pub fn open_exhibit(width: Int = 960, height: Int = 600) -> BrowserTab {
   tab
 }
 
-pub fn open_paused(width: Int = 960, height: Int = 600) -> BrowserTab {
+// The page is ready for a touch. Drawing is slow, so it draws nothing until a `skip` or a `glance`.
+pub fn open_playing(width: Int = 960, height: Int = 600) -> BrowserTab {
   tab = open_exhibit(width: width, height: height)
   tab.set_gpu_drawing(false)
   wait(200ms)
+  tab
+}
+
+// The same, but paused in year 102, with 2,758 boulders.
+pub fn open_paused(width: Int = 960, height: Int = 600) -> BrowserTab {
+  tab = open_playing(width: width, height: height)
   tab.click("Pause")
   wait(400ms)
   tab
@@ -131,8 +139,20 @@ pub fn read_card(tab: BrowserTab, sign: Str) -> Text {
   tab.texts(css(".sign-card p"))[0]
 }
 
+pub fn start_new_valley(tab: BrowserTab) {
+  tab.click("New valley")
+  tab.click("Start")
+  wait(400ms)
+}
+
 // ## The keyboard
 
 pub fn press_times(tab: BrowserTab, key: Str, count: Int) {
   for _ in 0..count { tab.press(key) }
+}
+
+// Takes the crosshair from the window's center to the pixel (400, 380).
+pub fn aim_at_bare_mountain(tab: BrowserTab) {
+  tab.focus(css("canvas"))
+  for key in ["left", "down"] { press_times(tab, key, 8) }
 }
