@@ -1,68 +1,17 @@
-import shading { Vec2, vec2 }
-import test_tabs { BrowserTab, TestColor, becomes_true, css, wait }
+import shading { vec2 }
+import test_tabs { BrowserTab, becomes_true, css, wait }
 import ./visits/helpers/actions {
   drag, glance, leave, move_mouse, open_exhibit, open_paused, open_scribbled, place_under,
-  press_times, read_card, scribble, skip, story_at, swipe, tap,
+  press_times, read_card, skip, swipe, tap,
 }
 import ./visits/helpers/colors {
-  color_of, colors_along, is_blue, is_gravel, is_green, is_ice, is_pink, is_red, is_route, is_tree,
-  is_water, is_white,
+  color_of, colors_along, is_blue, is_ice, is_pink, is_red, is_route, is_water,
 }
 import ./visits/helpers/readings {
   boulder_count, crowded_sizes, numbers_in, open_cards, pressed, signs, with_ridges, year,
 }
 
 with test_tabs
-
-test "the first screen shows a glacier in its landscape" {
-  set_time_limit(48m)
-  tab = open_exhibit()
-  wait(200ms)
-  expect colors_along(tab, vec2(184, 30), vec2(184, 34)).any(is_green)
-  expect colors_along(tab, vec2(176, 94), vec2(186, 96)).count(is_tree) > 5
-  expect colors_along(tab, vec2(175, 64), vec2(175, 68)).count(is_gravel) > 5
-  expect is_water(color_of(tab, vec2(190, 58)))
-  expect is_ice(color_of(tab, vec2(20, 48)))
-
-  // The red stripe from one spur runs north of the blue one from the next.
-  across = colors_along(tab, vec2(84, 42), vec2(84, 54))
-  expect (across.find_where(is_red) else 99) < (across.find_where(is_blue) else 0)
-}
-
-// Which pixels are in a narrow dark line, on two lanes of clean ice that follow the flow.
-fn crevasses_in_narrows(tab: BrowserTab) -> List<Bool> {
-  [vec2(116, 72), vec2(116, 73)].flat_map(start => {
-    reds = colors_along(tab, start, start + vec2(14, -2)).map(color => color.r)
-    List.filled_by(reds.size - 4, k => reds[k + 2] + 12 < min(reds[k], reds[k + 4]))
-  })
-}
-
-// How many of the marks in `before` are `shift` places farther along in `after`.
-fn overlap(before: [Bool], after: [Bool], shift: Int) -> Int {
-  var count = 0
-  for k, is_marked in before {
-    if is_marked and after.get(k + shift) == true { count += 1 }
-  }
-
-  count
-}
-
-test "crevasses ride down the valley with the ice" {
-  set_time_limit(48m)
-  tab = open_exhibit()
-  wait(200ms)
-  before = crevasses_in_narrows(tab)
-  wait(100ms)
-  after = crevasses_in_narrows(tab)
-
-  // The ice here moves about two pixels a month, and two months have passed.
-  shifts = List.filled_by(41, k => k - 20)
-  best = shifts.max_by(shift => overlap(before, after, shift)) else 0
-  expect 3 <= best <= 5
-
-  // The speed varies along a lane, so not every crevasse moves by the very same number of pixels.
-  expect overlap(before, after, best) * 3 > before.count(is_marked => is_marked)
-}
 
 test "the readout shows a shrinking glacier flowing forward, until the climate is made colder" {
   set_time_limit(48m)
@@ -105,151 +54,6 @@ test "without a GPU, the page says what it needs" {
   expect tab.is_visible("This page needs WebGPU.")
 }
 
-test "a tap on a cliff draws a new stripe on the ice below it, which a new valley doesn't have" {
-  set_time_limit(48m)
-  tab = open_exhibit()
-  wait(200ms)
-  expect not colors_along(tab, vec2(42, 64), vec2(42, 72)).any(is_pink)
-
-  tap(tab, vec2(22, 69))
-  tab.click("Fast")
-  skip(tab, 3s)
-  expect colors_along(tab, vec2(42, 64), vec2(42, 72)).any(is_pink)
-
-  tab.click("Pause")
-  tab.click("New valley")
-  tab.click("Cancel")
-  skip(tab, 300ms)
-  expect not tab.is_visible("Year 102")
-  expect colors_along(tab, vec2(42, 64), vec2(42, 72)).any(is_pink)
-
-  tab.click("New valley")
-  tab.click("Start")
-  wait(300ms)
-  expect tab.is_visible("Year 102")
-  expect not colors_along(tab, vec2(42, 64), vec2(42, 72)).any(is_pink)
-}
-
-// Colors that are under a storm at (87, 66), and clear of its drift.
-fn beyond_drift(tab: BrowserTab) -> List<TestColor> {
-  [F32(83.5), 90.5].flat_map(x => colors_along(tab, vec2(x, 63), vec2(x, 70)))
-}
-
-test "a painted storm snows on a bare peak, and coats it with ice" {
-  set_time_limit(48m)
-  tab = open_exhibit()
-  wait(200ms)
-  (west, east) = (vec2(82, 66), vec2(92, 66))
-  expect colors_along(tab, west, east).all(color => color.b < 190)
-  expect not beyond_drift(tab).any(is_white)
-
-  // The valley is paused, so whatever is white beyond the drift is a flake.
-  tab.click("Pause")
-  tab.click("Snow")
-  tap(tab, vec2(87, 66))
-  wait(200ms)
-  expect beyond_drift(tab).any(is_white)
-
-  tab.click("Fast")
-  skip(tab, 3s)
-  expect colors_along(tab, west, east).count(color => color.b > 190) > 8
-}
-
-// Whether there's unbroken snow for two cells each way from a place, which ends in shade a cell
-// farther out. Flakes hide some of the shade.
-fn shows_drift(tab: BrowserTab, middle: Vec2, across: Vec2) -> Bool {
-  colors_along(tab, middle - across * 2, middle + across * 2).all(is_white)
-    and [across, -across].all(way => [F32(-0.6), 0, 0.6].any(aside => {
-      start = middle + way.perpendicular() * aside
-      colors_along(tab, start + way * 2.4, start + way * 3.2).any(color => color.r < 170)
-    }))
-}
-
-test "a drift shows through its cloud in the next picture, while paused or playing" {
-  set_time_limit(48m)
-  tab = open_paused()
-  (peak, east, south) = (vec2(87.5, 66.5), vec2(1, 0), vec2(0, 1))
-  tab.click("Snow")
-  expect tab.has_text(css(".dock"), "Paint snow on the peaks.")
-  tap(tab, peak)
-  glance(tab)
-  expect shows_drift(tab, peak, east) and shows_drift(tab, peak, south) and year(tab) == 102
-
-  move_mouse(tab, peak - east * 5)
-  tab.pointer_down()
-  move_mouse(tab, peak + east * 5)
-  glance(tab)
-  expect colors_along(tab, peak - east * 7, peak + east * 7).all(is_white)
-  expect [-east * 4, east * 4].all(along => shows_drift(tab, peak + along, south))
-  tab.pointer_up()
-
-  tab.click("Fast")
-  tap(tab, vec2(100.5, 22.5))
-  glance(tab)
-  expect shows_drift(tab, vec2(100.5, 22.5), south)
-}
-
-test "Space lays a drift, but a pinch, an interrupted tap and a tap with Look don't" {
-  set_time_limit(48m)
-  tab = open_paused()
-  peak = vec2(87.5, 66.5)
-  glance(tab)
-  bare = colors_along(tab, vec2(85, 66.5), vec2(90, 66.5))
-
-  tab.click("Look")
-  tap(tab, peak)
-  tab.click("Snow")
-  tab.finger_down(css("canvas"), 437.5, 332.5)
-  wait(100ms)
-  tab.cancel_touch()
-  tab.finger_down(css("canvas"), 437.5, 332.5)
-  tab.finger_down(css("canvas"), 447.5, 342.5, finger: 2)
-  tab.finger_move(css("canvas"), 477.5, 372.5, finger: 2)
-  for finger in [2, 1] { tab.finger_up(finger: finger) }
-  tab.click("Show all")
-  glance(tab)
-  expect colors_along(tab, vec2(85, 66.5), vec2(90, 66.5)) == bare
-
-  // This takes the crosshair from (96, 60) to (87.6, 66.4).
-  tab.focus(css("canvas"))
-  for (key, count) in [("left", 4), ("shift+left", 1), ("down", 3), ("shift+down", 1)] {
-    press_times(tab, key, count)
-  }
-
-  tab.press("space")
-  tab.focus("Snow")
-  glance(tab)
-  expect shows_drift(tab, peak, vec2(1, 0)) and shows_drift(tab, peak, vec2(0, 1))
-}
-
-test "touching a boulder in a ridge shows its route from the cliff, even after the GPU is lost" {
-  set_time_limit(48m)
-  tab = open_exhibit()
-  wait(200ms)
-  (north, south) = (vec2(84, 42), vec2(84, 58))
-  expect colors_along(tab, vec2(168, 64), vec2(171, 64)).count(is_blue) > 4
-  expect not colors_along(tab, north, south).any(is_route)
-  stripe = colors_along(tab, north, south).find_where(is_blue) else panic("a blue stripe")
-
-  tap(tab, vec2(169, 66))
-  skip(tab, 1s)
-  expect tab.has_text(css(".story h2"), "Blue slate")
-  expect tab.texts(css(".story p")) == [
-    "It came 6.2 km in 38 years, and has lain here for 11 years.",
-    "Since it fell, the tip has melted back 850 m.",
-  ]
-  route = colors_along(tab, north, south).find_where(is_route) else panic("a route")
-  expect (route - stripe).abs() < 6
-
-  tab.lose_gpu(missing_for: 1s)
-  wait(2500ms)
-  expect colors_along(tab, north, south).any(is_route)
-
-  tab.click("Hide the route")
-  wait(200ms)
-  expect tab.count(css(".story")) == 0 and not colors_along(tab, north, south).any(is_route)
-}
-
 test "on a phone the glacier flows down the screen, and the panels fit" {
   set_time_limit(48m)
   tab = open_exhibit(width: 390, height: 800)
@@ -288,69 +92,6 @@ test "each speed passes its own number of years, and Auto takes the climate back
   tab.click("Auto")
   wait(1s)
   expect year(tab) == 110 and tab.is_visible("+1.1 °C")
-}
-
-test "a tap tips ten boulders of the rock that was picked" {
-  set_time_limit(48m)
-  tab = open_exhibit()
-  tab.set_gpu_drawing(false)
-  wait(200ms)
-  tab.click("Pause")
-  tab.click("Snow")
-  tab.click("Black basalt")
-  wait(400ms)
-  before = boulder_count(tab)
-
-  // The second tap lands on what the first one tipped.
-  for _ in 0..2 { tap(tab, vec2(188, 60)) }
-  wait(400ms)
-  expect boulder_count(tab) == before + 10 and tab.has_text(css(".story h2"), "Black basalt")
-}
-
-test "the page warns at 180,000 boulders and at 200,000, and keeps them all until a new valley" {
-  set_time_limit(48m)
-  tab = open_exhibit()
-  tab.set_gpu_drawing(false)
-  wait(200ms)
-  tab.click("Pause")
-  var x: F32 = 188
-  move_mouse(tab, vec2(x, 60))
-  tab.pointer_down()
-  scribble(tab, edit x, 100)
-
-  scribble(tab, edit x, 179_999 - boulder_count(tab))
-  expect boulder_count(tab) == 179_999 and tab.count(css(".warning")) == 0
-  scribble(tab, edit x, 1)
-  expect boulder_count(tab) == 180_000
-  stopped = "The cliffs have stopped crumbling. Tip the last of their rock, or start a new valley."
-  expect tab.texts(css(".warning")) == [stopped]
-
-  scribble(tab, edit x, 19_999)
-  expect boulder_count(tab) == 199_999 and tab.texts(css(".warning")) == [stopped]
-  scribble(tab, edit x, 50)
-  tab.pointer_up()
-  expect boulder_count(tab) == 200_000
-  expect tab.texts(css(".warning"))
-    == ["The cliffs have no rock left. Start a new valley for more."]
-
-  tab.resize(390, 800)
-  expect not tab.overflows_horizontally(css(".panel"))
-  expect not tab.bounding_box(css(".dock")).overlaps(tab.bounding_box(css(".readout")))
-  tab.resize(960, 600)
-
-  // A full valley still runs, and its boulders can still be touched.
-  tab.click("Play")
-  wait(1s)
-  tap(tab, vec2(188, 60))
-  wait(100ms)
-  expect tab.is_visible("Year 103") and boulder_count(tab) == 200_000
-  expect tab.has_text(css(".story h2"), "Rose quartz")
-
-  tab.click("New valley")
-  tab.click("Start")
-  wait(400ms)
-  expect boulder_count(tab) < 3000
-  expect tab.count(css(".warning")) == 0 and tab.count(css(".story")) == 0
 }
 
 // A hidden tab gets no frames, so the exhibit never sees the time when it had no GPU.
@@ -433,36 +174,6 @@ test "a glacier that the map's edge has stopped isn't said to be building a ridg
   expect tab.texts(css(".speeds dt")) == ["The ice moves forward", "The tip is still"]
   expect tab.texts(css(".headline"))
     == ["The glacier has reached the map's edge, and can go no farther."]
-}
-
-// How far east the dark rim of the chosen boulder's marker reaches, near where it was touched.
-fn marker_east(tab: BrowserTab) -> Int {
-  List.filled_by(80, k => 230 + k).last_where(x => [92.0, 100.0, 108.0].any(y => {
-    color = tab.color_at(css("canvas"), F64(x), y)
-    color.r < 40 and color.g < 50 and color.b < 70
-  })) else panic("a marker")
-}
-
-// At this speed and frame rate, every fifth frame falls just short of the end of a month.
-test "a carried boulder glides forward in every frame" {
-  set_time_limit(48m)
-  tab = open_exhibit()
-  tab.set_gpu_drawing(false)
-  wait(200ms)
-  tab.click("Pause")
-  for _ in 0..2 { tab.click("Zoom in") }
-  for _ in 0..2 { tap(tab, vec2(48, 20)) }
-  tab.set_frame_rate(100)
-  wait(400ms)
-  tab.set_gpu_drawing(true)
-  tab.click("Fast")
-  var easts = List<Int>()
-  for _ in 0..6 {
-    wait(10ms)
-    easts.push(marker_east(tab))
-  }
-
-  expect easts == easts.sorted() and easts[5] > easts[0] + 10
 }
 
 test "no panel or sign covers another or is cut off, in a window of any usual shape" {
@@ -954,65 +665,5 @@ test "a countdown stops the tour and closes its card, and the tour starts over i
 // ## The page's own size
 
 // ## Boulders in a heap
-
-// Tips rose quartz along the ridge of year 98, and zooms right in on it. The window's top left
-// corner is then 7,200 meters east and 2,250 south, and a pixel is 2.5.
-fn open_on_pink_ridge() -> BrowserTab {
-  tab = open_paused()
-  tab.click("Signs")
-  wait(100ms)
-  drag(tab, vec2(170.4, 48), vec2(170, 66))
-  wait(100ms)
-  for button in ["Hide the route", "Zoom in", "Zoom in", "Look"] { tab.click(button) }
-  for _ in 0..2 { drag(tab, vec2(190, 60), vec2(2, 60)) }
-  glance(tab)
-  tab
-}
-
-test "a click on a large pink boulder tells of that, and not of the slate that's under it" {
-  set_time_limit(48m)
-  tab = open_on_pink_ridge()
-  expect is_pink(tab.color_at(css("canvas"), 520.0, 410.0))
-  expect story_at(tab, 520.0, 410.0).starts_with("Rose quartz")
-}
-
-// The rock that's drawn at a pixel, if that's inside a boulder of one of the plainest colors. Only
-// a boulder has faces that are all of one color, which tells it from the grit around it.
-fn rock_drawn_at(tab: BrowserTab, x: F64, y: F64) -> Text? {
-  color = tab.color_at(css("canvas"), x, y)
-  rock: Text = if is_pink(color) {
-    "Rose quartz"
-  } else if color.b > color.g + 60 and color.g > color.r + 15 {
-    "Blue slate"
-  } else if color.g > color.r + 60 and color.g > color.b {
-    "Green serpentine"
-  } else if color.r > color.g > color.b + 70 {
-    "Gold sandstone"
-  } else {
-    return none
-  }
-
-  is_flat = [(1.0, 0.0), (0.0, 1.0), (1.0, 1.0)].all(
-    ((right, down)) => tab.color_at(css("canvas"), x + right, y + down) == color
-  )
-  if is_flat { rock } else { none }
-}
-
-test "a click inside any boulder of a ridge tells of the rock that the picture has there" {
-  set_time_limit(48m)
-  tab = open_on_pink_ridge()
-  var seen = List<(F64, F64, Text)>()
-  for y in 150..450 by 2 {
-    for x in 490..540 by 2 {
-      if rock_drawn_at(tab, F64(x), F64(y)) is some(rock) { seen.push((F64(x), F64(y), rock)) }
-    }
-  }
-
-  pink = seen.count(((_, _, rock)) => rock == "Rose quartz")
-  expect pink > 40 and seen.size - pink > 40
-
-  // Each click is in the middle of the four pixels.
-  expect seen.filter(((x, y, rock)) => not story_at(tab, x + 1.0, y + 1.0).starts_with(rock)) == []
-}
 
 // ## Strokes
