@@ -1,9 +1,9 @@
 // The keyboard's crosshair stands in for a finger.
 import shading { vec2 }
 import test_tabs { css, wait }
-import ./helpers/actions { open_playing, press_times, skip, tap }
+import ./helpers/actions { aim_at_bare_mountain, open_paused, open_playing, press_times, skip, tap }
 import ./helpers/colors { colors_along, is_pink, is_water, is_white }
-import ./helpers/readings { boulder_count }
+import ./helpers/readings { boulder_count, is_crosshair_at, open_cards, tipped_by }
 
 with test_tabs
 
@@ -58,4 +58,41 @@ test "someone with only a keyboard can choose a boulder, tip rubble, paint snow 
   skip(tab, 100ms)
   expect colors_along(tab, vec2(182, 72), vec2(185, 72)).any(is_pink)
   expect colors_along(tab, vec2(186, 70), vec2(191, 70)).all(is_water)
+}
+
+test "a key that's pressed with Ctrl or Alt neither aims nor touches" {
+  set_time_limit(48m)
+  tab = open_paused()
+  tab.focus(css("canvas"))
+  for keys in ["ctrl+up", "alt+down", "ctrl+enter", "ctrl+space"] {
+    expect tipped_by(tab, () => tab.press(keys)) == 0
+    expect is_crosshair_at(tab, 480, 300) and open_cards(tab) == []
+  }
+}
+
+test "Space does nothing if the map loses the focus while it's held, and works the next time" {
+  set_time_limit(48m)
+  tab = open_paused()
+  aim_at_bare_mountain(tab)
+  interrupted = tipped_by(tab, () => {
+    tab.key_down("space")
+    tab.press("tab")
+    expect not tab.is_focused(css("canvas"))
+    tab.press("shift+tab")
+    expect tab.is_focused(css("canvas"))
+    tab.key_up("space")
+  })
+
+  expect interrupted == 0
+  expect tipped_by(tab, () => tab.press("space")) == 10
+}
+
+test "the crosshair keeps its share of a window that changes size" {
+  set_time_limit(48m)
+  tab = open_paused()
+  aim_at_bare_mountain(tab)
+  expect is_crosshair_at(tab, 400, 380)
+  tab.resize(1200, 750)
+  wait(100ms)
+  expect is_crosshair_at(tab, 500, 475)
 }

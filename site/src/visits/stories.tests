@@ -3,6 +3,7 @@ import shading { vec2 }
 import test_tabs { BrowserTab, css, wait }
 import ./helpers/actions { drag, glance, open_exhibit, open_paused, skip, story_at, tap }
 import ./helpers/colors { colors_along, is_blue, is_pink, is_route }
+import ./helpers/readings { open_cards, signs, tipped_by }
 
 with test_tabs
 
@@ -32,6 +33,21 @@ test "touching a boulder in a ridge shows its route from the cliff, even after t
   tab.click("Hide the route")
   wait(200ms)
   expect tab.count(css(".story")) == 0 and not colors_along(tab, north, south).any(is_route)
+}
+
+test "a story stays open after Escape, the Signs switch and a tap on bare ground" {
+  set_time_limit(48m)
+  tab = open_paused()
+  title = "Blue slate, no. 1,463"
+  expect story_at(tab, 845.0, 330.0) == title
+  tab.press("escape")
+  wait(100ms)
+  expect open_cards(tab) == [title]
+  tab.click("Signs")
+  wait(100ms)
+  expect open_cards(tab) == [title] and signs(tab) == []
+  expect tipped_by(tab, () => tap(tab, vec2(80, 76))) == 10
+  expect open_cards(tab) == [title]
 }
 
 // ## Boulders in a heap

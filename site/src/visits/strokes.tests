@@ -3,10 +3,10 @@ import shading { Vec2, vec2 }
 import test_tabs { BrowserTab, css, wait }
 import ./helpers/actions {
   aim_at_bare_mountain, cell_pixels, drag, glance, move_mouse, open_paused, place_under,
-  press_times, start_new_valley,
+  press_times, start_new_valley, story_at,
 }
 import ./helpers/colors { color_of, is_white }
-import ./helpers/readings { open_cards, snow_fallen, tipped_by }
+import ./helpers/readings { boulder_count, is_crosshair_at, open_cards, snow_fallen, tipped_by }
 
 with test_tabs
 
@@ -54,6 +54,29 @@ test "turning the window ends a stroke, and the next tap is as usual" {
 
 // ## While one is under way
 
+test "a stroke goes on in the rock that's picked partway through it" {
+  set_time_limit(48m)
+  tab = open_paused()
+  expect boulder_count(tab) == 2758
+  quartz = tipped_by(tab, () => {
+    move_mouse(tab, vec2(20, 110))
+    tab.pointer_down()
+    move_mouse(tab, vec2(24, 110))
+  })
+
+  basalt = tipped_by(tab, () => {
+    tab.press_in("Black basalt", "enter")
+    move_mouse(tab, vec2(28, 110))
+    tab.pointer_up()
+  })
+
+  expect quartz == 23 and quartz + basalt == 36
+  expect story_at(tab, 132.0, 550.0) == "Black basalt, no. 2,789"
+  tab.click("Hide the route")
+  wait(100ms)
+  expect story_at(tab, 108.0, 550.0) == "Rose quartz, no. 2,774"
+}
+
 // A line of 30 cells has 100 boulders, besides the rockfall's first ten.
 test "a stroke that begins on the map goes on under a sign, and opens no card" {
   set_time_limit(48m)
@@ -90,7 +113,7 @@ test "an arrow only aims while the mouse is down, so a click is still just a tap
   set_time_limit(48m)
   tab = open_paused()
   expect tipped_by(tab, () => press_up_under_mouse(tab, vec2(20, 110))) == 10
-  expect tab.attribute(css(".crosshair"), "style") == "left: 480px; top: 290px;"
+  expect is_crosshair_at(tab, 480, 290)
 
   // One tap's drift is a quarter of a million cubic meters.
   before = snow_fallen(tab)

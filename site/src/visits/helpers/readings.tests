@@ -40,6 +40,10 @@ pub fn scale_bar(tab: BrowserTab) -> (Text, Int) {
   (tab.texts(css(".scale"))[0], tab.bounding_box(css(".scale .bar")).width.round().to_int_clamped())
 }
 
+pub fn is_crosshair_at(tab: BrowserTab, x: Int, y: Int) -> Bool {
+  tab.attribute(css(".crosshair"), "style") == "left: {x}px; top: {y}px;"
+}
+
 // ## Signs and cards
 
 pub fn signs(tab: BrowserTab) -> List<Text> { tab.texts(css(".board")) }
