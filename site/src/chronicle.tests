@@ -1,21 +1,19 @@
 import shading { vec2 }
-import ./climate
+import ./fixtures { bare_ground, pass_until }
 import ./valley { Valley }
 
 // A straight valley of 160 steps along the map's first row, whose ice is put there by hand.
 type Trough { chronicle: Chronicle, survey: Survey, ice: Ice, fallen: Rubble }
 
-fn bare() -> Ice { Ice(List.filled(grid.cell_count, 0)) }
-
 fn Trough.new() -> Trough {
   survey = Survey(List.filled_by(160, grid.center_of))
-  Trough { chronicle: Chronicle(), survey, ice: bare(), fallen: Rubble() }
+  Trough { chronicle: Chronicle(), survey, ice: bare_ground(), fallen: Rubble() }
 }
 
 // Puts boulders this many centimeters south of the last step of a tip that's at `meters`.
 fn Trough.strew(edit self, meters: Int, count: Int, south: Int = 0, is_riding: Bool = false) {
   at = Spot { x: meters * 100 - 2500, y: 2500 + south }
-  var beneath = bare()
+  var beneath = bare_ground()
   if is_riding { beneath.add_snow(at.cell(), 1) }
   for _ in 0..count { @fallen.tip(:slate, at, beneath, 0) }
 }
@@ -113,10 +111,7 @@ test "a tip that wavers as its pause ends dates the ridge by when it last left" 
 
 // The years of the ridges that there are in a year. The climate is on Auto unless it's given.
 fn ridges_in(edit valley: Valley, year: Int, warmth: F64? = none) -> List<Int> {
-  while valley.month < year * 12 {
-    valley.pass_month(warmth else climate.warmth_in(valley.month))
-  }
-
+  pass_until(edit valley, year, warmth: warmth)
   dated(valley.chronicle).map(ridge => ridge.0)
 }
 

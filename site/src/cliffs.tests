@@ -1,5 +1,7 @@
+import ./fixtures { bare_ground }
+
 const quarry = Crag { place: vec2(150, 20), rock: :slate }
-const bare = Ice(List.filled(grid.cell_count, 0))
+const bare = bare_ground()
 
 fn count_near(fallen: Rubble, crag: Crag) -> Int {
   fallen.boulders.count(

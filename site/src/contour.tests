@@ -1,4 +1,5 @@
 import shading { vec2 }
+import ./fixtures { bare_ground }
 
 // Ice that's a meter deep in these rows, on rock that falls 10 meters with each cell to the east.
 fn ramp(first_row: Int, last_row: Int) -> Ice {
@@ -24,7 +25,7 @@ test "the line reaches the map's edges, and doesn't wrap from one row to the nex
 expect across(ramp(40, 49), 3_500_000.0) == [] and across(ramp(40, 49), 0.0) == []
 
 test "no piece is a mere point, even at a peak, and a saddle has two" {
-  var ice = Ice(List.filled(grid.cell_count, 0))
+  var ice = bare_ground()
   for cell in [0, columns + 1] { ice.add_snow(cell, 1000) }
   expect across(ice, 1000.0).all(segment => segment.from != segment.to)
   expect across(ice, 750.0).size == 2 + 3

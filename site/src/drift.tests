@@ -1,29 +1,14 @@
 import shading { Vec2, vec2 }
-import ./climate
+import ./fixtures { at, pass_until, stroke }
 import ./hand { Hand, Phase, Tool, Touch }
 import ./valley { Valley }
 import ./weather
 
-// A place that's given in meters.
-fn at(east: F32, south: F32) -> Vec2 { vec2(east, south) / 50 }
-
 const peak = at(4375, 3325)
 
-// A finger lands on the first place, is dragged through any others, and ends with `last`.
-fn stroke(edit world: Valley, places: [Vec2], tool: Tool = :snow, last: Phase = :lift) {
+fn apply_all(edit world: Valley, touches: [Touch]) {
   var hand = Hand()
-  for k, place in places {
-    touch = Touch {
-      phase: if k == 0 { :press } else { :drag },
-      place,
-      reach: 1,
-      tool,
-      rock: :quartz,
-    }
-
-    hand.touch(edit world, touch, 0)
-    if k == places.size - 1 { hand.touch(edit world, Touch { ..touch, phase: last }, 0) }
-  }
+  for touch in touches { hand.touch(edit world, touch, 0) }
 }
 
 fn changed(before: Valley, after: Valley) -> List<Int> {
@@ -38,7 +23,7 @@ test "a tap on a bare peak gives 21 cells 5 meters, with the usual storm, and an
   set_time_limit(2m)
   before = Valley.with_history()
   var world = copy before, storm = copy before.weather
-  stroke(edit world, [peak])
+  apply_all(edit world, stroke(:snow, [peak]))
   cells = changed(before, world)
   expect cells.size == 21
   expect cells.all(cell => (before.ice.depth(cell), world.ice.depth(cell)) == (0, 5000))
@@ -49,7 +34,7 @@ test "a tap on a bare peak gives 21 cells 5 meters, with the usual storm, and an
   expect world.weather == storm and world.month == before.month
 
   once = copy world.ice
-  stroke(edit world, [peak])
+  apply_all(edit world, stroke(:snow, [peak]))
   expect world.ice == once
 }
 
@@ -64,7 +49,8 @@ test "a drag leaves the same band five cells wide, in one quick move or many sma
   expect band.size == 71
   for moves in [1, 7, 50, 500] {
     var world = copy before
-    stroke(edit world, List.filled_by(moves + 1, k => at(4125 + F32(500 * k) / F32(moves), 3325)))
+    line = List.filled_by(moves + 1, k => at(4125 + F32(500 * k) / F32(moves), 3325))
+    apply_all(edit world, stroke(:snow, line))
     expect changed(before, world) == band and band.all(cell => world.ice.depth(cell) == 5000)
   }
 }
@@ -80,7 +66,7 @@ test "a tap on deep ice starts its storm and changes no cell" {
   set_time_limit(2m)
   before = Valley.with_history()
   var world = copy before
-  stroke(edit world, [at(5825, 3625)])
+  apply_all(edit world, stroke(:snow, [at(5825, 3625)]))
   expect world.ice == before.ice and world.weather.storms[grid.cell_at(at(5825, 3625))] == 1.0
 }
 
@@ -88,7 +74,7 @@ test "a drift stops at the map's edge" {
   set_time_limit(2m)
   before = Valley.with_history()
   var world = copy before
-  stroke(edit world, [at(25, 3525)])
+  apply_all(edit world, stroke(:snow, [at(25, 3525)]))
   expect changed(before, world).size == 13
   expect changed(before, world).all(cell => cell % columns <= 2)
 }
@@ -112,7 +98,7 @@ test "no drift settles for a canceled touch, another tool, or a tap that chooses
   ]
   for (place, tool, last) in touches {
     var world = copy before
-    stroke(edit world, [place], tool: tool, last: last)
+    apply_all(edit world, stroke(tool, [place], last: last))
     expect world.ice == before.ice and world.weather == before.weather
   }
 }
@@ -121,7 +107,7 @@ test "a drift on a warm meadow lasts a month, and is gone in a year" {
   set_time_limit(2m)
   var world = Valley.with_history()
   meadow = at(9375, 1925)
-  stroke(edit world, [meadow])
+  apply_all(edit world, stroke(:snow, [meadow]))
   world.pass_month(4.0)
   expect depth_at(world, meadow) > 0
   for _ in 1..12 { world.pass_month(4.0) }
@@ -131,12 +117,10 @@ test "a drift on a warm meadow lasts a month, and is gone in a year" {
 test "on Auto a drift on a peak deepens for a year, and is gone in 25" {
   set_time_limit(2m)
   var world = Valley.with_history()
-  stroke(edit world, [peak])
-  for month in 1..=25 * 12 {
-    world.pass_month(climate.warmth_in(world.month))
-    if month == 12 { expect depth_at(world, peak) > 5000 }
-  }
-
+  apply_all(edit world, stroke(:snow, [peak]))
+  pass_until(edit world, 103)
+  expect depth_at(world, peak) > 5000
+  pass_until(edit world, 127)
   expect depth_at(world, peak) == 0
 }
 
@@ -193,7 +177,7 @@ test "any stroke's drift is within 15 meters of the rule, and has a storm over i
     line.push(next.max(Vec2.zero()).min(grid.size))
   }
 
-  stroke(edit world, line)
+  apply_all(edit world, stroke(:snow, line))
   for cell in 0..cell_count {
     meters = meters_from(grid.center_of(cell), line)
     if world.ice.depth(cell) == 0 {

@@ -1,10 +1,28 @@
 import shading { Vec2, vec2 }
 import ./cliffs { Crag }
 import ./climate
-import ./hand { Phase, Tool }
+import ./fixtures { at, pass_until, stroke }
 import ./rubble { Rock }
 import ./stone
 import ./weather
+
+fn apply_all(edit engine: Engine, touches: [Touch], unspent: F32 = 0) {
+  for touch in touches { apply(edit engine, touch, unspent) }
+}
+
+fn tip_advance_of(edit engine: Engine, number: Int) -> Int? {
+  engine.hand.choose_boulder(number)
+  chosen_journey(engine)?.tip_advance
+}
+
+// The kilometers, the years of travel and the years at rest that a boulder's story gives. A story
+// counts from 1.
+fn story_of(edit engine: Engine, shown_number: Int) -> (Text, Int, Int) {
+  engine.hand.choose_boulder(shown_number - 1)
+  trip = chosen_journey(engine) else panic("one was just chosen")
+  expect trip.stage == :resting
+  (trip.kilometers.to_fixed(1), trip.years_moving, trip.years_resting)
+}
 
 test "what's handed over to be drawn is the valley's own ice and boulders" {
   var engine = Engine { valley: Valley() }
@@ -33,12 +51,6 @@ test "what's handed over to be drawn is the valley's own ice and boulders" {
   expect map.storm[icy] > 0.8 and map.storm[bare] == 0 and map.depth[bare] == 0
 }
 
-fn tap(edit engine: Engine, place: Vec2, reach: F32, unspent: F32 = 0) {
-  for phase in [Phase.press, :lift] {
-    apply(edit engine, Touch { phase, place, reach, tool: :rubble, rock: :quartz }, unspent)
-  }
-}
-
 test "a touch chooses the boulder under it, until its route is hidden" {
   var engine = Engine { valley: Valley() }
   for k, rock in Rock.all {
@@ -49,7 +61,7 @@ test "a touch chooses the boulder under it, until its route is hidden" {
 
   for k, rock in Rock.all {
     place = vec2(150 + F32(k) * 4, 60)
-    tap(edit engine, place, 1)
+    apply_all(edit engine, stroke(:rubble, [place]))
     expect chosen_journey(engine)?.number == k and chosen_journey(engine)?.rock == rock
   }
 
@@ -66,7 +78,8 @@ test "a touch on a fast boulder chooses it, and tips no rubble" {
 
   (boulder, count) = (engine.valley.rubble.boulders[0], figures(engine).boulders)
   expect boulder.motion.cells().length() > 0.65
-  tap(edit engine, boulder.at.place() - boulder.motion.cells(), 0.6)
+  drawn = boulder.at.place() - boulder.motion.cells()
+  apply_all(edit engine, stroke(:rubble, [drawn], reach: 0.6))
   expect chosen_journey(engine)?.number == 0 and figures(engine).boulders == count
 }
 
@@ -82,7 +95,7 @@ test "a touch on any boulder chooses it or one that's drawn over it, at any time
 
     for number, place in drawn {
       forget_boulder(edit engine)
-      tap(edit engine, place, 0.6, unspent: unspent)
+      apply_all(edit engine, stroke(:rubble, [place], reach: 0.6), unspent: unspent)
       expect chosen_journey(engine) is some(shown)
         and shown.number >= number
         and (drawn[shown.number] - place).length() < 0.8
@@ -91,24 +104,15 @@ test "a touch on any boulder chooses it or one that's drawn over it, at any time
   }
 }
 
-fn pass_until(edit engine: Engine, year: Int) {
-  while month(engine) < year * 12 { pass_month(edit engine, climate.warmth_in(month(engine))) }
-}
-
 test "a boulder's story compares the tip now with the month when it fell" {
   set_time_limit(4m)
   var engine = start()
   for (year, fell, meters) in [(140, 90, -850), (150, 140, 0), (306, 230, 3550)] {
-    pass_until(edit engine, year)
+    pass_until(edit engine.valley, year)
     number = engine.valley.rubble.boulders.find_where(boulder => boulder.fell_in / 12 == fell)
       else panic("some fall every year")
     expect tip_advance_of(edit engine, number) == meters
   }
-}
-
-fn tip_advance_of(edit engine: Engine, number: Int) -> Int? {
-  engine.hand.choose_boulder(number)
-  chosen_journey(engine)?.tip_advance
 }
 
 test "a drift that joins the tip moves it at once, for its sign and for each boulder's story" {
@@ -141,7 +145,7 @@ test "the snow line passes through its sign's dot, all through a cycle of climat
   set_time_limit(4m)
   var engine = start()
   for year in 102..352 by 4 {
-    pass_until(edit engine, year)
+    pass_until(edit engine.valley, year)
     altitude = weather.snow_line(climate.warmth_in(month(engine)))
     dot = landmarks(engine, altitude).first_where(mark => mark.topic == :snow_line)?.place
       else panic("the ice always crosses it on Auto")
@@ -170,32 +174,14 @@ test "the snow line is drawn on painted ice, though the middle has none for a si
   expect line.size > 3 and line.all(segment => (segment.from - peak).length() < 4)
 }
 
-// A place that's given in meters.
-fn at(east: F32, south: F32) -> Vec2 { vec2(east, south) / 50 }
-
-fn drag(edit engine: Engine, tool: Tool, from: Vec2, to: Vec2) {
-  for (phase, place) in [(Phase.press, from), (Phase.drag, to), (Phase.lift, to)] {
-    apply(edit engine, Touch { phase, place, reach: 1, tool, rock: :quartz }, 0)
-  }
-}
-
-// The kilometers, the years of travel and the years at rest that a boulder's story gives. A story
-// counts from 1.
-fn story_of(edit engine: Engine, shown_number: Int) -> (Text, Int, Int) {
-  engine.hand.choose_boulder(shown_number - 1)
-  trip = chosen_journey(engine) else panic("one was just chosen")
-  expect trip.stage == :resting
-  (trip.kilometers.to_fixed(1), trip.years_moving, trip.years_resting)
-}
-
 test "snow that nudges a boulder in its ridge doesn't turn its years at rest into travel" {
   set_time_limit(2m)
   var engine = start()
   expect story_of(edit engine, 221) == ("6.7", 48, 45)
 
   before = engine.valley.rubble.boulders[220].at.place()
-  drag(edit engine, :snow, at(9300, 3150), at(8950, 3150))
-  pass_until(edit engine, 104)
+  apply_all(edit engine, stroke(:snow, [at(9300, 3150), at(8950, 3150)]))
+  pass_until(edit engine.valley, 104)
   expect 2 < (engine.valley.rubble.boulders[220].at.place() - before).length() * 50 < 10
   expect story_of(edit engine, 221) == ("6.7", 48, 47)
 }
@@ -206,7 +192,7 @@ test "a story leaves out the years that a boulder lay waiting for the ice to com
   expect story_of(edit engine, 689) == ("6.2", 44, 18)
 
   // It has traveled for 46 years and 11 months.
-  pass_until(edit engine, 352)
+  pass_until(edit engine.valley, 352)
   expect story_of(edit engine, 689) == ("6.4", 46, 51)
   expect story_of(edit engine, 1) == ("6.3", 42, 309)
 }
@@ -217,7 +203,7 @@ test "a line of snow from the tip leaves the glacier shrinking, and its ice flow
   before = figures(engine).speeds
   expect (before.ice - 132).abs() <= 10 and (before.tip + 51).abs() <= 10
 
-  drag(edit engine, :snow, at(8150, 2850), at(8900, 2875))
+  apply_all(edit engine, stroke(:snow, [at(8150, 2850), at(8900, 2875)]))
   expect landmarks(engine, 2400.0)[0].place.x > at(8900, 2875).x
   expect figures(engine).speeds == before
   for _ in 0..6 {

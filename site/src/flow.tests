@@ -1,10 +1,4 @@
-// A slab of even depth on a bed that falls by these millimeters a cell to the east and the south.
-fn slab(meters: Int, east: Int, south: Int) -> Ice {
-  var ice =
-    Ice(List.filled_by(cell_count, cell => -(cell % columns) * east - (cell / columns) * south))
-  for cell in 0..cell_count { ice.add_snow(cell, meters * 1000) }
-  ice
-}
+import ./fixtures { bare_ground, slab }
 
 fn velocity_of(take ice: Ice) -> Vec2 {
   var currents = Currents()
@@ -28,7 +22,7 @@ test "deeper ice and steeper ice flow faster, and level ice stays still" {
 }
 
 test "a heap on level ground spreads out into a round one" {
-  var ice = slab(0, 0, 0), currents = Currents()
+  var ice = bare_ground(), currents = Currents()
   middle = vec2(96.5, 60.5)
   for cell in 0..cell_count {
     if (grid.center_of(cell) - middle).max_abs_component() < 6 { ice.add_snow(cell, 200_000) }
@@ -67,7 +61,7 @@ test "ice at the map's edge reaches its neighbors, and doesn't wrap around to th
     ),
   )
 
-  var ice = slab(0, 0, 0), currents = Currents()
+  var ice = bare_ground(), currents = Currents()
   ice.add_snow(start, 200_000)
   currents.run(edit ice)
   expect List.filled_by(cell_count, cell => cell).filter(cell => ice.depth(cell) > 0) == reached

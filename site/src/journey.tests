@@ -1,6 +1,6 @@
 import shading { vec2 }
 import ./cliffs { Crag }
-import ./ice { Ice }
+import ./fixtures { bare_ground }
 import ./spot
 import ./valley { Valley }
 
@@ -49,7 +49,7 @@ test "whatever befalls a boulder, its story's years are those that a watcher wou
   fates: List<Fate>,
 ) {
   set_time_limit(4m)
-  bare = Ice(List.filled(grid.cell_count, 0))
+  bare = bare_ground()
   var icy = copy bare, fallen = Rubble()
   for cell in 0..grid.cell_count { icy.add_snow(cell, 1) }
   fallen.tip(:slate, Spot.nearest(grid.size / 2), bare, 0)
@@ -78,14 +78,14 @@ test "whatever befalls a boulder, its story's years are those that a watcher wou
 
 test "where no boulder is drawn, a touch finds the nearest, if one is within reach" {
   var fallen = Rubble()
-  bare = Ice(List.filled(grid.cell_count, 0))
+  bare = bare_ground()
   for x in [10, 14, 12] { fallen.tip(:slate, Spot.nearest(vec2(F32(x), 5)), bare, 0) }
   expect boulder_under(fallen, vec2(13.2, 5), 4, 0) == 1
   expect boulder_under(fallen, vec2(19, 5), 4, 0) is none
 }
 
 test "the tour's boulder has to be riding, and to have come a kilometer" {
-  var fallen = Rubble(), ice = Ice(List.filled(grid.cell_count, 0))
+  var fallen = Rubble(), ice = bare_ground()
   for cell in 0..grid.cell_count / 2 { ice.add_snow(cell, 1) }
 
   // The first has no ice under it. Each goes 10 meters a month, but for the last, which goes 5.

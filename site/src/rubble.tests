@@ -1,8 +1,9 @@
+import ./fixtures { bare_ground }
 import ./grid
 
 // Level ground with a thin strip of ice over the first three cells.
 fn strip() -> Ice {
-  var ice = Ice(List.filled(grid.cell_count, 0))
+  var ice = bare_ground()
   for cell in 0..3 { ice.add_snow(cell, 1) }
   ice
 }

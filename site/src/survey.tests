@@ -1,10 +1,11 @@
 import shading { vec2 }
+import ./fixtures { bare_ground, slab }
 
 test "a tip that moves a cell each year moves at 50 meters a year" {
   (cells_a_year, trend) = each((1, Trend.growing), (0, Trend.paused), (-1, Trend.shrinking))
   var survey = Survey(List.filled_by(100, k => vec2(F32(k), 0)))
   for month in 0..60 {
-    var ice = Ice(List.filled(grid.cell_count, 0))
+    var ice = bare_ground()
     for cell in 0..50 + month / 12 * cells_a_year { ice.add_snow(cell, 80_000) }
 
     // A patch of snow farther down the valley isn't part of the glacier.
@@ -18,9 +19,7 @@ test "a tip that moves a cell each year moves at 50 meters a year" {
 
 test "the ice's speed is what really passed the stake, and is negative if that went up the valley" {
   fall = each(5000, -5000)
-  var ice = Ice(List.filled_by(grid.cell_count, cell => -(cell % grid.columns) * fall))
-  for cell in 0..grid.cell_count { ice.add_snow(cell, 80_000) }
-  var currents = Currents()
+  var ice = slab(80, fall, 0), currents = Currents()
   currents.run(edit ice)
 
   // The stake that's read is eight from the end. Whatever is missing behind it has gone past it.
@@ -33,7 +32,7 @@ test "the ice's speed is what really passed the stake, and is negative if that w
 
 // A tongue that's 80 meters deep, and thins by 5 in each cell as it nears its tip.
 fn tongue(tip: Int) -> Ice {
-  var ice = Ice(List.filled_by(grid.cell_count, cell => -(cell % grid.columns) * 5000))
+  var ice = slab(0, 5000, 0)
   for cell in 0..grid.cell_count {
     ice.add_snow(cell, ((tip - cell % grid.columns) * 5000).clamp(0, 80_000))
   }

@@ -1,17 +1,6 @@
+import ./fixtures { slab }
 import ./rubble { Rubble }
 import ./spot { Spot }
-
-// Ground that falls by these millimeters a cell to the east and the south, under even ice.
-fn slope(east: Int, south: Int, ice_meters: Int = 0) -> Ice {
-  var ice = Ice(
-    List.filled_by(
-      grid.cell_count,
-      cell => -(cell % grid.columns) * east - (cell / grid.columns) * south,
-    )
-  )
-  for cell in 0..grid.cell_count { ice.add_snow(cell, ice_meters * 1000) }
-  ice
-}
 
 // Fifty boulders, two months after they fell in the middle of the map.
 fn boulders_on(take ice: Ice, snow_line: F32 = 0) -> List<Boulder> {
@@ -32,7 +21,7 @@ fn boulders_on(take ice: Ice, snow_line: F32 = 0) -> List<Boulder> {
 test "a carried boulder keeps pace with the ice, and only slips aside where thin ice is thawing" {
   (east, south) = each((5000, 0), (0, -5000), (-3000, 4000))
   (meters, snow_line, slips) = each((30, 3000, true), (30, -3000, false), (120, 3000, false))
-  var ice = slope(east, south, ice_meters: meters), currents = Currents()
+  var ice = slab(meters, east, south), currents = Currents()
   motions = boulders_on(ice, snow_line: F32(snow_line)).map(boulder => boulder.motion.cells())
   currents.run(edit ice)
   velocity = currents.at(grid.size / 2)
@@ -49,12 +38,12 @@ test "a carried boulder keeps pace with the ice, and only slips aside where thin
 test "a loose boulder rolls straight down a steep slope, and lies still on a gentle one" {
   (east, south) = each((5, 0), (0, -5), (-3, 4))
   downhill = vec2(F32(east), F32(south)) / 5
-  for boulder in boulders_on(slope(east * 8000, south * 8000)) {
+  for boulder in boulders_on(slab(0, east * 8000, south * 8000)) {
     expect boulder.stage == :rolling
     expect (boulder.motion.cells().normalize_or_zero() - downhill).length() < 0.01
   }
 
-  for boulder in boulders_on(slope(east * 4000, south * 4000)) {
+  for boulder in boulders_on(slab(0, east * 4000, south * 4000)) {
     expect boulder.stage == :resting and boulder.at.place() == grid.size / 2
   }
 }

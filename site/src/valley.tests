@@ -1,5 +1,6 @@
 import random
 import shading { vec2 }
+import ./fixtures { pass_until }
 import ./grid
 
 fn Valley.pass_years(edit self, years: Int, warmth: F64) {
@@ -143,13 +144,13 @@ fn Valley.fingerprint(self) -> Int {
   hash
 }
 
-// These figures were taken from the program as it was before there were drifts.
-test "a valley in which nobody paints snow runs exactly as it always has" {
+// Any change to how the ice or the boulders move changes these figures.
+test "the valley has its known fingerprint in years 102 and 210" {
   set_time_limit(4m)
   var valley = Valley.with_history()
   expect valley.fingerprint() == 664_076_862
 
   valley.start_rockfall(Crag { place: vec2(34, 75), rock: :quartz })
-  while valley.month < 210 * 12 { valley.pass_month(climate.warmth_in(valley.month)) }
+  pass_until(edit valley, 210)
   expect valley.fingerprint() == 631_811_867
 }
