@@ -21,7 +21,7 @@ fn main() {
   if valley.rubble.boulders.size != shed or shed > 180_002 { panic("the cliffs used the reserve") }
 
   for cell in 0..grid.cell_count {
-    valley.tip_boulder(Crag { place: grid.center_of(cell), rock: :quartz })
+    valley.shed_boulder(Crag { place: grid.center_of(cell), rock: :quartz })
   }
 
   pass_cycle(edit valley)

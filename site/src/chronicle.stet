@@ -35,7 +35,8 @@ pub type Chronicle {
 // In month 0 there's no ice yet.
 pub fn Chronicle.new() -> Chronicle { Chronicle { tips: [0] } }
 
-pub fn Chronicle.tip(self) -> Int { @tips[@tips.size - 1] }
+// The tip as the latest month left it, before any drift since.
+pub fn Chronicle.tip_at_month_end(self) -> Int { @tips[@tips.size - 1] }
 
 // Where the tip was when the boulder with this number fell, in this month.
 pub fn Chronicle.tip_at_fall(self, number: Int, month: Int) -> Int {
@@ -49,7 +50,7 @@ pub spec fn Chronicle.has_leap_in(self, month: Int) -> Bool {
 }
 
 // The last step of the middle that had ice.
-pub fn Ridge.place(self, survey: Survey) -> Vec2 { survey.stakes[@tip - 1] }
+pub fn Ridge.place(self, survey: Survey) -> Vec2 { survey.middle[@tip - 1] }
 
 pub fn Ridge.is_bare(self, survey: Survey, ice: Ice) -> Bool {
   ice.depth(grid.cell_at(@place(survey))) == 0
@@ -57,13 +58,13 @@ pub fn Ridge.is_bare(self, survey: Survey, ice: Ice) -> Bool {
 
 // Call this once a month's ice and boulders have moved.
 pub fn Chronicle.record(edit self, survey: Survey, ice: Ice, fallen: Rubble) {
-  spec latest = Ridge { tip: old @tip(), left_in: old @tips.size }
-  claim @tips == old @tips + [survey.stakes_on(ice)] and @leaps == old @leaps
+  spec latest = Ridge { tip: old @tip_at_month_end(), left_in: old @tips.size }
+  claim @tips == old @tips + [survey.find_tip(ice)] and @leaps == old @leaps
 
   // A ridge is dated just when a pause ends short of the map's edge, with ten boulders close by.
   claim @ridges.has(latest)
     == (ends_pause(@tips, latest)
-      and latest.tip < survey.stakes.size
+      and latest.tip < survey.middle.size
       and latest.is_bare(survey, ice)
       and fallen.boulders.count(boulder => lies_near(boulder, Spot.nearest(latest.place(survey))))
         >= 10)
@@ -72,9 +73,9 @@ pub fn Chronicle.record(edit self, survey: Survey, ice: Ice, fallen: Rubble) {
   claim every ridge in old @ridges { @ridges.has(ridge) == ridge.is_bare(survey, ice) }
   claim every ridge in @ridges { ridge == latest or (old @ridges).has(ridge) }
 
-  left = Ridge { tip: @tip(), left_in: @tips.size }
-  tip = survey.stakes_on(ice)
-  if tip < left.tip < survey.stakes.size and has_paused(@tips, left.tip) {
+  left = Ridge { tip: @tip_at_month_end(), left_in: @tips.size }
+  tip = survey.find_tip(ice)
+  if tip < left.tip < survey.middle.size and has_paused(@tips, left.tip) {
     spot = Spot.nearest(left.place(survey))
     if fallen.boulders.count(boulder => lies_near(boulder, spot)) >= ridge_boulders {
       @ridges.push(left)
@@ -92,7 +93,7 @@ pub fn Chronicle.record_drift(edit self, survey: Survey, ice: Ice, fallen: Rubbl
   claim @ridges == (old @ridges).filter(ridge => ridge.is_bare(survey, ice))
 
   // The next boulder to fall is compared with the tip as it is now, and no earlier one is.
-  claim @tip_at_fall(fallen.boulders.size, @tips.size - 1) == survey.stakes_on(ice)
+  claim @tip_at_fall(fallen.boulders.size, @tips.size - 1) == survey.find_tip(ice)
   claim every number in 0..fallen.boulders.size {
     every month in 0..@tips.size {
       @tip_at_fall(number, month) == (old self).tip_at_fall(number, month)
@@ -100,7 +101,7 @@ pub fn Chronicle.record_drift(edit self, survey: Survey, ice: Ice, fallen: Rubbl
   }
 
   @ridges.retain(ridge => ridge.is_bare(survey, ice))
-  leap = Leap { tip: survey.stakes_on(ice), month: @tips.size - 1, boulders: fallen.boulders.size }
+  leap = Leap { tip: survey.find_tip(ice), month: @tips.size - 1, boulders: fallen.boulders.size }
   if leap.tip != @tip_at_fall(leap.boulders, leap.month) { @leaps.push(leap) }
 }
 

@@ -15,7 +15,7 @@ fn Trough.strew(edit self, meters: Int, count: Int, south: Int = 0, is_riding: B
   at = Spot { x: meters * 100 - 2500, y: 2500 + south }
   var beneath = bare_ground()
   if is_riding { beneath.add_snow(at.cell(), 1) }
-  for _ in 0..count { @fallen.tip(:slate, at, beneath, 0) }
+  for _ in 0..count { @fallen.let_fall(:slate, at, beneath, 0) }
 }
 
 // `patch` is the end of one more step that has ice.
@@ -118,13 +118,15 @@ fn ridges_in(edit valley: Valley, year: Int, warmth: F64? = none) -> List<Int> {
 test "on Auto, ridges are dated as the tip leaves them, and go when the ice comes back" {
   set_time_limit(4m)
   var valley = Valley.with_history()
-  expect valley.chronicle.tip() * 50 == 8250 and dated(valley.chronicle) == [(55, 9000), (98, 8450)]
+  expect valley.chronicle.tip_at_month_end() * 50 == 8250
+    and dated(valley.chronicle) == [(55, 9000), (98, 8450)]
   expect ridges_in(edit valley, 150) == [55, 98] and valley.speeds().trend() == :paused
   expect ridges_in(edit valley, 210) == [55, 98, 153, 200]
   expect ridges_in(edit valley, 260) == [55, 98, 153]
   expect ridges_in(edit valley, 270) == [55, 98]
   expect ridges_in(edit valley, 290) == [55]
-  expect ridges_in(edit valley, 360) == [55, 312, 348] and valley.chronicle.tip() * 50 < 8450
+  expect ridges_in(edit valley, 360) == [55, 312, 348]
+    and valley.chronicle.tip_at_month_end() * 50 < 8450
 }
 
 test "a cold climate runs over the ridges" {

@@ -77,5 +77,5 @@ pub fn Cliffs.crumble(edit self, edit fallen: Rubble, ice: Ice, month: Int) {
 pub fn Crag.shed(self, edit fallen: Rubble, ice: Ice, month: Int) {
   seed = fallen.boulders.size * 2
   offset = direction(random(seed) * tau) * (random(seed + 1) * 0.8)
-  fallen.tip(@rock, Spot.nearest(@place + offset), ice, month)
+  fallen.let_fall(@rock, Spot.nearest(@place + offset), ice, month)
 }

@@ -83,7 +83,7 @@ export fn chosen_journey(engine: Engine) -> Journey? {
       and shown.years_moving == boulder.months_traveled(engine.valley.month) / 12
       and shown.years_resting == boulder.months_at_rest(engine.valley.month) / 12
       and shown.tip_advance
-        == (engine.valley.tip() - chronicle.tip_at_fall(shown.number, boulder.fell_in)) * 50
+        == (engine.valley.tip_now() - chronicle.tip_at_fall(shown.number, boulder.fell_in)) * 50
   }
 
   engine.hand.chosen_journey(engine.valley)

@@ -27,7 +27,7 @@ fn story_of(edit engine: Engine, shown_number: Int) -> (Text, Int, Int) {
 test "what's handed over to be drawn is the valley's own ice and boulders" {
   var engine = Engine { valley: Valley() }
   engine.valley.paint_snow(vec2(20, 56))
-  engine.valley.tip_boulder(Crag { place: vec2(22, 53), rock: :basalt })
+  engine.valley.shed_boulder(Crag { place: vec2(22, 53), rock: :basalt })
   for _ in 0..36 { pass_month(edit engine, 0.0) }
 
   before = engine.valley.rubble.boulders.map(boulder => boulder.at.place())
@@ -54,7 +54,7 @@ test "what's handed over to be drawn is the valley's own ice and boulders" {
 test "a touch chooses the boulder under it, until its route is hidden" {
   var engine = Engine { valley: Valley() }
   for k, rock in Rock.all {
-    engine.valley.tip_boulder(Crag { place: vec2(150 + F32(k) * 4, 60), rock })
+    engine.valley.shed_boulder(Crag { place: vec2(150 + F32(k) * 4, 60), rock })
   }
 
   expect chosen_journey(engine) is none
@@ -73,7 +73,7 @@ test "a touch chooses the boulder under it, until its route is hidden" {
 // 0.6 cells.
 test "a touch on a fast boulder chooses it, and tips no rubble" {
   var engine = Engine { valley: Valley() }
-  engine.valley.tip_boulder(Crag { place: vec2(54, 80), rock: :basalt })
+  engine.valley.shed_boulder(Crag { place: vec2(54, 80), rock: :basalt })
   for _ in 0..2 { pass_month(edit engine, 4.0) }
 
   (boulder, count) = (engine.valley.rubble.boulders[0], figures(engine).boulders)
@@ -118,17 +118,17 @@ test "a boulder's story compares the tip now with the month when it fell" {
 test "a drift that joins the tip moves it at once, for its sign and for each boulder's story" {
   set_time_limit(2m)
   var engine = start()
-  (middle, first) = (copy engine.valley.survey.stakes, boulder_count(engine))
+  (middle, first) = (copy engine.valley.survey.middle, boulder_count(engine))
   crag = Crag { place: vec2(187, 38), rock: :quartz }
 
   // The ice ends with step 164, and a drift on a step covers two more each way.
   for step in [165, 169] {
-    engine.valley.tip_boulder(crag)
+    engine.valley.shed_boulder(crag)
     engine.valley.paint_snow(middle[step])
     expect landmarks(engine, 2400.0)[0] == Landmark { topic: :tip, place: middle[step + 2] }
   }
 
-  engine.valley.tip_boulder(crag)
+  engine.valley.shed_boulder(crag)
   expect [0, 1, 2].map(k => tip_advance_of(edit engine, first + k)) == [350, 200, 0]
 
   // The drifts last out the next month.
@@ -137,7 +137,7 @@ test "a drift that joins the tip moves it at once, for its sign and for each bou
 
   // A drift takes the tip to the map's edge, but not the glacier's own front.
   engine.valley.paint_stroke(middle[170..])
-  expect engine.valley.tip() == middle.size and not figures(engine).speeds.is_at_edge
+  expect engine.valley.tip_now() == middle.size and not figures(engine).speeds.is_at_edge
   expect landmarks(engine, 2400.0).map(mark => mark.topic) == [:snow_line, :stripe]
 }
 
@@ -201,7 +201,7 @@ test "a line of snow from the tip leaves the glacier shrinking, and its ice flow
   set_time_limit(2m)
   var engine = start()
   before = figures(engine).speeds
-  expect (before.ice - 132).abs() <= 10 and (before.tip + 51).abs() <= 10
+  expect (before.ice - 132).abs() <= 10 and (before.front + 51).abs() <= 10
 
   apply_all(edit engine, stroke(:snow, [at(8150, 2850), at(8900, 2875)]))
   expect landmarks(engine, 2400.0)[0].place.x > at(8900, 2875).x

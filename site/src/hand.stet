@@ -92,7 +92,7 @@ fn Hand.begin(edit self, edit world: Valley, touch: Touch) {
       for _ in 0..first_boulders {
         invariant touch.explains(old world, world)
 
-        world.tip_boulder(crag)
+        world.shed_boulder(crag)
       }
 
       world.start_rockfall(crag)
@@ -122,7 +122,7 @@ fn Hand.drag(edit self, edit world: Valley, touch: Touch) {
     :rubble => for step in stroke {
       invariant touch.explains(old world, world)
 
-      world.tip_boulder(Crag { place: step, rock: touch.rock })
+      world.shed_boulder(Crag { place: step, rock: touch.rock })
     }
   }
 }
@@ -130,7 +130,7 @@ fn Hand.drag(edit self, edit world: Valley, touch: Touch) {
 pub fn Hand.chosen_journey(self, world: Valley) -> Journey? {
   number = try @chosen
   boulder = world.rubble.boulders[number]
-  steps = world.tip() - world.chronicle.tip_at_fall(number, boulder.fell_in)
+  steps = world.tip_now() - world.chronicle.tip_at_fall(number, boulder.fell_in)
   Journey.of(number, boulder, world.month, steps * grid.cell_meters)
 }
 

@@ -37,14 +37,14 @@ test "a line of rubble across the glacier bends forward in the middle, even as i
 
   line = world.rubble.boulders[first..last].map(boulder => boulder.at.place().x)
   middle = line[line.size / 2]
-  expect world.speeds().tip < 0 and middle > 41
+  expect world.speeds().front < 0 and middle > 41
   expect middle > line[3] + 1 and middle > line[line.size - 4] + 1
 }
 
 test "a shaky touch on a boulder chooses it and does nothing else, with any tool" {
   tool = each(Tool.all)
   var world = Valley(), hand = Hand()
-  world.tip_boulder(Crag { place: vec2(170, 60), rock: :slate })
+  world.shed_boulder(Crag { place: vec2(170, 60), rock: :slate })
   at = world.rubble.boulders[0].at.place()
   hand.touch(edit world, touch(:press, at, tool), 0)
   hand.touch(edit world, touch(:drag, vec2(at.x + 0.8, at.y), tool), 0)
@@ -56,7 +56,7 @@ test "a shaky touch on a boulder chooses it and does nothing else, with any tool
 test "a canceled touch does nothing, even if its finger then moves on and lifts" {
   (tool, is_on_boulder) = (each(Tool.all), each(true, false))
   var world = Valley(), hand = Hand()
-  world.tip_boulder(Crag { place: vec2(170, 60), rock: :slate })
+  world.shed_boulder(Crag { place: vec2(170, 60), rock: :slate })
   at = if is_on_boulder { world.rubble.boulders[0].at.place() } else { vec2(20, 20) }
   before = copy world
   hand.touch(edit world, touch(:press, at, tool), 0)
@@ -70,7 +70,7 @@ test "a canceled touch does nothing, even if its finger then moves on and lifts"
 test "a slow tap chooses the boulder that it landed on, though that has rolled away" {
   tool = each(Tool.all)
   var world = Valley(), hand = Hand()
-  world.tip_boulder(Crag { place: vec2(34, 75), rock: :slate })
+  world.shed_boulder(Crag { place: vec2(34, 75), rock: :slate })
   at = world.rubble.boulders[0].at.place()
   hand.touch(edit world, touch(:press, at, tool), 0)
   for _ in 0..24 { world.pass_month(4.0) }

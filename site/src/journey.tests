@@ -8,7 +8,7 @@ test "a journey matches what someone saw by watching the boulder every month" {
   set_time_limit(2m)
   var world = Valley.with_history()
   number = world.rubble.boulders.size
-  world.tip_boulder(Crag { place: vec2(55, 70), rock: :basalt })
+  world.shed_boulder(Crag { place: vec2(55, 70), rock: :basalt })
 
   var seen: List<Vec2> = [world.rubble.boulders[number].at.place()], cells: F32 = 0
   while world.rubble.boulders[number].stage != :resting {
@@ -52,7 +52,7 @@ test "whatever befalls a boulder, its story's years are those that a watcher wou
   bare = bare_ground()
   var icy = copy bare, fallen = Rubble()
   for cell in 0..grid.cell_count { icy.add_snow(cell, 1) }
-  fallen.tip(:slate, Spot.nearest(grid.size / 2), bare, 0)
+  fallen.let_fall(:slate, Spot.nearest(grid.size / 2), bare, 0)
 
   var seen: List<(Spot, Bool)> = [(fallen.boulders[0].at, false)]
   for fate in fates {
@@ -79,7 +79,10 @@ test "whatever befalls a boulder, its story's years are those that a watcher wou
 test "where no boulder is drawn, a touch finds the nearest, if one is within reach" {
   var fallen = Rubble()
   bare = bare_ground()
-  for x in [10, 14, 12] { fallen.tip(:slate, Spot.nearest(vec2(F32(x), 5)), bare, 0) }
+  for x in [10, 14, 12] {
+    fallen.let_fall(:slate, Spot.nearest(vec2(F32(x), 5)), bare, 0)
+  }
+
   expect boulder_under(fallen, vec2(13.2, 5), 4, 0) == 1
   expect boulder_under(fallen, vec2(19, 5), 4, 0) is none
 }
@@ -89,7 +92,10 @@ test "the tour's boulder has to be riding, and to have come a kilometer" {
   for cell in 0..grid.cell_count / 2 { ice.add_snow(cell, 1) }
 
   // The first has no ice under it. Each goes 10 meters a month, but for the last, which goes 5.
-  for y in [70, 10, 53] { fallen.tip(:slate, Spot.nearest(vec2(60, F32(y))), ice, 0) }
+  for y in [70, 10, 53] {
+    fallen.let_fall(:slate, Spot.nearest(vec2(60, F32(y))), ice, 0)
+  }
+
   for month in 1..=201 {
     fallen.pass_month(ice, month, (number, _) => spot.Shift {
       x: if number == 2 { 500 } else { 1000 },

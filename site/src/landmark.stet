@@ -33,14 +33,14 @@ pub fn all_in(world: Valley, marked: Stripe?, snow_line: F64) -> List<Landmark> 
   claim every mark in result {
     if mark.topic is :ridge(year) {
       any ridge in world.chronicle.ridges {
-        ridge.left_in / 12 == year and identical(mark.place, world.survey.stakes[ridge.tip - 1])
+        ridge.left_in / 12 == year and identical(mark.place, world.survey.middle[ridge.tip - 1])
       }
     }
   }
 
-  iced = world.survey.stakes[..world.tip()]
+  iced = world.survey.middle[..world.tip_now()]
   var marks = List<Landmark>()
-  if 0 < iced.size < world.survey.stakes.size {
+  if 0 < iced.size < world.survey.middle.size {
     marks.push(Landmark { topic: :tip, place: iced[iced.size - 1] })
   }
 
@@ -65,11 +65,11 @@ pub fn Landmark.gliding(self, earlier: [Landmark], seconds: F64) -> Landmark {
   Landmark { ..self, place: @place + lag.normalize_or_zero() * left }
 }
 
-// Where the ice's surface first drops below an altitude, between one stake and the next.
-fn crossing(world: Valley, stakes: [Vec2], altitude: F64) -> Vec2? {
-  heights = stakes.map(stake => F64(world.ice.surface[grid.cell_at(stake)]) / 1000.0 - altitude)
+// Where the ice's surface first drops below an altitude, between one step and the next.
+fn crossing(world: Valley, steps: [Vec2], altitude: F64) -> Vec2? {
+  heights = steps.map(step => F64(world.ice.surface[grid.cell_at(step)]) / 1000.0 - altitude)
   below = try heights.find_where(height => height < 0.0)
   if below == 0 { return none }
   share = heights[below - 1] / (heights[below - 1] - heights[below])
-  stakes[below - 1].mix(stakes[below], F32(share))
+  steps[below - 1].mix(steps[below], F32(share))
 }

@@ -12,10 +12,10 @@ test "the opening valley has a tip, a snow line, a stripe and two ridges" {
 
   // The tip is at 8,250 m, and it left the ridges from 9,000 m and 8,450 m.
   [tip, snow, oldest, newest] = all_in(world, none, 2459.5) else panic("all but the stripe")
-  middle = world.survey.stakes
+  middle = world.survey.middle
   expect [tip.place, oldest.place, newest.place] == [middle[164], middle[179], middle[168]]
 
-  heights = middle.map(stake => world.ice.surface[grid.cell_at(stake)])
+  heights = middle.map(step => world.ice.surface[grid.cell_at(step)])
   expect heights[..81].all(height => height >= 2_459_500) and heights[81] < 2_459_500
   expect middle[80].x <= snow.place.x < middle[81].x
 
@@ -34,7 +34,7 @@ test "there's no tip while the ice reaches the map's edge" {
     }
 
     world.pass_month(weather.coldest)
-    is_unbroken = world.survey.stakes.all(stake => world.ice.depth(grid.cell_at(stake)) > 0)
+    is_unbroken = world.survey.middle.all(step => world.ice.depth(grid.cell_at(step)) > 0)
     expect topics(world).has(:tip) != is_unbroken
     expect not (topics(world).has(:tip) and world.speeds().is_at_edge)
   }

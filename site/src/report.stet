@@ -46,7 +46,7 @@ test "the page opens on a glacier that's shrinking and still flowing forward" {
   set_time_limit(2m)
   valley = Valley.with_history()
   report = Report.of(valley)
-  expect report.speeds.tip < -20 and report.speeds.ice > 40
+  expect report.speeds.front < -20 and report.speeds.ice > 40
 
   cubic_meters = F64(valley.ice.volume()) / 1000.0 * 50.0 * 50.0
   expect (F64(report.ice) - cubic_meters / 1e6).abs() <= 1.0

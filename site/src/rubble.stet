@@ -90,7 +90,7 @@ pub spec fn Rubble.is_unmoved_since(self, earlier: Rubble) -> Bool {
 pub fn Rubble.new() -> Rubble { Rubble { boulders: [] } }
 
 // Lets a boulder fall, unless the supply has run out.
-pub fn Rubble.tip(edit self, rock: Rock, at: Spot, ice: Ice, month: Int) {
+pub fn Rubble.let_fall(edit self, rock: Rock, at: Spot, ice: Ice, month: Int) {
   spec count = old @boulders.size
   claim @boulders.size == (if count < supply { count + 1 } else { count })
   claim every k in 0..count { @boulders[k] == (old @boulders)[k] }

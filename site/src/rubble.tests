@@ -19,7 +19,7 @@ fn Rubble.convey(edit self, ice: Ice, months: Int) {
 
 test "a boulder rides to the edge of the ice, rests there, and rides on when the ice returns" {
   var ice = strip(), rubble = Rubble()
-  rubble.tip(:slate, Spot { x: 500, y: 0 }, ice, 0)
+  rubble.let_fall(:slate, Spot { x: 500, y: 0 }, ice, 0)
   rubble.convey(ice, 10)
   expect rubble.boulders[0].stage == :carried
 
@@ -34,7 +34,7 @@ test "a boulder rides to the edge of the ice, rests there, and rides on when the
 
 test "a boulder is set down where it is when the ice melts from under it" {
   var ice = strip(), rubble = Rubble()
-  rubble.tip(:slate, Spot { x: 500, y: 0 }, ice, 0)
+  rubble.let_fall(:slate, Spot { x: 500, y: 0 }, ice, 0)
   rubble.convey(ice, 1)
   ice.melt(0, 1)
   rubble.pass_month(ice, 1, (_, _) => Shift {})
@@ -43,14 +43,14 @@ test "a boulder is set down where it is when the ice melts from under it" {
 
 test "when the supply runs out, new boulders are refused and the old ones stay" {
   var ice = strip(), rubble = Rubble()
-  for _ in 0..supply { rubble.tip(:gneiss, Spot { x: 0, y: 0 }, ice, 0) }
-  rubble.tip(:jasper, Spot { x: 0, y: 0 }, ice, 1)
+  for _ in 0..supply { rubble.let_fall(:gneiss, Spot { x: 0, y: 0 }, ice, 0) }
+  rubble.let_fall(:jasper, Spot { x: 0, y: 0 }, ice, 1)
   expect rubble.boulders.count(boulder => boulder.rock == :gneiss) == supply == rubble.boulders.size
 }
 
 test "a boulder that's pushed against the map's edge stops there, and comes to rest" {
   var rubble = Rubble()
-  rubble.tip(:slate, Spot { x: 90_000, y: 300 }, strip(), 0)
+  rubble.let_fall(:slate, Spot { x: 90_000, y: 300 }, strip(), 0)
   rubble.pass_month(strip(), 1, (_, _) => Shift { y: -1000 })
   expect rubble.boulders[0].motion == Shift { y: -300 }
 
@@ -63,7 +63,7 @@ test "a boulder that's pushed against the map's edge stops there, and comes to r
 
 test "a rest outlasts a nudge of just 50 meters, and no more" {
   var ice = strip(), rubble = Rubble()
-  rubble.tip(:slate, Spot { x: 500, y: 6000 }, ice, 0)
+  rubble.let_fall(:slate, Spot { x: 500, y: 6000 }, ice, 0)
   rubble.pass_month(ice, 1, (_, _) => Shift {})
   ice.add_snow(grid.columns, 1)
   rubble.take_aboard(ice)

@@ -25,7 +25,7 @@ test "a visitor's stripe counts until it has melted out, but a line across the i
   set_time_limit(2m)
   var world = Valley.with_history()
   for k in 0..40 {
-    world.tip_boulder(Crag { place: vec2(120, 62 + F32(k) * 0.3), rock: :basalt })
+    world.shed_boulder(Crag { place: vec2(120, 62 + F32(k) * 0.3), rock: :basalt })
   }
 
   expect find(world, Stripe { place: vec2(120, 68), rock: :basalt })?.rock != some(:basalt)

@@ -12,17 +12,17 @@ test "a tip that moves a cell each year moves at 50 meters a year" {
     ice.add_snow(90, month * 500)
     survey.record(ice)
     if month < 24 { continue }
-    expect survey.speeds(Currents()) == Speeds { ice: 0, tip: cells_a_year * 50 }
+    expect survey.speeds(Currents()) == Speeds { ice: 0, front: cells_a_year * 50 }
     expect survey.speeds(Currents()).trend() == trend
   }
 }
 
-test "the ice's speed is what really passed the stake, and is negative if that went up the valley" {
+test "the ice's speed is what really passed the step, and is negative if that went up the valley" {
   fall = each(5000, -5000)
   var ice = slab(80, fall, 0), currents = Currents()
   currents.run(edit ice)
 
-  // The stake that's read is eight from the end. Whatever is missing behind it has gone past it.
+  // The step that's read is eight from the end. Whatever is missing behind it has gone past it.
   millimeters_gone = List.filled_by(92, cell => 80_000 - ice.depth(cell)).sum()
   meters_a_year = (F64(millimeters_gone) / 80_000.0 * 50.0 * 12.0).round().to_int_clamped()
   var survey = Survey(List.filled_by(100, k => vec2(F32(k), 0.5)))
@@ -48,8 +48,8 @@ test "thin ice ahead of the glacier changes neither speed, in that month or any 
   months: List<List<ThinIce>>,
 ) {
   set_time_limit(4m)
-  stakes = List.filled_by(100, k => vec2(F32(k) + 0.5, 0.5))
-  var plain = Survey(stakes), drifted = Survey(stakes), currents = Currents(), flowed = tongue(80)
+  middle = List.filled_by(100, k => vec2(F32(k) + 0.5, 0.5))
+  var plain = Survey(middle), drifted = Survey(middle), currents = Currents(), flowed = tongue(80)
   currents.run(edit flowed)
   for month, depths in months {
     tip = max(80 - month, 40)

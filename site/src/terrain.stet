@@ -3,7 +3,7 @@
 import shading { Vec2, abs, exp, noise, saturate, smoothstep, vec2 }
 import ./grid
 
-// A point on a valley's center line. `width` runs from there to the foot of either wall.
+// A point on a valley's middle. `width` runs from there to the foot of either wall.
 data Bend { x: F32, y: F32, floor: F32, width: F32 }
 Bend is vector
 
@@ -100,7 +100,7 @@ fn land_at(place: Vec2) -> Land {
   Land { ..lowest, from_middle: nearest }
 }
 
-// A valley's floor and width beside a place, and the distance to its center line. Nearer stretches
+// A valley's floor and width beside a place, and the distance to its middle. Nearer stretches
 // count for much more, but all are blended, or there'd be a step on the inside of each bend.
 fn section_near(valley: [Bend], place: Vec2) -> (Bend, F32) {
   var sum = bend(0, 0, 0, 0), weights: F32 = 0, nearest = F32.max_value()
@@ -122,7 +122,7 @@ fn nearest_between(start: Bend, end: Bend, place: Vec2) -> Bend {
   start + (end - start) * along
 }
 
-// How far the ground is above a valley's floor, at a distance from its center line.
+// How far the ground is above a valley's floor, at a distance from its middle.
 fn rise(distance: F32, width: F32, spurs: F32) -> F32 {
   dish = 30 * min(distance / width, 1.3).powi(2)
   beyond = max(distance - width, 0)
@@ -130,8 +130,8 @@ fn rise(distance: F32, width: F32, spurs: F32) -> F32 {
   dish + 130 * (1 - exp(-climb / 6)) + 1400 * (1 - exp(-climb / 42))
 }
 
-// Places along the middle of the main valley, a cell apart, from its head to the map's edge.
-pub fn center_line() -> List<Vec2> {
+// The steps along the middle of the main valley, a cell apart, from its head to the map's edge.
+pub fn middle() -> List<Vec2> {
   var last = vec2(trunk[0].x, trunk[0].y), places: List<Vec2> = [last]
   for point in trunk {
     goal = vec2(point.x, point.y)

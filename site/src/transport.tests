@@ -6,7 +6,7 @@ import ./spot { Spot }
 fn boulders_on(take ice: Ice, snow_line: F32 = 0) -> List<Boulder> {
   var currents = Currents(), fallen = Rubble()
   currents.run(edit ice)
-  for _ in 0..50 { fallen.tip(:slate, Spot.nearest(grid.size / 2), ice, 0) }
+  for _ in 0..50 { fallen.let_fall(:slate, Spot.nearest(grid.size / 2), ice, 0) }
   for month in 1..=2 {
     fallen.pass_month(
       ice,
@@ -61,7 +61,7 @@ fn boulder_beside_bank(meters: Int) -> Boulder {
   // The currents come from a copy, so that the ice's edge stays where it is.
   var flowed = copy ice, currents = Currents(), fallen = Rubble()
   currents.run(edit flowed)
-  fallen.tip(:slate, Spot.nearest(vec2(96.5, 60.98)), ice, 0)
+  fallen.let_fall(:slate, Spot.nearest(vec2(96.5, 60.98)), ice, 0)
   for month in 1..=60 {
     if fallen.boulders[0].stage != :carried { break }
     fallen.pass_month(ice, month, (number, boulder) => push(number, boulder, ice, currents, -3000))

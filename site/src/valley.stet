@@ -48,16 +48,16 @@ pub type Valley {
         }
         and every ridge in @chronicle.ridges { (old @chronicle.ridges).has(ridge) }
     } else {
-      @chronicle.tips == old @chronicle.tips + [@survey.stakes_on(@ice)]
+      @chronicle.tips == old @chronicle.tips + [@survey.find_tip(@ice)]
     }
   }
   // No ice has covered a ridge since it was dated: each is bare now, and none is ever dated late or
   // brought back.
   claim every ridge in @chronicle.ridges {
-    ridge.tip < @survey.stakes.size and ridge.is_bare(@survey, @ice)
+    ridge.tip < @survey.middle.size and ridge.is_bare(@survey, @ice)
   }
   claim every method {
-    identical(@survey.stakes, old @survey.stakes) and every ridge in @chronicle.ridges {
+    identical(@survey.middle, old @survey.middle) and every ridge in @chronicle.ridges {
       (old @chronicle.ridges).has(ridge) or ridge.left_in == @month
     }
   }
@@ -102,7 +102,7 @@ pub fn Valley.new() -> Valley {
     cliffs: Cliffs(lands),
     last_iced: List.filled(grid.cell_count, -12 * ancient_years),
     last_drifted: List.filled(grid.cell_count, -fresh_months),
-    survey: Survey(terrain.center_line()),
+    survey: Survey(terrain.middle()),
     lands,
   }
 }
@@ -145,7 +145,7 @@ pub fn Valley.paint_stroke(edit self, places: [Vec2]) {
   @chronicle.record_drift(@survey, @ice, @rubble)
 }
 
-pub fn Valley.tip_boulder(edit self, crag: Crag) { crag.shed(edit @rubble, @ice, @month) }
+pub fn Valley.shed_boulder(edit self, crag: Crag) { crag.shed(edit @rubble, @ice, @month) }
 
 pub fn Valley.start_rockfall(edit self, crag: Crag) { @cliffs.start_rockfall(crag, @month) }
 
@@ -205,7 +205,7 @@ pub fn Valley.freshness(self, cell: grid.Cell) -> F32 {
 }
 
 // The steps of unbroken ice along the middle. A drift can add to them between two months.
-pub fn Valley.tip(self) -> Int { @survey.stakes_on(@ice) }
+pub fn Valley.tip_now(self) -> Int { @survey.find_tip(@ice) }
 
 pub fn Valley.speeds(self) -> Speeds { @survey.speeds(@currents) }
 

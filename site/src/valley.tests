@@ -22,7 +22,7 @@ test "a boulder that's tipped from a cliff rolls onto the ice, rides it, and is 
   set_time_limit(2m)
   var valley = Valley.with_history()
   (number, start) = (valley.rubble.boulders.size, vec2(34, 75))
-  valley.tip_boulder(Crag { place: start, rock: :slate })
+  valley.shed_boulder(Crag { place: start, rock: :slate })
   expect valley.ice.depth(grid.cell_at(start)) == 0
 
   valley.pass_years(4, 1.0)
@@ -37,13 +37,13 @@ test "a boulder that's tipped from a cliff rolls onto the ice, rides it, and is 
 test "a boulder that's tipped onto the ice is riding it at once" {
   var valley = Valley()
   valley.pass_years(1, 0.0)
-  valley.tip_boulder(Crag { place: vec2(20, 56), rock: :quartz })
+  valley.shed_boulder(Crag { place: vec2(20, 56), rock: :quartz })
   boulder = valley.rubble.boulders.last() else panic("one was just tipped")
   expect valley.ice.depth(boulder.at.cell()) > 0 and boulder.stage == :carried
 }
 
 // The farthest column that the ice reaches in a row.
-fn Valley.tip_in(self, row: Int) -> F32 {
+fn Valley.last_iced_column(self, row: Int) -> F32 {
   depths = List.filled_by(grid.columns, column => @ice.depth(row * grid.columns + column))
   F32(depths.find_last_where(depth => depth > 0) else 0)
 }
@@ -60,11 +60,11 @@ test "a tip that pauses leaves a curved ridge, and one that's drawing back only 
   set_time_limit(2m)
   var valley = Valley.with_history()
   valley.pass_years(70, 0.0)
-  (middle, flank) = (valley.tip_in(62), valley.tip_in(50))
+  (middle, flank) = (valley.last_iced_column(62), valley.last_iced_column(50))
   expect middle > flank + 2
 
   valley.pass_years(20, 3.0)
-  expect valley.tip_in(62) < middle - 15
+  expect valley.last_iced_column(62) < middle - 15
   expect valley.resting_near(middle + 1, 62) > 5 * valley.resting_near(middle - 7, 62) > 0
   expect valley.resting_near(flank + 1, 50) > 3 * valley.resting_near(flank - 7, 50)
 }
@@ -129,8 +129,8 @@ test "a glacier that reaches the map's edge flows forward, and its tip goes no f
   }
 
   valley.pass_years(1, weather.coldest)
-  expect valley.tip_in(58) == 191
-  expect valley.speeds().ice > 0 and valley.speeds().tip < 50
+  expect valley.last_iced_column(58) == 191
+  expect valley.speeds().ice > 0 and valley.speeds().front < 50
 }
 
 // A hash of every cell's ice and every boulder.

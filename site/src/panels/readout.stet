@@ -6,8 +6,8 @@ import ../survey { Speeds }
 fn headline(speeds: Speeds) -> Str {
   // It never says anything that the figures below it, or the map, would contradict.
   claim if result.contains("flows forward") { speeds.ice > 0 }
-  claim if result.contains("shrinking") { speeds.tip < 0 }
-  claim if result.contains("growing") { speeds.tip > 0 }
+  claim if result.contains("shrinking") { speeds.front < 0 }
+  claim if result.contains("growing") { speeds.front > 0 }
   claim if result.contains("ridge") { speeds.ice > 0 and not speeds.is_at_edge }
 
   // There are too many ways to say that ice moves or builds a ridge to look for them all. So this
@@ -29,7 +29,7 @@ fn headline(speeds: Speeds) -> Str {
   }
 }
 
-expect headline(Speeds { ice: 100, tip: 8 }).ends_with("piles into a ridge.")
+expect headline(Speeds { ice: 100, front: 8 }).ends_with("piles into a ridge.")
 
 pub view Readout(report: Report) {
   <section class="panel readout">
@@ -40,7 +40,7 @@ pub view Readout(report: Report) {
     <p class="headline">{headline(report.speeds)}</p>
     <dl class="speeds">
       <Speed label="The ice" meters={report.speeds.ice}/>
-      <Speed label="The tip" meters={report.speeds.tip}/>
+      <Speed label="The tip" meters={report.speeds.front}/>
     </dl>
     <p class="account muted">
       <b>{report.fallen.with_commas()}</b>" fell − "<b>{report.melted.with_commas()}</b>" melted = "

@@ -1,5 +1,5 @@
-fn headline_for(ice: Int, tip: Int, is_at_edge: Bool) -> Text {
-  headline(Speeds { ice, tip, is_at_edge })
+fn headline_for(ice: Int, front: Int, is_at_edge: Bool) -> Text {
+  headline(Speeds { ice, front, is_at_edge })
 }
 
 test headline_for {
