@@ -80,8 +80,8 @@ export fn chosen_journey(engine: Engine) -> Journey? {
     engine.hand.chosen == shown.number
       and engine.valley.rubble.boulders.get(shown.number) is some(boulder)
       and shown.tells_of(shown.number, boulder)
-      and shown.years_moving == boulder.months_traveled(engine.valley.month) / 12
-      and shown.years_resting == boulder.months_at_rest(engine.valley.month) / 12
+      and shown.years_traveled == boulder.months_traveled(engine.valley.month) / 12
+      and shown.years_in_present_rest == boulder.months_in_present_rest(engine.valley.month) / 12
       and shown.tip_advance
         == (engine.valley.tip_now() - chronicle.tip_at_fall(shown.number, boulder.fell_in)) * 50
   }

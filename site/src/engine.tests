@@ -21,7 +21,7 @@ fn story_of(edit engine: Engine, shown_number: Int) -> (Text, Int, Int) {
   engine.hand.choose_boulder(shown_number - 1)
   trip = chosen_journey(engine) else panic("one was just chosen")
   expect trip.stage == :resting
-  (trip.kilometers.to_fixed(1), trip.years_moving, trip.years_resting)
+  (trip.kilometers.to_fixed(1), trip.years_traveled, trip.years_in_present_rest)
 }
 
 test "what's handed over to be drawn is the valley's own ice and boulders" {

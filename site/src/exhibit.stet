@@ -19,7 +19,7 @@ const clock_period = 3600.0
 // signs point while they're on. `card` is the sign that's being explained, and `toured` is the one
 // that the tour has reached.
 pub unique type Exhibit {
-  valley: Engine,
+  engine: Engine,
   unspent: F64 = 0.0,
   seconds: F64 = 0.0,
   chosen_at: F64 = 0.0,
@@ -29,16 +29,16 @@ pub unique type Exhibit {
   toured: Topic? = none,
 }
   // One card or boulder's story is open at a time.
-  claim @card is none or not engine.has_chosen(@valley)
+  claim @card is none or not engine.has_chosen(@engine)
 
 pub fn Exhibit.new() -> Exhibit {
-  valley = engine.start()
-  Exhibit { marks: engine.landmarks(valley, weather.snow_line(0.0)), valley }
+  started = engine.start()
+  Exhibit { marks: engine.landmarks(started, weather.snow_line(0.0)), engine: started }
 }
 
 pub fn Exhibit.advance(edit self, seconds: F64) {
   // A frame keeps every boulder and the ice's accounts, unless a new valley has been asked for.
-  claim @valley.continues(old @valley)
+  claim @engine.continues(old @engine)
     or any controls.take_requests() returned requests { requests.has(:new_valley) }
 
   // A card never outlasts its place.
@@ -50,29 +50,29 @@ pub fn Exhibit.advance(edit self, seconds: F64) {
 
   @seconds += seconds
   @unspent += seconds * controls.pace.months_a_second
-  controls.suggest_warmth(climate.warmth_in(engine.month(@valley)))
+  controls.suggest_warmth(climate.warmth_in(engine.month(@engine)))
   while @unspent >= 1.0 {
-    engine.pass_month(edit @valley, controls.warmth)
+    engine.pass_month(edit @engine, controls.warmth)
     @unspent -= 1.0
   }
 
   @snow_line += (weather.snow_line(controls.warmth) - @snow_line) * seconds * 2.0
-  @marks = engine.landmarks(@valley, @snow_line).map(mark => mark.gliding(@marks, seconds))
+  @marks = engine.landmarks(@engine, @snow_line).map(mark => mark.gliding(@marks, seconds))
   if not controls.are_signs_on { @marks.clear() }
   if not @marks.any(mark => @card == mark.topic) { @card = none }
 }
 
 fn Exhibit.grant(edit self, request: controls.Request) {
-  claim request is :new_valley or @valley.continues(old @valley)
-  claim if request is :new_valley | :close_all { @card is none and not engine.has_chosen(@valley) }
+  claim request is :new_valley or @engine.continues(old @engine)
+  claim if request is :new_valley | :close_all { @card is none and not engine.has_chosen(@engine) }
 
   // Only a touch on the map or a new valley changes anything in the valley.
-  claim request is :touch(_) | :new_valley or @valley.has_same_valley(old @valley)
+  claim request is :touch(_) | :new_valley or @engine.has_same_valley(old @engine)
 
   before = @journey()?.number
   match request {
-    :touch(touch) => engine.apply(edit @valley, touch, F32(@unspent))
-    :hide_route => engine.forget_boulder(edit @valley)
+    :touch(touch) => engine.apply(edit @engine, touch, F32(@unspent))
+    :hide_route => engine.forget_boulder(edit @engine)
     :open_card(topic) => @show_card(topic)
     :close_card => @card = none
     :tour(signs) => @go_on_tour(signs)
@@ -81,25 +81,25 @@ fn Exhibit.grant(edit self, request: controls.Request) {
       @toured = none
     }
     :new_valley => {
-      engine.start_again(edit @valley)
+      engine.start_again(edit @engine)
       @card = none
     }
   }
 
-  if engine.has_chosen(@valley) { @card = none }
+  if engine.has_chosen(@engine) { @card = none }
   if @journey()?.number != before { @chosen_at = @seconds }
 }
 
 // This closes whatever was open.
 fn Exhibit.show_card(edit self, topic: Topic?) {
-  engine.forget_boulder(edit @valley)
+  engine.forget_boulder(edit @engine)
   @card = topic
 }
 
 // Opens the next sign's card. After the last comes a boulder, if there's one to show.
 fn Exhibit.go_on_tour(edit self, signs: [Topic]) {
   next = signs.first_where(topic => @toured.map(last => topic.follows(last)) else true)
-  if next is none and engine.choose_traveler(edit @valley) {
+  if next is none and engine.choose_traveler(edit @engine) {
     (@card, @toured) = (none, none)
   } else {
     @toured = if next is none { signs.first() } else { next }
@@ -107,26 +107,26 @@ fn Exhibit.go_on_tour(edit self, signs: [Topic]) {
   }
 }
 
-pub fn Exhibit.journey(self) -> Journey? { engine.chosen_journey(@valley) }
+pub fn Exhibit.journey(self) -> Journey? { engine.chosen_journey(@engine) }
 
-pub fn Exhibit.boulder_count(self) -> Int { engine.boulder_count(@valley) }
+pub fn Exhibit.boulder_count(self) -> Int { engine.boulder_count(@engine) }
 
-pub fn Exhibit.figures(self) -> Report { engine.figures(@valley) }
+pub fn Exhibit.figures(self) -> Report { engine.figures(@engine) }
 
 fn Exhibit.dashed_line(self) -> List<Segment> {
   if not controls.are_signs_on { return [] }
-  engine.snow_line(@valley, @snow_line, @marks.first_where(mark => mark.topic == :snow_line)?.place)
+  engine.snow_line(@engine, @snow_line, @marks.first_where(mark => mark.topic == :snow_line)?.place)
 }
 
 pub fn Exhibit.new_scene(self, canvas: HTMLCanvasElement) -> Scene {
   graphics.resize_to_display(canvas)
-  Scene(@valley, canvas)
+  Scene(@engine, canvas)
 }
 
 pub fn Exhibit.draw(self, edit picture: Scene, canvas: HTMLCanvasElement) {
   graphics.resize_to_display(canvas)
   controls.measure_window()
-  picture.follow(@valley, @unspent)
+  picture.follow(@engine, @unspent)
   picture.draw(canvas, @journey(), @dashed_line(), Shot {
     lens: controls.window.lens(),
     seconds: F32(@seconds.floor_mod(clock_period)),

@@ -13,13 +13,13 @@ test "through a cycle of climate every sign is shown, and none jitters" {
     Area { left: 748, top: 551, right: 1268, bottom: 708 },
   ]
 
-  var valley = engine.start(), marks = List<Landmark>(), posted = List<Sign>(), snow_line = 2460.0
+  var running = engine.start(), marks = List<Landmark>(), posted = List<Sign>(), snow_line = 2460.0
   var hops = 0, turned_in = Map<Topic, Int>(), headings = Map<Topic, Int>()
   for _ in 0..250 * 12 {
-    warmth = climate.warmth_in(engine.month(valley))
-    engine.pass_month(edit valley, warmth)
+    warmth = climate.warmth_in(engine.month(running))
+    engine.pass_month(edit running, warmth)
     snow_line += (weather.snow_line(warmth) - snow_line) * 0.1
-    marks = engine.landmarks(valley, snow_line).map(mark => mark.gliding(marks, 0.05))
+    marks = engine.landmarks(running, snow_line).map(mark => mark.gliding(marks, 0.05))
     next = signpost.arrange(marks.map(mark => wish_for(mark, window)), screen, covered, posted)
     expect next.size == marks.size >= 4
     for sign in next {
@@ -29,8 +29,8 @@ test "through a cycle of climate every sign is shown, and none jitters" {
       if heading == 0 { continue }
       if headings.get(sign.topic) == -heading {
         // The climate turns a sign round now and then, but never twice in a second.
-        expect engine.month(valley) - (turned_in.get(sign.topic) else 0) > 20
-        turned_in[sign.topic] = engine.month(valley)
+        expect engine.month(running) - (turned_in.get(sign.topic) else 0) > 20
+        turned_in[sign.topic] = engine.month(running)
       }
 
       headings[sign.topic] = heading

@@ -5,9 +5,9 @@ import ./rubble { Boulder, Rock, Rubble, Stage }
 import ./spot { Spot, drawn_place }
 import ./stone
 
-// `route` runs from where the boulder fell to where it is now. `years_moving` leaves out every
-// rest, and `years_resting` is the whole of the present one. `tip_advance` is the meters that the
-// tip has advanced since it fell, which are negative if that has melted back.
+// `route` runs from where the boulder fell to where it is now. `years_traveled` leaves out every
+// rest, and `years_in_present_rest` is the whole of the present one. `tip_advance` is the meters
+// that the tip has advanced since it fell, which are negative if that has melted back.
 pub data Journey {
   number: Int,
   rock: Rock,
@@ -15,8 +15,8 @@ pub data Journey {
   route: List<Vec2>,
   motion: Vec2,
   kilometers: F64,
-  years_moving: Int,
-  years_resting: Int,
+  years_traveled: Int,
+  years_in_present_rest: Int,
   tip_advance: Int,
 }
 
@@ -31,8 +31,8 @@ pub fn Journey.of(number: Int, boulder: Boulder, month: Int, tip_advance: Int) -
     kilometers: kilometers_along(route),
     route,
     motion: boulder.motion.cells(),
-    years_moving: boulder.months_traveled(month) / 12,
-    years_resting: boulder.months_at_rest(month) / 12,
+    years_traveled: boulder.months_traveled(month) / 12,
+    years_in_present_rest: boulder.months_in_present_rest(month) / 12,
     tip_advance,
   }
 }

@@ -20,7 +20,7 @@ test "a journey matches what someone saw by watching the boulder every month" {
 
   journey = Journey.of(number, world.rubble.boulders[number], world.month + 36, 0)
   expect cells > 80 and (journey.kilometers - F64(cells) / 20.0).abs() < 0.05
-  expect (journey.years_moving, journey.years_resting) == ((seen.size - 1) / 12, 3)
+  expect (journey.years_traveled, journey.years_in_present_rest) == ((seen.size - 1) / 12, 3)
   expect journey.route.all(point => seen.any(place => (place - point).length() < 0.03))
   expect seen.all(place => journey.route.any(point => (place - point).length() < 1.6))
 }
@@ -71,8 +71,8 @@ test "whatever befalls a boulder, its story's years are those that a watcher wou
 
     age = seen.size - 1
     journey = Journey.of(0, fallen.boulders[0], age * 12, 0)
-    expect journey.years_moving == age - years_in_rests(seen[..age]).count(is_rest => is_rest)
-    expect journey.years_resting == age - (rest_began(seen) else age)
+    expect journey.years_traveled == age - years_in_rests(seen[..age]).count(is_rest => is_rest)
+    expect journey.years_in_present_rest == age - (rest_began(seen) else age)
   }
 }
 

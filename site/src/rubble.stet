@@ -34,7 +34,7 @@ fn Rest.is_left_at(self, reached: Spot) -> Bool {
 }
 
 // `motion` is its latest move, and `fell_in` is the month of its first. `rest` is the one that's
-// still going on, and `months_rested` adds up those that are over.
+// still going on, and `months_in_past_rests` adds up those that are over.
 pub type Boulder {
   pub readonly rock: Rock,
   pub readonly at: Spot,
@@ -42,7 +42,7 @@ pub type Boulder {
   pub readonly motion: Shift = Shift {},
   pub readonly fell_in: Int,
   pub readonly rest: Rest? = none,
-  pub readonly months_rested: Int = 0,
+  pub readonly months_in_past_rests: Int = 0,
   pub readonly route: List<Waypoint>,
 } where route.size > 0
   // Its route keeps up with it: that ends within 120 meters of it, and has no gap of 225.
@@ -57,11 +57,11 @@ pub type Boulder {
 
 // The months from its fall until `now`, leaving out every rest.
 pub fn Boulder.months_traveled(self, now: Int) -> Int {
-  (@rest?.began_in else now) - @fell_in - @months_rested
+  (@rest?.began_in else now) - @fell_in - @months_in_past_rests
 }
 
 // The whole of the rest that's still going on, if there is one.
-pub fn Boulder.months_at_rest(self, now: Int) -> Int {
+pub fn Boulder.months_in_present_rest(self, now: Int) -> Int {
   claim result == if @rest is some(rest) { now - rest.began_in } else { 0 }
 
   now - (@rest?.began_in else now)
@@ -150,7 +150,8 @@ pub fn Rubble.pass_month(edit self, ice: Ice, month: Int, push: pure fn(Int, Bou
   }
 
   // Its motion is the move that it really made, and its rests begin and end when they should.
-  claim every k, before in old @boulders { records_its_move(before, @boulders[k], month) }
+  claim every k, before in old @boulders { records_its_move(before, @boulders[k]) }
+  claim every k, before in old @boulders { records_its_rests(before, @boulders[k], month) }
 
   for number, edit boulder in @boulders {
     if boulder.stage != :resting { boulder.move(push(number, boulder), month) }
@@ -175,16 +176,14 @@ spec fn is_same_boulder(before: Boulder, after: Boulder) -> Bool {
     and (after.route == before.route or after.route == before.route + [after.at.waypoint()])
 }
 
-pub spec fn records_its_move(before: Boulder, after: Boulder, month: Int) -> Bool {
-  after.motion.x == after.at.x - before.at.x
-    and after.motion.y == after.at.y - before.at.y
-    and records_its_rests(before, after, month)
+pub spec fn records_its_move(before: Boulder, after: Boulder) -> Bool {
+  after.motion.x == after.at.x - before.at.x and after.motion.y == after.at.y - before.at.y
 }
 
 // A rest begins when a boulder comes to rest, and lasts until it's over 50 meters from that spot.
-spec fn records_its_rests(before: Boulder, after: Boulder, month: Int) -> Bool {
+pub spec fn records_its_rests(before: Boulder, after: Boulder, month: Int) -> Bool {
   rest = before.rest else {
-    return after.months_rested == before.months_rested
+    return after.months_in_past_rests == before.months_in_past_rests
       and after.rest
         == if after.stage == :resting {
           some(Rest { spot: after.at, began_in: month })
@@ -195,9 +194,10 @@ spec fn records_its_rests(before: Boulder, after: Boulder, month: Int) -> Bool {
 
   (east, south) = (after.at.x - rest.spot.x, after.at.y - rest.spot.y)
   if east * east + south * south > 50 * 100 * 50 * 100 {
-    after.rest is none and after.months_rested == before.months_rested + month - rest.began_in
+    after.rest is none
+      and after.months_in_past_rests == before.months_in_past_rests + month - rest.began_in
   } else {
-    after.rest == rest and after.months_rested == before.months_rested
+    after.rest == rest and after.months_in_past_rests == before.months_in_past_rests
   }
 }
 
@@ -208,7 +208,7 @@ fn Boulder.move(edit self, shift: Shift, month: Int) {
   @motion = Shift { x: reached.x - @at.x, y: reached.y - @at.y }
   @at = reached
   if @rest is some(rest) and rest.is_left_at(reached) {
-    @months_rested += month - rest.began_in
+    @months_in_past_rests += month - rest.began_in
     @rest = none
   }
 

@@ -68,8 +68,10 @@ test "a rest outlasts a nudge of just 50 meters, and no more" {
   ice.add_snow(grid.columns, 1)
   rubble.take_aboard(ice)
   rubble.pass_month(ice, 2, (_, _) => Shift { x: 3000, y: -4000 })
-  expect rubble.boulders[0].months_at_rest(2) == 1 and rubble.boulders[0].months_traveled(2) == 1
+  expect rubble.boulders[0].months_in_present_rest(2) == 1
+    and rubble.boulders[0].months_traveled(2) == 1
 
   rubble.pass_month(ice, 3, (_, _) => Shift { x: 1 })
-  expect rubble.boulders[0].months_at_rest(9) == 0 and rubble.boulders[0].months_traveled(9) == 7
+  expect rubble.boulders[0].months_in_present_rest(9) == 0
+    and rubble.boulders[0].months_traveled(9) == 7
 }

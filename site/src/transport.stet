@@ -16,8 +16,8 @@ pub fn push(number: Int, boulder: Boulder, ice: Ice, currents: Currents, snow_li
   if boulder.stage != :carried { return Shift.nearest(roll(number, boulder, ice)) }
   velocity = currents.at(boulder.at.place())
   slip = velocity.perpendicular() * sideslip(number, boulder, ice, snow_line)
-  drift = Shift.nearest(velocity + slip)
-  if not meets_bank(boulder.at, drift, ice) { return drift }
+  ride = Shift.nearest(velocity + slip)
+  if not meets_bank(boulder.at, ride, ice) { return ride }
 
   // Against a bank it doesn't slip, since that could cancel what's left of the ice's pull.
   along_bank(boulder.at, Shift.nearest(velocity), ice)

@@ -225,7 +225,8 @@ pub spec fn Valley.is_month_after(self, earlier: Valley) -> Bool {
       (boulder.stage == :carried) == (@ice.surface[boulder.at.cell()] > @ice.bed[boulder.at.cell()])
     })
     and every k, before in earlier.rubble.boulders {
-      rubble.records_its_move(before, @rubble.boulders[k], @month)
+      rubble.records_its_move(before, @rubble.boulders[k])
+        and rubble.records_its_rests(before, @rubble.boulders[k], @month)
         and (before.stage != :resting or @rubble.boulders[k].at == before.at)
     }
 }

@@ -34,7 +34,7 @@ fn Crack.new(seed: u32, age: F32, fields: Fields) -> Crack {
   Crack { left: place - half, right: place + half, gape, age, seed }
 }
 
-pub fn Crevasses.drift(edit self, fields: Fields, months: F32) {
+pub fn Crevasses.ride_currents(edit self, fields: Fields, months: F32) {
   @cracks.each((_, edit crack) => {
     crack.left += fields.velocity_at(crack.left) * months
     crack.right += fields.velocity_at(crack.right) * months

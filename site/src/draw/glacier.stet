@@ -33,11 +33,11 @@ pub fn Markings.new(fields: Fields, relief: Relief) -> Markings {
   blank =
     Grid.filled(grid.columns * detail, grid.rows * detail, Grain { origin: Vec2.zero(), age: 0 })
   var markings = Markings { grains: blank, spare: blank }
-  for _ in 0..140 { markings.drift(fields, relief, 5) }
+  for _ in 0..140 { markings.ride_currents(fields, relief, 5) }
   markings
 }
 
-pub fn Markings.drift(edit self, fields: Fields, relief: Relief, months: F32) {
+pub fn Markings.ride_currents(edit self, fields: Fields, relief: Relief, months: F32) {
   @spare.update((x, y, edit grain) => {
     place = (vec2(F32(x), F32(y)) + 0.5) / detail
     velocity = fields.velocity_at(place)

@@ -36,11 +36,11 @@ pub type Scene {
   unspent: F32 = 0,
 }
 
-pub fn Scene.new(valley: Engine, canvas: HTMLCanvasElement) -> Scene {
+pub fn Scene.new(source: Engine, canvas: HTMLCanvasElement) -> Scene {
   // The relief is finer than the screen, so that it stays sharp for some way into a zoom.
-  relief = Relief(engine.lands(valley), (Int(max(canvas.width, canvas.height)) / 110).clamp(4, 16))
+  relief = Relief(engine.lands(source), (Int(max(canvas.width, canvas.height)) / 110).clamp(4, 16))
   fields = Fields()
-  fields.update(engine.cells(valley))
+  fields.update(engine.cells(source))
   markings = Markings(fields, relief)
   crevasses = Crevasses(fields)
   Scene {
@@ -49,24 +49,24 @@ pub fn Scene.new(valley: Engine, canvas: HTMLCanvasElement) -> Scene {
     markings,
     crevasses,
     flakes: Flakes(),
-    stones: Stones(engine.boulders(valley)),
-    changes: engine.changes(valley),
-    time: F64(engine.month(valley)),
+    stones: Stones(engine.boulders(source)),
+    changes: engine.changes(source),
+    time: F64(engine.month(source)),
   }
 }
 
 // Catches up with the valley. `unspent` is the part of the next month that's under way.
-pub fn Scene.follow(edit self, valley: Engine, unspent: F64) {
-  changes = engine.changes(valley)
+pub fn Scene.follow(edit self, source: Engine, unspent: F64) {
+  changes = engine.changes(source)
   if changes != @changes {
-    @fields.update(engine.cells(valley))
-    @stones.update(engine.boulders(valley))
+    @fields.update(engine.cells(source))
+    @stones.update(engine.boulders(source))
   }
 
-  time = F64(engine.month(valley)) + unspent
+  time = F64(engine.month(source)) + unspent
   if time > @time {
-    @markings.drift(@fields, @relief, F32(time - @time))
-    @crevasses.drift(@fields, F32(time - @time))
+    @markings.ride_currents(@fields, @relief, F32(time - @time))
+    @crevasses.ride_currents(@fields, F32(time - @time))
   }
 
   (@changes, @time, @unspent) = (changes, time, F32(unspent))

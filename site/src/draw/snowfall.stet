@@ -1,4 +1,4 @@
-// The storms that visitors paint, as drifting cloud and whirling flakes. Neither has any state,
+// The storms that visitors paint, as rolling cloud and whirling flakes. Neither has any state,
 // since the time alone says where each flake is.
 import gpu
 import graphics { RenderPass }

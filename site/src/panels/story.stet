@@ -16,11 +16,11 @@ pub view Story(journey: Journey, on.close) {
 }
 
 fn told(journey: Journey) -> Text {
-  trip = "{journey.kilometers.to_fixed(1)} km in {span(journey.years_moving)}"
+  trip = "{journey.kilometers.to_fixed(1)} km in {span(journey.years_traveled)}"
   match journey.stage {
     :carried => "It has come {trip}, and is still riding the ice."
     :rolling => "It has come {trip}, and is rolling over bare ground."
-    :resting => "It came {trip}, and has lain here for {span(journey.years_resting)}."
+    :resting => "It came {trip}, and has lain here for {span(journey.years_in_present_rest)}."
   }
 }
 

@@ -1,7 +1,7 @@
 import shading { Vec2 }
 import ../rubble { Stage }
 
-fn story(stage: Stage, years_moving: Int, years_resting: Int) -> Text {
+fn story(stage: Stage, years_traveled: Int, years_in_present_rest: Int) -> Text {
   told(Journey {
     number: 0,
     rock: :slate,
@@ -9,8 +9,8 @@ fn story(stage: Stage, years_moving: Int, years_resting: Int) -> Text {
     route: [],
     motion: Vec2.zero(),
     kilometers: 2.34,
-    years_moving,
-    years_resting,
+    years_traveled,
+    years_in_present_rest,
     tip_advance: 0,
   })
 }
