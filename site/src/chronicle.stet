@@ -115,8 +115,7 @@ fn lies_near(boulder: Boulder, spot: Spot) -> Bool {
     + (boulder.at.y - spot.y) * (boulder.at.y - spot.y)
   claim result == (boulder.stage is :rolling | :resting and squared <= 300 * 100 * 300 * 100)
 
-  (east, south) = (boulder.at.x - spot.x, boulder.at.y - spot.y)
-  boulder.stage != :carried and east * east + south * south <= ridge_reach * ridge_reach
+  boulder.stage != :carried and boulder.at.is_within(ridge_reach, spot)
 }
 
 // The tip melted back from the ridge in its month. For the whole 15 years before, it was never

@@ -11,15 +11,7 @@ const corner_steps = [0, 1, columns + 1, columns]
 
 // The altitude of the surface at a place, in millimeters.
 pub fn altitude_at(ice: Ice, place: Vec2) -> F64 {
-  (x, y) = (F64(place.x) - 0.5, F64(place.y) - 0.5)
-  (column, row) = (x.to_int_clamped(0, columns - 2), y.to_int_clamped(0, rows - 2))
-  (east, down) = (x - F64(column), y - F64(row))
-  corner = row * columns + column
-  blend_east(ice, corner, east) * (1.0 - down) + blend_east(ice, corner + columns, east) * down
-}
-
-fn blend_east(ice: Ice, cell: Int, share: F64) -> F64 {
-  F64(ice.surface[cell]) * (1.0 - share) + F64(ice.surface[cell + 1]) * share
+  grid.square_around(place).blend(cell => F64(ice.surface[cell]))
 }
 
 // The line's pieces, in no order, in each square that has any ice. `altitude` is in millimeters.

@@ -19,9 +19,7 @@ pub fn cells_under(spot: Spot) -> List<Cell> {
       cells.has(other) == (first <= other < cell and reaches(spot, other))
     }
 
-    east = cell % columns * cell_side + cell_side / 2 - spot.x
-    south = cell / columns * cell_side + cell_side / 2 - spot.y
-    if east * east + south * south <= radius * radius { cells.push(cell) }
+    if Spot.center_of(cell).is_within(radius, spot) { cells.push(cell) }
   }
 
   cells

@@ -98,16 +98,8 @@ pub fn Currents.in_cell(self, cell: Cell) -> Vec2 { vec2(F32(@east[cell]), F32(@
 pub fn Currents.at(self, place: Vec2) -> Vec2 {
   require grid.is_on_map(place)
 
-  (x, y) = (F64(place.x) - 0.5, F64(place.y) - 0.5)
-  (column, row) = (x.to_int_clamped(0, columns - 2), y.to_int_clamped(0, rows - 2))
-  (corner, across, down) = (row * columns + column, x - F64(column), y - F64(row))
-  vec2(F32(blend(@east, corner, across, down)), F32(blend(@south, corner, across, down)))
-}
-
-fn blend(values: [F64], corner: Int, across: F64, down: F64) -> F64 {
-  above = values[corner] * (1.0 - across) + values[corner + 1] * across
-  below = values[corner + columns] * (1.0 - across) + values[corner + columns + 1] * across
-  above * (1.0 - down) + below * down
+  square = grid.square_around(place)
+  vec2(F32(square.blend(cell => @east[cell])), F32(square.blend(cell => @south[cell])))
 }
 
 // ## What the claims mean

@@ -36,6 +36,24 @@ pub fn cells_around(place: Vec2, radius: F32) -> List<Cell> {
   cells
 }
 
+// The four cells whose centers are nearest to a place. `corner` is the north-west one, and the
+// place is `east` and `south` cells from its center.
+pub type Square { corner: Int, east: F64, south: F64 }
+
+pub fn square_around(place: Vec2) -> Square {
+  (x, y) = (F64(place.x) - 0.5, F64(place.y) - 0.5)
+  (column, row) = (x.to_int_clamped(0, columns - 2), y.to_int_clamped(0, rows - 2))
+  Square { corner: row * columns + column, east: x - F64(column), south: y - F64(row) }
+}
+
+// The value at that place, blended from those in the four cells.
+pub fn Square.blend(self, value_in: pure fn(Int) -> F64) -> F64 {
+  (top, bottom) = (@corner, @corner + columns)
+  above = value_in(top) * (1.0 - @east) + value_in(top + 1) * @east
+  below = value_in(bottom) * (1.0 - @east) + value_in(bottom + 1) * @east
+  above * (1.0 - @south) + below * @south
+}
+
 test "a cell holds its own center" (cell: Cell) { expect cell_at(center_of(cell)) == cell }
 
 expect cell_at(vec2(-3, 1.9)) == columns

@@ -28,11 +28,6 @@ pub type Stage = rolling | carried | resting
 // Where a boulder came to rest, and in which month. Snow or ice may have nudged it since.
 pub data Rest { spot: Spot, began_in: Int }
 
-fn Rest.is_left_at(self, reached: Spot) -> Bool {
-  (east, south) = (reached.x - @spot.x, reached.y - @spot.y)
-  east * east + south * south > rest_radius * rest_radius
-}
-
 // `motion` is its latest move, and `fell_in` is the month of its first. `rest` is the one that's
 // still going on, and `months_in_past_rests` adds up those that are over.
 pub type Boulder {
@@ -51,7 +46,7 @@ pub type Boulder {
     Spot.of_waypoint(@route[k - 1]).distance_to(Spot.of_waypoint(@route[k])) < 22_500
   }
   // It's never in a rest that it has left behind.
-  claim if @rest is some(rest) { not rest.is_left_at(@at) }
+  claim if @rest is some(rest) { @at.is_within(rest_radius, rest.spot) }
   // One that's resting is still, and that time counts as a rest.
   claim if @stage == :resting { @motion == Shift {} and @rest is not none }
 
@@ -207,7 +202,7 @@ fn Boulder.move(edit self, shift: Shift, month: Int) {
   reached = @at.moved(shift)
   @motion = Shift { x: reached.x - @at.x, y: reached.y - @at.y }
   @at = reached
-  if @rest is some(rest) and rest.is_left_at(reached) {
+  if @rest is some(rest) and not reached.is_within(rest_radius, rest.spot) {
     @months_in_past_rests += month - rest.began_in
     @rest = none
   }

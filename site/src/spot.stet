@@ -22,6 +22,13 @@ pub fn Spot.cell(self) -> Cell {
   @y / cell_side * columns + @x / cell_side
 }
 
+pub fn Spot.center_of(cell: Cell) -> Spot {
+  Spot {
+    x: cell % columns * cell_side + cell_side / 2,
+    y: cell / columns * cell_side + cell_side / 2,
+  }
+}
+
 pub fn Spot.moved(self, shift: Shift) -> Spot {
   // It goes the whole way, unless the map's edge stops it.
   claim is_as_near_as_fits(result.x, @x + shift.x, columns * cell_side)
@@ -35,6 +42,12 @@ pub fn Spot.moved(self, shift: Shift) -> Spot {
 
 spec fn is_as_near_as_fits(reached: Int, goal: Int, extent: Int) -> Bool {
   reached == if goal < 0 { 0 } else if goal >= extent { extent - 1 } else { goal }
+}
+
+// Whether another spot is no farther away than this, in a straight line.
+pub fn Spot.is_within(self, centimeters: Int, other: Spot) -> Bool {
+  (east, south) = (@x - other.x, @y - other.y)
+  east * east + south * south <= centimeters * centimeters
 }
 
 // The centimeters east or west to another spot, plus those north or south.
@@ -92,3 +105,5 @@ test "spots and places agree about cells" (cell: Cell) {
 
 expect grid.is_on_map(Spot.nearest(grid.size).place())
 expect Spot { x: 10, y: 10 }.moved(Shift { x: -99, y: 5 }) == Spot { x: 0, y: 15 }
+expect Spot { x: 0, y: 40 }.is_within(50, Spot { x: 30, y: 0 })
+expect not Spot { x: 0, y: 40 }.is_within(50, Spot { x: 31, y: 0 })
