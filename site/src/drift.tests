@@ -129,10 +129,10 @@ test "a drift over a ridge takes its boulders aboard where they lie, and ends it
   before = Valley.with_history()
   var world = copy before
   step = world.chronicle.ridges[0].place(world.survey)
-  world.paint_snow(step + vec2(0, 4))
+  world.paint_stroke([step + vec2(0, 4)])
   expect world.chronicle.ridges == before.chronicle.ridges
 
-  world.paint_snow(step)
+  world.paint_stroke([step])
   expect world.chronicle.ridges.map(ridge => ridge.left_in / 12) == [98]
   var taken = 0
   for number, boulder in world.rubble.boulders {

@@ -2,6 +2,7 @@
 // which is over twice as fast here. Whatever it returns is copied, so the large results are plain
 // lists of numbers.
 import shading { Vec2 }
+import ./choosing
 import ./contour { Segment }
 import ./grid { cell_count }
 import ./hand { Hand, Touch }
@@ -93,7 +94,7 @@ export fn chosen_journey(engine: Engine) -> Journey? {
 export fn choose_traveler(edit engine: Engine) -> Bool {
   claim identical(engine.valley, old engine.valley)
 
-  number = journey.traveler(engine.valley.rubble) else return false
+  number = choosing.traveler(engine.valley.rubble) else return false
   engine.hand.choose_boulder(number)
   true
 }

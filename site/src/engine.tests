@@ -3,7 +3,6 @@ import ./cliffs { Crag }
 import ./climate
 import ./fixtures { at, pass_until, stroke }
 import ./rubble { Rock }
-import ./stone
 import ./weather
 
 fn apply_all(edit engine: Engine, touches: [Touch], unspent: F32 = 0) {
@@ -26,7 +25,7 @@ fn story_of(edit engine: Engine, shown_number: Int) -> (Text, Int, Int) {
 
 test "what's handed over to be drawn is the valley's own ice and boulders" {
   var engine = Engine { valley: Valley() }
-  engine.valley.paint_snow(vec2(20, 56))
+  engine.valley.paint_stroke([vec2(20, 56)])
   engine.valley.shed_boulder(Crag { place: vec2(22, 53), rock: :basalt })
   for _ in 0..36 { pass_month(edit engine, 0.0) }
 
@@ -99,7 +98,7 @@ test "a touch on any boulder chooses it or one that's drawn over it, at any time
       expect chosen_journey(engine) is some(shown)
         and shown.number >= number
         and (drawn[shown.number] - place).length() < 0.8
-        and shown.number == stone.on_top(engine.valley.rubble, place, unspent)
+        and shown.number == choosing.on_top(engine.valley.rubble, place, unspent)
     }
   }
 }
@@ -124,7 +123,7 @@ test "a drift that joins the tip moves it at once, for its sign and for each bou
   // The ice ends with step 164, and a drift on a step covers two more each way.
   for step in [165, 169] {
     engine.valley.shed_boulder(crag)
-    engine.valley.paint_snow(middle[step])
+    engine.valley.paint_stroke([middle[step]])
     expect landmarks(engine, 2400.0)[0] == Landmark { topic: :tip, place: middle[step + 2] }
   }
 
@@ -169,7 +168,7 @@ test "the snow line is drawn on painted ice, though the middle has none for a si
   peak = vec2(87.5, 66.5)
   altitude = F64(lands(engine)[grid.cell_at(peak)].altitude)
   expect snow_line(engine, altitude, none) == []
-  engine.valley.paint_snow(peak)
+  engine.valley.paint_stroke([peak])
   line = snow_line(engine, altitude, none)
   expect line.size > 3 and line.all(segment => (segment.from - peak).length() < 4)
 }

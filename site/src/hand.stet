@@ -1,5 +1,6 @@
 // What a visitor's finger does to the valley.
 import shading { Vec2 }
+import ./choosing
 import ./cliffs { Crag }
 import ./grid
 import ./journey { Journey }
@@ -50,7 +51,7 @@ pub fn Hand.touch(edit self, edit world: Valley, touch: Touch, unspent: F32) {
 
   match touch.phase {
     :press => {
-      boulder = journey.boulder_under(world.rubble, touch.place, touch.reach, unspent)
+      boulder = choosing.boulder_under(world.rubble, touch.place, touch.reach, unspent)
       @finger = :landed(touch.place, boulder)
     }
     :drag => {
@@ -86,7 +87,7 @@ fn Hand.begin(edit self, edit world: Valley, touch: Touch) {
   @finger = :drawing(place)
   match touch.tool {
     :pan => {}
-    :snow => world.paint_snow(place)
+    :snow => world.paint_stroke([place])
     :rubble => {
       crag = Crag { place, rock: touch.rock }
       for _ in 0..first_boulders {

@@ -1,9 +1,8 @@
 // One boulder's story, for the visitor who touches it.
-import shading { Vec2, vec2 }
+import shading { Vec2 }
 import ./grid
-import ./rubble { Boulder, Rock, Rubble, Stage }
-import ./spot { Spot, drawn_place }
-import ./stone
+import ./rubble { Boulder, Rock, Stage }
+import ./spot { Spot }
 
 // `route` runs from where the boulder fell to where it is now. `years_traveled` leaves out every
 // rest, and `years_in_present_rest` is the whole of the present one. `tip_advance` is the meters
@@ -37,13 +36,13 @@ pub fn Journey.of(number: Int, boulder: Boulder, month: Int, tip_advance: Int) -
   }
 }
 
-fn route_of(boulder: Boulder) -> List<Vec2> {
+pub fn route_of(boulder: Boulder) -> List<Vec2> {
   var route = boulder.route.map(waypoint => Spot.of_waypoint(waypoint).place())
   route.push(boulder.at.place())
   route
 }
 
-fn kilometers_along(route: [Vec2]) -> F64 {
+pub fn kilometers_along(route: [Vec2]) -> F64 {
   var cells = 0.0
   for k in 1..route.size { cells += (route[k] - route[k - 1]).length() }
   cells * grid.cell_meters / 1000.0
@@ -57,34 +56,4 @@ pub spec fn Journey.tells_of(self, number: Int, boulder: Boulder) -> Bool {
     and every k, waypoint in boulder.route {
       identical(@route[k], Spot.of_waypoint(waypoint).place())
     }
-}
-
-// The number of the boulder that's drawn on top at a place. Where there's none, it's the one that's
-// drawn nearest, if any is within `reach` cells.
-pub fn boulder_under(fallen: Rubble, place: Vec2, reach: F32, unspent: F32) -> Int? {
-  if stone.on_top(fallen, place, unspent) is some(number) { return number }
-
-  var nearest: Int? = none, least = reach
-  for number, boulder in fallen.boulders {
-    distance = (drawn_place(boulder.at.place(), boulder.motion.cells(), unspent) - place).length()
-    if distance <= least { (nearest, least) = (number, distance) }
-  }
-
-  nearest
-}
-
-// The number of a riding boulder that has come at least a kilometer. It's the nearest to where the
-// streams have just merged, since no panel hides that, and it has years still to ride from there.
-pub fn traveler(fallen: Rubble) -> Int? {
-  var nearest: Int? = none, least = F32.max_value()
-  for number, boulder in fallen.boulders {
-    distance = (boulder.at.place() - vec2(72, 53)).length()
-    if boulder.stage == :carried
-        and distance < least
-        and kilometers_along(route_of(boulder)) >= 1.0 {
-      (nearest, least) = (number, distance)
-    }
-  }
-
-  nearest
 }

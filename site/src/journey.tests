@@ -1,6 +1,7 @@
 import shading { vec2 }
 import ./cliffs { Crag }
 import ./fixtures { bare_ground }
+import ./rubble { Rubble }
 import ./spot
 import ./valley { Valley }
 
@@ -74,36 +75,4 @@ test "whatever befalls a boulder, its story's years are those that a watcher wou
     expect journey.years_traveled == age - years_in_rests(seen[..age]).count(is_rest => is_rest)
     expect journey.years_in_present_rest == age - (rest_began(seen) else age)
   }
-}
-
-test "where no boulder is drawn, a touch finds the nearest, if one is within reach" {
-  var fallen = Rubble()
-  bare = bare_ground()
-  for x in [10, 14, 12] {
-    fallen.let_fall(:slate, Spot.nearest(vec2(F32(x), 5)), bare, 0)
-  }
-
-  expect boulder_under(fallen, vec2(13.2, 5), 4, 0) == 1
-  expect boulder_under(fallen, vec2(19, 5), 4, 0) is none
-}
-
-test "the tour's boulder has to be riding, and to have come a kilometer" {
-  var fallen = Rubble(), ice = bare_ground()
-  for cell in 0..grid.cell_count / 2 { ice.add_snow(cell, 1) }
-
-  // The first has no ice under it. Each goes 10 meters a month, but for the last, which goes 5.
-  for y in [70, 10, 53] {
-    fallen.let_fall(:slate, Spot.nearest(vec2(60, F32(y))), ice, 0)
-  }
-
-  for month in 1..=201 {
-    fallen.pass_month(ice, month, (number, _) => spot.Shift {
-      x: if number == 2 { 500 } else { 1000 },
-    })
-
-    if month == 99 { expect traveler(fallen) is none }
-    if month == 101 { expect traveler(fallen) == 1 }
-  }
-
-  expect traveler(fallen) == 2
 }

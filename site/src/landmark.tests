@@ -30,7 +30,7 @@ test "there's no tip while the ice reaches the map's edge" {
   var world = Valley.with_history()
   for month in 0..192 {
     if month % 60 == 0 {
-      for x in 130..190 { world.paint_snow(vec2(F32(x), 58)) }
+      for x in 130..190 { world.paint_stroke([vec2(F32(x), 58)]) }
     }
 
     world.pass_month(weather.coldest)

@@ -3,13 +3,13 @@
 import math { tau }
 import shading { Quad, Rgb, Vec2, direction, mix, smoothstep, srgb, vec2 }
 import ./chance { dice }
-import ./rubble { Rock, Rubble }
+import ./rubble { Rock }
 import ./spot { drawn_place }
 
 const colors: List<Rgb> = Rock.all.map(rock => srgb(rock.color))
 
 // A boulder is fully exposed on this many boulders' grit.
-const heap_grit: F32 = 9
+pub const heap_grit: F32 = 9
 
 pub data Stone { place: Vec2, motion: Vec2, color: Rgb, radius: F32, turn: F32 }
 
@@ -61,34 +61,8 @@ pub fn Stone.grit_quad(self, unspent: F32) -> Quad {
 // How thick the grit is at a point of that quad, which runs from -1.0 to 1.0 each way.
 pub fn grit_thickness(offset: Vec2) -> F32 { smoothstep(1, 0, offset.length()) }
 
-// ## What's drawn where
-
-// A boulder that's this many cells from a place can't cover it, or leave grit under one that does.
-const neighborhood: F32 = 4.5
-
-// The number of the boulder that's drawn on top at a place. Later ones cover earlier ones.
-pub fn on_top(fallen: Rubble, place: Vec2, unspent: F32) -> Int? {
-  var near = List<(Int, Stone)>()
-  for number, boulder in fallen.boulders {
-    (at, motion) = (boulder.at.place(), boulder.motion.cells())
-    if (drawn_place(at, motion, unspent) - place).length() < neighborhood {
-      near.push((number, Stone(number, u32(Int(boulder.rock)), at, motion)))
-    }
-  }
-
-  for _, (number, stone) in reverse near {
-    (outward, _) = stone.side_at(place - stone.place_after(unspent))
-
-    // Adding up the grit is slow, so that waits for a stone that could be large enough.
-    if outward > stone.exposed_radius(heap_grit) { continue }
-    grit = near.sum(((_, other)) => other.grit_at(stone.place, unspent))
-    if outward <= stone.exposed_radius(grit) { return number }
-  }
-
-  none
-}
-
-fn Stone.grit_at(self, place: Vec2, unspent: F32) -> F32 {
+// How thick this boulder's grit is at a place on the map.
+pub fn Stone.grit_at(self, place: Vec2, unspent: F32) -> F32 {
   Quad { center, across, down } = @grit_quad(unspent)
   offset = place - center
   grit_thickness(

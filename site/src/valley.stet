@@ -122,8 +122,6 @@ pub fn Valley.with_history() -> Valley {
   valley
 }
 
-pub fn Valley.paint_snow(edit self, place: Vec2) { @paint_stroke([place]) }
-
 // Starts a storm and lays a drift at each place. It takes them together, since it has to look at
 // every boulder afterward.
 pub fn Valley.paint_stroke(edit self, places: [Vec2]) {

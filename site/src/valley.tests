@@ -103,7 +103,7 @@ test "the rules hold every month, through blizzards, heat waves and rubble at th
   var valley = Valley.with_history(), rng = random.new(7)
   for month in 0..900 {
     place = vec2(F32(rng.between(-2, 194)), F32(rng.between(-2, 122)))
-    valley.paint_snow(place)
+    valley.paint_stroke([place])
     valley.start_rockfall(Crag { place, rock: :quartz })
     before = valley.rubble.boulders.map(boulder => (boulder.rock, boulder.stage))
     valley.pass_month(if month / 300 == 1 { weather.warmest } else { weather.coldest })
@@ -124,7 +124,7 @@ test "a glacier that reaches the map's edge flows forward, and its tip goes no f
   set_time_limit(2m)
   var valley = Valley.with_history()
   for _ in 0..3 {
-    for x in 130..190 { valley.paint_snow(vec2(F32(x), 58)) }
+    for x in 130..190 { valley.paint_stroke([vec2(F32(x), 58)]) }
     valley.pass_years(5, weather.coldest)
   }
 

@@ -1,6 +1,6 @@
 // The afternoon light that everything is seen in, and a few tools that the shaders share.
 import graphics { Texture }
-import shading { Rgb, Rgba, Vec2, Vec3, floor, noise, random, rgb, saturate, vec2, vec3 }
+import shading { Rgb, Rgba, Vec2, Vec3, floor, noise, rgb, saturate, vec2, vec3 }
 import ../grid
 
 // The way to the sun across the map, and how many meters a sunbeam falls for each that it crosses.

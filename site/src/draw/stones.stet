@@ -2,12 +2,9 @@
 // patches run together into stripes on the ice, and heap up into ridges on the ground.
 import gpu
 import graphics as g { RenderPass, Texture }
-import shading {
-  Camera2d, Quad, Rgb, Rgba, Vec2, black, direction, mix, smoothstep, srgb, transparent, vec2,
-}
+import shading { Camera2d, Quad, Rgb, Rgba, Vec2, black, smoothstep, transparent, vec2 }
 import ../engine { Boulders }
 import ../grid
-import ../rubble { Rock }
 import ../stone { Stone, grit_thickness }
 import ../viewport { Lens }
 import ./light { read_map }
