@@ -6,7 +6,12 @@ import extra/gestures
 import extra/zoomable/buttons
 import widgets/dialog
 import ./caretaker
-import ./controls
+import ./controls/camera
+import ./controls/keyboard
+import ./controls/pointers
+import ./controls/requests
+import ./controls/settings
+import ./controls/stroke
 import ./engine
 import ./exhibit { Exhibit }
 import ./guide
@@ -25,7 +30,7 @@ const config = site.Config { wasm: ["site/src/engine"] }
 
 // Only the action that asks the visitor first, and the caretaker's countdown, can throw a valley
 // away.
-claim never uses controls.ask_for_new_valley except [dock.offer_new_valley, caretaker.look_after]
+claim never uses requests.ask_for_new_valley except [dock.offer_new_valley, caretaker.look_after]
 
 // The figures change this many milliseconds apart, so that they can be read.
 const report_interval = 250.0
@@ -110,22 +115,22 @@ task play {
 }
 
 view Page() {
-  <main class="dark" on.mount={caretaker.listen()} on.keydown.escape={controls.ask(:close_card)}>
+  <main class="dark" on.mount={caretaker.listen()} on.keydown.escape={requests.ask(:close_card)}>
     <canvas
       role="application"
       tabindex="0"
       aria-describedby="keys"
-      class.panning={controls.tool == :pan}
+      class.panning={settings.tool == :pan}
       aria-label="A glacier seen from above. Five streams of ice merge, and carry stripes of colored rock to curved ridges at its tip."
       on.mount={@screen = element}
-      on.pointerdown={if @has_picture { controls.press(event) }}
-      on.pointermove={controls.drag(event)}
-      on.pointerup={controls.lift(event)}
-      on.pointercancel={controls.cancel(event)}
-      on.wheel.prevent={controls.move_view(gestures.wheel(event, always_zooms: true))}
-      on.keydown={if @has_picture { controls.press_key(event) }}
-      on.keyup={controls.lift_key(event)}
-      on.blur={controls.cancel_key()}
+      on.pointerdown={if @has_picture { pointers.press(event) }}
+      on.pointermove={pointers.drag(event)}
+      on.pointerup={pointers.lift(event)}
+      on.pointercancel={pointers.cancel(event)}
+      on.wheel.prevent={camera.move_view(gestures.wheel(event, always_zooms: true))}
+      on.keydown={if @has_picture { keyboard.press_key(event) }}
+      on.keyup={keyboard.lift_key(event)}
+      on.blur={stroke.lose_focus()}
     ></canvas>
     <Crosshair/>
     if @has_picture { <Signs open={@explained}/> }
@@ -137,10 +142,10 @@ view Page() {
       <Zoomer/>
       if caretaker.seconds_left is some(seconds) { <Countdown seconds={seconds}/> }
       if @chosen is some(trip) {
-        <Story journey={trip} on.close={controls.ask(:hide_route)}/>
+        <Story journey={trip} on.close={requests.ask(:hide_route)}/>
       }
       if @explained is some(topic) {
-        <Card topic={topic} year={latest.year} on.close={controls.ask(:close_card)}/>
+        <Card topic={topic} year={latest.year} on.close={requests.ask(:close_card)}/>
       }
     } else {
       <p class="notice">"A hundred years of snow are falling…"</p>
@@ -154,8 +159,8 @@ view Crosshair() {
   <div class="keyboard">
     <div
       class="crosshair"
-      style.left="{controls.crosshair.0}px"
-      style.top="{controls.crosshair.1}px"
+      style.left="{keyboard.crosshair.0}px"
+      style.top="{keyboard.crosshair.1}px"
     ></div>
     <p id="keys">"The arrows aim. Press Space to touch, or hold it to draw."</p>
   </div>
@@ -170,14 +175,14 @@ view Countdown(seconds: Int) {
 }
 
 view Zoomer() {
-  scale = controls.window.zoom.scale
+  scale = camera.window.zoom.scale
 
   <div class="zoomer">
     <buttons.Buttons
       can_zoom_in={scale < viewport.most_zoom}
       can_zoom_out={scale > 1.0}
-      on.zoom={controls.zoom_by(value)}
+      on.zoom={camera.zoom_by(value)}
     />
-    <Scale meters_per_pixel={controls.window.meters_per_pixel()}/>
+    <Scale meters_per_pixel={camera.window.meters_per_pixel()}/>
   </div>
 }

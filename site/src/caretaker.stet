@@ -1,7 +1,11 @@
 // Listens for visitors, and looks after the exhibit when there are none.
 import browser
 import ./attendance { Attendance }
-import ./controls
+import ./controls/camera
+import ./controls/keyboard
+import ./controls/requests
+import ./controls/settings
+import ./controls/stroke
 import ./guide
 
 var visitors = Attendance()
@@ -52,17 +56,26 @@ pub fn look_after(now: F64, boulders: Int) {
   // It asks for a new valley just when the countdown has run out for these boulders.
   claim Attendance.pass_frame.calls.size == 1
   claim before Attendance.pass_frame(_, _, count) { count == boulders }
-  claim before controls.ask_for_new_valley() { last Attendance.pass_frame returned some(:renew) }
-  claim after Attendance.pass_frame(_) returned some(:renew) { controls.ask_for_new_valley called }
+  claim before requests.ask_for_new_valley() { last Attendance.pass_frame returned some(:renew) }
+  claim after Attendance.pass_frame(_) returned some(:renew) { requests.ask_for_new_valley called }
 
   // Nothing that it does counts as use.
   claim Attendance.note_use never called and Attendance.lose_picture never called
 
   match @visitors.pass_frame(now.to_int_clamped(), boulders) {
-    some(:tidy) => controls.reset()
-    some(:tour) => controls.ask(:tour(guide.signs.map(sign => sign.topic)))
-    some(:warn) => controls.ask(:close_all)
-    some(:renew) => controls.ask_for_new_valley()
+    some(:tidy) => tidy()
+    some(:tour) => requests.ask(:tour(guide.signs.map(sign => sign.topic)))
+    some(:warn) => requests.ask(:close_all)
+    some(:renew) => requests.ask_for_new_valley()
     none => {}
   }
+}
+
+// Puts everything back to how the page opens, apart from the valley.
+fn tidy() {
+  stroke.reset()
+  settings.reset()
+  keyboard.reset()
+  camera.reset()
+  requests.ask(:close_all)
 }

@@ -1,4 +1,4 @@
-import shading { Vec2, vec2 }
+import shading { vec2 }
 import ./cliffs { Crag }
 import ./climate
 import ./fixtures { at, pass_until, stroke }

@@ -3,7 +3,9 @@ import browser
 import graphics
 import ./climate
 import ./contour { Segment }
-import ./controls
+import ./controls/camera
+import ./controls/requests
+import ./controls/settings
 import ./draw/scene { Scene, Shot }
 import ./engine { Engine }
 import ./journey { Journey }
@@ -39,30 +41,30 @@ pub fn Exhibit.new() -> Exhibit {
 pub fn Exhibit.advance(edit self, seconds: F64) {
   // A frame keeps every boulder and the ice's accounts, unless a new valley has been asked for.
   claim @engine.continues(old @engine)
-    or any controls.take_requests() returned requests { requests.has(:new_valley) }
+    or any requests.take_all() returned asked { asked.has(:new_valley) }
 
   // A card never outlasts its place.
   claim if @card is some(topic) {
     any mark in @marks { mark.topic == topic }
   }
 
-  for request in controls.take_requests() { @grant(request) }
+  for request in requests.take_all() { @grant(request) }
 
   @seconds += seconds
-  @unspent += seconds * controls.pace.months_a_second
-  controls.suggest_warmth(climate.warmth_in(engine.month(@engine)))
+  @unspent += seconds * settings.pace.months_a_second
+  settings.suggest_warmth(climate.warmth_in(engine.month(@engine)))
   while @unspent >= 1.0 {
-    engine.pass_month(edit @engine, controls.warmth)
+    engine.pass_month(edit @engine, settings.warmth)
     @unspent -= 1.0
   }
 
-  @snow_line += (weather.snow_line(controls.warmth) - @snow_line) * seconds * 2.0
+  @snow_line += (weather.snow_line(settings.warmth) - @snow_line) * seconds * 2.0
   @marks = engine.landmarks(@engine, @snow_line).map(mark => mark.gliding(@marks, seconds))
-  if not controls.are_signs_on { @marks.clear() }
+  if not settings.are_signs_on { @marks.clear() }
   if not @marks.any(mark => @card == mark.topic) { @card = none }
 }
 
-fn Exhibit.grant(edit self, request: controls.Request) {
+fn Exhibit.grant(edit self, request: requests.Request) {
   claim request is :new_valley or @engine.continues(old @engine)
   claim if request is :new_valley | :close_all { @card is none and not engine.has_chosen(@engine) }
 
@@ -114,7 +116,7 @@ pub fn Exhibit.boulder_count(self) -> Int { engine.boulder_count(@engine) }
 pub fn Exhibit.figures(self) -> Report { engine.figures(@engine) }
 
 fn Exhibit.dashed_line(self) -> List<Segment> {
-  if not controls.are_signs_on { return [] }
+  if not settings.are_signs_on { return [] }
   engine.snow_line(@engine, @snow_line, @marks.first_where(mark => mark.topic == :snow_line)?.place)
 }
 
@@ -125,10 +127,10 @@ pub fn Exhibit.new_scene(self, canvas: HTMLCanvasElement) -> Scene {
 
 pub fn Exhibit.draw(self, edit picture: Scene, canvas: HTMLCanvasElement) {
   graphics.resize_to_display(canvas)
-  controls.measure_window()
+  camera.measure_window()
   picture.follow(@engine, @unspent)
   picture.draw(canvas, @journey(), @dashed_line(), Shot {
-    lens: controls.window.lens(),
+    lens: camera.window.lens(),
     seconds: F32(@seconds.floor_mod(clock_period)),
     route_seconds: F32((@seconds - @chosen_at).floor_mod(clock_period)),
     snow_line: F32(@snow_line),

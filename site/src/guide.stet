@@ -1,7 +1,7 @@
 // Keeps the signs on their places, as the ice, the view and the panels move.
 import page
 import shading { Vec2, vec2 }
-import ./controls
+import ./controls/camera
 import ./landmark { Landmark, Topic }
 import ./signpost { Area, Sign, Wish }
 import ./viewport { Viewport }
@@ -30,12 +30,12 @@ pub fn sign_at(x: F64, y: F64) -> Topic? {
 
 // Call this once the panels have been drawn, since it measures them.
 pub fn post_signs(marks: [Landmark]) {
-  wishes = marks.map(mark => wish_for(mark, controls.window))
+  wishes = marks.map(mark => wish_for(mark, camera.window))
   window = Area {
     left: 0,
     top: 0,
-    right: whole(controls.window.width),
-    bottom: whole(controls.window.height),
+    right: whole(camera.window.width),
+    bottom: whole(camera.window.height),
   }
 
   covered = panels.filter_map(panel => page.rect(panel)).filter(box => box.width > 0.0).map(area_of)

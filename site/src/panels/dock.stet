@@ -3,7 +3,8 @@ import icons { Icon }
 import widgets/dialog
 import ../caretaker
 import ../cliffs
-import ../controls { Pace }
+import ../controls/requests
+import ../controls/settings { Pace }
 import ../hand { Tool }
 import ../rubble { Rock }
 import ../weather
@@ -19,7 +20,7 @@ action offer_new_valley() {
 
   detail = "This valley's ridges and boulders will be left behind."
   if await dialog.confirm("Start a new valley?", detail: detail, accept: "Start") {
-    controls.ask_for_new_valley()
+    requests.ask_for_new_valley()
   }
 }
 
@@ -28,6 +29,11 @@ task withdraw_offer {
   run while caretaker.is_unattended
 
   offer_new_valley.stop()
+}
+
+fn switch_signs(are_on: Bool) {
+  settings.switch_signs(are_on)
+  if not are_on { requests.ask(:close_card) }
 }
 
 // What to say when the supply of boulders is running out.
@@ -53,13 +59,13 @@ pub view Dock(boulders: Int) {
     </div>
     if shortage(boulders) is some(warning) { <p class="warning" role="status">{warning}</p> }
     <div class="row hint">
-      <p>"{hint(controls.tool)} Touch any boulder to see its route."</p>
+      <p>"{hint(settings.tool)} Touch any boulder to see its route."</p>
       <label>
         <input
           type="checkbox"
           role="switch"
-          checked={controls.are_signs_on}
-          on.change={controls.switch_signs(checked)}
+          checked={settings.are_signs_on}
+          on.change={switch_signs(checked)}
         />
         "Signs"
       </label>
@@ -77,7 +83,7 @@ pub view Dock(boulders: Int) {
 view Tools() {
   <div class="segmented" role="group" aria-label="Tool">
     for tool in Tool.all {
-      <button aria-pressed={controls.tool == tool} on.click={controls.set_tool(tool)}>
+      <button aria-pressed={settings.tool == tool} on.click={settings.set_tool(tool)}>
         match tool {
           :pan => { <Icon name={icons.hand}/>"Look" }
           :rubble => { <Icon name={icons.pickaxe}/>"Rubble" }
@@ -96,9 +102,9 @@ view Rocks() {
       <button
         class="plain"
         aria-label={rock.label}
-        aria-pressed={controls.tool == :rubble and controls.rock == rock}
+        aria-pressed={settings.tool == :rubble and settings.rock == rock}
         style.background-color="rgb({rock.color >> 16} {(rock.color >> 8) & 255} {rock.color & 255})"
-        on.click={controls.set_rock(rock)}
+        on.click={settings.set_rock(rock)}
       ></button>
     }
   </div>
@@ -108,7 +114,7 @@ view Climate() {
   <div class="climate">
     <small class="muted">"Colder"</small>
     <output>
-      "{if controls.warmth < 0.0 { "−" } else { "+" }}{controls.warmth.abs().to_fixed(1)} °C"
+      "{if settings.warmth < 0.0 { "−" } else { "+" }}{settings.warmth.abs().to_fixed(1)} °C"
     </output>
     <small class="muted">"Warmer"</small>
     <input
@@ -117,16 +123,16 @@ view Climate() {
       min={weather.coldest}
       max={weather.warmest}
       step="0.1"
-      value={controls.warmth}
-      on.input={controls.set_warmth(value)}
+      value={settings.warmth}
+      on.input={settings.set_warmth(value)}
     />
   </div>
   <label>
     <input
       type="checkbox"
       role="switch"
-      checked={controls.is_climate_wandering}
-      on.change={controls.let_climate_wander(checked)}
+      checked={settings.is_climate_wandering}
+      on.change={settings.let_climate_wander(checked)}
     />
     "Auto"
   </label>
@@ -137,8 +143,8 @@ view Paces() {
     for pace in Pace.all {
       <button
         aria-label={pace.label}
-        aria-pressed={controls.pace == pace}
-        on.click={controls.set_pace(pace)}
+        aria-pressed={settings.pace == pace}
+        on.click={settings.set_pace(pace)}
       >
         match pace {
           :paused => <Icon name={icons.pause}/>

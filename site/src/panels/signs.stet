@@ -1,7 +1,9 @@
 // The signs that stand on the map.
 import browser
 import extra/gestures
-import ../controls
+import ../controls/camera
+import ../controls/pointers
+import ../controls/requests
 import ../guide
 import ../landmark { Topic }
 import ../signpost { Area, Sign }
@@ -12,7 +14,7 @@ pub view Signs(open: Topic?) {
     class="signs"
     role="group"
     aria-label="Signs on the map"
-    on.wheel.prevent={controls.move_view(gestures.wheel(event, always_zooms: true))}
+    on.wheel.prevent={camera.move_view(gestures.wheel(event, always_zooms: true))}
   >
     for sign in guide.signs key sign.topic {
       <Signpost sign={sign} is_open={open == sign.topic}/>
@@ -23,7 +25,7 @@ pub view Signs(open: Topic?) {
 // The canvas follows the pointer from here, since the sign may have moved or gone before it lifts.
 fn press(event: PointerEvent, topic: Topic) {
   document.element("canvas").set_pointer_capture(event.id)
-  controls.press(event, sign: topic)
+  pointers.press(event, sign: topic)
 }
 
 view Signpost(sign: Sign, is_open: Bool) {
@@ -36,7 +38,7 @@ view Signpost(sign: Sign, is_open: Bool) {
     <Part class="pole" area={sign.pole}/>
     <Part class="dot" area={sign.dot}/>
     <Part class="board" area={sign.board}>
-      <button class="plain" aria-expanded={is_open} on.click={controls.ask(:open_card(sign.topic))}>
+      <button class="plain" aria-expanded={is_open} on.click={requests.ask(:open_card(sign.topic))}>
         {guide.label(sign.topic)}
       </button>
     </Part>
