@@ -118,6 +118,34 @@ fn lies_near(boulder: Boulder, spot: Spot) -> Bool {
   boulder.stage != :carried and boulder.at.is_within(ridge_reach, spot)
 }
 
+// ## What the claims mean
+
+// Each ridge is short of the map's edge, and has no ice on it.
+pub spec fn Chronicle.has_only_bare_ridges(self, survey: Survey, ice: Ice) -> Bool {
+  every ridge in @ridges {
+    ridge.tip < survey.middle.size and ridge.is_bare(survey, ice)
+  }
+}
+
+// Nothing but ice takes a ridge away.
+pub spec fn Chronicle.keeps_bare_ridges(
+  self,
+  earlier: Chronicle,
+  survey: Survey,
+  ice: Ice,
+) -> Bool {
+  every ridge in earlier.ridges {
+    if ridge.is_bare(survey, ice) { @ridges.has(ridge) }
+  }
+}
+
+// A ridge only appears as its own month passes, so none is ever brought back.
+pub spec fn Chronicle.dates_no_ridge_late(self, now: Int, earlier: Chronicle, then: Int) -> Bool {
+  every ridge in @ridges {
+    earlier.ridges.has(ridge) or (now != then and ridge.left_in == now)
+  }
+}
+
 // The tip melted back from the ridge in its month. For the whole 15 years before, it was never
 // beyond that place, nor over 150 meters short of it.
 spec fn ends_pause(tips: [Int], ridge: Ridge) -> Bool {

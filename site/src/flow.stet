@@ -32,7 +32,7 @@ pub fn Currents.run(edit self, edit ice: Ice) {
 
   // Each of the month's gates led from ice to a lower neighbor, and together they account for the
   // whole change in every cell.
-  claim every gate in @gates { leads_down(gate, old ice) }
+  claim moves_only_toward_lower_surface(old ice, self)
   claim every cell in 0..cell_count {
     ice.surface[cell] == (old ice.surface)[cell] + net_inflow(@gates, cell)
   }
@@ -103,6 +103,11 @@ pub fn Currents.at(self, place: Vec2) -> Vec2 {
 }
 
 // ## What the claims mean
+
+// Each gate of the month's flow led from a cell that had ice to one whose surface was lower.
+pub spec fn moves_only_toward_lower_surface(before: Ice, currents: Currents) -> Bool {
+  every gate in currents.gates { leads_down(gate, before) }
+}
 
 spec fn leads_down(gate: Gate, ice: Ice) -> Bool {
   ice.surface[gate.from] > ice.surface[gate.to] and ice.surface[gate.from] > ice.bed[gate.from]

@@ -23,6 +23,11 @@ pub type Ice {
     }
   }
 
+// The first of those claims, by name.
+pub spec fn equals_what_fell_minus_what_melted(ice: Ice) -> Bool {
+  ice.surface.sum() - ice.bed.sum() == ice.fallen - ice.melted
+}
+
 // What holds between the ice at any two times: the rock hasn't moved, the accounts haven't started
 // again, and no altitude has gained more ice above it than the snow that has fallen since.
 pub spec fn Ice.continues(self, earlier: Ice) -> Bool {

@@ -66,22 +66,6 @@ pub fn Boulder.months_in_present_rest(self, now: Int) -> Int {
 pub type Rubble { pub readonly boulders: List<Boulder> }
   claim @boulders.size <= supply
 
-// Every earlier boulder is still here with its number, its rock and all of the route that it had.
-pub spec fn Rubble.continues(self, earlier: Rubble) -> Bool {
-  @boulders.size >= earlier.boulders.size and every k, before in earlier.boulders {
-    @boulders[k].rock == before.rock
-      and @boulders[k].fell_in == before.fell_in
-      and before.route.is_prefix_of(@boulders[k].route)
-  }
-}
-
-// No boulder has come, gone or changed, except that some may have been taken aboard the ice.
-pub spec fn Rubble.is_unmoved_since(self, earlier: Rubble) -> Bool {
-  @boulders.size == earlier.boulders.size and every k, before in earlier.boulders {
-    @boulders[k] == before or @boulders[k] == Boulder { ..before, stage: :carried }
-  }
-}
-
 pub fn Rubble.new() -> Rubble { Rubble { boulders: [] } }
 
 // Lets a boulder fall, unless the supply has run out.
@@ -107,7 +91,7 @@ pub fn Rubble.let_fall(edit self, rock: Rock, at: Spot, ice: Ice, month: Int) {
 pub fn Rubble.take_aboard(edit self, ice: Ice) {
   claim @boulders.size == old @boulders.size
   claim every k, before in old @boulders {
-    is_on_ice = ice.surface[before.at.cell()] > ice.bed[before.at.cell()]
+    is_on_ice = has_ice_beneath(before, ice)
     @boulders[k] == Boulder { ..before, stage: if is_on_ice { :carried } else { before.stage } }
   }
 
@@ -122,17 +106,8 @@ pub fn Rubble.pass_month(edit self, ice: Ice, month: Int, push: pure fn(Int, Bou
   claim @boulders.size == old @boulders.size
   claim every k, before in old @boulders { is_same_boulder(before, @boulders[k]) }
 
-  // A carried boulder is set down only where the ice beneath it is gone.
-  claim every k, before in old @boulders {
-    if before.stage == :carried and @boulders[k].stage != :carried {
-      ice.surface[@boulders[k].at.cell()] == ice.bed[@boulders[k].at.cell()]
-    }
-  }
-
-  // None is left lying while ice flows past it, and none is carried by ice that isn't there.
-  claim every boulder in @boulders {
-    (boulder.stage == :carried) == (ice.surface[boulder.at.cell()] > ice.bed[boulder.at.cell()])
-  }
+  claim is_set_down_only_where_ice_is_gone(old self, self, ice)
+  claim @is_carried_just_when_on(ice)
 
   // A ridge stays where it was left, until the ice comes back for it.
   claim every k, before in old @boulders {
@@ -165,6 +140,79 @@ table next_stage(is_on_ice: Bool, is_moving: Bool) -> Stage {
   false | false => :resting
 }
 
+fn Boulder.move(edit self, shift: Shift, month: Int) {
+  proved require @stage != :resting
+
+  reached = @at.moved(shift)
+  @motion = Shift { x: reached.x - @at.x, y: reached.y - @at.y }
+  @at = reached
+  if @rest is some(rest) and not reached.is_within(rest_radius, rest.spot) {
+    @months_in_past_rests += month - rest.began_in
+    @rest = none
+  }
+
+  last = Spot.of_waypoint(@route[@route.size - 1])
+  if (@at.x - last.x).abs() + (@at.y - last.y).abs() >= waypoint_spacing {
+    @route.push(@at.waypoint())
+  }
+}
+
+// ## What the claims mean
+
+// Every earlier boulder is still here with its number, its rock and all of the route that it had.
+pub spec fn no_boulder_disappears(earlier: Rubble, later: Rubble) -> Bool {
+  later.boulders.size >= earlier.boulders.size and every k, before in earlier.boulders {
+    later.boulders[k].rock == before.rock
+      and later.boulders[k].fell_in == before.fell_in
+      and before.route.is_prefix_of(later.boulders[k].route)
+  }
+}
+
+spec fn has_ice_beneath(boulder: Boulder, ice: Ice) -> Bool {
+  ice.surface[boulder.at.cell()] > ice.bed[boulder.at.cell()]
+}
+
+spec fn is_on_bare_ground(boulder: Boulder, ice: Ice) -> Bool {
+  ice.surface[boulder.at.cell()] == ice.bed[boulder.at.cell()]
+}
+
+// No boulder is left lying while ice flows past it, and none is carried by ice that isn't there.
+pub spec fn Rubble.is_carried_just_when_on(self, ice: Ice) -> Bool {
+  every boulder in @boulders { (boulder.stage == :carried) == has_ice_beneath(boulder, ice) }
+}
+
+pub spec fn is_set_down_only_where_ice_is_gone(earlier: Rubble, later: Rubble, ice: Ice) -> Bool {
+  every k, before in earlier.boulders {
+    after = later.boulders[k]
+    if before.stage == :carried and after.stage != :carried { is_on_bare_ground(after, ice) }
+  }
+}
+
+// A carried boulder only reaches bare ground that's no higher than the surface that it leaves.
+pub spec fn Rubble.is_never_lifted_onto_bare_ground(self, earlier: Rubble, ice: Ice) -> Bool {
+  every k, before in earlier.boulders {
+    after = @boulders[k]
+    if before.stage == :carried and is_on_bare_ground(after, ice) {
+      ice.bed[after.at.cell()] <= ice.surface[before.at.cell()]
+    }
+  }
+}
+
+// Time that a boulder spends in a rest never counts as travel, and any other time does.
+pub spec fn Rubble.never_counts_rest_as_travel(self, now: Int, earlier: Rubble, then: Int) -> Bool {
+  every k, before in earlier.boulders {
+    @boulders[k].months_traveled(now) - before.months_traveled(then)
+      == if before.rest is none { now - then } else { 0 }
+  }
+}
+
+// No boulder has come, gone or changed, except that some may have been taken aboard the ice.
+pub spec fn Rubble.is_unmoved_since(self, earlier: Rubble) -> Bool {
+  @boulders.size == earlier.boulders.size and every k, before in earlier.boulders {
+    @boulders[k] == before or @boulders[k] == Boulder { ..before, stage: :carried }
+  }
+}
+
 spec fn is_same_boulder(before: Boulder, after: Boulder) -> Bool {
   after.rock == before.rock
     and after.fell_in == before.fell_in
@@ -193,22 +241,5 @@ pub spec fn records_its_rests(before: Boulder, after: Boulder, month: Int) -> Bo
       and after.months_in_past_rests == before.months_in_past_rests + month - rest.began_in
   } else {
     after.rest == rest and after.months_in_past_rests == before.months_in_past_rests
-  }
-}
-
-fn Boulder.move(edit self, shift: Shift, month: Int) {
-  proved require @stage != :resting
-
-  reached = @at.moved(shift)
-  @motion = Shift { x: reached.x - @at.x, y: reached.y - @at.y }
-  @at = reached
-  if @rest is some(rest) and not reached.is_within(rest_radius, rest.spot) {
-    @months_in_past_rests += month - rest.began_in
-    @rest = none
-  }
-
-  last = Spot.of_waypoint(@route[@route.size - 1])
-  if (@at.x - last.x).abs() + (@at.y - last.y).abs() >= waypoint_spacing {
-    @route.push(@at.waypoint())
   }
 }

@@ -4,10 +4,10 @@ import ./chronicle { Chronicle }
 import ./cliffs { Cliffs, Crag }
 import ./climate
 import ./drift
-import ./flow { Currents }
+import ./flow { Currents, moves_only_toward_lower_surface }
 import ./grid
-import ./ice { Ice }
-import ./rubble { Rubble }
+import ./ice { Ice, equals_what_fell_minus_what_melted }
+import ./rubble { Rubble, is_set_down_only_where_ice_is_gone, no_boulder_disappears }
 import ./spot { Spot }
 import ./survey { Speeds, Survey }
 import ./terrain { Land }
@@ -37,58 +37,37 @@ pub type Valley {
   last_drifted: List<Int>,
   pub readonly month: Int = 0,
 }
-  claim every method { @continues(old self) }
-  // The chronicle has each month's tip, as it was measured then.
+  // SPEC.md's four rules. Every method has to keep them, even one that's added later.
+  claim equals_what_fell_minus_what_melted(@ice)
+  claim every method { no_boulder_disappears(old @rubble, @rubble) }
+  claim every method {
+    if @month != old @month { moves_only_toward_lower_surface(old @ice, @currents) }
+  }
+  claim every method {
+    is_set_down_only_where_ice_is_gone(old @rubble, @rubble, @ice)
+  }
+  // The other rules of the ice and the boulders.
+  claim every method { @ice.continues(old @ice) }
+  claim @rubble.is_carried_just_when_on(@ice)
+  claim every method { @rubble.is_never_lifted_onto_bare_ground(old @rubble, @ice) }
+  claim every method {
+    @rubble.never_counts_rest_as_travel(@month, old @rubble, old @month)
+  }
+  // The middle never moves, and the chronicle has each month's tip, as it was measured then.
+  claim every method { identical(@survey.middle, old @survey.middle) }
   claim @chronicle.tips.size == @month + 1
   claim every method {
     if @month == old @month {
       @chronicle.tips == old @chronicle.tips
-        and every ridge in old @chronicle.ridges {
-          @chronicle.ridges.has(ridge) == ridge.is_bare(@survey, @ice)
-        }
-        and every ridge in @chronicle.ridges { (old @chronicle.ridges).has(ridge) }
     } else {
       @chronicle.tips == old @chronicle.tips + [@survey.find_tip(@ice)]
     }
   }
-  // No ice has covered a ridge since it was dated: each is bare now, and none is ever dated late or
-  // brought back.
-  claim every ridge in @chronicle.ridges {
-    ridge.tip < @survey.middle.size and ridge.is_bare(@survey, @ice)
-  }
+  // A ridge stands from the month that the tip leaves it, just until ice covers it.
+  claim @chronicle.has_only_bare_ridges(@survey, @ice)
+  claim every method { @chronicle.keeps_bare_ridges(old @chronicle, @survey, @ice) }
   claim every method {
-    identical(@survey.middle, old @survey.middle) and every ridge in @chronicle.ridges {
-      (old @chronicle.ridges).has(ridge) or ridge.left_in == @month
-    }
-  }
-  // At all times, a boulder is carried if and only if there's ice beneath it.
-  claim every boulder in @rubble.boulders {
-    (boulder.stage == :carried) == (@ice.surface[boulder.at.cell()] > @ice.bed[boulder.at.cell()])
-  }
-  // No method, even one that's added later, sets a boulder down where there's still ice.
-  claim every method {
-    every k, before in old @rubble.boulders {
-      cell = @rubble.boulders[k].at.cell()
-      if before.stage == :carried and @rubble.boulders[k].stage != :carried {
-        @ice.surface[cell] == @ice.bed[cell]
-      }
-    }
-  }
-  // Nor does any move a carried boulder onto bare ground that's above the surface that it leaves.
-  claim every method {
-    every k, before in old @rubble.boulders {
-      (left, reached) = (before.at.cell(), @rubble.boulders[k].at.cell())
-      if before.stage == :carried and @ice.surface[reached] == @ice.bed[reached] {
-        @ice.bed[reached] <= @ice.surface[left]
-      }
-    }
-  }
-  // Time that a boulder spends in a rest never counts as travel, and any other time does.
-  claim every method {
-    every k, before in old @rubble.boulders {
-      @rubble.boulders[k].months_traveled(@month) - before.months_traveled(old @month)
-        == if before.rest is none { @month - old @month } else { 0 }
-    }
+    @chronicle.dates_no_ridge_late(@month, old @chronicle, old @month)
   }
 
 // A valley in which no snow has fallen yet.
@@ -211,7 +190,7 @@ pub fn Valley.speeds(self) -> Speeds { @survey.speeds(@currents) }
 
 // No boulder has disappeared, and the ice's accounts have run on unbroken.
 pub spec fn Valley.continues(self, earlier: Valley) -> Bool {
-  @ice.continues(earlier.ice) and @rubble.continues(earlier.rubble)
+  @ice.continues(earlier.ice) and no_boulder_disappears(earlier.rubble, @rubble)
 }
 
 // After a month, a boulder is carried if and only if there's now ice beneath it, so none has been
@@ -219,9 +198,7 @@ pub spec fn Valley.continues(self, earlier: Valley) -> Bool {
 pub spec fn Valley.is_month_after(self, earlier: Valley) -> Bool {
   @month == earlier.month + 1
     and @continues(earlier)
-    and (every boulder in @rubble.boulders {
-      (boulder.stage == :carried) == (@ice.surface[boulder.at.cell()] > @ice.bed[boulder.at.cell()])
-    })
+    and @rubble.is_carried_just_when_on(@ice)
     and every k, before in earlier.rubble.boulders {
       rubble.records_its_move(before, @rubble.boulders[k])
         and rubble.records_its_rests(before, @rubble.boulders[k], @month)
