@@ -134,7 +134,7 @@ The page is **unattended** after two minutes without use. Use is any press, drag
 
 ## What's proved
 
-These hold for the code that the page really runs, at any age of the valley and with any number of boulders. `stet prove --list-claims` prints the claims.
+These hold for the code that the page really runs, at any age of the valley and with any number of boulders. `stet prove --list-claims` prints the claims, and those on `Valley` begin with SPEC.md's four rules, by name.
 
 - **The ice always equals what fell minus what melted,** and no cell has less than none. Those two totals never go down, and the bedrock never moves.
 - **Ice moves only toward a lower ice surface,** and only between cells that share a side. A move never piles it above the surface that it left, and a month's flow leaves no altitude with more ice above it than before.
@@ -159,25 +159,33 @@ These hold for the code that the page really runs, at any age of the valley and 
 
 ## What's only tested
 
-A glacier that never moved, and tools that did nothing, would keep all of those claims. And no claim says what a view or a shader draws. So the rest is left to tests.
+A glacier that never moved, and tools that did nothing, would keep all of those claims. And no claim says what a view or a shader draws. So these are only tested:
 
-- **The ice.** Tests check that snow falls and melts where it should, and that ice flows at all, faster where it's steeper or deeper, and forward while the tip melts back. They also check how the currents are blended between cells.
-- **The boulders.** Tests check the push itself: a carried boulder keeps pace with the currents, goes on along a bank and drops over a lower edge, and a loose one rolls downhill. They also check that a pause leaves a curved ridge.
-- **The whole valley.** One test compares a fingerprint of its ice and boulders with fixed figures, in years 102 and 210. slow/long_day.stet checks that the ice still flows and carries rock after 7,000 years, and that routes stay short. It says how to run it, since `stet test` doesn't.
-- **Drifts.** Tests check that a drift lies under the tap, or follows the stroke to within 15 meters, and always has a storm over it. They check that the Tip sign moves when a drift joins the tip.
-- **The controls.** Tests check what each control, key and tool does, that just the requests that were made are passed on, and that New valley waits for a yes. They check the scale bar, and that no pinch zooms the page, which is tried in Chromium with emulated fingers.
-- **Strokes.** Tests check that a stroke follows only what began it, and paints no line when the window or the view changes. They check that a pinch cancels its first finger, and that no touch begins while there's no picture.
-- **The readout.** Tests check the two speeds, whether the glacier is at the edge, when the headline says that or that the tip has paused, and every headline's exact words. They check that the page shows its figures, and its warnings at exactly 180,000 and 200,000 boulders, though that test draws no picture.
-- **Stories.** Tests check a story's kilometers, and the exact words of its comparison. That a touch chooses the boulder that's drawn on top is compared with the picture along one ridge.
-- **Signs.** Tests cover finding the places of Tip, Snow line and Stripe, turning places into pixels, measuring the panels, and the signs' ranks. They check that signs are drawn where they were put, keep off a ridge's crest and don't jitter, and that the dashed snow line passes through its sign's dot and goes with the switch.
-- **Cards.** Tests check that a touch on a sign asks for its card and nothing else, and that the switch, the two minutes and a countdown close one. They check each card's term, and a ridge's years. The cards never say what the ice or the tip is doing now, which is how they agree with the readout.
-- **A page that's left alone.** Tests check that the countdown is told of each kind of use, and of a hidden page or a lost GPU. They check that the controls go back after two minutes, that the notice shows its seconds and covers no panel, and the tour's order and choice of boulder. A Mac's quirks with Caps Lock and Command, and a key that's let go in another window, are allowed for but not tested in a browser.
-- **The picture.** Tests check the places that it's drawn from, and look in a young valley's picture for ice, stripes, a ridge, crevasses, snowflakes, drifts, a route, gravel, trees and water. They check that the valley outlasts a lost GPU, even while the screen is asleep. Its speed on a real GPU hasn't been measured.
+- Snow falls and melts where it should. Ice flows at all, faster where it's steeper or deeper, and forward while the tip melts back. The currents are blended rightly between cells.
+- A carried boulder keeps pace with the currents, goes on along a bank and drops over a lower edge. A loose one rolls downhill, and a pause leaves a curved ridge.
+- A fingerprint of the ice and boulders matches fixed figures, in years 102 and 210.
+- A drift lies under the tap, or follows the stroke to within 15 meters, and always has a storm over it. The Tip sign moves when a drift joins the tip.
+- The controls, keys, tools and strokes follow their rules, and pass on just the requests that were made. Pinches are tried in Chromium, with emulated fingers.
+- The two speeds, the map's edge, the scale bar and a story's kilometers are measured rightly. The headlines, stories and cards have the right words. The cards never say what the ice or the tip is doing now, which is how they agree with the readout.
+- The page shows its figures, and its warnings at exactly 180,000 and 200,000 boulders. That test draws no picture.
+- A touch chooses the boulder that's drawn on top, which is compared with the picture along one ridge.
+- Tip, Snow line and Stripe find their places. Signs are drawn where they were put, clear of the real panels, give way in order, keep off a ridge's crest and don't jitter. The dashed snow line passes through its sign's dot, and goes with the switch.
+- A touch on a sign asks for its card and nothing else. The switch, the two minutes and a countdown close one.
+- The countdown is told of each kind of use, and of a hidden page or a lost GPU. The controls go back, the notice shows and the tour goes as the rules say. A Mac's quirks with Caps Lock and Command, and a key that's let go in another window, are allowed for but not tested in a browser.
+- A young valley's picture has ice, stripes, a ridge, crevasses, snowflakes, drifts, a route, gravel, trees and water. The valley outlasts a lost GPU, even while the screen is asleep. The picture's speed on a real GPU hasn't been measured.
+- The ice still flows and carries rock after 7,000 years, and routes stay short. slow/long_day.stet checks that, and says how to run it, since `stet test` doesn't.
 
 Some indexes and overflows are checked at run time, as is that the currents are only read on the map, and `stet check -v` lists them. If one failed, the exhibit would stop. Nothing proves that it can't, or that every loop ends.
 
 ## The code
 
-It's in site/src. Start with valley.stet, which moves the world on by a month, and lays the drifts of drift.stet between months. engine.stet wraps that as Wasm, exhibit.stet runs it by the page's clock, draw/ has the shaders, and panels/ has the controls and the text. stone.stet gives a boulder its shape, for the shaders and for a touch. attendance.stet has the rules for a page that's left alone, and caretaker.stet listens for visitors and acts on them. chronicle.stet dates the ridges, landmark.stet finds the signs' places, contour.stet traces the snow line, signpost.stet stands the signs clear of each other, and guide.stet does that for each frame.
+The code is in site/src.
+
+- Start with valley.stet, which moves the world on by a month. engine.stet wraps that as Wasm, and exhibit.stet runs it by the page's clock.
+- controls/ has the settings, the camera, the pointers, the keyboard and a stroke's rules. They make requests, which the exhibit takes on each frame. hand.stet carries out a touch, and choosing.stet finds the boulder under it.
+- draw/ has the shaders, and panels/ has the dock and the text.
+- chronicle.stet dates the ridges, landmark.stet finds the signs' places, signpost.stet stands the signs clear of each other, and guide.stet does that for each frame.
+- attendance.stet has the rules for a page that's left alone, and caretaker.stet acts on them.
+- A module's tests are beside it, and share fixtures.tests. The page's tests are in visits/, by subject, and share visits/helpers/.
 
 The page uses Stet's look, icons and dialog, extra/gestures, and extra/zoomable's rules and buttons. It leaves out the `Zoomable` frame, which takes every drag for panning, where a drag here has to paint. It also leaves out widgets/shortcuts, whose commands are single presses, where a key here is held to draw, and widgets/toasts, whose notices go by the clock and have fixed words, where the countdown goes by the picture and changes each second. Signs don't use widgets/floating, which keeps one box in the window but not clear of others, and cards don't use widgets/tooltips, which open on a hover and close at a press.
