@@ -136,26 +136,21 @@ The page is **unattended** after two minutes without use. Use is any press, drag
 
 These hold for the code that the page really runs, at any age of the valley and with any number of boulders. `stet prove --list-claims` prints the claims, and those on `Valley` begin with SPEC.md's four rules, by name.
 
-- **The ice always equals what fell minus what melted,** and no cell has less than none. Those two totals never go down, and the bedrock never moves.
-- **Ice moves only toward a lower ice surface,** and only between cells that share a side. A move never piles it above the surface that it left, and a month's flow leaves no altitude with more ice above it than before.
-- **The currents come from the ice that really moved.** They're worked out from the whole of that month's flow, and from nothing else.
-- **No boulder disappears.** No month, touch or frame removes one, changes its kind of rock, takes it off the map or erases any of its route, unless a new valley has been asked for. All of them are handed over to be drawn.
-- **Only the New valley button and the countdown can ask for a new valley.** The countdown does so just when the valley has 180,000 boulders or more, and has had two minutes and then a notice's whole 15 seconds with no use and nothing held. That goes by the uses and frames that it's told of, and time only counts from frame to frame.
-- **A carried boulder is set down only where the ice beneath it is gone.** "Beneath it" means its own 50-meter cell. From the moment that it falls, a boulder is carried if and only if that cell has ice, and one that has come to rest stays put until the ice returns.
-- **The ice never lifts a boulder onto bare ground that stands above it.** Both heights are taken after that month's flow, snow and melt. A bank with any ice on it, however thin, isn't bare, and a boulder can be carried up onto that.
-- **A boulder that isn't at rest goes just where the month pushes it,** unless the map's edge stops it. It moves under 50 meters east or west, and under 50 north or south.
-- **A route keeps up with its boulder.** It starts where the boulder fell, and has only places where it has been, to the meter. It has no gap of 225 meters, and ends within 120 of the boulder. The page is given the chosen boulder's whole route, with its present place added.
-- **A touch moves no boulder, and only Snow changes the ice.** Only the rubble tool adds boulders, of the rock in hand. A finger changes nothing as it lands, or as it's canceled.
-- **A drift never takes ice away, or tops a cell up past 5 meters.** It tops up just the cells within 120 meters of the places that it's given. That those are the places that the visitor painted is only tested.
+Of the ten rules that must always hold, all but rule 6 are proved.
+
+- **The ice keeps rules 1 and 3.** No cell has less than none, and ice only moves between cells that share a side. The currents come from the ice that really moved.
+- **The boulders keep rules 2, 4 and 5.** A boulder is carried just when its own cell has ice. One at rest stays put until the ice returns, and any other goes just where it's pushed, unless the map's edge stops it. None changes its kind of rock, and all are handed over to be drawn. Rule 5's heights are those after the month's flow, snow and melt.
+- **A route keeps up with its boulder.** It starts where the boulder fell, has only places where it has been, to the meter, and is never erased. It has no gap of 225 meters, and the page is given all of it.
+- **A touch moves no boulder.** Only Snow changes the ice, and only Rubble adds boulders, of the rock in hand. A finger changes nothing as it lands, or as it's canceled.
+- **A drift keeps rule 7.** It tops up just the cells within 120 meters of the places that it's given. That the visitor drew on those places is only tested.
+- **A story keeps rule 8.** A rest begins and ends just when its rule says, and every other month counts as travel. The story says how far the tip has moved since the month that its boulder fell. If a drift moved the tip in that very month, telling which came first is only tested.
+- **The ridges keep rule 9.** One is dated just when its rule says, and stays just until ice covers its step. Each is offered a sign with its year, and no other place is.
+- **Cards and the tour keep rule 10.** A card and a story are never open together, a card never outlasts its place, and a new valley has neither open. The tour's turn comes just at each 15 seconds unattended, and never during a countdown.
+- **Only the New valley button and the countdown can ask for a new valley.** The countdown does so just when its rule says, going by the uses and frames that it's told of.
 - **The readout's two sums add up.** It counts every boulder, and its ice is within a million cubic meters of what's on the map.
-- **The headline only says "flows forward", "growing" or "shrinking" if the readout's speeds do.** It only speaks of a ridge if they have the ice moving forward, and the front short of the map's edge. That the speeds themselves are right isn't proved.
-- **Laying a drift changes neither speed.** Whenever the front is measured, it's just where the rule says. That it's measured each month, and that the speeds then leave out thin ice ahead of it, is only tested.
-- **A ridge is dated just when the rule says,** and stays just until ice covers its step. The tip really paused there and left in that month, and the step has been bare after every month and every touch since. Each dated ridge is offered a sign with its year, and no other place is.
-- **A story never counts a rest as travel.** A rest begins and ends just when the rule says. A boulder's travel starts from nothing as it falls. Each month outside a rest adds a month to it, none inside one does, and the page is given that and the present rest in whole years.
-- **A story says how far the tip has moved since the month that its boulder fell.** If a drift moved the tip in that very month, telling which came first is only tested.
-- **Opening or closing a card, and a stop of the tour, leave the valley exactly as it was.** A card and a story are never open together, a card never outlasts its place, and a new valley has neither open.
-- **The tour's turn comes just at each 15 seconds unattended,** and never while there's a countdown. The countdown's timing, above, doesn't depend on it.
-- **No sign's board or pole covers another's, or a panel, and no board covers a place that's in view or leaves the window.** A place that's in view only goes without a sign if each of 96 ways to stand one there has no room, or is taken by a sign that matters as much. Judging what's in view and what has room is only tested, so nothing proves that any sign shows.
+- **The headline only says "flows forward", "growing" or "shrinking" if the speeds do.** It only speaks of a ridge if they have the ice moving forward, and the front short of the map's edge. That the speeds themselves are right is only tested.
+- **Laying a drift changes neither speed.** Whenever the front is measured, it's just where its rule says. That it's measured each month, and that the speeds then leave out thin ice ahead of it, is only tested.
+- **No sign's board or pole covers another's, or a panel.** No board covers a place that's in view, or leaves the window. Judging what's in view and what has room is only tested, so nothing proves that any sign shows.
 
 ## What's only tested
 
@@ -164,7 +159,7 @@ A glacier that never moved, and tools that did nothing, would keep all of those 
 - Snow falls and melts where it should. Ice flows at all, faster where it's steeper or deeper, and forward while the tip melts back. The currents are blended rightly between cells.
 - A carried boulder keeps pace with the currents, goes on along a bank and drops over a lower edge. A loose one rolls downhill, and a pause leaves a curved ridge.
 - A fingerprint of the ice and boulders matches fixed figures, in years 102 and 210.
-- A drift lies under the tap, or follows the stroke to within 15 meters, and always has a storm over it. The Tip sign moves when a drift joins the tip.
+- Rule 6 holds. Rock falls along the line that was drawn. A drift lies under the tap, or follows the stroke to within 15 meters, and always has a storm over it. The Tip sign moves when a drift joins the tip.
 - The controls, keys, tools and strokes follow their rules, and pass on just the requests that were made. Pinches are tried in Chromium, with emulated fingers.
 - The two speeds, the map's edge, the scale bar and a story's kilometers are measured rightly. The headlines, stories and cards have the right words. The cards never say what the ice or the tip is doing now, which is how they agree with the readout.
 - The page shows its figures, and its warnings at exactly 180,000 and 200,000 boulders. That test draws no picture.
