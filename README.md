@@ -136,7 +136,7 @@ The page is **unattended** after two minutes without use. Use is any press, drag
 
 These hold for the code that the page really runs, at any age of the valley and with any number of boulders. `stet prove --list-claims` prints the claims, and those on `Valley` begin with SPEC.md's four rules, by name.
 
-Of the ten rules that must always hold, all but rule 6 are proved.
+The numbers are those of the rules that must always hold.
 
 - **The ice keeps rules 1 and 3.** No cell has less than none, and ice only moves between cells that share a side. The currents come from the ice that really moved.
 - **The boulders keep rules 2, 4 and 5.** A boulder is carried just when its own cell has ice. One at rest stays put until the ice returns, and any other goes just where it's pushed, unless the map's edge stops it. None changes its kind of rock, and all are handed over to be drawn. Rule 5's heights are those after the month's flow, snow and melt.
@@ -145,7 +145,7 @@ Of the ten rules that must always hold, all but rule 6 are proved.
 - **A drift keeps rule 7.** It tops up just the cells within 120 meters of the places that it's given. That the visitor drew on those places is only tested.
 - **A story keeps rule 8.** A rest begins and ends just when its rule says, and every other month counts as travel. The story says how far the tip has moved since the month that its boulder fell. If a drift moved the tip in that very month, telling which came first is only tested.
 - **The ridges keep rule 9.** One is dated just when its rule says, and stays just until ice covers its step. Each is offered a sign with its year, and no other place is.
-- **Cards and the tour keep rule 10.** A card and a story are never open together, a card never outlasts its place, and a new valley has neither open. The tour's turn comes just at each 15 seconds unattended, and never during a countdown.
+- **Cards and the tour keep rule 10,** though for a touch on a sign that's only tested. A card and a story are never open together, a card never outlasts its place, and a new valley has neither open. The tour's turn comes just at each 15 seconds unattended, and never during a countdown.
 - **Only the New valley button and the countdown can ask for a new valley.** The countdown does so just when its rule says, going by the uses and frames that it's told of.
 - **The readout's two sums add up.** It counts every boulder, and its ice is within a million cubic meters of what's on the map.
 - **The headline only says "flows forward", "growing" or "shrinking" if the speeds do.** It only speaks of a ridge if they have the ice moving forward, and the front short of the map's edge. That the speeds themselves are right is only tested.
